@@ -1,0 +1,16 @@
+import ../tests/plain
+
+test "every small limit" {
+  for last in 0..400 { expect primes_up_to(last) == plain.primes_between(0, last) }
+}
+
+test "a range may start and end anywhere" (after: u32, size: u8) {
+  last = Int(after) + size
+  expect primes_between(after, last, primes_up_to(last.isqrt()))
+    == plain.primes_between(after, last)
+}
+
+test "the published count of primes, over several segments" {
+  primes = primes_up_to(2_000_000)
+  expect primes.size == 148_933 and primes.sum() == 142_913_828_922
+}
