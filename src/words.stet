@@ -1,0 +1,133 @@
+// Tests and factors numbers that fit in one machine word.
+
+// Arithmetic modulo an odd number, with no divisions. A value x is held as x * 2^64, modulo
+// `modulus`, which is called its Montgomery form.
+type Montgomery { modulus: u64, inverse: u64, one: u64 }
+
+fn Montgomery.new(odd: Int) -> Montgomery {
+  require odd > 1, odd % 2 == 1
+
+  // An odd number is its own inverse in its low 3 bits, and each of Newton's steps doubles those.
+  modulus = u64(odd)
+  var inverse = modulus
+  for _ in 0..5 { inverse = inverse *% (2 -% modulus *% inverse) }
+  Montgomery { modulus, inverse, one: u64(1).div_wide(0, modulus).1 }
+}
+
+fn Montgomery.form_of(self, n: u64) -> u64 { (n % @modulus).div_wide(0, @modulus).1 }
+
+inline fn Montgomery.times(self, a: u64, b: u64) -> u64 {
+  high = a.mul_high(b)
+  correction = (a *% b *% @inverse).mul_high(@modulus)
+  if high < correction { high +% @modulus -% correction } else { high - correction }
+}
+
+fn Montgomery.pow(self, base: u64, exponent: u64) -> u64 {
+  var power = @one, square = base, bits = exponent
+  while bits > 0 {
+    if bits & 1 == 1 { power = @times(power, square) }
+    square = @times(square, square)
+    bits >>= 1
+  }
+
+  power
+}
+
+// No composite number below 2^32 passes the Miller-Rabin test for all of the first bases
+// (Jaeschke), and none below 2^64 passes it for all of the second (Sinclair).
+const bases_for_32_bits: List<u64> = [2, 7, 61]
+const bases_for_64_bits: List<u64> = [2, 325, 9375, 28_178, 450_775, 9_780_504, 1_795_265_022]
+
+pub fn is_prime(n: Int) -> Bool {
+  if n < 2 { return false }
+  for prime in [2, 3, 5, 7, 61] {
+    if n % prime == 0 { return n == prime }
+  }
+
+  ring = Montgomery(n)
+  bases = if n < 1 << 32 { bases_for_32_bits[..] } else { bases_for_64_bits[..] }
+  bases.all(base => passes_miller_rabin(ring, base))
+}
+
+fn passes_miller_rabin(ring: Montgomery, base: u64) -> Bool {
+  twos = (ring.modulus - 1).trailing_zeros()
+  var x = ring.pow(ring.form_of(base), (ring.modulus - 1) >> twos)
+  if x == ring.one { return true }
+  for _ in 0..twos {
+    if x == ring.modulus - ring.one { return true }
+    x = ring.times(x, x)
+  }
+
+  false
+}
+
+// Returns the primes whose product is n, in no particular order.
+pub fn prime_factors(n: Int) -> List<Int> {
+  require n >= 1
+
+  twos = n.trailing_zeros()
+  var primes = List.filled(twos, 2), pending: List<Int> = [n >> twos]
+  while pending.pop() is some(odd) {
+    if is_prime(odd) {
+      primes.push(odd)
+    } else if odd > 1 {
+      divisor = proper_divisor(odd)
+      pending.extend([divisor, odd / divisor])
+    }
+  }
+
+  primes
+}
+
+// Returns a divisor of an odd composite number, other than 1 and the number itself.
+fn proper_divisor(composite: Int) -> Int {
+  // Dividing finds a small prime sooner than rho does.
+  for prime in [3, 5, 7, 11, 13] {
+    if composite % prime == 0 { return prime }
+  }
+
+  ring = Montgomery(composite)
+  for increment in 1..ring.modulus {
+    divisor = rho(ring, increment)
+    if divisor != ring.modulus { return Int(divisor) }
+  }
+
+  panic("some increment splits a composite number")
+}
+
+// How many of rho's differences are multiplied together, so as to share one gcd.
+const differences_per_gcd = 64
+
+// Pollard's rho, with Brent's search for a cycle. It walks x -> x * x + increment until two values
+// agree modulo a divisor, and returns that divisor, which may be the whole modulus.
+fn rho(ring: Montgomery, increment: u64) -> u64 {
+  var hare = ring.one, lap = differences_per_gcd
+  loop {
+    tortoise = hare
+    for _ in 0..lap by differences_per_gcd {
+      var walker = hare, product = ring.one
+      for _ in 0..differences_per_gcd {
+        hare = ring.step(hare, increment)
+        product = ring.times(product, distance(hare, tortoise))
+      }
+
+      if product.gcd(ring.modulus) == 1 { continue }
+
+      // The product may have gathered several divisors, so look for the first of them.
+      loop {
+        walker = ring.step(walker, increment)
+        divisor = distance(walker, tortoise).gcd(ring.modulus)
+        if divisor > 1 { return divisor }
+      }
+    }
+
+    lap *= 2
+  }
+}
+
+inline fn Montgomery.step(self, x: u64, increment: u64) -> u64 {
+  sum = @times(x, x) + increment
+  if sum >= @modulus { sum - @modulus } else { sum }
+}
+
+inline fn distance(a: u64, b: u64) -> u64 { max(a, b) - min(a, b) }
