@@ -1,5 +1,7 @@
 // Slow and obvious versions for the tests to compare with. They call nothing of the package's.
 
+import big { Integer }
+
 pub fn is_prime(n: Int) -> Bool {
   if n < 2 { return false }
   for divisor in 2..=n.isqrt() {
@@ -11,4 +13,63 @@ pub fn is_prime(n: Int) -> Bool {
 
 pub fn primes_between(after: Int, last: Int) -> List<Int> {
   List.filled_by(last - after, i => after + 1 + i).filter(is_prime)
+}
+
+// A fraction in lowest terms, whose denominator is positive.
+pub data Value { numerator: Integer, denominator: Integer }
+
+fn reduced(numerator: Integer, denominator: Integer) -> Value {
+  common = Integer.from_sign_and_magnitude(
+    denominator.negative,
+    numerator.magnitude.gcd(denominator.magnitude),
+  )
+  Value {
+    numerator: divided(numerator, common).quotient,
+    denominator: divided(denominator, common).quotient,
+  }
+}
+
+fn divided(a: Integer, b: Integer) -> big.Division { a.div_rem_floor(b) else panic("b is 0") }
+
+pub fn integer(n: Int) -> Value {
+  Value { numerator: Integer.from_int(n), denominator: Integer.from_int(1) }
+}
+
+// Multiplies the numbers above `after`, up to and including `last`.
+pub fn range_product(after: Int, last: Int) -> Value {
+  var product = Integer.from_int(1)
+  for n in after..last { product = product.mul_int(n + 1) }
+  Value { numerator: product, denominator: Integer.from_int(1) }
+}
+
+pub fn factorial(n: Int) -> Value { range_product(0, n) }
+
+pub fn Value.times(self, other: Value) -> Value {
+  reduced(@numerator.mul(other.numerator), @denominator.mul(other.denominator))
+}
+
+pub fn Value.over(self, other: Value) -> Value {
+  reduced(@numerator.mul(other.denominator), @denominator.mul(other.numerator))
+}
+
+pub fn Value.pow(self, power: Int) -> Value {
+  var value = integer(1)
+  for _ in 0..power.abs() {
+    value = if power > 0 { value.times(self) } else { value.over(self) }
+  }
+
+  value
+}
+
+pub fn Value.exponent_of(self, prime: Int) -> Int {
+  times_divided(@numerator, prime) - times_divided(@denominator, prime)
+}
+
+fn times_divided(n: Integer, divisor: Int) -> Int {
+  var count = 0, rest = n
+  loop {
+    division = divided(rest, Integer.from_int(divisor))
+    if not division.remainder.is_zero() { return count }
+    (count, rest) = (count + 1, division.quotient)
+  }
 }

@@ -1,0 +1,14 @@
+// The ways in which the package's calls can fail. factorials.stet says what each case means.
+
+pub type Problem = division_by_zero | power_overflow | not_prime(Int) | zero
+
+Problem is Shown {
+  fn text(self) -> Text {
+    match self {
+      :division_by_zero => "the formula divides by zero"
+      :power_overflow => "a number is raised to a power that doesn't fit in an Int"
+      :not_prime(n) => "{n} isn't a prime"
+      :zero => "the value is zero, which has no prime exponents"
+    }
+  }
+}

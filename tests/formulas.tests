@@ -1,0 +1,43 @@
+import ../factorials { binomial, factorial, integer, product, ratio }
+import ./samples { Recipe }
+
+test "signs and exponents are those of the value" (recipe: Recipe) {
+  sample = samples.of(recipe)
+  expect sample.formula.sign == sample.value.numerator.sign()
+  if sample.formula.sign == 0 { return }
+  for prime in [2, 3, 5, 7, 11, 59, 113, 127] {
+    expect sample.formula.exponent_of(prime) == sample.value.exponent_of(prime)
+  }
+}
+
+test "the exponents of the largest numbers are exact" {
+  largest = Int.max_value()
+  expect factorial(largest).exponent_of(2) == largest - 63
+  expect factorial(largest).pow(largest).exponent_of(2) == i128(largest - 63) * largest
+  expect factorial(largest).pow(-largest - 1).exponent_of(2) == i128(largest - 63) * (-largest - 1)
+  expect integer(largest).exponent_of(7) == 2
+  expect integer(Int.min_value()).exponent_of(2) == 63 and integer(Int.min_value()).sign == -1
+}
+
+test "empty products are 1" {
+  for formula in [factorial(0), ratio([], []), product([]), binomial(0, 0), integer(0).pow(0)] {
+    expect formula.sign == 1 and formula.exponent_of(2) == 0
+  }
+}
+
+test "there's no way to choose too many things, or fewer than none" {
+  expect binomial(5, 6).sign == 0 and binomial(5, -1).sign == 0
+}
+
+test "what has no answer is refused" {
+  expect integer(1).over(integer(0)) fails :division_by_zero
+  expect integer(0).over(integer(0)) fails :division_by_zero
+  expect integer(0).pow(-1) fails :division_by_zero
+  expect integer(0).exponent_of(2) fails :zero
+  for n in [-2, 0, 1, 4] { expect factorial(9).exponent_of(n) fails :not_prime(_) }
+
+  huge = integer(3).pow(Int.max_value())
+  expect huge.times(integer(3)) fails :power_overflow
+  expect huge.pow(Int.min_value()) fails :power_overflow
+  expect product([huge, huge, huge.pow(-1)]).exponent_of(3) == Int.max_value()
+}

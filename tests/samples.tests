@@ -1,0 +1,53 @@
+// Builds a generated formula twice: with the package, and by direct multiplication and division.
+
+import ../factorials { Formula }
+import ./plain { Value }
+
+type Small = Int where 0 <= it <= 120
+type Few = Int where 0 <= it <= 6
+type Power = Int where -3 <= it <= 3
+
+// `falling(n, k)` is (n + k)! / n!, for an n whose factorial could never be multiplied out.
+type Base = factorial(Small) | binomial(Small, Small) | integer(i16) | falling(u32, Few)
+
+pub data Factor { base: Base, power: Power }
+pub type Recipe = List<Factor> where it.size <= 6
+pub data Sample { formula: Formula, value: Value }
+
+fn of_base(base: Base) -> Sample {
+  match base {
+    :factorial(n) => Sample { formula: factorials.factorial(n), value: plain.factorial(n) }
+    :binomial(n, k) => Sample {
+      formula: factorials.binomial(n, k),
+      value: if k > n {
+        plain.integer(0)
+      } else {
+        plain.range_product(k, n).over(plain.factorial(n - k))
+      },
+    }
+    :integer(n) => Sample { formula: factorials.integer(n), value: plain.integer(n) }
+    :falling(n, k) => Sample {
+      formula: factorials.ratio([Int(n) + k], [n]),
+      value: plain.range_product(n, Int(n) + k),
+    }
+  }
+}
+
+pub fn of(recipe: Recipe) -> Sample {
+  var formula = factorials.integer(1), value = plain.integer(1)
+  for factor in recipe {
+    base = of_base(factor.base)
+
+    // Dividing by zero has tests of its own.
+    power = if base.value.numerator.is_zero() { factor.power.abs() } else { factor.power }
+    formula = if power == -1 {
+      formula.over(base.formula)
+    } else {
+      formula.times(base.formula.pow(power))
+    }
+
+    value = value.times(base.value.pow(power))
+  }
+
+  Sample { formula, value }
+}
