@@ -3,6 +3,7 @@
 
 pub module
 
+import ./src/exponents
 import ./src/problem
 import ./src/runs { Factorial, Run }
 import ./src/words
@@ -13,6 +14,9 @@ import ./src/words
 // - `not_prime(n)`: the call needs a prime, and was given n.
 // - `zero`: the call asks for prime exponents, which zero doesn't have.
 pub type Problem = problem.Problem
+
+// A prime and its exponent, in the fields `prime` and `exponent`.
+pub type PrimePower = exponents.PrimePower
 
 pub type Natural = Int where it >= 0
 pub type Sign = Int where -1 <= it <= 1
@@ -88,4 +92,10 @@ pub fn Formula.exponent_of(self, prime: Int) -> i128 fails Problem {
   if not words.is_prime(prime) { fail :not_prime(prime) }
   if @sign == 0 { fail :zero }
   runs.exponent_in(@runs, prime)
+}
+
+// Returns every prime whose exponent isn't 0, in rising order.
+pub fn Formula.prime_powers(self) -> List<PrimePower> fails Problem {
+  if @sign == 0 { fail :zero }
+  exponents.list(@runs)
 }
