@@ -4,6 +4,7 @@
 pub module
 
 import ./src/exponents
+import ./src/powers
 import ./src/problem
 import ./src/runs { Factorial, Run }
 import ./src/words
@@ -16,7 +17,7 @@ import ./src/words
 pub type Problem = problem.Problem
 
 // A prime and its exponent, in the fields `prime` and `exponent`.
-pub type PrimePower = exponents.PrimePower
+pub type PrimePower = powers.PrimePower
 
 pub type Natural = Int where it >= 0
 pub type Sign = Int where -1 <= it <= 1

@@ -1,42 +1,108 @@
 // Finds the exponent of every prime in a product of runs.
+//
+// Long runs share one sieve, and Legendre's formula gives each prime's exponent in them. Short runs
+// are left to windows.stet. The costs here only choose between the two, and can't change an answer.
 
 import parallel
+import ./powers { PrimePower }
 import ./runs { Factorial, Run }
 import ./sieve
-
-pub data PrimePower { prime: Int, exponent: i128 }
+import ./windows
 
 // The most segments that are sieved before their results are handed on.
 const max_segments_per_round = 64
 
-// Returns every prime whose exponent isn't 0, in rising order.
-pub fn list(product: [Run]) -> List<PrimePower> {
-  var powers = List<PrimePower>()
-  each_batch(product, batch => copy batch, (take batch) => powers.append(batch))
-  powers
+type Plan {
+  sieved: List<Run>,
+  windowed: List<Run>,
+  // Primes up to this are found by sieving for all the runs, before any window is factored. A
+  // search that one of them ends then never pays for the windows.
+  preview: Int,
 }
 
-// Goes through what `list` returns a batch at a time, without holding it all. `digest` runs on all
-// cores, and `add` gets its results in order. Either can end the search by failing.
+// Returns every prime whose exponent isn't 0, in rising order.
+pub fn list(product: [Run]) -> List<PrimePower> {
+  var all = List<PrimePower>()
+  each_batch(product, batch => copy batch, (take batch) => all.append(batch))
+  all
+}
+
+// Goes through what `list` returns a batch at a time. `digest` runs on all cores, and `add` gets
+// its results in order. Either can end the search by failing.
 pub fn each_batch<T: Owned, E>(
   product: [Run],
   digest: pure fn([PrimePower]) -> T fails E,
   add: fn(take T) fails E,
 ) fails E {
-  last = product.last()?.last else 0
+  follow(plan_for(product), product, digest, add)
+}
+
+fn follow<T: Owned, E>(
+  plan: Plan,
+  product: [Run],
+  digest: pure fn([PrimePower]) -> T fails E,
+  add: fn(take T) fails E,
+) fails E {
+  sieve_range(0, plan.preview, product, [], digest, add)
+  from_windows = windows.factor(plan.windowed)
+  last = max(plan.preview, plan.sieved.last()?.last else 0)
+  sieve_range(plan.preview, last, plan.sieved, from_windows, digest, add)
+  add(digest(powers.between(from_windows, last, Int.max_value())))
+}
+
+fn plan_for(product: [Run]) -> Plan {
+  // Sieving further costs time, and saves some for each run that it reaches.
+  var sieve_last = 0, best_gain = 0.0, saved = 0.0
+  for run in product {
+    saved += max(0.0, windows.cost(run) - legendre_cost(run))
+    gain = saved - sieve_cost(run.last)
+    if gain > best_gain { (sieve_last, best_gain) = (run.last, gain) }
+  }
+
+  var sieved = List<Run>(), windowed = List<Run>()
+  for run in product {
+    is_sieved = run.last <= sieve_last and legendre_cost(run) < windows.cost(run)
+    if is_sieved { sieved.push(run) } else { windowed.push(run) }
+  }
+
+  // The preview takes about 2 ns a number for each run, and may add a tenth to the windows' time.
+  affordable = windowed.sum(windows.cost) / 10.0 / (2.0 * F64(product.size + 1))
+  preview = affordable.to_int_clamped(0, windowed.last()?.last else 0)
+  Plan { sieved, windowed, preview: if preview < least_preview { 0 } else { preview } }
+}
+
+// A preview that's any shorter would spend most of its time in starting.
+const least_preview = 10_000
+
+// These two are in nanoseconds, like `windows.cost`.
+fn sieve_cost(last: Int) -> F64 { 1000.0 + F64(last) }
+fn legendre_cost(run: Run) -> F64 { 40.0 * F64(run.last).sqrt() }
+
+// Hands on the powers of the primes above `after`, up to and including `last`, in the product of
+// the runs and of `extra`.
+fn sieve_range<T: Owned, E>(
+  after: Int,
+  last: Int,
+  product: [Run],
+  extra: [PrimePower],
+  digest: pure fn([PrimePower]) -> T fails E,
+  add: fn(take T) fails E,
+) fails E {
+  if after >= last { return }
   factorials = runs.as_factorials(product)
 
   // The rounds start small, since most searches that end early do so among the first primes.
-  var done = 0, segments = 1
+  var done = after, segments = 1
   while done < last {
     start = done
     end = start + min(segments * sieve.segment_size, last - start)
     sieving_primes = sieve.primes_up_to(end.isqrt())
     digests = parallel.filled_by((end - start).ceil_div(sieve.segment_size), segment => {
-      after = start + segment * sieve.segment_size
-      primes =
-        sieve.primes_between(after, after + min(sieve.segment_size, end - after), sieving_primes)
-      digest(powers_of(primes, factorials))
+      low = start + segment * sieve.segment_size
+      high = low + min(sieve.segment_size, end - low)
+      found = powers_of(sieve.primes_between(low, high, sieving_primes), factorials)
+      others = powers.between(extra, low, high)
+      if others.is_empty() { digest(found) } else { digest(powers.times(found, others)) }
     })
 
     for each in take digests { add(each) }
@@ -45,29 +111,32 @@ pub fn each_batch<T: Owned, E>(
 }
 
 fn powers_of(primes: [Int], factorials: [Factorial]) -> List<PrimePower> {
-  var powers = primes.map(prime => PrimePower { prime, exponent: 0 })
-  for factorial in factorials { add_factorial(edit powers, factorial) }
-  powers.retain(power => power.exponent != 0)
-  powers
-}
+  // In each factorial, long stretches of primes have the same exponent. So only the places where an
+  // exponent changes are visited, and `changes` holds each prime's difference from the one before.
+  var changes = List<i128>.filled(primes.size, 0)
+  for factorial in factorials {
+    var at = 0, previous = 0
+    while at < primes.size {
+      prime = primes[at]
+      exponent = runs.exponent_in_factorial(factorial.n, prime)
+      changes[at] += factorial.power * (exponent - previous)
+      if exponent == 0 { break }
 
-fn add_factorial(edit powers: [PrimePower], factorial: Factorial) {
-  n = factorial.n
-  root = n.isqrt()
-  small_end = powers.partition_point(power => power.prime <= root)
-  for edit power in powers[..small_end] {
-    power.exponent += factorial.power * runs.exponent_in_factorial(n, power.prime)
-  }
-
-  // Above the square root, the exponent in n! is just n / p, which long stretches of primes share.
-  var at = small_end
-  while at < powers.size and powers[at].prime <= n {
-    multiples = n / powers[at].prime
-    stretch_last = n / multiples
-    exponent = factorial.power * multiples
-    while at < powers.size and powers[at].prime <= stretch_last {
-      powers[at].exponent += exponent
-      at += 1
+      // Above the square root of n the exponent is just n / p, which holds until p is n / exponent.
+      (at, previous) = (at + 1, exponent)
+      if exponent < prime {
+        stretch_last = factorial.n / exponent
+        at += primes[at..].partition_point(later => later <= stretch_last)
+      }
     }
   }
+
+  var found = List<PrimePower>(), total: i128 = 0
+  found.reserve(primes.size)
+  for at, prime in primes {
+    total += changes[at]
+    if total != 0 { found.push(PrimePower { prime, exponent: total }) }
+  }
+
+  found
 }

@@ -1,4 +1,6 @@
 import ../factorials { Formula, binomial, factorial, integer }
+import ./plain
+import ./samples { Recipe }
 
 fn pairs(formula: Formula) -> List<(Int, Int)> {
   formula.prime_powers().map(power => (power.prime, Int(power.exponent)))
@@ -20,4 +22,30 @@ test "every prime is listed, across the sieve's segments" {
   for at in 0..powers.size by 97 {
     expect formula.exponent_of(powers[at].prime) == powers[at].exponent
   }
+}
+
+test "the primes are in order, and their powers multiply to the value" (recipe: Recipe) {
+  sample = samples.of(recipe)
+  if sample.formula.sign == 0 { return }
+  var value = plain.integer(sample.formula.sign), previous = 0
+  for (prime, exponent) in pairs(sample.formula) {
+    expect prime > previous and plain.is_prime(prime) and exponent != 0
+    (value, previous) = (value.times(plain.integer(prime).pow(exponent)), prime)
+  }
+
+  expect value == sample.value
+}
+
+test "a few numbers at the very top of an Int" {
+  expect pairs(binomial(Int.max_value(), 2)) == [
+    (3, 1),
+    (7, 2),
+    (73, 1),
+    (127, 1),
+    (337, 1),
+    (92_737, 1),
+    (649_657, 1),
+    (715_827_883, 1),
+    (2_147_483_647, 1),
+  ]
 }

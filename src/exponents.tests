@@ -1,0 +1,38 @@
+type End = Int where 0 <= it <= 3000
+data Term { n: End, power: i8 }
+
+fn by_legendre(product: [Run]) -> List<PrimePower> {
+  sieve.primes_up_to(3000)
+    .map(prime => PrimePower { prime, exponent: runs.exponent_in(product, prime) })
+    .filter(power => power.exponent != 0)
+}
+
+test "every plan gives the same powers" (terms: List<Term>, choices: u64, preview: End) {
+  product = runs.of_factorials(terms.map(term => Factorial { n: term.n, power: term.power }))
+  var plan = Plan { sieved: [], windowed: [], preview }
+  for at, run in product {
+    if (choices >> (at % 64)) & 1 == 1 { plan.sieved.push(run) } else { plan.windowed.push(run) }
+  }
+
+  var found = List<PrimePower>()
+  follow(plan, product, batch => copy batch, (take batch) => found.append(batch))
+  expect found == by_legendre(product)
+}
+
+test "windows agree with the sieve on a run that needs several" {
+  run = Run { after: 1_900_000, last: 2_040_000, power: -2 }
+  var found = List<PrimePower>()
+  sieve_range(0, run.last, [run], [], batch => copy batch, (take batch) => found.append(batch))
+  expect windows.factor([run]) == found
+}
+
+data Found {}
+
+test "a search that a small prime ends doesn't factor a billion large numbers" {
+  run = Run { after: 1 << 60, last: (1 << 60) + 1_000_000_000, power: 1 }
+  expect each_batch(
+    [run],
+    batch => batch.size,
+    (take size) => if size > 0 { fail Found {} },
+  ) fails Found {}
+}

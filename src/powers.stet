@@ -1,0 +1,34 @@
+// Arithmetic on numbers that are written as prime powers. Each list has its primes in rising order,
+// and no exponent of 0.
+
+pub data PrimePower { prime: Int, exponent: i128 }
+
+pub fn times(a: [PrimePower], b: [PrimePower]) -> List<PrimePower> {
+  var product = List<PrimePower>(), i = 0, j = 0
+  product.reserve(a.size + b.size)
+  while i < a.size and j < b.size {
+    if a[i].prime < b[j].prime {
+      product.push(a[i])
+      i += 1
+    } else if b[j].prime < a[i].prime {
+      product.push(b[j])
+      j += 1
+    } else {
+      exponent = a[i].exponent + b[j].exponent
+      if exponent != 0 { product.push(PrimePower { prime: a[i].prime, exponent }) }
+      (i, j) = (i + 1, j + 1)
+    }
+  }
+
+  product.extend(a[i..])
+  product.extend(b[j..])
+  product
+}
+
+// Returns the powers whose primes are above `after`, up to and including `last`.
+pub fn between(powers: [PrimePower], after: Int, last: Int) -> [PrimePower] {
+  require after <= last
+
+  up_to_last = powers[..powers.partition_point(power => power.prime <= last)]
+  up_to_last[up_to_last.partition_point(power => power.prime <= after)..]
+}
