@@ -7,6 +7,7 @@ import ./src/exponents
 import ./src/powers
 import ./src/problem
 import ./src/runs { Factorial, Run }
+import ./src/wholeness
 import ./src/words
 
 // Why a call failed:
@@ -14,12 +15,14 @@ import ./src/words
 // - `power_overflow`: a formula would raise one of its numbers to a power that an Int can't hold.
 // - `not_prime(n)`: the call needs a prime, and was given n.
 // - `zero`: the call asks for prime exponents, which zero doesn't have.
+// - `not_whole`: the call needs a whole number, and the value is a fraction.
 pub type Problem = problem.Problem
 
 // A prime and its exponent, in the fields `prime` and `exponent`.
 pub type PrimePower = powers.PrimePower
 
 pub type Natural = Int where it >= 0
+pub type Base = Int where it >= 2
 pub type Sign = Int where -1 <= it <= 1
 
 // A product or a ratio of factorials and integers. Building one multiplies nothing, and takes no
@@ -99,4 +102,27 @@ pub fn Formula.exponent_of(self, prime: Int) -> i128 fails Problem {
 pub fn Formula.prime_powers(self) -> List<PrimePower> fails Problem {
   if @sign == 0 { fail :zero }
   exponents.list(@runs)
+}
+
+// Returns whether the value is a whole number, which is when no prime has a negative exponent.
+pub fn Formula.is_whole(self) -> Bool { wholeness.is_whole(@runs) }
+
+// Returns whether dividing by `divisor` gives a whole number.
+pub fn Formula.is_divisible_by(self, divisor: Formula) -> Bool fails Problem {
+  @over(divisor).is_whole()
+}
+
+// Returns how many zeros the value ends with in this base, which is how many times the base divides
+// it. The value has to be whole, and not zero.
+pub fn Formula.trailing_zeros(self, base: Base = 10) -> i128 fails Problem {
+  if @sign == 0 { fail :zero }
+  if not @is_whole() { fail :not_whole }
+  times_divisible(@runs, base)
+}
+
+fn times_divisible(whole: [Run], divisor: Base) -> i128 {
+  counts = exponents.list(integer(divisor).runs)
+    .map(needed => { runs.exponent_in(whole, needed.prime) / needed.exponent })
+
+  counts.min() else panic("a number above 1 has a prime factor")
 }

@@ -50,6 +50,13 @@ fn follow<T: Owned, E>(
   add(digest(powers.between(from_windows, last, Int.max_value())))
 }
 
+// Returns about how many nanoseconds `each_batch` takes on one core.
+pub fn cost(product: [Run]) -> F64 {
+  plan = plan_for(product)
+  sieving = if plan.sieved.last() is some(run) { sieve_cost(run.last) } else { 0.0 }
+  sieving + plan.sieved.sum(legendre_cost) + plan.windowed.sum(windows.cost)
+}
+
 fn plan_for(product: [Run]) -> Plan {
   // Sieving further costs time, and saves some for each run that it reaches.
   var sieve_last = 0, best_gain = 0.0, saved = 0.0

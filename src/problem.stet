@@ -1,6 +1,6 @@
 // The ways in which the package's calls can fail. factorials.stet says what each case means.
 
-pub type Problem = division_by_zero | power_overflow | not_prime(Int) | zero
+pub type Problem = division_by_zero | power_overflow | not_prime(Int) | zero | not_whole
 
 Problem is Shown {
   fn text(self) -> Text {
@@ -9,6 +9,7 @@ Problem is Shown {
       :power_overflow => "a number is raised to a power that doesn't fit in an Int"
       :not_prime(n) => "{n} isn't a prime"
       :zero => "the value is zero, which has no prime exponents"
+      :not_whole => "the value isn't a whole number"
     }
   }
 }

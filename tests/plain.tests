@@ -65,7 +65,7 @@ pub fn Value.exponent_of(self, prime: Int) -> Int {
   times_divided(@numerator, prime) - times_divided(@denominator, prime)
 }
 
-fn times_divided(n: Integer, divisor: Int) -> Int {
+pub fn times_divided(n: Integer, divisor: Int) -> Int {
   var count = 0, rest = n
   loop {
     division = divided(rest, Integer.from_int(divisor))
@@ -73,3 +73,5 @@ fn times_divided(n: Integer, divisor: Int) -> Int {
     (count, rest) = (count + 1, division.quotient)
   }
 }
+
+pub fn Value.is_whole(self) -> Bool { @denominator == Integer.from_int(1) }

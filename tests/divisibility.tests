@@ -1,0 +1,77 @@
+import ../factorials { binomial, factorial, integer, ratio }
+import ./plain
+import ./samples { Recipe }
+
+const quintillion = 1_000_000_000_000_000_000
+
+test "a formula is whole when division leaves nothing over" (recipe: Recipe) {
+  sample = samples.of(recipe)
+  expect sample.formula.is_whole() == sample.value.is_whole()
+}
+
+// Random formulas are seldom close to the line between whole and not, and many of these are.
+test "every small ratio of two factorials to three" {
+  values = List.filled_by(13, plain.factorial)
+  for a in 0..13 {
+    for b in 0..=a {
+      for c in 0..=a {
+        for d in 0..=c {
+          for e in 0..=d {
+            value = values[a].times(values[b]).over(values[c].times(values[d]).times(values[e]))
+            expect ratio([a, b], [c, d, e]).is_whole() == value.is_whole()
+          }
+        }
+      }
+    }
+  }
+}
+
+test "Chebyshev's ratio is whole, though it's no product of binomials" {
+  n = 50_000
+  chebyshev = ratio([30 * n, n], [15 * n, 10 * n, 6 * n])
+  expect chebyshev.is_whole()
+
+  // This prime is above all the factorials.
+  expect not chebyshev.is_divisible_by(integer(1_500_007))
+}
+
+test "divisibility is that of the values" (a: Recipe, b: Recipe) {
+  (dividend, divisor) = (samples.of(a), samples.of(b))
+  if divisor.formula.sign == 0 {
+    expect dividend.formula.is_divisible_by(divisor.formula) fails :division_by_zero
+  } else {
+    expect dividend.formula.is_divisible_by(divisor.formula)
+      == dividend.value.over(divisor.value).is_whole()
+  }
+}
+
+type SmallBase = Int where 2 <= it <= 400
+
+test "trailing zeros are those of the value" (recipe: Recipe, base: SmallBase) {
+  sample = samples.of(recipe)
+  if sample.formula.sign == 0 {
+    expect sample.formula.trailing_zeros(base) fails :zero
+  } else if sample.value.is_whole() {
+    expect sample.formula.trailing_zeros(base) == plain.times_divided(sample.value.numerator, base)
+  } else {
+    expect sample.formula.trailing_zeros(base) fails :not_whole
+  }
+}
+
+test "factorials that no sieve could reach are answered at once" {
+  n = quintillion
+  expect factorial(n).trailing_zeros() == 249_999_999_999_999_995
+  expect ratio([3 * n], [n, n, n]).is_whole()
+  expect binomial(2 * n, n).is_divisible_by(integer(n + 1))
+  expect not ratio([n], [n / 2, n / 2 + 1000]).is_whole()
+  expect not factorial(n).is_divisible_by(integer(n + 3))  // This is a prime.
+
+  // By Kummer's theorem, this is the number of carries in adding n to n.
+  expect binomial(2 * n, n).trailing_zeros(2) == n.count_ones()
+}
+
+test "powers that overflow while the denominator is being cleared" {
+  huge = integer(6).pow(Int.max_value()).times(ratio([11], [9]).pow(Int.max_value()))
+  formula = huge.times(ratio([21], [19]).pow(Int.max_value()))
+  expect formula.is_divisible_by(integer(2)) and not formula.is_divisible_by(integer(13))
+}
