@@ -4,6 +4,7 @@
 pub module
 
 import ./src/exponents
+import ./src/modular
 import ./src/powers
 import ./src/problem
 import ./src/runs { Factorial, Run }
@@ -22,6 +23,7 @@ pub type Problem = problem.Problem
 pub type PrimePower = powers.PrimePower
 
 pub type Natural = Int where it >= 0
+pub type Modulus = Int where it >= 1
 pub type Base = Int where it >= 2
 pub type Sign = Int where -1 <= it <= 1
 
@@ -118,6 +120,16 @@ pub fn Formula.trailing_zeros(self, base: Base = 10) -> i128 fails Problem {
   if @sign == 0 { fail :zero }
   if not @is_whole() { fail :not_whole }
   times_divisible(@runs, base)
+}
+
+// Returns the value modulo `modulus`, which needn't be a prime. The value has to be whole. The
+// result is never negative, so -7 modulo 5 is 3.
+pub fn Formula.remainder(self, modulus: Modulus) -> Int fails Problem {
+  if not @is_whole() { fail :not_whole }
+
+  // Looking at the modulus's own primes can save visiting all the others.
+  if @sign == 0 or modulus == 1 or times_divisible(@runs, modulus) > 0 { return 0 }
+  (@sign * Int(modular.remainder(@runs, u64(modulus)))).floor_mod(modulus)
 }
 
 fn times_divisible(whole: [Run], divisor: Base) -> i128 {

@@ -75,3 +75,7 @@ pub fn times_divided(n: Integer, divisor: Int) -> Int {
 }
 
 pub fn Value.is_whole(self) -> Bool { @denominator == Integer.from_int(1) }
+
+pub fn remainder(n: Integer, modulus: Int) -> Int {
+  divided(n, Integer.from_int(modulus)).remainder.to_int() else panic("it's below the modulus")
+}
