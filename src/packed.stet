@@ -1,0 +1,99 @@
+// A whole number on its way from prime powers to digits.
+//
+// A prime is put in layer k if bit k of its exponent is set. The number is then
+// ((… * layer 2)^2 * layer 1)^2 * layer 0, so that all the primes share their squarings.
+
+import big { Nat }
+import parallel
+import ./powers { PrimePower }
+
+pub type Packed {
+  // The exponent of 2, which takes only a shift.
+  pub readonly twos: i128 = 0,
+  // Each word is the product of as many odd primes as fit in it.
+  pub readonly layers: List<List<u64>> = [],
+}
+
+// Packs the primes whose exponents are positive, and leaves out the rest.
+pub fn numerator_of(powers: [PrimePower]) -> Packed { pack(powers, 1) }
+
+// Packs the primes whose exponents are negative, as positive powers.
+pub fn denominator_of(powers: [PrimePower]) -> Packed { pack(powers, -1) }
+
+inline fn pack(powers: [PrimePower], sign: Int) -> Packed {
+  var packed = Packed {}
+  for power in powers {
+    exponent = power.exponent * sign
+    if exponent <= 0 { continue }
+    if power.prime == 2 {
+      packed.twos = exponent
+    } else {
+      packed.add_odd(u64(power.prime), exponent)
+    }
+  }
+
+  packed
+}
+
+inline fn Packed.add_odd(edit self, prime: u64, exponent: i128) {
+  var bits = exponent, level = 0
+  while bits > 0 {
+    if level == @layers.size { @layers.push([]) }
+    if bits & 1 == 1 {
+      edit layer = @layers[level]
+      if edit layer.last() is some(word) and word.checked_mul(prime) is some(fuller) {
+        word = fuller
+      } else {
+        layer.push(prime)
+      }
+    }
+
+    (bits, level) = (bits >> 1, level + 1)
+  }
+}
+
+// Multiplies this number by another.
+pub fn Packed.absorb(edit self, other: Packed) {
+  @twos += other.twos
+  @layers.grow_to(other.layers.size, [])
+  for level, layer in other.layers { @layers[level].extend(layer) }
+}
+
+pub fn Packed.expand(self) -> Nat {
+  var odd_part = Nat.from_u64(1)
+  for layer in reverse @layers { odd_part = odd_part.mul(odd_part).mul(tree_product(layer)) }
+  if @twos == 0 { odd_part } else { odd_part.shl(Size(@twos)) }
+}
+
+// Up to this many words are multiplied in one at a time.
+const leaf_words = 24
+
+// From this many words on, a product's halves are worth a core each.
+const least_shared_words = 1024
+
+// Halving keeps the two sides of each multiplication alike in size, which fast methods need.
+fn tree_product(words: [u64]) -> Nat {
+  if words.size <= leaf_words { return leaf_product(words) }
+
+  (low, high) = (words[..words.size / 2], words[words.size / 2..])
+  if words.size < least_shared_words { return tree_product(low).mul(tree_product(high)) }
+  halves = parallel.map([low, high], tree_product)
+  halves[0].mul(halves[1])
+}
+
+fn leaf_product(words: [u64]) -> Nat {
+  var limbs = List<u64>()
+  limbs.reserve(words.size + 1)
+  limbs.push(1)
+  for word in words {
+    var carry: u64 = 0
+    for edit limb in limbs {
+      low = limb *% word +% carry
+      (limb, carry) = (low, limb.mul_high(word) + u64(low < carry))
+    }
+
+    if carry > 0 { limbs.push(carry) }
+  }
+
+  Nat { limbs }
+}
