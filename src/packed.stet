@@ -12,6 +12,8 @@ pub type Packed {
   pub readonly twos: i128 = 0,
   // Each word is the product of as many odd primes as fit in it.
   pub readonly layers: List<List<u64>> = [],
+  // The number's base-2 logarithm, as nearly as floats give it.
+  pub readonly log2: F64 = 0.0,
 }
 
 // Packs the primes whose exponents are positive, and leaves out the rest.
@@ -32,6 +34,11 @@ inline fn pack(powers: [PrimePower], sign: Int) -> Packed {
     }
   }
 
+  for layer in reverse packed.layers {
+    packed.log2 = 2.0 * packed.log2 + layer.sum(word => F64(word).log2())
+  }
+
+  packed.log2 += F64(packed.twos)
   packed
 }
 
@@ -55,6 +62,7 @@ inline fn Packed.add_odd(edit self, prime: u64, exponent: i128) {
 // Multiplies this number by another.
 pub fn Packed.absorb(edit self, other: Packed) {
   @twos += other.twos
+  @log2 += other.log2
   @layers.grow_to(other.layers.size, [])
   for level, layer in other.layers { @layers[level].extend(layer) }
 }

@@ -1,0 +1,40 @@
+import ./exponents
+
+type End = Int where 0 <= it <= 500
+
+fn packed_run(after: Int, last: Int, power: Int) -> Packed {
+  packed.numerator_of(exponents.list([Run { after, last, power }]))
+}
+
+test "Stirling's estimate is within its error of the sum of logarithms" (
+  after: Int,
+  size: End,
+  power: i8,
+) {
+  if after < 1 or after > Int.max_value() - size or size == 0 or power == 0 { return }
+  logarithm = of_runs([Run { after, last: after + size, power }])
+  exact = F64(power) * List.filled_by(size, at => F64(after + 1 + at).log2()).sum()
+  expect (logarithm.estimate - exact).abs() <= logarithm.error
+}
+
+test "a number fits its own bit length, and not one less" (n: End, power: u8, factor: u64) {
+  number = packed_run(1, n + 2, Int(power) % 5 + 1)
+  other = Nat.from_u64(factor | 1).pow(3)
+  bits = number.expand().mul(other).bit_length()
+  expect fits(number, other, bits)
+  expect not fits(number, other, bits - 1)
+}
+
+test "products that are just beside a power of 2 need more precision" {
+  number = packed_run(2, 3, 500)
+  division = Nat.from_u64(1).shl(3000).div_rem(number.expand()) else panic("it isn't 0")
+  expect fits(number, division.quotient, 3000)
+  expect not fits(number, division.quotient.add(Nat.from_u64(1)), 3000)
+}
+
+test "a number far too large to expand is measured to the bit" {
+  // 10^18 * log2(3) is 1,584,962,500,721,156,181.45.
+  number = packed_run(2, 3, 1_000_000_000_000_000_000)
+  expect fits(number, Nat.from_u64(1), 1_584_962_500_721_156_182)
+  expect not fits(number, Nat.from_u64(1), 1_584_962_500_721_156_181)
+}
