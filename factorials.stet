@@ -3,6 +3,8 @@
 
 pub module
 
+import big { Integer, Nat }
+import ./src/expansion
 import ./src/exponents
 import ./src/modular
 import ./src/powers
@@ -17,6 +19,7 @@ import ./src/words
 // - `not_prime(n)`: the call needs a prime, and was given n.
 // - `zero`: the call asks for prime exponents, which zero doesn't have.
 // - `not_whole`: the call needs a whole number, and the value is a fraction.
+// - `too_large(max_bits)`: a number would have more bits than the caller allows.
 pub type Problem = problem.Problem
 
 // A prime and its exponent, in the fields `prime` and `exponent`.
@@ -137,4 +140,42 @@ fn times_divisible(whole: [Run], divisor: Base) -> i128 {
     .map(needed => { runs.exponent_in(whole, needed.prime) / needed.exponent })
 
   counts.min() else panic("a number above 1 has a prime factor")
+}
+
+// A number in lowest terms, whose denominator is positive.
+pub data Fraction { numerator: Integer, denominator: Nat }
+
+Fraction is Shown {
+  fn text(self) -> Text {
+    if @denominator.to_u64() == 1 { "{@numerator}" } else { "{@numerator}/{@denominator}" }
+  }
+}
+
+// Multiplies the value out. It fails with `too_large` if the value has more than `max_bits` bits,
+// not counting its sign, and with `not_whole` if it's a fraction. A fraction whose numerator is too
+// large may get either. Both are decided before any long multiplication.
+pub fn Formula.expand(self, max_bits: Natural) -> Integer fails Problem {
+  @expand_times(Nat.from_u64(1), max_bits)
+}
+
+// Multiplies the value out, whether or not it's whole. It fails with `too_large`, before any long
+// multiplication, if the numerator or the denominator has more than `max_bits` bits.
+pub fn Formula.expand_fraction(self, max_bits: Natural) -> Fraction fails Problem {
+  @expand_fraction_times(Nat.from_u64(1), max_bits)
+}
+
+fn Formula.expand_times(self, factor: Nat, max_bits: Natural) -> Integer fails Problem {
+  if @sign == 0 { return Integer.from_int(0) }
+  Integer.from_sign_and_magnitude(@sign < 0, expansion.whole(@runs, factor, max_bits))
+}
+
+fn Formula.expand_fraction_times(self, factor: Nat, max_bits: Natural) -> Fraction fails Problem {
+  // Even zero has a denominator of 1.
+  if max_bits == 0 { fail :too_large(max_bits) }
+  if @sign == 0 {
+    return Fraction { numerator: Integer.from_int(0), denominator: Nat.from_u64(1) }
+  }
+
+  (numerator, denominator) = expansion.fraction(@runs, factor, max_bits)
+  Fraction { numerator: Integer.from_sign_and_magnitude(@sign < 0, numerator), denominator }
 }

@@ -16,6 +16,10 @@ pub type Packed {
   pub readonly log2: F64 = 0.0,
 }
 
+pub fn Packed.one() -> Packed { Packed {} }
+
+pub fn Packed.is_one(self) -> Bool { @twos == 0 and @layers.is_empty() }
+
 // Packs the primes whose exponents are positive, and leaves out the rest.
 pub fn numerator_of(powers: [PrimePower]) -> Packed { pack(powers, 1) }
 
@@ -23,7 +27,7 @@ pub fn numerator_of(powers: [PrimePower]) -> Packed { pack(powers, 1) }
 pub fn denominator_of(powers: [PrimePower]) -> Packed { pack(powers, -1) }
 
 inline fn pack(powers: [PrimePower], sign: Int) -> Packed {
-  var packed = Packed {}
+  var packed = Packed.one()
   for power in powers {
     exponent = power.exponent * sign
     if exponent <= 0 { continue }

@@ -1,6 +1,12 @@
 // The ways in which the package's calls can fail. factorials.stet says what each case means.
 
-pub type Problem = division_by_zero | power_overflow | not_prime(Int) | zero | not_whole
+pub type Problem =
+  | division_by_zero
+  | power_overflow
+  | not_prime(Int)
+  | zero
+  | not_whole
+  | too_large(Int)
 
 Problem is Shown {
   fn text(self) -> Text {
@@ -10,6 +16,7 @@ Problem is Shown {
       :not_prime(n) => "{n} isn't a prime"
       :zero => "the value is zero, which has no prime exponents"
       :not_whole => "the value isn't a whole number"
+      :too_large(max_bits) => "the work needs a number of more than max_bits, which is {max_bits}"
     }
   }
 }

@@ -79,3 +79,8 @@ pub fn Value.is_whole(self) -> Bool { @denominator == Integer.from_int(1) }
 pub fn remainder(n: Integer, modulus: Int) -> Int {
   divided(n, Integer.from_int(modulus)).remainder.to_int() else panic("it's below the modulus")
 }
+
+// Returns the bits of the numerator or of the denominator, whichever has more.
+pub fn Value.bits(self) -> Int {
+  max(@numerator.magnitude.bit_length(), @denominator.magnitude.bit_length())
+}

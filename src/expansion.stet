@@ -1,0 +1,56 @@
+// Expands a product of runs, once it's known to fit the caller's limit.
+//
+// Each function here takes a `factor` that's already multiplied out, which is 1 except for a sum.
+// It can't be 0, or share a prime with the denominator.
+
+import big { Nat }
+import ./exponents
+import ./packed { Packed }
+import ./problem { Problem }
+import ./runs { Run }
+import ./sizes
+
+pub fn whole(product: [Run], factor: Nat, max_bits: Int) -> Nat fails Problem {
+  (numerator, _) = measure(product, factor, max_bits, :whole)
+  numerator.expand().mul(factor)
+}
+
+// Returns the numerator and the denominator, in lowest terms.
+pub fn fraction(product: [Run], factor: Nat, max_bits: Int) -> (Nat, Nat) fails Problem {
+  (numerator, denominator) = measure(product, factor, max_bits, :fraction)
+  (numerator.expand().mul(factor), denominator.expand())
+}
+
+type Wanted = whole | fraction
+
+// Returns the packed numerator and denominator, if both fit. It gives up as soon as it can tell
+// that one doesn't, so a refusal holds little more memory than the limit allows.
+fn measure(product: [Run], factor: Nat, max_bits: Int, wanted: Wanted) -> (Packed, Packed)
+    fails Problem {
+  size = sizes.of_runs(product).plus(sizes.of_nat(factor))
+  if size.surely_exceeds(max_bits) { fail :too_large(max_bits) }
+  if size.negated().surely_exceeds(max_bits) {
+    fail if wanted == :whole { Problem.not_whole } else { Problem.too_large(max_bits) }
+  }
+
+  var numerator = Packed.one(), denominator = Packed.one()
+  exponents.each_batch(
+    product,
+    batch => (packed.numerator_of(batch), packed.denominator_of(batch)),
+    (take batch) => {
+      numerator.absorb(batch.0)
+      denominator.absorb(batch.1)
+      if wanted == :whole and not denominator.is_one() { fail Problem.not_whole }
+      if sizes.near(max(numerator.log2, denominator.log2)).surely_exceeds(max_bits) {
+        fail Problem.too_large(max_bits)
+      }
+    },
+  )
+
+  if not sizes.fits(numerator, factor, max_bits)
+      or not sizes.fits(denominator, Nat.from_u64(1), max_bits) {
+    fail :too_large(max_bits)
+  }
+
+  (numerator, denominator)
+}
