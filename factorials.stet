@@ -10,6 +10,7 @@ import ./src/modular
 import ./src/powers
 import ./src/problem
 import ./src/runs { Factorial, Run }
+import ./src/series { Term }
 import ./src/wholeness
 import ./src/words
 
@@ -83,8 +84,7 @@ pub fn Formula.times(self, other: Formula) -> Formula fails Problem { product([s
 pub fn Formula.over(self, divisor: Formula) -> Formula fails Problem {
   if divisor.sign == 0 { fail :division_by_zero }
   if @sign == 0 { return zero }
-  factorials = runs.as_factorials(@runs) + runs.as_factorials(divisor.runs, -1)
-  Formula { sign: @sign * divisor.sign, runs: runs.of_factorials(factorials) }
+  Formula { sign: @sign * divisor.sign, runs: runs.quotient(@runs, divisor.runs) }
 }
 
 // Raises the formula to a power, which may be negative. Anything to the power 0 is 1.
@@ -178,4 +178,32 @@ fn Formula.expand_fraction_times(self, factor: Nat, max_bits: Natural) -> Fracti
 
   (numerator, denominator) = expansion.fraction(@runs, factor, max_bits)
   Fraction { numerator: Integer.from_sign_and_magnitude(@sign < 0, numerator), denominator }
+}
+
+// A sum of formulas, whose value is `shared_factor * rest`. The shared factor is positive, and has
+// each prime to the least exponent that it has in any term that isn't zero.
+pub type Sum { pub readonly shared_factor: Formula, pub readonly rest: Integer }
+
+// Adds formulas, which needn't be whole, without multiplying out the factor that they share. It's
+// fastest when each term is close to the one before, as in a series.
+//
+// `max_bits` limits the numbers that are added. Nobody can tell beforehand how far they'll cancel,
+// so it fails with `too_large`, before any long multiplication, if `rest` would have more bits than
+// that with every term made positive. It may also fail if that size is within a bit and two
+// millionths of the limit.
+pub fn sum(terms: [Formula], max_bits: Natural) -> Sum fails Problem {
+  var nonzero = List<Term>()
+  for term in terms {
+    if term.sign != 0 {
+      nonzero.push(Term { is_negative: term.sign < 0, runs: term.runs })
+    }
+  }
+
+  if nonzero.is_empty() {
+    return Sum { shared_factor: integer(1), rest: Integer.from_int(0) }
+  }
+
+  if max_bits == 0 { fail :too_large(max_bits) }
+  (shared_runs, rest) = series.add(nonzero, max_bits)
+  Sum { shared_factor: Formula { sign: 1, runs: shared_runs }, rest }
 }

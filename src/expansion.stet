@@ -6,6 +6,7 @@
 import big { Nat }
 import ./exponents
 import ./packed { Packed }
+import ./powers { PrimePower }
 import ./problem { Problem }
 import ./runs { Run }
 import ./sizes
@@ -19,6 +20,32 @@ pub fn whole(product: [Run], factor: Nat, max_bits: Int) -> Nat fails Problem {
 pub fn fraction(product: [Run], factor: Nat, max_bits: Int) -> (Nat, Nat) fails Problem {
   (numerator, denominator) = measure(product, factor, max_bits, :fraction)
   (numerator.expand().mul(factor), denominator.expand())
+}
+
+// Returns the product's prime powers, but gives up once its numerator or its denominator surely has
+// more than `max_bits` bits.
+pub fn powers_within(product: [Run], max_bits: Int) -> List<PrimePower> fails Problem {
+  size = sizes.of_runs(product)
+  if size.surely_exceeds(max_bits) or size.negated().surely_exceeds(max_bits) {
+    fail :too_large(max_bits)
+  }
+
+  var found = List<PrimePower>(), above = 0.0, below = 0.0
+  exponents.each_batch(
+    product,
+    batch => copy batch,
+    (take batch) => {
+      for power in batch {
+        log2 = F64(power.exponent) * F64(power.prime).log2()
+        if log2 > 0.0 { above += log2 } else { below -= log2 }
+      }
+
+      if sizes.near(max(above, below)).surely_exceeds(max_bits) { fail Problem.too_large(max_bits) }
+      found.append(batch)
+    },
+  )
+
+  found
 }
 
 type Wanted = whole | fraction

@@ -1,6 +1,8 @@
 // Arithmetic on numbers that are written as prime powers. Each list has its primes in rising order,
 // and no exponent of 0.
 
+import ./runs { Factorial }
+
 pub data PrimePower { prime: Int, exponent: i128 }
 
 pub fn times(a: [PrimePower], b: [PrimePower]) -> List<PrimePower> {
@@ -31,4 +33,27 @@ pub fn between(powers: [PrimePower], after: Int, last: Int) -> [PrimePower] {
 
   up_to_last = powers[..powers.partition_point(power => power.prime <= last)]
   up_to_last[up_to_last.partition_point(power => power.prime <= after)..]
+}
+
+pub fn inverse(powers: [PrimePower]) -> List<PrimePower> {
+  powers.map(power => PrimePower { ..power, exponent: -power.exponent })
+}
+
+pub fn numerator(powers: [PrimePower]) -> List<PrimePower> {
+  powers.filter(power => power.exponent > 0)
+}
+
+pub fn denominator(powers: [PrimePower]) -> List<PrimePower> {
+  inverse(powers.filter(power => power.exponent < 0))
+}
+
+// Writes each prime p as p! / (p - 1)!.
+pub fn as_factorials(powers: [PrimePower]) -> List<Factorial> {
+  var factorials = List<Factorial>()
+  for power in powers {
+    factorials.push(Factorial { n: power.prime - 1, power: -power.exponent })
+    factorials.push(Factorial { n: power.prime, power: power.exponent })
+  }
+
+  factorials
 }

@@ -84,3 +84,10 @@ pub fn remainder(n: Integer, modulus: Int) -> Int {
 pub fn Value.bits(self) -> Int {
   max(@numerator.magnitude.bit_length(), @denominator.magnitude.bit_length())
 }
+
+pub fn Value.plus(self, other: Value) -> Value {
+  reduced(
+    @numerator.mul(other.denominator).add(other.numerator.mul(@denominator)),
+    @denominator.mul(other.denominator),
+  )
+}

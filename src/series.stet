@@ -1,0 +1,93 @@
+// Adds up terms that are products of runs, leaving out the largest factor that they all share.
+//
+// Each half of the terms is added first, without the factor that just that half shares, which is
+// usually much larger. Only the ratios of neighboring terms are ever factored. In most series those
+// are a few small numbers, however large the terms themselves are.
+
+import big { Integer }
+import parallel
+import ./expansion
+import ./packed
+import ./powers { PrimePower }
+import ./problem { Problem }
+import ./runs { Run }
+import ./sizes
+
+pub data Term { is_negative: Bool, runs: [Run] }
+
+// The sum of some neighboring terms. Every field is of the terms divided by their shared factor,
+// which leaves whole numbers that have no prime in common.
+type Stretch {
+  first: List<PrimePower>,
+  last: List<PrimePower>,
+  // The base-2 logarithm of the total, if every term were positive.
+  log2: F64,
+  total: Integer,
+}
+
+// A rehearsal does all but the long arithmetic, so it finds any refusal before that starts.
+type Pass = rehearsal | real
+
+// From this many terms on, a sum's halves are worth a core each.
+const least_shared_terms = 64
+
+// Returns the shared factor, and what it has to be multiplied by to give the sum.
+pub fn add(terms: [Term], max_bits: Int) -> (List<Run>, Integer) fails Problem {
+  require not terms.is_empty()
+
+  rehearsed = add_stretch(terms, max_bits, :rehearsal)
+  shared_factor = runs.of_factorials(
+    runs.as_factorials(terms[0].runs) + powers.as_factorials(powers.inverse(rehearsed.first))
+  )
+
+  (shared_factor, add_stretch(terms, max_bits, :real).total)
+}
+
+fn add_stretch(terms: [Term], max_bits: Int, pass: Pass) -> Stretch fails Problem {
+  if terms.size == 1 {
+    total = Integer.from_int(if terms[0].is_negative { -1 } else { 1 })
+    return Stretch { first: [], last: [], log2: 0.0, total }
+  }
+
+  (low, high) = (terms[..terms.size / 2], terms[terms.size / 2..])
+  step_runs = runs.quotient(high[0].runs, low[low.size - 1].runs)
+  step = expansion.powers_within(step_runs, max_bits)
+  if terms.size < least_shared_terms {
+    return join(
+      add_stretch(low, max_bits, pass),
+      step,
+      add_stretch(high, max_bits, pass),
+      max_bits,
+      pass,
+    )
+  }
+
+  halves = parallel.map([low, high], half => add_stretch(half, max_bits, pass))
+  join(halves[0], step, halves[1], max_bits, pass)
+}
+
+// `step` is the first term of `high` divided by the last term of `low`.
+fn join(low: Stretch, step: [PrimePower], high: Stretch, max_bits: Int, pass: Pass) -> Stretch
+    fails Problem {
+  // This is high's shared factor divided by low's. Its numerator is the part of high's that low
+  // lacks, which high now has to take back, and its denominator is the same for low.
+  ratio = powers.times(powers.times(low.last, step), powers.inverse(high.first))
+  (low_scale, high_scale) = (packed.denominator_of(ratio), packed.numerator_of(ratio))
+
+  log2 = log2_of_sum(low.log2 + low_scale.log2, high.log2 + high_scale.log2)
+  if not sizes.near(log2).surely_fits(max_bits) { fail :too_large(max_bits) }
+
+  Stretch {
+    first: powers.times(low.first, powers.denominator(ratio)),
+    last: powers.times(high.last, powers.numerator(ratio)),
+    log2,
+    total: match pass {
+      :rehearsal => Integer.from_int(0)
+      :real => low.total.mul(low_scale.expand().to_integer())
+        .add(high.total.mul(high_scale.expand().to_integer()))
+    },
+  }
+}
+
+// Returns log2(2^a + 2^b), without working out either power.
+fn log2_of_sum(a: F64, b: F64) -> F64 { max(a, b) + (1.0 + (-(a - b).abs()).exp2()).log2() }
