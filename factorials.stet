@@ -4,6 +4,7 @@
 pub module
 
 import big { Integer, Nat }
+import ./src/common
 import ./src/expansion
 import ./src/exponents
 import ./src/modular
@@ -206,4 +207,40 @@ pub fn sum(terms: [Formula], max_bits: Natural) -> Sum fails Problem {
   if max_bits == 0 { fail :too_large(max_bits) }
   (shared_runs, rest) = series.add(nonzero, max_bits)
   Sum { shared_factor: Formula { sign: 1, runs: shared_runs }, rest }
+}
+
+// Multiplies the sum out, with the same limit and failures as `Formula.expand`, except that a
+// fraction may also get `too_large` for its denominator.
+pub fn Sum.expand(self, max_bits: Natural) -> Integer fails Problem {
+  (formula, factor) = @lowest_terms(max_bits)
+  formula.expand_times(factor, max_bits)
+}
+
+// Multiplies the sum out, with the same limit as `Formula.expand_fraction`.
+//
+// If the shared factor is a fraction, both this and `expand` first cancel its denominator against
+// `rest`, to learn the answer's size. That takes numbers of up to about `max_bits` more bits than
+// `rest` has.
+pub fn Sum.expand_fraction(self, max_bits: Natural) -> Fraction fails Problem {
+  (formula, factor) = @lowest_terms(max_bits)
+  formula.expand_fraction_times(factor, max_bits)
+}
+
+// Returns the sum as a formula times a number that has no prime of the formula's denominator.
+fn Sum.lowest_terms(self, max_bits: Natural) -> (Formula, Nat) fails Problem {
+  if @rest.is_zero() { return (zero, Nat.from_u64(1)) }
+
+  // Canceling can't take more bits off the denominator than `rest` has. Saturating is harmless,
+  // since a limit of 2^63 bits is already none.
+  reach = max_bits.saturating_add(@rest.magnitude.bit_length())
+  shared_powers = expansion.powers_within(@shared_factor.runs, reach) catch _ {
+    fail :too_large(max_bits)
+  }
+
+  canceled = common.greatest_divisor(@rest.magnitude, powers.denominator(shared_powers))
+  factorials = runs.as_factorials(@shared_factor.runs) + powers.as_factorials(canceled)
+  (
+    Formula { sign: @rest.sign(), runs: runs.of_factorials(factorials) },
+    common.divide(@rest.magnitude, canceled).quotient,
+  )
 }

@@ -1,5 +1,5 @@
 import big { Integer, Nat }
-import ../factorials { Formula, binomial, factorial, integer, ratio, sum }
+import ../factorials { Formula, Fraction, binomial, factorial, integer, sum }
 import ./plain { Value }
 import ./samples { Recipe }
 
@@ -58,4 +58,47 @@ test "terms that could never be added are refused at once" {
   expect sum([integer(1), factorial(n)], no_limit) fails :too_large(_)
   expect sum([factorial(n), integer(1)], no_limit) fails :too_large(_)
   expect sum([binomial(2 * n, n), integer(4).pow(n)], 1000) fails :too_large(_)
+}
+
+test "a sum is expanded at its own size, and refused one bit below" (recipes: Recipes) {
+  found = sum(recipes.map(recipe => samples.of(recipe).formula), no_limit)
+  value = plain_total(recipes)
+  expect found.expand_fraction(value.bits())
+    == Fraction { numerator: value.numerator, denominator: value.denominator.magnitude }
+  expect found.expand_fraction(value.bits() - 1) fails :too_large(_)
+
+  if value.is_whole() {
+    bits = value.numerator.magnitude.bit_length()
+    expect found.expand(bits) == value.numerator
+    if bits > 0 { expect found.expand(bits - 1) fails :too_large(_) }
+  } else {
+    expect found.expand(value.bits()) fails :not_whole
+  }
+}
+
+test "fractions that add up to a whole number" {
+  // These are the chances of each number of sixes in 200 throws of a die.
+  chances = List.filled_by(
+    201,
+    k => binomial(200, k).times(integer(5).pow(200 - k)).over(integer(6).pow(200)),
+  )
+  expect sum(chances, 1000).expand(1).to_int() == 1
+}
+
+type Exponent = Int where 0 <= it <= 70
+
+test "just part of a prime's power cancels" (above: Exponent, below: Exponent) {
+  // The terms add up to 3^above / 3^below, which none of them shows.
+  part = integer(3).pow(-below)
+  terms = List.filled_by(above + 1, k => binomial(above, k).times(integer(2).pow(k)).times(part))
+  expect sum(terms, 1000).expand_fraction(1000)
+    == integer(3).pow(above - below).expand_fraction(1000)
+}
+
+test "sums of zero, and sums too large to expand" {
+  huge = factorial(1_000_000_000_000_000_000)
+  expect sum([], 0).expand(0).is_zero()
+  expect sum([huge, integer(0), huge.times(integer(-1))], 10).expand(0).is_zero()
+  expect sum([huge, huge], 10).expand(1000) fails :too_large(1000)
+  expect sum([huge.pow(-1)], 10).expand_fraction(1000) fails :too_large(1000)
 }
