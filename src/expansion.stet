@@ -5,6 +5,7 @@
 
 import big { Nat }
 import ./exponents
+import ./multiply
 import ./packed { Packed }
 import ./powers { PrimePower }
 import ./problem { Problem }
@@ -13,13 +14,13 @@ import ./sizes
 
 pub fn whole(product: [Run], factor: Nat, max_bits: Int) -> Nat fails Problem {
   (numerator, _) = measure(product, factor, max_bits, :whole)
-  numerator.expand().mul(factor)
+  multiply.product(numerator.expand(), factor)
 }
 
 // Returns the numerator and the denominator, in lowest terms.
 pub fn fraction(product: [Run], factor: Nat, max_bits: Int) -> (Nat, Nat) fails Problem {
   (numerator, denominator) = measure(product, factor, max_bits, :fraction)
-  (numerator.expand().mul(factor), denominator.expand())
+  (multiply.product(numerator.expand(), factor), denominator.expand())
 }
 
 // Returns the product's prime powers, but gives up once its numerator or its denominator surely has

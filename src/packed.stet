@@ -5,6 +5,7 @@
 
 import big { Nat }
 import parallel
+import ./multiply
 import ./powers { PrimePower }
 
 pub type Packed {
@@ -73,7 +74,10 @@ pub fn Packed.absorb(edit self, other: Packed) {
 
 pub fn Packed.expand(self) -> Nat {
   var odd_part = Nat.from_u64(1)
-  for layer in reverse @layers { odd_part = odd_part.mul(odd_part).mul(tree_product(layer)) }
+  for layer in reverse @layers {
+    odd_part = multiply.product(multiply.square(odd_part), tree_product(layer))
+  }
+
   if @twos == 0 { odd_part } else { odd_part.shl(Size(@twos)) }
 }
 
@@ -88,9 +92,12 @@ fn tree_product(words: [u64]) -> Nat {
   if words.size <= leaf_words { return leaf_product(words) }
 
   (low, high) = (words[..words.size / 2], words[words.size / 2..])
-  if words.size < least_shared_words { return tree_product(low).mul(tree_product(high)) }
+  if words.size < least_shared_words {
+    return multiply.product(tree_product(low), tree_product(high))
+  }
+
   halves = parallel.map([low, high], tree_product)
-  halves[0].mul(halves[1])
+  multiply.product(halves[0], halves[1])
 }
 
 fn leaf_product(words: [u64]) -> Nat {

@@ -7,7 +7,8 @@
 import big { Integer }
 import parallel
 import ./expansion
-import ./packed
+import ./multiply
+import ./packed { Packed }
 import ./powers { PrimePower }
 import ./problem { Problem }
 import ./runs { Run }
@@ -83,10 +84,13 @@ fn join(low: Stretch, step: [PrimePower], high: Stretch, max_bits: Int, pass: Pa
     log2,
     total: match pass {
       :rehearsal => Integer.from_int(0)
-      :real => low.total.mul(low_scale.expand().to_integer())
-        .add(high.total.mul(high_scale.expand().to_integer()))
+      :real => scaled(low.total, low_scale).add(scaled(high.total, high_scale))
     },
   }
+}
+
+fn scaled(total: Integer, scale: Packed) -> Integer {
+  Integer.from_sign_and_magnitude(total.negative, multiply.product(total.magnitude, scale.expand()))
 }
 
 // Returns log2(2^a + 2^b), without working out either power.
