@@ -10,8 +10,9 @@ import ./modular
 import ./residues { Residues }
 import ./transform
 
-// With fewer limbs than this on either side, big's own multiplication is faster.
-const least_limbs = 200
+// With fewer limbs than these, big's own multiplication is faster.
+const least_short_limbs = 200
+const least_long_limbs = 600
 
 // Five 64-bit limbs hold four digits.
 const group_limbs = 5
@@ -22,12 +23,12 @@ const piece_groups = 256
 
 pub fn product(a: Nat, b: Nat) -> Nat {
   if a.limbs.size < b.limbs.size { return product(b, a) }
-  if b.limbs.size < least_limbs or not can_transform(a.limbs, b.limbs) { return a.mul(b) }
+  if not suits_transform(a.limbs, b.limbs) { return a.mul(b) }
   product_in_slices(a.limbs, b.limbs, cheapest_size(a.limbs, b.limbs))
 }
 
 pub fn square(a: Nat) -> Nat {
-  if a.limbs.size < least_limbs or not can_transform(a.limbs, a.limbs) { return a.mul(a) }
+  if not suits_transform(a.limbs, a.limbs) { return a.mul(a) }
   var values = digits_of(a.limbs, power_of_two_from(2 * digit_count(a.limbs)))
   transform.square(edit values)
   trimmed(limbs_of(values, 2 * a.limbs.size))
@@ -36,8 +37,10 @@ pub fn square(a: Nat) -> Nat {
 // Rounds up to whole groups.
 fn digit_count(limbs: [u64]) -> Int { limbs.size.ceil_div(group_limbs) * group_digits }
 
-fn can_transform(a: [u64], b: [u64]) -> Bool {
-  digit_count(a) + digit_count(b) <= transform.max_size
+fn suits_transform(long: [u64], short: [u64]) -> Bool {
+  long.size >= least_long_limbs
+    and short.size >= least_short_limbs
+    and digit_count(long) + digit_count(short) <= transform.max_size
 }
 
 fn power_of_two_from(n: Int) -> Int { 1 << u64(n - 1).bit_width() }

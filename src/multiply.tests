@@ -35,6 +35,8 @@ test "long products and squares, at the edges of a transform and of a piece" {
   for (a_size, b_size) in [
     (200, 200),
     (320, 320),
+    (600, 200),
+    (640, 640),
     (321, 320),
     (641, 640),
     (1280, 1280),
