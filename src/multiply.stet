@@ -3,7 +3,6 @@
 // A number is cut into 80-bit digits, and the digits of two are convolved. An item of the
 // convolution is below 2^191, so its residues modulo four 48-bit primes determine it.
 
-import arrays
 import big { Nat }
 import parallel
 import ./modular
@@ -141,28 +140,31 @@ inline fn digit(low: u64, high: u64) -> Residues {
 // A number of up to 192 bits, as low + middle * 2^48 + high * 2^96.
 type Wide { low: i128, middle: i128, high: i128 }
 
-fn product_of_primes(except: u64) -> Nat {
-  var total = Nat.from_u64(1)
+type Part = Int where 0 <= it < 1 << 48
+
+// Returns the product of the primes, but for one if it's named, in base 2^48.
+fn product_of_primes(except: u64?) -> [Part; 4] {
+  var total = Nat.from_u64(1), parts: [Part; 4] = [0; 4]
   for prime in residues.primes {
-    if prime != except { total = total.mul(Nat.from_u64(prime)) }
+    if except != prime { total = total.mul(Nat.from_u64(prime)) }
   }
 
-  total
+  for at in 0..4 {
+    parts[at] = Int(total.shr(48 * at).low_bits(48).to_u64() else panic("it's 48 bits"))
+  }
+
+  parts
 }
 
-type Third = Int where 0 <= it < 1 << 48
+// These are P, and P / p for each prime.
+const whole = product_of_primes(none)
 
-fn third_of(n: Nat, at: Int) -> Third {
-  Int(n.shr(48 * at).low_bits(48).to_u64() else panic("it's 48 bits"))
-}
-
-// P / p for each prime, and P itself, in base 2^48.
-const cofactors: [[Third; 3]; 4] = arrays.map(
-  residues.primes,
-  prime => arrays.map([0, 1, 2], at => third_of(product_of_primes(prime), at)),
-)
-
-const whole: [Third; 4] = arrays.map([0, 1, 2, 3], at => third_of(product_of_primes(0), at))
+const cofactors = [
+  product_of_primes(residues.primes[0]),
+  product_of_primes(residues.primes[1]),
+  product_of_primes(residues.primes[2]),
+  product_of_primes(residues.primes[3]),
+]
 
 // Item b turns a residue into a weight, and undoes the factor of 2^b that a transform leaves.
 const weight_scales: List<Residues> = List.filled_by(residues.max_order_bits + 1, bits => {

@@ -4,7 +4,6 @@
 // step is approximate. A residue may be negative, or a few times its prime p. The comments that say
 // how large one can be are what keeps it exact.
 
-import arrays
 import ./modular
 
 pub type Residues = [F64; 4]
@@ -16,16 +15,22 @@ pub const primes: [u64; 4] = [
 
 pub const max_order_bits = 32
 
-const moduli: Residues = arrays.map(primes, prime => F64(prime))
-pub const reciprocals: Residues = arrays.map(moduli, modulus => 1.0 / modulus)
+const moduli: Residues = for_each_prime(prime => F64(prime))
+pub const reciprocals: Residues = for_each_prime(prime => 1.0 / F64(prime))
 pub const one: Residues = [1.0; 4]
 
 // Adding this to a number within 2^51 of 0 rounds it to a whole number.
 const rounder = F64(3 << 51)
 
+pub fn for_each_prime(value_for: fn(u64) -> F64) -> Residues {
+  var values = [0.0; 4]
+  for lane, prime in primes { values[lane] = value_for(prime) }
+  values
+}
+
 // Makes a constant, within p/2 of 0, from its value modulo each prime.
 pub fn of(value_for: fn(u64) -> u64) -> Residues {
-  arrays.map(primes, prime => {
+  for_each_prime(prime => {
     value = value_for(prime)
     if value > prime / 2 { -F64(prime - value) } else { F64(value) }
   })

@@ -1,4 +1,3 @@
-import arrays
 import ./words
 
 test "the moduli are primes with the roots that are needed" {
@@ -14,8 +13,8 @@ test "products are exact, and as small as promised" (a_seed: u64, b_seed: u64, i
   for (a_limit, b_limit) in [(2.0, 2.0), (8.0, 0.52)] {
     // Small seeds give the operands that are nearest their limits.
     sign = if is_negative { -1.0 } else { 1.0 }
-    a = arrays.map(moduli, p => (a_limit * p).floor() - F64(a_seed % (1 << 49)))
-    b = arrays.map(moduli, p => sign * ((b_limit * p).floor() - F64(b_seed % (1 << 47))))
+    a = for_each_prime(p => (a_limit * F64(p)).floor() - F64(a_seed % (1 << 49)))
+    b = for_each_prime(p => sign * ((b_limit * F64(p)).floor() - F64(b_seed % (1 << 47))))
     product = times(a, b)
     for lane in 0..4 {
       expect (exact(a[lane]) * exact(b[lane]) - exact(product[lane])) % primes[lane] == 0

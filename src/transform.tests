@@ -1,11 +1,10 @@
-import arrays
 import random
 
 // Values are drawn from all that `forward` allows.
 fn any_values(edit rng: random.Rng, size: Int) -> List<Residues> {
   List.filled_by(
     size,
-    _ => arrays.map(residues.primes, prime => F64(rng.below(4 * Int(prime)) - 2 * Int(prime))),
+    _ => residues.for_each_prime(prime => F64(rng.below(4 * Int(prime)) - 2 * Int(prime))),
   )
 }
 
