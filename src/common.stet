@@ -15,6 +15,7 @@ pub fn greatest_divisor(n: Nat, known: [PrimePower]) -> List<PrimePower> {
   )
 }
 
+// allow(may-not-terminate): each call halves the list, or the exponent of its one prime.
 fn divisor_by_halves(n: Nat, known: [PrimePower]) -> List<PrimePower> {
   remainder = divide(n, known).remainder
   if remainder.is_zero() { return copy known }

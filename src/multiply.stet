@@ -21,9 +21,14 @@ const group_digits = 4
 const piece_groups = 256
 
 pub fn product(a: Nat, b: Nat) -> Nat {
-  if a.limbs.size < b.limbs.size { return product(b, a) }
-  if not suits_transform(a.limbs, b.limbs) { return a.mul(b) }
-  product_in_slices(a.limbs, b.limbs, cheapest_size(a.limbs, b.limbs))
+  (long, short) = if a.limbs.size < b.limbs.size {
+    (b.limbs[..], a.limbs[..])
+  } else {
+    (a.limbs[..], b.limbs[..])
+  }
+
+  if not suits_transform(long, short) { return a.mul(b) }
+  product_in_slices(long, short, cheapest_size(long, short))
 }
 
 pub fn square(a: Nat) -> Nat {

@@ -88,6 +88,7 @@ const leaf_words = 24
 const least_shared_words = 1024
 
 // Halving keeps the two sides of each multiplication alike in size, which fast methods need.
+// allow(may-not-terminate): each call halves the list.
 fn tree_product(words: [u64]) -> Nat {
   if words.size <= leaf_words { return leaf_product(words) }
 

@@ -44,6 +44,7 @@ pub fn add(terms: [Term], max_bits: Int) -> (List<Run>, Integer) fails Problem {
   (shared_factor, add_stretch(terms, max_bits, :real).total)
 }
 
+// allow(may-not-terminate): each call halves the list.
 fn add_stretch(terms: [Term], max_bits: Int, pass: Pass) -> Stretch fails Problem {
   if terms.size == 1 {
     total = Integer.from_int(if terms[0].is_negative { -1 } else { 1 })

@@ -13,6 +13,7 @@ const clearing_masks: List<u8> = List.filled_by(30, remainder => {
   if spokes.find(remainder) is some(bit) { ~(u8(1) << bit) } else { 0xff }
 })
 
+// allow(may-not-terminate): each call takes a square root.
 pub fn primes_up_to(last: Int) -> List<Int> {
   require last >= 0
 

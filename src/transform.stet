@@ -54,6 +54,7 @@ fn run(edit values: [Residues], other: [Residues], job: Job) {
 }
 
 // Going depth first keeps each block in a cache from when it first fits until it's joined again.
+// allow(may-not-terminate): each call is on a quarter of the values.
 fn run_block(edit values: [Residues], other: [Residues], block: Int, job: Job) {
   if values.size <= leaf_size { return run_leaf(edit values, other, block, job) }
 

@@ -36,6 +36,7 @@ pub fn factor(product: [Run]) -> List<PrimePower> {
   factor_windows(windows, sieve.primes_up_to(limit))
 }
 
+// allow(may-not-terminate): each call halves the list.
 fn factor_windows(windows: [Run], primes: [Int]) -> List<PrimePower> {
   if windows.is_empty() { return [] }
   if windows.size == 1 { return factor_window(windows[0], primes) }
