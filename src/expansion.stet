@@ -13,12 +13,16 @@ import ./runs { Run }
 import ./sizes
 
 pub fn whole(product: [Run], factor: Nat, max_bits: Int) -> Nat fails Problem {
+  claim if fails { Packed.expand never called }
+
   (numerator, _) = measure(product, factor, max_bits, :whole)
   multiply.product(numerator.expand(), factor)
 }
 
 // Returns the numerator and the denominator, in lowest terms.
 pub fn fraction(product: [Run], factor: Nat, max_bits: Int) -> (Nat, Nat) fails Problem {
+  claim if fails { Packed.expand never called }
+
   (numerator, denominator) = measure(product, factor, max_bits, :fraction)
   (multiply.product(numerator.expand(), factor), denominator.expand())
 }

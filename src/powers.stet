@@ -6,9 +6,17 @@ import ./runs { Factorial }
 pub data PrimePower { prime: Int, exponent: i128 }
 
 pub fn times(a: [PrimePower], b: [PrimePower]) -> List<PrimePower> {
+  claim every prime: Int {
+    exponent_of(result, prime) == exponent_of(a, prime) + exponent_of(b, prime)
+  }
+
   var product = List<PrimePower>(), i = 0, j = 0
   product.reserve(a.size + b.size)
   while i < a.size and j < b.size {
+    invariant every prime: Int {
+      exponent_of(product, prime) == exponent_of(a[..i], prime) + exponent_of(b[..j], prime)
+    }
+
     if a[i].prime < b[j].prime {
       product.push(a[i])
       i += 1
@@ -56,4 +64,8 @@ pub fn as_factorials(powers: [PrimePower]) -> List<Factorial> {
   }
 
   factorials
+}
+
+spec fn exponent_of(powers: [PrimePower], prime: Int) -> Int {
+  powers.sum(power => if power.prime == prime { power.exponent } else { 0 })
 }
