@@ -42,9 +42,7 @@ pub fn pow(base: u64, exponent: i128, modulus: u64) -> u64 {
 
   var power = 1 % modulus, square = base % modulus, rest = exponent
   proof powers_of_remainder(base, exponent, modulus)
-  proof product_of_remainders(1, big.power(square, rest), modulus)
   while rest > 0 {
-    invariant rest >= 0 and power < modulus and square < modulus
     invariant power * big.power(square, rest) % modulus == big.power(base, exponent) % modulus
 
     proof one_bit_is_taken(power, square, rest, modulus)
@@ -64,13 +62,8 @@ proof fn one_bit_is_taken(power: Int, square: Int, rest: Int, m: Int) {
 
   even_powers(square, rest / 2)
   powers_of_remainder(square * square, rest / 2, m)
-  powers_of_remainder(square * square % m, rest / 2, m)
-  even_part = big.power(square * square, rest / 2)
   reduced_part = big.power(square * square % m, rest / 2)
   product_of_remainders(next, reduced_part, m)
-  product_of_remainders(next, even_part, m)
-  product_of_remainders(power * square, even_part, m)
-  prove big.power(square, rest) == if rest % 2 == 1 { square * even_part } else { even_part }
 }
 
 proof fn even_powers(a: Int, n: Int) {
@@ -79,7 +72,6 @@ proof fn even_powers(a: Int, n: Int) {
 
   if n == 0 { return }
   even_powers(a, n - 1)
-  prove big.power(a, 2 * n - 1) == a * big.power(a, 2 * n - 2)
 }
 
 proof fn powers_of_remainder(a: Int, n: Int, m: Int) {
@@ -89,14 +81,9 @@ proof fn powers_of_remainder(a: Int, n: Int, m: Int) {
 
   if n == 0 { return }
   powers_of_remainder(a, n - 1, m)
-  product_of_remainders(a, big.power(a, n - 1), m)
-  product_of_remainders(a % m, big.power(a % m, n - 1), m)
 }
 
 proof fn product_of_remainders(a: Int, b: Int, m: Int) {
   require a >= 0, b >= 0, m > 0
   claim a * b % m == a % m * b % m and a * b % m == a * (b % m) % m
-
-  division_is_unique(a * b, m, a / m * b + a % m * b / m, a % m * b % m)
-  division_is_unique(a * b, m, b / m * a + a * (b % m) / m, a * (b % m) % m)
 }

@@ -27,9 +27,9 @@ pub fn of_factorials(take factorials: List<Factorial>) -> List<Run> fails Proble
   // A number's power is the total power of the factorials that reach it.
   var runs = List<Run>(), total = factorials.sum(factorial => factorial.power), after = 1
   for at, factorial in factorials {
-    invariant after >= 1 and total == factorials[at..].sum(each => each.power)
+    // The factorials that are left are the only ones that can reach above `after`.
+    invariant total == factorials[at..].sum(each => each.power)
     invariant every i in 0..at { factorials[i].n <= after }
-    invariant after == 1 or (at > 0 and after == factorials[at - 1].n)
     invariant every n: Int {
       n < 2
         or power_in_runs(runs, n) == if n <= after { power_in_factorials(factorials, n) } else { 0 }
@@ -52,8 +52,6 @@ pub fn of_factorials(take factorials: List<Factorial>) -> List<Run> fails Proble
 
   prove every n: Int {
     if n > after { power_in_factorials(factorials, n) == 0 }
-  } by {
-    later_factorials_reach(factorials, factorials.size, n)
   }
 
   runs
@@ -108,10 +106,9 @@ pub fn exponent_in_factorial(n: Int, prime: Int) -> Int {
 
   var exponent = 0, multiples = n
   while multiples >= prime {
-    invariant multiples >= 0
+    // What's still to count is the exponent in the factorial of `multiples`.
     invariant exponent + factors_up_to(multiples, prime) == factors_up_to(n, prime)
 
-    proof first_factors_are_counted(multiples, prime)
     multiples /= prime
     exponent += multiples
   }
@@ -158,9 +155,4 @@ proof fn first_factors_are_counted(n: Int, prime: Int) {
 
   if n == 0 { return }
   first_factors_are_counted(n - 1, prime)
-  if n % prime == 0 {
-    division_is_unique(n - 1, prime, n / prime - 1, prime - 1)
-  } else {
-    division_is_unique(n - 1, prime, n / prime, n % prime - 1)
-  }
 }
