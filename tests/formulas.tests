@@ -1,4 +1,4 @@
-import ../factorials { binomial, factorial, integer, product, ratio }
+import ../factorials { Problem, binomial, factorial, integer, product, ratio }
 import ./samples { Recipe }
 
 test "signs and exponents are those of the value" (recipe: Recipe) {
@@ -40,4 +40,12 @@ test "what has no answer is refused" {
   expect huge.times(integer(3)) fails :power_overflow
   expect huge.pow(Int.min_value()) fails :power_overflow
   expect product([huge, huge, huge.pow(-1)]).exponent_of(3) == Int.max_value()
+}
+
+test "each failure has a message" {
+  expect "{Problem.division_by_zero}" == "the formula divides by zero"
+  expect "{Problem.power_overflow}" == "a number is raised to a power that doesn't fit in an Int"
+  expect "{Problem.not_prime(4)}" == "4 isn't a prime"
+  expect "{Problem.zero}" == "the value is zero, which has no prime exponents"
+  expect "{Problem.not_whole}" == "the value isn't a whole number"
 }
