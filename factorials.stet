@@ -12,6 +12,7 @@ import ./src/powers
 import ./src/problem
 import ./src/runs { Factorial, Run }
 import ./src/series { Term }
+import ./src/sizes
 import ./src/wholeness
 import ./src/words
 
@@ -229,6 +230,10 @@ pub fn Sum.expand_fraction(self, max_bits: Natural) -> Fraction fails Problem {
 // Returns the sum as a formula times a number that has no prime of the formula's denominator.
 fn Sum.lowest_terms(self, max_bits: Natural) -> (Formula, Nat) fails Problem {
   if @rest.is_zero() { return (zero, Nat.from_u64(1)) }
+
+  // Canceling doesn't change the value, so one that's plainly too large needn't wait for it.
+  size = sizes.of_runs(@shared_factor.runs).plus(sizes.of_nat(@rest.magnitude))
+  if size.surely_exceeds(max_bits) { fail :too_large(max_bits) }
 
   // Canceling can't take more bits off the denominator than `rest` has. Saturating is harmless,
   // since a limit of 2^63 bits is already none.

@@ -13,6 +13,7 @@ import ./runs { Run }
 import ./sizes
 
 pub fn whole(product: [Run], factor: Nat, max_bits: Int) -> Nat fails Problem {
+  require not factor.is_zero()
   claim if fails { Packed.expand never called }
 
   (numerator, _) = measure(product, factor, max_bits, :whole)
@@ -21,6 +22,7 @@ pub fn whole(product: [Run], factor: Nat, max_bits: Int) -> Nat fails Problem {
 
 // Returns the numerator and the denominator, in lowest terms.
 pub fn fraction(product: [Run], factor: Nat, max_bits: Int) -> (Nat, Nat) fails Problem {
+  require not factor.is_zero()
   claim if fails { Packed.expand never called }
 
   (numerator, denominator) = measure(product, factor, max_bits, :fraction)
