@@ -10,9 +10,10 @@ import ./src/exponents
 import ./src/modular
 import ./src/powers
 import ./src/problem
-import ./src/runs { Factorial, Run }
+import ./src/runs { Run }
 import ./src/series { Term }
 import ./src/sizes
+import ./src/spans { Product, Span }
 import ./src/wholeness
 import ./src/words
 
@@ -35,66 +36,82 @@ pub type Sign = Int where -1 <= it <= 1
 
 // A product or a ratio of factorials and integers. Building one multiplies nothing, and takes no
 // longer for large numbers than for small ones.
-pub type Formula { pub readonly sign: Sign, runs: List<Run> }
+pub type Formula { pub readonly sign: Sign, magnitude: Product }
 
-const zero = Formula { sign: 0, runs: [] }
+fn zero() -> Formula { Formula { sign: 0, magnitude: Product.one() } }
 
 // Returns n!.
-pub fn factorial(n: Natural) -> Formula { ratio([n], []) }
+pub fn factorial(n: Natural) -> Formula { Formula { sign: 1, magnitude: Product.range(0, n) } }
 
 // Returns the product of the factorials of `above`, divided by the product of those of `below`.
 pub fn ratio(above: [Natural], below: [Natural]) -> Formula {
-  factorials =
-    above.map(n => Factorial { n, power: 1 }) + below.map(n => Factorial { n, power: -1 })
-  canceled = runs.of_factorials(factorials) catch _ {
-    panic("no power is larger than the number of factorials")
-  }
-
-  Formula { sign: 1, runs: canceled }
+  var all = List<Span>()
+  all.reserve_exact(above.size + below.size)
+  for n in above { all.push(Span { after: 0, last: n, power: 1 }) }
+  for n in below { all.push(Span { after: 0, last: n, power: -1 }) }
+  weight = u64(all.size)
+  Formula { sign: 1, magnitude: Product.of_spans(all, weight, below.is_empty()) }
 }
 
 // Returns the number of ways to choose k of n things, which is 0 if k is negative or above n.
 pub fn binomial(n: Natural, k: Int) -> Formula {
-  if 0 <= k <= n { ratio([n], [k, n - k]) } else { zero }
+  if 0 <= k <= n { Formula { sign: 1, magnitude: Product.binomial(n, k) } } else { zero() }
 }
 
 // Returns n itself.
-pub fn integer(n: Int) -> Formula {
-  if n == 0 { return zero }
+pub inline fn integer(n: Int) -> Formula {
+  if -1 <= n <= 1 { return Formula { sign: n, magnitude: Product.one() } }
 
   // The least Int is -(2^63), whose magnitude isn't an Int.
   if n == Int.min_value() {
-    return Formula { sign: -1, runs: [Run { after: 1, last: 2, power: 63 }] }
+    return Formula { sign: -1, magnitude: Product.of_runs([Run { after: 1, last: 2, power: 63 }]) }
   }
 
-  Formula { ..ratio([n.abs()], [n.abs() - 1]), sign: n.sign() }
+  Formula { sign: n.sign(), magnitude: Product.range(n.abs() - 1, n.abs()) }
 }
 
-// Returns the product of the formulas, which is 1 if there are none. For more than a few, this is
-// faster than calling `times` for each.
+// Returns the product of the formulas, which is 1 if there are none.
 pub fn product(formulas: [Formula]) -> Formula fails Problem {
   var sign: Sign = 1
   for formula in formulas { sign *= formula.sign }
-  if sign == 0 { return zero }
-  factorials = formulas.flat_map(formula => runs.as_factorials(formula.runs))
-  Formula { sign, runs: runs.of_factorials(factorials) }
+  if sign == 0 { return zero() }
+
+  var magnitude = Product.one()
+  for formula in formulas {
+    magnitude.absorb(formula.magnitude, 1) catch _ {
+      // A power that overflows on the way may be canceled by a later formula.
+      factorials = formulas.flat_map(each => spans.as_factorials(each.magnitude.spans()))
+      return Formula { sign, magnitude: Product.of_runs(runs.of_factorials(factorials)) }
+    }
+  }
+
+  Formula { sign, magnitude }
 }
 
-pub fn Formula.times(self, other: Formula) -> Formula fails Problem { product([self, other]) }
+// Returns this formula times another. In `total = total.times(factor)`, the total isn't copied.
+pub inline fn Formula.times(take self, other: Formula) -> Formula fails Problem {
+  @sign *= other.sign
+  if @sign == 0 { return zero() }
+  @magnitude.absorb(other.magnitude, 1)
+  self
+}
 
 // Returns this formula divided by another, exactly.
-pub fn Formula.over(self, divisor: Formula) -> Formula fails Problem {
+pub fn Formula.over(take self, divisor: Formula) -> Formula fails Problem {
   if divisor.sign == 0 { fail :division_by_zero }
-  if @sign == 0 { return zero }
-  Formula { sign: @sign * divisor.sign, runs: runs.quotient(@runs, divisor.runs) }
+  if @sign == 0 { return zero() }
+  @sign *= divisor.sign
+  @magnitude.absorb(divisor.magnitude, -1)
+  self
 }
 
 // Raises the formula to a power, which may be negative. Anything to the power 0 is 1.
-pub fn Formula.pow(self, power: Int) -> Formula fails Problem {
+pub inline fn Formula.pow(take self, power: Int) -> Formula fails Problem {
   if power == 0 { return integer(1) }
   if @sign == 0 and power < 0 { fail :division_by_zero }
-  sign = if power % 2 == 0 { @sign.abs() } else { @sign }
-  Formula { sign, runs: runs.of_factorials(runs.as_factorials(@runs, power)) }
+  if power % 2 == 0 { @sign = @sign.abs() }
+  @magnitude.raise(power)
+  self
 }
 
 // Returns a prime's exponent, which is negative if the prime is left in the denominator. This takes
@@ -102,17 +119,19 @@ pub fn Formula.pow(self, power: Int) -> Formula fails Problem {
 pub fn Formula.exponent_of(self, prime: Int) -> i128 fails Problem {
   if not words.is_prime(prime) { fail :not_prime(prime) }
   if @sign == 0 { fail :zero }
-  runs.exponent_in(@runs, prime)
+  @magnitude.exponent_of(prime)
 }
 
 // Returns every prime whose exponent isn't 0, in rising order.
 pub fn Formula.prime_powers(self) -> List<PrimePower> fails Problem {
   if @sign == 0 { fail :zero }
-  exponents.list(@runs)
+  exponents.list(@magnitude.runs())
 }
 
 // Returns whether the value is a whole number, which is when no prime has a negative exponent.
-pub fn Formula.is_whole(self) -> Bool { wholeness.is_whole(@runs) }
+pub fn Formula.is_whole(self) -> Bool {
+  @magnitude.is_plainly_whole or wholeness.is_whole(@magnitude.runs())
+}
 
 // Returns whether dividing by `divisor` gives a whole number.
 pub fn Formula.is_divisible_by(self, divisor: Formula) -> Bool fails Problem {
@@ -124,7 +143,7 @@ pub fn Formula.is_divisible_by(self, divisor: Formula) -> Bool fails Problem {
 pub fn Formula.trailing_zeros(self, base: Base = 10) -> i128 fails Problem {
   if @sign == 0 { fail :zero }
   if not @is_whole() { fail :not_whole }
-  times_divisible(@runs, base)
+  times_divisible(@magnitude, base)
 }
 
 // Returns the value modulo `modulus`, which needn't be a prime. The value has to be whole. The
@@ -133,13 +152,13 @@ pub fn Formula.remainder(self, modulus: Modulus) -> Int fails Problem {
   if not @is_whole() { fail :not_whole }
 
   // Looking at the modulus's own primes can save visiting all the others.
-  if @sign == 0 or modulus == 1 or times_divisible(@runs, modulus) > 0 { return 0 }
-  (@sign * Int(modular.remainder(@runs, u64(modulus)))).floor_mod(modulus)
+  if @sign == 0 or modulus == 1 or times_divisible(@magnitude, modulus) > 0 { return 0 }
+  (@sign * Int(modular.remainder(@magnitude.runs(), u64(modulus)))).floor_mod(modulus)
 }
 
-fn times_divisible(whole: [Run], divisor: Base) -> i128 {
-  counts = exponents.list(integer(divisor).runs)
-    .map(needed => { runs.exponent_in(whole, needed.prime) / needed.exponent })
+fn times_divisible(whole: Product, divisor: Base) -> i128 {
+  counts = exponents.list(integer(divisor).magnitude.runs())
+    .map(needed => { whole.exponent_of(needed.prime) / needed.exponent })
 
   counts.min() else panic("a number above 1 has a prime factor")
 }
@@ -168,7 +187,7 @@ pub fn Formula.expand_fraction(self, max_bits: Natural) -> Fraction fails Proble
 
 fn Formula.expand_times(self, factor: Nat, max_bits: Natural) -> Integer fails Problem {
   if @sign == 0 { return Integer.from_int(0) }
-  Integer.from_sign_and_magnitude(@sign < 0, expansion.whole(@runs, factor, max_bits))
+  Integer.from_sign_and_magnitude(@sign < 0, expansion.whole(@magnitude.runs(), factor, max_bits))
 }
 
 fn Formula.expand_fraction_times(self, factor: Nat, max_bits: Natural) -> Fraction fails Problem {
@@ -178,7 +197,7 @@ fn Formula.expand_fraction_times(self, factor: Nat, max_bits: Natural) -> Fracti
     return Fraction { numerator: Integer.from_int(0), denominator: Nat.from_u64(1) }
   }
 
-  (numerator, denominator) = expansion.fraction(@runs, factor, max_bits)
+  (numerator, denominator) = expansion.fraction(@magnitude.runs(), factor, max_bits)
   Fraction { numerator: Integer.from_sign_and_magnitude(@sign < 0, numerator), denominator }
 }
 
@@ -197,7 +216,7 @@ pub fn sum(terms: [Formula], max_bits: Natural) -> Sum fails Problem {
   var nonzero = List<Term>()
   for term in terms {
     if term.sign != 0 {
-      nonzero.push(Term { is_negative: term.sign < 0, runs: term.runs })
+      nonzero.push(Term { is_negative: term.sign < 0, spans: term.magnitude.spans() })
     }
   }
 
@@ -207,7 +226,7 @@ pub fn sum(terms: [Formula], max_bits: Natural) -> Sum fails Problem {
 
   if max_bits == 0 { fail :too_large(max_bits) }
   (shared_runs, rest) = series.add(nonzero, max_bits)
-  Sum { shared_factor: Formula { sign: 1, runs: shared_runs }, rest }
+  Sum { shared_factor: Formula { sign: 1, magnitude: Product.of_runs(shared_runs) }, rest }
 }
 
 // Multiplies the sum out, with the same limit and failures as `Formula.expand`, except that a
@@ -229,23 +248,22 @@ pub fn Sum.expand_fraction(self, max_bits: Natural) -> Fraction fails Problem {
 
 // Returns the sum as a formula times a number that has no prime of the formula's denominator.
 fn Sum.lowest_terms(self, max_bits: Natural) -> (Formula, Nat) fails Problem {
-  if @rest.is_zero() { return (zero, Nat.from_u64(1)) }
+  if @rest.is_zero() { return (zero(), Nat.from_u64(1)) }
 
   // Canceling doesn't change the value, so one that's plainly too large needn't wait for it.
-  size = sizes.of_runs(@shared_factor.runs).plus(sizes.of_nat(@rest.magnitude))
+  shared_runs = @shared_factor.magnitude.runs()
+  size = sizes.of_runs(shared_runs).plus(sizes.of_nat(@rest.magnitude))
   if size.surely_exceeds(max_bits) { fail :too_large(max_bits) }
 
   // Canceling can't take more bits off the denominator than `rest` has. Saturating is harmless,
   // since a limit of 2^63 bits is already none.
   reach = max_bits.saturating_add(@rest.magnitude.bit_length())
-  shared_powers = expansion.powers_within(@shared_factor.runs, reach) catch _ {
-    fail :too_large(max_bits)
-  }
+  shared_powers = expansion.powers_within(shared_runs, reach) catch _ { fail :too_large(max_bits) }
 
   canceled = common.greatest_divisor(@rest.magnitude, powers.denominator(shared_powers))
-  factorials = runs.as_factorials(@shared_factor.runs) + powers.as_factorials(canceled)
+  factorials = runs.as_factorials(shared_runs) + powers.as_factorials(canceled)
   (
-    Formula { sign: @rest.sign(), runs: runs.of_factorials(factorials) },
+    Formula { sign: @rest.sign(), magnitude: Product.of_runs(runs.of_factorials(factorials)) },
     common.divide(@rest.magnitude, canceled).quotient,
   )
 }

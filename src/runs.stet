@@ -83,10 +83,6 @@ pub fn as_factorials(runs: [Run], power: Int = 1) -> List<Factorial> {
   factorials
 }
 
-pub fn quotient(dividend: [Run], divisor: [Run]) -> List<Run> fails Problem {
-  of_factorials(as_factorials(dividend) + as_factorials(divisor, -1))
-}
-
 // Returns a prime's exponent in the product of the runs. It can't overflow, since the runs together
 // have fewer than 2^63 factors of any prime, and no power is beyond 2^63.
 pub fn exponent_in(runs: [Run], prime: Int) -> i128 {

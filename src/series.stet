@@ -13,8 +13,9 @@ import ./powers { PrimePower }
 import ./problem { Problem }
 import ./runs { Run }
 import ./sizes
+import ./spans { Span }
 
-pub data Term { is_negative: Bool, runs: [Run] }
+pub data Term { is_negative: Bool, spans: [Span] }
 
 // The sum of some neighboring terms. Every field is of the terms divided by their shared factor,
 // which leaves whole numbers that have no prime in common.
@@ -38,7 +39,7 @@ pub fn add(terms: [Term], max_bits: Int) -> (List<Run>, Integer) fails Problem {
 
   rehearsed = add_stretch(terms, max_bits, :rehearsal)
   shared_factor = runs.of_factorials(
-    runs.as_factorials(terms[0].runs) + powers.as_factorials(powers.inverse(rehearsed.first))
+    spans.as_factorials(terms[0].spans) + powers.as_factorials(powers.inverse(rehearsed.first))
   )
 
   (shared_factor, add_stretch(terms, max_bits, :real).total)
@@ -52,7 +53,7 @@ fn add_stretch(terms: [Term], max_bits: Int, pass: Pass) -> Stretch fails Proble
   }
 
   (low, high) = (terms[..terms.size / 2], terms[terms.size / 2..])
-  step_runs = runs.quotient(high[0].runs, low[low.size - 1].runs)
+  step_runs = spans.quotient(high[0].spans, low[low.size - 1].spans)
   step = expansion.powers_within(step_runs, max_bits)
   if terms.size < least_shared_terms {
     return join(

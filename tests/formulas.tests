@@ -1,4 +1,5 @@
 import ../factorials { Problem, binomial, factorial, integer, product, ratio }
+import ./plain
 import ./samples { Recipe }
 
 test "signs and exponents are those of the value" (recipe: Recipe) {
@@ -48,4 +49,31 @@ test "each failure has a message" {
   expect "{Problem.not_prime(4)}" == "4 isn't a prime"
   expect "{Problem.zero}" == "the value is zero, which has no prime exponents"
   expect "{Problem.not_whole}" == "the value isn't a whole number"
+}
+
+test "a long chain of products and quotients, in no order" {
+  var chain = integer(1), value = plain.integer(1)
+  for k in 0..300 {
+    (above, below) = (k * 37 % 101 + 1, k * 53 % 89 + 1)
+    chain = chain.times(integer(above)).over(integer(below))
+    value = value.times(plain.integer(above)).over(plain.integer(below))
+  }
+
+  expect chain.expand_fraction(value.bits()).numerator == value.numerator
+  expect chain.expand_fraction(value.bits()).denominator == value.denominator.magnitude
+}
+
+test "a power only overflows if it does once all is canceled" {
+  largest = Int.max_value()
+  expect integer(3).pow(largest).times(integer(5).pow(largest)).exponent_of(5) == largest
+  expect ratio([9, 9], [9]).pow(largest).exponent_of(7) == largest
+  expect ratio([9, 9], [8]).pow(largest) fails :power_overflow
+  expect integer(3).pow(-1).over(integer(3).pow(Int.min_value())).exponent_of(3) == largest
+  expect integer(1).over(integer(3).pow(Int.min_value())) fails :power_overflow
+}
+
+test "a formula is unchanged by what's made from it" {
+  six = factorial(3)
+  expect six.times(six).over(six.pow(3)).exponent_of(3) == -1
+  expect six.exponent_of(3) == 1
 }
