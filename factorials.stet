@@ -13,6 +13,7 @@ import ./src/problem
 import ./src/runs { Run }
 import ./src/series { Term }
 import ./src/sizes
+import ./src/small
 import ./src/spans { Product, Span }
 import ./src/wholeness
 import ./src/words
@@ -119,7 +120,7 @@ pub inline fn Formula.pow(take self, power: Int) -> Formula fails Problem {
 pub fn Formula.exponent_of(self, prime: Int) -> i128 fails Problem {
   if not words.is_prime(prime) { fail :not_prime(prime) }
   if @sign == 0 { fail :zero }
-  @magnitude.exponent_of(prime)
+  small.exponent_in(@magnitude.spans(), prime)
 }
 
 // Returns every prime whose exponent isn't 0, in rising order.
@@ -130,7 +131,8 @@ pub fn Formula.prime_powers(self) -> List<PrimePower> fails Problem {
 
 // Returns whether the value is a whole number, which is when no prime has a negative exponent.
 pub fn Formula.is_whole(self) -> Bool {
-  @magnitude.is_plainly_whole or wholeness.is_whole(@magnitude.runs())
+  @magnitude.is_plainly_whole
+    or (small.is_whole(@magnitude.spans()) else wholeness.is_whole(@magnitude.runs()))
 }
 
 // Returns whether dividing by `divisor` gives a whole number.
@@ -151,16 +153,25 @@ pub fn Formula.trailing_zeros(self, base: Base = 10) -> i128 fails Problem {
 pub fn Formula.remainder(self, modulus: Modulus) -> Int fails Problem {
   if not @is_whole() { fail :not_whole }
 
-  // Looking at the modulus's own primes can save visiting all the others.
-  if @sign == 0 or modulus == 1 or times_divisible(@magnitude, modulus) > 0 { return 0 }
-  (@sign * Int(modular.remainder(@magnitude.runs(), u64(modulus)))).floor_mod(modulus)
+  if @sign == 0 or modulus == 1 { return 0 }
+  found = Int(small.remainder(@magnitude.spans(), u64(modulus)) else @large_remainder(modulus))
+  if @sign < 0 and found > 0 { modulus - found } else { found }
 }
 
-fn times_divisible(whole: Product, divisor: Base) -> i128 {
-  counts = exponents.list(integer(divisor).magnitude.runs())
-    .map(needed => { whole.exponent_of(needed.prime) / needed.exponent })
+fn Formula.large_remainder(self, modulus: Base) -> u64 {
+  // Looking at the modulus's own primes can save visiting all the others.
+  if times_divisible(@magnitude, modulus) > 0 { return 0 }
+  modular.remainder(@magnitude.runs(), u64(modulus))
+}
 
-  counts.min() else panic("a number above 1 has a prime factor")
+inline fn times_divisible(whole: Product, divisor: Base) -> i128 {
+  var least = i128.max_value()
+  words.each_prime_power(divisor, (prime, needed) => {
+    exponent = small.exponent_in(whole.spans(), prime)
+    least = min(least, if needed == 1 { exponent } else { exponent / needed })
+  })
+
+  least
 }
 
 // A number in lowest terms, whose denominator is positive.
@@ -176,6 +187,10 @@ Fraction is Shown {
 // not counting its sign, and with `not_whole` if it's a fraction. A fraction whose numerator is too
 // large may get either. Both are decided before any long multiplication.
 pub fn Formula.expand(self, max_bits: Natural) -> Integer fails Problem {
+  if @sign != 0 and small.expand(@magnitude.spans(), max_bits) is some(value) {
+    return Integer.from_sign_and_magnitude(@sign < 0, value)
+  }
+
   @expand_times(Nat.from_u64(1), max_bits)
 }
 

@@ -142,14 +142,3 @@ pub inline fn Product.raise(edit self, power: Int) fails Problem {
     self = Product.of_runs(runs.of_factorials(runs.as_factorials(@runs(), power)))
   }
 }
-
-// Returns a prime's exponent. It can't overflow, for the same reason as `runs.exponent_in`.
-pub fn Product.exponent_of(self, prime: Int) -> i128 {
-  require prime >= 2
-
-  @spans().sum(span => {
-    i128(span.power) * (
-      runs.exponent_in_factorial(span.last, prime) - runs.exponent_in_factorial(span.after, prime)
-    )
-  })
-}

@@ -61,6 +61,31 @@ fn passes_miller_rabin(ring: Montgomery, base: u64) -> Bool {
   false
 }
 
+// Calls `use` with each prime that divides n and its exponent, in rising order. A number whose
+// primes are small, as a base's usually are, needs no list and no test.
+pub inline fn each_prime_power(n: Int, use: fn(Int, Int)) {
+  require n >= 1
+
+  twos = n.trailing_zeros()
+  if twos > 0 { use(2, twos) }
+  var rest = n >> twos, divisor = 3
+  while divisor < trial_limit and divisor * divisor <= rest {
+    var count = 0
+    while rest % divisor == 0 { (rest, count) = (rest / divisor, count + 1) }
+    if count > 0 { use(divisor, count) }
+    divisor += 2
+  }
+
+  if divisor * divisor <= rest {
+    primes = prime_factors(rest).sorted()
+    for repeats in primes.chunks_by(prime => prime) { use(repeats[0], repeats.size) }
+  } else if rest > 1 {
+    use(rest, 1)
+  }
+}
+
+const trial_limit = 64
+
 // Returns the primes whose product is n, in no particular order.
 pub fn prime_factors(n: Int) -> List<Int> {
   require n >= 1

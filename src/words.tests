@@ -39,3 +39,16 @@ test "the hardest numbers to split have only large primes" {
 test "any number is the product of its factors" (n: Int) {
   if n >= 1 { expect is_factored(n) }
 }
+
+test "each prime comes once, with its exponent" (large: Int, small: u16) {
+  for n in [large, small] {
+    if n < 1 { continue }
+    var found = List<Int>()
+    each_prime_power(n, (prime, count) => {
+      expect not found.has(prime)
+      found.grow_by(count, prime)
+    })
+
+    expect found == prime_factors(n).sorted()
+  }
+}

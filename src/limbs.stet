@@ -1,0 +1,46 @@
+// Loops over the 64-bit limbs of numbers, lowest first, that work in place.
+
+import big { Nat }
+
+// Returns `a * b + c`, as its low word and its high one. Those always hold it.
+pub inline fn wide_product(a: u64, b: u64, c: u64) -> (u64, u64) {
+  low = a *% b +% c
+  (low, a.mul_high(b) +% u64(low < c))
+}
+
+// Multiplies a number by a word, and returns the limb that's carried out.
+pub inline fn scale(edit number: [u64], word: u64) -> u64 {
+  var carry: u64 = 0
+  for edit limb in number { (limb, carry) = wide_product(limb, word, carry) }
+  carry
+}
+
+// Adds `number * word` to `total`, and returns the limb that's carried out.
+pub inline fn add_scaled(edit total: [u64], number: [u64], word: u64) -> u64 {
+  require total.size == number.size
+
+  var carry: u64 = 0
+  for at in 0..total.size {
+    (low, high) = wide_product(number[at], word, total[at])
+    sum = low +% carry
+    (total[at], carry) = (sum, high +% u64(sum < carry))
+  }
+
+  carry
+}
+
+// Sets `product` to `a * b`, the way that's taught in school.
+pub simd fn multiply(edit product: [u64], a: [u64], b: [u64]) {
+  require product.size == a.size + b.size
+
+  product[..a.size].fill(0)
+  for at, word in b {
+    product[at + a.size] = add_scaled(edit product[at..at + a.size], a, word)
+  }
+}
+
+// Makes a number of limbs that may have zeros at the top.
+pub inline fn trimmed(take limbs: List<u64>) -> Nat {
+  while limbs.last() == 0 { _ = limbs.pop() }
+  Nat { limbs }
+}

@@ -1,0 +1,270 @@
+// Finds the exponents of a formula whose numbers are all small, 32 primes at a time.
+//
+// Such a formula takes well under a microsecond, so nothing here sorts, sieves or allocates.
+
+import big { Nat }
+import masks
+import ./limbs
+import ./modular
+import ./runs
+import ./sieve
+import ./spans { Span }
+
+// A formula is small if its numbers are below this, and its exponents surely fit in an i16.
+pub const number_limit = 4096
+
+const row_count = 18
+
+// Each lane is for one prime. Rows are added modulo 2^16, which is exact since the totals fit.
+type Row = [i16; 32]
+
+// These reach a little beyond `number_limit`, to fill the last row.
+pub const primes: List<u16> = sieve.primes_up_to(4300)[..32 * row_count].map(prime => u16(prime))
+
+// The exponents of the first row's primes in n!, for each n.
+const first_rows: List<Row> = List.filled_by(number_limit, n => {
+  var row = [i16(0); 32]
+  for lane in 0..32 { row[lane] = i16(runs.exponent_in_factorial(n, primes[lane])) }
+  row
+})
+
+// The later primes are above the square root of `number_limit`, so an exponent in n! is just n / p.
+// That's `n * multiplier >> (16 + shift)`, where all of a row's primes share the shift.
+type Divisors { multipliers: [u16; 32], shift: Int where 0 <= it < 16 }
+
+const divisors: List<Divisors> = List.filled_by(row_count, row => {
+  shift = u64(primes[32 * row] - 1).bit_width() - 1
+  var multipliers = [u16(0); 32]
+  for lane in 0..32 {
+    multipliers[lane] = u16((1 << (16 + shift)).ceil_div(primes[32 * row + lane]))
+  }
+
+  Divisors { multipliers, shift }
+})
+
+// How many primes there are up to each n.
+const prime_counts: List<u16> =
+  List.filled_by(number_limit, n => u16(primes.partition_point(prime => prime <= n)))
+
+// The rows from `size` on are zeros.
+pub type Exponents { rows: [Row; row_count] = [[0; 32]; row_count], size: Int = 1 }
+  where 1 <= size <= row_count
+
+pub inline fn Exponents.new() -> Exponents { Exponents {} }
+
+// Returns the largest number in the spans, or none if they aren't small.
+pub inline fn largest_number(product: [Span]) -> Int? {
+  var largest = 0, reach = 0
+  for span in product {
+    if span.last >= number_limit or not -(1 << 15) < span.power < 1 << 15 { return none }
+
+    // A prime divides k consecutive numbers fewer than k times, plus the times for any one of them.
+    reach += span.power.abs() * (span.last - span.after + 12)
+    if reach >= 1 << 15 { return none }
+    largest = max(largest, span.last)
+  }
+
+  largest
+}
+
+inline fn rows_for(n: Int) -> Int { (Int(prime_counts[n]) + 31) >> 5 }
+
+inline fn quotients(n: Int, by: Divisors) -> Row {
+  var row = [i16(0); 32]
+  for lane in 0..32 {
+    row[lane] = i16.wrap(u16((u32(by.multipliers[lane]) * u32(u16.wrap(n))) >> 16) >> by.shift)
+  }
+
+  row
+}
+
+inline fn add_difference(edit total: Row, above: Row, below: Row, power: Int) {
+  for lane in 0..32 {
+    total[lane] +%= (above[lane] -% below[lane]) *% i16.wrap(power)
+  }
+}
+
+// Multiplies by a product whose spans are small, and whose largest number is `largest`.
+pub inline fn Exponents.add(edit self, product: [Span], largest: Int) {
+  var first = @rows[0]
+  for span in product {
+    add_difference(edit first, first_rows[span.last], first_rows[span.after], span.power)
+  }
+
+  @rows[0] = first
+  @size = max(@size, rows_for(largest))
+  for at in 1..@size {
+    var row = @rows[at]
+    for span in product {
+      (above, below) = (quotients(span.last, divisors[at]), quotients(span.after, divisors[at]))
+      add_difference(edit row, above, below, span.power)
+    }
+
+    @rows[at] = row
+  }
+}
+
+// Returns every bit that's set in the exponent of any odd prime, and the sign bit if any exponent
+// is negative.
+inline fn Exponents.bits_in_use(self) -> i16 {
+  var any = @rows[0], bits: i16 = 0
+  any[0] &= i16.min_value()
+  for at in 1..@size {
+    for lane in 0..32 { any[lane] |= @rows[at][lane] }
+  }
+
+  for lane in 0..32 { bits |= any[lane] }
+  bits
+}
+
+// Each bank has the primes of two rows, and then a 1, which is where an empty mask points.
+const banks: List<[u64; 65]> = List.filled_by(row_count / 2, bank => {
+  var items = [u64(1); 65]
+  for at in 0..64 { items[at] = primes[64 * bank + at] }
+  items
+})
+
+// Six of the primes in these first banks fit in a word, and five of the others.
+const banks_of_six = 4
+
+// Calls `use` with words whose product is that of the odd primes whose exponents have this bit set.
+inline fn Exponents.each_word(self, bit: Int, use: fn(u64)) {
+  require 0 <= bit < 15
+
+  flag = i16(1) << bit
+  for bank in 0..(@size + 1) / 2 {
+    low = masks.bitmask_x32(lane => @rows[2 * bank][lane] & flag != 0)
+    high = masks.bitmask_x32(lane => @rows[2 * bank + 1][lane] & flag != 0)
+    var chosen = ((u64(high) << 32) | low) & ~u64(bank == 0)
+    while chosen != 0 {
+      var word: u64 = 1
+      for _ in 0..5 { word *%= next_prime(edit chosen, banks[bank]) }
+      if bank < banks_of_six { word *%= next_prime(edit chosen, banks[bank]) }
+      use(word)
+    }
+  }
+}
+
+inline fn next_prime(edit chosen: u64, bank: [u64; 65]) -> u64 {
+  prime = bank[chosen.trailing_zeros()]
+  chosen &= chosen -% 1
+  prime
+}
+
+// Sixteen times each prime's base-2 logarithm, rounded up.
+const logarithms: List<Row> = List.filled_by(row_count, row => {
+  var scaled = [i16(0); 32]
+  for lane in 0..32 {
+    scaled[lane] = i16(Nat.from_u64(primes[32 * row + lane]).pow(16).bit_length())
+  }
+
+  scaled
+})
+
+// Returns a number of bits that a whole value surely fits in.
+pub inline fn Exponents.most_bits(self) -> Int {
+  var sums = [i32(0); 32], total: i32 = 0
+  for at in 0..@size {
+    for lane in 0..32 {
+      sums[lane] +%= i32(@rows[at][lane]) * i32(logarithms[at][lane])
+    }
+  }
+
+  // No exponent in n! is above n / (p - 1), so this is far from overflowing.
+  for lane in 0..32 { total +%= sums[lane] }
+  Int(total) / 16 + 1
+}
+
+// A value of more bits than this is multiplied out faster by a tree.
+pub const most_expanded_bits = 16_384
+
+// Returns the limbs of a whole value of at most `bits` bits, without its factors of 2. They may
+// have zeros at the top.
+pub inline fn Exponents.odd_part(self, bits: Int) -> List<u64> {
+  var number = List<u64>()
+  number.reserve_exact(bits / 64 + 2)
+  number.push(1)
+  for bit in reverse 0..u16(@bits_in_use()).bit_width() {
+    if number.size == 1 and number[0] >> 32 == 0 {
+      number[0] *= number[0]
+    } else {
+      square(edit number)
+    }
+
+    @each_word(bit, word => {
+      carry = limbs.scale(edit number, word)
+      number.push(carry)
+      number.truncate(number.size - Int(carry == 0))
+    })
+  }
+
+  number
+}
+
+fn square(edit number: List<u64>) {
+  root = copy number
+  number.grow_to(2 * root.size, 0)
+  limbs.multiply(edit number, root, root)
+  if number.last() == 0 { _ = number.pop() }
+}
+
+// Returns the value of a product, unless it isn't small, isn't whole or may not fit in `max_bits`.
+pub simd fn expand(product: [Span], max_bits: Int) -> Nat? {
+  var exponents = Exponents.new()
+  exponents.add(product, try largest_number(product))
+  if exponents.bits_in_use() < 0 { return none }
+  bits = exponents.most_bits()
+  if bits > min(max_bits, most_expanded_bits) { return none }
+
+  var number = exponents.odd_part(bits)
+  twos = Int(exponents.rows[0][0])
+  carry = limbs.scale(edit number, u64(1) << (twos % 64))
+  number.push(carry)
+  if twos >= 64 { number.replace_range(0, 0, List.filled(twos / 64, 0)) }
+  limbs.trimmed(number)
+}
+
+// Returns whether a product is whole, unless it isn't small.
+pub simd fn is_whole(product: [Span]) -> Bool? {
+  var exponents = Exponents.new()
+  exponents.add(product, try largest_number(product))
+  exponents.bits_in_use() >= 0
+}
+
+// Returns the remainder of a whole product, unless it isn't small.
+pub simd fn remainder(whole: [Span], modulus: u64) -> u64? {
+  require modulus > 0
+
+  var exponents = Exponents.new(), total = 1 % modulus
+  exponents.add(whole, try largest_number(whole))
+  twos = exponents.rows[0][0]
+  for bit in reverse 0..u16(exponents.bits_in_use() | twos).bit_width() {
+    // Twice a remainder still fits in a word.
+    total = modular.times(total, total << Int((twos >> bit) & 1), modulus)
+    exponents.each_word(bit, word => { total = modular.times(total, word, modulus) })
+  }
+
+  total
+}
+
+// Returns a prime's exponent in n!, from a table if both are small.
+pub inline fn exponent_in_factorial(n: Int, prime: Int) -> Int {
+  require n >= 0, prime >= 2
+
+  if n < number_limit and prime <= primes[31] {
+    first_rows[n][Int(prime_counts[prime]) - 1]
+  } else {
+    runs.exponent_in_factorial(n, prime)
+  }
+}
+
+// Returns a prime's exponent in a product. It can't overflow, for the same reason as
+// `runs.exponent_in`.
+pub inline fn exponent_in(product: [Span], prime: Int) -> i128 {
+  require prime >= 2
+
+  product.sum(span => {
+    i128(span.power)
+      * (exponent_in_factorial(span.last, prime) - exponent_in_factorial(span.after, prime))
+  })
+}
