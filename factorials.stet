@@ -8,13 +8,16 @@ import ./src/common
 import ./src/expansion
 import ./src/exponents
 import ./src/modular
+import ./src/multiply
 import ./src/powers
 import ./src/problem
 import ./src/runs { Run }
-import ./src/series { Term }
+import ./src/series
 import ./src/sizes
 import ./src/small
 import ./src/spans { Product, Span }
+import ./src/stepping
+import ./src/steps { Term }
 import ./src/wholeness
 import ./src/words
 
@@ -229,9 +232,10 @@ pub type Sum { pub readonly shared_factor: Formula, pub readonly rest: Integer }
 // millionths of the limit.
 pub fn sum(terms: [Formula], max_bits: Natural) -> Sum fails Problem {
   var nonzero = List<Term>()
+  nonzero.reserve_exact(terms.size)
   for term in terms {
     if term.sign != 0 {
-      nonzero.push(Term { is_negative: term.sign < 0, spans: term.magnitude.spans() })
+      nonzero.push(Term { is_negative: term.sign < 0, magnitude: term.magnitude })
     }
   }
 
@@ -240,13 +244,21 @@ pub fn sum(terms: [Formula], max_bits: Natural) -> Sum fails Problem {
   }
 
   if max_bits == 0 { fail :too_large(max_bits) }
-  (shared_runs, rest) = series.add(nonzero, max_bits)
-  Sum { shared_factor: Formula { sign: 1, magnitude: Product.of_runs(shared_runs) }, rest }
+  (magnitude, rest) = stepping.add_short(nonzero, max_bits) else series.add(nonzero, max_bits)
+  Sum { shared_factor: Formula { sign: 1, magnitude }, rest }
 }
 
 // Multiplies the sum out, with the same limit and failures as `Formula.expand`, except that a
 // fraction may also get `too_large` for its denominator.
 pub fn Sum.expand(self, max_bits: Natural) -> Integer fails Problem {
+  room = max_bits - @rest.magnitude.bit_length()
+  if small.expand(@shared_factor.magnitude.spans(), room) is some(factor) {
+    return Integer.from_sign_and_magnitude(
+      @rest.negative,
+      multiply.product(factor, @rest.magnitude),
+    )
+  }
+
   (formula, factor) = @lowest_terms(max_bits)
   formula.expand_times(factor, max_bits)
 }

@@ -29,6 +29,27 @@ pub inline fn add_scaled(edit total: [u64], number: [u64], word: u64) -> u64 {
   carry
 }
 
+// Subtracts a number of the same size, and returns the borrow.
+pub inline fn subtract(edit total: [u64], number: [u64]) -> u64 {
+  require total.size == number.size
+
+  var borrow: u64 = 0
+  for at in 0..total.size {
+    difference = total[at] -% number[at]
+    next = u64(total[at] < number[at]) | u64(difference < borrow)
+    (total[at], borrow) = (difference -% borrow, next)
+  }
+
+  borrow
+}
+
+// Negates a number, modulo the power of 2 that its limbs hold.
+pub fn negate(edit number: [u64]) {
+  lowest = number.find_where(limb => limb != 0) else return
+  number[lowest] -= 1
+  for edit limb in number[lowest..] { limb = ~limb }
+}
+
 // Sets `product` to `a * b`, the way that's taught in school.
 pub simd fn multiply(edit product: [u64], a: [u64], b: [u64]) {
   require product.size == a.size + b.size

@@ -11,11 +11,10 @@ import ./multiply
 import ./packed { Packed }
 import ./powers { PrimePower }
 import ./problem { Problem }
-import ./runs { Run }
+import ./runs
 import ./sizes
-import ./spans { Span }
-
-pub data Term { is_negative: Bool, spans: [Span] }
+import ./spans { Product }
+import ./steps { Term }
 
 // The sum of some neighboring terms. Every field is of the terms divided by their shared factor,
 // which leaves whole numbers that have no prime in common.
@@ -34,15 +33,16 @@ type Pass = rehearsal | real
 const least_shared_terms = 64
 
 // Returns the shared factor, and what it has to be multiplied by to give the sum.
-pub fn add(terms: [Term], max_bits: Int) -> (List<Run>, Integer) fails Problem {
+pub fn add(terms: [Term], max_bits: Int) -> (Product, Integer) fails Problem {
   require not terms.is_empty()
 
   rehearsed = add_stretch(terms, max_bits, :rehearsal)
   shared_factor = runs.of_factorials(
-    spans.as_factorials(terms[0].spans) + powers.as_factorials(powers.inverse(rehearsed.first))
+    spans.as_factorials(terms[0].magnitude.spans())
+      + powers.as_factorials(powers.inverse(rehearsed.first))
   )
 
-  (shared_factor, add_stretch(terms, max_bits, :real).total)
+  (Product.of_runs(shared_factor), add_stretch(terms, max_bits, :real).total)
 }
 
 // allow(may-not-terminate): each call halves the list.
@@ -53,7 +53,7 @@ fn add_stretch(terms: [Term], max_bits: Int, pass: Pass) -> Stretch fails Proble
   }
 
   (low, high) = (terms[..terms.size / 2], terms[terms.size / 2..])
-  step_runs = spans.quotient(high[0].spans, low[low.size - 1].spans)
+  step_runs = spans.quotient(high[0].magnitude.spans(), low[low.size - 1].magnitude.spans())
   step = expansion.powers_within(step_runs, max_bits)
   if terms.size < least_shared_terms {
     return join(
@@ -77,7 +77,7 @@ fn join(low: Stretch, step: [PrimePower], high: Stretch, max_bits: Int, pass: Pa
   ratio = powers.times(powers.times(low.last, step), powers.inverse(high.first))
   (low_scale, high_scale) = (packed.denominator_of(ratio), packed.numerator_of(ratio))
 
-  log2 = log2_of_sum(low.log2 + low_scale.log2, high.log2 + high_scale.log2)
+  log2 = sizes.log2_of_sum(low.log2 + low_scale.log2, high.log2 + high_scale.log2)
   if not sizes.near(log2).surely_fits(max_bits) { fail :too_large(max_bits) }
 
   Stretch {
@@ -94,6 +94,3 @@ fn join(low: Stretch, step: [PrimePower], high: Stretch, max_bits: Int, pass: Pa
 fn scaled(total: Integer, scale: Packed) -> Integer {
   Integer.from_sign_and_magnitude(total.negative, multiply.product(total.magnitude, scale.expand()))
 }
-
-// Returns log2(2^a + 2^b), without working out either power.
-fn log2_of_sum(a: F64, b: F64) -> F64 { max(a, b) + (1.0 + (-(a - b).abs()).exp2()).log2() }

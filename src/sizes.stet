@@ -26,6 +26,16 @@ pub fn Logarithm.negated(self) -> Logarithm { Logarithm { ..self, estimate: -@es
 pub fn Logarithm.surely_exceeds(self, max_bits: Int) -> Bool { @estimate - @error >= F64(max_bits) }
 pub fn Logarithm.surely_fits(self, max_bits: Int) -> Bool { @estimate + @error < F64(max_bits) }
 
+// Returns log2(2^a + 2^b), without working out either power.
+pub fn log2_of_sum(a: F64, b: F64) -> F64 {
+  (larger, smaller) = (max(a, b), min(a, b))
+  if smaller == -F64.infinity() {
+    larger
+  } else {
+    larger + (1.0 + (smaller - larger).exp2()).log2()
+  }
+}
+
 // Uses Stirling's formula, and so looks at no prime.
 pub fn of_runs(product: [Run]) -> Logarithm {
   var total = Logarithm {}

@@ -9,6 +9,7 @@ import ./modular
 import ./runs
 import ./sieve
 import ./spans { Span }
+import ./steps { Factor }
 
 // A formula is small if its numbers are below this, and its exponents surely fit in an i16.
 pub const number_limit = 4096
@@ -47,7 +48,7 @@ const prime_counts: List<u16> =
   List.filled_by(number_limit, n => u16(primes.partition_point(prime => prime <= n)))
 
 // The rows from `size` on are zeros.
-pub type Exponents { rows: [Row; row_count] = [[0; 32]; row_count], size: Int = 1 }
+pub type Exponents { rows: [Row; row_count] = [[0; 32]; row_count], pub readonly size: Int = 1 }
   where 1 <= size <= row_count
 
 pub inline fn Exponents.new() -> Exponents { Exponents {} }
@@ -101,6 +102,20 @@ pub inline fn Exponents.add(edit self, product: [Span], largest: Int) {
     }
 
     @rows[at] = row
+  }
+}
+
+pub inline fn Exponents.twos(self) -> Int { @rows[0][0] }
+
+// Calls `use` with each prime whose exponent isn't 0, and that exponent.
+pub inline fn Exponents.each_power(self, use: fn(Int, Int)) {
+  for at in 0..@size {
+    var present = masks.bitmask_x32(lane => @rows[at][lane] != 0)
+    while present != 0 {
+      lane = present.trailing_zeros()
+      use(primes[32 * at + lane], @rows[at][lane])
+      present &= present - 1
+    }
   }
 }
 
@@ -217,7 +232,7 @@ pub simd fn expand(product: [Span], max_bits: Int) -> Nat? {
   if bits > min(max_bits, most_expanded_bits) { return none }
 
   var number = exponents.odd_part(bits)
-  twos = Int(exponents.rows[0][0])
+  twos = exponents.twos()
   carry = limbs.scale(edit number, u64(1) << (twos % 64))
   number.push(carry)
   if twos >= 64 { number.replace_range(0, 0, List.filled(twos / 64, 0)) }
@@ -245,6 +260,71 @@ pub simd fn remainder(whole: [Span], modulus: u64) -> u64? {
   }
 
   total
+}
+
+// A small number has at most one prime beyond the first row. This is its place among the primes,
+// or 0 if there's none.
+const later_primes: List<u16> = {
+  var places = List<u16>.filled(number_limit, 0)
+  for place in 32..primes.size {
+    for multiple in Int(primes[place])..number_limit by Int(primes[place]) {
+      places[multiple] = u16(place)
+    }
+  }
+
+  places
+}
+
+// Follows each prime's exponent through the steps of a series, from 0, and keeps its lowest.
+pub type Ledger {
+  first_row: Row = [0; 32],
+  least_first_row: Row = [0; 32],
+  // These are for the later primes. What's in the first row's places means nothing.
+  later: [i16; 32 * row_count] = [0; 32 * row_count],
+  least_later: [i16; 32 * row_count] = [0; 32 * row_count],
+  largest: Int = 0,
+  factor_count: Int = 0,
+}
+
+pub inline fn Ledger.new() -> Ledger { Ledger {} }
+
+// Takes a step. Returns false if a number isn't small, or if an exponent may no longer fit.
+pub inline fn Ledger.record(edit self, step: [Factor]) -> Bool {
+  var row = @first_row, largest = @largest, factor_count = @factor_count
+  for factor in step {
+    n = factor.number
+    if not 1 <= n < number_limit { return false }
+    add_difference(edit row, first_rows[n], first_rows[n - 1], factor.power)
+    @later[later_primes[n]] +%= i16.wrap(factor.power)
+    (largest, factor_count) = (max(largest, n), factor_count + factor.power.abs())
+  }
+
+  // Exponents only count at a term, once the whole step is taken.
+  (@first_row, @largest, @factor_count) = (row, largest, factor_count)
+  for lane in 0..32 {
+    @least_first_row[lane] = min(@least_first_row[lane], row[lane])
+  }
+
+  if largest >= primes[32] {
+    for factor in step {
+      place = later_primes[factor.number]
+      @least_later[place] = min(@least_later[place], @later[place])
+    }
+  }
+
+  // No small number has more than 11 prime factors.
+  11 * factor_count < 1 << 15
+}
+
+// Returns the series's first term, divided by the factor that all its terms share.
+pub inline fn Ledger.first_term(self) -> Exponents {
+  var first = Exponents { size: max(1, rows_for(@largest)) }
+  for lane in 0..32 { first.rows[0][lane] = 0 -% @least_first_row[lane] }
+  for at in 1..first.size {
+    for lane in 0..32 { first.rows[at][lane] = 0 -% @least_later[32 * at + lane] }
+  }
+
+  first
 }
 
 // Returns a prime's exponent in n!, from a table if both are small.

@@ -126,6 +126,20 @@ pub fn Product.absorb(edit self, other: Product, sign: Int) fails Problem {
   @is_plainly_whole = is_plainly_whole
 }
 
+// Returns this product times the powers of some different primes, unless a power may overflow.
+pub fn Product.times_primes(self, take primes: List<Span>) -> Product? {
+  var heaviest: u64 = 0
+  for span in primes { heaviest = max(heaviest, magnitude(span.power)) }
+  if i128(@weight) + heaviest > max_weight { return none }
+  primes.extend(@spans())
+  Product {
+    crowding_bits: crowding_bits_for(primes.size),
+    storage: :many(primes),
+    weight: @weight + heaviest,
+    is_plainly_whole: false,
+  }
+}
+
 pub inline fn Product.raise(edit self, power: Int) fails Problem {
   require power != 0
 

@@ -7,11 +7,16 @@ type Montgomery { modulus: u64, inverse: u64, one: u64 }
 fn Montgomery.new(odd: Int) -> Montgomery {
   require odd > 1, odd % 2 == 1
 
-  // An odd number is its own inverse in its low 3 bits, and each of Newton's steps doubles those.
   modulus = u64(odd)
-  var inverse = modulus
-  for _ in 0..5 { inverse = inverse *% (2 -% modulus *% inverse) }
-  Montgomery { modulus, inverse, one: u64(1).div_wide(0, modulus).1 }
+  Montgomery { modulus, inverse: inverse(modulus), one: u64(1).div_wide(0, modulus).1 }
+}
+
+// Returns the inverse of an odd number, modulo 2^64.
+pub inline fn inverse(odd: u64) -> u64 {
+  // The first guess is right in its low 5 bits, and each step doubles those.
+  var guess = (3 *% odd) ^ 2, error = 1 -% odd *% guess
+  for _ in 0..4 { (guess, error) = (guess *% (1 +% error), error *% error) }
+  guess
 }
 
 fn Montgomery.form_of(self, n: u64) -> u64 { (n % @modulus).div_wide(0, @modulus).1 }

@@ -51,3 +51,33 @@ pub fn of(recipe: Recipe) -> Sample {
 
   Sample { formula, value }
 }
+
+type Stride = Int where -3 <= it <= 3
+type Length = Int where 1 <= it <= 24
+type Start = low(u8) | high(u16) | huge(u32)
+
+// In term k, this is ((n + k * stride)! / n!)^power, where n is `start` plus 72.
+data Moving { start: Start, stride: Stride, power: Power }
+
+pub data Series { parts: List<Moving> where it.size <= 4, length: Length, signs: u32 }
+
+pub fn of_series(series: Series) -> List<Sample> {
+  List.filled_by(series.length, k => {
+    sign = if (series.signs >> k) & 1 == 1 { -1 } else { 1 }
+    var formula = factorials.integer(sign), value = plain.integer(sign)
+    for part in series.parts {
+      n = 72 + match part.start {
+        :low(start) => Int(start)
+        :high(start) => Int(start) % 5000
+        :huge(start) => Int(start)
+      }
+
+      end = n + k * part.stride
+      formula = formula.times(factorials.ratio([end], [n]).pow(part.power))
+      value =
+        value.times(plain.range_product(n, end).over(plain.range_product(end, n)).pow(part.power))
+    }
+
+    Sample { formula, value }
+  })
+}

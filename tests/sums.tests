@@ -1,7 +1,7 @@
 import big { Integer, Nat }
-import ../factorials { Formula, Fraction, binomial, factorial, integer, sum }
+import ../factorials { Formula, Fraction, Natural, binomial, factorial, integer, ratio, sum }
 import ./plain { Value }
-import ./samples { Recipe }
+import ./samples { Recipe, Sample, Series }
 
 const no_limit = Int.max_value()
 
@@ -25,19 +25,44 @@ test "the shared factor times the rest is the sum" (recipes: Recipes) {
 }
 
 test "all that's shared is pulled out, and the limit is on what's left" (recipes: Recipes) {
-  terms = recipes.map(recipe => samples.of(recipe).formula)
-  shared_factor = value_of(sum(terms, no_limit).shared_factor)
-  var common = Nat.zero(), total = Nat.zero()
-  for recipe in recipes {
-    left = samples.of(recipe).value.over(shared_factor)
+  check_sharing(recipes.map(samples.of))
+}
+
+fn check_sharing(series: [Sample]) {
+  terms = series.map(sample => sample.formula)
+  found = sum(terms, no_limit)
+  shared_factor = value_of(found.shared_factor)
+  var common = Nat.zero(), total = Nat.zero(), rest = Integer.from_int(0)
+  for sample in series {
+    left = sample.value.over(shared_factor)
     expect left.is_whole()
     (common, total) = (common.gcd(left.numerator.magnitude), total.add(left.numerator.magnitude))
+    rest = rest.add(left.numerator)
   }
 
+  expect found.rest == rest
   if total.is_zero() { return }
   expect common.to_u64() == 1
-  expect sum(terms, total.bit_length() + 1) succeeds
+  expect sum(terms, total.bit_length() + 1).rest == rest
   expect sum(terms, total.bit_length() - 1) fails :too_large(_)
+}
+
+test "so it is in a series whose terms are written alike" (series: Series) {
+  check_sharing(samples.of_series(series))
+}
+
+test "a Racah sum" {
+  terms = List.filled_by(9, k => {
+    below: List<Natural> = [k + 130, k + 3, k, k + 8, 8 - k, 141 - k, 20 - k]
+    var value = plain.factorial(k + 311).times(plain.integer(1 - k % 2 * 2))
+    for n in below { value = value.over(plain.factorial(n)) }
+    Sample { formula: ratio([k + 311], below).times(integer(-1).pow(k)), value }
+  })
+
+  check_sharing(terms)
+  var total = plain.integer(0)
+  for term in terms { total = total.plus(term.value) }
+  expect sum(terms.map(term => term.formula), no_limit).expand(no_limit) == total.numerator
 }
 
 test "gigantic terms that are nearly all shared" {
