@@ -29,6 +29,33 @@ pub inline fn add_scaled(edit total: [u64], number: [u64], word: u64) -> u64 {
   carry
 }
 
+// Adds a number that's no longer than `total`. The sum has to fit.
+pub fn add(edit total: [u64], number: [u64]) {
+  require number.size <= total.size
+
+  var carry: u64 = 0, at = number.size
+  for i in 0..number.size {
+    partial = total[i] +% number[i]
+    sum = partial +% carry
+    (total[i], carry) = (sum, u64(partial < number[i]) | u64(sum < partial))
+  }
+
+  while carry > 0 {
+    total[at] +%= 1
+    (carry, at) = (u64(total[at] == 0), at + 1)
+  }
+}
+
+// Subtracts a number that's no longer than `total`, and no larger.
+pub fn reduce(edit total: [u64], number: [u64]) {
+  var borrow = subtract(edit total[..number.size], number), at = number.size
+  while borrow > 0 {
+    borrow = u64(total[at] == 0)
+    total[at] -%= 1
+    at += 1
+  }
+}
+
 // Subtracts a number of the same size, and returns the borrow.
 pub inline fn subtract(edit total: [u64], number: [u64]) -> u64 {
   require total.size == number.size
@@ -58,6 +85,12 @@ pub simd fn multiply(edit product: [u64], a: [u64], b: [u64]) {
   for at, word in b {
     product[at + a.size] = add_scaled(edit product[at..at + a.size], a, word)
   }
+}
+
+pub fn copy_on_all_cores(edit to: [u64], from: [u64]) {
+  require to.size == from.size
+
+  to.parallel_chunks(1 << 15, (start, edit part) => part.copy_from(from[start..start + part.size]))
 }
 
 // Makes a number of limbs that may have zeros at the top.

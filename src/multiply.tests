@@ -1,17 +1,18 @@
 import random
 
 // All ones gives the largest items and the longest carries, and sparse limbs give items of 0.
-type Pattern = any_bits | all_ones | sparse
+type Pattern = any_bits | all_ones | sparse | ones_and_zeros
 
 fn number(edit rng: random.Rng, size: Int, pattern: Pattern) -> Nat {
   Nat.from_limbs(List.filled_by(size, at => match pattern {
     :any_bits => (u64(rng.below(1 << 32)) << 32) | u64(rng.below(1 << 32))
     :all_ones => u64.max_value()
     :sparse => if at == size - 1 or rng.below(20) == 0 { u64(1) << rng.below(64) } else { 0 }
+    :ones_and_zeros => if at == size - 1 or rng.below(8) > 0 { u64.max_value() } else { 0 }
   }))
 }
 
-type Limbs = Int where 1 <= it <= 100
+type Limbs = Int where 1 <= it <= 600
 
 test "every size of transform gives big's product" (
   seed: u64,
@@ -22,22 +23,28 @@ test "every size of transform gives big's product" (
 ) {
   var rng = random.new(seed)
   (a, b) = (number(edit rng, a_size, a_pattern), number(edit rng, b_size, b_pattern))
-  for bits in 3..=8 {
-    if 1 << bits > digit_count(b.limbs) {
-      expect product_in_slices(a.limbs, b.limbs, 1 << bits) == a.mul(b)
-    }
-  }
+  expected = a.mul(b)
+  expect product(a, b) == expected
+
+  // These slices are far shorter than those that would be chosen.
+  shift = rng.below(400)
+  var total = a.low_limbs(shift + a_size + b_size)
+  scale_in_slices(edit total, a_size, b.limbs, shift, Shape.holding(b_size + 100))
+  expect limbs.trimmed(total) == expected.shl(64 * shift)
 }
 
 test "long products and squares, at the edges of a transform and of a piece" {
   var rng = random.new(1)
   pattern = each(Pattern.all)
   for (a_size, b_size) in [
-    (200, 200),
+    (40, 40),
+    (256, 256),
+    (257, 256),
     (320, 320),
-    (600, 200),
-    (640, 640),
     (321, 320),
+    (384, 384),
+    (448, 448),
+    (512, 512),
     (641, 640),
     (1280, 1280),
     (200, 3000),
@@ -45,20 +52,22 @@ test "long products and squares, at the edges of a transform and of a piece" {
   ] {
     (a, b) = (number(edit rng, a_size, pattern), number(edit rng, b_size, pattern))
     expect product(a, b) == a.mul(b)
-    expect square(a) == a.mul(a)
+    expect limbs.trimmed(square(a.limbs)) == a.mul(a)
+    expect limbs.trimmed(scale(a.limbs, b.limbs, 3)) == a.mul(b).shl(192)
   }
 }
 
-// No test could hold numbers that are long enough to give the largest item.
-test "an item is recovered, from 0 up to the largest that a transform can make" {
-  largest = Nat.from_u64(1).shl(160 + residues.max_order_bits - 1)
-  for item in [Nat.zero(), Nat.from_u64(1), largest] {
-    var values = List.filled(4, [0.0; 4])
-    values[0] = residues.of(prime => {
-      division = item.shl(2).div_rem(Nat.from_u64(prime)) else panic("a prime isn't 0")
-      division.remainder.to_u64() else panic("it's below the prime")
-    })
+// All ones has a square that's known without multiplying.
+test "a square whose columns are cut into pieces" {
+  size = each(9000, 16_384)
+  one = Nat.from_u64(1)
+  expected = one.shl(128 * size).add(one).checked_sub(one.shl(64 * size + 1))
+  expect limbs.trimmed(square(List.filled(size, u64.max_value()))) == expected
+}
 
-    expect trimmed(limbs_of(values, 3)) == item
-  }
+test "halving gives big's product" (seed: u64, a_size: u8, b_size: u8, pattern: Pattern) {
+  var rng = random.new(seed)
+  long = number(edit rng, Int(max(a_size, b_size)) + 2, pattern)
+  short = number(edit rng, Int(min(a_size, b_size)) + 1, pattern)
+  expect limbs.trimmed(by_halves(long.limbs, short.limbs, of_limbs)) == long.mul(short)
 }

@@ -4,9 +4,10 @@
 // ((… * layer 2)^2 * layer 1)^2 * layer 0, so that all the primes share their squarings.
 
 import big { Nat }
-import parallel
+import ./limbs
 import ./multiply
 import ./powers { PrimePower }
+import ./tree
 
 pub type Packed {
   // The exponent of 2, which takes only a shift.
@@ -73,47 +74,16 @@ pub fn Packed.absorb(edit self, other: Packed) {
 }
 
 pub fn Packed.expand(self) -> Nat {
-  var odd_part = Nat.from_u64(1)
-  for layer in reverse @layers {
-    odd_part = multiply.product(multiply.square(odd_part), tree_product(layer))
+  var number: List<u64> = [1]
+  for level in reverse 1..@layers.size {
+    number = multiply.scale(squared(number), tree.product(@layers[level]), 0)
   }
 
-  if @twos == 0 { odd_part } else { odd_part.shl(Size(@twos)) }
+  // The factors of 2 go in with the last layer, which is usually far shorter than the rest.
+  var last = tree.product(if @layers.is_empty() { [] } else { @layers[0] })
+  carry = limbs.scale(edit last, u64(1) << Int(@twos % 64))
+  if carry > 0 { last.push(carry) }
+  limbs.trimmed(multiply.scale(squared(number), last, Int(@twos / 64)))
 }
 
-// Up to this many words are multiplied in one at a time.
-const leaf_words = 24
-
-// From this many words on, a product's halves are worth a core each.
-const least_shared_words = 1024
-
-// Halving keeps the two sides of each multiplication alike in size, which fast methods need.
-// allow(may-not-terminate): each call halves the list.
-fn tree_product(words: [u64]) -> Nat {
-  if words.size <= leaf_words { return leaf_product(words) }
-
-  (low, high) = (words[..words.size / 2], words[words.size / 2..])
-  if words.size < least_shared_words {
-    return multiply.product(tree_product(low), tree_product(high))
-  }
-
-  halves = parallel.map([low, high], tree_product)
-  multiply.product(halves[0], halves[1])
-}
-
-fn leaf_product(words: [u64]) -> Nat {
-  var limbs = List<u64>()
-  limbs.reserve(words.size + 1)
-  limbs.push(1)
-  for word in words {
-    var carry: u64 = 0
-    for edit limb in limbs {
-      low = limb *% word +% carry
-      (limb, carry) = (low, limb.mul_high(word) + u64(low < carry))
-    }
-
-    if carry > 0 { limbs.push(carry) }
-  }
-
-  Nat { limbs }
-}
+fn squared(take number: List<u64>) -> List<u64> { multiply.square(limbs.trimmed(number).limbs) }

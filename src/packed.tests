@@ -1,14 +1,5 @@
 import ./sieve
 
-test "a tree gives what multiplying in turn does, even when every step carries" {
-  for size in [0, 1, leaf_words, leaf_words + 1, 100, least_shared_words + 1] {
-    words = List.filled_by(size, at => u64.max_value() - u64(at))
-    var expected = Nat.from_u64(1)
-    for word in words { expected = expected.mul(Nat.from_u64(word)) }
-    expect tree_product(words) == expected
-  }
-}
-
 type Exponents = List<i8> where it.size <= 40
 
 test "both sides expand to their powers, however they're batched" (exponents: Exponents, cut: u8) {

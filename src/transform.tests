@@ -1,43 +1,60 @@
 import random
 
-// Values are drawn from all that `forward` allows.
-fn any_values(edit rng: random.Rng, size: Int) -> List<Residues> {
-  List.filled_by(
-    size,
-    _ => residues.for_each_prime(prime => F64(rng.below(4 * Int(prime)) - 2 * Int(prime))),
-  )
+// Values are drawn from all that splitting allows.
+fn any_values(edit rng: random.Rng, size: Int, field: Field) -> List<Row> {
+  limit = Int(exact((4.2 * field.prime).floor()))
+  List.filled_by(size, _ => {
+    var row = [0.0; 8]
+    for edit value in row { value = F64(rng.below(2 * limit) - limit) }
+    row
+  })
 }
 
 fn exact(x: F64) -> i128 { x.to_int() else panic("it's in range") }
 
-// Checks item k of a convolution against its definition.
-fn has_item(found: [Residues], a: [Residues], b: [Residues], k: Int) -> Bool {
-  size = a.size
-  [0, 1, 2, 3].all(lane => {
-    var sum: i128 = 0
-    for at in 0..size {
-      sum += exact(a[at][lane]) * exact(b[(k - at).floor_mod(size)][lane])
-    }
+// Checks item k of a cyclic convolution against its definition.
+fn has_item(found: [Row], a: [Row], b: [Row], k: Int, field: Field) -> Bool {
+  var sum: i128 = 0
+  for at in 0..8 * a.size {
+    other = (k - at).floor_mod(8 * a.size)
+    sum += exact(a[at / 8][at % 8]) * exact(b[other / 8][other % 8])
+  }
 
-    prime = residues.primes[lane]
-    item = found[(-k).floor_mod(size)][lane]
-    item.abs() <= 2.0 * F64(prime) and (sum % prime * size - exact(item)) % prime == 0
-  })
+  prime = exact(field.prime)
+  (sum % prime * a.size - exact(found[k / 8][k % 8])) % prime == 0
 }
 
 test "convolutions and squares match their definition, at every kind of size" (seed: u64) {
   var rng = random.new(seed)
-  for bits in 2..=13 {
+  ring = rings[rng.below(3)]
+  for bits in 3..=10 {
     size = 1 << bits
-    (a, b) = (any_values(edit rng, size), any_values(edit rng, size))
-    var product = copy a, transformed = copy b, squared = copy a
-    forward(edit transformed)
-    convolve(edit product, transformed)
-    square(edit squared)
+    (a, b) = (any_values(edit rng, size, ring.field), any_values(edit rng, size, ring.field))
+    var product = copy a, prepared = copy b, squared = copy a
+    ring.run(edit prepared, [], 0, :prepare)
+    ring.run(edit product, prepared, 0, :multiply)
+    ring.run(edit squared, [], 0, :square)
 
-    expect transformed.all(value => value.all(x => x.abs() <= 2.0 * F64(1 << 48)))
-    for k in [0, size - 1, rng.below(size)] {
-      expect has_item(product, a, b, k) and has_item(squared, a, a, k)
+    expect (product + squared).all(row => row.all(x => x.abs() <= 1.6 * ring.field.prime))
+    for k in [0, 8 * size - 1, rng.below(8 * size)] {
+      expect has_item(product, a, b, k, ring.field) and has_item(squared, a, a, k, ring.field)
     }
+  }
+}
+
+type Block = Int where 0 <= it < 1 << 26
+
+test "any block's roots are those of its halves squared, and joining has their inverses" (
+  block: Block,
+) {
+  for ring in rings {
+    field = ring.field
+    roots = ring.splitting.roots(field, ring.splitting.base(field, block), 0)
+    inverses = ring.joining.roots(field, ring.joining.base(field, block), 0)
+    expect field.reduced(field.times(roots, inverses)) == [1.0; 8]
+
+    squares = field.reduced(field.times(roots, roots))
+    expect squares[1..7] == [roots[0], -roots[0], roots[1], -roots[1], roots[2], -roots[2]]
+    expect ring.splitting.roots(field, ring.splitting.base(field, 2 * block), 0)[0] == roots[1]
   }
 }

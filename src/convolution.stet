@@ -1,0 +1,357 @@
+// Multiplies numbers by convolving their limbs modulo three primes.
+//
+// A long convolution's first three splits are made as its limbs are read, and its last three joins
+// as the product is written. It works on just as many of the eight blocks between them as the
+// product needs, and on one prime at a time.
+
+import ./columns
+import ./digits { Carried, Carry }
+import ./limbs
+import ./residues { Field, Row, minus, plus }
+import ./transform { Ring, join_two, rings, split_two }
+
+pub const max_limbs = 1 << residues.max_order_bits
+
+// Returns how many rows a transform needs for a product of this many limbs.
+pub fn rows_for(count: Int) -> Int {
+  require 1 <= count <= max_limbs
+
+  max(8, 1 << u64((count - 1) / 8).bit_width())
+}
+
+// A short convolution keeps all three primes' rows side by side, and then the other side's.
+
+// Convolves two numbers into `space`, whose size is four times that of the transform.
+pub fn convolve_short(edit space: [Row], a: [u64], b: [u64]) {
+  size = space.size / 4
+  space.edit_split(3 * size, (edit planes, edit other) => {
+    for at, ring in rings {
+      read_short(ring.field, edit other, b)
+      ring.run(edit other, [], 0, :prepare)
+      read_short(ring.field, edit planes.chunk(at, size), a)
+      ring.run(edit planes.chunk(at, size), other, 0, :multiply)
+    }
+  })
+}
+
+simd fn read_short(field: Field, edit values: [Row], number: [u64]) {
+  for at in 0..values.size { values[at] = digits.residues_at(field, number, at) }
+}
+
+// Writes the product that `convolve_short` left, to a whole number of rows.
+pub simd fn write_short(edit product: [u64], space: [Row]) {
+  size = space.size / 4
+  scales = digits.scales_for(size)
+  var carry = Carry.of(0)
+  for at in 0..product.size / 8 {
+    first = digits.first(space[at], scales[0])
+    second = digits.second(space[size + at], scales[1], first)
+    third = digits.third(space[2 * size + at], scales[2], first, second)
+    words = carry.limbs(digits.to_words(first), digits.to_words(second), digits.to_words(third))
+    digits.store_words(edit product, at, words)
+  }
+}
+
+// A transform of `8 * block_size` rows, of which only the first `blocks` blocks are used.
+pub data Shape { block_size: Int, blocks: Int } where block_size >= 8 and 5 <= blocks <= 8
+
+// Returns the smallest shape for a product of this many limbs.
+pub fn Shape.holding(count: Int) -> Shape {
+  block_size = max(8, rows_for(count) / 8)
+  Shape { block_size, blocks: max(5, count.ceil_div(8 * block_size)) }
+}
+
+pub fn Shape.limbs(self) -> Int { 8 * @block_size * @blocks }
+
+// Into how many pieces the columns are cut, for the cores to share.
+fn Shape.pieces(self) -> Int {
+  if @block_size < 512 { 1 } else { max(8, @block_size / 512) }
+}
+
+// Memory that's never written costs nothing, so there's room for the unused blocks.
+fn Shape.new_plane(self) -> List<Row> { List.filled(8 * @block_size, [0.0; 8]) }
+
+// A number's transforms for all three primes, which many products can then share.
+pub type Prepared { planes: List<List<Row>> }
+
+pub fn Prepared.new(number: [u64], shape: Shape) -> Prepared {
+  planes = rings.map(ring => {
+    var plane = shape.new_plane()
+    prepare(ring, edit plane, number, shape)
+    plane
+  })
+
+  Prepared { planes }
+}
+
+fn prepare(ring: Ring, edit plane: [Row], number: [u64], shape: Shape) {
+  read_long(ring, edit plane, number, shape)
+  ring.run_eighths(edit plane, [], 0, shape.blocks, :prepare)
+}
+
+// The memory for long convolutions of one shape.
+pub type Space {
+  shape: Shape,
+  values: List<Row>,
+  // The items' second digits, piece by piece. Their first digits wait in the product's place.
+  seconds: List<Row>,
+  // What each block of each piece carries into the limbs after it.
+  carries: List<[Carried; 8]>,
+}
+
+pub fn Space.new(shape: Shape) -> Space {
+  Space {
+    shape,
+    values: shape.new_plane(),
+    seconds: List.filled(shape.blocks * shape.block_size, [0.0; 8]),
+    carries: List.filled(shape.pieces(), [0; 8]),
+  }
+}
+
+// Returns a list for a product. Only its first `limbs()` limbs are ever written.
+pub fn Shape.new_product(self) -> List<u64> { List.filled(64 * @block_size, 0) }
+
+pub fn Space.multiply(edit self, edit product: [u64], a: [u64], b: [u64]) {
+  var other = @shape.new_plane()
+  for at, ring in rings {
+    prepare(ring, edit other, b, @shape)
+    @convolve(edit product, at, a, other, :multiply)
+  }
+}
+
+pub fn Space.multiply_prepared(edit self, edit product: [u64], a: [u64], b: Prepared) {
+  for at in 0..rings.size { @convolve(edit product, at, a, b.planes[at], :multiply) }
+}
+
+pub fn Space.square(edit self, edit product: [u64], a: [u64]) {
+  for at in 0..rings.size { @convolve(edit product, at, a, [], :square) }
+}
+
+// Finds each item's digit for one prime. The last prime finishes the product.
+fn Space.convolve(
+  edit self,
+  edit product: [u64],
+  prime: Int,
+  a: [u64],
+  other: [Row],
+  job: transform.Job,
+) {
+  shape = @shape
+  ring = rings[prime]
+  read_long(ring, edit @values, a, shape)
+  ring.run_eighths(edit @values, other, 0, shape.blocks, job)
+
+  values = @values[..]
+  columns.each(
+    edit product,
+    edit @seconds,
+    edit @carries,
+    (at, edit seconds, edit p0, edit p1, edit p2, edit p3, edit p4, edit p5, edit p6, edit p7) => {
+      var tile = [[[0.0; 8]; tile_size]; 8], carries: [Carried; 8] = [0; 8]
+      piece = p0.size / 8
+      for done in 0..piece by tile_size {
+        count = min(tile_size, piece - done)
+        join_first(ring, edit tile, values[at * piece + done..], count, shape)
+        stage = Stage {
+          prime,
+          scale: digits.scales_for(8 * shape.block_size)[prime],
+          done,
+          count,
+          blocks: shape.blocks,
+        }
+
+        stage.write(0, tile, edit p0, edit seconds, edit carries)
+        stage.write(1, tile, edit p1, edit seconds, edit carries)
+        stage.write(2, tile, edit p2, edit seconds, edit carries)
+        stage.write(3, tile, edit p3, edit seconds, edit carries)
+        stage.write(4, tile, edit p4, edit seconds, edit carries)
+        stage.write(5, tile, edit p5, edit seconds, edit carries)
+        stage.write(6, tile, edit p6, edit seconds, edit carries)
+        stage.write(7, tile, edit p7, edit seconds, edit carries)
+      }
+
+      carries
+    },
+  )
+
+  if prime < 2 { return }
+  piece_limbs = 8 * shape.block_size / @carries.size
+  for at, carries in @carries {
+    for block in 0..shape.blocks {
+      end = 8 * shape.block_size * block + piece_limbs * (at + 1)
+      if carries[block] > 0 {
+        limbs.add(edit product[end..], [u64.wrap(carries[block]), u64(carries[block] >> 64)])
+      }
+    }
+  }
+}
+
+fn read_long(ring: Ring, edit plane: [Row], number: [u64], shape: Shape) {
+  columns.each_of(
+    edit plane,
+    shape.pieces(),
+    (at, edit a, edit b, edit c, edit d, edit e, edit f, edit g, edit h) => {
+      split_first(
+        ring,
+        edit a,
+        edit b,
+        edit c,
+        edit d,
+        edit e,
+        edit f,
+        edit g,
+        edit h,
+        number,
+        at * a.size,
+        shape,
+      )
+    },
+  )
+}
+
+// Splits block 0 three times. Most of its roots are 1, and the values stay within 4.1p.
+simd fn split_first(
+  ring: Ring,
+  edit a: [Row],
+  edit b: [Row],
+  edit c: [Row],
+  edit d: [Row],
+  edit e: [Row],
+  edit f: [Row],
+  edit g: [Row],
+  edit h: [Row],
+  number: [u64],
+  start: Int,
+  shape: Shape,
+) {
+  require b.size == a.size, c.size == a.size, d.size == a.size, e.size == a.size
+  require f.size == a.size, g.size == a.size, h.size == a.size
+
+  field = ring.field
+  (roots, _) = ring.first_roots()
+  has_high_half = number.size > 8 * (start + 4 * shape.block_size)
+  for at in 0..a.size {
+    var low = [[0.0; 8]; 4], high = [[0.0; 8]; 4]
+    for k in 0..4 {
+      low[k] = digits.residues_at(field, number, start + at + k * shape.block_size)
+      high[k] = low[k]
+    }
+
+    if has_high_half {
+      for k in 0..4 {
+        upper = digits.residues_at(field, number, start + at + (k + 4) * shape.block_size)
+        (low[k], high[k]) = (plus(low[k], upper), minus(low[k], upper))
+      }
+    }
+
+    (even, odd) = (plus(low[0], low[2]), plus(low[1], low[3]))
+    (a[at], b[at]) = (plus(even, odd), minus(even, odd))
+    (c[at], d[at]) = split_two(field, minus(low[0], low[2]), minus(low[1], low[3]), roots[1])
+
+    (x0, x2) = split_two(field, high[0], high[2], roots[1])
+    (x1, x3) = split_two(field, high[1], high[3], roots[1])
+    (x4, x5) = split_two(field, x0, x1, roots[2])
+    e[at] = x4
+    if shape.blocks > 5 { f[at] = x5 }
+    if shape.blocks > 6 {
+      (x6, x7) = split_two(field, x2, x3, roots[3])
+      g[at] = x6
+      if shape.blocks > 7 { h[at] = x7 }
+    }
+  }
+}
+
+// Columns are joined this many at a time, so that each block is then written in a long stretch.
+const tile_size = 32
+
+type Tile = [[Row; tile_size]; 8]
+
+// Undoes `split_first` for `count` columns, and leaves values within 7p.
+//
+// With y for a block's length, u is the remainder modulo y^4 - 1 and v is that modulo y^4 + 1. If
+// the product has nothing in block 4 + k, then their terms k are equal, and that stands in for the
+// block that's missing.
+simd fn join_first(ring: Ring, edit tile: Tile, values: [Row], count: Int, shape: Shape) {
+  require 0 <= count <= tile_size
+
+  field = ring.field
+  (roots, inverses) = ring.first_roots()
+  size = shape.block_size
+  for at in 0..count {
+    (x0, x1) = (values[at], values[size + at])
+    (x2, x3) = join_two(field, values[2 * size + at], values[3 * size + at], inverses[1])
+    (even, odd) = (field.reduced(plus(x0, x1)), field.reduced(minus(x0, x1)))
+    rest = field.reduced(x2)
+    u = [plus(even, rest), plus(odd, x3), minus(even, rest), minus(odd, x3)]
+
+    var v = copy u
+    x4 = field.reduced(values[4 * size + at])
+    if shape.blocks == 5 {
+      known = plus(field.scaled(u[1], roots[2]), field.scaled(u[2], roots[1]))
+      v[0] = minus(doubled(doubled(x4)), plus(known, field.scaled(u[3], roots[3])))
+    } else {
+      (low, high) = join_two(field, x4, values[5 * size + at], inverses[2])
+      if shape.blocks == 8 {
+        (x6, x7) = join_two(field, values[6 * size + at], values[7 * size + at], inverses[3])
+        (v[0], v[2]) = join_two(field, low, x6, inverses[1])
+        (v[1], v[3]) = join_two(field, high, x7, inverses[1])
+      } else {
+        less = minus(high, field.scaled(u[3], roots[1]))
+        v[1] = plus(high, less)
+        if shape.blocks == 6 {
+          v[0] = minus(doubled(low), field.scaled(u[2], roots[1]))
+        } else {
+          x6 = field.reduced(values[6 * size + at])
+          other = minus(doubled(x6), field.scaled(less, roots[3]))
+          (v[0], v[2]) = join_two(field, low, other, inverses[1])
+        }
+      }
+    }
+
+    for k in 0..4 {
+      (tile[k][at], tile[k + 4][at]) = (plus(u[k], v[k]), minus(u[k], v[k]))
+    }
+  }
+}
+
+inline fn doubled(a: Row) -> Row { plus(a, a) }
+
+// Where a tile is in its piece, and which prime it's for.
+data Stage { prime: Int, scale: F64, done: Int, count: Int, blocks: Int }
+
+// Turns one block of a tile into digits, or for the last prime into limbs.
+simd fn Stage.write(
+  self,
+  block: Int,
+  tile: Tile,
+  edit piece: [u64],
+  edit all_seconds: [Row],
+  edit carries: [Carried; 8],
+) {
+  require 0 <= block < 8
+
+  if block >= @blocks { return }
+  items = tile[block][..@count]
+  edit product = piece[8 * @done..8 * (@done + @count)]
+  start = @done * @blocks + block * @count
+  edit seconds = all_seconds[start..start + @count]
+  if @prime == 0 {
+    for at, item in items {
+      digits.store_words(edit product, at, digits.to_words(digits.first(item, @scale)))
+    }
+  } else if @prime == 1 {
+    for at, item in items {
+      seconds[at] = digits.second(item, @scale, digits.to_row(digits.words_at(product, at)))
+    }
+  } else {
+    var carry = Carry.of(carries[block])
+    for at, item in items {
+      first = digits.words_at(product, at)
+      third = digits.third(item, @scale, digits.to_row(first), seconds[at])
+      words = carry.limbs(first, digits.to_words(seconds[at]), digits.to_words(third))
+      digits.store_words(edit product, at, words)
+    }
+
+    carries[block] = carry.value()
+  }
+}

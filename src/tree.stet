@@ -1,0 +1,112 @@
+// Multiplies many words together, through a balanced tree of long multiplications.
+//
+// The words are first dealt into leaves that each nearly fill 32 limbs. Products of 2, 4, 8 and so
+// on leaves then nearly fill their transforms.
+
+import big { Nat }
+import parallel
+import ./convolution
+import ./limbs
+import ./multiply
+import ./residues { Row }
+
+const leaf_limbs = 32
+
+// A branch of up to this many leaves is multiplied in place, on one core.
+const branch_leaves = 128
+
+// Returns the product of words that aren't 0. It has no zeros at the top.
+pub fn product(words: [u64]) -> List<u64> {
+  if words.size > leaf_limbs { return of_leaves(words, leaf_bounds(words)) }
+  var leaf = List<u64>.filled(words.size + 1, 0)
+  multiply_leaf(edit leaf, words)
+  limbs.trimmed(leaf).limbs
+}
+
+// Returns where each leaf's words start, and then where the last one's end.
+fn leaf_bounds(words: [u64]) -> List<Int> {
+  batch = 1 << 16
+  var bounds = parallel
+    .filled_by(words.size.ceil_div(batch), number => {
+      var starts: List<Int> = [number * batch], filled = 0
+      for at, word in words.chunk_up_to(number, batch) {
+        size = scaled_log2(word)
+        filled += size
+        if filled > (64 * leaf_limbs) << 8 {
+          starts.push(number * batch + at)
+          filled = size
+        }
+      }
+
+      starts
+    })
+    .flatten()
+
+  bounds.push(words.size)
+  bounds
+}
+
+// Returns more than 256 times a word's base-2 logarithm.
+inline fn scaled_log2(word: u64) -> Int {
+  require word > 0
+
+  zeros = word.leading_zeros()
+  ((63 - zeros) << 8) + log2_fractions[Int((word <<% zeros) >> 55) & 255]
+}
+
+// Item i is above 256 log2(x) for each x below 1 + (i + 1) / 256.
+const log2_fractions: List<u16> =
+  List.filled_by(256, at => u16(Nat.from_u64(u64(257 + at)).pow(256).bit_length() - 8 * 256))
+
+// allow(may-not-terminate): each call has fewer leaves.
+fn of_leaves(words: [u64], bounds: [Int]) -> List<u64> {
+  count = bounds.size - 1
+  if count <= branch_leaves and count.is_power_of_two() { return of_branch(words, bounds) }
+
+  // This is the power of 2 that's nearest to half of the leaves.
+  low = 1 << (u64(2 * count / 3).bit_width() - 1)
+  halves = if count <= branch_leaves {
+    (of_leaves(words, bounds[..=low]), of_leaves(words, bounds[low..]))
+  } else {
+    parallel.both_complete(
+      () => of_leaves(words, bounds[..=low]),
+      () => of_leaves(words, bounds[low..]),
+    )
+  }
+
+  limbs.trimmed(multiply.of_limbs(halves.0, halves.1)).limbs
+}
+
+// Each product takes the place of its two factors.
+fn of_branch(words: [u64], bounds: [Int]) -> List<u64> {
+  var slots = List<u64>.filled((bounds.size - 1) * leaf_limbs, 0)
+  for leaf in 0..bounds.size - 1 {
+    multiply_leaf(edit slots.chunk(leaf, leaf_limbs), words[bounds[leaf]..bounds[leaf + 1]])
+  }
+
+  var space = List<Row>.filled(slots.size / 2, [0.0; 8]), size = 2 * leaf_limbs
+  while size <= slots.size {
+    for at in 0..slots.size / size {
+      edit pair = slots.chunk(at, size)
+      convolution.convolve_short(edit space[..size / 2], pair[..size / 2], pair[size / 2..])
+      convolution.write_short(edit pair, space[..size / 2])
+    }
+
+    size *= 2
+  }
+
+  limbs.trimmed(slots).limbs
+}
+
+// The leaf has to be zeros, and to have room for the product.
+simd fn multiply_leaf(edit leaf: [u64], words: [u64]) {
+  leaf[0] = 1
+  var size = 1
+  for word in words {
+    carry = limbs.scale(edit leaf[..size], word)
+    if carry > 0 {
+      leaf[size] = carry
+      size += 1
+    }
+  }
+}
