@@ -7,10 +7,10 @@ import big { Integer, Nat }
 import ./src/common
 import ./src/expansion
 import ./src/exponents
-import ./src/modular
 import ./src/multiply
 import ./src/powers
 import ./src/problem
+import ./src/remainders
 import ./src/runs { Run }
 import ./src/series
 import ./src/sizes
@@ -164,7 +164,7 @@ pub fn Formula.remainder(self, modulus: Modulus) -> Int fails Problem {
 fn Formula.large_remainder(self, modulus: Base) -> u64 {
   // Looking at the modulus's own primes can save visiting all the others.
   if times_divisible(@magnitude, modulus) > 0 { return 0 }
-  modular.remainder(@magnitude.runs(), u64(modulus))
+  remainders.of_runs(@magnitude.runs(), u64(modulus))
 }
 
 inline fn times_divisible(whole: Product, divisor: Base) -> i128 {

@@ -40,7 +40,7 @@ pub fn powers_within(product: [Run], max_bits: Int) -> List<PrimePower> fails Pr
   var found = List<PrimePower>(), above = 0.0, below = 0.0
   exponents.each_batch(
     product,
-    batch => copy batch,
+    (take batch) => batch.list(),
     (take batch) => {
       for power in batch {
         log2 = F64(power.exponent) * F64(power.prime).log2()
@@ -70,7 +70,7 @@ fn measure(product: [Run], factor: Nat, max_bits: Int, wanted: Wanted) -> (Packe
   var numerator = Packed.one(), denominator = Packed.one()
   exponents.each_batch(
     product,
-    batch => (packed.numerator_of(batch), packed.denominator_of(batch)),
+    (take batch) => packed.fraction_of(batch),
     (take batch) => {
       numerator.absorb(batch.0)
       denominator.absorb(batch.1)

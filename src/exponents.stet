@@ -4,8 +4,9 @@
 // are left to windows.stet. The costs here only choose between the two, and can't change an answer.
 
 import parallel
+import ./batches { Batch }
 import ./powers { PrimePower }
-import ./runs { Factorial, Run }
+import ./runs { Run }
 import ./sieve
 import ./windows
 
@@ -23,7 +24,7 @@ type Plan {
 // Returns every prime whose exponent isn't 0, in rising order.
 pub fn list(product: [Run]) -> List<PrimePower> {
   var all = List<PrimePower>()
-  each_batch(product, batch => copy batch, (take batch) => all.append(batch))
+  each_batch(product, (take batch) => batch.list(), (take batch) => all.append(batch))
   all
 }
 
@@ -31,7 +32,7 @@ pub fn list(product: [Run]) -> List<PrimePower> {
 // its results in order. Either can end the search by failing.
 pub fn each_batch<T: Owned, E>(
   product: [Run],
-  digest: pure fn([PrimePower]) -> T fails E,
+  digest: pure fn(take Batch) -> T fails E,
   add: fn(take T) fails E,
 ) fails E {
   follow(plan_for(product), product, digest, add)
@@ -40,14 +41,14 @@ pub fn each_batch<T: Owned, E>(
 fn follow<T: Owned, E>(
   plan: Plan,
   product: [Run],
-  digest: pure fn([PrimePower]) -> T fails E,
+  digest: pure fn(take Batch) -> T fails E,
   add: fn(take T) fails E,
 ) fails E {
   sieve_range(0, plan.preview, product, [], digest, add)
   from_windows = windows.factor(plan.windowed)
   last = max(plan.preview, plan.sieved.last()?.last else 0)
   sieve_range(plan.preview, last, plan.sieved, from_windows, digest, add)
-  add(digest(powers.between(from_windows, last, Int.max_value())))
+  add(digest(:listed(copy powers.between(from_windows, last, Int.max_value()))))
 }
 
 // Returns about how many nanoseconds `each_batch` takes on one core.
@@ -92,58 +93,30 @@ fn sieve_range<T: Owned, E>(
   last: Int,
   product: [Run],
   extra: [PrimePower],
-  digest: pure fn([PrimePower]) -> T fails E,
+  digest: pure fn(take Batch) -> T fails E,
   add: fn(take T) fails E,
 ) fails E {
   if after >= last { return }
   factorials = runs.as_factorials(product)
 
   // The rounds start small, since most searches that end early do so among the first primes.
-  var done = after, segments = 1
-  while done < last {
-    start = done
-    end = start + min(segments * sieve.segment_size, last - start)
+  var bounds: List<Int> = [after], segments = 1
+  while bounds[0] < last {
+    while bounds.size <= segments and bounds.last() != last {
+      done = bounds[bounds.size - 1]
+      bounds.push(done + min(sieve.segment_size(done), last - done))
+    }
+
+    end = bounds[bounds.size - 1]
     sieving_primes = sieve.primes_up_to(end.isqrt())
-    digests = parallel.filled_by((end - start).ceil_div(sieve.segment_size), segment => {
-      low = start + segment * sieve.segment_size
-      high = low + min(sieve.segment_size, end - low)
-      found = powers_of(sieve.primes_between(low, high, sieving_primes), factorials)
+    digests = parallel.filled_by(bounds.size - 1, segment => {
+      (low, high) = (bounds[segment], bounds[segment + 1])
+      found = Batch.new(low, high, factorials, sieving_primes)
       others = powers.between(extra, low, high)
-      if others.is_empty() { digest(found) } else { digest(powers.times(found, others)) }
+      digest(if others.is_empty() { found } else { :listed(powers.times(found.list(), others)) })
     })
 
     for each in take digests { add(each) }
-    (done, segments) = (end, min(2 * segments, max_segments_per_round))
+    (bounds, segments) = ([end], min(8 * segments, max_segments_per_round))
   }
-}
-
-fn powers_of(primes: [Int], factorials: [Factorial]) -> List<PrimePower> {
-  // In each factorial, long stretches of primes have the same exponent. So only the places where an
-  // exponent changes are visited, and `changes` holds each prime's difference from the one before.
-  var changes = List<i128>.filled(primes.size, 0)
-  for factorial in factorials {
-    var at = 0, previous = 0
-    while at < primes.size {
-      prime = primes[at]
-      exponent = runs.exponent_in_factorial(factorial.n, prime)
-      changes[at] += factorial.power * (exponent - previous)
-      if exponent == 0 { break }
-
-      // Above the square root of n the exponent is just n / p, which holds until p is n / exponent.
-      (at, previous) = (at + 1, exponent)
-      if exponent < prime {
-        stretch_last = factorial.n / exponent
-        at += primes[at..].partition_point(later => later <= stretch_last)
-      }
-    }
-  }
-
-  var found = List<PrimePower>(), total: i128 = 0
-  found.reserve(primes.size)
-  for at, prime in primes {
-    total += changes[at]
-    if total != 0 { found.push(PrimePower { prime, exponent: total }) }
-  }
-
-  found
 }

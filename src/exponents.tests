@@ -1,3 +1,5 @@
+import ./runs { Factorial }
+
 type End = Int where 0 <= it <= 3000
 data Term { n: End, power: i8 }
 
@@ -15,15 +17,38 @@ test "every plan gives the same powers" (terms: List<Term>, choices: u64, previe
   }
 
   var found = List<PrimePower>()
-  follow(plan, product, batch => copy batch, (take batch) => found.append(batch))
+  follow(plan, product, (take batch) => batch.list(), (take batch) => found.append(batch))
   expect found == by_legendre(product)
 }
 
 test "windows agree with the sieve on a run that needs several" {
   run = Run { after: 1_900_000, last: 2_040_000, power: -2 }
   var found = List<PrimePower>()
-  sieve_range(0, run.last, [run], [], batch => copy batch, (take batch) => found.append(batch))
+  sieve_range(
+    0,
+    run.last,
+    [run],
+    [],
+    (take batch) => batch.list(),
+    (take batch) => found.append(batch),
+  )
   expect windows.factor([run]) == found
+}
+
+type Large = Int where 0 <= it <= 600_000
+data LargeTerm { n: Large, power: i8 }
+type LargeTerms = List<LargeTerm> where it.size <= 4
+
+test "stretches have the exponents of Legendre's formula" (terms: LargeTerms, after: Large) {
+  product = runs.of_factorials(terms.map(term => Factorial { n: term.n, power: term.power }))
+  (last, sieving_primes) = (after + 8000, sieve.primes_up_to(800))
+  expected = sieve.primes_between(after, last, sieving_primes)
+    .map(prime => PrimePower { prime, exponent: runs.exponent_in(product, prime) })
+    .filter(power => power.exponent != 0)
+
+  batch = Batch.new(after, last, runs.as_factorials(product), sieving_primes)
+  expect batch.has_negative_exponent() == expected.any(power => power.exponent < 0)
+  expect batch.list() == expected
 }
 
 data Found {}
@@ -32,7 +57,7 @@ test "a search that a small prime ends doesn't factor a billion large numbers" {
   run = Run { after: 1 << 60, last: (1 << 60) + 1_000_000_000, power: 1 }
   expect each_batch(
     [run],
-    batch => batch.size,
+    (take batch) => batch.list().size,
     (take size) => if size > 0 { fail Found {} },
   ) fails Found {}
 }

@@ -1,30 +1,6 @@
 // Arithmetic modulo any positive number that fits in a word.
 
 import big
-import ./exponents
-import ./runs { Run }
-
-// Returns the remainder of a product of runs, which has to be a whole number.
-pub fn remainder(whole: [Run], modulus: u64) -> u64 {
-  require modulus > 0
-
-  one = 1 % modulus
-  var total = one
-  exponents.each_batch(
-    whole,
-    batch => {
-      var part = one
-      for power in batch {
-        part = times(part, pow(u64(power.prime), power.exponent, modulus), modulus)
-      }
-
-      part
-    },
-    (take part) => { total = times(total, part, modulus) },
-  )
-
-  total
-}
 
 pub fn times(a: u64, b: u64, modulus: u64) -> u64 {
   require a < modulus

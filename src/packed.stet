@@ -4,6 +4,7 @@
 // ((… * layer 2)^2 * layer 1)^2 * layer 0, so that all the primes share their squarings.
 
 import big { Nat }
+import ./batches { Batch }
 import ./limbs
 import ./multiply
 import ./powers { PrimePower }
@@ -40,12 +41,64 @@ inline fn pack(powers: [PrimePower], sign: Int) -> Packed {
     }
   }
 
-  for layer in reverse packed.layers {
-    packed.log2 = 2.0 * packed.log2 + layer.sum(word => F64(word).log2())
+  packed.measure()
+  packed
+}
+
+// Packs a batch's numerator and its denominator.
+pub fn fraction_of(batch: Batch) -> (Packed, Packed) {
+  var above = Packed.one(), below = Packed.one(), words = List<u64>()
+  batch.each_group((primes, exponent) => {
+    edit side = if exponent > 0 { above } else { below }
+    side.add_group(primes, exponent.abs(), edit words)
+  })
+
+  above.measure()
+  below.measure()
+  (above, below)
+}
+
+// Multiplies by rising primes that share an exponent. `words` is scratch space.
+fn Packed.add_group(edit self, primes: [Int], exponent: i128, edit words: List<u64>) {
+  if primes[0] == 2 { @twos = exponent }
+  odd = primes[Int(primes[0] == 2)..]
+  if odd.size < least_group {
+    for prime in odd { @add_odd(u64(prime), exponent) }
+    return
   }
 
-  packed.log2 += F64(packed.twos)
-  packed
+  per_word = 64 / u64(odd[odd.size - 1]).bit_width()
+  words.clear()
+  words.grow_to(odd.size.ceil_div(per_word), 1)
+  for part in odd.chunks(words.size) {
+    for at, prime in part { words[at] *%= u64.wrap(prime) }
+  }
+
+  var bits = exponent, level = 0
+  while bits > 0 {
+    if level == @layers.size { @layers.push([]) }
+    if bits & 1 == 1 { @layers[level].extend(words) }
+    (bits, level) = (bits >> 1, level + 1)
+  }
+}
+
+// Fewer primes than this are packed one at a time.
+const least_group = 8
+
+fn Packed.measure(edit self) {
+  var log2 = 0.0
+  for layer in reverse @layers {
+    log2 *= 2.0
+
+    // A float has room for the product of 15 words.
+    for words in layer.chunks(15) {
+      var product = 1.0
+      for word in words { product *= F64(word) }
+      log2 += product.log2()
+    }
+  }
+
+  @log2 = log2 + F64(@twos)
 }
 
 inline fn Packed.add_odd(edit self, prime: u64, exponent: i128) {

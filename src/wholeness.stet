@@ -1,7 +1,7 @@
 // Decides whether a product of runs is a whole number, looking at as few primes as it can.
 
+import ./batches { Batch }
 import ./exponents
-import ./powers { PrimePower }
 import ./runs { Factorial, Run }
 
 data NegativeExponent {}
@@ -12,18 +12,18 @@ pub fn is_whole(product: [Run]) -> Bool {
 
   // Asking for one prime's exponent takes a few divisions for each run.
   if exponents.cost(suspects) * F64(product.size) < exponents.cost(product) {
-    every_power(suspects, power => runs.exponent_in(product, power.prime) >= 0)
+    every_batch(suspects, (take batch) => {
+      batch.list().all(power => runs.exponent_in(product, power.prime) >= 0)
+    })
   } else {
-    every_power(product, power => power.exponent >= 0)
+    every_batch(product, (take batch) => not batch.has_negative_exponent())
   }
 }
 
-fn every_power(product: [Run], is_nonnegative: pure fn(PrimePower) -> Bool) -> Bool {
-  exponents.each_batch(
-    product,
-    batch => batch.all(is_nonnegative),
-    (take passed) => if not passed { fail NegativeExponent {} },
-  ) catch _ {
+fn every_batch(product: [Run], passes: pure fn(take Batch) -> Bool) -> Bool {
+  exponents.each_batch(product, passes, (take passed) => if not passed {
+    fail NegativeExponent {}
+  }) catch _ {
     return false
   }
 

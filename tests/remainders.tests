@@ -32,3 +32,11 @@ test "Fermat's little theorem, with an exponent beyond an Int" {
 test "a modulus that divides the value is answered at once" {
   expect factorial(Int.max_value()).remainder(1_000_000_007) == 0
 }
+
+test "a formula of many segments, modulo odd and even numbers" {
+  formula = binomial(400_000, 150_000).times(binomial(1 << 40, 300))
+  value = formula.expand(1_000_000)
+  for modulus in [(1 << 61) - 1, 1_000_000_007 << 30, 1 << 62, Int.max_value() - 1] {
+    expect formula.remainder(modulus) == plain.remainder(value, modulus)
+  }
+}
