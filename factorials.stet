@@ -244,7 +244,9 @@ pub fn sum(terms: [Formula], max_bits: Natural) -> Sum fails Problem {
   }
 
   if max_bits == 0 { fail :too_large(max_bits) }
-  (magnitude, rest) = stepping.add_short(nonzero, max_bits) else series.add(nonzero, max_bits)
+  (magnitude, rest) = stepping.add_short(nonzero, max_bits)
+    else stepping.add_long(nonzero, max_bits)
+    else series.add(nonzero, max_bits)
   Sum { shared_factor: Formula { sign: 1, magnitude }, rest }
 }
 

@@ -126,7 +126,12 @@ pub fn Packed.absorb(edit self, other: Packed) {
   for level, layer in other.layers { @layers[level].extend(layer) }
 }
 
-pub fn Packed.expand(self) -> Nat {
+pub fn Packed.expand(self) -> Nat { limbs.trimmed(@odd_part_times(@twos)) }
+
+// Returns the limbs of the number without its factors of 2. They may have zeros at the top.
+pub fn Packed.odd_part(self) -> List<u64> { @odd_part_times(0) }
+
+fn Packed.odd_part_times(self, twos: i128) -> List<u64> {
   var number: List<u64> = [1]
   for level in reverse 1..@layers.size {
     number = multiply.scale(squared(number), tree.product(@layers[level]), 0)
@@ -134,9 +139,12 @@ pub fn Packed.expand(self) -> Nat {
 
   // The factors of 2 go in with the last layer, which is usually far shorter than the rest.
   var last = tree.product(if @layers.is_empty() { [] } else { @layers[0] })
-  carry = limbs.scale(edit last, u64(1) << Int(@twos % 64))
-  if carry > 0 { last.push(carry) }
-  limbs.trimmed(multiply.scale(squared(number), last, Int(@twos / 64)))
+  if twos % 64 > 0 {
+    carry = limbs.scale(edit last, u64(1) << Int(twos % 64))
+    if carry > 0 { last.push(carry) }
+  }
+
+  multiply.scale(squared(number), last, Int(twos / 64))
 }
 
 fn squared(take number: List<u64>) -> List<u64> { multiply.square(limbs.trimmed(number).limbs) }

@@ -4,9 +4,15 @@
 // factor that the terms share. Only the first term is then multiplied out, without that factor.
 
 import big { Integer }
+import parallel
+import ./packed { Packed }
+import ./problem { Problem }
+import ./sizes
 import ./small { Ledger }
 import ./spans { Product, Span }
+import ./splitting
 import ./steps { Factor, Term, Trail }
+import ./tally { FactorTable, Tally }
 import ./walk
 
 // Returns the shared factor and the rest, unless the steps aren't small, or the rest may be too
@@ -40,4 +46,89 @@ pub simd fn add_short(terms: [Term], max_bits: Int) -> (Product, Integer)? {
   shared_factor = try terms[0].magnitude.times_primes(removed)
   rest = walk.total(trail.moves, first.odd_part(first_bits), first.twos(), bits.ceil_div(64))
   (shared_factor, rest)
+}
+
+// A table of factors is worth making if it has up to this many numbers for each term.
+const table_size_per_term = 256
+
+// The steps are followed in parts, on all cores. Each part has a count for every prime.
+const most_parts = 8
+const least_part_size = 2048
+
+// Like `add_short`, for any size of rest. Returns none unless the steps are small enough for a
+// table.
+pub fn add_long(terms: [Term], max_bits: Int) -> (Product, Integer)? fails Problem {
+  require not terms.is_empty()
+  claim if fails { Packed.odd_part never called }
+
+  // Each part's steps lead up to its own terms, starting from the term before them.
+  part_size = max(least_part_size, terms.size.ceil_div(most_parts))
+  parts = List.filled_by(terms.size.ceil_div(part_size), part => {
+    terms[max(0, part * part_size - 1)..min(terms.size, (part + 1) * part_size)]
+  })
+
+  var trails = List<Trail>(), largest = 1
+  for found in take parallel.filled_by(parts.size, part => follow(parts[part], part == 0)) {
+    (trail, number) = try found
+    trails.push(trail)
+    largest = max(largest, number)
+  }
+
+  if largest > min(tally.max_number, table_size_per_term * (terms.size + 16)) { return none }
+  table = FactorTable.new(largest)
+  first_powers = tally.first_term(parallel.map(parts, part => count(part, table)), table)
+  first = packed.numerator_of(first_powers)
+
+  var log2 = -F64.infinity(), start = first.log2
+  for trail in trails {
+    log2 = sizes.log2_of_sum(log2, start + trail.log2_of_total())
+    start += trail.log2_of_latest()
+  }
+
+  bound = sizes.near(log2)
+  if not bound.surely_fits(max_bits) { fail :too_large(max_bits) }
+
+  shared_factor = try terms[0].magnitude.times_primes(first_powers.map(power => {
+    Span { after: power.prime - 1, last: power.prime, power: -Int(power.exponent) }
+  }))
+
+  odd_part = first.odd_part()
+  size = (bound.estimate + bound.error + 1.0).to_int_clamped(0, Int.max_value()) / 64 + 1
+  parts_of_moves = trails.map(trail => trail.moves[..])
+  rest = if size <= walk.most_limbs {
+    walk.total(parts_of_moves.flat_map(moves => copy moves), odd_part, Int(first.twos), size)
+  } else {
+    splitting.total(parts_of_moves, odd_part, Int(first.twos), size)
+  }
+
+  (shared_factor, rest)
+}
+
+// Returns the moves to each term, and the largest number in their steps.
+fn follow(terms: [Term], includes_first: Bool) -> (Trail, Int)? {
+  var trail = Trail.new(terms.size), factors = List<Factor>(), largest = 1
+  if includes_first { trail.push([], terms[0].is_negative) }
+  for at in 1..terms.size {
+    if not steps.find(terms[at - 1].magnitude.spans(), terms[at].magnitude.spans(), edit factors) {
+      return none
+    }
+
+    for factor in factors { largest = max(largest, factor.number) }
+    trail.push(factors, terms[at].is_negative)
+  }
+
+  (trail, largest)
+}
+
+fn count(terms: [Term], table: FactorTable) -> Tally {
+  var counts = Tally.new(table), factors = List<Factor>()
+  for at in 1..terms.size {
+    if not steps.find(terms[at - 1].magnitude.spans(), terms[at].magnitude.spans(), edit factors) {
+      panic("these steps have been found before")
+    }
+
+    counts.record(factors, table)
+  }
+
+  counts
 }

@@ -135,3 +135,6 @@ fn Trail.rescale(edit self) {
 pub fn Trail.log2_of_total(self) -> F64 {
   sizes.log2_of_sum(@earlier, @recent.log2() + F64(@scale))
 }
+
+// Returns the base-2 logarithm of the latest term.
+pub fn Trail.log2_of_latest(self) -> F64 { @ratio.log2() + F64(@scale) }

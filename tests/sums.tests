@@ -78,6 +78,20 @@ test "a row of Pascal's triangle, in enough terms for several cores" {
   expect sum(row, 300) fails :too_large(_)
 }
 
+test "series whose terms are too long to walk through" {
+  n = 5000
+  squares = List.filled_by(n + 1, k => binomial(n, k).pow(2))
+  expect sum(squares, no_limit).expand(no_limit) == binomial(2 * n, n).expand(no_limit)
+
+  // Dixon's identity has alternating signs, and for an odd n everything cancels.
+  for m in [2001, 2002] {
+    cubes = List.filled_by(m + 1, k => binomial(m, k).pow(3).times(integer(-1).pow(k)))
+    half = m / 2
+    expected = ratio([3 * half], [half, half, half]).times(integer(m % 2 - 1))
+    expect sum(cubes, no_limit).expand(no_limit) == expected.expand(no_limit)
+  }
+}
+
 test "terms that could never be added are refused at once" {
   n = 1_000_000_000_000_000_000
   expect sum([integer(1), factorial(n)], no_limit) fails :too_large(_)
