@@ -1,6 +1,6 @@
-// Multiplies numbers by convolving their limbs modulo three primes.
+// Multiplies the longest numbers, by convolving their limbs modulo three primes.
 //
-// A long convolution's first three splits are made as its limbs are read, and its last three joins
+// A convolution's first three splits are made as its limbs are read, and its last three joins
 // as the product is written. It works on just as many of the eight blocks between them as the
 // product needs, and on one prime at a time.
 
@@ -12,52 +12,14 @@ import ./transform { Ring, join_two, rings, split_two }
 
 pub const max_limbs = 1 << residues.max_order_bits
 
-// Returns how many rows a transform needs for a product of this many limbs.
-pub fn rows_for(count: Int) -> Int {
-  require 1 <= count <= max_limbs
-
-  max(8, 1 << u64((count - 1) / 8).bit_width())
-}
-
-// A short convolution keeps all three primes' rows side by side, and then the other side's.
-
-// Convolves two numbers into `space`, whose size is four times that of the transform.
-pub fn convolve_short(edit space: [Row], a: [u64], b: [u64]) {
-  size = space.size / 4
-  space.edit_split(3 * size, (edit planes, edit other) => {
-    for at, ring in rings {
-      read_short(ring.field, edit other, b)
-      ring.run(edit other, [], 0, :prepare)
-      read_short(ring.field, edit planes.chunk(at, size), a)
-      ring.run(edit planes.chunk(at, size), other, 0, :multiply)
-    }
-  })
-}
-
-simd fn read_short(field: Field, edit values: [Row], number: [u64]) {
-  for at in 0..values.size { values[at] = digits.residues_at(field, number, at) }
-}
-
-// Writes the product that `convolve_short` left, to a whole number of rows.
-pub simd fn write_short(edit product: [u64], space: [Row]) {
-  size = space.size / 4
-  scales = digits.scales_for(size)
-  var carry = Carry.of(0)
-  for at in 0..product.size / 8 {
-    first = digits.first(space[at], scales[0])
-    second = digits.second(space[size + at], scales[1], first)
-    third = digits.third(space[2 * size + at], scales[2], first, second)
-    words = carry.limbs(digits.to_words(first), digits.to_words(second), digits.to_words(third))
-    digits.store_words(edit product, at, words)
-  }
-}
-
 // A transform of `8 * block_size` rows, of which only the first `blocks` blocks are used.
 pub data Shape { block_size: Int, blocks: Int } where block_size >= 8 and 5 <= blocks <= 8
 
 // Returns the smallest shape for a product of this many limbs.
 pub fn Shape.holding(count: Int) -> Shape {
-  block_size = max(8, rows_for(count) / 8)
+  require 1 <= count <= max_limbs
+
+  block_size = max(8, 1 << u64((count - 1) / 64).bit_width())
   Shape { block_size, blocks: max(5, count.ceil_div(8 * block_size)) }
 }
 
@@ -85,11 +47,11 @@ pub fn Prepared.new(number: [u64], shape: Shape) -> Prepared {
 }
 
 fn prepare(ring: Ring, edit plane: [Row], number: [u64], shape: Shape) {
-  read_long(ring, edit plane, number, shape)
+  load(ring, edit plane, number, shape)
   ring.run_eighths(edit plane, [], 0, shape.blocks, :prepare)
 }
 
-// The memory for long convolutions of one shape.
+// The memory for convolutions of one shape.
 pub type Space {
   shape: Shape,
   values: List<Row>,
@@ -138,7 +100,7 @@ fn Space.convolve(
 ) {
   shape = @shape
   ring = rings[prime]
-  read_long(ring, edit @values, a, shape)
+  load(ring, edit @values, a, shape)
   ring.run_eighths(edit @values, other, 0, shape.blocks, job)
 
   values = @values[..]
@@ -186,7 +148,7 @@ fn Space.convolve(
   }
 }
 
-fn read_long(ring: Ring, edit plane: [Row], number: [u64], shape: Shape) {
+fn load(ring: Ring, edit plane: [Row], number: [u64], shape: Shape) {
   columns.each_of(
     edit plane,
     shape.pieces(),

@@ -46,7 +46,7 @@ pub inline fn store_words(edit limbs: [u64], row: Int, words: Words) {
 // Returns the residues of a row of limbs, within 0.51p of 0. A number has zeros above its top.
 pub inline fn residues_at(field: Field, limbs: [u64], row: Int) -> Row {
   if 8 * row >= limbs.size { return [0.0; 8] }
-  words = if 8 * row + 8 <= limbs.size { words_at(limbs, row) } else { padded(limbs[8 * row..]) }
+  words = padded_words_at(limbs, row)
   var high = [0.0; 8], low = [0.0; 8]
   for lane in 0..8 {
     high[lane] = F64.from_bits((words[lane] >> 32) | high_shifter.bits()) - high_shifter
@@ -58,9 +58,10 @@ pub inline fn residues_at(field: Field, limbs: [u64], row: Int) -> Row {
 
 const high_shifter = shifter * F64(1 << 32)
 
-inline fn padded(limbs: [u64]) -> Words {
+pub inline fn padded_words_at(limbs: [u64], row: Int) -> Words {
+  if 8 * row + 8 <= limbs.size { return words_at(limbs, row) }
   var words = [u64(0); 8]
-  for at, limb in limbs { words[at] = limb }
+  for lane in 0..8 { words[lane] = limbs.get(8 * row + lane) else 0 }
   words
 }
 
@@ -144,20 +145,27 @@ pub inline fn Carry.limbs(
     over[lane] = high >> 32
   }
 
-  overs = shifted_in(@over, over)
-  var wrapped: u64 = 0
-  for lane in 0..8 { limbs[lane] +%= overs[lane] }
-  for lane in 0..8 {
-    wrapped |= if limbs[lane] < overs[lane] { u64(1) << lane } else { 0 }
-  }
-
-  // An `over` has 26 bits at most, so it hardly ever wraps a limb around.
-  if wrapped != 0 { (limbs, over) = rippled(limbs, over, wrapped) }
-  (@low, @high, @over) = (x2, x3, over)
-  limbs
+  (@low, @high) = (x2, x3)
+  add_carries(limbs, over, edit @over)
 }
 
-inline fn shifted_in(before: Words, now: Words) -> Words {
+// Adds to each limb what the one before it carries. `before` has the last row's carries, and is
+// left with this one's.
+pub inline fn add_carries(limbs: Words, carries: Words, edit before: Words) -> Words {
+  added = shifted_in(before, carries)
+  var sums = limbs, wrapped: u64 = 0
+  for lane in 0..8 { sums[lane] +%= added[lane] }
+  for lane in 0..8 {
+    wrapped |= if sums[lane] < added[lane] { u64(1) << lane } else { 0 }
+  }
+
+  // A carry is far shorter than a limb, so it seldom wraps one around.
+  before = carries
+  if wrapped != 0 { (sums, before) = rippled(sums, carries, wrapped) }
+  sums
+}
+
+pub inline fn shifted_in(before: Words, now: Words) -> Words {
   [before[7], now[0], now[1], now[2], now[3], now[4], now[5], now[6]]
 }
 

@@ -1,16 +1,17 @@
 // Multiplies long numbers on all cores, by whichever method suits their sizes.
 
 import big { Nat }
+import parallel
 import ./convolution { Prepared, Shape, Space }
 import ./digits
+import ./fourier
 import ./limbs
-import ./residues { Row }
 
 // With fewer limbs than this on its shorter side, a product is fastest done as in school.
-const least_short_limbs = 40
+const least_short_limbs = 16
 
-// Up to this many limbs, a product is a short convolution.
-const most_short_limbs = 512
+// Up to this many on its shorter side, it's fastest by Fourier transforms.
+const most_fourier_limbs = fourier.max_limbs * 2 / 3
 
 pub fn product(a: Nat, b: Nat) -> Nat { limbs.trimmed(of_limbs(a.limbs, b.limbs)) }
 
@@ -26,15 +27,7 @@ pub fn of_limbs(a: [u64], b: [u64]) -> List<u64> {
   }
 
   if short.size > digits.max_terms { return by_halves(long, short, of_limbs) }
-  if count <= most_short_limbs {
-    var space = List<Row>.filled(4 * convolution.rows_for(count), [0.0; 8])
-    var total = List<u64>.filled(count.round_up(8), 0)
-    convolution.convolve_short(edit space, long, short)
-    convolution.write_short(edit total, space)
-    total.truncate(count)
-    return total
-  }
-
+  if short.size <= most_fourier_limbs and by_fourier(long, short) is some(total) { return total }
   if slicing_shape(long.size, short.size) is some(shape) {
     var total = List<u64>.filled(count, 0)
     total[..long.size].copy_from(long)
@@ -52,7 +45,7 @@ pub fn of_limbs(a: [u64], b: [u64]) -> List<u64> {
 // Returns a square of `2 * a.size` limbs, which may have zeros at the top.
 // allow(may-not-terminate): `by_halves` shortens both sides.
 pub fn square(a: [u64]) -> List<u64> {
-  if 2 * a.size <= most_short_limbs { return of_limbs(a, a) }
+  if 2 * a.size < fourier.max_limbs { return of_limbs(a, a) }
   if a.size > digits.max_terms { return by_halves(a, a, (x, _) => square(x)) }
   shape = Shape.holding(2 * a.size)
   var total = shape.new_product()
@@ -65,7 +58,7 @@ pub fn square(a: [u64]) -> List<u64> {
 // be avoided. The result may have zeros at the top.
 pub fn scale(take number: List<u64>, factor: [u64], shift: Int) -> List<u64> {
   size = number.size
-  if least_short_limbs <= factor.size <= digits.max_terms
+  if most_fourier_limbs / 8 < factor.size <= digits.max_terms
       and slicing_shape(size, factor.size) is some(shape) {
     number.grow_to(shift + size + factor.size, 0)
     scale_in_slices(edit number, size, factor, shift, shape)
@@ -75,6 +68,65 @@ pub fn scale(take number: List<u64>, factor: [u64], shift: Int) -> List<u64> {
   var total = of_limbs(number, factor)
   if shift > 0 { total.replace_range(0, 0, List.filled(shift, 0)) }
   total
+}
+
+// Returns none if rounding might make the product wrong.
+// allow(may-not-terminate): each call halves the long side.
+fn by_fourier(long: [u64], short: [u64]) -> List<u64>? {
+  count = long.size + short.size
+  if long.size > fourier.max_limbs and long.size > 8 * short.size {
+    half = long.size / 2
+    (low, high) = parallel.both_complete(
+      () => by_fourier(long[..half], short),
+      () => by_fourier(long[half..], short),
+    )
+
+    var total = try low
+    upper = try high
+    total.extend(upper[short.size..])
+    limbs.add(edit total[half..], upper[..short.size])
+    return total
+  }
+
+  (size, step) = fourier_slices(long, short)
+  var prepared = fourier.new_space(size), values = fourier.new_space(size)
+  short_squares = fourier.load(edit prepared, short)
+  fourier.prepare(edit prepared)
+
+  // Each slice's product is written in its place, and what it covers up is added back.
+  var total = List<u64>.filled(count + 7, 0), covered = List<u64>()
+  for start in 0..long.size by step {
+    slice = long[start..min(start + step, long.size)]
+    if not fourier.is_exact(fourier.load(edit values, slice), short_squares) { return none }
+    fourier.multiply(edit values, prepared)
+    covered.clear()
+    if start > 0 { covered.extend(total[start..start + short.size]) }
+    fourier.write(edit total[start..start + (slice.size + short.size).round_up(8)], values)
+    limbs.add(edit total[start..], covered)
+  }
+
+  total.truncate(count)
+  total
+}
+
+// Chooses the size of the Fourier transforms, and how many of the long side's limbs each takes.
+fn fourier_slices(long: [u64], short: [u64]) -> (Int, Int) {
+  (long_length, short_length) = (fourier.length_of(long), fourier.length_of(short))
+  var best = (0, 0), least_cost = Int.max_value(), size = fourier.min_limbs
+  while size <= fourier.max_limbs {
+    // Any slice may need one more limb for its signed digits.
+    is_whole = long_length + short_length <= size
+    step = if is_whole { long.size } else { size - short_length - 1 }
+    if step > 0 {
+      cost = (1 + 2 * long.size.ceil_div(step)) * (size + 16) * (size.trailing_zeros() + 4)
+      if cost < least_cost { (best, least_cost) = ((size, step), cost) }
+    }
+
+    if is_whole { break }
+    size *= 2
+  }
+
+  best
 }
 
 // The short side is transformed once, and each slice of the long side there and back, so several
@@ -87,7 +139,7 @@ fn slicing_shape(long: Int, short: Int) -> Shape? {
   }
 
   // Slices that are much longer than the short side would only outgrow the caches.
-  fewest = max(2, long / (8 * max(short, most_short_limbs)))
+  fewest = max(2, long / (8 * max(short, 512)))
   for slices in fewest..min(4 * fewest + 8, long / short + 1) by fewest.ceil_div(4) {
     shape = Shape.holding(long.ceil_div(slices) + short)
     cost = F64(1 + 2 * long.ceil_div(shape.limbs() - short)) * cost_of(shape)

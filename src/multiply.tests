@@ -1,15 +1,28 @@
 import random
 
-// All ones gives the largest items and the longest carries, and sparse limbs give items of 0.
-type Pattern = any_bits | all_ones | sparse | ones_and_zeros
+// All ones gives the largest items and the longest carries, and sparse limbs give items of 0. A
+// Fourier transform rounds the most when its signed digits are far from 0.
+type Pattern = any_bits | all_ones | sparse | ones_and_zeros | extreme_digits
 
 fn number(edit rng: random.Rng, size: Int, pattern: Pattern) -> Nat {
   Nat.from_limbs(List.filled_by(size, at => match pattern {
     :any_bits => (u64(rng.below(1 << 32)) << 32) | u64(rng.below(1 << 32))
+    :extreme_digits => if rng.below(50) == 0 {
+      0x8000_8000_8000_8000
+    } else {
+      0x7fff_7fff_7fff_7fff
+    }
     :all_ones => u64.max_value()
     :sparse => if at == size - 1 or rng.below(20) == 0 { u64(1) << rng.below(64) } else { 0 }
     :ones_and_zeros => if at == size - 1 or rng.below(8) > 0 { u64.max_value() } else { 0 }
   }))
+}
+
+fn by_convolution(a: Nat, b: Nat) -> Nat {
+  shape = Shape.holding(a.limbs.size + b.limbs.size)
+  var total = shape.new_product()
+  Space.new(shape).multiply(edit total, a.limbs, b.limbs)
+  limbs.trimmed(total)
 }
 
 type Limbs = Int where 1 <= it <= 600
@@ -25,6 +38,7 @@ test "every size of transform gives big's product" (
   (a, b) = (number(edit rng, a_size, a_pattern), number(edit rng, b_size, b_pattern))
   expected = a.mul(b)
   expect product(a, b) == expected
+  expect by_convolution(a, b) == expected
 
   // These slices are far shorter than those that would be chosen.
   shift = rng.below(400)
@@ -51,7 +65,7 @@ test "long products and squares, at the edges of a transform and of a piece" {
     (2600, 0),
   ] {
     (a, b) = (number(edit rng, a_size, pattern), number(edit rng, b_size, pattern))
-    expect product(a, b) == a.mul(b)
+    expect product(a, b) == a.mul(b) and by_convolution(a, b) == a.mul(b)
     expect limbs.trimmed(square(a.limbs)) == a.mul(a)
     expect limbs.trimmed(scale(a.limbs, b.limbs, 3)) == a.mul(b).shl(192)
   }
@@ -59,10 +73,25 @@ test "long products and squares, at the edges of a transform and of a piece" {
 
 // All ones has a square that's known without multiplying.
 test "a square whose columns are cut into pieces" {
-  size = each(9000, 16_384)
+  size = each(16_384, 18_000)
   one = Nat.from_u64(1)
   expected = one.shl(128 * size).add(one).checked_sub(one.shl(64 * size + 1))
   expect limbs.trimmed(square(List.filled(size, u64.max_value()))) == expected
+}
+
+test "the longest Fourier transform is used, unless its digits might make it inexact" {
+  var rng = random.new(2)
+  (pattern, size) =
+    each((Pattern.any_bits, 16_383), (:extreme_digits, 7400), (:extreme_digits, 7600))
+  (a, b) = (number(edit rng, size, pattern), number(edit rng, size, pattern))
+  expect (by_fourier(a.limbs, b.limbs) is none) == (pattern == :extreme_digits and size > 7500)
+  expect product(a, b) == by_convolution(a, b)
+}
+
+test "a long side that's shared among cores" {
+  var rng = random.new(3)
+  (a, b) = (number(edit rng, 40_000, :ones_and_zeros), number(edit rng, 50, :all_ones))
+  expect product(a, b) == a.mul(b)
 }
 
 test "halving gives big's product" (seed: u64, a_size: u8, b_size: u8, pattern: Pattern) {

@@ -5,15 +5,18 @@
 
 import big { Nat }
 import parallel
-import ./convolution
+import ./fourier
 import ./limbs
 import ./multiply
-import ./residues { Row }
 
 const leaf_limbs = 32
 
-// A branch of up to this many leaves is multiplied in place, on one core.
-const branch_leaves = 128
+// With its top bit clear, a leaf's signed digits fit too.
+const leaf_bits = 64 * leaf_limbs - 1
+
+// A branch of up to this many leaves is multiplied in place, on one core. No digits could
+// make a Fourier transform of that size inexact.
+const branch_leaves = 256
 
 // Returns the product of words that aren't 0. It has no zeros at the top.
 pub fn product(words: [u64]) -> List<u64> {
@@ -32,7 +35,7 @@ fn leaf_bounds(words: [u64]) -> List<Int> {
       for at, word in words.chunk_up_to(number, batch) {
         size = scaled_log2(word)
         filled += size
-        if filled > (64 * leaf_limbs) << 8 {
+        if filled > leaf_bits << 8 {
           starts.push(number * batch + at)
           filled = size
         }
@@ -84,12 +87,21 @@ fn of_branch(words: [u64], bounds: [Int]) -> List<u64> {
     multiply_leaf(edit slots.chunk(leaf, leaf_limbs), words[bounds[leaf]..bounds[leaf + 1]])
   }
 
-  var space = List<Row>.filled(slots.size / 2, [0.0; 8]), size = 2 * leaf_limbs
+  var low = fourier.new_space(slots.size), high = fourier.new_space(slots.size)
+  var size = 2 * leaf_limbs
   while size <= slots.size {
+    edit a = low[..size / 4]
+    edit b = high[..size / 4]
     for at in 0..slots.size / size {
       edit pair = slots.chunk(at, size)
-      convolution.convolve_short(edit space[..size / 2], pair[..size / 2], pair[size / 2..])
-      convolution.write_short(edit pair, space[..size / 2])
+      is_exact = fourier.is_exact(
+        fourier.load(edit a, pair[..size / 2]),
+        fourier.load(edit b, pair[size / 2..]),
+      )
+      if not is_exact { panic("a branch is too short to be inexact") }
+      fourier.prepare(edit b)
+      fourier.multiply(edit a, b)
+      fourier.write(edit pair, a)
     }
 
     size *= 2
