@@ -8,18 +8,18 @@ import ./columns
 import ./digits { Carried, Carry }
 import ./limbs
 import ./residues { Field, Row, minus, plus }
-import ./transform { Ring, join_two, rings, split_two }
+import ./transform { Ring, group_size, rings }
 
 pub const max_limbs = 1 << residues.max_order_bits
 
 // A transform of `8 * block_size` rows, of which only the first `blocks` blocks are used.
-pub data Shape { block_size: Int, blocks: Int } where block_size >= 8 and 5 <= blocks <= 8
+pub data Shape { block_size: Int, blocks: Int } where block_size >= group_size and 5 <= blocks <= 8
 
 // Returns the smallest shape for a product of this many limbs.
 pub fn Shape.holding(count: Int) -> Shape {
   require 1 <= count <= max_limbs
 
-  block_size = max(8, 1 << u64((count - 1) / 64).bit_width())
+  block_size = max(group_size, 1 << u64((count - 1) / 64).bit_width())
   Shape { block_size, blocks: max(5, count.ceil_div(8 * block_size)) }
 }
 
@@ -193,6 +193,20 @@ simd fn split_first(
   (roots, _) = ring.first_roots()
   has_high_half = number.size > 8 * (start + 4 * shape.block_size)
   for at in 0..a.size {
+    ahead = at + prefetch_distance
+    for k in 0..if has_high_half { 8 } else { 4 } {
+      number.prefetch(8 * (start + ahead + k * shape.block_size))
+    }
+
+    a.prefetch(ahead)
+    b.prefetch(ahead)
+    c.prefetch(ahead)
+    d.prefetch(ahead)
+    e.prefetch(ahead)
+    if shape.blocks > 5 { f.prefetch(ahead) }
+    if shape.blocks > 6 { g.prefetch(ahead) }
+    if shape.blocks > 7 { h.prefetch(ahead) }
+
     var low = [[0.0; 8]; 4], high = [[0.0; 8]; 4]
     for k in 0..4 {
       low[k] = digits.residues_at(field, number, start + at + k * shape.block_size)
@@ -223,6 +237,9 @@ simd fn split_first(
   }
 }
 
+// Rows are asked for this far ahead, since they're seldom in this core's caches.
+const prefetch_distance = 16
+
 // Columns are joined this many at a time, so that each block is then written in a long stretch.
 const tile_size = 32
 
@@ -240,6 +257,7 @@ simd fn join_first(ring: Ring, edit tile: Tile, values: [Row], count: Int, shape
   (roots, inverses) = ring.first_roots()
   size = shape.block_size
   for at in 0..count {
+    for block in 0..shape.blocks { values.prefetch(block * size + at + prefetch_distance) }
     (x0, x1) = (values[at], values[size + at])
     (x2, x3) = join_two(field, values[2 * size + at], values[3 * size + at], inverses[1])
     (even, odd) = (field.reduced(plus(x0, x1)), field.reduced(minus(x0, x1)))
@@ -276,6 +294,15 @@ simd fn join_first(ring: Ring, edit tile: Tile, values: [Row], count: Int, shape
   }
 }
 
+inline fn split_two(field: Field, a: Row, b: Row, root: F64) -> (Row, Row) {
+  turned = field.scaled(b, root)
+  (plus(a, turned), minus(a, turned))
+}
+
+inline fn join_two(field: Field, a: Row, b: Row, root: F64) -> (Row, Row) {
+  (plus(a, b), field.scaled(minus(a, b), root))
+}
+
 inline fn doubled(a: Row) -> Row { plus(a, a) }
 
 // Where a tile is in its piece, and which prime it's for.
@@ -293,6 +320,13 @@ simd fn Stage.write(
   require 0 <= block < 8
 
   if block >= @blocks { return }
+  for at in @count..2 * @count {
+    piece.prefetch(8 * (@done + at))
+    if @prime > 0 {
+      all_seconds.prefetch((@done + @count) * @blocks + block * @count + at - @count)
+    }
+  }
+
   items = tile[block][..@count]
   edit product = piece[8 * @done..8 * (@done + @count)]
   start = @done * @blocks + block * @count

@@ -17,7 +17,7 @@ pub fn whole(product: [Run], factor: Nat, max_bits: Int) -> Nat fails Problem {
   claim if fails { Packed.expand never called }
 
   (numerator, _) = measure(product, factor, max_bits, :whole)
-  multiply.product(numerator.expand(), factor)
+  times(numerator.expand(), factor)
 }
 
 // Returns the numerator and the denominator, in lowest terms.
@@ -26,7 +26,11 @@ pub fn fraction(product: [Run], factor: Nat, max_bits: Int) -> (Nat, Nat) fails 
   claim if fails { Packed.expand never called }
 
   (numerator, denominator) = measure(product, factor, max_bits, :fraction)
-  (multiply.product(numerator.expand(), factor), denominator.expand())
+  (times(numerator.expand(), factor), denominator.expand())
+}
+
+fn times(take number: Nat, factor: Nat) -> Nat {
+  if factor.to_u64() == 1 { number } else { multiply.product(number, factor) }
 }
 
 // Returns the product's prime powers, but gives up once its numerator or its denominator surely has

@@ -93,6 +93,11 @@ pub fn copy_on_all_cores(edit to: [u64], from: [u64]) {
   to.parallel_chunks(1 << 15, (start, edit part) => part.copy_from(from[start..start + part.size]))
 }
 
+// Returns how many limbs there are without the zeros at the top.
+pub fn trimmed_size(number: [u64]) -> Int {
+  (number.find_last_where(limb => limb != 0) else -1) + 1
+}
+
 // Makes a number of limbs that may have zeros at the top.
 pub inline fn trimmed(take limbs: List<u64>) -> Nat {
   while limbs.last() == 0 { _ = limbs.pop() }

@@ -56,7 +56,7 @@ pub fn square(a: [u64]) -> List<u64> {
 
 // Multiplies a number by a factor and by 2^(64 * shift), with no second copy of it where that can
 // be avoided. The result may have zeros at the top.
-pub fn scale(take number: List<u64>, factor: [u64], shift: Int) -> List<u64> {
+pub fn scale(take number: List<u64>, take factor: List<u64>, shift: Int) -> List<u64> {
   size = number.size
   if most_fourier_limbs / 8 < factor.size <= digits.max_terms
       and slicing_shape(size, factor.size) is some(shape) {
@@ -65,6 +65,7 @@ pub fn scale(take number: List<u64>, factor: [u64], shift: Int) -> List<u64> {
     return number
   }
 
+  if shift == 0 and limbs.trimmed_size(number) == 1 and number[0] == 1 { return factor }
   var total = of_limbs(number, factor)
   if shift > 0 { total.replace_range(0, 0, List.filled(shift, 0)) }
   total

@@ -41,10 +41,10 @@ test "every size of transform gives big's product" (
   expect by_convolution(a, b) == expected
 
   // These slices are far shorter than those that would be chosen.
-  shift = rng.below(400)
-  var total = a.low_limbs(shift + a_size + b_size)
-  scale_in_slices(edit total, a_size, b.limbs, shift, Shape.holding(b_size + 100))
-  expect limbs.trimmed(total) == expected.shl(64 * shift)
+  (long, shift) = (number(edit rng, 8 * a_size, a_pattern), rng.below(4000))
+  var total = long.low_limbs(shift + 8 * a_size + b_size)
+  scale_in_slices(edit total, 8 * a_size, b.limbs, shift, Shape.holding(b_size + 100))
+  expect limbs.trimmed(total) == long.mul(b).shl(64 * shift)
 }
 
 test "long products and squares, at the edges of a transform and of a piece" {
@@ -61,6 +61,11 @@ test "long products and squares, at the edges of a transform and of a piece" {
     (512, 512),
     (641, 640),
     (1280, 1280),
+    (1281, 1280),
+    (1536, 1536),
+    (1792, 1792),
+    (2048, 2048),
+    (3500, 100),
     (200, 3000),
     (2600, 0),
   ] {

@@ -4,6 +4,7 @@
 // ((… * layer 2)^2 * layer 1)^2 * layer 0, so that all the primes share their squarings.
 
 import big { Nat }
+import parallel
 import ./batches { Batch }
 import ./limbs
 import ./multiply
@@ -132,13 +133,15 @@ pub fn Packed.expand(self) -> Nat { limbs.trimmed(@odd_part_times(@twos)) }
 pub fn Packed.odd_part(self) -> List<u64> { @odd_part_times(0) }
 
 fn Packed.odd_part_times(self, twos: i128) -> List<u64> {
+  // The layers' trees are independent, and the short ones are too short to share among cores.
+  var products = parallel.map(@layers, layer => tree.product(layer))
   var number: List<u64> = [1]
-  for level in reverse 1..@layers.size {
-    number = multiply.scale(squared(number), tree.product(@layers[level]), 0)
+  while products.size > 1 and products.pop() is some(product) {
+    number = multiply.scale(squared(number), product, 0)
   }
 
   // The factors of 2 go in with the last layer, which is usually far shorter than the rest.
-  var last = tree.product(if @layers.is_empty() { [] } else { @layers[0] })
+  var last: List<u64> = products.pop() else [1]
   if twos % 64 > 0 {
     carry = limbs.scale(edit last, u64(1) << Int(twos % 64))
     if carry > 0 { last.push(carry) }

@@ -79,7 +79,20 @@ pub inline fn Field.times(self, a: Row, b: Row) -> Row {
 
 // Multiplies by a constant that's within p/2 of 0. If `a` is within kp, the result is within
 // (1/2 + 0.132k) p.
-pub inline fn Field.scaled(self, a: Row, by: F64) -> Row { @times(a, [by; 8]) }
+pub inline fn Field.scaled(self, a: Row, by: F64) -> Row { @scaled_by(a, by, by * @reciprocal) }
+
+// Like `scaled`, where `share` is `by * reciprocal`. The quotient then needn't wait for the
+// product.
+pub inline fn Field.scaled_by(self, a: Row, by: F64, share: F64) -> Row {
+  var remainder = a
+  for lane in 0..8 {
+    quotient = (a[lane] * share).round_half_even()
+    high = a[lane] * by
+    remainder[lane] = quotient.mul_add(-@prime, high) + a[lane].mul_add(by, -high)
+  }
+
+  remainder
+}
 
 // Takes residues that are less than p from 0, and returns those from 0 up to p.
 pub inline fn Field.least(self, a: Row) -> Row {

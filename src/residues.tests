@@ -34,6 +34,16 @@ test "products are exact, and as small as promised" (a_seed: u64, b_seed: u64) {
   }
 }
 
+test "so are products with a constant" (a_seed: u64, b_seed: u64) {
+  for field in fields {
+    (a, by) = (near_limit(field, 7.99, a_seed), near_limit(field, 0.5, b_seed)[0])
+    for lane, found in field.scaled(a, by) {
+      expect (exact(a[lane]) * exact(by) - exact(found)) % exact(field.prime) == 0
+      expect found.abs() <= (0.5 + 0.132 * 7.99) * field.prime
+    }
+  }
+}
+
 test "so are sums of eight products" (a_seed: u64, b_seed: u64) {
   for field in fields {
     (a, b) = (near_limit(field, 0.57, a_seed), near_limit(field, 0.5, b_seed))

@@ -14,7 +14,10 @@ import ./modular
 import ./residues { Dot, Field, Row, minus, plus }
 
 // A block of up to this many rows is finished by one function, within the fastest caches.
-pub const leaf_size = 512
+const leaf_size = 512
+
+// No block is smaller than this.
+pub const group_size = 64
 
 // From this many rows on, a block is shared among cores, in pieces of this many columns.
 const least_shared_size = 4096
@@ -23,6 +26,9 @@ const piece_size = 128
 // The roots that three splits of block j need: its own, its halves', and its quarters'. Each is
 // within a hair over p/2 of 0, and the last lane is spare.
 type Roots = Row
+
+// Roots, and each one's share of the prime, as `Field.scaled_by` takes them.
+data Turns { roots: Roots = [0.0; 8], shares: Row = [0.0; 8] }
 
 // A root is the product of a factor for each bit of its block's number. So the roots of block
 // a + b, if those have no bit in common, are `offsets[b]` times a's entries in `digits`.
@@ -83,8 +89,15 @@ inline fn RootTable.base(self, field: Field, block: Int) -> Roots {
   base
 }
 
-inline fn RootTable.roots(self, field: Field, base: Roots, offset: Int) -> Roots {
-  field.reduced(field.times(base, @offsets[offset]))
+inline fn RootTable.turns(self, field: Field, base: Roots, offset: Int) -> Turns {
+  roots = field.reduced(field.times(base, @offsets[offset]))
+  var shares = roots
+  for lane in 0..8 { shares[lane] *= field.reciprocal }
+  Turns { roots, shares }
+}
+
+inline fn RootTable.turns_of(self, field: Field, block: Int) -> Turns {
+  @turns(field, @base(field, block), 0)
 }
 
 // Returns the roots of blocks 0 to 3, for splitting and for joining. They're 1, a square root
@@ -101,7 +114,7 @@ pub type Job = prepare | multiply | square
 // Going depth first keeps each block in a cache from when it first fits until it's joined again.
 // allow(may-not-terminate): each call is on an eighth of the values.
 pub fn Ring.run(self, edit values: [Row], other: [Row], block: Int, job: Job) {
-  require values.size.is_power_of_two(), values.size >= 8
+  require values.size.is_power_of_two(), values.size >= group_size
   require other.size == if job == :multiply { values.size } else { 0 }
 
   if values.size <= leaf_size { return @run_leaf(edit values, other, block, job) }
@@ -173,176 +186,239 @@ simd fn Ring.pass_columns(
   require f.size == a.size, g.size == a.size, h.size == a.size
 
   field = @field
-  if direction == :split {
-    roots = @splitting.roots(field, @splitting.base(field, block), 0)
-    for at in 0..a.size {
-      x = split_eight(field, [a[at], b[at], c[at], d[at], e[at], f[at], g[at], h[at]], roots)
-      (a[at], b[at], c[at], d[at]) = (x[0], x[1], x[2], x[3])
-      (e[at], f[at], g[at], h[at]) = (x[4], x[5], x[6], x[7])
+  turns = (if direction == :split { @splitting } else { @joining }).turns_of(field, block)
+  for pair in 0..a.size / 2 {
+    var x = no_columns
+    for side in 0..2 {
+      at = 2 * pair + side
+      x[side] = [a[at], b[at], c[at], d[at], e[at], f[at], g[at], h[at]]
     }
-  } else {
-    roots = @joining.roots(field, @joining.base(field, block), 0)
-    for at in 0..a.size {
-      x = join_eight(field, [a[at], b[at], c[at], d[at], e[at], f[at], g[at], h[at]], roots)
-      (a[at], b[at], c[at], d[at]) = (x[0], x[1], x[2], x[3])
-      (e[at], f[at], g[at], h[at]) = (x[4], x[5], x[6], x[7])
+
+    ahead = 2 * pair + prefetch_distance
+    for at in ahead..ahead + 2 {
+      a.prefetch(at)
+      b.prefetch(at)
+      c.prefetch(at)
+      d.prefetch(at)
+      e.prefetch(at)
+      f.prefetch(at)
+      g.prefetch(at)
+      h.prefetch(at)
+    }
+
+    if direction == :split {
+      split_eight(field, edit x, turns, turns)
+    } else {
+      join_eight(field, edit x, turns, turns)
+    }
+
+    for side in 0..2 {
+      at = 2 * pair + side
+      (a[at], b[at], c[at], d[at]) = (x[side][0], x[side][1], x[side][2], x[side][3])
+      (e[at], f[at], g[at], h[at]) = (x[side][4], x[side][5], x[side][6], x[side][7])
     }
   }
 }
 
-pub inline fn split_two(field: Field, a: Row, b: Row, root: F64) -> (Row, Row) {
-  turned = field.scaled(b, root)
+const prefetch_distance = 6
+
+// Two columns of eight rows. One alone would leave the processor waiting for each product.
+type Columns = [[Row; 8]; 2]
+
+const no_columns: Columns = [[[0.0; 8]; 8]; 2]
+
+inline fn split_two(field: Field, a: Row, b: Row, turns: Turns, at: Int) -> (Row, Row) {
+  turned = field.scaled_by(b, turns.roots[at], turns.shares[at])
   (plus(a, turned), minus(a, turned))
 }
 
-pub inline fn join_two(field: Field, a: Row, b: Row, root: F64) -> (Row, Row) {
-  (plus(a, b), field.scaled(minus(a, b), root))
+inline fn join_two(field: Field, a: Row, b: Row, turns: Turns, at: Int) -> (Row, Row) {
+  (plus(a, b), field.scaled_by(minus(a, b), turns.roots[at], turns.shares[at]))
+}
+
+// Splits each of the `count` blocks in a column.
+inline fn split_level(field: Field, edit x: [Row; 8], turns: Turns, count: Int) {
+  half = 4 / count
+  for k in 0..4 {
+    (block, at) = (k / half, k + k / half * half)
+    (x[at], x[at + half]) = split_two(field, x[at], x[at + half], turns, count - 1 + block)
+  }
+}
+
+inline fn join_level(field: Field, edit x: [Row; 8], turns: Turns, count: Int) {
+  half = 4 / count
+  for k in 0..4 {
+    (block, at) = (k / half, k + k / half * half)
+    (x[at], x[at + half]) = join_two(field, x[at], x[at + half], turns, count - 1 + block)
+  }
 }
 
 // Only the first row is never multiplied, so it's the only one to reduce. The rows that are
 // multiplied are within 4.2p, 5.3p and 6.5p, and add 1.06p, 1.2p and 1.36p to it.
-inline fn split_eight(field: Field, rows: [Row; 8], roots: Roots) -> [Row; 8] {
-  var x = rows
-  x[0] = field.reduced(x[0])
-  for k in 0..4 {
-    (x[k], x[k + 4]) = split_two(field, x[k], x[k + 4], roots[0])
-  }
-
-  for k in 0..2 {
-    (x[k], x[k + 2]) = split_two(field, x[k], x[k + 2], roots[1])
-    (x[k + 4], x[k + 6]) = split_two(field, x[k + 4], x[k + 6], roots[2])
-  }
-
-  for k in 0..4 {
-    (x[2 * k], x[2 * k + 1]) = split_two(field, x[2 * k], x[2 * k + 1], roots[3 + k])
-  }
-
-  x
+inline fn split_eight(field: Field, edit x: Columns, left: Turns, right: Turns) {
+  (x[0][0], x[1][0]) = (field.reduced(x[0][0]), field.reduced(x[1][0]))
+  split_level(field, edit x[0], left, 1)
+  split_level(field, edit x[1], right, 1)
+  split_level(field, edit x[0], left, 2)
+  split_level(field, edit x[1], right, 2)
+  split_level(field, edit x[0], left, 4)
+  split_level(field, edit x[1], right, 4)
 }
 
 // Rows 0 and 4 reach 6.4p after two joins. After the third, the sums in rows 0 to 3 are within
 // 1.1p, 3.7p, 2.7p and 1.5p.
-inline fn join_eight(field: Field, rows: [Row; 8], roots: Roots) -> [Row; 8] {
-  var x = rows
-  for k in 0..4 {
-    (x[2 * k], x[2 * k + 1]) = join_two(field, x[2 * k], x[2 * k + 1], roots[3 + k])
-  }
-
-  for k in 0..2 {
-    (x[k], x[k + 2]) = join_two(field, x[k], x[k + 2], roots[1])
-    (x[k + 4], x[k + 6]) = join_two(field, x[k + 4], x[k + 6], roots[2])
-  }
-
-  (x[0], x[4]) = (field.reduced(x[0]), field.reduced(x[4]))
-  for k in 0..4 { (x[k], x[k + 4]) = join_two(field, x[k], x[k + 4], roots[0]) }
-  (x[1], x[2]) = (field.reduced(x[1]), field.reduced(x[2]))
-  x
+inline fn join_eight(field: Field, edit x: Columns, left: Turns, right: Turns) {
+  join_level(field, edit x[0], left, 4)
+  join_level(field, edit x[1], right, 4)
+  join_level(field, edit x[0], left, 2)
+  (x[0][0], x[0][4]) = (field.reduced(x[0][0]), field.reduced(x[0][4]))
+  join_level(field, edit x[1], right, 2)
+  (x[1][0], x[1][4]) = (field.reduced(x[1][0]), field.reduced(x[1][4]))
+  join_level(field, edit x[0], left, 1)
+  (x[0][1], x[0][2]) = (field.reduced(x[0][1]), field.reduced(x[0][2]))
+  join_level(field, edit x[1], right, 1)
+  (x[1][1], x[1][2]) = (field.reduced(x[1][1]), field.reduced(x[1][2]))
 }
 
-// Splits a block into parts of `stride` rows. There are 2, 4 or 8 of them.
-inline fn split_into(field: Field, edit values: [Row], stride: Int, roots: Roots) {
-  if values.size == 8 * stride {
-    for at in 0..stride {
-      var x = [[0.0; 8]; 8]
-      for k in 0..8 { x[k] = values[at + k * stride] }
-      x = split_eight(field, x, roots)
-      for k in 0..8 { values[at + k * stride] = x[k] }
-    }
-  } else if values.size == 4 * stride {
-    for at in 0..stride {
-      (b, c, d) = (at + stride, at + 2 * stride, at + 3 * stride)
-      (x0, x2) = split_two(field, field.reduced(values[at]), values[c], roots[0])
-      (x1, x3) = split_two(field, values[b], values[d], roots[0])
-      (values[at], values[b]) = split_two(field, x0, x1, roots[1])
-      (values[c], values[d]) = split_two(field, x2, x3, roots[2])
-    }
-  } else if values.size == 2 * stride {
-    for at in 0..stride {
-      (values[at], values[at + stride]) =
-        split_two(field, field.reduced(values[at]), values[at + stride], roots[0])
-    }
+// Splits or joins two columns, whose rows are `stride` apart. The second starts `gap` after the
+// first.
+inline fn turn_columns(
+  field: Field,
+  edit values: [Row],
+  stride: Int,
+  gap: Int,
+  left: Turns,
+  right: Turns,
+  direction: Direction,
+) {
+  require values.size > 7 * stride + gap
+
+  var x = no_columns
+  for side in 0..2 {
+    for k in 0..8 { x[side][k] = values[side * gap + k * stride] }
+  }
+
+  if direction == :split {
+    split_eight(field, edit x, left, right)
+  } else {
+    join_eight(field, edit x, left, right)
+  }
+
+  for side in 0..2 {
+    for k in 0..8 { values[side * gap + k * stride] = x[side][k] }
   }
 }
 
-inline fn join_from(field: Field, edit values: [Row], stride: Int, roots: Roots) {
-  if values.size == 8 * stride {
-    for at in 0..stride {
-      var x = [[0.0; 8]; 8]
-      for k in 0..8 { x[k] = values[at + k * stride] }
-      x = join_eight(field, x, roots)
-      for k in 0..8 { values[at + k * stride] = x[k] }
+// Splits a leaf into its 1, 2, 4 or 8 groups.
+inline fn split_leaf(field: Field, edit values: [Row], turns: Turns) {
+  if values.size == 8 * group_size {
+    for at in 0..group_size by 2 {
+      turn_columns(field, edit values[at..], group_size, 1, turns, turns, :split)
     }
-  } else if values.size == 4 * stride {
-    for at in 0..stride {
-      (b, c, d) = (at + stride, at + 2 * stride, at + 3 * stride)
-      (x0, x1) = join_two(field, values[at], values[b], roots[1])
-      (x2, x3) = join_two(field, values[c], values[d], roots[2])
-      (y0, y2) = join_two(field, x0, x2, roots[0])
-      (y1, y3) = join_two(field, x1, x3, roots[0])
-      (values[at], values[b], values[c], values[d]) = (field.reduced(y0), field.reduced(y1), y2, y3)
+  } else if values.size == 4 * group_size {
+    for a in 0..group_size {
+      (b, c, d) = (a + group_size, a + 2 * group_size, a + 3 * group_size)
+      (x0, x2) = split_two(field, field.reduced(values[a]), values[c], turns, 0)
+      (x1, x3) = split_two(field, values[b], values[d], turns, 0)
+      (values[a], values[b]) = split_two(field, x0, x1, turns, 1)
+      (values[c], values[d]) = split_two(field, x2, x3, turns, 2)
     }
-  } else if values.size == 2 * stride {
-    for at in 0..stride {
-      (sum, difference) = join_two(field, values[at], values[at + stride], roots[0])
-      (values[at], values[at + stride]) = (field.reduced(sum), difference)
+  } else if values.size == 2 * group_size {
+    for a in 0..group_size {
+      b = a + group_size
+      (values[a], values[b]) = split_two(field, field.reduced(values[a]), values[b], turns, 0)
     }
   }
 }
 
-// A leaf is split into groups of up to 64 rows, a group into bundles of 8, and those into rows.
+inline fn join_leaf(field: Field, edit values: [Row], turns: Turns) {
+  if values.size == 8 * group_size {
+    for at in 0..group_size by 2 {
+      turn_columns(field, edit values[at..], group_size, 1, turns, turns, :join)
+    }
+  } else if values.size == 4 * group_size {
+    for a in 0..group_size {
+      (b, c, d) = (a + group_size, a + 2 * group_size, a + 3 * group_size)
+      (x0, x1) = join_two(field, values[a], values[b], turns, 1)
+      (x2, x3) = join_two(field, values[c], values[d], turns, 2)
+      (y0, y2) = join_two(field, x0, x2, turns, 0)
+      (y1, y3) = join_two(field, x1, x3, turns, 0)
+      (values[a], values[b], values[c], values[d]) = (field.reduced(y0), field.reduced(y1), y2, y3)
+    }
+  } else if values.size == 2 * group_size {
+    for a in 0..group_size {
+      (sum, difference) = join_two(field, values[a], values[a + group_size], turns, 0)
+      (values[a], values[a + group_size]) = (field.reduced(sum), difference)
+    }
+  }
+}
+
+// A leaf is split into groups of 64 rows, a group into bundles of 8, and those into rows.
 simd fn Ring.run_leaf(self, edit values: [Row], other: [Row], block: Int, job: Job) {
-  require 8 <= values.size <= leaf_size
+  require group_size <= values.size <= leaf_size
 
   field = @field
-  (groups, bundles) = (values.size.ceil_div(64), values.size / 8)
-  group_bases = (@splitting.base(field, block * groups), @joining.base(field, block * groups))
-  bundle_bases = (@splitting.base(field, block * bundles), @joining.base(field, block * bundles))
-  if groups > 1 {
-    split_into(field, edit values, 64, @splitting.roots(field, @splitting.base(field, block), 0))
+  first = block * (values.size / group_size)
+  group_bases = (@splitting.base(field, first), @joining.base(field, first))
+  bundle_bases = (@splitting.base(field, 8 * first), @joining.base(field, 8 * first))
+  split_leaf(field, edit values, @splitting.turns_of(field, block))
+
+  var turns = [Turns {}; 8]
+  for group in 0..values.size / group_size {
+    edit rows = values.chunk(group, group_size)
+    outer = @splitting.turns(field, group_bases.0, group)
+    for at in 0..8 {
+      turns[at] = @splitting.turns(field, bundle_bases.0, 8 * group + at)
+    }
+
+    for at in 0..8 by 2 {
+      for k in 0..16 { other.prefetch(group * group_size + 8 * at + k) }
+      turn_columns(field, edit rows[at..], 8, 1, outer, outer, :split)
+    }
+
+    turn_bundles(field, edit rows, turns, :split)
+    finish_bundles(field, edit rows, other.chunk(group, min(other.size, group_size)), turns, job)
+    if job == :prepare { continue }
+
+    back = @joining.turns(field, group_bases.1, group)
+    for at in 0..8 {
+      turns[at] = @joining.turns(field, bundle_bases.1, 8 * group + at)
+    }
+
+    turn_bundles(field, edit rows, turns, :join)
+    for at in 0..8 by 2 {
+      turn_columns(field, edit rows[at..], 8, 1, back, back, :join)
+    }
   }
 
-  var splitting = [[0.0; 8]; 9], joining = [[0.0; 8]; 9]
-  count = min(bundles, 8)
-  for group in 0..groups {
-    edit rows = values[64 * group..64 * group + 8 * count]
-    splitting[8] = @splitting.roots(field, group_bases.0, group)
-    for at in 0..count {
-      splitting[at] = @splitting.roots(field, bundle_bases.0, 8 * group + at)
-    }
-
-    split_into(field, edit rows, 8, splitting[8])
-    for at in 0..count {
-      split_into(field, edit rows[8 * at..8 * at + 8], 1, splitting[at])
-    }
-
-    if job == :prepare {
-      for at in 0..count { prepare(field, edit rows[8 * at..8 * at + 8]) }
-      continue
-    }
-
-    joining[8] = @joining.roots(field, group_bases.1, group)
-    for at in 0..count {
-      joining[at] = @joining.roots(field, bundle_bases.1, 8 * group + at)
-    }
-
-    if job == :square {
-      for at in 0..count { square(field, edit rows[8 * at..8 * at + 8], splitting[at]) }
-    } else {
-      for at in 0..count {
-        start = 64 * group + 8 * at
-        multiply(field, edit rows[8 * at..8 * at + 8], other[start..start + 8], splitting[at])
-      }
-    }
-
-    for at in 0..count {
-      join_from(field, edit rows[8 * at..8 * at + 8], 1, joining[at])
-    }
-
-    join_from(field, edit rows, 8, joining[8])
+  if job != :prepare {
+    join_leaf(field, edit values, @joining.turns_of(field, block))
   }
+}
 
-  if groups > 1 and job != :prepare {
-    join_from(field, edit values, 64, @joining.roots(field, @joining.base(field, block), 0))
+simd fn turn_bundles(field: Field, edit rows: [Row], turns: [Turns], direction: Direction) {
+  require rows.size == 8 * turns.size
+
+  for pair in 0..turns.size / 2 {
+    (left, right) = (turns[2 * pair], turns[2 * pair + 1])
+    turn_columns(field, edit rows.chunk(pair, 16), 1, 8, left, right, direction)
+  }
+}
+
+inline fn finish_bundles(field: Field, edit rows: [Row], other: [Row], turns: [Turns], job: Job) {
+  require rows.size == 8 * turns.size
+
+  // A `for` would be unrolled, into more code than the processor keeps decoded.
+  var at = 0
+  while at < turns.size {
+    edit bundle = rows.chunk(at, 8)
+    match job {
+      :prepare => prepare(field, edit bundle)
+      :square => square(field, edit bundle, turns[at].roots)
+      :multiply => multiply(field, edit bundle, other.chunk(at, 8), turns[at].roots)
+    }
+
+    at += 1
   }
 }
 
@@ -389,16 +465,24 @@ inline fn prepare(field: Field, edit bundle: [Row]) {
 inline fn multiply(field: Field, edit bundle: [Row], prepared: [Row], roots: Roots) {
   require bundle.size == 8, prepared.size == 8
 
-  var terms = terms_of(field, bundle), product = [[0.0; 8]; 8]
+  terms = terms_of(field, bundle)
   factors = wrapping_factors(roots)
+  var wrapped = copy terms, product = [[0.0; 8]; 8]
+  for at in reverse 1..8 { wrapped[at] = field.times(terms[at], factors) }
 
-  // Going down, one more of the terms has to wrap around for each term of the product.
-  for k in 0..8 {
-    degree = 7 - k
-    if k > 0 { terms[degree + 1] = field.times(terms[degree + 1], factors) }
-    var dot = Dot.of(terms[0], prepared[degree])
-    for at in 1..8 { dot = dot.plus(terms[at], prepared[(degree + 8 - at) & 7]) }
-    product[degree] = field.total(dot)
+  // Four sums grow side by side, since each product has to wait for the one before.
+  for half in 0..2 {
+    low = 4 - 4 * half
+    var dots = [Dot { high: [0.0; 8], low: [0.0; 8] }; 4]
+    for k in 0..4 { dots[k] = Dot.of(terms[0], prepared[low + k]) }
+    for at in 1..8 {
+      for k in 0..4 {
+        term = if at <= low + k { terms[at] } else { wrapped[at] }
+        dots[k] = dots[k].plus(term, prepared[(low + k + 8 - at) & 7])
+      }
+    }
+
+    for k in 0..4 { product[low + k] = field.total(dots[k]) }
   }
 
   store_terms(edit bundle, product)
@@ -408,27 +492,23 @@ inline fn multiply(field: Field, edit bundle: [Row], prepared: [Row], roots: Roo
 inline fn square(field: Field, edit bundle: [Row], roots: Roots) {
   require bundle.size == 8
 
-  a = terms_of(field, bundle)
+  terms = terms_of(field, bundle)
   factors = wrapping_factors(roots)
-  var d = copy a, w = copy a, product = [[0.0; 8]; 8]
-  for at in 0..7 { d[at] = plus(a[at], a[at]) }
-  for at in 4..8 { w[at] = field.times(a[at], factors) }
+  var wrapped = copy terms, product = [[0.0; 8]; 8]
+  for at in reverse 4..8 { wrapped[at] = field.times(terms[at], factors) }
 
-  product[0] = field.total(
-    Dot.of(a[0], a[0]).plus(d[1], w[7]).plus(d[2], w[6]).plus(d[3], w[5]).plus(a[4], w[4])
-  )
-  product[1] = field.total(Dot.of(d[0], a[1]).plus(d[2], w[7]).plus(d[3], w[6]).plus(d[4], w[5]))
-  product[2] = field.total(
-    Dot.of(d[0], a[2]).plus(a[1], a[1]).plus(d[3], w[7]).plus(d[4], w[6]).plus(a[5], w[5])
-  )
-  product[3] = field.total(Dot.of(d[0], a[3]).plus(d[1], a[2]).plus(d[4], w[7]).plus(d[5], w[6]))
-  product[4] = field.total(
-    Dot.of(d[0], a[4]).plus(d[1], a[3]).plus(a[2], a[2]).plus(d[5], w[7]).plus(a[6], w[6])
-  )
-  product[5] = field.total(Dot.of(d[0], a[5]).plus(d[1], a[4]).plus(d[2], a[3]).plus(d[6], w[7]))
-  product[6] = field.total(
-    Dot.of(d[0], a[6]).plus(d[1], a[5]).plus(d[2], a[4]).plus(a[3], a[3]).plus(a[7], w[7])
-  )
-  product[7] = field.total(Dot.of(d[0], a[7]).plus(d[1], a[6]).plus(d[2], a[5]).plus(d[3], a[4]))
+  var dots = [Dot { high: [0.0; 8], low: [0.0; 8] }; 8]
+  for low in 0..8 {
+    doubled = plus(terms[low], terms[low])
+    for high in 0..8 {
+      if high < low { continue }
+      a = if high == low { terms[low] } else { doubled }
+      b = if low + high < 8 { terms[high] } else { wrapped[high] }
+      at = (low + high) & 7
+      dots[at] = if low == 0 { Dot.of(a, b) } else { dots[at].plus(a, b) }
+    }
+  }
+
+  for at in 0..8 { product[at] = field.total(dots[at]) }
   store_terms(edit bundle, product)
 }

@@ -27,7 +27,7 @@ fn has_item(found: [Row], a: [Row], b: [Row], k: Int, field: Field) -> Bool {
 test "convolutions and squares match their definition, at every kind of size" (seed: u64) {
   var rng = random.new(seed)
   ring = rings[rng.below(3)]
-  for bits in 3..=10 {
+  for bits in 6..=10 {
     size = 1 << bits
     (a, b) = (any_values(edit rng, size, ring.field), any_values(edit rng, size, ring.field))
     var product = copy a, prepared = copy b, squared = copy a
@@ -49,12 +49,12 @@ test "any block's roots are those of its halves squared, and joining has their i
 ) {
   for ring in rings {
     field = ring.field
-    roots = ring.splitting.roots(field, ring.splitting.base(field, block), 0)
-    inverses = ring.joining.roots(field, ring.joining.base(field, block), 0)
+    roots = ring.splitting.turns_of(field, block).roots
+    inverses = ring.joining.turns_of(field, block).roots
     expect field.reduced(field.times(roots, inverses)) == [1.0; 8]
 
     squares = field.reduced(field.times(roots, roots))
     expect squares[1..7] == [roots[0], -roots[0], roots[1], -roots[1], roots[2], -roots[2]]
-    expect ring.splitting.roots(field, ring.splitting.base(field, 2 * block), 0)[0] == roots[1]
+    expect ring.splitting.turns_of(field, 2 * block).roots[0] == roots[1]
   }
 }
