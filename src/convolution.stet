@@ -23,97 +23,134 @@ pub fn Shape.holding(count: Int) -> Shape {
   Shape { block_size, blocks: max(5, count.ceil_div(8 * block_size)) }
 }
 
-pub fn Shape.limbs(self) -> Int { 8 * @block_size * @blocks }
+pub fn Shape.rows(self) -> Int { @block_size * @blocks }
+pub fn Shape.limbs(self) -> Int { 8 * @rows() }
 
 // Into how many pieces the columns are cut, for the cores to share.
 fn Shape.pieces(self) -> Int {
   if @block_size < 512 { 1 } else { max(8, @block_size / 512) }
 }
 
-// Memory that's never written costs nothing, so there's room for the unused blocks.
-fn Shape.new_plane(self) -> List<Row> { List.filled(8 * @block_size, [0.0; 8]) }
+// Returns a list for a product to be written to.
+pub fn Shape.new_product(self) -> List<u64> {
+  var product = List<u64>.filled(@limbs(), 0)
+  touch_pages(edit product, 1 << 18, 0)
+  product
+}
 
-// A number's transforms for all three primes, which many products can then share.
-pub type Prepared { planes: List<List<Row>> }
+// Runs `work` on `planes` transforms' worth of the space, or on new memory if there isn't that
+// much.
+fn Shape.with_room(self, edit space: [Row], planes: Int, work: fn(edit [Row])) {
+  size = planes * @rows()
+  var own = List.filled(if size > space.size { size } else { 0 }, [0.0; 8])
+  edit room = if size > space.size { own[..] } else { space[..size] }
+  touch_pages(edit room, 1 << 15, [0.0; 8])
+  work(edit room)
+}
 
-pub fn Prepared.new(number: [u64], shape: Shape) -> Prepared {
-  planes = rings.map(ring => {
-    var plane = shape.new_plane()
-    prepare(ring, edit plane, number, shape)
-    plane
+// The system clears a 2 MB page for every core that's first to write to it at the same time. Passes
+// over columns would all race so, and this has just one core ask for each page.
+fn touch_pages<T: Plain>(edit items: [T], page_size: Int, zero: T) {
+  if items.size > page_size {
+    items.parallel_chunks(page_size, (_, edit page) => { page[0] = zero })
+  }
+}
+
+// Each of these uses the space for whatever it likes.
+
+pub fn Shape.multiply(self, edit product: [u64], a: [u64], b: [u64], edit space: [Row]) {
+  @with_room(edit space, 3, (edit room) => {
+    size = @rows()
+    for prime in 0..3 {
+      @prepare(edit room[..size], prime, b)
+      @convolve(edit product, prime, a, room[..size], :multiply, edit room[size..])
+    }
+  })
+}
+
+pub fn Shape.square(self, edit product: [u64], a: [u64], edit space: [Row]) {
+  @with_room(edit space, 2, (edit room) => {
+    for prime in 0..3 { @convolve(edit product, prime, a, [], :square, edit room) }
+  })
+}
+
+// Multiplies the first `size` limbs of `number`, above which it's zero, and moves the product up by
+// `shift` limbs. The short side is transformed just once. Going down from the top, each slice's
+// product only lands on what's been read.
+pub fn Shape.scale_in_slices(
+  self,
+  edit number: [u64],
+  size: Int,
+  short: [u64],
+  shift: Int,
+  edit space: [Row],
+) {
+  require short.size < @limbs()
+
+  var part = @new_product()
+  (rows, step) = (@rows(), @limbs() - short.size)
+  @with_room(edit space, 5, (edit room) => {
+    room.edit_split(3 * rows, (edit prepared, edit rest) => {
+      for prime in 0..3 { @prepare(edit prepared.chunk(prime, rows), prime, short) }
+      for slice in reverse 0..size.ceil_div(step) {
+        (start, end) = (slice * step, min(size, (slice + 1) * step))
+        for prime in 0..3 {
+          @convolve(
+            edit part,
+            prime,
+            number[start..end],
+            prepared.chunk(prime, rows),
+            :multiply,
+            edit rest,
+          )
+        }
+
+        limbs.copy_on_all_cores(edit number[shift + start..shift + end], part[..end - start])
+        limbs.add(edit number[shift + end..], part[end - start..end - start + short.size])
+      }
+    })
   })
 
-  Prepared { planes }
+  number[..shift].fill(0)
 }
 
-fn prepare(ring: Ring, edit plane: [Row], number: [u64], shape: Shape) {
-  load(ring, edit plane, number, shape)
-  ring.run_eighths(edit plane, [], 0, shape.blocks, :prepare)
+fn Shape.prepare(self, edit plane: [Row], prime: Int, number: [u64]) {
+  load(rings[prime], edit plane, number, self)
+  rings[prime].run_blocks(edit plane, [], 0, @blocks, :prepare)
 }
 
-// The memory for convolutions of one shape.
-pub type Space {
-  shape: Shape,
-  values: List<Row>,
-  // The items' second digits, piece by piece. Their first digits wait in the product's place.
-  seconds: List<Row>,
-  // What each block of each piece carries into the limbs after it.
-  carries: List<[Carried; 8]>,
-}
-
-pub fn Space.new(shape: Shape) -> Space {
-  Space {
-    shape,
-    values: shape.new_plane(),
-    seconds: List.filled(shape.blocks * shape.block_size, [0.0; 8]),
-    carries: List.filled(shape.pieces(), [0; 8]),
-  }
-}
-
-// Returns a list for a product. Only its first `limbs()` limbs are ever written.
-pub fn Shape.new_product(self) -> List<u64> { List.filled(64 * @block_size, 0) }
-
-pub fn Space.multiply(edit self, edit product: [u64], a: [u64], b: [u64]) {
-  var other = @shape.new_plane()
-  for at, ring in rings {
-    prepare(ring, edit other, b, @shape)
-    @convolve(edit product, at, a, other, :multiply)
-  }
-}
-
-pub fn Space.multiply_prepared(edit self, edit product: [u64], a: [u64], b: Prepared) {
-  for at in 0..rings.size { @convolve(edit product, at, a, b.planes[at], :multiply) }
-}
-
-pub fn Space.square(edit self, edit product: [u64], a: [u64]) {
-  for at in 0..rings.size { @convolve(edit product, at, a, [], :square) }
-}
-
-// Finds each item's digit for one prime. The last prime finishes the product.
-fn Space.convolve(
-  edit self,
+// Finds each item's digit for one prime, with room for two transforms. The first digits wait in the
+// product's place and the second in the room's second half, and the last prime finishes the
+// product.
+fn Shape.convolve(
+  self,
   edit product: [u64],
   prime: Int,
   a: [u64],
   other: [Row],
   job: transform.Job,
+  edit room: [Row],
 ) {
-  shape = @shape
-  ring = rings[prime]
-  load(ring, edit @values, a, shape)
-  ring.run_eighths(edit @values, other, 0, shape.blocks, job)
+  size = @rows()
+  load(rings[prime], edit room[..size], a, self)
+  rings[prime].run_blocks(edit room[..size], other, 0, @blocks, job)
+  write(edit product, prime, room[..size], edit room[size..], self)
+}
 
-  values = @values[..]
+fn write(edit product: [u64], prime: Int, values: [Row], edit all_seconds: [Row], shape: Shape) {
+  // This is what each block of each piece carries into the limbs after it.
+  var all_carries = List<[Carried; 8]>.filled(shape.pieces(), [0; 8])
   columns.each(
     edit product,
-    edit @seconds,
-    edit @carries,
+    8 * shape.block_size,
+    edit all_seconds,
+    edit all_carries,
     (at, edit seconds, edit p0, edit p1, edit p2, edit p3, edit p4, edit p5, edit p6, edit p7) => {
       var tile = [[[0.0; 8]; tile_size]; 8], carries: [Carried; 8] = [0; 8]
       piece = p0.size / 8
       for done in 0..piece by tile_size {
         count = min(tile_size, piece - done)
-        join_first(ring, edit tile, values[at * piece + done..], count, shape)
+        join_first(rings[prime], edit tile, values[at * piece + done..], count, shape)
         stage = Stage {
           prime,
           scale: digits.scales_for(8 * shape.block_size)[prime],
@@ -137,8 +174,8 @@ fn Space.convolve(
   )
 
   if prime < 2 { return }
-  piece_limbs = 8 * shape.block_size / @carries.size
-  for at, carries in @carries {
+  piece_limbs = 8 * shape.block_size / all_carries.size
+  for at, carries in all_carries {
     for block in 0..shape.blocks {
       end = 8 * shape.block_size * block + piece_limbs * (at + 1)
       if carries[block] > 0 {
@@ -151,6 +188,7 @@ fn Space.convolve(
 fn load(ring: Ring, edit plane: [Row], number: [u64], shape: Shape) {
   columns.each_of(
     edit plane,
+    shape.block_size,
     shape.pieces(),
     (at, edit a, edit b, edit c, edit d, edit e, edit f, edit g, edit h) => {
       split_first(
@@ -187,7 +225,6 @@ simd fn split_first(
   shape: Shape,
 ) {
   require b.size == a.size, c.size == a.size, d.size == a.size, e.size == a.size
-  require f.size == a.size, g.size == a.size, h.size == a.size
 
   field = ring.field
   (roots, _) = ring.first_roots()
@@ -203,9 +240,9 @@ simd fn split_first(
     c.prefetch(ahead)
     d.prefetch(ahead)
     e.prefetch(ahead)
-    if shape.blocks > 5 { f.prefetch(ahead) }
-    if shape.blocks > 6 { g.prefetch(ahead) }
-    if shape.blocks > 7 { h.prefetch(ahead) }
+    f.prefetch(ahead)
+    g.prefetch(ahead)
+    h.prefetch(ahead)
 
     var low = [[0.0; 8]; 4], high = [[0.0; 8]; 4]
     for k in 0..4 {
@@ -228,11 +265,11 @@ simd fn split_first(
     (x1, x3) = split_two(field, high[1], high[3], roots[1])
     (x4, x5) = split_two(field, x0, x1, roots[2])
     e[at] = x4
-    if shape.blocks > 5 { f[at] = x5 }
-    if shape.blocks > 6 {
+    if at < f.size { f[at] = x5 }
+    if at < g.size {
       (x6, x7) = split_two(field, x2, x3, roots[3])
       g[at] = x6
-      if shape.blocks > 7 { h[at] = x7 }
+      if at < h.size { h[at] = x7 }
     }
   }
 }

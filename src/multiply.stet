@@ -2,10 +2,11 @@
 
 import big { Nat }
 import parallel
-import ./convolution { Prepared, Shape, Space }
+import ./convolution { Shape }
 import ./digits
 import ./fourier
 import ./limbs
+import ./residues { Row }
 
 // With fewer limbs than this on its shorter side, a product is fastest done as in school.
 const least_short_limbs = 16
@@ -15,9 +16,26 @@ const most_fourier_limbs = fourier.max_limbs * 2 / 3
 
 pub fn product(a: Nat, b: Nat) -> Nat { limbs.trimmed(of_limbs(a.limbs, b.limbs)) }
 
+// New memory is slow to touch, so a run of long products shares one space to work in. It may hold
+// anything, and a product that finds it too small uses memory of its own.
+pub type Space = [Row]
+
+// Returns how much space is enough for a product of up to this many limbs.
+pub fn space_for(count: Int) -> Int {
+  if count <= fourier.max_limbs { 0 } else { min(count, 2 * digits.max_terms + 400_000) * 15 / 32 }
+}
+
+pub fn new_space(size: Int) -> List<Row> { List.filled(size, [0.0; 8]) }
+
+// Like `within`, with no space to share.
+pub fn of_limbs(a: [u64], b: [u64]) -> List<u64> {
+  var no_space = new_space(0)
+  within(edit no_space, a, b)
+}
+
 // Returns a product of `a.size + b.size` limbs, which may have zeros at the top.
 // allow(may-not-terminate): `by_halves` shortens a side.
-pub fn of_limbs(a: [u64], b: [u64]) -> List<u64> {
+pub fn within(edit space: Space, a: [u64], b: [u64]) -> List<u64> {
   (long, short) = if a.size < b.size { (b, a) } else { (a, b) }
   count = a.size + b.size
   if short.size < least_short_limbs {
@@ -26,47 +44,55 @@ pub fn of_limbs(a: [u64], b: [u64]) -> List<u64> {
     return total
   }
 
-  if short.size > digits.max_terms { return by_halves(long, short, of_limbs) }
+  if short.size > digits.max_terms {
+    return by_halves(long, short, (x, y) => within(edit space, x, y))
+  }
+
   if short.size <= most_fourier_limbs and by_fourier(long, short) is some(total) { return total }
   if slicing_shape(long.size, short.size) is some(shape) {
     var total = List<u64>.filled(count, 0)
     total[..long.size].copy_from(long)
-    scale_in_slices(edit total, long.size, short, 0, shape)
+    shape.scale_in_slices(edit total, long.size, short, 0, edit space)
     return total
   }
 
   shape = Shape.holding(count)
   var total = shape.new_product()
-  Space.new(shape).multiply(edit total, long, short)
+  shape.multiply(edit total, long, short, edit space)
   total.truncate(count)
   total
 }
 
 // Returns a square of `2 * a.size` limbs, which may have zeros at the top.
 // allow(may-not-terminate): `by_halves` shortens both sides.
-pub fn square(a: [u64]) -> List<u64> {
-  if 2 * a.size < fourier.max_limbs { return of_limbs(a, a) }
-  if a.size > digits.max_terms { return by_halves(a, a, (x, _) => square(x)) }
+pub fn square(edit space: Space, a: [u64]) -> List<u64> {
+  if 2 * a.size < fourier.max_limbs { return within(edit space, a, a) }
+  if a.size > digits.max_terms { return by_halves(a, a, (x, _) => square(edit space, x)) }
   shape = Shape.holding(2 * a.size)
   var total = shape.new_product()
-  Space.new(shape).square(edit total, a)
+  shape.square(edit total, a, edit space)
   total.truncate(2 * a.size)
   total
 }
 
 // Multiplies a number by a factor and by 2^(64 * shift), with no second copy of it where that can
 // be avoided. The result may have zeros at the top.
-pub fn scale(take number: List<u64>, take factor: List<u64>, shift: Int) -> List<u64> {
+pub fn scale(
+  edit space: Space,
+  take number: List<u64>,
+  take factor: List<u64>,
+  shift: Int,
+) -> List<u64> {
   size = number.size
   if most_fourier_limbs / 8 < factor.size <= digits.max_terms
       and slicing_shape(size, factor.size) is some(shape) {
     number.grow_to(shift + size + factor.size, 0)
-    scale_in_slices(edit number, size, factor, shift, shape)
+    shape.scale_in_slices(edit number, size, factor, shift, edit space)
     return number
   }
 
   if shift == 0 and limbs.trimmed_size(number) == 1 and number[0] == 1 { return factor }
-  var total = of_limbs(number, factor)
+  var total = within(edit space, number, factor)
   if shift > 0 { total.replace_range(0, 0, List.filled(shift, 0)) }
   total
 }
@@ -153,23 +179,6 @@ fn slicing_shape(long: Int, short: Int) -> Shape? {
 // This is in proportion to a transform's time, with its share of the conversions.
 fn cost_of(shape: Shape) -> F64 {
   F64(shape.limbs()) * F64(shape.block_size.trailing_zeros() + 10)
-}
-
-// Multiplies the first `size` limbs of `number`, above which it's zero, and moves the product up by
-// `shift` limbs. Going down from the top, each slice's product only lands on what's been read.
-fn scale_in_slices(edit number: [u64], size: Int, short: [u64], shift: Int, shape: Shape) {
-  prepared = Prepared.new(short, shape)
-  var space = Space.new(shape), part = shape.new_product()
-  step = shape.limbs() - short.size
-  for slice in reverse 0..size.ceil_div(step) {
-    start = slice * step
-    length = min(step, size - start)
-    space.multiply_prepared(edit part, number[start..start + length], prepared)
-    limbs.copy_on_all_cores(edit number[shift + start..shift + start + length], part[..length])
-    limbs.add(edit number[shift + start + length..], part[length..length + short.size])
-  }
-
-  number[..shift].fill(0)
 }
 
 // Karatsuba's method makes a product from three of half the size.

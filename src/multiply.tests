@@ -21,7 +21,8 @@ fn number(edit rng: random.Rng, size: Int, pattern: Pattern) -> Nat {
 fn by_convolution(a: Nat, b: Nat) -> Nat {
   shape = Shape.holding(a.limbs.size + b.limbs.size)
   var total = shape.new_product()
-  Space.new(shape).multiply(edit total, a.limbs, b.limbs)
+  var space = List.filled(a.limbs.size, [F64.nan(); 8])
+  shape.multiply(edit total, a.limbs, b.limbs, edit space)
   limbs.trimmed(total)
 }
 
@@ -43,12 +44,13 @@ test "every size of transform gives big's product" (
   // These slices are far shorter than those that would be chosen.
   (long, shift) = (number(edit rng, 8 * a_size, a_pattern), rng.below(4000))
   var total = long.low_limbs(shift + 8 * a_size + b_size)
-  scale_in_slices(edit total, 8 * a_size, b.limbs, shift, Shape.holding(b_size + 100))
+  var space = new_space(0)
+  Shape.holding(b_size + 100).scale_in_slices(edit total, 8 * a_size, b.limbs, shift, edit space)
   expect limbs.trimmed(total) == long.mul(b).shl(64 * shift)
 }
 
 test "long products and squares, at the edges of a transform and of a piece" {
-  var rng = random.new(1)
+  var rng = random.new(1), space = new_space(1000)
   pattern = each(Pattern.all)
   for (a_size, b_size) in [
     (40, 40),
@@ -71,17 +73,18 @@ test "long products and squares, at the edges of a transform and of a piece" {
   ] {
     (a, b) = (number(edit rng, a_size, pattern), number(edit rng, b_size, pattern))
     expect product(a, b) == a.mul(b) and by_convolution(a, b) == a.mul(b)
-    expect limbs.trimmed(square(a.limbs)) == a.mul(a)
-    expect limbs.trimmed(scale(a.limbs, b.limbs, 3)) == a.mul(b).shl(192)
+    expect limbs.trimmed(square(edit space, a.limbs)) == a.mul(a)
+    expect limbs.trimmed(scale(edit space, a.limbs, b.limbs, 3)) == a.mul(b).shl(192)
   }
 }
 
 // All ones has a square that's known without multiplying.
 test "a square whose columns are cut into pieces" {
   size = each(16_384, 18_000)
+  var space = new_space(space_for(2 * size))
   one = Nat.from_u64(1)
   expected = one.shl(128 * size).add(one).checked_sub(one.shl(64 * size + 1))
-  expect limbs.trimmed(square(List.filled(size, u64.max_value()))) == expected
+  expect limbs.trimmed(square(edit space, List.filled(size, u64.max_value()))) == expected
 }
 
 test "the longest Fourier transform is used, unless its digits might make it inexact" {

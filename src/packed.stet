@@ -7,7 +7,7 @@ import big { Nat }
 import parallel
 import ./batches { Batch }
 import ./limbs
-import ./multiply
+import ./multiply { Space }
 import ./powers { PrimePower }
 import ./tree
 
@@ -134,10 +134,15 @@ pub fn Packed.odd_part(self) -> List<u64> { @odd_part_times(0) }
 
 fn Packed.odd_part_times(self, twos: i128) -> List<u64> {
   // The layers' trees are independent, and the short ones are too short to share among cores.
-  var products = parallel.map(@layers, layer => tree.product(layer))
+  var bounds: List<Int> = [0], limbs_needed = (@log2 - F64(@twos)) / 64.0
+  for at, layer in @layers { bounds.push(bounds[at] + multiply.space_for(layer.size)) }
+  size = multiply.space_for(limbs_needed.to_int_clamped(0, Int.max_value()))
+  var space = multiply.new_space(max(size, bounds[@layers.size]))
+  var products =
+    parallel.map_parts(edit space, bounds, (at, edit part) => tree.product(edit part, @layers[at]))
   var number: List<u64> = [1]
   while products.size > 1 and products.pop() is some(product) {
-    number = multiply.scale(squared(number), product, 0)
+    number = square_and_scale(edit space, number, product, 0)
   }
 
   // The factors of 2 go in with the last layer, which is usually far shorter than the rest.
@@ -147,7 +152,15 @@ fn Packed.odd_part_times(self, twos: i128) -> List<u64> {
     if carry > 0 { last.push(carry) }
   }
 
-  multiply.scale(squared(number), last, Int(twos / 64))
+  square_and_scale(edit space, number, last, Int(twos / 64))
 }
 
-fn squared(take number: List<u64>) -> List<u64> { multiply.square(limbs.trimmed(number).limbs) }
+fn square_and_scale(
+  edit space: Space,
+  take number: List<u64>,
+  take factor: List<u64>,
+  shift: Int,
+) -> List<u64> {
+  number = multiply.square(edit space, number[..limbs.trimmed_size(number)])
+  multiply.scale(edit space, number, factor, shift)
+}

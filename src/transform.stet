@@ -120,12 +120,12 @@ pub fn Ring.run(self, edit values: [Row], other: [Row], block: Int, job: Job) {
   if values.size <= leaf_size { return @run_leaf(edit values, other, block, job) }
 
   @pass(edit values, block, :split)
-  @run_eighths(edit values, other, 8 * block, 8, job)
+  @run_blocks(edit values, other, 8 * block, 8, job)
   if job != :prepare { @pass(edit values, block, :join) }
 }
 
-// Runs the first `count` of the eight blocks that the values hold.
-pub fn Ring.run_eighths(
+// Runs `count` neighboring blocks.
+pub fn Ring.run_blocks(
   self,
   edit values: [Row],
   other: [Row],
@@ -133,7 +133,7 @@ pub fn Ring.run_eighths(
   count: Int,
   job: Job,
 ) {
-  (size, other_size) = (values.size / 8, other.size / 8)
+  (size, other_size) = (values.size / count, other.size / count)
   if values.size < least_shared_size {
     for at in 0..count {
       @run(edit values.chunk(at, size), other.chunk(at, other_size), first_block + at, job)
@@ -151,6 +151,7 @@ fn Ring.pass(self, edit values: [Row], block: Int, direction: Direction) {
   pieces = if values.size < least_shared_size { 1 } else { values.size / 8 / piece_size }
   columns.each_of(
     edit values,
+    values.size / 8,
     pieces,
     (_, edit a, edit b, edit c, edit d, edit e, edit f, edit g, edit h) => {
       @pass_columns(

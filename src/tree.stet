@@ -7,7 +7,7 @@ import big { Nat }
 import parallel
 import ./fourier
 import ./limbs
-import ./multiply
+import ./multiply { Space }
 
 const leaf_limbs = 32
 
@@ -18,9 +18,16 @@ const leaf_bits = 64 * leaf_limbs - 1
 // make a Fourier transform of that size inexact.
 const branch_leaves = 256
 
+// A tree is shared among cores in about this many parts. Within one, products reuse the same space.
+const least_tasks = 16
+
 // Returns the product of words that aren't 0. It has no zeros at the top.
-pub fn product(words: [u64]) -> List<u64> {
-  if words.size > leaf_limbs { return of_leaves(words, leaf_bounds(words)) }
+pub fn product(edit space: Space, words: [u64]) -> List<u64> {
+  if words.size > leaf_limbs {
+    bounds = leaf_bounds(words)
+    return of_leaves(edit space, words, bounds, max(branch_leaves, bounds.size / least_tasks))
+  }
+
   var leaf = List<u64>.filled(words.size + 1, 0)
   multiply_leaf(edit leaf, words)
   limbs.trimmed(leaf).limbs
@@ -62,22 +69,23 @@ const log2_fractions: List<u16> =
   List.filled_by(256, at => u16(Nat.from_u64(u64(257 + at)).pow(256).bit_length() - 8 * 256))
 
 // allow(may-not-terminate): each call has fewer leaves.
-fn of_leaves(words: [u64], bounds: [Int]) -> List<u64> {
+fn of_leaves(edit space: Space, words: [u64], bounds: [Int], task_leaves: Int) -> List<u64> {
   count = bounds.size - 1
   if count <= branch_leaves and count.is_power_of_two() { return of_branch(words, bounds) }
 
   // This is the power of 2 that's nearest to half of the leaves.
   low = 1 << (u64(2 * count / 3).bit_width() - 1)
-  halves = if count <= branch_leaves {
-    (of_leaves(words, bounds[..=low]), of_leaves(words, bounds[low..]))
+  sides = [bounds[..=low], bounds[low..]]
+  halves = if count <= task_leaves {
+    sides.map(side => of_leaves(edit space, words, side, task_leaves))
   } else {
-    parallel.both_complete(
-      () => of_leaves(words, bounds[..=low]),
-      () => of_leaves(words, bounds[low..]),
-    )
+    middle = Int(i128(space.size) * low / count)
+    parallel.map_parts(edit space, [0, middle, space.size], (side, edit part) => {
+      of_leaves(edit part, words, sides[side], task_leaves)
+    })
   }
 
-  limbs.trimmed(multiply.of_limbs(halves.0, halves.1)).limbs
+  limbs.trimmed(multiply.within(edit space, halves[0], halves[1])).limbs
 }
 
 // Each product takes the place of its two factors.
