@@ -91,8 +91,12 @@ pub fn scale(
     return number
   }
 
-  if shift == 0 and limbs.trimmed_size(number) == 1 and number[0] == 1 { return factor }
-  var total = within(edit space, number, factor)
+  var total = if limbs.trimmed_size(number) == 1 and number[0] == 1 {
+    factor
+  } else {
+    within(edit space, number, factor)
+  }
+
   if shift > 0 { total.replace_range(0, 0, List.filled(shift, 0)) }
   total
 }

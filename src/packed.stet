@@ -4,12 +4,10 @@
 // ((… * layer 2)^2 * layer 1)^2 * layer 0, so that all the primes share their squarings.
 
 import big { Nat }
-import parallel
 import ./batches { Batch }
+import ./layers
 import ./limbs
-import ./multiply { Space }
 import ./powers { PrimePower }
-import ./tree
 
 pub type Packed {
   // The exponent of 2, which takes only a shift.
@@ -127,40 +125,7 @@ pub fn Packed.absorb(edit self, other: Packed) {
   for level, layer in other.layers { @layers[level].extend(layer) }
 }
 
-pub fn Packed.expand(self) -> Nat { limbs.trimmed(@odd_part_times(@twos)) }
+pub fn Packed.expand(take self) -> Nat { limbs.trimmed(layers.product(take @layers, @twos)) }
 
 // Returns the limbs of the number without its factors of 2. They may have zeros at the top.
-pub fn Packed.odd_part(self) -> List<u64> { @odd_part_times(0) }
-
-fn Packed.odd_part_times(self, twos: i128) -> List<u64> {
-  // The layers' trees are independent, and the short ones are too short to share among cores.
-  var bounds: List<Int> = [0], limbs_needed = (@log2 - F64(@twos)) / 64.0
-  for at, layer in @layers { bounds.push(bounds[at] + multiply.space_for(layer.size)) }
-  size = multiply.space_for(limbs_needed.to_int_clamped(0, Int.max_value()))
-  var space = multiply.new_space(max(size, bounds[@layers.size]))
-  var products =
-    parallel.map_parts(edit space, bounds, (at, edit part) => tree.product(edit part, @layers[at]))
-  var number: List<u64> = [1]
-  while products.size > 1 and products.pop() is some(product) {
-    number = square_and_scale(edit space, number, product, 0)
-  }
-
-  // The factors of 2 go in with the last layer, which is usually far shorter than the rest.
-  var last: List<u64> = products.pop() else [1]
-  if twos % 64 > 0 {
-    carry = limbs.scale(edit last, u64(1) << Int(twos % 64))
-    if carry > 0 { last.push(carry) }
-  }
-
-  square_and_scale(edit space, number, last, Int(twos / 64))
-}
-
-fn square_and_scale(
-  edit space: Space,
-  take number: List<u64>,
-  take factor: List<u64>,
-  shift: Int,
-) -> List<u64> {
-  number = multiply.square(edit space, number[..limbs.trimmed_size(number)])
-  multiply.scale(edit space, number, factor, shift)
-}
+pub fn Packed.odd_part(take self) -> List<u64> { layers.product(take @layers, 0) }

@@ -91,6 +91,6 @@ fn join(low: Stretch, step: [PrimePower], high: Stretch, max_bits: Int, pass: Pa
   }
 }
 
-fn scaled(total: Integer, scale: Packed) -> Integer {
+fn scaled(total: Integer, take scale: Packed) -> Integer {
   Integer.from_sign_and_magnitude(total.negative, multiply.product(total.magnitude, scale.expand()))
 }

@@ -92,13 +92,14 @@ pub fn add_long(terms: [Term], max_bits: Int) -> (Product, Integer)? fails Probl
     Span { after: power.prime - 1, last: power.prime, power: -Int(power.exponent) }
   }))
 
+  twos = Int(first.twos)
   odd_part = first.odd_part()
   size = (bound.estimate + bound.error + 1.0).to_int_clamped(0, Int.max_value()) / 64 + 1
   parts_of_moves = trails.map(trail => trail.moves[..])
   rest = if size <= walk.most_limbs {
-    walk.total(parts_of_moves.flat_map(moves => copy moves), odd_part, Int(first.twos), size)
+    walk.total(parts_of_moves.flat_map(moves => copy moves), odd_part, twos, size)
   } else {
-    splitting.total(parts_of_moves, odd_part, Int(first.twos), size)
+    splitting.total(parts_of_moves, odd_part, twos, size)
   }
 
   (shared_factor, rest)
