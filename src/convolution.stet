@@ -4,6 +4,7 @@
 // as the product is written. It works on just as many of the eight blocks between them as the
 // product needs, and on one prime at a time.
 
+import parallel
 import ./columns
 import ./digits { Carried, Carry }
 import ./limbs
@@ -31,9 +32,9 @@ fn Shape.pieces(self) -> Int {
   if @block_size < 512 { 1 } else { max(8, @block_size / 512) }
 }
 
-// Returns a list for a product to be written to.
-pub fn Shape.new_product(self) -> List<u64> {
-  var product = List<u64>.filled(@limbs(), 0)
+// Returns a list of zeros for a product to be written to.
+pub fn new_product(size: Int) -> List<u64> {
+  var product = List<u64>.filled(size, 0)
   touch_pages(edit product, 1 << 18, 0)
   product
 }
@@ -74,44 +75,66 @@ pub fn Shape.square(self, edit product: [u64], a: [u64], edit space: [Row]) {
   })
 }
 
-// Multiplies the first `size` limbs of `number`, above which it's zero, and moves the product up by
-// `shift` limbs. The short side is transformed just once. Going down from the top, each slice's
-// product only lands on what's been read.
+// Multiplies the first `size` limbs of `number`, above which it's zero. The short side is
+// transformed just once. The long side is cut into `parts`, each of which can then stay in one
+// core's caches.
 pub fn Shape.scale_in_slices(
   self,
   edit number: [u64],
   size: Int,
   short: [u64],
-  shift: Int,
+  parts: Int,
   edit space: [Row],
 ) {
-  require short.size < @limbs()
+  require short.size < @limbs(), parts >= 1
 
-  var part = @new_product()
-  (rows, step) = (@rows(), @limbs() - short.size)
-  @with_room(edit space, 5, (edit room) => {
+  (rows, part_size) = (@rows(), size.ceil_div(parts))
+  edit long = number[..size]
+  var overflows = List.filled(size.ceil_div(part_size), List<u64>())
+  @with_room(edit space, 3 + 2 * parts, (edit room) => {
     room.edit_split(3 * rows, (edit prepared, edit rest) => {
-      for prime in 0..3 { @prepare(edit prepared.chunk(prime, rows), prime, short) }
-      for slice in reverse 0..size.ceil_div(step) {
-        (start, end) = (slice * step, min(size, (slice + 1) * step))
-        for prime in 0..3 {
-          @convolve(
-            edit part,
-            prime,
-            number[start..end],
-            prepared.chunk(prime, rows),
-            :multiply,
-            edit rest,
-          )
-        }
-
-        limbs.copy_on_all_cores(edit number[shift + start..shift + end], part[..end - start])
-        limbs.add(edit number[shift + end..], part[end - start..end - start + short.size])
-      }
+      prepared.parallel_chunks(
+        rows,
+        (start, edit plane) => @prepare(edit plane, start / rows, short),
+      )
+      parallel.each_index(overflows.size, at => {
+        overflows[at] = @scale_part(
+          edit long.chunk_up_to(at, part_size),
+          short.size,
+          prepared,
+          edit rest.chunk(at, 2 * rows),
+        )
+      })
     })
   })
 
-  number[..shift].fill(0)
+  for at, overflow in overflows {
+    limbs.add(edit number[min(size, part_size * (at + 1))..], overflow)
+  }
+}
+
+// Multiplies in place, a slice at a time, and returns the limbs that overflow.
+fn Shape.scale_part(
+  self,
+  edit part: [u64],
+  short_size: Int,
+  prepared: [Row],
+  edit room: [Row],
+) -> List<u64> {
+  var product = new_product(@limbs()), overflow = List<u64>.filled(short_size, 0)
+  step = @limbs() - short_size
+  for at in 0..part.size.ceil_div(step) {
+    edit slice = part.chunk_up_to(at, step)
+    for prime in 0..3 {
+      @convolve(edit product, prime, slice, prepared.chunk(prime, @rows()), :multiply, edit room)
+    }
+
+    limbs.add(edit product, overflow)
+    limbs.copy_on_all_cores(edit slice, product[..slice.size])
+    overflow.copy_from(product[slice.size..slice.size + short_size])
+  }
+
+  overflow
 }
 
 fn Shape.prepare(self, edit plane: [Row], prime: Int, number: [u64]) {

@@ -1,7 +1,6 @@
 // Multiplies out layers of words, where the product of layer k is raised to the power 2^k.
 
 import parallel
-import ./limbs
 import ./multiply
 import ./tree
 
@@ -17,7 +16,9 @@ pub fn product(take layers: List<List<u64>>, twos: i128) -> List<u64> {
     }
   }
 
-  if twos % 64 > 0 { layers[0].push(u64(1) << Int(twos % 64)) }
+  // A shift by whole rows of limbs keeps them aligned, and the other factors of 2 become words.
+  (shift, bits) = (Int(twos / 512) * 8, Int(twos % 512))
+  for done in 0..bits by 63 { layers[0].push(u64(1) << min(63, bits - done)) }
 
   // The layers' trees are independent, and the short ones are too short to share among cores.
   var bounds: List<Int> = [0]
@@ -29,13 +30,8 @@ pub fn product(take layers: List<List<u64>>, twos: i128) -> List<u64> {
 
   var number: List<u64> = [1]
   while products.pop() is some(factor) {
-    number = multiply.square(edit space, number[..limbs.trimmed_size(number)])
-    number = multiply.scale(
-      edit space,
-      number,
-      factor,
-      if products.is_empty() { Int(twos / 64) } else { 0 },
-    )
+    number =
+      multiply.square_times(edit space, number, factor, if products.is_empty() { shift } else { 0 })
   }
 
   number

@@ -49,15 +49,15 @@ pub fn within(edit space: Space, a: [u64], b: [u64]) -> List<u64> {
   }
 
   if short.size <= most_fourier_limbs and by_fourier(long, short) is some(total) { return total }
-  if slicing_shape(long.size, short.size) is some(shape) {
-    var total = List<u64>.filled(count, 0)
-    total[..long.size].copy_from(long)
-    shape.scale_in_slices(edit total, long.size, short, 0, edit space)
+  if slicing_for(long.size, short.size) is some(slicing) {
+    var total = convolution.new_product(count)
+    limbs.copy_on_all_cores(edit total[..long.size], long)
+    slicing.shape.scale_in_slices(edit total, long.size, short, slicing.parts, edit space)
     return total
   }
 
   shape = Shape.holding(count)
-  var total = shape.new_product()
+  var total = convolution.new_product(shape.limbs())
   shape.multiply(edit total, long, short, edit space)
   total.truncate(count)
   total
@@ -65,40 +65,54 @@ pub fn within(edit space: Space, a: [u64], b: [u64]) -> List<u64> {
 
 // Returns a square of `2 * a.size` limbs, which may have zeros at the top.
 // allow(may-not-terminate): `by_halves` shortens both sides.
-pub fn square(edit space: Space, a: [u64]) -> List<u64> {
-  if 2 * a.size < fourier.max_limbs { return within(edit space, a, a) }
-  if a.size > digits.max_terms { return by_halves(a, a, (x, _) => square(edit space, x)) }
+fn square(edit space: Space, a: [u64]) -> List<u64> { padded_square(edit space, a, 0, 0) }
+
+// Returns a square with this many more zeros below it and above it.
+fn padded_square(edit space: Space, a: [u64], below: Int, above: Int) -> List<u64> {
+  count = below + 2 * a.size + above
+  if 2 * a.size < fourier.max_limbs { return padded(within(edit space, a, a), below, count) }
+  if a.size > digits.max_terms {
+    return padded(by_halves(a, a, (x, _) => square(edit space, x)), below, count)
+  }
+
   shape = Shape.holding(2 * a.size)
-  var total = shape.new_product()
-  shape.square(edit total, a, edit space)
-  total.truncate(2 * a.size)
+  var total = convolution.new_product(max(count, below + shape.limbs()))
+  shape.square(edit total[below..below + shape.limbs()], a, edit space)
+  total.truncate(count)
   total
 }
 
-// Multiplies a number by a factor and by 2^(64 * shift), with no second copy of it where that can
-// be avoided. The result may have zeros at the top.
-pub fn scale(
+fn padded(take number: List<u64>, below: Int, count: Int) -> List<u64> {
+  if below > 0 { number.replace_range(0, 0, List.filled(below, 0)) }
+  number.grow_to(count, 0)
+  number
+}
+
+// Returns `root^2 * factor * 2^(64 * shift)`, which may have zeros at the top. A long square is
+// multiplied where it lies.
+pub fn square_times(
   edit space: Space,
-  take number: List<u64>,
+  take root: List<u64>,
   take factor: List<u64>,
   shift: Int,
 ) -> List<u64> {
-  size = number.size
+  root.truncate(limbs.trimmed_size(root))
+  size = 2 * root.size
+  if root == [1] {
+    count = shift + factor.size
+    return padded(factor, shift, count)
+  }
+
   if most_fourier_limbs / 8 < factor.size <= digits.max_terms
-      and slicing_shape(size, factor.size) is some(shape) {
-    number.grow_to(shift + size + factor.size, 0)
-    shape.scale_in_slices(edit number, size, factor, shift, edit space)
-    return number
+      and slicing_for(size, factor.size) is some(slicing) {
+    var total = padded_square(edit space, root, shift, factor.size)
+    root = []
+    slicing.shape.scale_in_slices(edit total[shift..], size, factor, slicing.parts, edit space)
+    return total
   }
 
-  var total = if limbs.trimmed_size(number) == 1 and number[0] == 1 {
-    factor
-  } else {
-    within(edit space, number, factor)
-  }
-
-  if shift > 0 { total.replace_range(0, 0, List.filled(shift, 0)) }
-  total
+  root = square(edit space, root)
+  padded(within(edit space, root, factor), shift, shift + size + factor.size)
 }
 
 // Returns none if rounding might make the product wrong.
@@ -160,10 +174,15 @@ fn fourier_slices(long: [u64], short: [u64]) -> (Int, Int) {
   best
 }
 
+data Slicing { shape: Shape, parts: Int }
+
+// A long side that's cut into this many parts can keep that many cores apart.
+const most_parts = 4
+
 // The short side is transformed once, and each slice of the long side there and back, so several
 // small transforms often beat a large one. Returns their shape if they do.
-fn slicing_shape(long: Int, short: Int) -> Shape? {
-  var best: Shape? = none
+fn slicing_for(long: Int, short: Int) -> Slicing? {
+  var best: Slicing? = none
   var least_cost = F64.infinity()
   if long + short <= convolution.max_limbs {
     least_cost = 3.0 * cost_of(Shape.holding(long + short))
@@ -171,10 +190,17 @@ fn slicing_shape(long: Int, short: Int) -> Shape? {
 
   // Slices that are much longer than the short side would only outgrow the caches.
   fewest = max(2, long / (8 * max(short, 512)))
-  for slices in fewest..min(4 * fewest + 8, long / short + 1) by fewest.ceil_div(4) {
+  for slices in fewest..min(4 * fewest + 16, long / short + 1) by fewest.ceil_div(4) {
     shape = Shape.holding(long.ceil_div(slices) + short)
-    cost = F64(1 + 2 * long.ceil_div(shape.limbs() - short)) * cost_of(shape)
-    if cost < least_cost { (best, least_cost) = (shape, cost) }
+    for parts in [1, most_parts] {
+      // Parts needn't share anything, and are worth a little waste, if they take about the space
+      // that a square of this size did.
+      if parts > 1 and (3 + 2 * parts) * shape.limbs() > 5 * (long + short) / 2 { continue }
+
+      count = parts * long.ceil_div(parts).ceil_div(shape.limbs() - short)
+      cost = F64(1 + 2 * count) * cost_of(shape) * if parts > 1 { 0.7 } else { 1.0 }
+      if cost < least_cost { (best, least_cost) = (Slicing { shape, parts }, cost) }
+    }
   }
 
   best

@@ -20,7 +20,7 @@ fn number(edit rng: random.Rng, size: Int, pattern: Pattern) -> Nat {
 
 fn by_convolution(a: Nat, b: Nat) -> Nat {
   shape = Shape.holding(a.limbs.size + b.limbs.size)
-  var total = shape.new_product()
+  var total = convolution.new_product(shape.limbs())
   var space = List.filled(a.limbs.size, [F64.nan(); 8])
   shape.multiply(edit total, a.limbs, b.limbs, edit space)
   limbs.trimmed(total)
@@ -42,11 +42,11 @@ test "every size of transform gives big's product" (
   expect by_convolution(a, b) == expected
 
   // These slices are far shorter than those that would be chosen.
-  (long, shift) = (number(edit rng, 8 * a_size, a_pattern), rng.below(4000))
-  var total = long.low_limbs(shift + 8 * a_size + b_size)
-  var space = new_space(0)
-  Shape.holding(b_size + 100).scale_in_slices(edit total, 8 * a_size, b.limbs, shift, edit space)
-  expect limbs.trimmed(total) == long.mul(b).shl(64 * shift)
+  long = number(edit rng, 12 * a_size, a_pattern)
+  var total = long.low_limbs(12 * a_size + b_size), space = new_space(0)
+  Shape.holding(b_size + 100)
+    .scale_in_slices(edit total, 12 * a_size, b.limbs, 1 + rng.below(4), edit space)
+  expect limbs.trimmed(total) == long.mul(b)
 }
 
 test "long products and squares, at the edges of a transform and of a piece" {
@@ -74,7 +74,7 @@ test "long products and squares, at the edges of a transform and of a piece" {
     (a, b) = (number(edit rng, a_size, pattern), number(edit rng, b_size, pattern))
     expect product(a, b) == a.mul(b) and by_convolution(a, b) == a.mul(b)
     expect limbs.trimmed(square(edit space, a.limbs)) == a.mul(a)
-    expect limbs.trimmed(scale(edit space, a.limbs, b.limbs, 3)) == a.mul(b).shl(192)
+    expect limbs.trimmed(square_times(edit space, a.limbs, b.limbs, 3)) == a.mul(a).mul(b).shl(192)
   }
 }
 
@@ -85,6 +85,14 @@ test "a square whose columns are cut into pieces" {
   one = Nat.from_u64(1)
   expected = one.shl(128 * size).add(one).checked_sub(one.shl(64 * size + 1))
   expect limbs.trimmed(square(edit space, List.filled(size, u64.max_value()))) == expected
+}
+
+test "a long square is multiplied where it lies" {
+  var rng = random.new(4), space = new_space(0)
+  (a, b) = (number(edit rng, 17_000, :any_bits), number(edit rng, 2800, :all_ones))
+  expect slicing_for(2 * a.limbs.size, b.limbs.size) is not none
+  expect limbs.trimmed(square_times(edit space, a.limbs, b.limbs, 5))
+    == product(product(a, b), a).shl(320)
 }
 
 test "the longest Fourier transform is used, unless its digits might make it inexact" {
