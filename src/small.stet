@@ -6,6 +6,7 @@ import big { Nat }
 import masks
 import ./limbs
 import ./modular
+import ./residues { Field }
 import ./runs
 import ./sieve
 import ./spans { Span }
@@ -193,34 +194,46 @@ pub inline fn Exponents.most_bits(self) -> Int {
 // A value of more bits than this is multiplied out faster by a tree.
 pub const most_expanded_bits = 16_384
 
-// Returns the limbs of a whole value of at most `bits` bits, without its factors of 2. They may
-// have zeros at the top.
-pub inline fn Exponents.odd_part(self, bits: Int) -> List<u64> {
-  var number = List<u64>()
-  number.reserve_exact(bits / 64 + 2)
-  number.push(1)
-  for bit in reverse 0..u16(@bits_in_use()).bit_width() {
-    if number.size == 1 and number[0] >> 32 == 0 {
+// Returns the limbs of a whole value, with `twos` in place of its own exponent of 2. That has to
+// fit in `bits` bits, and may have zeros at the top.
+pub inline fn Exponents.limbs(self, twos: Int, bits: Int) -> List<u64> {
+  var all = List<u64>.filled(bits / 64 + 1, 0), size = 1
+  edit number = all[twos / 64..]
+  number[0] = 1
+  for bit in reverse 1..u16(@bits_in_use()).bit_width() {
+    @each_word(bit, word => grow(edit number, edit size, word))
+    if number[size - 1] == 0 { size -= 1 }
+    if size == 1 and number[0] >> 32 == 0 {
       number[0] *= number[0]
     } else {
-      square(edit number)
+      size = square(edit number, size)
     }
-
-    @each_word(bit, word => {
-      carry = limbs.scale(edit number, word)
-      number.push(carry)
-      number.truncate(number.size - Int(carry == 0))
-    })
   }
 
-  number
+  grow(edit number, edit size, u64(1) << (twos % 64))
+  size -= Int(number[size - 1] == 0)
+  @each_word(0, word => grow(edit number, edit size, word))
+  all
 }
 
-fn square(edit number: List<u64>) {
-  root = copy number
-  number.grow_to(2 * root.size, 0)
-  limbs.multiply(edit number, root, root)
-  if number.last() == 0 { _ = number.pop() }
+// Multiplies the first `size` limbs by a word. They grow whether or not they need to, as far as
+// there's room, since a loop's length that depends on the data can't be predicted.
+inline fn grow(edit number: [u64], edit size: Int, word: u64) {
+  carry = limbs.scale(edit number[..size], word)
+  if size < number.size {
+    number[size] = carry
+    size += 1
+  }
+}
+
+// Squares the first `size` limbs, and returns how many there are now.
+fn square(edit number: [u64], size: Int) -> Int {
+  root = number[..limbs.trimmed_size(number[..size])]
+  var squared = List<u64>.filled(2 * root.size, 0)
+  limbs.multiply(edit squared, root, root)
+  kept = limbs.trimmed_size(squared)
+  number[..kept].copy_from(squared[..kept])
+  kept
 }
 
 // Returns the value of a product, unless it isn't small, isn't whole or may not fit in `max_bits`.
@@ -231,12 +244,7 @@ pub simd fn expand(product: [Span], max_bits: Int) -> Nat? {
   bits = exponents.most_bits()
   if bits > min(max_bits, most_expanded_bits) { return none }
 
-  var number = exponents.odd_part(bits)
-  twos = exponents.twos()
-  carry = limbs.scale(edit number, u64(1) << (twos % 64))
-  number.push(carry)
-  if twos >= 64 { number.replace_range(0, 0, List.filled(twos / 64, 0)) }
-  limbs.trimmed(number)
+  limbs.trimmed(exponents.limbs(exponents.twos(), bits))
 }
 
 // Returns whether a product is whole, unless it isn't small.
@@ -246,14 +254,65 @@ pub simd fn is_whole(product: [Span]) -> Bool? {
   exponents.bits_in_use() >= 0
 }
 
+// Below this, a product of two remainders is exact in floats, and so is its remainder.
+const float_modulus_limit: u64 = 1 << 48
+
+// Multiplies in eight lanes, with no branch that depends on an exponent.
+//
+// A remainder is within 0.6 times the modulus of 0, and a word is below 2^49. So a quotient is
+// below 2^49, and rounding moves it by less than a fifth.
+inline fn Exponents.float_remainder(self, modulus: u64) -> u64 {
+  field = Field { prime: F64(modulus), reciprocal: 1.0 / F64(modulus) }
+  var any = [i16(0); 32], later_bits: i16 = 0, first_bits: i16 = 0
+  for at in 1..@size {
+    for lane in 0..32 { any[lane] |= @rows[at][lane] }
+  }
+
+  for lane in 0..32 { later_bits |= any[lane] }
+  for lane in 0..32 { first_bits |= @rows[0][lane] }
+
+  // The first row usually has the largest exponents, so it's raised to them on its own.
+  var first = field.reduced([1.0; 8]), later = first
+  for bit in reverse 0..max(4, u16(first_bits).bit_width()) {
+    first = field.times(field.times(first, first), @float_words(0, bit))
+  }
+
+  for bit in reverse 0..u16(later_bits).bit_width() {
+    later = field.times(later, later)
+    for at in 1..@size { later = field.times(later, @float_words(at, bit)) }
+  }
+
+  var x = field.times(first, later)
+  x = field.times(x, [x[4], x[5], x[6], x[7], x[0], x[1], x[2], x[3]])
+  x = field.times(x, [x[2], x[3], x[0], x[1], x[6], x[7], x[4], x[5]])
+  x = field.times(x, [x[1], x[0], x[3], x[2], x[5], x[4], x[7], x[6]])
+  u64(field.least(x)[0].to_int() else panic("it's below the modulus"))
+}
+
+// Returns eight words, whose product is that of a row's primes whose exponents have this bit set.
+inline fn Exponents.float_words(self, row: Int, bit: Int) -> residues.Row {
+  require 0 <= bit < 15
+
+  var chosen = [u16(1); 32], pairs = [i32(1); 16], words = [1.0; 8]
+  candidates = primes[32 * row..32 * row + 32]
+  for lane in 0..32 {
+    chosen[lane] = if @rows[row][lane] & (i16(1) << bit) != 0 { candidates[lane] } else { 1 }
+  }
+
+  for lane in 0..16 { pairs[lane] = i32(chosen[lane]) *% i32(chosen[lane + 16]) }
+  for lane in 0..8 { words[lane] = F64(pairs[lane]) * F64(pairs[lane + 8]) }
+  words
+}
+
 // Returns the remainder of a whole product, unless it isn't small.
 pub simd fn remainder(whole: [Span], modulus: u64) -> u64? {
   require modulus > 0
 
   var exponents = Exponents.new(), total = 1 % modulus
   exponents.add(whole, try largest_number(whole))
-  twos = exponents.rows[0][0]
-  for bit in reverse 0..u16(exponents.bits_in_use() | twos).bit_width() {
+  if modulus < float_modulus_limit { return exponents.float_remainder(modulus) }
+  twos = exponents.twos()
+  for bit in reverse 0..u16(exponents.bits_in_use() | i16(twos)).bit_width() {
     // Twice a remainder still fits in a word.
     total = modular.times(total, total << Int((twos >> bit) & 1), modulus)
     exponents.each_word(bit, word => { total = modular.times(total, word, modulus) })

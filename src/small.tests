@@ -28,7 +28,7 @@ test "binomials are those of direct multiplication" (n: Number, k: u8, modulus: 
   value = plain.range_product(n - k, n).over(plain.factorial(k)).numerator
   expect expand(product, Int.max_value()) == value.magnitude
   expect expand(product, value.magnitude.bit_length() - 1) is none
-  for m in [Int(modulus) + 1, Int.max_value()] {
+  for m in [Int(modulus) + 1, 2, (1 << 48) - 1 - Int(modulus), 1 << 48, Int.max_value()] {
     expect remainder(product, u64(m)) == u64(plain.remainder(value, m))
   }
 }

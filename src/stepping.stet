@@ -44,7 +44,7 @@ pub simd fn add_short(terms: [Term], max_bits: Int) -> (Product, Integer)? {
   })
 
   shared_factor = try terms[0].magnitude.times_primes(removed)
-  rest = walk.total(trail.moves, first.odd_part(first_bits), first.twos(), bits.ceil_div(64))
+  rest = walk.total(trail.moves, first.limbs(0, first_bits), first.twos(), bits.ceil_div(64))
   (shared_factor, rest)
 }
 
