@@ -321,6 +321,8 @@ pub simd fn remainder(whole: [Span], modulus: u64) -> u64? {
   total
 }
 
+const first_later_prime = Int(primes[32])
+
 // A small number has at most one prime beyond the first row. This is its place among the primes,
 // or 0 if there's none.
 const later_primes: List<u16> = {
@@ -354,8 +356,8 @@ pub inline fn Ledger.record(edit self, step: [Factor]) -> Bool {
     n = factor.number
     if not 1 <= n < number_limit { return false }
     add_difference(edit row, first_rows[n], first_rows[n - 1], factor.power)
-    @later[later_primes[n]] +%= i16.wrap(factor.power)
-    (largest, factor_count) = (max(largest, n), factor_count + factor.power.abs())
+    if n >= first_later_prime { @later[later_primes[n]] +%= i16.wrap(factor.power) }
+    (largest, factor_count) = (max(largest, n), factor_count + Int(i16(factor.power)).abs())
   }
 
   // Exponents only count at a term, once the whole step is taken.
@@ -364,11 +366,10 @@ pub inline fn Ledger.record(edit self, step: [Factor]) -> Bool {
     @least_first_row[lane] = min(@least_first_row[lane], row[lane])
   }
 
-  if largest >= primes[32] {
-    for factor in step {
-      place = later_primes[factor.number]
-      @least_later[place] = min(@least_later[place], @later[place])
-    }
+  for factor in step {
+    if factor.number < first_later_prime { continue }
+    place = later_primes[factor.number]
+    @least_later[place] = min(@least_later[place], @later[place])
   }
 
   // No small number has more than 11 prime factors.
@@ -380,7 +381,8 @@ pub inline fn Ledger.first_term(self) -> Exponents {
   var first = Exponents { size: max(1, rows_for(@largest)) }
   for lane in 0..32 { first.rows[0][lane] = 0 -% @least_first_row[lane] }
   for at in 1..first.size {
-    for lane in 0..32 { first.rows[at][lane] = 0 -% @least_later[32 * at + lane] }
+    least = @least_later[32 * at..32 * at + 32]
+    for lane in 0..32 { first.rows[at][lane] = 0 -% least[lane] }
   }
 
   first

@@ -13,11 +13,35 @@ const most_factors = 1024
 
 // Sets `factors` to numbers whose product is `to / from`. Returns false if that takes too many.
 pub inline fn find(from: [Span], to: [Span], edit factors: List<Factor>) -> Bool {
-  find_by_position(from, to, edit factors) or find_by_canceling(from, to, edit factors)
+  find_by_ones(from, to, edit factors)
+    or find_by_position(from, to, edit factors)
+    or find_by_canceling(from, to, edit factors)
+}
+
+// This is `find_by_position` for the usual step, in which no end moves by more than 1, and which
+// has no more factors than the step before.
+inline fn find_by_ones(from: [Span], to: [Span], edit factors: List<Factor>) -> Bool {
+  if from.size != to.size { return false }
+  edit found = factors[..]
+  var count = 0, room = most_factors
+  for at in 0..from.size {
+    (was, now) = (from[at], to[at])
+    if was.power != now.power or not -most_factors <= now.power <= most_factors { return false }
+    for (old_end, new_end) in [(was.last, now.last), (now.after, was.after)] {
+      change = new_end - old_end
+      if change == 0 { continue }
+      if not -1 <= change <= 1 or count == found.size { return false }
+      found[count] = Factor { number: max(old_end, new_end), power: change * now.power }
+      (count, room) = (count + 1, room -% now.power.abs())
+    }
+  }
+
+  factors.truncate(count)
+  room >= 0
 }
 
 // Terms that were written alike differ only at the ends of each span.
-inline fn find_by_position(from: [Span], to: [Span], edit factors: List<Factor>) -> Bool {
+fn find_by_position(from: [Span], to: [Span], edit factors: List<Factor>) -> Bool {
   factors.clear()
   if from.size != to.size { return false }
   var room = most_factors
@@ -89,26 +113,41 @@ pub fn Trail.new(steps: Size) -> Trail {
 
 // Adds the term that's the latest one times these factors.
 pub inline fn Trail.push(edit self, factors: [Factor], is_negative: Bool) {
-  var up: u64 = 1, down: u64 = 1
+  var up: u64 = 1, down: u64 = 1, overflow: u64 = 0
   for factor in factors {
-    number = u64(factor.number)
+    number = u64.wrap(factor.number)
     var power = factor.power
     while power > 0 {
-      if up.mul_high(number) != 0 { @spill(replace(edit up, 1), 1) }
-      (up, power) = (up *% number, power - 1)
+      (up, overflow, power) = (up *% number, overflow | up.mul_high(number), power - 1)
     }
 
     while power < 0 {
-      if down.mul_high(number) != 0 { @spill(1, replace(edit down, 1)) }
-      (down, power) = (down *% number, power + 1)
+      (down, overflow, power) = (down *% number, overflow | down.mul_high(number), power + 1)
     }
   }
 
+  if overflow != 0 { (up, down) = @spill(factors) }
   @push_move(up, down, if is_negative { -1 } else { 1 })
   @recent += @ratio
 }
 
-fn Trail.spill(edit self, up: u64, down: u64) { @push_move(up, down, 0) }
+// Adds moves for a step that doesn't fit in one. Returns the words that are left for its last.
+fn Trail.spill(edit self, factors: [Factor]) -> (u64, u64) {
+  var up: u64 = 1, down: u64 = 1
+  for factor in factors {
+    number = u64(factor.number)
+    for _ in 0..factor.power.abs() {
+      if (if factor.power > 0 { up } else { down }).mul_high(number) != 0 {
+        @push_move(up, down, 0)
+        (up, down) = (1, 1)
+      }
+
+      if factor.power > 0 { up *= number } else { down *= number }
+    }
+  }
+
+  (up, down)
+}
 
 inline fn Trail.push_move(edit self, up: u64, down: u64, sign: i8) {
   require up > 0, down > 0
