@@ -47,47 +47,94 @@ fn Residue.pow(self, exponent: i128, odd: u64) -> Residue {
 }
 
 fn of_batch(batch: Batch, odd: u64, is_even: Bool) -> Residue {
-  ring = if odd > 1 { some(Montgomery.new(Int(odd))) } else { none }
-  var total = Residue.one(odd)
+  // Neighboring groups usually have the same exponent, and are then raised to it together.
+  var total = Residue.one(odd), pending = Pending.new(odd, 0)
   batch.each_group((primes, exponent) => {
-    var group = Residue.one(odd)
-    if ring is some(found) { group.reduced = reduced_product(primes, found) }
-    if is_even {
-      for prime in primes { group.wrapped *%= u64(prime) }
+    if exponent != pending.exponent {
+      total = total.times(pending.power(), odd)
+      pending = Pending.new(odd, exponent)
     }
 
-    total = total.times(group.pow(exponent, odd), odd)
+    if odd > 1 { pending.multiply(primes) }
+    if is_even {
+      for prime in primes { pending.wrapped *%= u64.wrap(prime) }
+    }
   })
 
-  total
+  total.times(pending.power(), odd)
 }
 
-// Several products are kept at once, since each multiplication has to wait for the last.
-const chains = 4
+// This many products are kept at once, since each multiplication has to wait for the last.
+const lane_count = 32
 
-simd fn reduced_product(primes: [Int], ring: Montgomery) -> u64 {
-  var totals = [u64(1); chains], done = 0, count = 0
-  if primes[primes.size - 1] < 1 << 32 {
-    // Two of these primes fit in a word.
-    while done + 2 * chains <= primes.size {
-      next = primes[done..done + 2 * chains]
-      for k in 0..chains {
-        totals[k] = ring.times(totals[k], u64.wrap(next[2 * k] *% next[2 * k + 1]))
-      }
+// Primes that share an exponent. Their product modulo `odd` is that of `single` and of the lanes,
+// times 2^32 for each of the `shifts`.
+type Pending {
+  odd: u64,
+  exponent: i128,
+  single: u64,
+  lanes: [u64; lane_count] = [1; lane_count],
+  shifts: Int = 0,
+  wrapped: u64 = 1,
+}
 
-      (done, count) = (done + 2 * chains, count + chains)
-    }
-  } else {
-    while done + chains <= primes.size {
-      next = primes[done..done + chains]
-      for k in 0..chains { totals[k] = ring.times(totals[k], u64.wrap(next[k])) }
-      (done, count) = (done + chains, count + chains)
+fn Pending.new(odd: u64, exponent: i128) -> Pending { Pending { odd, exponent, single: 1 % odd } }
+
+fn Pending.multiply(edit self, primes: [Int]) {
+  var done = 0
+  if primes.size >= lane_count {
+    done = primes.size.round_down(lane_count)
+    if primes[done - 1] < 1 << 32 {
+      multiply_short(edit @lanes, primes[..done], @odd)
+      @shifts += done
+    } else {
+      multiply_long(edit @lanes, primes[..done], Montgomery.new(Int(@odd)))
+      @shifts += 2 * done
     }
   }
 
-  // Each of the ring's products has divided by 2^64, and that many are now put back.
-  var total: u64 = 1
-  for part in totals { total = ring.times(total, part) }
-  for prime in primes[done..] { total = ring.times(total, u64(prime)) }
-  ring.times(total, ring.pow(ring.form_of(ring.one), u64(count + chains + primes.size - done)))
+  for prime in primes[done..] { @single = modular.times(@single, u64(prime), @odd) }
+}
+
+fn Pending.power(self) -> Residue {
+  var reduced = @single
+  if @shifts > 0 {
+    for lane in @lanes { reduced = modular.times(reduced, lane, @odd) }
+    reduced = modular.times(reduced, modular.pow(1 << 32, @shifts, @odd), @odd)
+  }
+
+  Residue { reduced, wrapped: @wrapped }.pow(@exponent, @odd)
+}
+
+const half_mask: u64 = (1 << 32) - 1
+
+// This is Montgomery's multiplication by a prime of half a word, which divides by 2^32.
+simd fn multiply_short(edit lanes: [u64; lane_count], primes: [Int], odd: u64) {
+  negated_inverse = (0 -% words.inverse(odd)) & half_mask
+  var totals = [[u64(0); 8]; lane_count / 8]
+  for at in 0..lane_count { totals[at / 8][at % 8] = lanes[at] }
+  for step in 0..primes.size / lane_count {
+    next = primes.chunk(step, lane_count)
+    for row in 0..lane_count / 8 {
+      for lane in 0..8 {
+        (total, prime) = (totals[row][lane], u64.wrap(next[8 * row + lane]) & half_mask)
+        low = (total & half_mask) *% prime
+
+        // This multiple of the modulus clears the low half, and leaves less than twice the modulus.
+        multiple = ((low & half_mask) *% negated_inverse) & half_mask
+        cleared = multiple *% (odd & half_mask) +% (low & half_mask)
+        sum = (total >> 32) *% prime +% (low >> 32) +% multiple *% (odd >> 32) +% (cleared >> 32)
+        totals[row][lane] = min(sum, sum -% odd)
+      }
+    }
+  }
+
+  for at in 0..lane_count { lanes[at] = totals[at / 8][at % 8] }
+}
+
+// Each of these multiplications divides by 2^64.
+simd fn multiply_long(edit lanes: [u64; lane_count], primes: [Int], ring: Montgomery) {
+  for at, prime in primes {
+    lanes[at % lane_count] = ring.times(lanes[at % lane_count], u64.wrap(prime))
+  }
 }

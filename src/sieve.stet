@@ -37,7 +37,7 @@ pub fn primes_between(after: Int, last: Int, sieving_primes: [Int]) -> List<Int>
 }
 
 // The multiples of primes up to this are cleared 64 bytes at a time, from patterns.
-const patterned_limit = 300
+const patterned_limit = 256
 
 const first_primes: List<Int> = List
   .filled_by(patterned_limit - 1, at => at + 2)
@@ -78,7 +78,7 @@ const multipliers: List<[u8; 8]> = List.filled_by(30, remainder => {
 
 // Primes up to `block_prime_limit` go through the bytes a block at a time, in the fastest cache.
 const block_size = 32_768
-const block_prime_limit = 8192
+const block_prime_limit = 16_384
 
 // A bit for each number from `30 * first_byte` on, which is set for a prime above 5. The bytes have
 // a margin on each side, so that a prime can always take whole turns.
@@ -151,15 +151,38 @@ inline fn Turn.new(prime: Int, start: Int) -> Turn {
 
 // Takes every turn that starts before `end`.
 inline fn Turn.advance(edit self, edit bytes: [u8], end: Int) {
-  (prime, offsets) = (Int(@prime), @offsets)
-  var start = @start
+  @start = cross_turns(edit bytes, @start, end, @prime, @offsets)
+}
+
+// Returns where the next turn starts. Checking the bounds once here keeps them out of the loop.
+inline fn cross_turns(
+  edit bytes: [u8],
+  first: Size,
+  end: Size,
+  prime: u32,
+  offsets: [u32; 8],
+) -> Size {
+  (a, b, c, d) = (offsets[0], offsets[1], offsets[2], offsets[3])
+  (e, f, g, h) = (offsets[4], offsets[5], offsets[6], offsets[7])
+  if max(max(max(a, b), max(c, d)), max(max(e, f), max(g, h))) >= prime
+      or end + prime > bytes.size {
+    panic("the margin has room for a turn")
+  }
+
+  var start = first
   while start < end {
-    edit turn = bytes[start..start + prime]
-    for bit in 0..8 { turn[offsets[bit]] &= ~(u8(1) << bit) }
+    bytes[start + a] &= 0xfe
+    bytes[start + b] &= 0xfd
+    bytes[start + c] &= 0xfb
+    bytes[start + d] &= 0xf7
+    bytes[start + e] &= 0xef
+    bytes[start + f] &= 0xdf
+    bytes[start + g] &= 0xbf
+    bytes[start + h] &= 0x7f
     start += prime
   }
 
-  @start = start
+  start
 }
 
 simd fn take_turns(edit bytes: [u8], start: Int, end: Int, first_byte: Int, primes: [Int]) {
@@ -197,7 +220,7 @@ const bits_up_to: List<u64> = List.filled_by(240, n => {
   bits
 })
 
-const group_size = 1024
+const group_size = 2048
 
 // Calls `use` with the primes above `after` and 5, up to and including `last`, some at a time.
 pub fn Wheel.each_group(self, after: Int, last: Int, use: fn([Int])) {

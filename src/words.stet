@@ -2,7 +2,7 @@
 
 // Arithmetic modulo an odd number, with no divisions. A value x is held as x * 2^64, modulo
 // `modulus`, which is called its Montgomery form.
-pub type Montgomery { modulus: u64, inverse: u64, pub readonly one: u64 }
+pub type Montgomery { modulus: u64, inverse: u64, one: u64 }
 
 pub fn Montgomery.new(odd: Int) -> Montgomery {
   require odd > 1, odd % 2 == 1
@@ -19,7 +19,7 @@ pub inline fn inverse(odd: u64) -> u64 {
   guess
 }
 
-pub fn Montgomery.form_of(self, n: u64) -> u64 { (n % @modulus).div_wide(0, @modulus).1 }
+fn Montgomery.form_of(self, n: u64) -> u64 { (n % @modulus).div_wide(0, @modulus).1 }
 
 // Returns a * b / 2^64, modulo the modulus, which one of them has to be below.
 pub inline fn Montgomery.times(self, a: u64, b: u64) -> u64 {
@@ -28,7 +28,7 @@ pub inline fn Montgomery.times(self, a: u64, b: u64) -> u64 {
   high -% correction +% if high < correction { @modulus } else { 0 }
 }
 
-pub fn Montgomery.pow(self, base: u64, exponent: u64) -> u64 {
+fn Montgomery.pow(self, base: u64, exponent: u64) -> u64 {
   var power = @one, square = base, bits = exponent
   while bits > 0 {
     if bits & 1 == 1 { power = @times(power, square) }
