@@ -8,7 +8,7 @@ import ./batches { Batch }
 import ./powers { PrimePower }
 import ./runs { Run }
 import ./sieve
-import ./windows
+import ./windows { Factors }
 
 // The most segments that are sieved before their results are handed on.
 const max_segments_per_round = 64
@@ -44,11 +44,17 @@ fn follow<T: Owned, E>(
   digest: pure fn(take Batch) -> T fails E,
   add: fn(take T) fails E,
 ) fails E {
-  sieve_range(0, plan.preview, product, [], digest, add)
+  sieve_range(0, plan.preview, product, Factors.empty(), digest, add)
   from_windows = windows.factor(plan.windowed)
   last = max(plan.preview, plan.sieved.last()?.last else 0)
   sieve_range(plan.preview, last, plan.sieved, from_windows, digest, add)
-  add(digest(:listed(copy powers.between(from_windows, last, Int.max_value()))))
+
+  bounds = from_windows.bounds_from(last)
+  digests = parallel.filled_by(bounds.size - 1, at => {
+    digest(:listed(from_windows.between(bounds[at], bounds[at + 1])))
+  })
+
+  for each in take digests { add(each) }
 }
 
 // Returns about how many nanoseconds `each_batch` takes on one core.
@@ -83,7 +89,7 @@ fn plan_for(product: [Run]) -> Plan {
 const least_preview = 10_000
 
 // These two are in nanoseconds, like `windows.cost`.
-fn sieve_cost(last: Int) -> F64 { 1000.0 + F64(last) }
+fn sieve_cost(last: Int) -> F64 { 2000.0 + 0.3 * F64(last) }
 fn legendre_cost(run: Run) -> F64 { 40.0 * F64(run.last).sqrt() }
 
 // Hands on the powers of the primes above `after`, up to and including `last`, in the product of
@@ -92,7 +98,7 @@ fn sieve_range<T: Owned, E>(
   after: Int,
   last: Int,
   product: [Run],
-  extra: [PrimePower],
+  extra: Factors,
   digest: pure fn(take Batch) -> T fails E,
   add: fn(take T) fails E,
 ) fails E {
@@ -112,7 +118,7 @@ fn sieve_range<T: Owned, E>(
     digests = parallel.filled_by(bounds.size - 1, segment => {
       (low, high) = (bounds[segment], bounds[segment + 1])
       found = Batch.new(low, high, factorials, sieving_primes)
-      others = powers.between(extra, low, high)
+      others = extra.between(low, high)
       digest(if others.is_empty() { found } else { :listed(powers.times(found.list(), others)) })
     })
 

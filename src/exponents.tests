@@ -28,11 +28,16 @@ test "windows agree with the sieve on a run that needs several" {
     0,
     run.last,
     [run],
-    [],
+    Factors.empty(),
     (take batch) => batch.list(),
     (take batch) => found.append(batch),
   )
-  expect windows.factor([run]) == found
+  factors = windows.factor([run])
+  expect factors.between(0, run.last) == found
+
+  bounds = factors.bounds_from(1000)
+  batches = List.filled_by(bounds.size - 1, at => factors.between(bounds[at], bounds[at + 1]))
+  expect batches.size > 2 and batches.flatten() == powers.between(found, 1000, run.last)
 }
 
 type Large = Int where 0 <= it <= 600_000

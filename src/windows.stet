@@ -8,90 +8,167 @@ import ./sieve
 import ./words
 
 // A run is cut into windows of at most this many numbers, which fit in a core's cache.
-const window_size = 1 << 16
+const window_size = 1 << 17
 
-// Work that takes fewer nanoseconds than this isn't worth handing to another core.
-const least_shared_cost = 200_000.0
+// Windows are handed to the cores in tasks of about this many nanoseconds, or one at a time.
+const task_cost = 200_000.0
 
 // Returns about how many nanoseconds it takes to factor a run here.
 pub fn cost(run: Run) -> F64 {
   needs_rho = sieving_limit(run) < run.last.isqrt()
-  each = if needs_rho { 500.0 + F64(run.last).sqrt().sqrt() / 4.0 } else { 100.0 }
+  each = if needs_rho { 500.0 + F64(run.last).sqrt().sqrt() / 4.0 } else { 30.0 }
   500.0 + F64(run.size()) * each
 }
 
 // Primes up to this are divided out of a whole window at once. Each costs a division whether or not
 // it has a multiple there, so a small window tries fewer.
-fn sieving_limit(run: Run) -> Int { min(run.last.isqrt(), 64 * min(run.size(), window_size)) }
+fn sieving_limit(run: Run) -> Int {
+  min(run.last.isqrt(), 64 * (min(run.size(), window_size) + 6))
+}
 
-pub fn factor(product: [Run]) -> List<PrimePower> {
-  var windows = List<Run>(), limit = 0
+// A prime divides the numbers in one window `count` times.
+data Hit { prime: Int, window: u32, count: u32 }
+
+// The primes of some runs, as each task found them. A prime may have several hits.
+//
+// Sorting them all would need several copies. So each task's are only in the order of their bands,
+// and the rest of the sorting is done a batch at a time.
+pub type Factors { hits: List<List<Hit>>, windows: List<Run> }
+
+// A band has the numbers that share their length and their first three bits.
+inline fn band_of(n: Int) -> Int {
+  require n >= 0
+
+  dropped = max(0, u64(n).bit_width() - 3)
+  4 * dropped + (n >> dropped)
+}
+
+const band_count = band_of(Int.max_value()) + 1
+
+fn last_in_band(band: Int) -> Int {
+  dropped = max(0, band / 4 - 1)
+  ((band - 4 * dropped) << dropped) + ((1 << dropped) - 1)
+}
+
+pub fn Factors.empty() -> Factors { Factors { hits: [], windows: [] } }
+
+// An odd prime. A number is a multiple of it exactly when multiplying by the inverse, modulo 2^64,
+// gives at most `largest_quotient`, and that's then the quotient.
+data Divisor { prime: Int, inverse: u64, largest_quotient: u64 }
+
+pub fn factor(product: [Run]) -> Factors {
+  if product.is_empty() { return Factors.empty() }
+  var windows = List<Run>(), starts: List<Int> = [0], limit = 2, pending = 0.0
   for run in product {
     limit = max(limit, sieving_limit(run))
     for after in run.after..run.last by window_size {
-      windows.push(Run { ..run, after, last: after + min(window_size, run.last - after) })
+      if pending > task_cost {
+        starts.push(windows.size)
+        pending = 0.0
+      }
+
+      window = Run { ..run, after, last: after + min(window_size, run.last - after) }
+      windows.push(window)
+      pending += cost(window)
     }
   }
 
-  factor_windows(windows, sieve.primes_up_to(limit))
+  divisors = sieve.primes_up_to(limit)[1..].map(prime => Divisor {
+    prime,
+    inverse: words.inverse(u64(prime)),
+    largest_quotient: u64.max_value() / u64(prime),
+  })
+
+  starts.push(windows.size)
+  found = parallel.filled_by(starts.size - 1, task => {
+    var hits = List<Hit>(), cofactors = List<u64>()
+    for at in starts[task]..starts[task + 1] {
+      factor_window(windows[at], u32(at), divisors, edit cofactors, edit hits)
+    }
+
+    by_bands(hits)
+  })
+
+  Factors { hits: found, windows }
 }
 
-// allow(may-not-terminate): each call halves the list.
-fn factor_windows(windows: [Run], primes: [Int]) -> List<PrimePower> {
-  if windows.is_empty() { return [] }
-  if windows.size == 1 { return factor_window(windows[0], primes) }
-
-  (low, high) = (windows[..windows.size / 2], windows[windows.size / 2..])
-  if low.sum(cost) < least_shared_cost {
-    return powers.times(factor_windows(low, primes), factor_windows(high, primes))
+fn by_bands(take hits: List<Hit>) -> List<Hit> {
+  if hits.size < band_count { return hits.sorted_by(hit => hit.prime) }
+  var starts = List.filled(band_count + 1, 0)
+  var sorted = List.filled(hits.size, Hit { prime: 0, window: 0, count: 0 })
+  for hit in hits { starts[band_of(hit.prime) + 1] += 1 }
+  for band in 0..band_count { starts[band + 1] += starts[band] }
+  for hit in hits {
+    edit start = starts[band_of(hit.prime)]
+    sorted[start] = hit
+    start += 1
   }
 
-  halves = parallel.map([low, high], half => factor_windows(half, primes))
-  powers.times(halves[0], halves[1])
+  sorted
 }
 
-fn factor_window(window: Run, primes: [Int]) -> List<PrimePower> {
-  var found = List<PrimePower>()
-  var cofactors = List.filled_by(window.size(), at => window.after + 1 + at)
+// Returns the hits of the bands from `first` to `last`.
+fn in_bands(hits: [Hit], first: Int, last: Int) -> [Hit] {
+  up_to_last = hits[..hits.partition_point(hit => band_of(hit.prime) <= last)]
+  up_to_last[up_to_last.partition_point(hit => band_of(hit.prime) < first)..]
+}
+
+// `cofactors` is scratch space.
+simd fn factor_window(
+  window: Run,
+  number: u32,
+  divisors: [Divisor],
+  edit cofactors: List<u64>,
+  edit hits: List<Hit>,
+) {
+  cofactors.clear()
+  cofactors.grow_to(window.size(), 0)
+  hits.reserve(window.size() + window.size() / 4)
+  var twos = 0
+  for at, edit cofactor in cofactors {
+    n = u64(window.after + 1 + at)
+    cofactor = n >> n.trailing_zeros()
+    twos += n.trailing_zeros()
+  }
+
+  if twos > 0 {
+    hits.push(Hit { prime: 2, window: number, count: u32(twos) })
+  }
+
   limit = sieving_limit(window)
-  for prime in primes {
-    if prime > limit { break }
-    count = divide_out(edit cofactors, prime - 1 - window.after % prime, prime)
+  for divisor in divisors {
+    if divisor.prime > limit { break }
+    count = divide_out(edit cofactors, divisor.prime - 1 - window.after % divisor.prime, divisor)
     if count > 0 {
-      found.push(PrimePower { prime, exponent: i128(count) * window.power })
+      hits.push(Hit { prime: divisor.prime, window: number, count: u32(count) })
     }
   }
 
   // A cofactor has no prime up to the limit, so it's a prime unless it has room for two larger
   // ones.
-  var large = List<Int>()
   for cofactor in cofactors {
     if cofactor >= (limit + 1) * (limit + 1) {
-      large.append(words.prime_factors(cofactor))
-    } else if cofactor > 1 {
-      large.push(cofactor)
+      for prime in words.prime_factors(Int(cofactor)) {
+        hits.push(Hit { prime, window: number, count: 1 })
+      }
+    } else {
+      hits.push(Hit { prime: Int(cofactor), window: number, count: 1 })
+      hits.truncate(hits.size - Int(cofactor == 1))
     }
   }
-
-  large.sort_by_int(prime => prime)
-  for repeats in large.chunks_by(prime => prime) {
-    found.push(PrimePower { prime: repeats[0], exponent: i128(repeats.size) * window.power })
-  }
-
-  found
 }
 
 // Removes every factor of a prime from its multiples, the first of which is at `first`. Returns how
 // many it removed.
-fn divide_out(edit cofactors: [Int], first: Int, prime: Int) -> Int {
-  require first >= 0, prime >= 2
+inline fn divide_out(edit cofactors: [u64], first: Int, divisor: Divisor) -> Int {
+  require first >= 0, divisor.prime >= 2
 
   var count = 0
-  for at in first..cofactors.size by prime {
+  for at in first..cofactors.size by divisor.prime {
     var cofactor = cofactors[at]
     loop {
-      (cofactor, count) = (cofactor / prime, count + 1)
-      if cofactor % prime != 0 { break }
+      (cofactor, count) = (cofactor *% divisor.inverse, count + 1)
+      if cofactor *% divisor.inverse > divisor.largest_quotient { break }
     }
 
     cofactors[at] = cofactor
@@ -99,3 +176,45 @@ fn divide_out(edit cofactors: [Int], first: Int, prime: Int) -> Int {
 
   count
 }
+
+// Returns the powers of the primes above `after`, up to and including `last`.
+pub fn Factors.between(self, after: Int, last: Int) -> List<PrimePower> {
+  var hits = List<Hit>()
+  if after >= last { return [] }
+  for task in @hits {
+    for hit in in_bands(task, band_of(after + 1), band_of(last)) {
+      if after < hit.prime <= last { hits.push(hit) }
+    }
+  }
+
+  hits.sort_by_int(hit => hit.prime)
+  var found = List<PrimePower>(), exponent: i128 = 0
+  found.reserve(hits.size)
+  for at, hit in hits {
+    exponent += i128(@windows[hit.window].power) * hit.count
+    if hits.get(at + 1)?.prime == hit.prime { continue }
+    if exponent != 0 { found.push(PrimePower { prime: hit.prime, exponent }) }
+    exponent = 0
+  }
+
+  found
+}
+
+// Returns rising bounds that start with `after`, and cut the primes above it into batches.
+pub fn Factors.bounds_from(self, after: Int) -> List<Int> {
+  var bounds: List<Int> = [after], pending = 0
+  if @hits.sum(task => task.size) > least_batch {
+    for band in band_of(after)..band_count {
+      pending += @hits.sum(task => in_bands(task, band, band).size)
+      if pending > least_batch {
+        bounds.push(last_in_band(band))
+        pending = 0
+      }
+    }
+  }
+
+  bounds.push(Int.max_value())
+  bounds
+}
+
+const least_batch = 2048
