@@ -8,6 +8,7 @@ import parallel
 import ./columns
 import ./digits { Carried, Carry }
 import ./limbs
+import ./memory
 import ./residues { Field, Row, minus, plus }
 import ./transform { Ring, group_size, rings }
 
@@ -32,29 +33,16 @@ fn Shape.pieces(self) -> Int {
   if @block_size < 512 { 1 } else { max(8, @block_size / 512) }
 }
 
-// Returns a list of zeros for a product to be written to.
-pub fn new_product(size: Int) -> List<u64> {
-  var product = List<u64>.filled(size, 0)
-  touch_pages(edit product, 1 << 18, 0)
-  product
-}
+pub fn new_space(size: Int) -> List<Row> { memory.zeros(size, [0.0; 8], 64) }
 
 // Runs `work` on `planes` transforms' worth of the space, or on new memory if there isn't that
 // much.
 fn Shape.with_room(self, edit space: [Row], planes: Int, work: fn(edit [Row])) {
   size = planes * @rows()
-  var own = List.filled(if size > space.size { size } else { 0 }, [0.0; 8])
+  var own = new_space(if size > space.size { size } else { 0 })
   edit room = if size > space.size { own[..] } else { space[..size] }
-  touch_pages(edit room, 1 << 15, [0.0; 8])
+  memory.touch(edit room, [0.0; 8], 64)
   work(edit room)
-}
-
-// The system clears a 2 MB page for every core that's first to write to it at the same time. Passes
-// over columns would all race so, and this has just one core ask for each page.
-fn touch_pages<T: Plain>(edit items: [T], page_size: Int, zero: T) {
-  if items.size > page_size {
-    items.parallel_chunks(page_size, (_, edit page) => { page[0] = zero })
-  }
 }
 
 // Each of these uses the space for whatever it likes.
@@ -121,7 +109,7 @@ fn Shape.scale_part(
   prepared: [Row],
   edit room: [Row],
 ) -> List<u64> {
-  var product = new_product(@limbs()), overflow = List<u64>.filled(short_size, 0)
+  var product = memory.new_limbs(@limbs()), overflow = List<u64>.filled(short_size, 0)
   step = @limbs() - short_size
   for at in 0..part.size.ceil_div(step) {
     edit slice = part.chunk_up_to(at, step)

@@ -15,10 +15,46 @@ pub const min_limbs = 32
 pub const max_limbs = 2 << roots.node_bits
 
 // Eight complex numbers. Four of these in a row are a block, with a digit each of eight limbs.
-pub data Values { re: Row = [0.0; 8], im: Row = [0.0; 8] }
+data Values { re: Row = [0.0; 8], im: Row = [0.0; 8] }
 
-// Returns room for the transform of a product of this many limbs.
-pub fn new_space(count: Int) -> List<Values> { List.filled(count / 4, Values {}) }
+// Multiplies numbers by one that it has transformed. It keeps its memory from one use to the next.
+pub type Multiplier {
+  prepared: List<Values> = [],
+  values: List<Values> = [],
+  // How many of those are in use.
+  size: Size = 0,
+  squares: F64 = 0.0,
+}
+
+pub fn Multiplier.new() -> Multiplier { Multiplier {} }
+
+// Returns the size of the transform for a product of two numbers, unless it's too long for one.
+pub fn size_for(a: [u64], b: [u64]) -> Int? {
+  count = max(min_limbs, length_of(a) + length_of(b))
+  if count > max_limbs { none } else { 1 << u64(count - 1).bit_width() }
+}
+
+// Gets ready for products of this many limbs.
+pub fn Multiplier.prepare(edit self, number: [u64], limbs: Int) {
+  require limbs.is_power_of_two(), min_limbs <= limbs <= max_limbs
+
+  @size = limbs / 4
+  @prepared.grow_to(@size, Values {})
+  @values.grow_to(@size, Values {})
+  @squares = load(edit @prepared[..@size], number)
+  run(edit @prepared[..@size], [], 1)
+}
+
+// Multiplies by a number, whose `length_of` and the prepared one's have to fit the size together.
+// Returns false if rounding might make the product wrong.
+pub fn Multiplier.multiply(edit self, number: [u64]) -> Bool {
+  if not is_exact(load(edit @values[..@size], number), @squares) { return false }
+  run(edit @values[..@size], @prepared[..@size], 1)
+  true
+}
+
+// Writes the low limbs of the last product, to a whole number of rows.
+pub fn Multiplier.write(self, edit product: [u64]) { store(edit product, @values[..@size]) }
 
 // Takes what `load` returned for two numbers, and says whether their product is sure to be right.
 //
@@ -27,7 +63,7 @@ pub fn new_space(count: Int) -> List<Values> { List.filled(count / 4, Values {})
 // multiplying by a root has 2.8. So splitting in two has 3.8, and in four 4.8. Each of the three
 // transforms does those at most four and five times, and the products between them have 15, which
 // makes 133.
-pub fn is_exact(a_squares: F64, b_squares: F64) -> Bool {
+fn is_exact(a_squares: F64, b_squares: F64) -> Bool {
   (a_squares * b_squares).sqrt() * 140.0 < F64(1 << 52)
 }
 
@@ -35,7 +71,7 @@ pub fn is_exact(a_squares: F64, b_squares: F64) -> Bool {
 pub fn length_of(number: [u64]) -> Int { number.size + Int((number.last() else 0) >> 63) }
 
 // Fills the values with a number's digits, which have to fit. Returns the sum of their squares.
-pub simd fn load(edit values: [Values], number: [u64]) -> F64 {
+simd fn load(edit values: [Values], number: [u64]) -> F64 {
   blocks = values.size / 4
   var before = [u64(0); 8], squares = [[0.0; 8]; 4]
   used = length_of(number).ceil_div(8)
@@ -98,8 +134,7 @@ inline fn digits_at(
 const bias = (1 << 47) - (1 << 31)
 const first_carry: u64 = 1 << 31
 
-// Writes the low limbs of what `multiply` left, to a whole number of rows.
-pub simd fn write(edit product: [u64], values: [Values]) {
+simd fn store(edit product: [u64], values: [Values]) {
   blocks = values.size / 4
   scale = 1.0 / F64(8 * blocks)
   var over = [first_carry; 8]
@@ -182,20 +217,10 @@ inline fn root_of(node: Int) -> Values {
   Values { re: [roots.real[node]; 8], im: [roots.imaginary[node]; 8] }
 }
 
-// Transforms what `load` left, to be the other side of `multiply`.
-pub fn prepare(edit values: [Values]) { run(edit values, [], 1) }
-
-// Multiplies what `load` left by a prepared number.
-pub fn multiply(edit values: [Values], prepared: [Values]) {
-  require prepared.size == values.size
-
-  run(edit values, prepared, 1)
-}
-
 // Up to this many values are finished one pass at a time, within the fastest cache.
 const leaf_size = 128
 
-// With no `other`, this only splits.
+// Multiplies the values by others that have been split. With no `other`, it only splits them.
 // allow(may-not-terminate): each call is on a part of the values.
 simd fn run(edit values: [Values], other: [Values], node: Int) {
   require values.size.is_power_of_two(), values.size >= 8

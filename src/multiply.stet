@@ -4,8 +4,9 @@ import big { Nat }
 import parallel
 import ./convolution { Shape }
 import ./digits
-import ./fourier
+import ./fourier { Multiplier }
 import ./limbs
+import ./memory
 import ./residues { Row }
 
 // With fewer limbs than this on its shorter side, a product is fastest done as in school.
@@ -22,10 +23,14 @@ pub type Space = [Row]
 
 // Returns how much space is enough for a product of up to this many limbs.
 pub fn space_for(count: Int) -> Int {
-  if count <= fourier.max_limbs { 0 } else { min(count, 2 * digits.max_terms + 400_000) * 15 / 32 }
+  if count <= fourier.max_limbs {
+    0
+  } else {
+    3 * Shape.holding(min(count, 2 * digits.max_terms)).rows()
+  }
 }
 
-pub fn new_space(size: Int) -> List<Row> { List.filled(size, [0.0; 8]) }
+pub fn new_space(size: Int) -> List<Row> { convolution.new_space(size) }
 
 // Like `within`, with no space to share.
 pub fn of_limbs(a: [u64], b: [u64]) -> List<u64> {
@@ -50,15 +55,65 @@ pub fn within(edit space: Space, a: [u64], b: [u64]) -> List<u64> {
 
   if short.size <= most_fourier_limbs and by_fourier(long, short) is some(total) { return total }
   if slicing_for(long.size, short.size) is some(slicing) {
-    var total = convolution.new_product(count)
+    var total = memory.new_limbs(count)
     limbs.copy_on_all_cores(edit total[..long.size], long)
     slicing.shape.scale_in_slices(edit total, long.size, short, slicing.parts, edit space)
     return total
   }
 
   shape = Shape.holding(count)
-  var total = convolution.new_product(shape.limbs())
+  var total = memory.new_limbs(shape.limbs())
   shape.multiply(edit total, long, short, edit space)
+  total.truncate(count)
+  total
+}
+
+// Returns how many limbs `into` needs to write a product of this many.
+pub fn room_for(count: Int) -> Int {
+  is_convolved = fourier.max_limbs < count <= 2 * digits.max_terms
+  if is_convolved { Shape.holding(count).limbs() } else { count.round_up(8) }
+}
+
+// Like `within`, but where it can, this uses no memory that it wasn't given.
+pub fn into(edit total: [u64], a: [u64], b: [u64], edit space: Space, edit multiplier: Multiplier) {
+  require total.size >= room_for(a.size + b.size)
+
+  count = a.size + b.size
+  if fourier.size_for(a, b) is some(size) {
+    multiplier.prepare(b, size)
+    if multiplier.multiply(a) { return multiplier.write(edit total[..count.round_up(8)]) }
+  } else if fourier.max_limbs < count and max(a.size, b.size) <= digits.max_terms {
+    shape = Shape.holding(count)
+    return shape.multiply(edit total[..shape.limbs()], a, b, edit space)
+  }
+
+  limbs.copy_on_all_cores(edit total[..count], within(edit space, a, b))
+}
+
+// Returns `common * a` and `common * b`. If they're alike in size, `common` is only transformed
+// once.
+pub fn both(
+  edit multiplier: Multiplier,
+  common: [u64],
+  a: [u64],
+  b: [u64],
+) -> (List<u64>, List<u64>) {
+  size = fourier.size_for(common, a) else 0
+  if size == 0
+      or fourier.size_for(common, b) != size
+      or min(common.size, min(a.size, b.size)) < size / 8 {
+    return (of_limbs(common, a), of_limbs(common, b))
+  }
+
+  multiplier.prepare(common, size)
+  (by_prepared(edit multiplier, common, a), by_prepared(edit multiplier, common, b))
+}
+
+fn by_prepared(edit multiplier: Multiplier, prepared: [u64], other: [u64]) -> List<u64> {
+  if not multiplier.multiply(other) { return of_limbs(prepared, other) }
+  count = prepared.size + other.size
+  var total = List<u64>.filled(count.round_up(8), 0)
+  multiplier.write(edit total)
   total.truncate(count)
   total
 }
@@ -76,7 +131,7 @@ fn padded_square(edit space: Space, a: [u64], below: Int, above: Int) -> List<u6
   }
 
   shape = Shape.holding(2 * a.size)
-  var total = convolution.new_product(max(count, below + shape.limbs()))
+  var total = memory.new_limbs(max(count, below + shape.limbs()))
   shape.square(edit total[below..below + shape.limbs()], a, edit space)
   total.truncate(count)
   total
@@ -134,19 +189,17 @@ fn by_fourier(long: [u64], short: [u64]) -> List<u64>? {
   }
 
   (size, step) = fourier_slices(long, short)
-  var prepared = fourier.new_space(size), values = fourier.new_space(size)
-  short_squares = fourier.load(edit prepared, short)
-  fourier.prepare(edit prepared)
+  var multiplier = Multiplier.new()
+  multiplier.prepare(short, size)
 
   // Each slice's product is written in its place, and what it covers up is added back.
   var total = List<u64>.filled(count + 7, 0), covered = List<u64>()
   for start in 0..long.size by step {
     slice = long[start..min(start + step, long.size)]
-    if not fourier.is_exact(fourier.load(edit values, slice), short_squares) { return none }
-    fourier.multiply(edit values, prepared)
+    if not multiplier.multiply(slice) { return none }
     covered.clear()
     if start > 0 { covered.extend(total[start..start + short.size]) }
-    fourier.write(edit total[start..start + (slice.size + short.size).round_up(8)], values)
+    multiplier.write(edit total[start..start + (slice.size + short.size).round_up(8)])
     limbs.add(edit total[start..], covered)
   }
 

@@ -20,7 +20,7 @@ fn number(edit rng: random.Rng, size: Int, pattern: Pattern) -> Nat {
 
 fn by_convolution(a: Nat, b: Nat) -> Nat {
   shape = Shape.holding(a.limbs.size + b.limbs.size)
-  var total = convolution.new_product(shape.limbs())
+  var total = memory.new_limbs(shape.limbs())
   var space = List.filled(a.limbs.size, [F64.nan(); 8])
   shape.multiply(edit total, a.limbs, b.limbs, edit space)
   limbs.trimmed(total)

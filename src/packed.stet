@@ -7,6 +7,7 @@ import big { Nat }
 import ./batches { Batch }
 import ./layers
 import ./limbs
+import ./memory
 import ./powers { PrimePower }
 
 pub type Packed {
@@ -122,7 +123,11 @@ pub fn Packed.absorb(edit self, other: Packed) {
   @twos += other.twos
   @log2 += other.log2
   @layers.grow_to(other.layers.size, [])
-  for level, layer in other.layers { @layers[level].extend(layer) }
+  for level, layer in other.layers {
+    edit words = @layers[level]
+    words.reserve(memory.capacity_for(words.size + layer.size, 8) - words.size)
+    words.extend(layer)
+  }
 }
 
 pub fn Packed.expand(take self) -> Nat { limbs.trimmed(layers.product(take @layers, @twos)) }

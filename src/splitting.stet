@@ -5,6 +5,7 @@
 
 import big { Integer }
 import parallel
+import ./fourier { Multiplier }
 import ./limbs
 import ./multiply
 import ./steps { Move }
@@ -26,7 +27,7 @@ type Branch { up: List<u64>, down: List<u64>, total: List<u64>, is_negative: Boo
 pub fn total(parts: [[Move]], odd_part: [u64], twos: Int, size: Int) -> Integer {
   // One more limb holds the sign.
   width = size + 1
-  whole = branch_of(leaves_of(parts, twos), width, false)
+  whole = task_of(leaves_of(parts, twos), width, false)
   (scaled, inverse) = parallel.both_complete(
     () => low_product(whole.total, odd_part, width),
     () => inverse_of(whole.down, width),
@@ -65,31 +66,49 @@ fn leaves_of(parts: [[Move]], first_twos: Int) -> List<Leaf> {
 }
 
 // From this many leaves on, a branch's parts are worth a core each.
-const least_shared_leaves = 64
+const least_shared_leaves = 512
+
+fn task_of(leaves: [Leaf], width: Int, needs_up: Bool) -> Branch {
+  var multiplier = Multiplier.new()
+  branch_of(leaves, width, needs_up, edit multiplier)
+}
 
 // allow(may-not-terminate): each call has fewer leaves.
-fn branch_of(leaves: [Leaf], width: Int, needs_up: Bool) -> Branch {
+fn branch_of(leaves: [Leaf], width: Int, needs_up: Bool, edit multiplier: Multiplier) -> Branch {
   if leaves.size == 1 { return branch_of_leaf(leaves[0]) }
 
   // A power of 2 of the leaves nearly fills its transforms.
   middle = 1 << (u64(2 * leaves.size / 3).bit_width() - 1)
   (low, high) = if leaves.size < least_shared_leaves {
-    (branch_of(leaves[..middle], width, true), branch_of(leaves[middle..], width, needs_up))
+    (
+      branch_of(leaves[..middle], width, true, edit multiplier),
+      branch_of(leaves[middle..], width, needs_up, edit multiplier),
+    )
   } else {
     parallel.both_complete(
-      () => branch_of(leaves[..middle], width, true),
-      () => branch_of(leaves[middle..], width, needs_up),
+      () => branch_of(leaves[..middle], width, true, edit multiplier),
+      () => task_of(leaves[middle..], width, needs_up),
     )
   }
 
-  join(low, high, width, needs_up)
+  join(low, high, width, needs_up, edit multiplier)
 }
 
-fn join(low: Branch, high: Branch, width: Int, needs_up: Bool) -> Branch {
-  low_total = low_product(low.total, high.down, width)
-  high_total = low_product(low.up, high.total, width)
-  down = low_product(low.down, high.down, width)
-  up = if needs_up { low_product(low.up, high.up, width) } else { List<u64>() }
+fn join(
+  low: Branch,
+  high: Branch,
+  width: Int,
+  needs_up: Bool,
+  edit multiplier: Multiplier,
+) -> Branch {
+  (low_total, down) = low_products(edit multiplier, high.down, low.total, low.down, width)
+  (high_total, up) = low_products(
+    edit multiplier,
+    low.up,
+    high.total,
+    if needs_up { high.up[..] } else { [] },
+    width,
+  )
   if low_total.is_empty() { return Branch { ..high, up, down, total: high_total } }
   if high_total.is_empty() { return Branch { ..low, up, down, total: low_total } }
 
@@ -119,9 +138,23 @@ fn join(low: Branch, high: Branch, width: Int, needs_up: Bool) -> Branch {
 
 // Returns a product modulo 2^(64 * width).
 fn low_product(a: [u64], b: [u64], width: Int) -> List<u64> {
-  var product = multiply.of_limbs(a.first_items(width), b.first_items(width))
-  product.truncate(width)
-  limbs.trimmed(product).limbs
+  reduced(multiply.of_limbs(a.first_items(width), b.first_items(width)), width)
+}
+
+fn low_products(
+  edit multiplier: Multiplier,
+  common: [u64],
+  a: [u64],
+  b: [u64],
+  width: Int,
+) -> (List<u64>, List<u64>) {
+  (first, second) = multiply.both(edit multiplier, common, a, b)
+  (reduced(first, width), reduced(second, width))
+}
+
+fn reduced(take number: List<u64>, width: Int) -> List<u64> {
+  number.truncate(limbs.trimmed_size(number.first_items(width)))
+  number
 }
 
 // Returns an odd number's inverse modulo 2^(64 * width), by Newton's method.

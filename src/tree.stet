@@ -5,8 +5,9 @@
 
 import big { Nat }
 import parallel
-import ./fourier
+import ./fourier { Multiplier }
 import ./limbs
+import ./memory
 import ./multiply { Space }
 
 const leaf_limbs = 32
@@ -14,26 +15,43 @@ const leaf_limbs = 32
 // With its top bit clear, a leaf's signed digits fit too.
 const leaf_bits = 64 * leaf_limbs - 1
 
-// A branch of up to this many leaves is multiplied in place, on one core. No digits could
-// make a Fourier transform of that size inexact.
-const branch_leaves = 256
+// Fewer leaves than this aren't worth sharing among cores.
+const least_task_leaves = 256
 
 // A tree is shared among cores in about this many parts. Within one, products reuse the same space.
 const least_tasks = 16
 
-// Returns the product of words that aren't 0. It has no zeros at the top.
-pub fn product(edit space: Space, words: [u64]) -> List<u64> {
-  if words.size > leaf_limbs {
-    bounds = leaf_bounds(words)
-    return of_leaves(edit space, words, bounds, max(branch_leaves, bounds.size / least_tasks))
-  }
+// Words that aren't 0, with where each leaf's words start, and then where the last one's end.
+pub type Tree { words: List<u64>, bounds: List<Int> }
 
-  var leaf = List<u64>.filled(words.size + 1, 0)
-  multiply_leaf(edit leaf, words)
-  limbs.trimmed(leaf).limbs
+pub fn Tree.new(take words: List<u64>) -> Tree {
+  bounds: List<Int> = if words.size < leaf_limbs { [0, words.size] } else { leaf_bounds(words) }
+  Tree { words, bounds }
 }
 
-// Returns where each leaf's words start, and then where the last one's end.
+pub fn Tree.most_limbs(self) -> Int { min(@words.size, leaf_limbs * (@bounds.size - 1)) }
+
+// Returns the words' product, which has no zeros at the top.
+pub fn Tree.product(take self, edit space: Space) -> List<u64> {
+  count = @bounds.size - 1
+  room = multiply.room_for(leaf_limbs * count)
+  var total = memory.new_limbs(room), multiplier = Multiplier.new()
+  if count == 1 {
+    total.truncate(multiply_leaf(edit total, @words))
+    return total
+  }
+
+  var spare = memory.new_limbs(room)
+  branch = Branch {
+    words: @words,
+    bounds: @bounds,
+    task_leaves: max(least_task_leaves, count / least_tasks),
+  }
+
+  total.truncate(branch.multiply(edit total, edit spare, edit space, edit multiplier))
+  total
+}
+
 fn leaf_bounds(words: [u64]) -> List<Int> {
   batch = 1 << 16
   var bounds = parallel
@@ -68,58 +86,83 @@ inline fn scaled_log2(word: u64) -> Int {
 const log2_fractions: List<u16> =
   List.filled_by(256, at => u16(Nat.from_u64(u64(257 + at)).pow(256).bit_length() - 8 * 256))
 
+// Some neighboring leaves. Up to `task_leaves` are multiplied on one core.
+type Branch { words: [u64], bounds: [Int], task_leaves: Int }
+
+// Writes the branch's product to `total`, and returns how many limbs it has. Its halves are written
+// to the same place in `spare`, with `total` as their own spare, so a tree needs only those two.
 // allow(may-not-terminate): each call has fewer leaves.
-fn of_leaves(edit space: Space, words: [u64], bounds: [Int], task_leaves: Int) -> List<u64> {
-  count = bounds.size - 1
-  if count <= branch_leaves and count.is_power_of_two() { return of_branch(words, bounds) }
+fn Branch.multiply(
+  self,
+  edit total: [u64],
+  edit spare: [u64],
+  edit space: Space,
+  edit multiplier: Multiplier,
+) -> Int {
+  count = @bounds.size - 1
+  if count == 1 {
+    return multiply_leaf(edit total[..leaf_limbs], @words[@bounds[0]..@bounds[1]])
+  }
 
-  // This is the power of 2 that's nearest to half of the leaves.
-  low = 1 << (u64(2 * count / 3).bit_width() - 1)
-  sides = [bounds[..=low], bounds[low..]]
-  halves = if count <= task_leaves {
-    sides.map(side => of_leaves(edit space, words, side, task_leaves))
+  // The low half has the power of 2 that's nearest to half of the leaves.
+  low_count = 1 << (u64(2 * count / 3).bit_width() - 1)
+  (low, high) = (
+    Branch { ..self, bounds: @bounds[..=low_count] },
+    Branch { ..self, bounds: @bounds[low_count..] },
+  )
+  middle = leaf_limbs * low_count
+  (low_size, high_size) = if count <= @task_leaves {
+    (
+      low.multiply(edit spare[..middle], edit total[..middle], edit space, edit multiplier),
+      high.multiply(edit spare[middle..], edit total[middle..], edit space, edit multiplier),
+    )
   } else {
-    middle = Int(i128(space.size) * low / count)
-    parallel.map_parts(edit space, [0, middle, space.size], (side, edit part) => {
-      of_leaves(edit part, words, sides[side], task_leaves)
-    })
+    share = Int(i128(space.size) * low_count / count)
+    multiply_both(
+      low,
+      edit spare[..middle],
+      edit total[..middle],
+      edit space[..share],
+      high,
+      edit spare[middle..],
+      edit total[middle..],
+      edit space[share..],
+    )
   }
 
-  limbs.trimmed(multiply.within(edit space, halves[0], halves[1])).limbs
+  multiply.into(
+    edit total,
+    spare[..low_size],
+    spare[middle..middle + high_size],
+    edit space,
+    edit multiplier,
+  )
+  limbs.trimmed_size(total[..low_size + high_size])
 }
 
-// Each product takes the place of its two factors.
-fn of_branch(words: [u64], bounds: [Int]) -> List<u64> {
-  var slots = List<u64>.filled((bounds.size - 1) * leaf_limbs, 0)
-  for leaf in 0..bounds.size - 1 {
-    multiply_leaf(edit slots.chunk(leaf, leaf_limbs), words[bounds[leaf]..bounds[leaf + 1]])
-  }
-
-  var low = fourier.new_space(slots.size), high = fourier.new_space(slots.size)
-  var size = 2 * leaf_limbs
-  while size <= slots.size {
-    edit a = low[..size / 4]
-    edit b = high[..size / 4]
-    for at in 0..slots.size / size {
-      edit pair = slots.chunk(at, size)
-      is_exact = fourier.is_exact(
-        fourier.load(edit a, pair[..size / 2]),
-        fourier.load(edit b, pair[size / 2..]),
-      )
-      if not is_exact { panic("a branch is too short to be inexact") }
-      fourier.prepare(edit b)
-      fourier.multiply(edit a, b)
-      fourier.write(edit pair, a)
-    }
-
-    size *= 2
-  }
-
-  limbs.trimmed(slots).limbs
+fn multiply_both(
+  low: Branch,
+  edit low_total: [u64],
+  edit low_spare: [u64],
+  edit low_space: Space,
+  high: Branch,
+  edit high_total: [u64],
+  edit high_spare: [u64],
+  edit high_space: Space,
+) -> (Int, Int) {
+  parallel.both_complete(
+    () => low.multiply_alone(edit low_total, edit low_spare, edit low_space),
+    () => high.multiply_alone(edit high_total, edit high_spare, edit high_space),
+  )
 }
 
-// The leaf has to be zeros, and to have room for the product.
-simd fn multiply_leaf(edit leaf: [u64], words: [u64]) {
+fn Branch.multiply_alone(self, edit total: [u64], edit spare: [u64], edit space: Space) -> Int {
+  var multiplier = Multiplier.new()
+  @multiply(edit total, edit spare, edit space, edit multiplier)
+}
+
+// The leaf has to have room for the product. Returns how many limbs that has.
+simd fn multiply_leaf(edit leaf: [u64], words: [u64]) -> Int {
   leaf[0] = 1
   var size = 1
   for word in words {
@@ -129,4 +172,6 @@ simd fn multiply_leaf(edit leaf: [u64], words: [u64]) {
       size += 1
     }
   }
+
+  size
 }

@@ -1,5 +1,5 @@
 test "a tree gives what multiplying in turn does, even when every step carries" {
-  for size in [0, 1, leaf_limbs, leaf_limbs + 1, 100, 1025, 31 * branch_leaves + 100] {
+  for size in [0, 1, leaf_limbs, leaf_limbs + 1, 100, 1025, 31 * least_task_leaves + 100] {
     words = List.filled_by(size, at => u64.max_value() - u64(at))
     expect without_space(words) == in_turn(words).limbs
   }
@@ -18,5 +18,5 @@ fn in_turn(words: [u64]) -> Nat {
 
 fn without_space(words: [u64]) -> List<u64> {
   var space = multiply.new_space(0)
-  product(edit space, words)
+  Tree.new(words).product(edit space)
 }
