@@ -200,6 +200,13 @@ pub fn Formula.expand(self, max_bits: Natural) -> Integer fails Problem {
 // Multiplies the value out, whether or not it's whole. It fails with `too_large`, before any long
 // multiplication, if the numerator or the denominator has more than `max_bits` bits.
 pub fn Formula.expand_fraction(self, max_bits: Natural) -> Fraction fails Problem {
+  if @sign != 0 and small.expand_fraction(@magnitude.spans(), max_bits) is some((above, below)) {
+    return Fraction {
+      numerator: Integer.from_sign_and_magnitude(@sign < 0, above),
+      denominator: below,
+    }
+  }
+
   @expand_fraction_times(Nat.from_u64(1), max_bits)
 }
 

@@ -247,6 +247,26 @@ pub simd fn expand(product: [Span], max_bits: Int) -> Nat? {
   limbs.trimmed(exponents.limbs(exponents.twos(), bits))
 }
 
+// Returns a product's numerator and denominator, unless it isn't small or either may not fit.
+pub simd fn expand_fraction(product: [Span], max_bits: Int) -> (Nat, Nat)? {
+  var above = Exponents.new()
+  above.add(product, try largest_number(product))
+  var below = Exponents { size: above.size }
+  for at in 0..above.size {
+    for lane in 0..32 {
+      below.rows[at][lane] = 0 -% min(above.rows[at][lane], 0)
+      above.rows[at][lane] = max(above.rows[at][lane], 0)
+    }
+  }
+
+  (above_bits, below_bits) = (above.most_bits(), below.most_bits())
+  if max(above_bits, below_bits) > min(max_bits, most_expanded_bits) { return none }
+  (
+    limbs.trimmed(above.limbs(above.twos(), above_bits)),
+    limbs.trimmed(below.limbs(below.twos(), below_bits)),
+  )
+}
+
 // Returns whether a product is whole, unless it isn't small.
 pub simd fn is_whole(product: [Span]) -> Bool? {
   var exponents = Exponents.new()

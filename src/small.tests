@@ -43,3 +43,12 @@ test "the largest exponents that count as small" {
   expect is_whole([Span { after: 0, last: number_limit, power: 1 }]) is none
   expect is_whole([Span { after: 1, last: 2, power: -1 }]) == false
 }
+
+test "fractions are those of direct division" (n: Number, k: u8, m: u8) {
+  if k > n { return }
+  product = [Span { after: n - k, last: n, power: -1 }, Span { after: 0, last: m, power: 1 }]
+  value = plain.factorial(m).over(plain.range_product(n - k, n))
+  (above, below) = (value.numerator.magnitude, value.denominator.magnitude)
+  expect expand_fraction(product, Int.max_value()) == (above, below)
+  expect expand_fraction(product, max(above.bit_length(), below.bit_length()) - 1) is none
+}

@@ -10,8 +10,11 @@ import ./words
 // A run is cut into windows of at most this many numbers, which fit in a core's cache.
 const window_size = 1 << 17
 
-// Windows are handed to the cores in tasks of about this many nanoseconds, or one at a time.
-const task_cost = 200_000.0
+// Windows are handed to the cores in tasks of at least this many nanoseconds, or one at a time.
+const least_task_cost = 200_000.0
+
+// Every batch looks through each task's hits, so short windows make about this many tasks at most.
+const most_tasks = 64.0
 
 // Returns about how many nanoseconds it takes to factor a run here.
 pub fn cost(run: Run) -> F64 {
@@ -56,8 +59,21 @@ pub fn Factors.empty() -> Factors { Factors { hits: [], windows: [] } }
 // gives at most `largest_quotient`, and that's then the quotient.
 data Divisor { prime: Int, inverse: u64, largest_quotient: u64 }
 
+fn divisors_up_to(limit: Int) -> List<Divisor> {
+  sieve.primes_up_to(limit)[1..].map(prime => Divisor {
+    prime,
+    inverse: words.inverse(u64(prime)),
+    largest_quotient: u64.max_value() / u64(prime),
+  })
+}
+
+// Short runs need no others, and would spend most of their time in finding these.
+const first_limit = 4096
+const first_divisors: List<Divisor> = divisors_up_to(first_limit)
+
 pub fn factor(product: [Run]) -> Factors {
   if product.is_empty() { return Factors.empty() }
+  task_cost = max(least_task_cost, product.sum(cost) / most_tasks)
   var windows = List<Run>(), starts: List<Int> = [0], limit = 2, pending = 0.0
   for run in product {
     limit = max(limit, sieving_limit(run))
@@ -73,12 +89,8 @@ pub fn factor(product: [Run]) -> Factors {
     }
   }
 
-  divisors = sieve.primes_up_to(limit)[1..].map(prime => Divisor {
-    prime,
-    inverse: words.inverse(u64(prime)),
-    largest_quotient: u64.max_value() / u64(prime),
-  })
-
+  found_divisors = if limit > first_limit { divisors_up_to(limit) } else { [] }
+  divisors = if limit > first_limit { found_divisors[..] } else { first_divisors[..] }
   starts.push(windows.size)
   found = parallel.filled_by(starts.size - 1, task => {
     var hits = List<Hit>(), cofactors = List<u64>()
@@ -146,16 +158,30 @@ simd fn factor_window(
 
   // A cofactor has no prime up to the limit, so it's a prime unless it has room for two larger
   // ones.
+  var doubtful = List<Int>()
   for cofactor in cofactors {
     if cofactor >= (limit + 1) * (limit + 1) {
-      for prime in words.prime_factors(Int(cofactor)) {
-        hits.push(Hit { prime, window: number, count: 1 })
-      }
+      doubtful.push(Int(cofactor))
     } else {
       hits.push(Hit { prime: Int(cofactor), window: number, count: 1 })
       hits.truncate(hits.size - Int(cofactor == 1))
     }
   }
+
+  if doubtful.is_empty() { return }
+  for primes in factor_each(doubtful) {
+    for prime in primes { hits.push(Hit { prime, window: number, count: 1 }) }
+  }
+}
+
+// Returns all the numbers' primes, in groups. This is the slow part, so the cores share it.
+fn factor_each(numbers: [Int]) -> List<List<Int>> {
+  group_size = 64
+  parallel.filled_by(numbers.size.ceil_div(group_size), group => {
+    numbers[group * group_size..min(numbers.size, (group + 1) * group_size)].flat_map(
+      words.prime_factors
+    )
+  })
 }
 
 // Removes every factor of a prime from its multiples, the first of which is at `first`. Returns how
@@ -204,7 +230,7 @@ pub fn Factors.between(self, after: Int, last: Int) -> List<PrimePower> {
 pub fn Factors.bounds_from(self, after: Int) -> List<Int> {
   var bounds: List<Int> = [after], pending = 0
   if @hits.sum(task => task.size) > least_batch {
-    for band in band_of(after)..band_count {
+    for band in band_of(after)..=band_of(@windows.last()?.last else 0) {
       pending += @hits.sum(task => in_bands(task, band, band).size)
       if pending > least_batch {
         bounds.push(last_in_band(band))
