@@ -68,7 +68,7 @@ pub fn within(edit space: Space, a: [u64], b: [u64]) -> List<u64> {
   total
 }
 
-// Returns how many limbs `into` needs to write a product of this many.
+// Returns how many limbs `into` can make use of, to write a product of this many.
 pub fn room_for(count: Int) -> Int {
   is_convolved = fourier.max_limbs < count <= 2 * digits.max_terms
   if is_convolved { Shape.holding(count).limbs() } else { count.round_up(8) }
@@ -76,7 +76,7 @@ pub fn room_for(count: Int) -> Int {
 
 // Like `within`, but where it can, this uses no memory that it wasn't given.
 pub fn into(edit total: [u64], a: [u64], b: [u64], edit space: Space, edit multiplier: Multiplier) {
-  require total.size >= room_for(a.size + b.size)
+  require total.size >= (a.size + b.size).round_up(8)
 
   count = a.size + b.size
   if fourier.size_for(a, b) is some(size) {
@@ -84,7 +84,9 @@ pub fn into(edit total: [u64], a: [u64], b: [u64], edit space: Space, edit multi
     if multiplier.multiply(a) { return multiplier.write(edit total[..count.round_up(8)]) }
   } else if fourier.max_limbs < count and max(a.size, b.size) <= digits.max_terms {
     shape = Shape.holding(count)
-    return shape.multiply(edit total[..shape.limbs()], a, b, edit space)
+    if shape.limbs() <= total.size {
+      return shape.multiply(edit total[..shape.limbs()], a, b, edit space)
+    }
   }
 
   limbs.copy_on_all_cores(edit total[..count], within(edit space, a, b))

@@ -95,6 +95,15 @@ test "a long square is multiplied where it lies" {
     == product(product(a, b), a).shl(320)
 }
 
+test "a product is written to room that's too short for its transform" {
+  var rng = random.new(5), space = new_space(0), multiplier = Multiplier.new()
+  (a, b) = (number(edit rng, 17_000, :any_bits), number(edit rng, 17_000, :all_ones))
+  var total = List<u64>.filled(34_000, 1)
+  expect total.size < room_for(total.size)
+  into(edit total, a.limbs, b.limbs, edit space, edit multiplier)
+  expect limbs.trimmed(total) == product(a, b)
+}
+
 test "the longest Fourier transform is used, unless its digits might make it inexact" {
   var rng = random.new(2)
   (pattern, size) =
