@@ -9,13 +9,16 @@ import ./columns
 import ./digits { Carried, Carry }
 import ./limbs
 import ./memory
+import ./narrow
 import ./residues { Field, Row, minus, plus }
 import ./transform { Ring, group_size, rings }
 
 pub const max_limbs = 1 << residues.max_order_bits
 
-// A transform of `8 * block_size` rows, of which only the first `blocks` blocks are used.
-pub data Shape { block_size: Int, blocks: Int } where block_size >= group_size and 5 <= blocks <= 8
+// A transform of `8 * block_size` rows, of which only the first `blocks` blocks are used. If it's
+// narrow, `multiply` and `square` take and give the digits of narrow.stet, in place of limbs.
+pub data Shape { block_size: Int, blocks: Int, is_narrow: Bool = false }
+  where block_size >= group_size and 5 <= blocks <= 8
 
 // Returns the smallest shape for a product of this many limbs.
 pub fn Shape.holding(count: Int) -> Shape {
@@ -168,6 +171,7 @@ fn write(edit product: [u64], prime: Int, values: [Row], edit all_seconds: [Row]
           done,
           count,
           blocks: shape.blocks,
+          is_narrow: shape.is_narrow,
         }
 
         stage.write(0, tile, edit p0, edit seconds, edit carries)
@@ -189,7 +193,9 @@ fn write(edit product: [u64], prime: Int, values: [Row], edit all_seconds: [Row]
   for at, carries in all_carries {
     for block in 0..shape.blocks {
       end = 8 * shape.block_size * block + piece_limbs * (at + 1)
-      if carries[block] > 0 {
+      if shape.is_narrow {
+        narrow.add(edit product[end..], carries[block])
+      } else if carries[block] > 0 {
         limbs.add(edit product[end..], [u64.wrap(carries[block]), u64(carries[block] >> 64)])
       }
     }
@@ -354,7 +360,7 @@ inline fn join_two(field: Field, a: Row, b: Row, root: F64) -> (Row, Row) {
 inline fn doubled(a: Row) -> Row { plus(a, a) }
 
 // Where a tile is in its piece, and which prime it's for.
-data Stage { prime: Int, scale: F64, done: Int, count: Int, blocks: Int }
+data Stage { prime: Int, scale: F64, done: Int, count: Int, blocks: Int, is_narrow: Bool }
 
 // Turns one block of a tile into digits, or for the last prime into limbs.
 simd fn Stage.write(
@@ -387,6 +393,18 @@ simd fn Stage.write(
     for at, item in items {
       seconds[at] = digits.second(item, @scale, digits.to_row(digits.words_at(product, at)))
     }
+  } else if @is_narrow {
+    var carry: Carried = carries[block]
+    for at, item in items {
+      (first, second) = (digits.words_at(product, at), digits.to_words(seconds[at]))
+      third = digits.to_words(digits.third(item, @scale, digits.to_row(first), seconds[at]))
+      for lane in 0..8 {
+        product[8 * at + lane] =
+          narrow.next_digit(edit carry, first[lane], second[lane], third[lane])
+      }
+    }
+
+    carries[block] = carry
   } else {
     var carry = Carry.of(carries[block])
     for at, item in items {

@@ -8,7 +8,7 @@ import ./residues { Field, Row, minus }
 // Eight limbs, or eight digits.
 pub type Words = [u64; 8]
 
-// With more limbs than this on its shorter side, a convolution could have too large an item.
+// With more whole limbs than this on its shorter side, a convolution could have too large an item.
 pub const max_terms = 4_000_000
 
 // A whole number below 2^52, plus this, has that number in its low bits.

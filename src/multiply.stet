@@ -7,6 +7,7 @@ import ./digits
 import ./fourier { Multiplier }
 import ./limbs
 import ./memory
+import ./narrow
 import ./residues { Row }
 
 // With fewer limbs than this on its shorter side, a product is fastest done as in school.
@@ -14,6 +15,9 @@ const least_short_limbs = 16
 
 // Up to this many on its shorter side, it's fastest by Fourier transforms.
 const most_fourier_limbs = fourier.max_limbs * 2 / 3
+
+// A product of up to this many has narrow digits that fit in the longest convolution.
+const most_narrow_limbs = (convolution.max_limbs / 8 - 2) * 7
 
 pub fn product(a: Nat, b: Nat) -> Nat { limbs.trimmed(of_limbs(a.limbs, b.limbs)) }
 
@@ -50,6 +54,10 @@ pub fn within(edit space: Space, a: [u64], b: [u64]) -> List<u64> {
   }
 
   if short.size > digits.max_terms {
+    if long.size < 4 * short.size and count <= most_narrow_limbs {
+      return by_narrow_digits(edit space, long, short)
+    }
+
     return by_halves(long, short, (x, y) => within(edit space, x, y))
   }
 
@@ -128,9 +136,11 @@ fn square(edit space: Space, a: [u64]) -> List<u64> { padded_square(edit space, 
 fn padded_square(edit space: Space, a: [u64], below: Int, above: Int) -> List<u64> {
   count = below + 2 * a.size + above
   if 2 * a.size < fourier.max_limbs { return padded(within(edit space, a, a), below, count) }
-  if a.size > digits.max_terms {
+  if 2 * a.size > most_narrow_limbs {
     return padded(by_halves(a, a, (x, _) => square(edit space, x)), below, count)
   }
+
+  if a.size > digits.max_terms { return padded(narrow_square(edit space, a), below, count) }
 
   shape = Shape.holding(2 * a.size)
   var total = memory.new_limbs(max(count, below + shape.limbs()))
@@ -264,6 +274,24 @@ fn slicing_for(long: Int, short: Int) -> Slicing? {
 // This is in proportion to a transform's time, with its share of the conversions.
 fn cost_of(shape: Shape) -> F64 {
   F64(shape.limbs()) * F64(shape.block_size.trailing_zeros() + 10)
+}
+
+fn by_narrow_digits(edit space: Space, a: [u64], b: [u64]) -> List<u64> {
+  shape = narrow_shape(a.size, b.size)
+  var total = memory.new_limbs(shape.limbs())
+  shape.multiply(edit total, narrow.of_limbs(a), narrow.of_limbs(b), edit space)
+  narrow.to_limbs(total, a.size + b.size)
+}
+
+fn narrow_square(edit space: Space, a: [u64]) -> List<u64> {
+  shape = narrow_shape(a.size, a.size)
+  var total = memory.new_limbs(shape.limbs())
+  shape.square(edit total, narrow.of_limbs(a), edit space)
+  narrow.to_limbs(total, 2 * a.size)
+}
+
+fn narrow_shape(a_size: Int, b_size: Int) -> Shape {
+  Shape { ..Shape.holding(narrow.count_for(a_size) + narrow.count_for(b_size)), is_narrow: true }
 }
 
 // Karatsuba's method makes a product from three of half the size.

@@ -40,10 +40,12 @@ test "every size of transform gives big's product" (
   expected = a.mul(b)
   expect product(a, b) == expected
   expect by_convolution(a, b) == expected
+  var space = new_space(0)
+  expect limbs.trimmed(by_narrow_digits(edit space, a.limbs, b.limbs)) == expected
 
   // These slices are far shorter than those that would be chosen.
   long = number(edit rng, 12 * a_size, a_pattern)
-  var total = long.low_limbs(12 * a_size + b_size), space = new_space(0)
+  var total = long.low_limbs(12 * a_size + b_size)
   Shape.holding(b_size + 100)
     .scale_in_slices(edit total, 12 * a_size, b.limbs, 1 + rng.below(4), edit space)
   expect limbs.trimmed(total) == long.mul(b)
@@ -74,6 +76,7 @@ test "long products and squares, at the edges of a transform and of a piece" {
     (a, b) = (number(edit rng, a_size, pattern), number(edit rng, b_size, pattern))
     expect product(a, b) == a.mul(b) and by_convolution(a, b) == a.mul(b)
     expect limbs.trimmed(square(edit space, a.limbs)) == a.mul(a)
+    expect limbs.trimmed(narrow_square(edit space, a.limbs)) == a.mul(a)
     expect limbs.trimmed(square_times(edit space, a.limbs, b.limbs, 3)) == a.mul(a).mul(b).shl(192)
   }
 }
@@ -85,6 +88,7 @@ test "a square whose columns are cut into pieces" {
   one = Nat.from_u64(1)
   expected = one.shl(128 * size).add(one).checked_sub(one.shl(64 * size + 1))
   expect limbs.trimmed(square(edit space, List.filled(size, u64.max_value()))) == expected
+  expect limbs.trimmed(narrow_square(edit space, List.filled(size, u64.max_value()))) == expected
 }
 
 test "a long square is multiplied where it lies" {
