@@ -1,5 +1,5 @@
 # factorials
-A Stet package that evaluates huge products and ratios of factorials. It cancels prime exponents first, and multiplies out only what remains. So `C(10^18, 3)` and the trailing zeros of `(10^18)!` come at once, and `10,000,000!` takes about a second.
+A Stet package that evaluates huge products and ratios of factorials. It cancels prime exponents first, and multiplies out only what remains. So `C(10^18, 3)` and the trailing zeros of `(10^18)!` come at once, and `10,000,000!` takes about a tenth of a second.
 
 Add it to a project with `stet add PATH/TO/THIS/FOLDER local/factorials`.
 
@@ -37,26 +37,36 @@ These are from bench/main.stet, on a shared server with four cores, where times 
 
 | Work | n = 10^7 | n = 10^8 |
 |-|-:|-:|
-| Expand n! | 0.8 s | 8 s |
-| Expand C(2n, n) | 0.1 s | 1.7 s |
-| Expand C(10^18, n / 100) | 0.5 s | 2.5 s |
-| The remainder of C(200n, 100n) | 0.7 s | 8 s |
-| Add and expand C(m, k)^3 for each k, where m is n / 100 | 0.2 s | 2.5 s |
+| Expand n! | 0.1 s | 1.5 s |
+| Expand C(2n, n) | 0.02 s | 0.2 s |
+| Expand C(10^18, n / 100) | 0.2 s | 1.7 s |
+| The remainder of C(200n, 100n) | 0.05 s | 0.6 s |
+| Add and expand C(m, k)^3 for each k, where m is n / 100 | 0.01 s | 0.2 s |
 
-- Expanding n! takes five or six times the result's size in memory, so choose a `max_bits` that your machine can hold.
+Small formulas are quick too: a binomial with n up to 2,000 is expanded in under a microsecond. bench/mix.stet times nine counting jobs, large and small, which take 0.8 s and 250 MB in all.
+
+- Expanding a large n! takes four or five times the result's size in memory, and C(2n, n) about ten times, so choose a `max_bits` that your machine can hold.
 - Only expansions and sums have a limit. `prime_powers` and `remainder` visit every prime that's left after canceling, which could take years for factorials near 10^18. So may deciding that a ratio is whole, though that's quick for binomials, multinomials and small denominators.
-- Long products rely on fused multiply-add, so expect them to be much slower where it has to be emulated, as in JavaScript. Only native builds have been tried.
+- Those times are with AVX-512, and long products take over twice as long without it. They also rely on fused multiply-add, so expect them to be much slower where it has to be emulated, as in JavaScript. Only native builds have been tried.
 
 ## What's proved
 - Canceling factorials against each other, when it succeeds, leaves every number with the power that it had.
-- The exponent that's worked out for a prime in n! is the number of times that it divides 1, 2, … and n.
+- Legendre's formula, as it's coded, gives the number of times that a prime divides 1, 2, … and n.
 - Merging two lists of prime powers adds each prime's exponents.
-- The products and powers that a remainder is made from are right for every modulus.
-- When a formula's expansion is refused, its tree of multiplications was never started.
+- The plain modular product and power are right for every modulus.
+- When the general expansion refuses a formula, its tree of multiplications was never started. Nor was the first term multiplied out, when a long series is refused.
 
-Those are single steps, and they're proved for calls that return. That the package's answers are right from end to end is only tested, as are the sieve, the prime test, the long multiplication and the measuring of sizes:
-- Generated formulas and sums are compared with direct multiplication and division, for their values, exponents, wholeness, divisibility, trailing zeros and remainders. Each is expanded at exactly its size, and refused one bit below.
+Those are single steps, and they're proved for calls that return. Much of the work takes shortcuts past them, which are only tested:
+- Formulas are combined without canceling, and those with small numbers get their exponents, remainders and values from tables.
+- Large primes get their exponents a stretch at a time, and a remainder multiplies most of its primes in vectors.
+- A series is added by the steps from one term to the next.
+
+That the package's answers are right from end to end is only tested too, as are the sieve, the prime test, the long multiplication and the measuring of sizes:
+- Generated formulas, sums and series are compared with direct multiplication and division, for their values, exponents, wholeness, divisibility, trailing zeros and remainders. Formulas and sums are expanded at exactly their size, and refused one bit below.
 - Long products are compared with those of the `big` package.
 - test/large.stet checks answers of up to 100 million bits, on several cores, against direct multiplication modulo a prime.
+- slow/huge.stet, which is run by hand, checks answers of billions of bits against the package's own remainders.
+
+Products of middling length use a floating-point Fourier transform. A bound on its rounding is checked on every call, and an exact method takes over if that's too large. The bound itself is argued in src/fourier.stet, and isn't proved.
 
 Indexes and overflow that the compiler hasn't ruled out are checked at run time.
