@@ -4,6 +4,7 @@
 // Every list of runs in the package is in rising order, and no two of its runs overlap.
 
 import ./problem { Problem }
+import ./valuation { factors_up_to }
 
 // The product of the numbers above `after`, up to and including `last`, raised to a power.
 pub data Run { after: Int, last: Int, power: Int } where 1 <= after < last and power != 0
@@ -22,6 +23,20 @@ pub fn of_factorials(take factorials: List<Factorial>) -> List<Run> fails Proble
     }
   }
 
+  claim if succeeds {
+    every prime: Int {
+      exponent_in_runs(result, prime) == exponent_in_factorials(old factorials, prime)
+    }
+  }
+
+  claim if succeeds { are_apart(result) }
+
+  // It's only refused if a number's power doesn't fit, once all is canceled.
+  claim if fails {
+    fails :power_overflow
+      and not every n: Int { n < 2 or fits_in_int(power_in_factorials(old factorials, n)) }
+  }
+
   factorials.sort_by(factorial => factorial.n)
 
   // A number's power is the total power of the factorials that reach it.
@@ -35,6 +50,13 @@ pub fn of_factorials(take factorials: List<Factorial>) -> List<Run> fails Proble
         or power_in_runs(runs, n) == if n <= after { power_in_factorials(factorials, n) } else { 0 }
     }
 
+    invariant are_apart(runs) and every run in runs { run.last <= after }
+    invariant after == 1 or every i in at..factorials.size { after <= factorials[i].n }
+    invariant every prime: Int {
+      exponent_in_runs(runs, prime)
+        == exponent_in_factorials(factorials[..at], prime) + total * factors_up_to(after, prime)
+    }
+
     prove every n: Int {
       if after < n <= factorial.n { power_in_factorials(factorials, n) == total }
     } by {
@@ -42,6 +64,7 @@ pub fn of_factorials(take factorials: List<Factorial>) -> List<Run> fails Proble
     }
 
     if factorial.n > after and total != 0 {
+      prove power_in_factorials(old factorials, factorial.n) == total
       power = Int.of(total) else fail :power_overflow
       push_joined(edit runs, Run { after, last: factorial.n, power })
     }
@@ -63,6 +86,14 @@ fn push_joined(edit runs: List<Run>, run: Run) {
       == power_in_runs(old runs, n) + if run.after < n <= run.last { run.power } else { 0 }
   }
 
+  claim every prime: Int {
+    exponent_in_runs(runs, prime) == exponent_in_runs(old runs, prime) + run.exponent(prime)
+  }
+
+  claim if are_apart(old runs) and every earlier in old runs { earlier.last <= run.after } {
+    are_apart(runs) and every each in runs { each.last <= run.last }
+  }
+
   if edit runs.last() is some(previous)
       and previous.last == run.after
       and previous.power == run.power {
@@ -74,8 +105,24 @@ fn push_joined(edit runs: List<Run>, run: Run) {
 
 // Returns factorials whose product is that of the runs, raised to a power.
 pub fn as_factorials(runs: [Run], power: Int = 1) -> List<Factorial> {
+  claim every n: Int {
+    power_in_factorials(result, n) == power * power_in_runs(runs, n)
+  }
+
+  claim every prime: Int {
+    exponent_in_factorials(result, prime) == power * exponent_in_runs(runs, prime)
+  }
+
   var factorials = List<Factorial>()
-  for run in runs {
+  for at, run in runs {
+    invariant every n: Int {
+      power_in_factorials(factorials, n) == power * power_in_runs(runs[..at], n)
+    }
+
+    invariant every prime: Int {
+      exponent_in_factorials(factorials, prime) == power * exponent_in_runs(runs[..at], prime)
+    }
+
     factorials.push(Factorial { n: run.after, power: -(i128(run.power) * power) })
     factorials.push(Factorial { n: run.last, power: i128(run.power) * power })
   }
@@ -87,6 +134,7 @@ pub fn as_factorials(runs: [Run], power: Int = 1) -> List<Factorial> {
 // have fewer than 2^63 factors of any prime, and no power is beyond 2^63.
 pub fn exponent_in(runs: [Run], prime: Int) -> i128 {
   require prime >= 2
+  claim result == exponent_in_runs(runs, prime)
 
   runs.sum(run => {
     i128(run.power)
@@ -109,19 +157,40 @@ pub fn exponent_in_factorial(n: Int, prime: Int) -> Int {
     exponent += multiples
   }
 
-  proof first_factors_are_counted(multiples, prime)
+  proof valuation.first_factors_are_counted(multiples, prime)
   exponent
 }
 
 // The claims above are written in terms of these definitions, which are never compiled.
 
-spec fn power_in_runs(runs: [Run], n: Int) -> Int {
+pub spec fn power_in_runs(runs: [Run], n: Int) -> Int {
   runs.sum(run => if run.after < n <= run.last { run.power } else { 0 })
 }
 
-spec fn power_in_factorials(factorials: [Factorial], n: Int) -> Int {
+pub spec fn power_in_factorials(factorials: [Factorial], n: Int) -> Int {
   factorials.sum(factorial => if n <= factorial.n { factorial.power } else { 0 })
 }
+
+pub spec fn Run.exponent(self, prime: Int) -> Int {
+  @power * (factors_up_to(@last, prime) - factors_up_to(@after, prime))
+}
+
+pub spec fn exponent_in_runs(runs: [Run], prime: Int) -> Int {
+  runs.sum(run => run.exponent(prime))
+}
+
+pub spec fn exponent_in_factorials(factorials: [Factorial], prime: Int) -> Int {
+  factorials.sum(factorial => factorial.power * factors_up_to(factorial.n, prime))
+}
+
+// The runs are in rising order, and no two of them overlap.
+pub spec fn are_apart(runs: [Run]) -> Bool {
+  every j in 0..runs.size {
+    every i in 0..j { runs[i].last <= runs[j].after }
+  }
+}
+
+pub spec fn fits_in_int(power: Int) -> Bool { Int.min_value() <= power <= Int.max_value() }
 
 // If just the factorials from `at` on reach n, then its power is their total.
 proof fn later_factorials_reach(factorials: [Factorial], at: Int, n: Int) {
@@ -130,25 +199,4 @@ proof fn later_factorials_reach(factorials: [Factorial], at: Int, n: Int) {
   claim power_in_factorials(factorials, n) == factorials[at..].sum(each => each.power)
 
   if factorials.size > 0 { later_factorials_reach(factorials[1..], max(at - 1, 0), n) }
-}
-
-// How many times a prime divides n.
-spec fn factors_in(n: Int, prime: Int) -> Int {
-  decreases max(n, 0)
-
-  if n >= 1 and prime >= 2 and n % prime == 0 { 1 + factors_in(n / prime, prime) } else { 0 }
-}
-
-// How many times a prime divides 1, 2, … and n, all told.
-spec fn factors_up_to(n: Int, prime: Int) -> Int {
-  if n <= 0 { 0 } else { factors_up_to(n - 1, prime) + factors_in(n, prime) }
-}
-
-// Taking one factor out of each multiple of the prime leaves the numbers up to n / prime.
-proof fn first_factors_are_counted(n: Int, prime: Int) {
-  require n >= 0, prime >= 2
-  claim factors_up_to(n, prime) == n / prime + factors_up_to(n / prime, prime)
-
-  if n == 0 { return }
-  first_factors_are_counted(n - 1, prime)
 }

@@ -1,0 +1,54 @@
+// What the package's claims mean by a prime, and by its exponent. None of this is compiled.
+
+pub spec fn is_prime(n: Int) -> Bool {
+  opaque
+
+  n >= 2 and every divisor in 2..n { n % divisor != 0 }
+}
+
+// How many times a prime divides n.
+pub spec fn factors_in(n: Int, prime: Int) -> Int {
+  decreases max(n, 0)
+  claim result >= 0
+
+  if n >= 1 and prime >= 2 and n % prime == 0 { 1 + factors_in(n / prime, prime) } else { 0 }
+}
+
+// How many times a prime divides 1, 2, … and n, all told.
+pub spec fn factors_up_to(n: Int, prime: Int) -> Int {
+  claim result >= 0
+  claim if n <= 1 or prime < 2 { result == 0 }
+
+  if n <= 0 { 0 } else { factors_up_to(n - 1, prime) + factors_in(n, prime) }
+}
+
+// Taking one factor out of each multiple of the prime leaves the numbers up to n / prime.
+pub proof fn first_factors_are_counted(n: Int, prime: Int) {
+  require n >= 0, prime >= 2
+  claim factors_up_to(n, prime) == n / prime + factors_up_to(n / prime, prime)
+
+  if n == 0 { return }
+  first_factors_are_counted(n - 1, prime)
+}
+
+pub proof fn later_factorials_have_more(low: Int, high: Int, prime: Int) {
+  require low <= high
+  decreases high - low
+  claim factors_up_to(low, prime) <= factors_up_to(high, prime)
+
+  if low < high { later_factorials_have_more(low, high - 1, prime) }
+}
+
+// The product of any k consecutive numbers has at least the primes of k!.
+pub proof fn binomials_are_whole(after: Int, k: Int, prime: Int) {
+  require after >= 0, k >= 0
+  decreases after + k
+  claim factors_up_to(after, prime) + factors_up_to(k, prime) <= factors_up_to(after + k, prime)
+
+  if k == 0 or prime < 2 { return }
+  first_factors_are_counted(after, prime)
+  first_factors_are_counted(k, prime)
+  first_factors_are_counted(after + k, prime)
+  binomials_are_whole(after / prime, k / prime, prime)
+  later_factorials_have_more(after / prime + k / prime, (after + k) / prime, prime)
+}
