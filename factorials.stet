@@ -11,13 +11,14 @@ import ./src/multiply
 import ./src/powers
 import ./src/problem
 import ./src/remainders
-import ./src/runs { Run }
+import ./src/runs { Run, fits_in_int }
 import ./src/series
 import ./src/sizes
 import ./src/small
 import ./src/spans { Product, Span }
 import ./src/stepping
 import ./src/steps { Term }
+import ./src/valuation { factors_in, factors_up_to, is_prime }
 import ./src/wholeness
 import ./src/words
 
@@ -42,32 +43,87 @@ pub type Sign = Int where -1 <= it <= 1
 // longer for large numbers than for small ones.
 pub type Formula { pub readonly sign: Sign, magnitude: Product }
 
+// Claims describe a formula by its sign and by each prime's exponent, which together fix its value.
+// `factors_in(n, prime)` is the exponent in n, and `factors_up_to(n, prime)` is that in n!.
+pub spec fn Formula.exponent(self, prime: Int) -> Int { @magnitude.exponent(prime) }
+
+// The power that a number from 2 up is raised to, once the factorials are canceled.
+pub spec fn Formula.power(self, n: Int) -> Int { @magnitude.power(n) }
+
 fn zero() -> Formula { Formula { sign: 0, magnitude: Product.one() } }
 
 // Returns n!.
-pub fn factorial(n: Natural) -> Formula { Formula { sign: 1, magnitude: Product.range(0, n) } }
+pub fn factorial(n: Natural) -> Formula {
+  claim result.sign == 1
+  claim every prime: Int { result.exponent(prime) == factors_up_to(n, prime) }
+
+  Formula { sign: 1, magnitude: Product.range(0, n) }
+}
 
 // Returns the product of the factorials of `above`, divided by the product of those of `below`.
 pub fn ratio(above: [Natural], below: [Natural]) -> Formula {
+  claim result.sign == 1
+  claim every prime: Int {
+    result.exponent(prime)
+      == above.sum(n => factors_up_to(n, prime)) - below.sum(n => factors_up_to(n, prime))
+  }
+
   var all = List<Span>()
   all.reserve_exact(above.size + below.size)
-  for n in above { all.push(Span { after: 0, last: n, power: 1 }) }
-  for n in below { all.push(Span { after: 0, last: n, power: -1 }) }
-  weight = u64(all.size)
-  Formula { sign: 1, magnitude: Product.of_spans(all, weight, below.is_empty()) }
+  for at, n in above {
+    invariant every span in all { span.power == 1 }
+    invariant every prime: Int {
+      spans.exponent_in(all, prime) == above[..at].sum(each => factors_up_to(each, prime))
+    }
+
+    all.push(Span { after: 0, last: n, power: 1 })
+  }
+
+  spec numerator = all
+  for at, n in below {
+    invariant every span in all { span.power == 1 or span.power == -1 and at > 0 }
+    invariant every prime: Int {
+      spans.exponent_in(all, prime)
+        == spans.exponent_in(numerator, prime) - below[..at].sum(each => factors_up_to(each, prime))
+    }
+
+    all.push(Span { after: 0, last: n, power: -1 })
+  }
+
+  Formula { sign: 1, magnitude: Product.of_spans(all, below.is_empty()) }
 }
 
 // Returns the number of ways to choose k of n things, which is 0 if k is negative or above n.
 pub fn binomial(n: Natural, k: Int) -> Formula {
+  claim result.sign == if 0 <= k <= n { 1 } else { 0 }
+  claim if 0 <= k <= n {
+    every prime: Int {
+      result.exponent(prime)
+        == factors_up_to(n, prime) - factors_up_to(k, prime) - factors_up_to(n - k, prime)
+    }
+  }
+
   if 0 <= k <= n { Formula { sign: 1, magnitude: Product.binomial(n, k) } } else { zero() }
 }
 
 // Returns n itself.
 pub inline fn integer(n: Int) -> Formula {
+  claim result.sign == n.sign()
+  claim every prime: Int {
+    if is_prime(prime) { result.exponent(prime) == factors_in(n.abs(), prime) }
+  }
+
   if -1 <= n <= 1 { return Formula { sign: n, magnitude: Product.one() } }
 
   // The least Int is -(2^63), whose magnitude isn't an Int.
   if n == Int.min_value() {
+    prove every prime: Int {
+      if is_prime(prime) { factors_in(n.abs(), prime) == 63 * factors_in(2, prime) }
+    } by {
+      valuation.factors_in_power(2, 63, prime)
+      prove 2.power(63) == n.abs()
+    }
+
     return Formula { sign: -1, magnitude: Product.of_runs([Run { after: 1, last: 2, power: 63 }]) }
   }
 
@@ -76,24 +132,89 @@ pub inline fn integer(n: Int) -> Formula {
 
 // Returns the product of the formulas, which is 1 if there are none.
 pub fn product(formulas: [Formula]) -> Formula fails Problem {
+  claim if succeeds { result.sign == sign_of_product(formulas) }
+  claim if succeeds and result.sign != 0 {
+    every prime: Int {
+      result.exponent(prime) == formulas.sum(each => each.exponent(prime))
+    }
+  }
+
+  claim if fails {
+    fails :power_overflow
+      and not every n: Int { n < 2 or fits_in_int(formulas.sum(each => each.power(n))) }
+  }
+
   var sign: Sign = 1
-  for formula in formulas { sign *= formula.sign }
+  for at, formula in formulas {
+    invariant sign == sign_of_product(formulas[..at])
+
+    sign *= formula.sign
+  }
+
   if sign == 0 { return zero() }
 
   var magnitude = Product.one()
-  for formula in formulas {
+  for at, formula in formulas {
+    invariant every prime: Int {
+      magnitude.exponent(prime) == formulas[..at].sum(each => each.exponent(prime))
+    }
+
     magnitude.absorb(formula.magnitude, 1) catch _ {
       // A power that overflows on the way may be canceled by a later formula.
-      factorials = formulas.flat_map(each => spans.as_factorials(each.magnitude.spans()))
-      return Formula { sign, magnitude: Product.of_runs(runs.of_factorials(factorials)) }
+      return Formula {
+        sign,
+        magnitude: Product.of_runs(runs.of_factorials(factorials_of(formulas))),
+      }
     }
   }
 
   Formula { sign, magnitude }
 }
 
+fn factorials_of(formulas: [Formula]) -> List<runs.Factorial> {
+  claim every n: Int {
+    n < 2 or runs.power_in_factorials(result, n) == formulas.sum(each => each.power(n))
+  }
+
+  claim every prime: Int {
+    runs.exponent_in_factorials(result, prime) == formulas.sum(each => each.exponent(prime))
+  }
+
+  var all = List<runs.Factorial>()
+  for at, formula in formulas {
+    invariant every n: Int {
+      n < 2 or runs.power_in_factorials(all, n) == formulas[..at].sum(each => each.power(n))
+    }
+
+    invariant every prime: Int {
+      runs.exponent_in_factorials(all, prime) == formulas[..at].sum(each => each.exponent(prime))
+    }
+
+    all.append(spans.as_factorials(formula.magnitude.spans()))
+  }
+
+  all
+}
+
+spec fn sign_of_product(formulas: [Formula]) -> Int {
+  last = formulas.last() else return 1
+  sign_of_product(formulas[..formulas.size - 1]) * last.sign
+}
+
 // Returns this formula times another. In `total = total.times(factor)`, the total isn't copied.
 pub inline fn Formula.times(take self, other: Formula) -> Formula fails Problem {
+  claim if succeeds { result.sign == old @sign * other.sign }
+  claim if succeeds and result.sign != 0 {
+    every prime: Int {
+      result.exponent(prime) == (old self).exponent(prime) + other.exponent(prime)
+    }
+  }
+
+  claim if fails {
+    fails :power_overflow
+      and not every n: Int { n < 2 or fits_in_int((old self).power(n) + other.power(n)) }
+  }
+
   @sign *= other.sign
   if @sign == 0 { return zero() }
   @magnitude.absorb(other.magnitude, 1)
@@ -102,6 +223,19 @@ pub inline fn Formula.times(take self, other: Formula) -> Formula fails Problem 
 
 // Returns this formula divided by another, exactly.
 pub fn Formula.over(take self, divisor: Formula) -> Formula fails Problem {
+  claim (fails :division_by_zero) == (divisor.sign == 0)
+  claim if succeeds { result.sign == old @sign * divisor.sign }
+  claim if succeeds and result.sign != 0 {
+    every prime: Int {
+      result.exponent(prime) == (old self).exponent(prime) - divisor.exponent(prime)
+    }
+  }
+
+  claim if fails and divisor.sign != 0 {
+    fails :power_overflow
+      and not every n: Int { n < 2 or fits_in_int((old self).power(n) - divisor.power(n)) }
+  }
+
   if divisor.sign == 0 { fail :division_by_zero }
   if @sign == 0 { return zero() }
   @sign *= divisor.sign
@@ -111,6 +245,20 @@ pub fn Formula.over(take self, divisor: Formula) -> Formula fails Problem {
 
 // Raises the formula to a power, which may be negative. Anything to the power 0 is 1.
 pub inline fn Formula.pow(take self, power: Int) -> Formula fails Problem {
+  claim (fails :division_by_zero) == (old @sign == 0 and power < 0)
+  claim if succeeds {
+    result.sign
+      == if power == 0 { 1 } else if power % 2 == 0 { (old @sign).abs() } else { old @sign }
+  }
+
+  claim if succeeds {
+    every prime: Int { result.exponent(prime) == power * (old self).exponent(prime) }
+  }
+
+  claim if fails and not (old @sign == 0 and power < 0) {
+    fails :power_overflow and not every n: Int { n < 2 or fits_in_int(power * (old self).power(n)) }
+  }
+
   if power == 0 { return integer(1) }
   if @sign == 0 and power < 0 { fail :division_by_zero }
   if power % 2 == 0 { @sign = @sign.abs() }

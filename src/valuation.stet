@@ -3,6 +3,8 @@
 pub spec fn is_prime(n: Int) -> Bool {
   opaque
 
+  claim if result { n >= 2 }
+
   n >= 2 and every divisor in 2..n { n % divisor != 0 }
 }
 
@@ -51,4 +53,63 @@ pub proof fn binomials_are_whole(after: Int, k: Int, prime: Int) {
   first_factors_are_counted(after + k, prime)
   binomials_are_whole(after / prime, k / prime, prime)
   later_factorials_have_more(after / prime + k / prime, (after + k) / prime, prime)
+}
+
+// The rest shows that those counts are the exponents of the real products.
+
+pub spec fn factorial(n: Int) -> Int {
+  claim result >= 1
+
+  if n <= 0 { 1 } else { factorial(n - 1) * n }
+}
+
+pub proof fn factors_in_factorial(n: Int, prime: Int) {
+  require is_prime(prime)
+  claim factors_in(factorial(n), prime) == factors_up_to(n, prime)
+
+  if n <= 0 { return }
+  factors_in_factorial(n - 1, prime)
+  factors_in_product(factorial(n - 1), n, prime)
+}
+
+pub proof fn factors_in_power(a: Int, n: Int, prime: Int) {
+  require a >= 1, n >= 0, is_prime(prime)
+  claim factors_in(a.power(n), prime) == n * factors_in(a, prime)
+
+  if n == 0 { return }
+  factors_in_power(a, n - 1, prime)
+  factors_in_product(a, a.power(n - 1), prime)
+}
+
+pub proof fn factors_in_product(a: Int, b: Int, prime: Int) {
+  require a >= 1, b >= 1, is_prime(prime)
+  decreases a + b
+  claim factors_in(a * b, prime) == factors_in(a, prime) + factors_in(b, prime)
+
+  if a % prime == 0 {
+    factors_in_product(a / prime, b, prime)
+    multiple_is_divided(a / prime * b, prime, a * b)
+  } else if b % prime == 0 {
+    factors_in_product(a, b / prime, prime)
+    multiple_is_divided(a * (b / prime), prime, a * b)
+  } else if a * b % prime == 0 {
+    multiple_is_divided(a * b / prime - a / prime * b, prime, a % prime * b)
+    euclids_lemma(a % prime, b, prime)
+  }
+}
+
+proof fn euclids_lemma(a: Int, b: Int, prime: Int) {
+  require 1 <= a < prime, b >= 1, is_prime(prime), a * b % prime == 0
+  decreases a
+  claim b % prime == 0
+
+  if a == 1 { return }
+  prove prime % a != 0 by { unfold is_prime(prime) }
+  multiple_is_divided(b - prime / a * (a * b / prime), prime, prime % a * b)
+  euclids_lemma(prime % a, b, prime)
+}
+
+pub proof fn multiple_is_divided(quotient: Int, divisor: Int, multiple: Int) {
+  require divisor >= 1, multiple == quotient * divisor
+  claim multiple % divisor == 0 and multiple / divisor == quotient
 }
