@@ -50,6 +50,17 @@ pub spec fn Formula.exponent(self, prime: Int) -> Int { @magnitude.exponent(prim
 // The power that a number from 2 up is raised to, once the factorials are canceled.
 pub spec fn Formula.power(self, n: Int) -> Int { @magnitude.power(n) }
 
+pub spec fn Formula.has_no_negative_exponent(self) -> Bool {
+  every prime: Int {
+    if is_prime(prime) { @exponent(prime) >= 0 }
+  }
+}
+
+// Its numbers are below 4,096, and there are few enough of them for tables.
+pub spec fn Formula.is_small(self) -> Bool {
+  small.is_small(@magnitude.spans(), small.number_limit - 1)
+}
+
 fn zero() -> Formula { Formula { sign: 0, magnitude: Product.one() } }
 
 // Returns n!.
@@ -269,6 +280,9 @@ pub inline fn Formula.pow(take self, power: Int) -> Formula fails Problem {
 // Returns a prime's exponent, which is negative if the prime is left in the denominator. This takes
 // a few divisions for each factorial, however large it is.
 pub fn Formula.exponent_of(self, prime: Int) -> i128 fails Problem {
+  claim if succeeds and is_prime(prime) { result == @exponent(prime) }
+  claim fails == (@sign == 0 or not words.is_prime(prime))
+
   if not words.is_prime(prime) { fail :not_prime(prime) }
   if @sign == 0 { fail :zero }
   small.exponent_in(@magnitude.spans(), prime)
@@ -282,6 +296,11 @@ pub fn Formula.prime_powers(self) -> List<PrimePower> fails Problem {
 
 // Returns whether the value is a whole number, which is when no prime has a negative exponent.
 pub fn Formula.is_whole(self) -> Bool {
+  // The search through a large formula's primes is only tested.
+  claim if @is_small() or wholeness.every_batch never called {
+    result == @has_no_negative_exponent()
+  }
+
   @magnitude.is_plainly_whole
     or (small.is_whole(@magnitude.spans()) else wholeness.is_whole(@magnitude.runs()))
 }
@@ -294,6 +313,9 @@ pub fn Formula.is_divisible_by(self, divisor: Formula) -> Bool fails Problem {
 // Returns how many zeros the value ends with in this base, which is how many times the base divides
 // it. The value has to be whole, and not zero.
 pub fn Formula.trailing_zeros(self, base: Base = 10) -> i128 fails Problem {
+  claim (fails :zero) == (@sign == 0)
+  claim if @sign != 0 and @is_small() { succeeds == @has_no_negative_exponent() }
+
   if @sign == 0 { fail :zero }
   if not @is_whole() { fail :not_whole }
   times_divisible(@magnitude, base)

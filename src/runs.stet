@@ -200,3 +200,10 @@ proof fn later_factorials_reach(factorials: [Factorial], at: Int, n: Int) {
 
   if factorials.size > 0 { later_factorials_reach(factorials[1..], max(at - 1, 0), n) }
 }
+
+// No prime has a negative exponent.
+pub spec fn is_whole(runs: [Run]) -> Bool {
+  every prime: Int {
+    if valuation.is_prime(prime) { exponent_in_runs(runs, prime) >= 0 }
+  }
+}

@@ -2,6 +2,8 @@
 //
 // Such a formula takes well under a microsecond, so nothing here sorts, sieves or allocates.
 
+part proofs/small
+
 import big { Nat }
 import masks
 import ./limbs
@@ -11,6 +13,7 @@ import ./runs
 import ./sieve
 import ./spans { Span }
 import ./steps { Factor }
+import ./valuation { factors_up_to, is_prime }
 
 // A formula is small if its numbers are below this, and its exponents surely fit in an i16.
 pub const number_limit = 4096
@@ -52,12 +55,25 @@ const prime_counts: List<u16> =
 pub type Exponents { rows: [Row; row_count] = [[0; 32]; row_count], pub readonly size: Int = 1 }
   where 1 <= size <= row_count
 
-pub inline fn Exponents.new() -> Exponents { Exponents {} }
+inline fn Exponents.new() -> Exponents {
+  claim result.size == 1 and every row in result.rows {
+    every exponent in row { exponent == 0 }
+  }
+
+  Exponents {}
+}
 
 // Returns the largest number in the spans, or none if they aren't small.
-pub inline fn largest_number(product: [Span]) -> Int? {
+inline fn largest_number(product: [Span]) -> Int? {
+  claim (result is not none) == is_small(product, number_limit - 1)
+  claim if result is some(largest) { is_small(product, largest) }
+
   var largest = 0, reach = 0
-  for span in product {
+  for at, span in product {
+    invariant reach == reach_of(product[..at]) and is_small(product[..at], largest)
+
+    prove reach_of(product[at + 1..]) >= 0
+    prove reach_of(product) >= reach_of(product[..at + 1])
     if span.last >= number_limit or not -(1 << 15) < span.power < 1 << 15 { return none }
 
     // A prime divides k consecutive numbers fewer than k times, plus the times for any one of them.
@@ -72,6 +88,9 @@ pub inline fn largest_number(product: [Span]) -> Int? {
 inline fn rows_for(n: Int) -> Int { (Int(prime_counts[n]) + 31) >> 5 }
 
 inline fn quotients(n: Int, by: Divisors) -> Row {
+  proved require 0 <= n < number_limit
+  claim every lane in 0..32 { result[lane] == (by.multipliers[lane] * n) >> 16 >> by.shift }
+
   var row = [i16(0); 32]
   for lane in 0..32 {
     row[lane] = i16.wrap(u16((u32(by.multipliers[lane]) * u32(u16.wrap(n))) >> 16) >> by.shift)
@@ -81,28 +100,74 @@ inline fn quotients(n: Int, by: Divisors) -> Row {
 }
 
 inline fn add_difference(edit total: Row, above: Row, below: Row, power: Int) {
+  claim every lane in 0..32 {
+    total[lane] == i16.wrap((old total)[lane] + power * (above[lane] - below[lane]))
+  }
+
   for lane in 0..32 {
     total[lane] +%= (above[lane] -% below[lane]) *% i16.wrap(power)
   }
 }
 
-// Multiplies by a product whose spans are small, and whose largest number is `largest`.
-pub inline fn Exponents.add(edit self, product: [Span], largest: Int) {
+// Takes on the exponents of a product whose spans are small, and whose largest number is `largest`.
+inline fn Exponents.add(edit self, product: [Span], largest: Int) {
+  proved require is_small(product, largest)
+  proved require @size == 1 and every row in @rows {
+    every exponent in row { exponent == 0 }
+  }
+
+  claim @are_of(product)
+
   var first = @rows[0]
-  for span in product {
+  for done, span in product {
+    invariant is_row_of(first, 0, product[..done])
+
+    spec before = first
     add_difference(edit first, first_rows[span.last], first_rows[span.after], span.power)
+    prove every lane in 0..32 {
+      first[lane] == spans.exponent_in(product[..done + 1], primes[lane])
+    } by {
+      every_part_fits(product, largest, primes[lane])
+      number_is_in_tables(span.last)
+      number_is_in_tables(span.after)
+      prove before[lane] + span.power * (first_rows[span.last][lane] - first_rows[span.after][lane])
+        == spans.exponent_in(product[..done + 1], primes[lane])
+    }
   }
 
   @rows[0] = first
   @size = max(@size, rows_for(largest))
   for at in 1..@size {
+    invariant every earlier in 0..at { is_row_of(@rows[earlier], earlier, product) }
+    invariant every later in at..row_count {
+      every lane in 0..32 { @rows[later][lane] == 0 }
+    }
+
     var row = @rows[at]
-    for span in product {
+    for done, span in product {
+      invariant is_row_of(row, at, product[..done])
+
       (above, below) = (quotients(span.last, divisors[at]), quotients(span.after, divisors[at]))
+      spec before = row
       add_difference(edit row, above, below, span.power)
+      prove every lane in 0..32 {
+        row[lane] == spans.exponent_in(product[..done + 1], primes[32 * at + lane])
+      } by {
+        every_part_fits(product, largest, primes[32 * at + lane])
+        quotient_is_exponent(span.last, at, lane)
+        quotient_is_exponent(span.after, at, lane)
+        prove before[lane] + span.power * (above[lane] - below[lane])
+          == spans.exponent_in(product[..done + 1], primes[32 * at + lane])
+      }
     }
 
     @rows[at] = row
+  }
+
+  prove every later in @size..row_count {
+    every lane in 0..32 { spans.exponent_in(product, primes[32 * later + lane]) == 0 }
+  } by {
+    later_rows_are_empty(product, largest, 32 * later + lane)
   }
 }
 
@@ -123,13 +188,26 @@ pub inline fn Exponents.each_power(self, use: fn(Int, Int)) {
 // Returns every bit that's set in the exponent of any odd prime, and the sign bit if any exponent
 // is negative.
 inline fn Exponents.bits_in_use(self) -> i16 {
+  claim (result >= 0) == every row in 0..@size {
+    every lane in 0..32 { @rows[row][lane] >= 0 }
+  }
+
   var any = @rows[0], bits: i16 = 0
   any[0] &= i16.min_value()
   for at in 1..@size {
+    invariant every lane in 0..32 {
+      (any[lane] >= 0) == every row in 0..at { @rows[row][lane] >= 0 }
+    }
+
     for lane in 0..32 { any[lane] |= @rows[at][lane] }
   }
 
-  for lane in 0..32 { bits |= any[lane] }
+  for lane in 0..32 {
+    invariant (bits >= 0) == every earlier in 0..lane { any[earlier] >= 0 }
+
+    bits |= any[lane]
+  }
+
   bits
 }
 
@@ -269,8 +347,13 @@ pub simd fn expand_fraction(product: [Span], max_bits: Int) -> (Nat, Nat)? {
 
 // Returns whether a product is whole, unless it isn't small.
 pub simd fn is_whole(product: [Span]) -> Bool? {
+  claim (result is not none) == is_small(product, number_limit - 1)
+  claim if result is some(answer) { answer == spans.is_whole(product) }
+
   var exponents = Exponents.new()
-  exponents.add(product, try largest_number(product))
+  largest = try largest_number(product)
+  exponents.add(product, largest)
+  proof lanes_decide_wholeness(exponents, product, largest)
   exponents.bits_in_use() >= 0
 }
 
@@ -411,8 +494,11 @@ pub inline fn Ledger.first_term(self) -> Exponents {
 // Returns a prime's exponent in n!, from a table if both are small.
 pub inline fn exponent_in_factorial(n: Int, prime: Int) -> Int {
   require n >= 0, prime >= 2
+  claim if is_prime(prime) { result == factors_up_to(n, prime) }
 
   if n < number_limit and prime <= primes[31] {
+    proof number_is_in_tables(n)
+    proof number_is_in_tables(prime)
     first_rows[n][Int(prime_counts[prime]) - 1]
   } else {
     runs.exponent_in_factorial(n, prime)
@@ -423,9 +509,44 @@ pub inline fn exponent_in_factorial(n: Int, prime: Int) -> Int {
 // `runs.exponent_in`.
 pub inline fn exponent_in(product: [Span], prime: Int) -> i128 {
   require prime >= 2
+  claim if is_prime(prime) { result == spans.exponent_in(product, prime) }
 
   product.sum(span => {
     i128(span.power)
       * (exponent_in_factorial(span.last, prime) - exponent_in_factorial(span.after, prime))
   })
+}
+
+// The claims above are written in terms of these definitions, which are never compiled.
+
+pub spec fn is_small(product: [Span], largest: Int) -> Bool {
+  0 <= largest < number_limit
+    and reach_of(product) < 1 << 15
+    and every span in product { span.last <= largest }
+}
+
+spec fn reach_of(product: [Span]) -> Int {
+  product.sum(span => span.power.abs() * (span.last - span.after + 12))
+}
+
+spec fn is_row_of(row: Row, at: Int, product: [Span]) -> Bool {
+  require 0 <= at < row_count
+
+  every lane in 0..32 {
+    row[lane] == spans.exponent_in(product, primes[32 * at + lane])
+  }
+}
+
+// Each lane has its prime's exponent in the product.
+spec fn Exponents.are_of(self, product: [Span]) -> Bool {
+  every at in 0..row_count {
+    is_row_of(@rows[at], at, product)
+      and (at < @size or every exponent in @rows[at] { exponent == 0 })
+  }
+}
+
+spec fn Exponents.are_whole(self) -> Bool {
+  every row in 0..row_count {
+    every lane in 0..32 { @rows[row][lane] >= 0 }
+  }
 }

@@ -349,3 +349,10 @@ pub spec fn Span.exponent(self, prime: Int) -> Int {
 pub spec fn exponent_in(spans: [Span], prime: Int) -> Int {
   spans.sum(span => span.exponent(prime))
 }
+
+// No prime has a negative exponent.
+pub spec fn is_whole(spans: [Span]) -> Bool {
+  every prime: Int {
+    if valuation.is_prime(prime) { exponent_in(spans, prime) >= 0 }
+  }
+}

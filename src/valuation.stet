@@ -55,6 +55,31 @@ pub proof fn binomials_are_whole(after: Int, k: Int, prime: Int) {
   later_factorials_have_more(after / prime + k / prime, (after + k) / prime, prime)
 }
 
+// Above the square root of n, no number up to n has a prime twice.
+pub proof fn large_prime_has_quotient(n: Int, prime: Int) {
+  require prime >= 2, 0 <= n < prime * prime
+  claim factors_up_to(n, prime) == n / prime
+
+  first_factors_are_counted(n, prime)
+  prove n / prime < prime
+  first_factors_are_counted(n / prime, prime)
+}
+
+// A prime divides k consecutive numbers at most k times, plus once for each of their bits.
+pub proof fn run_has_few_factors(after: Int, last: Int, prime: Int, bits: Int) {
+  require 0 <= after <= last, bits >= 0, last < 1 << bits
+  decreases bits
+  claim factors_up_to(last, prime) - factors_up_to(after, prime) <= last - after + bits
+
+  if last == 0 or prime < 2 { return }
+  first_factors_are_counted(after, prime)
+  first_factors_are_counted(last, prime)
+  prove 2 * (last / prime) <= last and after / prime <= last / prime
+  run_has_few_factors(after / prime, last / prime, prime, bits - 1)
+  prove (last / prime - after / prime - 1) * prime <= last - after - 1
+  prove 2 * (last / prime - after / prime) <= last - after + 1
+}
+
 // The rest shows that those counts are the exponents of the real products.
 
 pub spec fn factorial(n: Int) -> Int {

@@ -55,3 +55,13 @@ proof fn one_run_has_it(canceled: [Run], n: Int) {
 proof fn product_is_within(factor: Int, power: Int, weight: Int) {
   claim if power.abs() <= weight { (factor * power).abs() <= weight * factor.abs() }
 }
+
+pub proof fn larger_prime_is_absent(spans: [Span], prime: Int) {
+  require prime >= 2, every span in spans { span.last < prime }
+  claim exponent_in(spans, prime) == 0
+
+  if spans.size == 0 { return }
+  larger_prime_is_absent(spans[1..], prime)
+  valuation.first_factors_are_counted(spans[0].after, prime)
+  valuation.first_factors_are_counted(spans[0].last, prime)
+}

@@ -1,0 +1,237 @@
+// Lemmas for small.stet.
+
+part of small
+
+// A proof can't look through a large table. So the build does, with checks that are proved to tell.
+const tables = check_tables()
+
+type Tables { are_right: Bool }
+  claim if @are_right { has_numbers(number_limit) and has_places(32 * row_count) }
+
+fn check_tables() -> Tables { Tables { are_right: check_numbers() and check_places() } }
+
+spec fn has_numbers(count: Int) -> Bool {
+  opaque
+
+  require 0 <= count <= number_limit
+
+  every n in 0..count { is_counted(n) and has_first_row(n) }
+}
+
+spec fn has_places(count: Int) -> Bool {
+  opaque
+
+  require 0 <= count <= 32 * row_count
+
+  every place in 0..count { is_listed(place) }
+}
+
+// `prime_counts` says where n comes among the primes, which have it if it's a prime.
+spec fn is_counted(n: Int) -> Bool {
+  opaque
+
+  require 0 <= n < number_limit
+
+  count = Int(prime_counts[n])
+  count < 32 * row_count
+    and n < primes[count]
+    and (count == 0 or primes[count - 1] <= n)
+    and if is_prime(n) { count > 0 and primes[count - 1] == n }
+}
+
+spec fn has_first_row(n: Int) -> Bool {
+  opaque
+
+  require 0 <= n < number_limit
+
+  every lane in 0..32 { first_rows[n][lane] == factors_up_to(n, primes[lane]) }
+}
+
+fn check_numbers() -> Bool {
+  claim if result { has_numbers(number_limit) }
+
+  for n in 0..number_limit {
+    invariant has_numbers(n)
+
+    count = Int(prime_counts[n])
+    if count >= 32 * row_count or primes[count] <= n { return false }
+    below = if count == 0 { 0 } else { Int(primes[count - 1]) }
+    if below > n or passes_trial_division(n) and below != n { return false }
+    for lane in 0..32 {
+      if first_rows[n][lane] != runs.exponent_in_factorial(n, primes[lane]) { return false }
+    }
+  }
+
+  true
+}
+
+// The place has a prime that's above the one before. After the first row, it has no square that's
+// small, and a multiplier that's rounded up too little to change a quotient.
+spec fn is_listed(place: Int) -> Bool {
+  opaque
+
+  require 0 <= place < 32 * row_count
+
+  prime = Int(primes[place])
+  by = divisors[place / 32]
+  excess = by.multipliers[place % 32] * prime - (1 << (16 + by.shift))
+  is_prime(prime)
+    and (place == 0 or primes[place - 1] < prime)
+    and (place < 32
+      or prime >= 64 and 0 <= excess and excess * number_limit <= 1 << (16 + by.shift))
+}
+
+fn check_places() -> Bool {
+  claim if result { has_places(32 * row_count) }
+
+  for place in 0..32 * row_count {
+    invariant has_places(place)
+
+    prime = Int(primes[place])
+    if not passes_trial_division(prime) or place > 0 and primes[place - 1] >= prime { return false }
+    by = divisors[place / 32]
+    scale = 1 << (16 + by.shift)
+    excess = by.multipliers[place % 32] * prime - scale
+    if place >= 32 and (prime < 64 or not 0 <= excess * number_limit <= scale) { return false }
+  }
+
+  true
+}
+
+fn passes_trial_division(n: Int) -> Bool {
+  claim result == is_prime(n)
+
+  for divisor in 2..n {
+    invariant every earlier in 2..divisor { n % earlier != 0 }
+
+    if n % divisor == 0 { return false }
+  }
+
+  n >= 2
+}
+
+proof fn number_is_in_tables(n: Int) {
+  require 0 <= n < number_limit
+  claim is_counted(n) and has_first_row(n)
+
+  prove tables.are_right
+
+  number_was_checked(n, number_limit)
+}
+
+proof fn number_was_checked(n: Int, count: Int) {
+  require 0 <= n < count <= number_limit, has_numbers(count)
+  claim is_counted(n) and has_first_row(n)
+}
+
+proof fn place_was_checked(place: Int, count: Int) {
+  require 0 <= place < count <= 32 * row_count, has_places(count)
+  claim is_listed(place)
+}
+
+proof fn place_is_in_tables(place: Int) {
+  require 0 <= place < 32 * row_count
+  claim is_listed(place)
+
+  prove tables.are_right
+
+  place_was_checked(place, 32 * row_count)
+}
+
+proof fn primes_rise(low: Int, high: Int) {
+  require 0 <= low <= high < 32 * row_count
+  decreases high - low
+  claim primes[low] + high - low <= primes[high]
+
+  if low == high { return }
+  primes_rise(low, high - 1)
+  place_is_in_tables(high)
+}
+
+proof fn quotient_is_exponent(n: Int, row: Int, lane: Int) {
+  require 0 <= n < number_limit, 1 <= row < row_count, 0 <= lane < 32
+  claim (divisors[row].multipliers[lane] * n) >> 16 >> divisors[row].shift
+    == factors_up_to(n, primes[32 * row + lane])
+
+  (prime, by) = (Int(primes[32 * row + lane]), divisors[row])
+  place_is_in_tables(32 * row + lane)
+  valuation.large_prime_has_quotient(n, prime)
+  multiplier_divides(n, prime, by.multipliers[lane], 1 << (16 + by.shift))
+  prove (by.multipliers[lane] * n) >> 16 >> by.shift
+      == by.multipliers[lane] * n / (1 << (16 + by.shift)) by {
+    cases by.shift
+  }
+}
+
+proof fn multiplier_divides(n: Int, prime: Int, multiplier: Int, scale: Int) {
+  require 0 <= n < number_limit, prime >= 1, scale >= 1
+  require 0 <= (multiplier * prime - scale) * number_limit <= scale
+  claim multiplier * n / scale == n / prime
+
+  excess = multiplier * prime - scale
+  prove 0 <= excess * n < scale
+  prove multiplier * n * prime == n * scale + excess * n
+  prove n / prime * scale * prime <= multiplier * n * prime < (n / prime + 1) * scale * prime
+  prove n / prime * scale <= multiplier * n < (n / prime + 1) * scale
+}
+
+// No part of a small product has an exponent beyond its reach.
+proof fn exponent_is_within_reach(product: [Span], prime: Int) {
+  require every span in product { span.last < number_limit }
+  claim -reach_of(product) <= spans.exponent_in(product, prime) <= reach_of(product)
+
+  span = product.last() else return
+  exponent_is_within_reach(product[..product.size - 1], prime)
+  valuation.later_factorials_have_more(span.after, span.last, prime)
+  valuation.run_has_few_factors(span.after, span.last, prime, 12)
+  prove span.exponent(prime).abs() <= span.power.abs() * (span.last - span.after + 12)
+}
+
+proof fn every_part_fits(product: [Span], largest: Int, prime: Int) {
+  require is_small(product, largest)
+  claim every count in 0..=product.size {
+    -(1 << 15) < spans.exponent_in(product[..count], prime) < 1 << 15
+  }
+
+  prove every count in 0..=product.size {
+    -(1 << 15) < spans.exponent_in(product[..count], prime) < 1 << 15
+  } by {
+    exponent_is_within_reach(product[..count], prime)
+    prove reach_of(product[count..]) >= 0
+  }
+}
+
+proof fn later_rows_are_empty(product: [Span], largest: Int, place: Int) {
+  require is_small(product, largest), prime_counts[largest] <= place < 32 * row_count
+  claim spans.exponent_in(product, primes[place]) == 0
+
+  number_is_in_tables(largest)
+  primes_rise(prime_counts[largest], place)
+  spans.larger_prime_is_absent(product, primes[place])
+}
+
+// The lanes have every prime that a small product can have, and nothing else.
+proof fn lanes_decide_wholeness(exponents: Exponents, product: [Span], largest: Int) {
+  require is_small(product, largest), exponents.are_of(product)
+  claim exponents.are_whole() == spans.is_whole(product)
+
+  if exponents.are_whole() {
+    prove every prime: Int {
+      if is_prime(prime) { spans.exponent_in(product, prime) >= 0 }
+    } by {
+      if prime >= number_limit {
+        spans.larger_prime_is_absent(product, prime)
+      } else {
+        number_is_in_tables(prime)
+        place = prime_counts[prime] - 1
+        prove exponents.rows[place / 32][place % 32] == spans.exponent_in(product, prime)
+      }
+    }
+  } else if spans.is_whole(product) {
+    prove every row in 0..row_count {
+      every lane in 0..32 { exponents.rows[row][lane] >= 0 }
+    } by {
+      place_is_in_tables(32 * row + lane)
+    }
+  }
+}
