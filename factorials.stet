@@ -8,6 +8,8 @@ import ./src/common
 import ./src/expansion
 import ./src/exponents
 import ./src/multiply
+import ./src/layers
+import ./src/packed { Packed }
 import ./src/powers
 import ./src/problem
 import ./src/remainders
@@ -16,6 +18,8 @@ import ./src/series
 import ./src/sizes
 import ./src/small
 import ./src/spans { Product, Span }
+import ./src/splitting
+import ./src/walk
 import ./src/stepping
 import ./src/steps { Term }
 import ./src/valuation { factors_in, factors_up_to, is_prime }
@@ -360,7 +364,15 @@ Fraction is Shown {
 // not counting its sign, and with `not_whole` if it's a fraction. A fraction whose numerator is too
 // large may get either. Both are decided before any long multiplication.
 pub fn Formula.expand(self, max_bits: Natural) -> Integer fails Problem {
+  claim if succeeds { fits(result.magnitude, max_bits) }
+  claim if fails {
+    layers.product never called and multiply.product never called
+  }
+
+  claim if fails { small.Exponents.limbs never called }
+
   if @sign != 0 and small.expand(@magnitude.spans(), max_bits) is some(value) {
+    confirm_size(value, max_bits)
     return Integer.from_sign_and_magnitude(@sign < 0, value)
   }
 
@@ -370,11 +382,18 @@ pub fn Formula.expand(self, max_bits: Natural) -> Integer fails Problem {
 // Multiplies the value out, whether or not it's whole. It fails with `too_large`, before any long
 // multiplication, if the numerator or the denominator has more than `max_bits` bits.
 pub fn Formula.expand_fraction(self, max_bits: Natural) -> Fraction fails Problem {
+  claim if succeeds {
+    fits(result.numerator.magnitude, max_bits) and fits(result.denominator, max_bits)
+  }
+
+  claim if fails {
+    layers.product never called and multiply.product never called
+  }
+
+  claim if fails { small.Exponents.limbs never called }
+
   if @sign != 0 and small.expand_fraction(@magnitude.spans(), max_bits) is some((above, below)) {
-    return Fraction {
-      numerator: Integer.from_sign_and_magnitude(@sign < 0, above),
-      denominator: below,
-    }
+    return @signed_fraction(above, below, max_bits)
   }
 
   @expand_fraction_times(Nat.from_u64(1), max_bits)
@@ -382,7 +401,9 @@ pub fn Formula.expand_fraction(self, max_bits: Natural) -> Fraction fails Proble
 
 fn Formula.expand_times(self, factor: Nat, max_bits: Natural) -> Integer fails Problem {
   if @sign == 0 { return Integer.from_int(0) }
-  Integer.from_sign_and_magnitude(@sign < 0, expansion.whole(@magnitude.runs(), factor, max_bits))
+  value = expansion.whole(@magnitude.runs(), factor, max_bits)
+  confirm_size(value, max_bits)
+  Integer.from_sign_and_magnitude(@sign < 0, value)
 }
 
 fn Formula.expand_fraction_times(self, factor: Nat, max_bits: Natural) -> Fraction fails Problem {
@@ -393,8 +414,29 @@ fn Formula.expand_fraction_times(self, factor: Nat, max_bits: Natural) -> Fracti
   }
 
   (numerator, denominator) = expansion.fraction(@magnitude.runs(), factor, max_bits)
-  Fraction { numerator: Integer.from_sign_and_magnitude(@sign < 0, numerator), denominator }
+  @signed_fraction(numerator, denominator, max_bits)
 }
+
+inline fn Formula.signed_fraction(
+  self,
+  take above: Nat,
+  take below: Nat,
+  max_bits: Natural,
+) -> Fraction {
+  confirm_size(above, max_bits)
+  confirm_size(below, max_bits)
+  Fraction { numerator: Integer.from_sign_and_magnitude(@sign < 0, above), denominator: below }
+}
+
+// Sizes are mostly judged by floats, which no proof follows. So each answer is measured as it
+// leaves.
+inline fn confirm_size(answer: Nat, max_bits: Natural) {
+  if answer.bit_length() > max_bits {
+    panic("the answer was found to fit before it was worked out")
+  }
+}
+
+pub spec fn fits(n: Nat, max_bits: Int) -> Bool { big.bit_size(n.value()) <= max_bits }
 
 // A sum of formulas, whose value is `shared_factor * rest`. The shared factor is positive, and has
 // each prime to the least exponent that it has in any term that isn't zero.
@@ -408,6 +450,16 @@ pub type Sum { pub readonly shared_factor: Formula, pub readonly rest: Integer }
 // that with every term made positive. It may also fail if that size is within a bit and two
 // millionths of the limit.
 pub fn sum(terms: [Formula], max_bits: Natural) -> Sum fails Problem {
+  claim if succeeds {
+    fits(result.rest.magnitude, max_bits) and result.shared_factor.sign == 1
+  }
+
+  claim if fails {
+    series.total_of never called and Packed.odd_part never called
+  }
+
+  claim if fails { walk.total never called and splitting.total never called }
+
   var nonzero = List<Term>()
   nonzero.reserve_exact(terms.size)
   for term in terms {
@@ -424,18 +476,23 @@ pub fn sum(terms: [Formula], max_bits: Natural) -> Sum fails Problem {
   (magnitude, rest) = stepping.add_short(nonzero, max_bits)
     else stepping.add_long(nonzero, max_bits)
     else series.add(nonzero, max_bits)
+  confirm_size(rest.magnitude, max_bits)
   Sum { shared_factor: Formula { sign: 1, magnitude }, rest }
 }
 
 // Multiplies the sum out, with the same limit and failures as `Formula.expand`, except that a
 // fraction may also get `too_large` for its denominator.
 pub fn Sum.expand(self, max_bits: Natural) -> Integer fails Problem {
+  claim if succeeds { fits(result.magnitude, max_bits) }
+  claim if fails {
+    expansion.multiply_out never called and multiply.product never called
+  }
+
   room = max_bits - @rest.magnitude.bit_length()
   if small.expand(@shared_factor.magnitude.spans(), room) is some(factor) {
-    return Integer.from_sign_and_magnitude(
-      @rest.negative,
-      multiply.product(factor, @rest.magnitude),
-    )
+    value = multiply.product(factor, @rest.magnitude)
+    confirm_size(value, max_bits)
+    return Integer.from_sign_and_magnitude(@rest.negative, value)
   }
 
   (formula, factor) = @lowest_terms(max_bits)
@@ -448,6 +505,14 @@ pub fn Sum.expand(self, max_bits: Natural) -> Integer fails Problem {
 // `rest`, to learn the answer's size. That takes numbers of up to about `max_bits` more bits than
 // `rest` has.
 pub fn Sum.expand_fraction(self, max_bits: Natural) -> Fraction fails Problem {
+  claim if succeeds {
+    fits(result.numerator.magnitude, max_bits) and fits(result.denominator, max_bits)
+  }
+
+  claim if fails {
+    expansion.multiply_out never called and multiply.product never called
+  }
+
   (formula, factor) = @lowest_terms(max_bits)
   formula.expand_fraction_times(factor, max_bits)
 }

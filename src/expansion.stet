@@ -17,7 +17,7 @@ pub fn whole(product: [Run], factor: Nat, max_bits: Int) -> Nat fails Problem {
   claim if fails { Packed.expand never called }
 
   (numerator, _) = measure(product, factor, max_bits, :whole)
-  times(numerator.expand(), factor)
+  multiply_out(numerator, factor)
 }
 
 // Returns the numerator and the denominator, in lowest terms.
@@ -26,10 +26,11 @@ pub fn fraction(product: [Run], factor: Nat, max_bits: Int) -> (Nat, Nat) fails 
   claim if fails { Packed.expand never called }
 
   (numerator, denominator) = measure(product, factor, max_bits, :fraction)
-  (times(numerator.expand(), factor), denominator.expand())
+  (multiply_out(numerator, factor), denominator.expand())
 }
 
-fn times(take number: Nat, factor: Nat) -> Nat {
+pub fn multiply_out(take primes: Packed, factor: Nat) -> Nat {
+  number = primes.expand()
   if factor.to_u64() == 1 { number } else { multiply.product(number, factor) }
 }
 

@@ -134,3 +134,27 @@ pub fn Packed.expand(take self) -> Nat { limbs.trimmed(layers.product(take @laye
 
 // Returns the limbs of the number without its factors of 2. They may have zeros at the top.
 pub fn Packed.odd_part(take self) -> List<u64> { layers.product(take @layers, 0) }
+
+// The number's value, for claims.
+pub spec fn Packed.value(self) -> Int { value_of_layers(@layers) * big.power(2, @twos) }
+
+pub spec fn Packed.is_positive(self) -> Bool {
+  @twos >= 0 and every layer in @layers {
+    every word in layer { word > 0 }
+  }
+}
+
+pub spec fn value_of_layers(all: [List<u64>]) -> Int {
+  claim result >= 0
+
+  if all.size == 0 { return 1 }
+  upper = value_of_layers(all[1..])
+  upper * upper * product_of(all[0])
+}
+
+pub spec fn product_of(words: [u64]) -> Int {
+  claim result >= 0
+
+  last = words.last() else return 1
+  product_of(words[..words.size - 1]) * last
+}

@@ -35,6 +35,7 @@ const least_shared_terms = 64
 // Returns the shared factor, and what it has to be multiplied by to give the sum.
 pub fn add(terms: [Term], max_bits: Int) -> (Product, Integer) fails Problem {
   require not terms.is_empty()
+  claim if fails { total_of never called }
 
   rehearsed = add_stretch(terms, max_bits, :rehearsal)
   shared_factor = runs.of_factorials(
@@ -42,7 +43,16 @@ pub fn add(terms: [Term], max_bits: Int) -> (Product, Integer) fails Problem {
       + powers.as_factorials(powers.inverse(rehearsed.first))
   )
 
-  (Product.of_runs(shared_factor), add_stretch(terms, max_bits, :real).total)
+  (Product.of_runs(shared_factor), total_of(terms, max_bits))
+}
+
+// Does the long arithmetic, for terms that have passed their rehearsal.
+pub fn total_of(terms: [Term], max_bits: Int) -> Integer {
+  stretch = add_stretch(terms, max_bits, :real) catch _ {
+    panic("the rehearsal had the same sizes")
+  }
+
+  stretch.total
 }
 
 // allow(may-not-terminate): each call halves the list.
@@ -72,6 +82,8 @@ fn add_stretch(terms: [Term], max_bits: Int, pass: Pass) -> Stretch fails Proble
 // `step` is the first term of `high` divided by the last term of `low`.
 fn join(low: Stretch, step: [PrimePower], high: Stretch, max_bits: Int, pass: Pass) -> Stretch
     fails Problem {
+  claim if pass == :rehearsal or fails { scaled never called }
+
   // This is high's shared factor divided by low's. Its numerator is the part of high's that low
   // lacks, which high now has to take back, and its denominator is the same for low.
   ratio = powers.times(powers.times(low.last, step), powers.inverse(high.first))

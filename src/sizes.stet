@@ -67,10 +67,19 @@ pub fn fits(number: Packed, factor: Nat, max_bits: Int) -> Bool {
   total = near(number.log2).plus(of_nat(factor))
   if total.surely_fits(max_bits) { return true }
   if total.surely_exceeds(max_bits) { return false }
+  fits_exactly(number, factor, max_bits)
+}
+
+fn fits_exactly(number: Packed, factor: Nat, max_bits: Int) -> Bool {
+  claim if number.is_positive() and factor.value() > 0 {
+    result == (big.bit_size(number.value() * factor.value()) <= max_bits)
+  }
 
   // The first precision nearly always decides. At worst it grows until nothing is rounded.
   var precision = 128
   loop {
+    invariant precision >= 1
+
     if rounded_bits(number, factor, precision, :down) > max_bits { return false }
     if rounded_bits(number, factor, precision, :up) <= max_bits { return true }
     precision *= 2
@@ -85,24 +94,161 @@ type Rounded { digits: Nat, shift: i128 = 0 }
 // Returns the bit length of a bound on `number * factor`, which is multiplied out as in
 // `Packed.expand`, but with only the leading `precision` bits of each product.
 fn rounded_bits(number: Packed, factor: Nat, precision: Int, direction: Direction) -> i128 {
+  proved require precision >= 1
+  claim if number.is_positive() and factor.value() > 0 {
+    direction.bounds(result, big.bit_size(number.value() * factor.value()))
+  }
+
+  spec is_positive = number.is_positive()
   var bound = Rounded { digits: Nat.from_u64(1) }
-  for layer in reverse number.layers {
+  for level, layer in reverse number.layers {
+    invariant if is_positive {
+      bound.is_for(packed.value_of_layers(number.layers[level..]), direction)
+    }
+
+    spec upper = packed.value_of_layers(number.layers[level + 1..])
+    proof if is_positive {
+      bounds_multiply(
+        bound.digits.value(),
+        bound.shift,
+        upper,
+        bound.digits.value(),
+        bound.shift,
+        upper,
+        direction,
+      )
+    }
+
     bound = round(bound.digits.mul(bound.digits), 2 * bound.shift, precision, direction)
-    for word in layer {
+    for at, word in layer {
+      invariant if is_positive {
+        bound.is_for(upper * upper * packed.product_of(layer[..at]), direction)
+      }
+
+      proof if is_positive {
+        bounds_multiply(
+          bound.digits.value(),
+          bound.shift,
+          upper * upper * packed.product_of(layer[..at]),
+          word,
+          0,
+          word,
+          direction,
+        )
+      }
+
       bound = round(bound.digits.mul(Nat.from_u64(word)), bound.shift, precision, direction)
     }
   }
 
   leading = round(factor, 0, precision, direction)
+  proof if is_positive and factor.value() > 0 {
+    spec odd = packed.value_of_layers(number.layers)
+    bounds_multiply(
+      bound.digits.value(),
+      bound.shift,
+      odd,
+      1,
+      number.twos,
+      big.power(2, number.twos),
+      direction,
+    )
+    bounds_multiply(
+      bound.digits.value(),
+      bound.shift + number.twos,
+      number.value(),
+      leading.digits.value(),
+      leading.shift,
+      factor.value(),
+      direction,
+    )
+    bits_are_bounded(
+      bound.digits.value() * leading.digits.value(),
+      bound.shift + number.twos + leading.shift,
+      number.value() * factor.value(),
+      direction,
+    )
+  }
+
   bound.shift + leading.shift + number.twos + bound.digits.mul(leading.digits).bit_length()
 }
 
 fn round(digits: Nat, shift: i128, precision: Int, direction: Direction) -> Rounded {
+  claim if digits.value() > 0 and shift >= 0 and precision >= 1 {
+    result.is_for(digits.value() * big.power(2, shift), direction)
+  }
+
   excess = digits.bit_length() - precision
   if excess <= 0 { return Rounded { digits, shift } }
   kept = digits.shr(excess)
+  proof if shift >= 0 and precision >= 1 {
+    rounding_bounds(digits.value(), shift, excess, precision)
+  }
+
   Rounded {
     digits: if direction == :up { kept.add(Nat.from_u64(1)) } else { kept },
     shift: shift + excess,
   }
+}
+
+// The rest is for the claims above, and is never compiled.
+
+spec fn Direction.bounds(self, bound: Int, exact: Int) -> Bool {
+  if self == :down { bound <= exact } else { bound >= exact }
+}
+
+spec fn is_bound(digits: Int, shift: Int, exact: Int, direction: Direction) -> Bool {
+  digits > 0 and shift >= 0 and exact > 0 and direction.bounds(digits * big.power(2, shift), exact)
+}
+
+spec fn Rounded.is_for(self, exact: Int, direction: Direction) -> Bool {
+  is_bound(@digits.value(), @shift, exact, direction)
+}
+
+proof fn bounds_multiply(
+  a: Int,
+  a_shift: Int,
+  x: Int,
+  b: Int,
+  b_shift: Int,
+  y: Int,
+  direction: Direction,
+) {
+  require is_bound(a, a_shift, x, direction), is_bound(b, b_shift, y, direction)
+  claim is_bound(a * b, a_shift + b_shift, x * y, direction)
+
+  big.exponents_add(2, a_shift, b_shift)
+  (first, second) = (a * big.power(2, a_shift), b * big.power(2, b_shift))
+  prove a * b * big.power(2, a_shift + b_shift) == first * second
+  prove direction.bounds(first * second, x * y)
+}
+
+proof fn rounding_bounds(digits: Int, shift: Int, excess: Int, precision: Int) {
+  require shift >= 0, excess > 0, precision >= 1, digits >= big.power(2, excess + precision - 1)
+
+  spec kept = digits / big.power(2, excess)
+  claim is_bound(kept, shift + excess, digits * big.power(2, shift), :down)
+  claim is_bound(kept + 1, shift + excess, digits * big.power(2, shift), :up)
+
+  big.exponents_add(2, excess, precision - 1)
+  big.exponents_add(2, shift, excess)
+  prove kept * big.power(2, excess) <= digits < (kept + 1) * big.power(2, excess)
+}
+
+proof fn bits_are_bounded(digits: Int, shift: Int, exact: Int, direction: Direction) {
+  require is_bound(digits, shift, exact, direction)
+  claim direction.bounds(big.bit_size(digits) + shift, big.bit_size(exact))
+
+  shifting_adds_bits(digits, shift)
+  big.bit_size_is_monotonic(digits * big.power(2, shift), exact)
+  big.bit_size_is_monotonic(exact, digits * big.power(2, shift))
+}
+
+proof fn shifting_adds_bits(digits: Int, shift: Int) {
+  require digits > 0, shift >= 0
+  claim big.bit_size(digits * big.power(2, shift)) == big.bit_size(digits) + shift
+
+  if shift == 0 { return }
+  shifting_adds_bits(digits, shift - 1)
+  prove digits * big.power(2, shift) == 2 * (digits * big.power(2, shift - 1))
 }

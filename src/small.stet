@@ -316,6 +316,8 @@ fn square(edit number: [u64], size: Int) -> Int {
 
 // Returns the value of a product, unless it isn't small, isn't whole or may not fit in `max_bits`.
 pub simd fn expand(product: [Span], max_bits: Int) -> Nat? {
+  claim if result is none { Exponents.limbs never called }
+
   var exponents = Exponents.new()
   exponents.add(product, try largest_number(product))
   if exponents.bits_in_use() < 0 { return none }
@@ -327,6 +329,8 @@ pub simd fn expand(product: [Span], max_bits: Int) -> Nat? {
 
 // Returns a product's numerator and denominator, unless it isn't small or either may not fit.
 pub simd fn expand_fraction(product: [Span], max_bits: Int) -> (Nat, Nat)? {
+  claim if result is none { Exponents.limbs never called }
+
   var above = Exponents.new()
   above.add(product, try largest_number(product))
   var below = Exponents { size: above.size }
