@@ -1,8 +1,10 @@
 // Describes a series by the steps from each term to the next, which are usually a few small
 // numbers.
 
+import ./runs
 import ./sizes
 import ./spans { Product, Span }
+import ./valuation { factors_in, factors_up_to }
 
 pub data Term { is_negative: Bool, magnitude: read Product }
 
@@ -13,6 +15,8 @@ const most_factors = 1024
 
 // Sets `factors` to numbers whose product is `to / from`. Returns false if that takes too many.
 pub inline fn find(from: [Span], to: [Span], edit factors: List<Factor>) -> Bool {
+  claim if result { is_step(factors, from, to) }
+
   find_by_ones(from, to, edit factors)
     or find_by_position(from, to, edit factors)
     or find_by_canceling(from, to, edit factors)
@@ -21,18 +25,22 @@ pub inline fn find(from: [Span], to: [Span], edit factors: List<Factor>) -> Bool
 // This is `find_by_position` for the usual step, in which no end moves by more than 1, and which
 // has no more factors than the step before.
 inline fn find_by_ones(from: [Span], to: [Span], edit factors: List<Factor>) -> Bool {
+  claim if result { is_step(factors, from, to) }
+
   if from.size != to.size { return false }
   edit found = factors[..]
   var count = 0, room = most_factors
   for at in 0..from.size {
+    invariant 0 <= count <= found.size and is_step(found[..count], from[..at], to[..at])
+
     (was, now) = (from[at], to[at])
     if was.power != now.power or not -most_factors <= now.power <= most_factors { return false }
-    for (old_end, new_end) in [(was.last, now.last), (now.after, was.after)] {
-      change = new_end - old_end
-      if change == 0 { continue }
-      if not -1 <= change <= 1 or count == found.size { return false }
-      found[count] = Factor { number: max(old_end, new_end), power: change * now.power }
-      (count, room) = (count + 1, room -% now.power.abs())
+    if not nudge_end(was.last, now.last, now.power, edit found, edit count, edit room) {
+      return false
+    }
+
+    if not nudge_end(now.after, was.after, now.power, edit found, edit count, edit room) {
+      return false
     }
   }
 
@@ -40,12 +48,40 @@ inline fn find_by_ones(from: [Span], to: [Span], edit factors: List<Factor>) -> 
   room >= 0
 }
 
+// Like `move_end`, for an end that moves by at most 1. The factor goes after the first `count`.
+inline fn nudge_end(
+  from: Int,
+  to: Int,
+  power: Int,
+  edit found: [Factor],
+  edit count: Int,
+  edit room: Int,
+) -> Bool {
+  proved require from >= 0, to >= 0, 0 <= count <= found.size
+  claim 0 <= count <= found.size
+  claim if result {
+    moves_end((old found)[..old count], found[..count], from, to, power)
+  }
+
+  change = to - from
+  if change == 0 { return true }
+  if not -1 <= change <= 1 or count == found.size { return false }
+  found[count] = Factor { number: max(from, to), power: change * power }
+  prove found[..count + 1] == (old found)[..count] + [found[count]]
+  (count, room) = (count + 1, room -% power.abs())
+  true
+}
+
 // Terms that were written alike differ only at the ends of each span.
 fn find_by_position(from: [Span], to: [Span], edit factors: List<Factor>) -> Bool {
+  claim if result { is_step(factors, from, to) }
+
   factors.clear()
   if from.size != to.size { return false }
   var room = most_factors
   for at in 0..from.size {
+    invariant is_step(factors, from[..at], to[..at])
+
     (was, now) = (from[at], to[at])
     if was.power != now.power or not -most_factors <= now.power <= most_factors { return false }
     if not move_end(was.last, now.last, now.power, edit room, edit factors) { return false }
@@ -64,6 +100,7 @@ inline fn move_end(
   edit factors: List<Factor>,
 ) -> Bool {
   require from >= 0, to >= 0, -most_factors <= power <= most_factors
+  claim if result { moves_end(old factors, factors, from, to, power) }
 
   if from == to { return true }
   (after, last, signed) = if from < to { (from, to, power) } else { (to, from, -power) }
@@ -72,6 +109,8 @@ inline fn move_end(
   if room < 0 { return false }
   var number = last
   loop {
+    invariant after < number <= last and moves_end(old factors, factors, number, last, signed)
+
     factors.push(Factor { number, power: signed })
     number -= 1
     if number == after { return true }
@@ -79,10 +118,17 @@ inline fn move_end(
 }
 
 fn find_by_canceling(from: [Span], to: [Span], edit factors: List<Factor>) -> Bool {
+  claim if result { is_step(factors, from, to) }
+
   factors.clear()
   var room = most_factors
   canceled = spans.quotient(to, from) catch _ { return false }
-  for run in canceled {
+  for at, run in canceled {
+    invariant are_positive(factors)
+    invariant every prime: Int {
+      exponent_in(factors, prime) == runs.exponent_in_runs(canceled[..at], prime)
+    }
+
     if not -most_factors <= run.power <= most_factors { return false }
     if not move_end(run.after, run.last, run.power, edit room, edit factors) { return false }
   }
@@ -177,3 +223,39 @@ pub fn Trail.log2_of_total(self) -> F64 {
 
 // Returns the base-2 logarithm of the latest term.
 pub fn Trail.log2_of_latest(self) -> F64 { @ratio.log2() + F64(@scale) }
+
+// The claims above are written in terms of these definitions, which are never compiled.
+
+pub spec fn exponent_in(factors: [Factor], prime: Int) -> Int {
+  factors.sum(factor => factor.power * factors_in(factor.number, prime))
+}
+
+pub spec fn are_positive(factors: [Factor]) -> Bool {
+  every factor in factors { factor.number >= 1 }
+}
+
+// The factors' product is `to / from`.
+pub spec fn is_step(factors: [Factor], from: [Span], to: [Span]) -> Bool {
+  are_positive(factors) and every prime: Int {
+    exponent_in(factors, prime) == spans.exponent_in(to, prime) - spans.exponent_in(from, prime)
+  }
+}
+
+// The later factors' product is that of the earlier ones, times (to! / from!)^power.
+spec fn moves_end(earlier: [Factor], later: [Factor], from: Int, to: Int, power: Int) -> Bool {
+  (if are_positive(earlier) { are_positive(later) }) and every prime: Int {
+    exponent_in(later, prime)
+      == exponent_in(earlier, prime)
+        + power * (factors_up_to(to, prime) - factors_up_to(from, prime))
+  }
+}
+
+// The least exponent that a prime has in any of the terms, which is its exponent in all they share.
+pub spec fn least_exponent(terms: [Term], prime: Int) -> Int {
+  claim every term in terms { result <= term.magnitude.exponent(prime) }
+  claim terms.size == 0 or any term in terms { result == term.magnitude.exponent(prime) }
+
+  if terms.size == 0 { return 0 }
+  last = terms[terms.size - 1].magnitude.exponent(prime)
+  if terms.size == 1 { last } else { min(least_exponent(terms[..terms.size - 1], prime), last) }
+}
