@@ -13,7 +13,7 @@ import ./runs
 import ./sieve
 import ./spans { Span }
 import ./steps { Factor }
-import ./valuation { factors_up_to, is_prime }
+import ./valuation { factors_in, factors_up_to, is_prime }
 
 // A formula is small if its numbers are below this, and its exponents surely fit in an i16.
 pub const number_limit = 4096
@@ -173,14 +173,42 @@ inline fn Exponents.add(edit self, product: [Span], largest: Int) {
 
 pub inline fn Exponents.twos(self) -> Int { @rows[0][0] }
 
-// Calls `use` with each prime whose exponent isn't 0, and that exponent.
-pub inline fn Exponents.each_power(self, use: fn(Int, Int)) {
+// Adds a span for each prime whose exponent isn't 0, which divides by that power of it.
+pub inline fn Exponents.divide(self, edit product: List<Span>) {
+  claim every prime: Int {
+    if is_prime(prime) and @is_complete() {
+      spans.exponent_in(product, prime) == spans.exponent_in(old product, prime) - @of(prime)
+    }
+  }
+
   for at in 0..@size {
+    invariant @has_divided(old product, product, 32 * at)
+
     var present = masks.bitmask_x32(lane => @rows[at][lane] != 0)
+    spec var done = 0
     while present != 0 {
+      invariant 0 <= done <= 32 and @has_divided(old product, product, 32 * at + done)
+      invariant every k in 0..32 { has_bit32(present, k) == (k >= done and @rows[at][k] != 0) }
+
       lane = present.trailing_zeros()
-      use(primes[32 * at + lane], @rows[at][lane])
+      proof lowest_bit_is_cleared(present)
+      prime = Int(primes[32 * at + lane])
+      spec before = product
+      proof place_is_in_tables(32 * at + lane)
+      product.push(Span { after: prime - 1, last: prime, power: -Int(@rows[at][lane]) })
+      prove every other: Int {
+        if is_prime(other) and @is_complete() {
+          spans.exponent_in(product, other)
+            == spans.exponent_in(before, other)
+              - if place_of(other) == 32 * at + lane { @of(other) } else { 0 }
+        }
+      } by {
+        valuation.prime_is_its_only_factor(prime, other)
+        place_is_found(32 * at + lane, other)
+      }
+
       present &= present - 1
+      spec done = lane + 1
     }
   }
 }
@@ -454,16 +482,55 @@ pub type Ledger {
   factor_count: Int = 0,
 }
 
-pub inline fn Ledger.new() -> Ledger { Ledger {} }
+pub inline fn Ledger.new() -> Ledger {
+  claim result.is_sound()
+    and every prime: Int { result.now(prime) == 0 and result.least(prime) == 0 }
+
+  Ledger {}
+}
 
 // Takes a step. Returns false if a number isn't small, or if an exponent may no longer fit.
 pub inline fn Ledger.record(edit self, step: [Factor]) -> Bool {
+  proved require @is_sound()
+  claim if result { @is_sound() }
+  claim if result {
+    every prime: Int {
+      if is_prime(prime) {
+        @now(prime) == (old self).now(prime) + steps.exponent_in(step, prime)
+          and @least(prime) == min((old self).least(prime), @now(prime))
+      }
+    }
+  }
+
   var row = @first_row, largest = @largest, factor_count = @factor_count
-  for factor in step {
+  for at, factor in step {
+    invariant @largest <= largest < number_limit
+      and every each in step[..at] { 1 <= each.number <= largest }
+    invariant factor_count == @factor_count + count_in(step[..at])
+    invariant every lane in 0..32 { is_moved(@first_row[lane], row[lane], step[..at], lane) }
+    invariant every place in 32..32 * row_count {
+      is_moved((old @later)[place], @later[place], step[..at], place)
+    }
+
     n = factor.number
     if not 1 <= n < number_limit { return false }
+    spec (row_before, later_before) = (row, @later)
     add_difference(edit row, first_rows[n], first_rows[n - 1], factor.power)
+    prove every lane in 0..32 { is_moved(@first_row[lane], row[lane], step[..at + 1], lane) } by {
+      number_is_in_tables(n)
+      number_is_in_tables(n - 1)
+      prove first_rows[n][lane] - first_rows[n - 1][lane] == factors_in(n, primes[lane])
+      factor_is_taken(@first_row[lane], row_before[lane], row[lane], step, at, lane)
+    }
+
     if n >= first_later_prime { @later[later_primes[n]] +%= i16.wrap(factor.power) }
+    prove every place in 32..32 * row_count {
+      is_moved((old @later)[place], @later[place], step[..at + 1], place)
+    } by {
+      later_prime_is_found(n, place)
+      factor_is_taken((old @later)[place], later_before[place], @later[place], step, at, place)
+    }
+
     (largest, factor_count) = (max(largest, n), factor_count + Int(i16(factor.power)).abs())
   }
 
@@ -473,25 +540,50 @@ pub inline fn Ledger.record(edit self, step: [Factor]) -> Bool {
     @least_first_row[lane] = min(@least_first_row[lane], row[lane])
   }
 
-  for factor in step {
+  for at, factor in step {
+    invariant every place in 32..32 * row_count {
+      @least_later[place]
+        == if has_later_prime(step[..at], place) {
+          min((old @least_later)[place], @later[place])
+        } else {
+          (old @least_later)[place]
+        }
+    }
+
     if factor.number < first_later_prime { continue }
     place = later_primes[factor.number]
     @least_later[place] = min(@least_later[place], @later[place])
   }
 
   // No small number has more than 11 prime factors.
+  proof if 11 * factor_count < 1 << 15 { step_is_recorded(old self, self, step) }
   11 * factor_count < 1 << 15
 }
 
 // Returns the series's first term, divided by the factor that all its terms share.
 pub inline fn Ledger.first_term(self) -> Exponents {
+  proved require @is_sound()
+  claim result.is_complete() and every prime: Int { result.of(prime) == -@least(prime) }
+
   var first = Exponents { size: max(1, rows_for(@largest)) }
   for lane in 0..32 { first.rows[0][lane] = 0 -% @least_first_row[lane] }
   for at in 1..first.size {
+    invariant every row in 0..row_count {
+      every lane in 0..32 {
+        first.rows[row][lane] == if row < at { -@least_at(32 * row + lane) } else { 0 }
+      }
+    }
+
     least = @least_later[32 * at..32 * at + 32]
     for lane in 0..32 { first.rows[at][lane] = 0 -% least[lane] }
   }
 
+  prove every place in 32 * first.size..32 * row_count { @least_at(place) == 0 } by {
+    number_is_in_tables(@largest)
+    primes_rise(prime_counts[@largest], place)
+  }
+
+  prove every place in 0..32 * row_count { first.rows[place / 32][place % 32] == -@least_at(place) }
   first
 }
 
@@ -553,4 +645,81 @@ spec fn Exponents.are_whole(self) -> Bool {
   every row in 0..row_count {
     every lane in 0..32 { @rows[row][lane] >= 0 }
   }
+}
+
+// Where a prime is among `primes`, or -1 if it isn't small.
+spec fn place_of(prime: Int) -> Int {
+  if 0 <= prime < number_limit { prime_counts[prime] - 1 } else { -1 }
+}
+
+spec fn is_place(place: Int) -> Bool { 0 <= place < 32 * row_count }
+
+// A prime's exponent.
+pub spec fn Exponents.of(self, prime: Int) -> Int {
+  place = place_of(prime)
+  if is_place(place) { @rows[place / 32][place % 32] } else { 0 }
+}
+
+// Every exponent that isn't 0 is of a small prime, in one of the first `size` rows.
+pub spec fn Exponents.is_complete(self) -> Bool {
+  every place in 0..32 * row_count {
+    @rows[place / 32][place % 32] == 0 or place < 32 * @size and primes[place] < number_limit
+  }
+}
+
+spec fn Exponents.has_divided(self, dividend: [Span], quotient: [Span], places: Int) -> Bool {
+  every prime: Int {
+    if is_prime(prime) and @is_complete() {
+      spans.exponent_in(quotient, prime)
+        == spans.exponent_in(dividend, prime)
+          - if place_of(prime) < places { @of(prime) } else { 0 }
+    }
+  }
+}
+
+// A prime's exponent in the latest term, and its least in any, where it's 0 in the first.
+pub spec fn Ledger.now(self, prime: Int) -> Int { @now_at(place_of(prime)) }
+pub spec fn Ledger.least(self, prime: Int) -> Int { @least_at(place_of(prime)) }
+
+spec fn Ledger.now_at(self, place: Int) -> Int {
+  if not is_place(place) { 0 } else if place < 32 { @first_row[place] } else { @later[place] }
+}
+
+spec fn Ledger.least_at(self, place: Int) -> Int {
+  if not is_place(place) {
+    0
+  } else if place < 32 {
+    @least_first_row[place]
+  } else {
+    @least_later[place]
+  }
+}
+
+pub spec fn Ledger.is_sound(self) -> Bool {
+  0 <= @largest < number_limit
+    and 0 <= 11 * @factor_count < 1 << 15
+    and every place in 0..32 * row_count { @is_sound_at(place) }
+}
+
+spec fn Ledger.is_sound_at(self, place: Int) -> Bool {
+  require is_place(place)
+
+  -11 * @factor_count <= @least_at(place) <= min(0, @now_at(place))
+    and @now_at(place) <= 11 * @factor_count
+    and (primes[place] <= @largest or @now_at(place) == 0 and @least_at(place) == 0)
+}
+
+spec fn count_in(step: [Factor]) -> Int { step.sum(factor => factor.power.abs()) }
+
+spec fn has_later_prime(step: [Factor], place: Int) -> Bool {
+  any factor in step {
+    first_later_prime <= factor.number < number_limit and later_primes[factor.number] == place
+  }
+}
+
+// A step has been added to the exponent at this place, modulo 2^16.
+spec fn is_moved(was: Int, now: Int, step: [Factor], place: Int) -> Bool {
+  require is_place(place)
+
+  (now - was - steps.exponent_in(step, primes[place])) % (1 << 16) == 0
 }

@@ -13,17 +13,29 @@ import ./spans { Product, Span }
 import ./splitting
 import ./steps { Factor, Term, Trail }
 import ./tally { FactorTable, Tally }
+import ./valuation { is_prime }
 import ./walk
 
 // Returns the shared factor and the rest, unless the steps aren't small, or the rest may be too
 // long for `max_bits` or for a walk.
 pub simd fn add_short(terms: [Term], max_bits: Int) -> (Product, Integer)? {
   require not terms.is_empty()
+  claim if result is some((shared_factor, _)) { is_all_that_is_shared(shared_factor, terms) }
 
   var ledger = Ledger.new(), trail = Trail.new(terms.size), factors = List<Factor>()
   factors.reserve(16)
   trail.push([], terms[0].is_negative)
   for at in 1..terms.size {
+    invariant ledger.is_sound()
+    invariant every prime: Int {
+      if is_prime(prime) {
+        terms[0].magnitude.exponent(prime) + ledger.now(prime)
+            == terms[at - 1].magnitude.exponent(prime)
+          and terms[0].magnitude.exponent(prime) + ledger.least(prime)
+            == steps.least_exponent(terms[..at], prime)
+      }
+    }
+
     if not steps.find(terms[at - 1].magnitude.spans(), terms[at].magnitude.spans(), edit factors) {
       return none
     }
@@ -39,10 +51,7 @@ pub simd fn add_short(terms: [Term], max_bits: Int) -> (Product, Integer)? {
 
   var removed = List<Span>()
   removed.reserve_exact(terms[0].magnitude.spans().size + 32 * first.size)
-  first.each_power((prime, exponent) => {
-    removed.push(Span { after: prime - 1, last: prime, power: -exponent })
-  })
-
+  first.divide(edit removed)
   shared_factor = try terms[0].magnitude.times_primes(removed)
   rest = walk.total(trail.moves, first.limbs(0, first_bits), first.twos(), bits.ceil_div(64))
   (shared_factor, rest)
@@ -132,4 +141,11 @@ fn count(terms: [Term], table: FactorTable) -> Tally {
   }
 
   counts
+}
+
+// Each prime has the least exponent that it has in any term.
+pub spec fn is_all_that_is_shared(factor: Product, terms: [Term]) -> Bool {
+  every prime: Int {
+    if is_prime(prime) { factor.exponent(prime) == steps.least_exponent(terms, prime) }
+  }
 }

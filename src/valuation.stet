@@ -80,6 +80,36 @@ pub proof fn run_has_few_factors(after: Int, last: Int, prime: Int, bits: Int) {
   prove 2 * (last / prime - after / prime) <= last - after + 1
 }
 
+pub proof fn number_has_few_factors(n: Int, prime: Int, most: Int) {
+  require most >= 0, n < 2 << most
+  decreases most
+  claim factors_in(n, prime) <= most
+
+  if n < 1 or prime < 2 or n % prime != 0 { return }
+  prove 2 * (n / prime) <= n and n >= 2
+  number_has_few_factors(n / prime, prime, most - 1)
+}
+
+pub proof fn large_prime_divides_once(n: Int, prime: Int) {
+  require prime >= 2, 1 <= n < prime * prime
+  claim factors_in(n, prime) == if n % prime == 0 { 1 } else { 0 }
+
+  if n % prime == 0 {
+    prove 1 <= n / prime < prime and factors_in(n / prime, prime) == 0
+  }
+}
+
+pub proof fn prime_is_its_only_factor(n: Int, prime: Int) {
+  require is_prime(n), prime >= 2
+  claim factors_in(n, prime) == if n == prime { 1 } else { 0 }
+
+  if prime < n {
+    prove n % prime != 0 by { unfold is_prime(n) }
+  }
+
+  if prime == n { prove factors_in(1, prime) == 0 }
+}
+
 // The rest shows that those counts are the exponents of the real products.
 
 pub spec fn factorial(n: Int) -> Int {

@@ -26,7 +26,8 @@ spec fn has_places(count: Int) -> Bool {
   every place in 0..count { is_listed(place) }
 }
 
-// `prime_counts` says where n comes among the primes, which have it if it's a prime.
+// `prime_counts` says where n comes among the primes, which have it if it's a prime, and what
+// `later_primes` gives divides it.
 spec fn is_counted(n: Int) -> Bool {
   opaque
 
@@ -36,7 +37,9 @@ spec fn is_counted(n: Int) -> Bool {
   count < 32 * row_count
     and n < primes[count]
     and (count == 0 or primes[count - 1] <= n)
-    and if is_prime(n) { count > 0 and primes[count - 1] == n }
+    and (if is_prime(n) { count > 0 and primes[count - 1] == n })
+    and later_primes[n] < 32 * row_count
+    and (later_primes[n] < 32 or n % max(1, primes[later_primes[n]]) == 0)
 }
 
 spec fn has_first_row(n: Int) -> Bool {
@@ -57,6 +60,8 @@ fn check_numbers() -> Bool {
     if count >= 32 * row_count or primes[count] <= n { return false }
     below = if count == 0 { 0 } else { Int(primes[count - 1]) }
     if below > n or passes_trial_division(n) and below != n { return false }
+    later = later_primes[n]
+    if later >= 32 * row_count or later >= 32 and n % max(1, primes[later]) != 0 { return false }
     for lane in 0..32 {
       if first_rows[n][lane] != runs.exponent_in_factorial(n, primes[lane]) { return false }
     }
@@ -77,8 +82,30 @@ spec fn is_listed(place: Int) -> Bool {
   excess = by.multipliers[place % 32] * prime - (1 << (16 + by.shift))
   is_prime(prime)
     and (place == 0 or primes[place - 1] < prime)
+    and (place < 32 or has_multiples(place, (number_limit - 1) / max(1, prime)))
     and (place < 32
       or prime >= 64 and 0 <= excess and excess * number_limit <= 1 << (16 + by.shift))
+}
+
+spec fn has_multiples(place: Int, last: Int) -> Bool {
+  opaque
+
+  require 0 <= place < 32 * row_count
+
+  every k in 1..=last { later_primes.get(k * primes[place]) == some(u16(place)) }
+}
+
+fn check_multiples(place: Int, last: Int) -> Bool {
+  require 0 <= place < 32 * row_count
+  claim if result { has_multiples(place, last) }
+
+  for k in 1..last + 1 {
+    invariant has_multiples(place, k - 1)
+
+    if later_primes.get(k * primes[place]) != u16(place) { return false }
+  }
+
+  true
 }
 
 fn check_places() -> Bool {
@@ -89,6 +116,7 @@ fn check_places() -> Bool {
 
     prime = Int(primes[place])
     if not passes_trial_division(prime) or place > 0 and primes[place - 1] >= prime { return false }
+    if place >= 32 and not check_multiples(place, (number_limit - 1) / prime) { return false }
     by = divisors[place / 32]
     scale = 1 << (16 + by.shift)
     excess = by.multipliers[place % 32] * prime - scale
@@ -232,6 +260,144 @@ proof fn lanes_decide_wholeness(exponents: Exponents, product: [Span], largest: 
       every lane in 0..32 { exponents.rows[row][lane] >= 0 }
     } by {
       place_is_in_tables(32 * row + lane)
+    }
+  }
+}
+
+// Each small prime has one place.
+proof fn place_is_found(place: Int, prime: Int) {
+  require 0 <= place < 32 * row_count, is_prime(prime)
+  claim (primes[place] == prime and prime < number_limit) == (place_of(prime) == place)
+
+  if prime >= number_limit { return }
+  number_is_in_tables(prime)
+  primes_rise(min(place, place_of(prime)), max(place, place_of(prime)))
+}
+
+proof fn prime_has_place(prime: Int) {
+  require is_prime(prime), prime < number_limit
+  claim 0 <= place_of(prime) < 32 * row_count and primes[place_of(prime)] == prime
+
+  number_is_in_tables(prime)
+}
+
+proof fn later_prime_is_found(n: Int, place: Int) {
+  require 1 <= n < number_limit, 32 <= place < 32 * row_count
+  claim factors_in(n, primes[place])
+    == if n >= first_later_prime and later_primes[n] == place { 1 } else { 0 }
+
+  prime = Int(primes[place])
+  number_is_in_tables(n)
+  place_is_in_tables(place)
+  primes_rise(32, place)
+  valuation.large_prime_divides_once(n, prime)
+  if n % prime == 0 {
+    prove 1 <= n / prime <= (number_limit - 1) / prime and n / prime * prime == n
+    prove later_primes.get(n / prime * primes[place]) == some(u16(place)) by {
+      unfold has_multiples(place, (number_limit - 1) / prime)
+    }
+  }
+}
+
+proof fn step_is_within_count(step: [Factor], prime: Int) {
+  require every factor in step { factor.number < number_limit }
+  claim steps.exponent_in(step, prime).abs() <= 11 * count_in(step)
+
+  factor = step.last() else return
+  step_is_within_count(step[..step.size - 1], prime)
+  valuation.number_has_few_factors(factor.number, prime, 11)
+  prove (factor.power * factors_in(factor.number, prime)).abs() <= 11 * factor.power.abs()
+}
+
+proof fn step_lacks_prime(step: [Factor], prime: Int) {
+  claim if every factor in step { factors_in(factor.number, prime) == 0 } {
+    steps.exponent_in(step, prime) == 0
+  }
+
+  claim if every factor in step { factor.number < prime } { steps.exponent_in(step, prime) == 0 }
+
+  if step.size > 0 { step_lacks_prime(step[..step.size - 1], prime) }
+}
+
+proof fn lowest_bit_is_cleared(mask: u32) {
+  require mask != 0
+
+  spec lowest = mask.trailing_zeros()
+  claim lowest < 32 and has_bit32(mask, lowest)
+  claim every k in 0..32 { k >= lowest or not has_bit32(mask, k) }
+  claim every k in 0..32 {
+    has_bit32(mask & (mask -% 1), k) == (k > lowest and has_bit32(mask, k))
+  }
+}
+
+proof fn factor_is_taken(first: Int, was: Int, now: Int, step: [Factor], at: Int, place: Int) {
+  require 0 <= at < step.size, is_place(place), is_moved(first, was, step[..at], place)
+  require (now - was - step[at].power * factors_in(step[at].number, primes[place])) % (1 << 16) == 0
+  claim is_moved(first, now, step[..at + 1], place)
+}
+
+// What `Ledger.record` has done, modulo 2^16.
+spec fn has_step(was: Ledger, now: Ledger, step: [Factor]) -> Bool {
+  was.largest <= now.largest < number_limit
+    and now.factor_count == was.factor_count + count_in(step)
+    and (every factor in step { 1 <= factor.number <= now.largest })
+    and every place in 0..32 * row_count {
+      is_moved(was.now_at(place), now.now_at(place), step, place)
+        and now.least_at(place)
+          == if place < 32 or has_later_prime(step, place) {
+            min(was.least_at(place), now.now_at(place))
+          } else {
+            was.least_at(place)
+          }
+    }
+}
+
+proof fn step_is_recorded(was: Ledger, now: Ledger, step: [Factor]) {
+  require was.is_sound(), has_step(was, now, step), 11 * now.factor_count < 1 << 15
+  claim now.is_sound()
+  claim every prime: Int {
+    if is_prime(prime) {
+      now.now(prime) == was.now(prime) + steps.exponent_in(step, prime)
+        and now.least(prime) == min(was.least(prime), now.now(prime))
+    }
+  }
+
+  prove count_in(step) >= 0
+  prove every place in 0..32 * row_count { now.is_sound_at(place) } by {
+    place_is_recorded(was, now, step, place)
+  }
+
+  prove every prime: Int {
+    if is_prime(prime) {
+      now.now(prime) == was.now(prime) + steps.exponent_in(step, prime)
+        and now.least(prime) == min(was.least(prime), now.now(prime))
+    }
+  } by {
+    if prime < number_limit {
+      prime_has_place(prime)
+      place_is_recorded(was, now, step, place_of(prime))
+    } else {
+      step_lacks_prime(step, prime)
+    }
+  }
+}
+
+proof fn place_is_recorded(was: Ledger, now: Ledger, step: [Factor], place: Int) {
+  require is_place(place),
+    was.is_sound_at(place),
+    has_step(was, now, step),
+    11 * now.factor_count < 1 << 15
+  claim now.now_at(place) == was.now_at(place) + steps.exponent_in(step, primes[place])
+  claim now.least_at(place) == min(was.least_at(place), now.now_at(place))
+  claim now.is_sound_at(place)
+
+  step_is_within_count(step, primes[place])
+  step_lacks_prime(step, primes[place])
+  prove is_moved(was.now_at(place), now.now_at(place), step, place)
+  prove now.now_at(place) == was.now_at(place) + steps.exponent_in(step, primes[place])
+  if place >= 32 and not has_later_prime(step, place) {
+    prove every factor in step { factors_in(factor.number, primes[place]) == 0 } by {
+      later_prime_is_found(factor.number, place)
     }
   }
 }
