@@ -66,6 +66,6 @@ pub fn as_factorials(powers: [PrimePower]) -> List<Factorial> {
   factorials
 }
 
-spec fn exponent_of(powers: [PrimePower], prime: Int) -> Int {
+pub spec fn exponent_of(powers: [PrimePower], prime: Int) -> Int {
   powers.sum(power => if power.prime == prime { power.exponent } else { 0 })
 }

@@ -1,4 +1,4 @@
-// What the package's claims mean by a prime, and by its exponent. None of this is compiled.
+// What the package's claims mean by a prime, and by its exponent. None of this runs in a program.
 
 pub spec fn is_prime(n: Int) -> Bool {
   opaque
@@ -6,6 +6,48 @@ pub spec fn is_prime(n: Int) -> Bool {
   claim if result { n >= 2 }
 
   n >= 2 and every divisor in 2..n { n % divisor != 0 }
+}
+
+// The primes above `after`, up to and including `last`, in rising order.
+pub spec fn primes_in(after: Int, last: Int) -> [Int] {
+  decreases max(last - after, 0)
+  claim every prime in result { after < prime <= last and is_prime(prime) }
+  claim every n in after + 1..=last {
+    if is_prime(n) { result.has(n) }
+  }
+
+  claim every j in 0..result.size {
+    every i in 0..j { result[i] < result[j] }
+  }
+
+  if last <= after { return [] }
+  if is_prime(last) { primes_in(after, last - 1) + [last] } else { primes_in(after, last - 1) }
+}
+
+// The build checks its tables with these two.
+pub fn passes_trial_division(n: Int) -> Bool {
+  claim result == is_prime(n)
+
+  for divisor in 2..n {
+    invariant every earlier in 2..divisor { n % earlier != 0 }
+
+    if n % divisor == 0 { return false }
+  }
+
+  n >= 2
+}
+
+pub fn primes_by_trial_division(last: Size) -> List<Int> {
+  claim result == primes_in(0, last)
+
+  var primes = List<Int>()
+  for n in 1..last + 1 {
+    invariant primes == primes_in(0, n - 1)
+
+    if passes_trial_division(n) { primes.push(n) }
+  }
+
+  primes
 }
 
 // How many times a prime divides n.
@@ -110,6 +152,39 @@ pub proof fn prime_is_its_only_factor(n: Int, prime: Int) {
   if prime == n { prove factors_in(1, prime) == 0 }
 }
 
+pub proof fn primes_join(after: Int, middle: Int, last: Int) {
+  require after <= middle <= last
+  decreases last - middle
+  claim primes_in(after, middle) + primes_in(middle, last) == primes_in(after, last)
+
+  if middle < last { primes_join(after, middle, last - 1) }
+}
+
+pub spec fn least_divisor(n: Int, from: Int) -> Int {
+  require 2 <= from <= n
+  decreases n - from
+  claim from <= result <= n and n % result == 0
+  claim every divisor in from..result { n % divisor != 0 }
+
+  if n % from == 0 { from } else { least_divisor(n, from + 1) }
+}
+
+pub proof fn composite_has_small_prime(n: Int) {
+  require n >= 2, not is_prime(n)
+
+  spec prime = least_divisor(n, 2)
+  claim is_prime(prime) and prime * prime <= n and n % prime == 0
+
+  prove prime < n by { unfold is_prime(n) }
+  multiple_is_divided(prime, n / prime, n)
+  prove n / prime >= prime
+  prove every divisor in 2..prime { prime % divisor != 0 } by {
+    if prime % divisor == 0 {
+      multiple_is_divided(n / prime * (prime / divisor), divisor, n)
+    }
+  }
+}
+
 // The rest shows that those counts are the exponents of the real products.
 
 pub spec fn factorial(n: Int) -> Int {
@@ -153,7 +228,7 @@ pub proof fn factors_in_product(a: Int, b: Int, prime: Int) {
   }
 }
 
-proof fn euclids_lemma(a: Int, b: Int, prime: Int) {
+pub proof fn euclids_lemma(a: Int, b: Int, prime: Int) {
   require 1 <= a < prime, b >= 1, is_prime(prime), a * b % prime == 0
   decreases a
   claim b % prime == 0

@@ -59,7 +59,7 @@ fn check_numbers() -> Bool {
     count = Int(prime_counts[n])
     if count >= 32 * row_count or primes[count] <= n { return false }
     below = if count == 0 { 0 } else { Int(primes[count - 1]) }
-    if below > n or passes_trial_division(n) and below != n { return false }
+    if below > n or valuation.passes_trial_division(n) and below != n { return false }
     later = later_primes[n]
     if later >= 32 * row_count or later >= 32 and n % max(1, primes[later]) != 0 { return false }
     for lane in 0..32 {
@@ -115,7 +115,10 @@ fn check_places() -> Bool {
     invariant has_places(place)
 
     prime = Int(primes[place])
-    if not passes_trial_division(prime) or place > 0 and primes[place - 1] >= prime { return false }
+    if not valuation.passes_trial_division(prime) or place > 0 and primes[place - 1] >= prime {
+      return false
+    }
+
     if place >= 32 and not check_multiples(place, (number_limit - 1) / prime) { return false }
     by = divisors[place / 32]
     scale = 1 << (16 + by.shift)
@@ -124,18 +127,6 @@ fn check_places() -> Bool {
   }
 
   true
-}
-
-fn passes_trial_division(n: Int) -> Bool {
-  claim result == is_prime(n)
-
-  for divisor in 2..n {
-    invariant every earlier in 2..divisor { n % earlier != 0 }
-
-    if n % divisor == 0 { return false }
-  }
-
-  n >= 2
 }
 
 proof fn number_is_in_tables(n: Int) {
