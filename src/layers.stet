@@ -1,11 +1,19 @@
 // Multiplies out layers of words, where the product of layer k is raised to the power 2^k.
 
 import parallel
+import ./checksum { Checksum }
 import ./multiply { Space }
 import ./tree { Tree }
 
 // Returns the layers' value times 2^twos. It may have zeros at the top.
 pub fn product(take layers: List<List<u64>>, twos: i128) -> List<u64> {
+  claim checksum.confirm called
+
+  var expected = Checksum.of(1)
+  for layer in reverse layers {
+    expected = expected.times(expected).times(checksum.of_product(layer))
+  }
+
   layers.grow_to(1, [])
 
   // If the upper layers are slight, repeating their words costs less than one more long product.
@@ -37,6 +45,7 @@ pub fn product(take layers: List<List<u64>>, twos: i128) -> List<u64> {
       multiply.square_times(edit space, number, factor, if products.is_empty() { shift } else { 0 })
   }
 
+  checksum.confirm(checksum.of_limbs(number), expected.shifted(twos))
   number
 }
 

@@ -2,6 +2,7 @@
 
 import big { Nat }
 import parallel
+import ./checksum
 import ./convolution { Shape }
 import ./digits
 import ./fourier { Multiplier }
@@ -19,7 +20,19 @@ const most_fourier_limbs = fourier.max_limbs * 2 / 3
 // A product of up to this many has narrow digits that fit in the longest convolution.
 const most_narrow_limbs = (convolution.max_limbs / 8 - 2) * 7
 
-pub fn product(a: Nat, b: Nat) -> Nat { limbs.trimmed(of_limbs(a.limbs, b.limbs)) }
+pub fn product(a: Nat, b: Nat) -> Nat {
+  claim min(a.limbs.size, b.limbs.size) < least_short_limbs or checksum.confirm called
+
+  total = of_limbs(a.limbs, b.limbs)
+  if min(a.limbs.size, b.limbs.size) >= least_short_limbs {
+    checksum.confirm(
+      checksum.of_limbs(total),
+      checksum.of_limbs(a.limbs).times(checksum.of_limbs(b.limbs)),
+    )
+  }
+
+  limbs.trimmed(total)
+}
 
 // New memory is slow to touch, so a run of long products shares one space to work in. It may hold
 // anything, and a product that finds it too small uses memory of its own.

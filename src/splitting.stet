@@ -5,6 +5,7 @@
 
 import big { Integer }
 import parallel
+import ./checksum { Checksum }
 import ./fourier { Multiplier }
 import ./limbs
 import ./multiply
@@ -25,6 +26,8 @@ type Branch { up: List<u64>, down: List<u64>, total: List<u64>, is_negative: Boo
 
 // This takes the same as `walk.total`, with the moves in several parts.
 pub fn total(parts: [[Move]], odd_part: [u64], twos: Int, size: Int) -> Integer {
+  claim checksum.confirm called
+
   // One more limb holds the sign.
   width = size + 1
   whole = task_of(leaves_of(parts, twos), width, false)
@@ -36,7 +39,38 @@ pub fn total(parts: [[Move]], odd_part: [u64], twos: Int, size: Int) -> Integer 
   var sum = shifted(low_product(scaled, inverse, width), whole.twos, width)
   is_wrapped = sum[width - 1] >> 63 == 1
   if is_wrapped { limbs.negate(edit sum) }
-  Integer.from_sign_and_magnitude(is_wrapped != whole.is_negative, limbs.trimmed(sum))
+  found = Integer.from_sign_and_magnitude(is_wrapped != whole.is_negative, limbs.trimmed(sum))
+  confirm(found, parts, checksum.of_limbs(odd_part).shifted(twos))
+  found
+}
+
+// Some moves multiply a term by `up / down`, and reach terms that add up to it times
+// `total / down`.
+data Checksums { up: Checksum, down: Checksum, total: Checksum }
+
+// Checks a total against the moves from its first term. That would also catch one that didn't fit.
+fn confirm(found: Integer, parts: [[Move]], first: Checksum) {
+  var term = first, expected = Checksum.of(0), down = Checksum.of(1)
+  for part in parallel.map(parts, checksums_of) {
+    expected = expected.times(part.down).plus(term.times(part.total))
+    (term, down) = (term.times(part.up), down.times(part.down))
+  }
+
+  magnitude = checksum.of_limbs(found.magnitude.limbs).times(down)
+  checksum.confirm(if found.negative { magnitude.negated() } else { magnitude }, expected)
+}
+
+fn checksums_of(moves: [Move]) -> Checksums {
+  var up = Checksum.of(1), down = Checksum.of(1), sum = Checksum.of(0)
+  for move in moves {
+    (up_word, down_word, _) = words_of(move)
+    (up, down, sum) = (up.scaled(up_word), down.scaled(down_word), sum.scaled(down_word))
+    if move.sign != 0 {
+      sum = sum.plus(if move.sign < 0 { up.negated() } else { up })
+    }
+  }
+
+  Checksums { up, down, total: sum }
 }
 
 // Returns a move's two words, with its factors of 2 put back, and the bits of the larger.
