@@ -1,3 +1,5 @@
+import random
+import ../tests/extremes
 import ../tests/plain
 
 test "every quotient is exact" {
@@ -51,4 +53,46 @@ test "fractions are those of direct division" (n: Number, k: u8, m: u8) {
   (above, below) = (value.numerator.magnitude, value.denominator.magnitude)
   expect expand_fraction(product, Int.max_value()) == (above, below)
   expect expand_fraction(product, max(above.bit_length(), below.bit_length()) - 1) is none
+}
+
+// The largest word that `float_words` can make, and the largest remainder.
+const largest_factor = F64(max(Int(primes[primes.size - 1]).pow(4), Int(float_modulus_limit)))
+
+test "rounding can't take a remainder in floats beyond 0.6 times its modulus" {
+  // The product, the reciprocal and the quotient are each rounded once, by up to 2^-53.
+  expect 0.5 + 3.0 * 0.6 * largest_factor / F64(1 << 53) < 0.6
+}
+
+test "nor does it, from the largest remainders and words" (seed: u64, near: u16, bits: u8) {
+  var rng = random.new(seed)
+  modulus = max(2, (Int(float_modulus_limit) >> (bits % 48)) - 1 - near)
+  field = Field { prime: F64(modulus), reciprocal: 1.0 / F64(modulus) }
+  most = modulus * 3 / 5
+  var a = [0.0; 8], b = [0.0; 8], expected = [0.0; 8]
+  for lane in 0..8 {
+    x = (most - rng.below(most / 1000 + 1)) * (1 - 2 * rng.below(2))
+    y = largest_factor.to_int_clamped(0, 1 << 53) - rng.below(1 << 30)
+    (a[lane], b[lane]) = (F64(x), F64(y))
+    expected[lane] = F64(Int(i128(x) * y % modulus).floor_mod(modulus))
+  }
+
+  found = field.times(a, b)
+  expect extremes.are_within([found], field, 0.6)
+  expect field.least(found) == expected
+}
+
+test "remainders of the largest small primes, modulo the largest numbers for floats" (
+  near: u16,
+  power: u8,
+) {
+  (after, last) = (number_limit - 600, number_limit - 1)
+  product = [Span { after, last, power: 1 + Int(power) % 40 }]
+  for modulus in [float_modulus_limit - 1 - near, float_modulus_limit + near] {
+    var expected: i128 = 1
+    for _ in 0..product[0].power {
+      for n in after + 1..=last { expected = expected * n % modulus }
+    }
+
+    expect remainder(product, modulus) == u64(expected)
+  }
 }

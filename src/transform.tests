@@ -1,4 +1,5 @@
 import random
+import ../tests/extremes
 
 // Values are drawn from all that splitting allows.
 fn any_values(edit rng: random.Rng, size: Int, field: Field) -> List<Row> {
@@ -56,5 +57,35 @@ test "any block's roots are those of its halves squared, and joining has their i
     squares = field.reduced(field.times(roots, roots))
     expect squares[1..7] == [roots[0], -roots[0], roots[1], -roots[1], roots[2], -roots[2]]
     expect ring.splitting.turns_of(field, 2 * block).roots[0] == roots[1]
+  }
+}
+
+fn Ring.turned(self, take values: List<Row>, block: Int, direction: Direction) -> List<Row> {
+  // A leaf of one group has no pass of its own, so that size is for the general pass.
+  if values.size == group_size {
+    @pass(edit values, block, direction)
+  } else if direction == :split {
+    split_leaf(@field, edit values, @splitting.turns_of(@field, block))
+  } else {
+    join_leaf(@field, edit values, @joining.turns_of(@field, block))
+  }
+
+  values
+}
+
+test "each pass is exact, and stays within its bound, from values at that bound" (
+  seed: u64,
+  block: Block,
+) {
+  var rng = random.new(seed)
+  ring = rings[rng.below(3)]
+  for (direction, limit) in [(Direction.split, 4.2), (:join, 1.6)] {
+    for groups in [1, 2, 4, 8] {
+      values = extremes.rows(edit rng, groups * group_size, ring.field, limit)
+      found = ring.turned(values, block, direction)
+      expected = ring.turned(extremes.least(values, ring.field), block, direction)
+      expect extremes.are_within(found, ring.field, limit)
+      expect extremes.least(found, ring.field) == extremes.least(expected, ring.field)
+    }
   }
 }
