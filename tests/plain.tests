@@ -15,6 +15,21 @@ pub fn primes_between(after: Int, last: Int) -> List<Int> {
   List.filled_by(last - after, i => after + 1 + i).filter(is_prime)
 }
 
+pub fn prime_factors(n: Int) -> List<Int> {
+  var primes = List<Int>(), rest = n, divisor = 2
+  while divisor * divisor <= rest {
+    if rest % divisor == 0 {
+      primes.push(divisor)
+      rest /= divisor
+    } else {
+      divisor += 1
+    }
+  }
+
+  if rest > 1 { primes.push(rest) }
+  primes
+}
+
 // A fraction in lowest terms, whose denominator is positive.
 pub data Value { numerator: Integer, denominator: Integer }
 
