@@ -1,0 +1,78 @@
+// Checks answers against direct multiplication modulo a prime, which any wrong digit is all but
+// sure to change. It uses none of the package's arithmetic, nor the prime of its checksums.
+
+import big { Integer }
+import factorials { Formula, binomial, factorial }
+import parallel
+
+pub const no_limit = Int.max_value()
+pub const prime = 9_223_372_036_854_775_783
+
+pub data Mismatch { name: Text }
+
+pub fn times(a: Int, b: Int) -> Int { Int(i128(a) * b % prime) }
+pub fn plus(a: Int, b: Int) -> Int { Int((i128(a) + b) % prime) }
+
+// Multiplies the numbers above `after`, up to and including `last`.
+pub fn range_product(after: Int, last: Int) -> Int {
+  part_size = 1 << 20
+  parts = parallel.filled_by((last - after).ceil_div(part_size), part => {
+    start = after + part * part_size
+    var product = 1
+    for n in start..min(start + part_size, last) { product = times(product, n + 1) }
+    product
+  })
+
+  var product = 1
+  for part in parts { product = times(product, part) }
+  product
+}
+
+pub fn residue(n: Integer) -> Int {
+  var total = 0
+  for limb in reverse n.magnitude.limbs { total = Int(((i128(total) << 64) + limb) % prime) }
+  if n.negative { prime - total } else { total }
+}
+
+pub fn check(name: Str, is_right: Bool) {
+  if not is_right { fail Mismatch { name } }
+  Console.print("ok: {name}")
+}
+
+pub fn check_factorial(n: Int) { check_formula("{n}!", factorial(n), range_product(0, n), 1) }
+
+pub fn check_binomial(n: Int, k: Int) {
+  check_formula("C({n}, {k})", binomial(n, k), range_product(n - k, n), range_product(0, k))
+}
+
+// Checks a formula whose value is `above / below`, modulo the prime.
+fn check_formula(name: Str, formula: Formula, above: Int, below: Int) {
+  value = formula.expand(no_limit)
+  check("{name} expands", times(residue(value), below) == above)
+  check("{name} has the same remainder", formula.remainder(prime) == residue(value))
+  check("{name} is refused one bit short", is_refused(formula, value.magnitude.bit_length() - 1))
+  check("{name} is accepted at its size", formula.expand(value.magnitude.bit_length()) == value)
+}
+
+fn is_refused(formula: Formula, max_bits: Int) -> Bool {
+  _ = formula.expand(max_bits) catch :too_large(_) { return true }
+  false
+}
+
+// The sum of C(n, k)^3 for each k.
+pub fn check_cubes(n: Int) {
+  // Both the term and the total are kept times k!^3.
+  var term = 1, total = 1
+  for k in 1..=n {
+    term = times(term, cubed(n - k + 1))
+    total = plus(times(total, cubed(k)), term)
+  }
+
+  cubes = factorials.sum(List.filled_by(n + 1, k => binomial(n, k).pow(3)), no_limit)
+  check(
+    "the cubes of C({n}, k)",
+    times(residue(cubes.expand(no_limit)), cubed(range_product(0, n))) == total,
+  )
+}
+
+fn cubed(n: Int) -> Int { times(n, times(n, n)) }
