@@ -50,7 +50,7 @@ proof fn even_powers(a: Int, n: Int) {
   even_powers(a, n - 1)
 }
 
-proof fn powers_of_remainder(a: Int, n: Int, m: Int) {
+pub proof fn powers_of_remainder(a: Int, n: Int, m: Int) {
   require a >= 0, n >= 0, m > 0
   claim big.power(a, n) >= 0 and big.power(a % m, n) >= 0
   claim big.power(a % m, n) % m == big.power(a, n) % m

@@ -9,6 +9,7 @@ import ./layers
 import ./limbs
 import ./memory
 import ./powers { PrimePower }
+import ./valuation
 
 pub type Packed {
   // The exponent of 2, which takes only a shift.
@@ -149,12 +150,5 @@ pub spec fn value_of_layers(all: [List<u64>]) -> Int {
 
   if all.size == 0 { return 1 }
   upper = value_of_layers(all[1..])
-  upper * upper * product_of(all[0])
-}
-
-pub spec fn product_of(words: [u64]) -> Int {
-  claim result >= 0
-
-  last = words.last() else return 1
-  product_of(words[..words.size - 1]) * last
+  upper * upper * valuation.product_of_words(all[0])
 }

@@ -6,6 +6,7 @@
 import big { Nat }
 import ./packed { Packed }
 import ./runs { Run }
+import ./valuation
 
 // How far a float here may be from the truth, as a share of the sizes of the terms that were added
 // to make it. Each addition loses at most 2^-53 of that, so this allows for billions of them.
@@ -122,14 +123,14 @@ fn rounded_bits(number: Packed, factor: Nat, precision: Int, direction: Directio
     bound = round(bound.digits.mul(bound.digits), 2 * bound.shift, precision, direction)
     for at, word in layer {
       invariant if is_positive {
-        bound.is_for(upper * upper * packed.product_of(layer[..at]), direction)
+        bound.is_for(upper * upper * valuation.product_of_words(layer[..at]), direction)
       }
 
       proof if is_positive {
         bounds_multiply(
           bound.digits.value(),
           bound.shift,
-          upper * upper * packed.product_of(layer[..at]),
+          upper * upper * valuation.product_of_words(layer[..at]),
           word,
           0,
           word,

@@ -24,6 +24,18 @@ pub spec fn primes_in(after: Int, last: Int) -> [Int] {
   if is_prime(last) { primes_in(after, last - 1) + [last] } else { primes_in(after, last - 1) }
 }
 
+pub spec fn product_of(numbers: [Int]) -> Int {
+  last = numbers.last() else return 1
+  product_of(numbers[..numbers.size - 1]) * last
+}
+
+pub spec fn product_of_words(words: [u64]) -> Int {
+  claim result >= 0
+
+  last = words.last() else return 1
+  product_of_words(words[..words.size - 1]) * last
+}
+
 // The build checks its tables with these two.
 pub fn passes_trial_division(n: Int) -> Bool {
   claim result == is_prime(n)

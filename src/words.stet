@@ -1,11 +1,16 @@
 // Tests and factors numbers that fit in one machine word.
 
+import big { is_congruent }
+import ./valuation
+
 // Arithmetic modulo an odd number, with no divisions. A value x is held as x * 2^64, modulo
 // `modulus`, which is called its Montgomery form.
-pub type Montgomery { modulus: u64, inverse: u64, one: u64 }
+pub type Montgomery { pub readonly modulus: u64, inverse: u64, one: u64 }
+  claim @modulus * @inverse % (1 << 64) == 1
 
 pub fn Montgomery.new(odd: Int) -> Montgomery {
   require odd > 1, odd % 2 == 1
+  claim result.modulus == odd
 
   modulus = u64(odd)
   Montgomery { modulus, inverse: inverse(modulus), one: u64(1).div_wide(0, modulus).1 }
@@ -13,9 +18,18 @@ pub fn Montgomery.new(odd: Int) -> Montgomery {
 
 // Returns the inverse of an odd number, modulo 2^64.
 pub inline fn inverse(odd: u64) -> u64 {
+  claim if odd % 2 == 1 { odd * result % (1 << 64) == 1 }
+
   // The first guess is right in its low 5 bits, and each step doubles those.
   var guess = (3 *% odd) ^ 2, error = 1 -% odd *% guess
-  for _ in 0..4 { (guess, error) = (guess *% (1 +% error), error *% error) }
+  proof if odd % 2 == 1 { first_guess_is_close(odd) }
+  for step in 0..4 {
+    invariant if odd % 2 == 1 { is_guess(odd, guess, error, step) }
+
+    proof if odd % 2 == 1 { guess_improves(odd, guess, error, step) }
+    (guess, error) = (guess *% (1 +% error), error *% error)
+  }
+
   guess
 }
 
@@ -23,8 +37,13 @@ fn Montgomery.form_of(self, n: u64) -> u64 { (n % @modulus).div_wide(0, @modulus
 
 // Returns a * b / 2^64, modulo the modulus, which one of them has to be below.
 pub inline fn Montgomery.times(self, a: u64, b: u64) -> u64 {
+  claim if a < @modulus or b < @modulus {
+    result < @modulus and is_congruent(result << 64, a * b, @modulus)
+  }
+
   high = a.mul_high(b)
   correction = (a *% b *% @inverse).mul_high(@modulus)
+  proof if a < @modulus or b < @modulus { low_words_cancel(a, b, @modulus, @inverse) }
   high -% correction +% if high < correction { @modulus } else { 0 }
 }
 
@@ -162,3 +181,68 @@ inline fn Montgomery.step(self, x: u64, increment: u64) -> u64 {
 }
 
 inline fn distance(a: u64, b: u64) -> u64 { max(a, b) - min(a, b) }
+
+// The rest is for the claims above, and is never compiled.
+
+spec fn is_guess(odd: u64, guess: u64, error: u64, steps: Int) -> Bool {
+  (odd * guess + error) % (1 << 64) == 1 and match steps {
+    0 => error % (1 << 4) == 0
+    1 => error % (1 << 8) == 0
+    2 => error % (1 << 16) == 0
+    3 => error % (1 << 32) == 0
+    else => error == 0
+  }
+}
+
+proof fn first_guess_is_close(odd: u64) {
+  require odd % 2 == 1
+
+  spec guess = (3 *% odd) ^ 2
+  claim is_guess(odd, guess, 1 -% odd *% guess, 0)
+
+  prove odd % 16 * (guess % 16) % 16 == 1 by { cases odd % 16 }
+  big.congruent_products(odd, odd % 16, guess, guess % 16, 16)
+}
+
+proof fn guess_improves(odd: u64, guess: u64, error: u64, step: Int) {
+  require 0 <= step < 4, is_guess(odd, guess, error, step)
+  claim is_guess(odd, guess *% (1 +% error), error *% error, step + 1)
+
+  big.congruent_products(guess, guess, 1 +% error, 1 + error, 1 << 64)
+  big.congruent_products(odd, odd, guess *% (1 +% error), guess * (1 + error), 1 << 64)
+  big.congruent_products(odd * guess, 1 - error, 1 + error, 1 + error, 1 << 64)
+  prove (odd * (guess *% (1 +% error)) + (error *% error)) % (1 << 64) == 1
+  unit = if step == 0 {
+    1 << 4
+  } else if step == 1 {
+    1 << 8
+  } else if step == 2 {
+    1 << 16
+  } else {
+    1 << 32
+  }
+
+  prove error * error == error / unit * (error / unit) * (unit * unit) by { cases step }
+  prove (error *% error) % (unit * unit) == 0 by { cases step }
+}
+
+// The multiple of the modulus that's taken off has the same low word as the product.
+proof fn low_words_cancel(a: u64, b: u64, modulus: u64, inverse: u64) {
+  require modulus * inverse % (1 << 64) == 1, a < modulus or b < modulus
+
+  spec multiple = a *% b *% inverse
+  spec (high, correction) = (a * b / (1 << 64), multiple * modulus / (1 << 64))
+  claim high < modulus and correction < modulus
+  claim is_congruent((high - correction) * (1 << 64), a * b, modulus)
+  claim is_congruent((high - correction + modulus) * (1 << 64), a * b, modulus)
+
+  big.congruent_products(multiple, (a *% b) * inverse, modulus, modulus, 1 << 64)
+  big.congruent_products(a *% b, a * b, modulus * inverse, 1, 1 << 64)
+  prove multiple * modulus % (1 << 64) == a * b % (1 << 64)
+  valuation.multiple_is_divided(-multiple, modulus, (high - correction) * (1 << 64) - a * b)
+  valuation.multiple_is_divided(
+    (1 << 64) - multiple,
+    modulus,
+    (high - correction + modulus) * (1 << 64) - a * b,
+  )
+}
