@@ -6,6 +6,7 @@
 import big { Integer }
 import parallel
 import ./packed { Packed }
+import ./powers { PrimePower }
 import ./problem { Problem }
 import ./sizes
 import ./small { Ledger }
@@ -69,6 +70,9 @@ const least_part_size = 2048
 pub fn add_long(terms: [Term], max_bits: Int) -> (Product, Integer)? fails Problem {
   require not terms.is_empty()
   claim if fails { Packed.odd_part never called }
+  claim if succeeds and result is some((shared_factor, _)) {
+    is_all_that_is_shared(shared_factor, terms)
+  }
 
   // Each part's steps lead up to its own terms, starting from the term before them.
   part_size = max(least_part_size, terms.size.ceil_div(most_parts))
@@ -85,7 +89,18 @@ pub fn add_long(terms: [Term], max_bits: Int) -> (Product, Integer)? fails Probl
 
   if largest > min(tally.max_number, table_size_per_term * (terms.size + 16)) { return none }
   table = FactorTable.new(largest)
-  first_powers = tally.first_term(parallel.map(parts, part => count(part, table)), table)
+  tallies = parallel.map(parts, part => count(part, table))
+  prove every at, part in tallies { is_tally_of(part, table, part_of(terms, part_size, at)) }
+  first_powers = tally.first_term(tallies, table)
+  prove every prime: Int {
+    if is_prime(prime) {
+      terms[0].magnitude.exponent(prime) + tally.least_in(tallies, table, prime)
+        == steps.least_exponent(terms, prime)
+    }
+  } by {
+    parts_make_the_series(terms, part_size, tallies, table, prime)
+  }
+
   first = packed.numerator_of(first_powers)
 
   var log2 = -F64.infinity(), start = first.log2
@@ -97,10 +112,7 @@ pub fn add_long(terms: [Term], max_bits: Int) -> (Product, Integer)? fails Probl
   bound = sizes.near(log2)
   if not bound.surely_fits(max_bits) { fail :too_large(max_bits) }
 
-  shared_factor = try terms[0].magnitude.times_primes(first_powers.map(power => {
-    Span { after: power.prime - 1, last: power.prime, power: -Int(power.exponent) }
-  }))
-
+  shared_factor = try terms[0].magnitude.times_primes(inverse_spans(first_powers))
   twos = Int(first.twos)
   odd_part = first.odd_part()
   size = (bound.estimate + bound.error + 1.0).to_int_clamped(0, Int.max_value()) / 64 + 1
@@ -112,6 +124,36 @@ pub fn add_long(terms: [Term], max_bits: Int) -> (Product, Integer)? fails Probl
   }
 
   (shared_factor, rest)
+}
+
+fn inverse_spans(all: [PrimePower]) -> List<Span> {
+  proved require every power in all { is_prime(power.prime) }
+  claim every prime: Int {
+    if is_prime(prime) {
+      spans.exponent_in(result, prime) == -powers.exponent_of(all, prime)
+    }
+  }
+
+  var inverse = List<Span>()
+  for at, power in all {
+    invariant every prime: Int {
+      if is_prime(prime) {
+        spans.exponent_in(inverse, prime) == -powers.exponent_of(all[..at], prime)
+      }
+    }
+
+    prove every prime: Int {
+      if is_prime(prime) {
+        valuation.factors_in(power.prime, prime) == if power.prime == prime { 1 } else { 0 }
+      }
+    } by {
+      valuation.prime_is_its_only_factor(power.prime, prime)
+    }
+
+    inverse.push(Span { after: power.prime - 1, last: power.prime, power: -Int(power.exponent) })
+  }
+
+  inverse
 }
 
 // Returns the moves to each term, and the largest number in their steps.
@@ -131,8 +173,12 @@ fn follow(terms: [Term], includes_first: Bool) -> (Trail, Int)? {
 }
 
 fn count(terms: [Term], table: FactorTable) -> Tally {
+  claim terms.size == 0 or is_tally_of(result, table, terms)
+
   var counts = Tally.new(table), factors = List<Factor>()
   for at in 1..terms.size {
+    invariant terms.size == 0 or is_tally_of(counts, table, terms[..at])
+
     if not steps.find(terms[at - 1].magnitude.spans(), terms[at].magnitude.spans(), edit factors) {
       panic("these steps have been found before")
     }
@@ -147,5 +193,58 @@ fn count(terms: [Term], table: FactorTable) -> Tally {
 pub spec fn is_all_that_is_shared(factor: Product, terms: [Term]) -> Bool {
   every prime: Int {
     if is_prime(prime) { factor.exponent(prime) == steps.least_exponent(terms, prime) }
+  }
+}
+
+spec fn is_tally_of(counts: Tally, table: FactorTable, terms: [Term]) -> Bool {
+  terms.size > 0 and counts.is_for(table) and every prime: Int {
+    if is_prime(prime) {
+      terms[0].magnitude.exponent(prime) + counts.now(table, prime)
+          == terms[terms.size - 1].magnitude.exponent(prime)
+        and terms[0].magnitude.exponent(prime) + counts.least(table, prime)
+          == steps.least_exponent(terms, prime)
+    }
+  }
+}
+
+spec fn part_of(terms: [Term], size: Int, part: Int) -> [Term] {
+  (start, end) = (max(0, part * size - 1), min(terms.size, (part + 1) * size))
+  if start <= end { terms[start..end] } else { [] }
+}
+
+proof fn parts_make_the_series(
+  terms: [Term],
+  size: Int,
+  tallies: [Tally],
+  table: FactorTable,
+  prime: Int,
+) {
+  require size >= 1,
+    tallies.size >= 1,
+    (tallies.size - 1) * size < terms.size,
+    is_prime(prime),
+    prime <= Int.max_value()
+  require every at, part in tallies { is_tally_of(part, table, part_of(terms, size, at)) }
+
+  spec (first, end) = (terms[0].magnitude.exponent(prime), min(terms.size, tallies.size * size))
+  claim first + tally.now_in(tallies, table, prime) == terms[end - 1].magnitude.exponent(prime)
+  claim first + tally.least_in(tallies, table, prime) == steps.least_exponent(terms[..end], prime)
+
+  last = tallies.size - 1
+  prove is_tally_of(tallies[last], table, part_of(terms, size, last))
+  if last == 0 { return }
+  parts_make_the_series(terms, size, tallies[..last], table, prime)
+  least_of_overlapping_parts(terms[..end], last * size - 1, prime)
+}
+
+proof fn least_of_overlapping_parts(terms: [Term], middle: Int, prime: Int) {
+  require 0 <= middle < terms.size
+  claim steps.least_exponent(terms, prime) == min(
+    steps.least_exponent(terms[..middle + 1], prime),
+    steps.least_exponent(terms[middle..], prime),
+  )
+
+  if middle < terms.size - 1 {
+    least_of_overlapping_parts(terms[..terms.size - 1], middle, prime)
   }
 }

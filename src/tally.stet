@@ -4,6 +4,7 @@
 import ./powers { PrimePower }
 import ./sieve
 import ./steps { Factor }
+import ./valuation { factors_in, is_prime }
 import ./words
 
 // An odd prime, and its inverse modulo 2^32, by which its multiples are divided.
@@ -11,6 +12,10 @@ type Divisor { prime: u32, inverse: u32 }
 
 // Item i of `places` is the place in `divisors` of a prime that divides 2i + 1. Place 0 is for 2.
 pub type FactorTable { places: List<u32>, divisors: List<Divisor> }
+  claim @divisors.size > 0 and @divisors[0].prime == 2
+  claim every j, divisor in @divisors {
+    is_prime(divisor.prime) and every i in 0..j { @divisors[i].prime < divisor.prime }
+  }
 
 pub const max_number = Int(u32.max_value())
 
@@ -18,6 +23,8 @@ pub fn FactorTable.new(largest: Int) -> FactorTable {
   require 1 <= largest <= max_number
 
   primes = sieve.primes_up_to(max(2, largest))
+  prove is_prime(2) by { unfold is_prime(2) }
+  prove primes.has(2) and primes[0] == 2
   var places = List<u32>.filled(largest / 2 + 1, 0)
   places.parallel_chunks(1 << 15, (start, edit chunk) => {
     (after, last) = (2 * start, 2 * (start + chunk.size) - 1)
@@ -45,28 +52,102 @@ data Count { now: Int = 0, least: Int = 0 }
 pub type Tally { counts: List<Count> }
 
 pub fn Tally.new(table: FactorTable) -> Tally {
+  claim result.is_for(table) and every prime: Int {
+    result.now(table, prime) == 0 and result.least(table, prime) == 0
+  }
+
   Tally { counts: List.filled(table.divisors.size, Count {}) }
 }
 
 // Takes a step. Its divisions come last, so that no exponent dips below where the step leaves it.
 pub inline fn Tally.record(edit self, step: [Factor], table: FactorTable) {
-  for factor in step {
+  proved require @is_for(table), steps.are_positive(step)
+  claim @is_for(table)
+  claim every prime: Int {
+    if is_prime(prime) {
+      @has_moved(old self, table, prime, steps.exponent_in(step, prime))
+    }
+  }
+
+  for at, factor in step {
+    invariant @is_for(table) and every prime: Int {
+      if is_prime(prime) {
+        gained(step[..at], prime) >= 0
+          and @has_moved(old self, table, prime, gained(step[..at], prime))
+      }
+    }
+
     if factor.power > 0 { @add(factor, table) }
   }
 
-  for factor in step {
+  for at, factor in step {
+    invariant @is_for(table) and every prime: Int {
+      if is_prime(prime) {
+        @has_moved(
+          old self,
+          table,
+          prime,
+          gained(step[at..], prime) + steps.exponent_in(step[..at], prime),
+        )
+      }
+    }
+
     if factor.power < 0 { @add(factor, table) }
   }
 }
 
 inline fn Tally.add(edit self, factor: Factor, table: FactorTable) {
+  proved require @is_for(table), factor.number >= 1
+  claim @is_for(table)
+  claim every prime: Int {
+    if is_prime(prime) {
+      @has_moved(old self, table, prime, factor.power * factors_in(factor.number, prime))
+    }
+  }
+
   twos = factor.number.trailing_zeros()
   @counts[0].add(twos * factor.power)
   var rest = u32(factor.number >> twos)
+  prove every prime: Int {
+    if is_prime(prime) {
+      factors_in(factor.number, prime) - factors_in(rest, prime)
+        == if table.place_of(prime) == 0 { twos } else { 0 }
+    }
+  } by {
+    twos_are_taken_out(factor.number, prime)
+    place_is_found(table, 0, prime)
+  }
+
   while rest > 1 {
+    invariant rest >= 1 and @is_for(table) and every prime: Int {
+      if is_prime(prime) {
+        factors_in(factor.number, prime) >= factors_in(rest, prime)
+          and @has_moved(
+            old self,
+            table,
+            prime,
+            factor.power * (factors_in(factor.number, prime) - factors_in(rest, prime)),
+          )
+      }
+    }
+
     place = table.places[rest / 2]
+    divisor = table.divisors[place]
+    quotient = rest *% divisor.inverse
+    if u64(quotient) * divisor.prime != rest { panic("the table has a prime of each number") }
+    prove every prime: Int {
+      if is_prime(prime) {
+        factors_in(rest, prime) - factors_in(quotient, prime)
+          == if table.place_of(prime) == place { 1 } else { 0 }
+      }
+    } by {
+      valuation.factors_in_product(quotient, divisor.prime, prime)
+      valuation.prime_is_its_only_factor(divisor.prime, prime)
+      place_is_found(table, place, prime)
+    }
+
     @counts[place].add(factor.power)
-    rest *%= table.divisors[place].inverse
+    rest = quotient
   }
 }
 
@@ -78,10 +159,30 @@ inline fn Count.add(edit self, change: Int) {
 // Takes the tallies of a series's parts, in order. Returns its first term, divided by the factor
 // that all its terms share.
 pub fn first_term(parts: [Tally], table: FactorTable) -> List<PrimePower> {
+  proved require every part in parts { part.is_for(table) }
+  claim every prime: Int {
+    powers.exponent_of(result, prime) == -least_in(parts, table, prime)
+  }
+
+  claim every power in result { is_prime(power.prime) }
+
   var first = List<PrimePower>()
   for place, divisor in table.divisors {
+    invariant every power in first { is_prime(power.prime) }
+    invariant every prime: Int {
+      powers.exponent_of(first, prime)
+        == if table.place_of(prime) < place { -least_in(parts, table, prime) } else { 0 }
+    }
+
+    prove every prime: Int { (table.place_of(prime) == place) == (prime == divisor.prime) } by {
+      place_is_found(table, place, prime)
+    }
+
     var now = 0, least = 0
-    for part in parts {
+    for at, part in parts {
+      invariant now == now_in(parts[..at], table, divisor.prime)
+        and least == least_in(parts[..at], table, divisor.prime)
+
       least = min(least, now + part.counts[place].least)
       now += part.counts[place].now
     }
@@ -92,4 +193,79 @@ pub fn first_term(parts: [Tally], table: FactorTable) -> List<PrimePower> {
   }
 
   first
+}
+
+// The rest is for the claims above, and is never compiled.
+
+// This is -1 for a number that isn't one of the table's primes.
+pub spec fn FactorTable.place_of(self, prime: Int) -> Int {
+  opaque
+
+  claim result == -1 or 0 <= result < @divisors.size and @divisors[result].prime == prime
+
+  @divisors.find_where(divisor => divisor.prime == prime) else -1
+}
+
+pub spec fn Tally.is_for(self, table: FactorTable) -> Bool {
+  @counts.size == table.divisors.size and every count in @counts { count.least <= count.now }
+}
+
+pub spec fn Tally.now(self, table: FactorTable, prime: Int) -> Int {
+  @counts.get(table.place_of(prime))?.now else 0
+}
+
+pub spec fn Tally.least(self, table: FactorTable, prime: Int) -> Int {
+  @counts.get(table.place_of(prime))?.least else 0
+}
+
+pub spec fn Tally.has_moved(self, was: Tally, table: FactorTable, prime: Int, change: Int) -> Bool {
+  @now(table, prime) == was.now(table, prime) + change
+    and @least(table, prime) == min(was.least(table, prime), @now(table, prime))
+}
+
+// These are `now` and `least` for several parts, one after another.
+pub spec fn now_in(parts: [Tally], table: FactorTable, prime: Int) -> Int {
+  last = parts.last() else return 0
+  now_in(parts[..parts.size - 1], table, prime) + last.now(table, prime)
+}
+
+pub spec fn least_in(parts: [Tally], table: FactorTable, prime: Int) -> Int {
+  claim result <= 0
+  claim if table.place_of(prime) == -1 { result == 0 and now_in(parts, table, prime) == 0 }
+
+  last = parts.last() else return 0
+  earlier = parts[..parts.size - 1]
+  min(least_in(earlier, table, prime), now_in(earlier, table, prime) + last.least(table, prime))
+}
+
+spec fn gained(step: [Factor], prime: Int) -> Int {
+  step.sum(factor => if factor.power > 0 {
+    factor.power * factors_in(factor.number, prime)
+  } else {
+    0
+  })
+}
+
+proof fn place_is_found(table: FactorTable, place: Int, prime: Int) {
+  require 0 <= place < table.divisors.size
+  claim (table.place_of(prime) == place) == (table.divisors[place].prime == prime)
+
+  prove if table.divisors[place].prime == prime { table.place_of(prime) >= 0 } by {
+    unfold table.place_of(prime)
+  }
+}
+
+proof fn twos_are_taken_out(n: Int, prime: Int) {
+  require 1 <= n <= Int.max_value(), is_prime(prime)
+
+  spec twos = n.trailing_zeros()
+  claim n >> twos >= 1
+  claim factors_in(n, prime) == factors_in(n >> twos, prime) + if prime == 2 { twos } else { 0 }
+
+  prove twos < 63 and n == (n >> twos) * (1 << twos)
+  prove 2.power(twos) == 1 << twos
+  prove is_prime(2) by { unfold is_prime(2) }
+  valuation.factors_in_product(n >> twos, 1 << twos, prime)
+  valuation.factors_in_power(2, twos, prime)
+  valuation.prime_is_its_only_factor(2, prime)
 }
