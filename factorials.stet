@@ -460,9 +460,24 @@ pub fn sum(terms: [Formula], max_bits: Natural) -> Sum fails Problem {
 
   claim if fails { walk.total never called and splitting.total never called }
 
+  // All that the terms share is taken out, and no more. Terms that are far apart have to be
+  // factored for that, which is only tested.
+  claim if succeeds and (series.add never called or expansion.is_factoring_right(max_bits)) {
+    every prime: Int {
+      if is_prime(prime) {
+        is_least_exponent(result.shared_factor.exponent(prime), terms, prime)
+      }
+    }
+  }
+
   var nonzero = List<Term>()
   nonzero.reserve_exact(terms.size)
-  for term in terms {
+  for at, term in terms {
+    invariant (nonzero.size > 0) == any each in terms[..at] { each.sign != 0 }
+    invariant every prime: Int {
+      is_least_exponent(steps.least_exponent(nonzero, prime), terms[..at], prime)
+    }
+
     if term.sign != 0 {
       nonzero.push(Term { is_negative: term.sign < 0, magnitude: term.magnitude })
     }
@@ -478,6 +493,13 @@ pub fn sum(terms: [Formula], max_bits: Natural) -> Sum fails Problem {
     else series.add(nonzero, max_bits)
   confirm_size(rest.magnitude, max_bits)
   Sum { shared_factor: Formula { sign: 1, magnitude }, rest }
+}
+
+// It's the least exponent that the prime has in any term that isn't zero, or 0 if there's none.
+pub spec fn is_least_exponent(least: Int, terms: [Formula], prime: Int) -> Bool {
+  if every term in terms { term.sign == 0 } { return least == 0 }
+  (every term in terms { term.sign == 0 or least <= term.exponent(prime) })
+    and any term in terms { term.sign != 0 and least == term.exponent(prime) }
 }
 
 // Multiplies the sum out, with the same limit and failures as `Formula.expand`, except that a

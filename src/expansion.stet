@@ -11,6 +11,7 @@ import ./powers { PrimePower }
 import ./problem { Problem }
 import ./runs { Run }
 import ./sizes
+import ./valuation
 
 pub fn whole(product: [Run], factor: Nat, max_bits: Int) -> Nat fails Problem {
   require not factor.is_zero()
@@ -92,4 +93,23 @@ fn measure(product: [Run], factor: Nat, max_bits: Int, wanted: Wanted) -> (Packe
   }
 
   (numerator, denominator)
+}
+
+// What's only tested of `powers_within`: the powers that it finds are those of the product.
+pub spec fn is_factoring_right(max_bits: Int) -> Bool {
+  opaque
+
+  every product: List<Run> {
+    if runs.are_apart(product) and powers_within(product, max_bits) returns found {
+      is_factoring(found, product)
+    }
+  }
+}
+
+pub spec fn is_factoring(found: [PrimePower], product: [Run]) -> Bool {
+  powers.are_in_order(found) and every prime: Int {
+    if valuation.is_prime(prime) {
+      powers.exponent_of(found, prime) == runs.exponent_in_runs(product, prime)
+    }
+  }
 }

@@ -2,6 +2,7 @@
 // and no exponent of 0.
 
 import ./runs { Factorial }
+import ./valuation { is_prime }
 
 pub data PrimePower { prime: Int, exponent: i128 }
 
@@ -10,11 +11,18 @@ pub fn times(a: [PrimePower], b: [PrimePower]) -> List<PrimePower> {
     exponent_of(result, prime) == exponent_of(a, prime) + exponent_of(b, prime)
   }
 
+  claim if are_in_order(a) and are_in_order(b) { are_in_order(result) }
+
   var product = List<PrimePower>(), i = 0, j = 0
   product.reserve(a.size + b.size)
   while i < a.size and j < b.size {
     invariant every prime: Int {
       exponent_of(product, prime) == exponent_of(a[..i], prime) + exponent_of(b[..j], prime)
+    }
+
+    invariant if are_in_order(a) and are_in_order(b) {
+      are_in_order(product)
+        and every power in product { precedes(power, a, i) and precedes(power, b, j) }
     }
 
     if a[i].prime < b[j].prime {
@@ -44,21 +52,62 @@ pub fn between(powers: [PrimePower], after: Int, last: Int) -> [PrimePower] {
 }
 
 pub fn inverse(powers: [PrimePower]) -> List<PrimePower> {
+  claim every prime: Int { exponent_of(result, prime) == -exponent_of(powers, prime) }
+  claim if are_in_order(powers) { are_in_order(result) }
+
   powers.map(power => PrimePower { ..power, exponent: -power.exponent })
 }
 
 pub fn numerator(powers: [PrimePower]) -> List<PrimePower> {
+  claim if are_in_order(powers) {
+    are_in_order(result) and every prime: Int {
+      exponent_of(result, prime) == max(0, exponent_of(powers, prime))
+    }
+  }
+
+  proof if are_in_order(powers) { signs_are_parted(powers) }
   powers.filter(power => power.exponent > 0)
 }
 
 pub fn denominator(powers: [PrimePower]) -> List<PrimePower> {
+  claim if are_in_order(powers) {
+    are_in_order(result) and every prime: Int {
+      exponent_of(result, prime) == max(0, -exponent_of(powers, prime))
+    }
+  }
+
+  proof if are_in_order(powers) { signs_are_parted(powers) }
   inverse(powers.filter(power => power.exponent < 0))
 }
 
 // Writes each prime p as p! / (p - 1)!.
 pub fn as_factorials(powers: [PrimePower]) -> List<Factorial> {
+  claim if are_in_order(powers) {
+    every prime: Int {
+      if is_prime(prime) {
+        runs.exponent_in_factorials(result, prime) == exponent_of(powers, prime)
+      }
+    }
+  }
+
   var factorials = List<Factorial>()
-  for power in powers {
+  for at, power in powers {
+    invariant if are_in_order(powers) {
+      every prime: Int {
+        if is_prime(prime) {
+          runs.exponent_in_factorials(factorials, prime) == exponent_of(powers[..at], prime)
+        }
+      }
+    }
+
+    prove every prime: Int {
+      if is_prime(power.prime) and is_prime(prime) {
+        valuation.factors_in(power.prime, prime) == if power.prime == prime { 1 } else { 0 }
+      }
+    } by {
+      valuation.prime_is_its_only_factor(power.prime, prime)
+    }
+
     factorials.push(Factorial { n: power.prime - 1, power: -power.exponent })
     factorials.push(Factorial { n: power.prime, power: power.exponent })
   }
@@ -68,4 +117,31 @@ pub fn as_factorials(powers: [PrimePower]) -> List<Factorial> {
 
 pub spec fn exponent_of(powers: [PrimePower], prime: Int) -> Int {
   powers.sum(power => if power.prime == prime { power.exponent } else { 0 })
+}
+
+// They're powers of primes, which rise.
+pub spec fn are_in_order(powers: [PrimePower]) -> Bool {
+  every j, power in powers {
+    is_prime(power.prime) and every i in 0..j { powers[i].prime < power.prime }
+  }
+}
+
+spec fn precedes(power: PrimePower, powers: [PrimePower], from: Int) -> Bool {
+  every at, later in powers { at < from or power.prime < later.prime }
+}
+
+proof fn signs_are_parted(powers: [PrimePower]) {
+  require are_in_order(powers)
+
+  spec (above, below) =
+    (powers.filter(power => power.exponent > 0), powers.filter(power => power.exponent < 0))
+  claim are_in_order(above) and are_in_order(below)
+  claim every prime: Int {
+    exponent_of(above, prime) == max(0, exponent_of(powers, prime))
+      and exponent_of(below, prime) == min(0, exponent_of(powers, prime))
+  }
+
+  last = powers.last() else return
+  signs_are_parted(powers[..powers.size - 1])
+  prove exponent_of(powers[..powers.size - 1], last.prime) == 0
 }

@@ -15,6 +15,7 @@ import ./runs
 import ./sizes
 import ./spans { Product }
 import ./steps { Term }
+import ./valuation { is_prime }
 
 // The sum of some neighboring terms. Every field is of the terms divided by their shared factor,
 // which leaves whole numbers that have no prime in common.
@@ -36,6 +37,9 @@ const least_shared_terms = 64
 pub fn add(terms: [Term], max_bits: Int) -> (Product, Integer) fails Problem {
   require not terms.is_empty()
   claim if fails { total_of never called }
+  claim if succeeds and expansion.is_factoring_right(max_bits) {
+    steps.is_all_that_is_shared(result.0, terms)
+  }
 
   rehearsed = add_stretch(terms, max_bits, :rehearsal)
   shared_factor = runs.of_factorials(
@@ -57,6 +61,9 @@ pub fn total_of(terms: [Term], max_bits: Int) -> Integer {
 
 // allow(may-not-terminate): each call halves the list.
 fn add_stretch(terms: [Term], max_bits: Int, pass: Pass) -> Stretch fails Problem {
+  require not terms.is_empty()
+  claim if succeeds and expansion.is_factoring_right(max_bits) { result.is_of(terms) }
+
   if terms.size == 1 {
     total = Integer.from_int(if terms[0].is_negative { -1 } else { 1 })
     return Stretch { first: [], last: [], log2: 0.0, total }
@@ -65,6 +72,17 @@ fn add_stretch(terms: [Term], max_bits: Int, pass: Pass) -> Stretch fails Proble
   (low, high) = (terms[..terms.size / 2], terms[terms.size / 2..])
   step_runs = spans.quotient(high[0].magnitude.spans(), low[low.size - 1].magnitude.spans())
   step = expansion.powers_within(step_runs, max_bits)
+  prove if expansion.is_factoring_right(max_bits) { expansion.is_factoring(step, step_runs) } by {
+    unfold expansion.is_factoring_right(max_bits)
+  }
+
+  prove every prime: Int {
+    steps.least_exponent(terms, prime)
+      == min(steps.least_exponent(low, prime), steps.least_exponent(high, prime))
+  } by {
+    steps.least_of_overlapping_parts(terms, low.size, prime)
+  }
+
   if terms.size < least_shared_terms {
     return join(
       add_stretch(low, max_bits, pass),
@@ -75,14 +93,20 @@ fn add_stretch(terms: [Term], max_bits: Int, pass: Pass) -> Stretch fails Proble
     )
   }
 
-  halves = parallel.map([low, high], half => add_stretch(half, max_bits, pass))
-  join(halves[0], step, halves[1], max_bits, pass)
+  halves = parallel.both_complete(
+    () => add_stretch(low, max_bits, pass),
+    () => add_stretch(high, max_bits, pass),
+  )
+  join(halves.0, step, halves.1, max_bits, pass)
 }
 
 // `step` is the first term of `high` divided by the last term of `low`.
 fn join(low: Stretch, step: [PrimePower], high: Stretch, max_bits: Int, pass: Pass) -> Stretch
     fails Problem {
   claim if pass == :rehearsal or fails { scaled never called }
+  claim if succeeds and low.is_in_order() and high.is_in_order() and powers.are_in_order(step) {
+    result.is_in_order() and every prime: Int { result.joins(low, step, high, prime) }
+  }
 
   // This is high's shared factor divided by low's. Its numerator is the part of high's that low
   // lacks, which high now has to take back, and its denominator is the same for low.
@@ -105,4 +129,29 @@ fn join(low: Stretch, step: [PrimePower], high: Stretch, max_bits: Int, pass: Pa
 
 fn scaled(total: Integer, take scale: Packed) -> Integer {
   Integer.from_sign_and_magnitude(total.negative, multiply.product(total.magnitude, scale.expand()))
+}
+
+// The claims above are written in terms of these definitions, which are never compiled.
+
+spec fn Stretch.is_in_order(self) -> Bool {
+  powers.are_in_order(@first) and powers.are_in_order(@last)
+}
+
+spec fn Stretch.is_of(self, terms: [Term]) -> Bool {
+  terms.size > 0 and @is_in_order() and every prime: Int {
+    if is_prime(prime) {
+      least = steps.least_exponent(terms, prime)
+      powers.exponent_of(@first, prime) == terms[0].magnitude.exponent(prime) - least
+        and powers.exponent_of(@last, prime)
+          == terms[terms.size - 1].magnitude.exponent(prime) - least
+    }
+  }
+}
+
+spec fn Stretch.joins(self, low: Stretch, step: [PrimePower], high: Stretch, prime: Int) -> Bool {
+  rise = powers.exponent_of(low.last, prime)
+    + powers.exponent_of(step, prime)
+    - powers.exponent_of(high.first, prime)
+  powers.exponent_of(@first, prime) == powers.exponent_of(low.first, prime) + max(0, -rise)
+    and powers.exponent_of(@last, prime) == powers.exponent_of(high.last, prime) + max(0, rise)
 }

@@ -173,6 +173,7 @@ pub fn as_factorials(spans: [Span], sign: Int = 1) -> List<Factorial> {
 }
 
 pub fn quotient(dividend: [Span], divisor: [Span]) -> List<Run> fails Problem {
+  claim if succeeds { runs.are_apart(result) }
   claim if succeeds {
     every prime: Int {
       exponent_in_runs(result, prime) == exponent_in(dividend, prime) - exponent_in(divisor, prime)

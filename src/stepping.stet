@@ -12,7 +12,7 @@ import ./sizes
 import ./small { Ledger }
 import ./spans { Product, Span }
 import ./splitting
-import ./steps { Factor, Term, Trail }
+import ./steps { Factor, Term, Trail, is_all_that_is_shared }
 import ./tally { FactorTable, Tally }
 import ./valuation { is_prime }
 import ./walk
@@ -189,13 +189,6 @@ fn count(terms: [Term], table: FactorTable) -> Tally {
   counts
 }
 
-// Each prime has the least exponent that it has in any term.
-pub spec fn is_all_that_is_shared(factor: Product, terms: [Term]) -> Bool {
-  every prime: Int {
-    if is_prime(prime) { factor.exponent(prime) == steps.least_exponent(terms, prime) }
-  }
-}
-
 spec fn is_tally_of(counts: Tally, table: FactorTable, terms: [Term]) -> Bool {
   terms.size > 0 and counts.is_for(table) and every prime: Int {
     if is_prime(prime) {
@@ -234,17 +227,5 @@ proof fn parts_make_the_series(
   prove is_tally_of(tallies[last], table, part_of(terms, size, last))
   if last == 0 { return }
   parts_make_the_series(terms, size, tallies[..last], table, prime)
-  least_of_overlapping_parts(terms[..end], last * size - 1, prime)
-}
-
-proof fn least_of_overlapping_parts(terms: [Term], middle: Int, prime: Int) {
-  require 0 <= middle < terms.size
-  claim steps.least_exponent(terms, prime) == min(
-    steps.least_exponent(terms[..middle + 1], prime),
-    steps.least_exponent(terms[middle..], prime),
-  )
-
-  if middle < terms.size - 1 {
-    least_of_overlapping_parts(terms[..terms.size - 1], middle, prime)
-  }
+  steps.least_of_overlapping_parts(terms[..end], last * size - 1, prime)
 }

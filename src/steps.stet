@@ -259,3 +259,20 @@ pub spec fn least_exponent(terms: [Term], prime: Int) -> Int {
   last = terms[terms.size - 1].magnitude.exponent(prime)
   if terms.size == 1 { last } else { min(least_exponent(terms[..terms.size - 1], prime), last) }
 }
+
+// Each prime has the least exponent that it has in any term.
+pub spec fn is_all_that_is_shared(factor: Product, terms: [Term]) -> Bool {
+  every prime: Int {
+    if valuation.is_prime(prime) { factor.exponent(prime) == least_exponent(terms, prime) }
+  }
+}
+
+pub proof fn least_of_overlapping_parts(terms: [Term], middle: Int, prime: Int) {
+  require 0 <= middle < terms.size
+  claim least_exponent(terms, prime)
+    == min(least_exponent(terms[..middle + 1], prime), least_exponent(terms[middle..], prime))
+
+  if middle < terms.size - 1 {
+    least_of_overlapping_parts(terms[..terms.size - 1], middle, prime)
+  }
+}
