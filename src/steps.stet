@@ -4,7 +4,7 @@
 import ./runs
 import ./sizes
 import ./spans { Product, Span }
-import ./valuation { factors_in, factors_up_to }
+import ./valuation { factors_in, factors_up_to, is_prime }
 
 pub data Term { is_negative: Bool, magnitude: read Product }
 
@@ -159,15 +159,40 @@ pub fn Trail.new(steps: Size) -> Trail {
 
 // Adds the term that's the latest one times these factors.
 pub inline fn Trail.push(edit self, factors: [Factor], is_negative: Bool) {
+  proved require are_positive(factors)
+  claim @moves.size > (old @moves).size
+    and @moves[@moves.size - 1].sign == if is_negative { -1 } else { 1 }
+  claim are_added(old @moves, @moves[..@moves.size - 1]) and @moves[@moves.size - 1].down % 2 == 1
+  claim every prime: Int {
+    if is_prime(prime) {
+      exponent_in_moves(@moves, prime)
+        == exponent_in_moves(old @moves, prime) + exponent_in(factors, prime)
+    }
+  }
+
   var up: u64 = 1, down: u64 = 1, overflow: u64 = 0
-  for factor in factors {
+  for at, factor in factors {
+    invariant if overflow == 0 { is_ratio(up, down, factors[..at], 1, 0) }
+
     number = u64.wrap(factor.number)
     var power = factor.power
     while power > 0 {
+      invariant power == factor.power or power >= 0
+      invariant if overflow == 0 {
+        is_ratio(up, down, factors[..at], number, factor.power - power)
+      }
+
+      proof word_is_multiplied(up, number)
       (up, overflow, power) = (up *% number, overflow | up.mul_high(number), power - 1)
     }
 
     while power < 0 {
+      invariant power <= 0
+        and if overflow == 0 {
+          is_ratio(up, down, factors[..at], number, factor.power - power)
+        }
+
+      proof word_is_multiplied(down, number)
       (down, overflow, power) = (down *% number, overflow | down.mul_high(number), power + 1)
     }
   }
@@ -179,15 +204,31 @@ pub inline fn Trail.push(edit self, factors: [Factor], is_negative: Bool) {
 
 // Adds moves for a step that doesn't fit in one. Returns the words that are left for its last.
 fn Trail.spill(edit self, factors: [Factor]) -> (u64, u64) {
+  proved require are_positive(factors)
+  claim has_spilled(old @moves, @moves, result.0, result.1, factors, 1, 0)
+
   var up: u64 = 1, down: u64 = 1
-  for factor in factors {
+  for at, factor in factors {
+    invariant has_spilled(old @moves, @moves, up, down, factors[..at], 1, 0)
+
     number = u64(factor.number)
-    for _ in 0..factor.power.abs() {
+    for done in 0..factor.power.abs() {
+      invariant has_spilled(
+        old @moves,
+        @moves,
+        up,
+        down,
+        factors[..at],
+        number,
+        if factor.power > 0 { done } else { -done },
+      )
+
       if (if factor.power > 0 { up } else { down }).mul_high(number) != 0 {
         @push_move(up, down, 0)
         (up, down) = (1, 1)
       }
 
+      proof word_is_multiplied(if factor.power > 0 { up } else { down }, number)
       if factor.power > 0 { up *= number } else { down *= number }
     }
   }
@@ -197,6 +238,14 @@ fn Trail.spill(edit self, factors: [Factor]) -> (u64, u64) {
 
 inline fn Trail.push_move(edit self, up: u64, down: u64, sign: i8) {
   require up > 0, down > 0
+  claim @moves.size == (old @moves).size + 1 and @moves[..@moves.size - 1] == old @moves
+  claim @moves[@moves.size - 1].sign == sign and @moves[@moves.size - 1].down % 2 == 1
+  claim every prime: Int {
+    if is_prime(prime) {
+      exponent_in_moves(@moves, prime)
+        == exponent_in_moves(old @moves, prime) + factors_in(up, prime) - factors_in(down, prime)
+    }
+  }
 
   (up_twos, down_twos) = (up.trailing_zeros(), down.trailing_zeros())
   @moves.push(Move {
@@ -205,6 +254,15 @@ inline fn Trail.push_move(edit self, up: u64, down: u64, sign: i8) {
     twos: i32(up_twos - down_twos),
     sign,
   })
+
+  prove every prime: Int {
+    if is_prime(prime) {
+      @moves[@moves.size - 1].exponent(prime) == factors_in(up, prime) - factors_in(down, prime)
+    }
+  } by {
+    valuation.twos_are_taken_out(up, prime)
+    valuation.twos_are_taken_out(down, prime)
+  }
 
   @ratio *= F64(up) / F64(down)
   if not 1e-200 < @ratio < 1e200 { @rescale() }
@@ -250,6 +308,47 @@ spec fn moves_end(earlier: [Factor], later: [Factor], from: Int, to: Int, power:
   }
 }
 
+pub spec fn Move.exponent(self, prime: Int) -> Int {
+  factors_in(@up, prime) - factors_in(@down, prime) + if prime == 2 { @twos } else { 0 }
+}
+
+pub spec fn exponent_in_moves(moves: [Move], prime: Int) -> Int {
+  moves.sum(move => move.exponent(prime))
+}
+
+// The later moves are the earlier ones, and then some that reach no term.
+pub spec fn are_added(earlier: [Move], later: [Move]) -> Bool {
+  earlier.size <= later.size
+    and later[..earlier.size] == earlier
+    and every at in earlier.size..later.size { later[at].sign == 0 and later[at].down % 2 == 1 }
+}
+
+// `up / down` is the factors' product times a power of one more number.
+spec fn is_ratio(up: Int, down: Int, factors: [Factor], number: Int, power: Int) -> Bool {
+  has_spilled([], [], up, down, factors, number, power)
+}
+
+// The same, once it's multiplied by the moves that have been added.
+spec fn has_spilled(
+  earlier: [Move],
+  later: [Move],
+  up: Int,
+  down: Int,
+  factors: [Factor],
+  number: Int,
+  power: Int,
+) -> Bool {
+  up >= 1 and down >= 1 and are_added(earlier, later) and every prime: Int {
+    if is_prime(prime) {
+      exponent_in_moves(later, prime)
+          - exponent_in_moves(earlier, prime)
+          + factors_in(up, prime)
+          - factors_in(down, prime)
+        == exponent_in(factors, prime) + power * factors_in(number, prime)
+    }
+  }
+}
+
 // The least exponent that a prime has in any of the terms, which is its exponent in all they share.
 pub spec fn least_exponent(terms: [Term], prime: Int) -> Int {
   claim every term in terms { result <= term.magnitude.exponent(prime) }
@@ -263,7 +362,7 @@ pub spec fn least_exponent(terms: [Term], prime: Int) -> Int {
 // Each prime has the least exponent that it has in any term.
 pub spec fn is_all_that_is_shared(factor: Product, terms: [Term]) -> Bool {
   every prime: Int {
-    if valuation.is_prime(prime) { factor.exponent(prime) == least_exponent(terms, prime) }
+    if is_prime(prime) { factor.exponent(prime) == least_exponent(terms, prime) }
   }
 }
 
@@ -274,5 +373,22 @@ pub proof fn least_of_overlapping_parts(terms: [Term], middle: Int, prime: Int) 
 
   if middle < terms.size - 1 {
     least_of_overlapping_parts(terms[..terms.size - 1], middle, prime)
+  }
+}
+
+proof fn word_is_multiplied(word: u64, number: u64) {
+  claim if word.mul_high(number) == 0 { word *% number == word * number }
+  claim every prime: Int {
+    if word >= 1 and number >= 1 and is_prime(prime) {
+      factors_in(word * number, prime) == factors_in(word, prime) + factors_in(number, prime)
+    }
+  }
+
+  prove every prime: Int {
+    if word >= 1 and number >= 1 and is_prime(prime) {
+      factors_in(word * number, prime) == factors_in(word, prime) + factors_in(number, prime)
+    }
+  } by {
+    valuation.factors_in_product(word, number, prime)
   }
 }

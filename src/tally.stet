@@ -114,7 +114,7 @@ inline fn Tally.add(edit self, factor: Factor, table: FactorTable) {
         == if table.place_of(prime) == 0 { twos } else { 0 }
     }
   } by {
-    twos_are_taken_out(factor.number, prime)
+    valuation.twos_are_taken_out(u64(factor.number), prime)
     place_is_found(table, 0, prime)
   }
 
@@ -253,19 +253,4 @@ proof fn place_is_found(table: FactorTable, place: Int, prime: Int) {
   prove if table.divisors[place].prime == prime { table.place_of(prime) >= 0 } by {
     unfold table.place_of(prime)
   }
-}
-
-proof fn twos_are_taken_out(n: Int, prime: Int) {
-  require 1 <= n <= Int.max_value(), is_prime(prime)
-
-  spec twos = n.trailing_zeros()
-  claim n >> twos >= 1
-  claim factors_in(n, prime) == factors_in(n >> twos, prime) + if prime == 2 { twos } else { 0 }
-
-  prove twos < 63 and n == (n >> twos) * (1 << twos)
-  prove 2.power(twos) == 1 << twos
-  prove is_prime(2) by { unfold is_prime(2) }
-  valuation.factors_in_product(n >> twos, 1 << twos, prime)
-  valuation.factors_in_power(2, twos, prime)
-  valuation.prime_is_its_only_factor(2, prime)
 }

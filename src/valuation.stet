@@ -255,3 +255,18 @@ pub proof fn multiple_is_divided(quotient: Int, divisor: Int, multiple: Int) {
   require divisor >= 1, multiple == quotient * divisor
   claim multiple % divisor == 0 and multiple / divisor == quotient
 }
+
+pub proof fn twos_are_taken_out(n: u64, prime: Int) {
+  require n >= 1, is_prime(prime)
+
+  spec twos = n.trailing_zeros()
+  claim n >> twos >= 1
+  claim factors_in(n, prime) == factors_in(n >> twos, prime) + if prime == 2 { twos } else { 0 }
+
+  prove twos < 64 and n == (n >> twos) * (1 << twos)
+  prove 2.power(twos) == 1 << twos
+  prove is_prime(2) by { unfold is_prime(2) }
+  factors_in_product(n >> twos, 1 << twos, prime)
+  factors_in_power(2, twos, prime)
+  prime_is_its_only_factor(2, prime)
+}
