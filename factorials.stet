@@ -46,6 +46,8 @@ pub type Sign = Int where -1 <= it <= 1
 // A product or a ratio of factorials and integers. Building one multiplies nothing, and takes no
 // longer for large numbers than for small ones.
 pub type Formula { pub readonly sign: Sign, magnitude: Product }
+  // Zero is whole.
+  claim @sign != 0 or every prime: Int { @magnitude.exponent(prime) == 0 }
 
 // Claims describe a formula by its sign and by each prime's exponent, which together fix its value.
 // `factors_in(n, prime)` is the exponent in n, and `factors_up_to(n, prime)` is that in n!.
@@ -311,6 +313,14 @@ pub fn Formula.is_whole(self) -> Bool {
 
 // Returns whether dividing by `divisor` gives a whole number.
 pub fn Formula.is_divisible_by(self, divisor: Formula) -> Bool fails Problem {
+  claim (fails :division_by_zero) == (divisor.sign == 0)
+  claim if succeeds and wholeness.every_batch never called {
+    result
+      == (@sign == 0 or every prime: Int {
+        if is_prime(prime) { @exponent(prime) >= divisor.exponent(prime) }
+      })
+  }
+
   @over(divisor).is_whole()
 }
 
@@ -328,6 +338,8 @@ pub fn Formula.trailing_zeros(self, base: Base = 10) -> i128 fails Problem {
 // Returns the value modulo `modulus`, which needn't be a prime. The value has to be whole. The
 // result is never negative, so -7 modulo 5 is 3.
 pub fn Formula.remainder(self, modulus: Modulus) -> Int fails Problem {
+  claim if @is_small() { succeeds == @has_no_negative_exponent() }
+
   if not @is_whole() { fail :not_whole }
 
   if @sign == 0 or modulus == 1 { return 0 }
@@ -364,6 +376,7 @@ Fraction is Shown {
 // not counting its sign, and with `not_whole` if it's a fraction. A fraction whose numerator is too
 // large may get either. Both are decided before any long multiplication.
 pub fn Formula.expand(self, max_bits: Natural) -> Integer fails Problem {
+  claim if @sign == 0 { succeeds and result.is_zero() }
   claim if succeeds { fits(result.magnitude, max_bits) }
   claim if fails {
     layers.product never called and multiply.product never called

@@ -214,6 +214,44 @@ pub proof fn factors_in_factorial(n: Int, prime: Int) {
   factors_in_product(factorial(n - 1), n, prime)
 }
 
+// Division leaves nothing over exactly when no prime's exponent would be negative.
+pub proof fn exponents_decide_division(dividend: Int, divisor: Int) {
+  require dividend >= 1, divisor >= 1
+  decreases divisor
+  claim (dividend % divisor == 0) == has_factors_of(dividend, divisor)
+
+  if divisor == 1 { return }
+  if dividend % divisor == 0 {
+    prove every prime in 2..=divisor {
+      if is_prime(prime) { factors_in(divisor, prime) <= factors_in(dividend, prime) }
+    } by {
+      factors_in_product(dividend / divisor, divisor, prime)
+    }
+  } else if has_factors_of(dividend, divisor) {
+    if not is_prime(divisor) { composite_has_small_prime(divisor) }
+    first = if is_prime(divisor) { divisor } else { least_divisor(divisor, 2) }
+    prove is_prime(first) and first <= divisor and factors_in(divisor, first) >= 1
+    prove dividend % first == 0
+    (above, below) = (dividend / first, divisor / first)
+    prove above >= 1 and 1 <= below < divisor
+    prove every prime in 2..=below {
+      if is_prime(prime) { factors_in(below, prime) <= factors_in(above, prime) }
+    } by {
+      factors_in_product(above, first, prime)
+      factors_in_product(below, first, prime)
+    }
+
+    exponents_decide_division(above, below)
+    multiple_is_divided(above / below, divisor, dividend)
+  }
+}
+
+pub spec fn has_factors_of(dividend: Int, divisor: Int) -> Bool {
+  every prime in 2..=divisor {
+    if is_prime(prime) { factors_in(divisor, prime) <= factors_in(dividend, prime) }
+  }
+}
+
 pub proof fn factors_in_power(a: Int, n: Int, prime: Int) {
   require a >= 1, n >= 0, is_prime(prime)
   claim factors_in(a.power(n), prime) == n * factors_in(a, prime)
