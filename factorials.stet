@@ -384,6 +384,11 @@ pub fn Formula.expand(self, max_bits: Natural) -> Integer fails Problem {
 
   claim if fails { small.Exponents.limbs never called }
 
+  // It's only too large if an estimate says so beyond its error, or the exact measure does.
+  claim if fails :too_large(_) {
+    sizes.Logarithm.surely_exceeds returned true or sizes.fits_exactly returned false
+  }
+
   if @sign != 0 and small.expand(@magnitude.spans(), max_bits) is some(value) {
     confirm_size(value, max_bits)
     return Integer.from_sign_and_magnitude(@sign < 0, value)
@@ -404,6 +409,11 @@ pub fn Formula.expand_fraction(self, max_bits: Natural) -> Fraction fails Proble
   }
 
   claim if fails { small.Exponents.limbs never called }
+
+  // It's only too large if an estimate says so beyond its error, or the exact measure does.
+  claim if fails :too_large(_) and max_bits > 0 {
+    sizes.Logarithm.surely_exceeds returned true or sizes.fits_exactly returned false
+  }
 
   if @sign != 0 and small.expand_fraction(@magnitude.spans(), max_bits) is some((above, below)) {
     return @signed_fraction(above, below, max_bits)

@@ -29,10 +29,10 @@ pub fn list(product: [Run]) -> List<PrimePower> {
 }
 
 // Goes through what `list` returns a batch at a time. `digest` runs on all cores, and `add` gets
-// its results in order. Either can end the search by failing.
+// its results in order. That can end the search by failing.
 pub fn each_batch<T: Owned, E>(
   product: [Run],
-  digest: pure fn(take Batch) -> T fails E,
+  digest: pure fn(take Batch) -> T,
   add: fn(take T) fails E,
 ) fails E {
   follow(plan_for(product), product, digest, add)
@@ -41,7 +41,7 @@ pub fn each_batch<T: Owned, E>(
 fn follow<T: Owned, E>(
   plan: Plan,
   product: [Run],
-  digest: pure fn(take Batch) -> T fails E,
+  digest: pure fn(take Batch) -> T,
   add: fn(take T) fails E,
 ) fails E {
   sieve_range(0, plan.preview, product, Factors.empty(), digest, add)
@@ -99,7 +99,7 @@ fn sieve_range<T: Owned, E>(
   last: Int,
   product: [Run],
   extra: Factors,
-  digest: pure fn(take Batch) -> T fails E,
+  digest: pure fn(take Batch) -> T,
   add: fn(take T) fails E,
 ) fails E {
   if after >= last { return }

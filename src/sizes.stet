@@ -71,7 +71,7 @@ pub fn fits(number: Packed, factor: Nat, max_bits: Int) -> Bool {
   fits_exactly(number, factor, max_bits)
 }
 
-fn fits_exactly(number: Packed, factor: Nat, max_bits: Int) -> Bool {
+pub fn fits_exactly(number: Packed, factor: Nat, max_bits: Int) -> Bool {
   claim if number.is_positive() and factor.value() > 0 {
     result == (big.bit_size(number.value() * factor.value()) <= max_bits)
   }

@@ -68,3 +68,21 @@ test "what could never be worked out is refused at once" {
   step = 1_000_000_000
   expect ratio([n + step, n - step], [n, n]).expand_fraction(1000) fails :too_large(_)
 }
+
+type Gap = Int where 0 <= it <= 3
+type Huge = Int where it >= 1 << 40
+
+test "a small value is accepted at its own size, however large its parts" (
+  n: Huge,
+  above: Gap,
+  below: Gap,
+  power: Huge,
+) {
+  // These cancel only once their primes are known, so an estimate has to allow for their error.
+  one = integer(6).times(integer(35)).over(integer(10)).over(integer(21)).pow(power)
+  formula = ratio([n, n / 2 - below], [n - above, n / 2]).times(one)
+  value = plain.range_product(n - above, n).over(plain.range_product(n / 2 - below, n / 2))
+  expect formula.expand_fraction(value.bits())
+    == Fraction { numerator: value.numerator, denominator: value.denominator.magnitude }
+  expect formula.expand_fraction(value.bits() - 1) fails :too_large(_)
+}
