@@ -533,6 +533,10 @@ pub fn Sum.expand(self, max_bits: Natural) -> Integer fails Problem {
     expansion.multiply_out never called and multiply.product never called
   }
 
+  claim if fails :too_large(_) {
+    sizes.Logarithm.surely_exceeds returned true or sizes.fits_exactly returned false
+  }
+
   room = max_bits - @rest.magnitude.bit_length()
   if small.expand(@shared_factor.magnitude.spans(), room) is some(factor) {
     value = multiply.product(factor, @rest.magnitude)
@@ -556,6 +560,10 @@ pub fn Sum.expand_fraction(self, max_bits: Natural) -> Fraction fails Problem {
 
   claim if fails {
     expansion.multiply_out never called and multiply.product never called
+  }
+
+  claim if fails :too_large(_) and max_bits > 0 {
+    sizes.Logarithm.surely_exceeds returned true or sizes.fits_exactly returned false
   }
 
   (formula, factor) = @lowest_terms(max_bits)
