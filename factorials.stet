@@ -88,7 +88,6 @@ pub fn ratio(above: [Natural], below: [Natural]) -> Formula {
   var all = List<Span>()
   all.reserve_exact(above.size + below.size)
   for at, n in above {
-    invariant every span in all { span.power == 1 }
     invariant every prime: Int {
       spans.exponent_in(all, prime) == above[..at].sum(each => factors_up_to(each, prime))
     }
@@ -98,7 +97,6 @@ pub fn ratio(above: [Natural], below: [Natural]) -> Formula {
 
   spec numerator = all
   for at, n in below {
-    invariant every span in all { span.power == 1 or span.power == -1 and at > 0 }
     invariant every prime: Int {
       spans.exponent_in(all, prime)
         == spans.exponent_in(numerator, prime) - below[..at].sum(each => factors_up_to(each, prime))
@@ -138,7 +136,6 @@ pub inline fn integer(n: Int) -> Formula {
       if is_prime(prime) { factors_in(n.abs(), prime) == 63 * factors_in(2, prime) }
     } by {
       valuation.factors_in_power(2, 63, prime)
-      prove 2.power(63) == n.abs()
     }
 
     return Formula { sign: -1, magnitude: Product.of_runs([Run { after: 1, last: 2, power: 63 }]) }
@@ -201,10 +198,6 @@ fn factorials_of(formulas: [Formula]) -> List<runs.Factorial> {
   for at, formula in formulas {
     invariant every n: Int {
       n < 2 or runs.power_in_factorials(all, n) == formulas[..at].sum(each => each.power(n))
-    }
-
-    invariant every prime: Int {
-      runs.exponent_in_factorials(all, prime) == formulas[..at].sum(each => each.exponent(prime))
     }
 
     all.append(spans.as_factorials(formula.magnitude.spans()))

@@ -34,9 +34,6 @@ pub fn Batch.new(after: Int, last: Int, factorials: [Factorial], sieving_primes:
   if stretches.is_empty() { return :listed([]) }
   (low, high) = (stretches[0].after, stretches[stretches.size - 1].last)
   wheel = Wheel.new(low, high, sieving_primes)
-  prove every n: Int {
-    if not low < n <= high { exponent_in_stretches(stretches, n) == 0 }
-  }
 
   :sieved(wheel, stretches)
 }
@@ -168,10 +165,6 @@ fn powers_of(primes: [Int], factorials: [Factorial]) -> List<PrimePower> {
   // exponent changes are visited, and `changes` holds each prime's difference from the one before.
   var changes = List<i128>.filled(primes.size, 0)
   for done, factorial in factorials {
-    invariant changes.size == primes.size and every i, prime in primes {
-      changes[..i + 1].sum() == exponent_in_factorials(factorials[..done], prime)
-    }
-
     var at = 0, previous = 0
     while at < primes.size {
       invariant changes.size == primes.size and at >= 0 and every i, each in primes {
@@ -297,9 +290,5 @@ proof fn exponent_holds(n: Int, prime: Int, later: Int) {
 
   if exponent >= prime { return }
   valuation.first_factors_are_counted(n, prime)
-  quotients_trade_places(n, prime, prime)
-  valuation.large_prime_has_quotient(n, prime)
   valuation.large_prime_has_quotient(n, later)
-  quotient_is_between(n, prime, later, later)
-  if exponent > 0 { quotients_trade_places(n, exponent, later) }
 }

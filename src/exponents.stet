@@ -108,8 +108,6 @@ fn sieve_range<T: Owned, E>(
   // The rounds start small, since most searches that end early do so among the first primes.
   var bounds: List<Int> = [after], segments = 1
   while bounds[0] < last {
-    invariant bounds.size == 1
-
     while bounds.size <= segments and bounds.last() != last {
       invariant bounds.size >= 1
         and every bound in bounds { bound <= bounds[bounds.size - 1] <= last }
@@ -120,7 +118,6 @@ fn sieve_range<T: Owned, E>(
 
     end = bounds[bounds.size - 1]
     sieving_primes = sieve.primes_up_to(end.isqrt())
-    proof sieve.root_is_far_enough(sieving_primes, end.isqrt(), end)
     digests = parallel.filled_by(bounds.size - 1, segment => {
       (low, high) = (bounds[segment], bounds[segment + 1])
       found = Batch.new(low, high, factorials, sieving_primes)

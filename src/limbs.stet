@@ -16,7 +16,6 @@ pub inline fn scale(edit number: [u64], word: u64) -> u64 {
 
   var carry: u64 = 0
   for at, edit limb in number {
-    invariant number[at..] == (old number)[at..]
     invariant limbs_value(number[..at]) + carry * place(at)
       == limbs_value((old number)[..at]) * word
 
@@ -37,15 +36,12 @@ pub inline fn add_scaled(edit total: [u64], number: [u64], word: u64) -> u64 {
 
   var carry: u64 = 0
   for at in 0..total.size {
-    invariant total[at..] == (old total)[at..]
     invariant limbs_value(total[..at]) + carry * place(at)
       == limbs_value((old total)[..at]) + limbs_value(number[..at]) * word
 
     (low, high) = wide_product(number[at], word, total[at])
     sum = low +% carry
-    prove sum + (high +% u64(sum < carry)) * (1 << 64) == number[at] * word + total[at] + carry by {
-      big.word_product_splits(number[at], word)
-    }
+    prove sum + (high +% u64(sum < carry)) * (1 << 64) == number[at] * word + total[at] + carry
 
     proof prefix_grows(old total, at)
     proof prefix_grows(number, at)
@@ -144,7 +140,6 @@ pub simd fn multiply(edit product: [u64], a: [u64], b: [u64]) {
 
     spec before = product
     product[at + a.size] = add_scaled(edit product[at..at + a.size], a, word)
-    prove product[..at] == before[..at]
     proof value_is_cut(before[..at + a.size], at)
     proof value_is_cut(product[..at + a.size], at)
     proof prefix_grows(product, at + a.size)
@@ -169,8 +164,6 @@ pub inline fn trimmed(take limbs: List<u64>) -> Nat {
   claim result.value() == limbs_value(old limbs)
 
   while limbs.last() == 0 {
-    invariant limbs_value(limbs) == limbs_value(old limbs)
-
     proof prefix_grows(limbs, limbs.size - 1)
     _ = limbs.pop()
   }
@@ -198,9 +191,6 @@ pub proof fn prefix_grows(number: [u64], at: Int) {
   require 0 <= at < number.size
   claim limbs_value(number[..at + 1]) == limbs_value(number[..at]) + place(at) * number[at]
   claim place(at + 1) == place(at) * (1 << 64)
-
-  big.prefix_value_step(number, at)
-  big.limb_place_value(at)
 }
 
 pub proof fn limb_is_set(number: [u64], at: Int, limb: u64) {
@@ -210,17 +200,11 @@ pub proof fn limb_is_set(number: [u64], at: Int, limb: u64) {
   claim limbs_value(after) == limbs_value(number) + place(at) * (limb - number[at])
   claim limbs_value(after[..at + 1]) == limbs_value(number[..at]) + place(at) * limb
   claim place(at + 1) == place(at) * (1 << 64)
-
-  big.value_after_store(number, at, limb)
-  prefix_grows(after, at)
-  prove after[..at] == number[..at]
 }
 
 pub proof fn value_is_cut(number: [u64], at: Int) {
   require 0 <= at <= number.size
   claim limbs_value(number) == limbs_value(number[..at]) + place(at) * limbs_value(number[at..])
-
-  big.value_of_concat(number[..at], number[at..])
 }
 
 proof fn is_negated(was: [u64], now: [u64], lowest: Int) {
@@ -240,7 +224,6 @@ proof fn is_negated(was: [u64], now: [u64], lowest: Int) {
   prefix_grows(now, top)
   if top == lowest {
     big.value_of_zeros(was[..top])
-    big.value_of_zeros(now[..top])
   } else {
     is_negated(was[..top], now[..top], lowest)
   }

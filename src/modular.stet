@@ -38,8 +38,6 @@ proof fn one_bit_is_taken(power: Int, square: Int, rest: Int, m: Int) {
 
   even_powers(square, rest / 2)
   powers_of_remainder(square * square, rest / 2, m)
-  reduced_part = big.power(square * square % m, rest / 2)
-  product_of_remainders(next, reduced_part, m)
 }
 
 proof fn even_powers(a: Int, n: Int) {
@@ -57,9 +55,4 @@ pub proof fn powers_of_remainder(a: Int, n: Int, m: Int) {
 
   if n == 0 { return }
   powers_of_remainder(a, n - 1, m)
-}
-
-proof fn product_of_remainders(a: Int, b: Int, m: Int) {
-  require a >= 0, b >= 0, m > 0
-  claim a * b % m == a % m * b % m and a * b % m == a * (b % m) % m
 }

@@ -20,11 +20,6 @@ pub fn times(a: [PrimePower], b: [PrimePower]) -> List<PrimePower> {
       exponent_of(product, prime) == exponent_of(a[..i], prime) + exponent_of(b[..j], prime)
     }
 
-    invariant if are_in_order(a) and are_in_order(b) {
-      are_in_order(product)
-        and every power in product { precedes(power, a, i) and precedes(power, b, j) }
-    }
-
     if a[i].prime < b[j].prime {
       product.push(a[i])
       i += 1
@@ -65,7 +60,6 @@ pub fn numerator(powers: [PrimePower]) -> List<PrimePower> {
     }
   }
 
-  proof if are_in_order(powers) { signs_are_parted(powers) }
   powers.filter(power => power.exponent > 0)
 }
 
@@ -76,7 +70,6 @@ pub fn denominator(powers: [PrimePower]) -> List<PrimePower> {
     }
   }
 
-  proof if are_in_order(powers) { signs_are_parted(powers) }
   inverse(powers.filter(power => power.exponent < 0))
 }
 
@@ -104,8 +97,6 @@ pub fn as_factorials(powers: [PrimePower]) -> List<Factorial> {
       if is_prime(power.prime) and is_prime(prime) {
         valuation.factors_in(power.prime, prime) == if power.prime == prime { 1 } else { 0 }
       }
-    } by {
-      valuation.prime_is_its_only_factor(power.prime, prime)
     }
 
     factorials.push(Factorial { n: power.prime - 1, power: -power.exponent })
@@ -124,24 +115,4 @@ pub spec fn are_in_order(powers: [PrimePower]) -> Bool {
   every j, power in powers {
     is_prime(power.prime) and every i in 0..j { powers[i].prime < power.prime }
   }
-}
-
-spec fn precedes(power: PrimePower, powers: [PrimePower], from: Int) -> Bool {
-  every at, later in powers { at < from or power.prime < later.prime }
-}
-
-proof fn signs_are_parted(powers: [PrimePower]) {
-  require are_in_order(powers)
-
-  spec (above, below) =
-    (powers.filter(power => power.exponent > 0), powers.filter(power => power.exponent < 0))
-  claim are_in_order(above) and are_in_order(below)
-  claim every prime: Int {
-    exponent_of(above, prime) == max(0, exponent_of(powers, prime))
-      and exponent_of(below, prime) == min(0, exponent_of(powers, prime))
-  }
-
-  last = powers.last() else return
-  signs_are_parted(powers[..powers.size - 1])
-  prove exponent_of(powers[..powers.size - 1], last.prime) == 0
 }

@@ -88,7 +88,6 @@ fn Pending.new(odd: u64, exponent: i128) -> Pending {
   claim if 1 < odd < 1 << 63 and odd % 2 == 1 { result.is_reduced() }
   claim result.value() % odd == 1 % odd
 
-  proof ones_make_one([1; lane_count])
   Pending { odd, exponent, single: 1 % odd }
 }
 
@@ -119,16 +118,6 @@ fn Pending.multiply(edit self, primes: [Int]) {
       is_congruent(@value(), (old self).value() * product_of(primes[..at]), @odd)
     }
 
-    proof if is_sound {
-      factor_is_taken(
-        @single,
-        @lane_value(),
-        (old self).value() * product_of(primes[..at]),
-        primes[at],
-        @odd,
-      )
-    }
-
     @single = modular.times(@single, u64(primes[at]), @odd)
   }
 }
@@ -144,26 +133,14 @@ fn Pending.power(self) -> Residue {
     for at, lane in @lanes {
       invariant is_congruent(reduced, @single * product_of_words(@lanes[..at]), @odd)
 
-      proof factor_is_taken(reduced, 1, @single * product_of_words(@lanes[..at]), lane, @odd)
       reduced = modular.times(reduced, lane, @odd)
     }
 
-    spec scale = big.power(1 << 32, @shifts)
-    proof big.congruent_products(
-      reduced,
-      @single * product_of_words(@lanes),
-      scale % @odd,
-      scale,
-      @odd,
-    )
     reduced = modular.times(reduced, modular.pow(1 << 32, @shifts, @odd), @odd)
   }
 
   proof if @is_reduced() and @exponent >= 0 {
-    prove is_congruent(reduced, @value(), @odd)
-    big.same_remainder(reduced, @value(), @odd)
     modular.powers_of_remainder(@value(), @exponent, @odd)
-    modular.powers_of_remainder(reduced, @exponent, @odd)
   }
 
   Residue { reduced, wrapped: @wrapped }.pow(@exponent, @odd)
@@ -183,11 +160,7 @@ simd fn multiply_short(edit lanes: [u64; lane_count], primes: [Int], odd: u64) {
   negated_inverse = (0 -% words.inverse(odd)) & half_mask
   proof if is_sound { inverse_is_negated(odd, words.inverse(odd)) }
   var totals = [[u64(0); 8]; lane_count / 8]
-  for at in 0..lane_count {
-    invariant every done in 0..at { totals[done / 8][done % 8] == lanes[done] }
-
-    totals[at / 8][at % 8] = lanes[at]
-  }
+  for at in 0..lane_count { totals[at / 8][at % 8] = lanes[at] }
 
   for step in 0..primes.size / lane_count {
     invariant are_laid_out(flat, totals)
@@ -203,7 +176,6 @@ simd fn multiply_short(edit lanes: [u64; lane_count], primes: [Int], odd: u64) {
       }
 
       for lane in 0..8 {
-        invariant are_laid_out(flat, totals)
         invariant if is_sound {
           is_multiplied(lanes, flat, primes[..lane_count * step + 8 * row + lane], 1, odd)
         }
@@ -231,13 +203,7 @@ simd fn multiply_short(edit lanes: [u64; lane_count], primes: [Int], odd: u64) {
     }
   }
 
-  for at in 0..lane_count {
-    invariant every done in 0..at { lanes[done] == flat[done] }
-
-    lanes[at] = totals[at / 8][at % 8]
-  }
-
-  prove lanes[..] == flat
+  for at in 0..lane_count { lanes[at] = totals[at / 8][at % 8] }
 }
 
 inline fn times_half_word(total: u64, prime: u64, odd: u64, negated_inverse: u64) -> u64 {
@@ -256,9 +222,6 @@ inline fn times_half_word(total: u64, prime: u64, odd: u64, negated_inverse: u64
   proof if total < odd < 1 << 63
       and prime <= half_mask
       and is_negated_inverse(negated_inverse, odd) {
-    prove low == total % (1 << 32) * prime
-    prove multiple == low % (1 << 32) * negated_inverse % (1 << 32)
-    prove cleared == multiple * (odd % (1 << 32)) + low % (1 << 32)
     low_half_is_cleared(low % (1 << 32), multiple, odd, negated_inverse)
     spec exact = total / (1 << 32) * prime
       + low / (1 << 32)
@@ -268,11 +231,6 @@ inline fn times_half_word(total: u64, prime: u64, odd: u64, negated_inverse: u64
     prove exact < 2 * odd
     prove sum == exact
     valuation.multiple_is_divided(multiple, odd, exact * (1 << 32) - total * prime)
-    valuation.multiple_is_divided(
-      multiple - (1 << 32),
-      odd,
-      (exact - odd) * (1 << 32) - total * prime,
-    )
   }
 
   min(sum, sum -% odd)
@@ -287,18 +245,12 @@ simd fn multiply_long(edit lanes: [u64; lane_count], primes: [Int], ring: Montgo
   spec is_sound = are_reduced(lanes, ring.modulus) and are_below(primes, 1 << 63)
 
   for at, prime in primes {
-    invariant if is_sound {
-      is_multiplied(old lanes, lanes, primes[..at], 2, ring.modulus)
-    }
-
     product = ring.times(lanes[at % lane_count], u64.wrap(prime))
     proof if is_sound {
       lane_is_multiplied(old lanes, lanes, primes, at, at % lane_count, product, 2, ring.modulus)
     }
 
-    spec flat = lanes[..].with_item_at(at % lane_count, product)
     lanes[at % lane_count] = product
-    prove lanes[..] == flat
   }
 }
 

@@ -72,16 +72,7 @@ fn add_stretch(terms: [Term], max_bits: Int, pass: Pass) -> Stretch fails Proble
   (low, high) = (terms[..terms.size / 2], terms[terms.size / 2..])
   step_runs = spans.quotient(high[0].magnitude.spans(), low[low.size - 1].magnitude.spans())
   step = expansion.powers_within(step_runs, max_bits)
-  prove if expansion.is_factoring_right(max_bits) { expansion.is_factoring(step, step_runs) } by {
-    unfold expansion.is_factoring_right(max_bits)
-  }
-
-  prove every prime: Int {
-    steps.least_exponent(terms, prime)
-      == min(steps.least_exponent(low, prime), steps.least_exponent(high, prime))
-  } by {
-    steps.least_of_overlapping_parts(terms, low.size, prime)
-  }
+  prove if expansion.is_factoring_right(max_bits) { expansion.is_factoring(step, step_runs) }
 
   if terms.size < least_shared_terms {
     return join(

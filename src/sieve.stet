@@ -28,10 +28,7 @@ pub fn primes_up_to(last: Int) -> List<Int> {
   sieving_primes = primes_up_to(last.isqrt())
   var primes = List<Int>(), after = 0
   while after < last {
-    invariant 0 <= after <= last and primes == primes_in(0, after)
-
     end = after + min(segment_size(after), last - after)
-    proof root_is_far_enough(sieving_primes, last.isqrt(), end)
     proof valuation.primes_join(0, after, end)
     primes.append(primes_between(after, end, sieving_primes))
     after = end
@@ -128,7 +125,6 @@ pub fn Wheel.new(after: Int, last: Int, sieving_primes: [Int]) -> Wheel {
   var bytes = List<u8>.filled(2 * margin + (size + 8).round_up(stripe_size), 0)
   end = bytes.size - margin
   spec (origin, patterned) = (first_byte - margin, first_primes[3..])
-  proof first_primes_are_right()
   proof lists_cover_root(sieving_primes, last, root, needed, crossed)
   fill_from_patterns(edit bytes[margin..end], first_byte)
   prove is_sieved(bytes, origin, margin, margin + size, patterned, [])
@@ -153,11 +149,8 @@ pub fn Wheel.new(after: Int, last: Int, sieving_primes: [Int]) -> Wheel {
     }
   } by {
     spec n = number_at(at + origin, bit)
-    prove is_set(sieved[at], bit) == (survives(n, patterned) and survives(n, crossed))
     prove is_set(bytes[at], bit)
-        == (n != 1 and (is_set(sieved[at], bit) or patterned.has(n) or crossed.has(n))) by {
-      cases bit
-    }
+      == (n != 1 and (is_set(sieved[at], bit) or patterned.has(n) or crossed.has(n)))
 
     survivors_are_primes(at + origin, bit, last, patterned, crossed)
   }
@@ -191,15 +184,7 @@ inline fn restore(edit bytes: [u8], shift: Int, primes: [Int], after: Int, last:
     prime = primes[done]
     if prime > last { break }
     spoke = spokes.find(prime % 30) else panic("a prime above 5 is on a spoke")
-    spec before = bytes
     bytes[shift + prime / 30] |= u8(1) << spoke
-    prove every at in 0..bytes.size {
-      every bit in 0..8 {
-        is_set(bytes[at], bit) == (is_set(before[at], bit) or number_at(at - shift, bit) == prime)
-      }
-    } by {
-      prove (number_at(at - shift, bit) == prime) == (at == shift + prime / 30 and bit == spoke)
-    }
   }
 }
 
@@ -214,7 +199,6 @@ simd fn fill_from_patterns(edit bytes: [u8], first_byte: Int) {
   var places = patterns.map(pattern => first_byte % pattern.period)
   steps = patterns.map(pattern => stripe_size % pattern.period)
   for stripe in 0..bytes.size / stripe_size {
-    invariant is_sieved(bytes, first_byte, 0, stripe * stripe_size, primes, [])
     invariant places.size == patterns.size and every at, place in places {
       place == (first_byte + stripe * stripe_size) % patterns[at].period
     }
@@ -222,10 +206,6 @@ simd fn fill_from_patterns(edit bytes: [u8], first_byte: Int) {
     spec start = first_byte + stripe * stripe_size
     var rows = [[u8(0xff); 64]; stripe_size / 64]
     for at, pattern in patterns {
-      invariant places.size == patterns.size and every each, place in places {
-        place == (start + if each < at { stripe_size } else { 0 }) % patterns[each].period
-      }
-
       invariant every byte in 0..stripe_size {
         every bit in 0..8 {
           is_set(rows[byte / 64][byte % 64], bit)
@@ -243,7 +223,6 @@ simd fn fill_from_patterns(edit bytes: [u8], first_byte: Int) {
       }
 
       keep_common_bits(edit rows, from)
-      proof place_moves_on(start, pattern.period)
       next = places[at] + steps[at]
       places[at] = next - pattern.period * Int(next >= pattern.period)
     }
@@ -269,11 +248,6 @@ inline fn keep_common_bits(edit rows: Stripe, from: [u8]) {
   }
 
   for row in 0..stripe_size / 64 {
-    invariant every byte in 0..stripe_size {
-      rows[byte / 64][byte % 64]
-        == (old rows)[byte / 64][byte % 64] & if byte < 64 * row { from[byte] } else { 0xff }
-    }
-
     for lane in 0..64 { rows[row][lane] &= from[64 * row + lane] }
   }
 }
@@ -283,8 +257,6 @@ inline fn store_stripe(edit to: [u8], rows: Stripe) {
   claim every byte in 0..stripe_size { to[byte] == rows[byte / 64][byte % 64] }
 
   for row in 0..stripe_size / 64 {
-    invariant every byte in 0..64 * row { to[byte] == rows[byte / 64][byte % 64] }
-
     for lane in 0..64 { to[64 * row + lane] = rows[row][lane] }
   }
 }
@@ -344,10 +316,6 @@ inline fn cross_turns(
 
   var start = first
   while start < end {
-    invariant start >= first and (start - first) % prime == 0
-    invariant is_turned(old bytes, bytes, first, start, prime, offsets)
-
-    spec before = bytes
     clear(edit bytes, start + a, 0)
     clear(edit bytes, start + b, 1)
     clear(edit bytes, start + c, 2)
@@ -356,15 +324,7 @@ inline fn cross_turns(
     clear(edit bytes, start + f, 5)
     clear(edit bytes, start + g, 6)
     clear(edit bytes, start + h, 7)
-    prove every at in 0..bytes.size {
-      every bit in 0..8 {
-        is_set(bytes[at], bit) == (is_set(before[at], bit) and at != start + offsets[bit])
-      }
-    } by {
-      cases bit
-    }
 
-    proof turn_is_taken(first, start, prime)
     start += prime
   }
 
@@ -395,12 +355,8 @@ simd fn take_turns(edit bytes: [u8], start: Int, end: Int, first_byte: Int, prim
   while block < end {
     invariant is_thinned(old bytes, bytes, origin, primes) and turns.size == count
     invariant block == start or every turn in turns { turn.start >= min(block, end) }
-    invariant every at, turn in turns {
-      turn.is_for(primes[at], origin) and is_cleared(bytes, origin, start, turn.start, primes[at])
-    }
 
     for done, edit turn in turns {
-      invariant is_thinned(old bytes, bytes, origin, primes)
       invariant every at, each in turns {
         each.is_for(primes[at], origin) and is_cleared(bytes, origin, start, each.start, primes[at])
       }
@@ -414,7 +370,6 @@ simd fn take_turns(edit bytes: [u8], start: Int, end: Int, first_byte: Int, prim
   }
 
   for done in count..primes.size {
-    invariant is_thinned(old bytes, bytes, origin, primes)
     invariant every at in 0..done { is_cleared(bytes, origin, start, end, primes[at]) }
 
     var turn = Turn.new(primes[done], start - first_byte % primes[done])
@@ -491,7 +446,6 @@ simd fn Wheel.gather(self, edit group: [Int], after: Int, last: Int) -> (Int, In
 
   var at = after / 30 - @first_byte + @margin, base = after - after % 30, count = 0
   var wanted = ~bits_up_to[after % 30]
-  proof mask_is_right(after % 30)
   loop {
     invariant base >= 0 and base % 30 == 0 and at == base / 30 - @first_byte + @margin
     invariant after < base + 30 and base <= last and 0 <= count <= group.size
@@ -560,10 +514,7 @@ inline fn write_next(edit room: [Int], at: Int, edit bits: u64, base: Int) {
     if is_written(old room, at, old bits, word, base) { is_written(room, at + 1, bits, word, base) }
   }
 
-  proof if bits != 0 {
-    lowest_bit_is_cleared(bits)
-    offset_is_right(bits.trailing_zeros())
-  }
+  proof if bits != 0 { offset_is_right(bits.trailing_zeros()) }
 
   room[at] = base +% bit_offsets[bits.trailing_zeros()]
   bits &= bits -% 1

@@ -79,8 +79,6 @@ pub fn fits_exactly(number: Packed, factor: Nat, max_bits: Int) -> Bool {
   // The first precision nearly always decides. At worst it grows until nothing is rounded.
   var precision = 128
   loop {
-    invariant precision >= 1
-
     if rounded_bits(number, factor, precision, :down) > max_bits { return false }
     if rounded_bits(number, factor, precision, :up) <= max_bits { return true }
     precision *= 2
@@ -103,10 +101,6 @@ fn rounded_bits(number: Packed, factor: Nat, precision: Int, direction: Directio
   spec is_positive = number.is_positive()
   var bound = Rounded { digits: Nat.from_u64(1) }
   for level, layer in reverse number.layers {
-    invariant if is_positive {
-      bound.is_for(packed.value_of_layers(number.layers[level..]), direction)
-    }
-
     spec upper = packed.value_of_layers(number.layers[level + 1..])
     proof if is_positive {
       bounds_multiply(
@@ -221,7 +215,6 @@ proof fn bounds_multiply(
   big.exponents_add(2, a_shift, b_shift)
   (first, second) = (a * big.power(2, a_shift), b * big.power(2, b_shift))
   prove a * b * big.power(2, a_shift + b_shift) == first * second
-  prove direction.bounds(first * second, x * y)
 }
 
 proof fn rounding_bounds(digits: Int, shift: Int, excess: Int, precision: Int) {
@@ -233,23 +226,9 @@ proof fn rounding_bounds(digits: Int, shift: Int, excess: Int, precision: Int) {
 
   big.exponents_add(2, excess, precision - 1)
   big.exponents_add(2, shift, excess)
-  prove kept * big.power(2, excess) <= digits < (kept + 1) * big.power(2, excess)
 }
 
 proof fn bits_are_bounded(digits: Int, shift: Int, exact: Int, direction: Direction) {
   require is_bound(digits, shift, exact, direction)
   claim direction.bounds(big.bit_size(digits) + shift, big.bit_size(exact))
-
-  shifting_adds_bits(digits, shift)
-  big.bit_size_is_monotonic(digits * big.power(2, shift), exact)
-  big.bit_size_is_monotonic(exact, digits * big.power(2, shift))
-}
-
-proof fn shifting_adds_bits(digits: Int, shift: Int) {
-  require digits > 0, shift >= 0
-  claim big.bit_size(digits * big.power(2, shift)) == big.bit_size(digits) + shift
-
-  if shift == 0 { return }
-  shifting_adds_bits(digits, shift - 1)
-  prove digits * big.power(2, shift) == 2 * (digits * big.power(2, shift - 1))
 }

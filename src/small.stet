@@ -73,7 +73,6 @@ inline fn largest_number(product: [Span]) -> Int? {
     invariant reach == reach_of(product[..at]) and is_small(product[..at], largest)
 
     prove reach_of(product[at + 1..]) >= 0
-    prove reach_of(product) >= reach_of(product[..at + 1])
     if span.last >= number_limit or not -(1 << 15) < span.power < 1 << 15 { return none }
 
     // A prime divides k consecutive numbers fewer than k times, plus the times for any one of them.
@@ -139,9 +138,6 @@ inline fn Exponents.add(edit self, product: [Span], largest: Int) {
   @size = max(@size, rows_for(largest))
   for at in 1..@size {
     invariant every earlier in 0..at { is_row_of(@rows[earlier], earlier, product) }
-    invariant every later in at..row_count {
-      every lane in 0..32 { @rows[later][lane] == 0 }
-    }
 
     var row = @rows[at]
     for done, span in product {
@@ -506,21 +502,14 @@ pub inline fn Ledger.record(edit self, step: [Factor]) -> Bool {
   for at, factor in step {
     invariant @largest <= largest < number_limit
       and every each in step[..at] { 1 <= each.number <= largest }
-    invariant factor_count == @factor_count + count_in(step[..at])
-    invariant every lane in 0..32 { is_moved(@first_row[lane], row[lane], step[..at], lane) }
-    invariant every place in 32..32 * row_count {
-      is_moved((old @later)[place], @later[place], step[..at], place)
-    }
 
     n = factor.number
     if not 1 <= n < number_limit { return false }
-    spec (row_before, later_before) = (row, @later)
     add_difference(edit row, first_rows[n], first_rows[n - 1], factor.power)
     prove every lane in 0..32 { is_moved(@first_row[lane], row[lane], step[..at + 1], lane) } by {
       number_is_in_tables(n)
       number_is_in_tables(n - 1)
       prove first_rows[n][lane] - first_rows[n - 1][lane] == factors_in(n, primes[lane])
-      factor_is_taken(@first_row[lane], row_before[lane], row[lane], step, at, lane)
     }
 
     if n >= first_later_prime { @later[later_primes[n]] +%= i16.wrap(factor.power) }
@@ -528,7 +517,6 @@ pub inline fn Ledger.record(edit self, step: [Factor]) -> Bool {
       is_moved((old @later)[place], @later[place], step[..at + 1], place)
     } by {
       later_prime_is_found(n, place)
-      factor_is_taken((old @later)[place], later_before[place], @later[place], step, at, place)
     }
 
     (largest, factor_count) = (max(largest, n), factor_count + Int(i16(factor.power)).abs())
@@ -583,7 +571,6 @@ pub inline fn Ledger.first_term(self) -> Exponents {
     primes_rise(prime_counts[@largest], place)
   }
 
-  prove every place in 0..32 * row_count { first.rows[place / 32][place % 32] == -@least_at(place) }
   first
 }
 

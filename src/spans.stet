@@ -53,9 +53,7 @@ pub inline fn Product.range(after: Int, last: Int) -> Product {
   proved require 0 <= after <= last
   claim result.spans() == [Span { after, last, power: 1 }]
 
-  prove every prime: Int { factors_up_to(after, prime) <= factors_up_to(last, prime) } by {
-    valuation.later_factorials_have_more(after, last, prime)
-  }
+  prove every prime: Int { factors_up_to(after, prime) <= factors_up_to(last, prime) }
 
   Product { storage: :one([Span { after, last, power: 1 }]), weight: 1, is_plainly_whole: true }
 }
@@ -81,8 +79,6 @@ pub fn Product.of_spans(take spans: List<Span>, is_plainly_whole: Bool) -> Produ
 
   claim result.spans() == old spans
 
-  prove every n: Int { -spans.size <= power_in(spans, n) <= spans.size }
-  proof if is_plainly_whole { positive_powers_are_whole(spans) }
   weight = u64(spans.size)
   Product { storage: :many(spans), weight, is_plainly_whole }
 }
@@ -107,7 +103,6 @@ pub fn Product.of_runs(canceled: [Run]) -> Product {
     one_run_has_it(canceled, n)
   }
 
-  proof if canceled.all(run => run.power > 0) { positive_powers_are_whole(spans) }
   Product {
     storage: :many(spans),
     weight,

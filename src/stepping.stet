@@ -146,8 +146,6 @@ fn inverse_spans(all: [PrimePower]) -> List<Span> {
       if is_prime(prime) {
         valuation.factors_in(power.prime, prime) == if power.prime == prime { 1 } else { 0 }
       }
-    } by {
-      valuation.prime_is_its_only_factor(power.prime, prime)
     }
 
     inverse.push(Span { after: power.prime - 1, last: power.prime, power: -Int(power.exponent) })

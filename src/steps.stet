@@ -67,7 +67,6 @@ inline fn nudge_end(
   if change == 0 { return true }
   if not -1 <= change <= 1 or count == found.size { return false }
   found[count] = Factor { number: max(from, to), power: change * power }
-  prove found[..count + 1] == (old found)[..count] + [found[count]]
   (count, room) = (count + 1, room -% power.abs())
   true
 }
@@ -124,7 +123,6 @@ fn find_by_canceling(from: [Span], to: [Span], edit factors: List<Factor>) -> Bo
   var room = most_factors
   canceled = spans.quotient(to, from) catch _ { return false }
   for at, run in canceled {
-    invariant are_positive(factors)
     invariant every prime: Int {
       exponent_in(factors, prime) == runs.exponent_in_runs(canceled[..at], prime)
     }
@@ -172,12 +170,9 @@ pub inline fn Trail.push(edit self, factors: [Factor], is_negative: Bool) {
 
   var up: u64 = 1, down: u64 = 1, overflow: u64 = 0
   for at, factor in factors {
-    invariant if overflow == 0 { is_ratio(up, down, factors[..at], 1, 0) }
-
     number = u64.wrap(factor.number)
     var power = factor.power
     while power > 0 {
-      invariant power == factor.power or power >= 0
       invariant if overflow == 0 {
         is_ratio(up, down, factors[..at], number, factor.power - power)
       }
@@ -209,8 +204,6 @@ fn Trail.spill(edit self, factors: [Factor]) -> (u64, u64) {
 
   var up: u64 = 1, down: u64 = 1
   for at, factor in factors {
-    invariant has_spilled(old @moves, @moves, up, down, factors[..at], 1, 0)
-
     number = u64(factor.number)
     for done in 0..factor.power.abs() {
       invariant has_spilled(

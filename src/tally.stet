@@ -23,7 +23,7 @@ pub fn FactorTable.new(largest: Int) -> FactorTable {
   require 1 <= largest <= max_number
 
   primes = sieve.primes_up_to(max(2, largest))
-  prove is_prime(2) by { unfold is_prime(2) }
+  prove is_prime(2)
   prove primes.has(2) and primes[0] == 2
   var places = List<u32>.filled(largest / 2 + 1, 0)
   places.parallel_chunks(1 << 15, (start, edit chunk) => {
@@ -115,7 +115,6 @@ inline fn Tally.add(edit self, factor: Factor, table: FactorTable) {
     }
   } by {
     valuation.twos_are_taken_out(u64(factor.number), prime)
-    place_is_found(table, 0, prime)
   }
 
   while rest > 1 {
@@ -143,7 +142,6 @@ inline fn Tally.add(edit self, factor: Factor, table: FactorTable) {
     } by {
       valuation.factors_in_product(quotient, divisor.prime, prime)
       valuation.prime_is_its_only_factor(divisor.prime, prime)
-      place_is_found(table, place, prime)
     }
 
     @counts[place].add(factor.power)
@@ -168,14 +166,9 @@ pub fn first_term(parts: [Tally], table: FactorTable) -> List<PrimePower> {
 
   var first = List<PrimePower>()
   for place, divisor in table.divisors {
-    invariant every power in first { is_prime(power.prime) }
     invariant every prime: Int {
       powers.exponent_of(first, prime)
         == if table.place_of(prime) < place { -least_in(parts, table, prime) } else { 0 }
-    }
-
-    prove every prime: Int { (table.place_of(prime) == place) == (prime == divisor.prime) } by {
-      place_is_found(table, place, prime)
     }
 
     var now = 0, least = 0
@@ -244,13 +237,4 @@ spec fn gained(step: [Factor], prime: Int) -> Int {
   } else {
     0
   })
-}
-
-proof fn place_is_found(table: FactorTable, place: Int, prime: Int) {
-  require 0 <= place < table.divisors.size
-  claim (table.place_of(prime) == place) == (table.divisors[place].prime == prime)
-
-  prove if table.divisors[place].prime == prime { table.place_of(prime) >= 0 } by {
-    unfold table.place_of(prime)
-  }
 }

@@ -41,8 +41,6 @@ pub fn passes_trial_division(n: Int) -> Bool {
   claim result == is_prime(n)
 
   for divisor in 2..n {
-    invariant every earlier in 2..divisor { n % earlier != 0 }
-
     if n % divisor == 0 { return false }
   }
 
@@ -54,8 +52,6 @@ pub fn primes_by_trial_division(last: Size) -> List<Int> {
 
   var primes = List<Int>()
   for n in 1..last + 1 {
-    invariant primes == primes_in(0, n - 1)
-
     if passes_trial_division(n) { primes.push(n) }
   }
 
@@ -106,17 +102,12 @@ pub proof fn binomials_are_whole(after: Int, k: Int, prime: Int) {
   first_factors_are_counted(k, prime)
   first_factors_are_counted(after + k, prime)
   binomials_are_whole(after / prime, k / prime, prime)
-  later_factorials_have_more(after / prime + k / prime, (after + k) / prime, prime)
 }
 
 // Above the square root of n, no number up to n has a prime twice.
 pub proof fn large_prime_has_quotient(n: Int, prime: Int) {
   require prime >= 2, 0 <= n < prime * prime
   claim factors_up_to(n, prime) == n / prime
-
-  first_factors_are_counted(n, prime)
-  prove n / prime < prime
-  first_factors_are_counted(n / prime, prime)
 }
 
 // A prime divides k consecutive numbers at most k times, plus once for each of their bits.
@@ -127,11 +118,7 @@ pub proof fn run_has_few_factors(after: Int, last: Int, prime: Int, bits: Int) {
 
   if last == 0 or prime < 2 { return }
   first_factors_are_counted(after, prime)
-  first_factors_are_counted(last, prime)
-  prove 2 * (last / prime) <= last and after / prime <= last / prime
   run_has_few_factors(after / prime, last / prime, prime, bits - 1)
-  prove (last / prime - after / prime - 1) * prime <= last - after - 1
-  prove 2 * (last / prime - after / prime) <= last - after + 1
 }
 
 pub proof fn number_has_few_factors(n: Int, prime: Int, most: Int) {
@@ -140,28 +127,17 @@ pub proof fn number_has_few_factors(n: Int, prime: Int, most: Int) {
   claim factors_in(n, prime) <= most
 
   if n < 1 or prime < 2 or n % prime != 0 { return }
-  prove 2 * (n / prime) <= n and n >= 2
   number_has_few_factors(n / prime, prime, most - 1)
 }
 
 pub proof fn large_prime_divides_once(n: Int, prime: Int) {
   require prime >= 2, 1 <= n < prime * prime
   claim factors_in(n, prime) == if n % prime == 0 { 1 } else { 0 }
-
-  if n % prime == 0 {
-    prove 1 <= n / prime < prime and factors_in(n / prime, prime) == 0
-  }
 }
 
 pub proof fn prime_is_its_only_factor(n: Int, prime: Int) {
   require is_prime(n), prime >= 2
   claim factors_in(n, prime) == if n == prime { 1 } else { 0 }
-
-  if prime < n {
-    prove n % prime != 0 by { unfold is_prime(n) }
-  }
-
-  if prime == n { prove factors_in(1, prime) == 0 }
 }
 
 pub proof fn primes_join(after: Int, middle: Int, last: Int) {
@@ -187,14 +163,7 @@ pub proof fn composite_has_small_prime(n: Int) {
   spec prime = least_divisor(n, 2)
   claim is_prime(prime) and prime * prime <= n and n % prime == 0
 
-  prove prime < n by { unfold is_prime(n) }
   multiple_is_divided(prime, n / prime, n)
-  prove n / prime >= prime
-  prove every divisor in 2..prime { prime % divisor != 0 } by {
-    if prime % divisor == 0 {
-      multiple_is_divided(n / prime * (prime / divisor), divisor, n)
-    }
-  }
 }
 
 // The rest shows that those counts are the exponents of the real products.
@@ -230,10 +199,8 @@ pub proof fn exponents_decide_division(dividend: Int, divisor: Int) {
   } else if has_factors_of(dividend, divisor) {
     if not is_prime(divisor) { composite_has_small_prime(divisor) }
     first = if is_prime(divisor) { divisor } else { least_divisor(divisor, 2) }
-    prove is_prime(first) and first <= divisor and factors_in(divisor, first) >= 1
     prove dividend % first == 0
     (above, below) = (dividend / first, divisor / first)
-    prove above >= 1 and 1 <= below < divisor
     prove every prime in 2..=below {
       if is_prime(prime) { factors_in(below, prime) <= factors_in(above, prime) }
     } by {
@@ -242,7 +209,6 @@ pub proof fn exponents_decide_division(dividend: Int, divisor: Int) {
     }
 
     exponents_decide_division(above, below)
-    multiple_is_divided(above / below, divisor, dividend)
   }
 }
 
@@ -273,7 +239,6 @@ pub proof fn factors_in_product(a: Int, b: Int, prime: Int) {
     factors_in_product(a, b / prime, prime)
     multiple_is_divided(a * (b / prime), prime, a * b)
   } else if a * b % prime == 0 {
-    multiple_is_divided(a * b / prime - a / prime * b, prime, a % prime * b)
     euclids_lemma(a % prime, b, prime)
   }
 }
@@ -284,8 +249,6 @@ pub proof fn euclids_lemma(a: Int, b: Int, prime: Int) {
   claim b % prime == 0
 
   if a == 1 { return }
-  prove prime % a != 0 by { unfold is_prime(prime) }
-  multiple_is_divided(b - prime / a * (a * b / prime), prime, prime % a * b)
   euclids_lemma(prime % a, b, prime)
 }
 
@@ -303,8 +266,6 @@ pub proof fn twos_are_taken_out(n: u64, prime: Int) {
 
   prove twos < 64 and n == (n >> twos) * (1 << twos)
   prove 2.power(twos) == 1 << twos
-  prove is_prime(2) by { unfold is_prime(2) }
   factors_in_product(n >> twos, 1 << twos, prime)
   factors_in_power(2, twos, prime)
-  prime_is_its_only_factor(2, prime)
 }

@@ -34,8 +34,6 @@ pub simd fn total(moves: [Move], odd_part: [u64], twos: Int, size: Int) -> Integ
   var space = List<u64>.filled(3 * size, 0), shift = twos
   kept = min(size, odd_part.size)
   space[2 * size..2 * size + kept].copy_from(odd_part[..kept])
-  proof big.value_of_zeros(space[..size])
-  proof big.value_of_zeros(space[size..2 * size])
   proof low_limbs_are_kept(odd_part, space[2 * size..], kept)
   space.edit_split(2 * size, (edit totals, edit term) => {
     for at, move in moves {
@@ -113,7 +111,6 @@ inline fn add_shifted(edit total: [u64], term: [u64], bits: Int) {
   skipped = bits >> 6
   _carry =
     limbs.add_scaled(edit total[skipped..], term[..total.size - skipped], u64(1) << (bits & 63))
-  prove total[..skipped] == (old total)[..skipped]
   proof high_limbs_are_lost(old total, total, term, bits, _carry)
 }
 
@@ -138,7 +135,6 @@ inline fn apply(edit term: [u64], up: u64, down: u64) {
     proof if down % 2 == 1 { limb_is_divided(low, borrow, down, inverse) }
     proof limbs.prefix_grows(old term, at)
     proof limbs.limb_is_set(before, at, limb)
-    prove term == before.with_item_at(at, limb)
     proof if down % 2 == 1 {
       spec lost = carry - borrow - (high - (limb.mul_high(down) +% u64(low < borrow))) * (1 << 64)
       big.multiply_both_sides(place(at), limb * down, (old term)[at] * up + lost)

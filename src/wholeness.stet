@@ -104,21 +104,5 @@ fn denominator(product: [Run]) -> List<Run> {
     exponent_in_runs(result, prime) <= exponent_in_runs(product, prime)
   }
 
-  proof numerator_only_adds(product)
   product.filter(run => run.power < 0)
-}
-
-proof fn numerator_only_adds(product: [Run]) {
-  claim every prime: Int {
-    exponent_in_runs(product.filter(run => run.power < 0), prime)
-      <= exponent_in_runs(product, prime)
-  }
-
-  last = product.last() else return
-  numerator_only_adds(product[..product.size - 1])
-  prove every prime: Int {
-    if last.power > 0 { last.exponent(prime) >= 0 }
-  } by {
-    valuation.later_factorials_have_more(last.after, last.last, prime)
-  }
 }

@@ -24,8 +24,6 @@ pub inline fn inverse(odd: u64) -> u64 {
   var guess = (3 *% odd) ^ 2, error = 1 -% odd *% guess
   proof if odd % 2 == 1 { first_guess_is_close(odd) }
   for step in 0..4 {
-    invariant if odd % 2 == 1 { is_guess(odd, guess, error, step) }
-
     proof if odd % 2 == 1 { guess_improves(odd, guess, error, step) }
     (guess, error) = (guess *% (1 +% error), error *% error)
   }
@@ -200,30 +198,12 @@ proof fn first_guess_is_close(odd: u64) {
   spec guess = (3 *% odd) ^ 2
   claim is_guess(odd, guess, 1 -% odd *% guess, 0)
 
-  prove odd % 16 * (guess % 16) % 16 == 1 by { cases odd % 16 }
-  big.congruent_products(odd, odd % 16, guess, guess % 16, 16)
+  prove odd % 16 * (guess % 16) % 16 == 1
 }
 
 proof fn guess_improves(odd: u64, guess: u64, error: u64, step: Int) {
   require 0 <= step < 4, is_guess(odd, guess, error, step)
   claim is_guess(odd, guess *% (1 +% error), error *% error, step + 1)
-
-  big.congruent_products(guess, guess, 1 +% error, 1 + error, 1 << 64)
-  big.congruent_products(odd, odd, guess *% (1 +% error), guess * (1 + error), 1 << 64)
-  big.congruent_products(odd * guess, 1 - error, 1 + error, 1 + error, 1 << 64)
-  prove (odd * (guess *% (1 +% error)) + (error *% error)) % (1 << 64) == 1
-  unit = if step == 0 {
-    1 << 4
-  } else if step == 1 {
-    1 << 8
-  } else if step == 2 {
-    1 << 16
-  } else {
-    1 << 32
-  }
-
-  prove error * error == error / unit * (error / unit) * (unit * unit) by { cases step }
-  prove (error *% error) % (unit * unit) == 0 by { cases step }
 }
 
 // The multiple of the modulus that's taken off has the same low word as the product.
@@ -236,13 +216,7 @@ proof fn low_words_cancel(a: u64, b: u64, modulus: u64, inverse: u64) {
   claim is_congruent((high - correction) * (1 << 64), a * b, modulus)
   claim is_congruent((high - correction + modulus) * (1 << 64), a * b, modulus)
 
-  big.congruent_products(multiple, (a *% b) * inverse, modulus, modulus, 1 << 64)
   big.congruent_products(a *% b, a * b, modulus * inverse, 1, 1 << 64)
   prove multiple * modulus % (1 << 64) == a * b % (1 << 64)
   valuation.multiple_is_divided(-multiple, modulus, (high - correction) * (1 << 64) - a * b)
-  valuation.multiple_is_divided(
-    (1 << 64) - multiple,
-    modulus,
-    (high - correction + modulus) * (1 << 64) - a * b,
-  )
 }

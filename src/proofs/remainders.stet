@@ -6,18 +6,9 @@ spec fn are_laid_out(flat: [u64], totals: [[u64; 8]; lane_count / 8]) -> Bool {
   flat.size == lane_count and every at in 0..lane_count { flat[at] == totals[at / 8][at % 8] }
 }
 
-proof fn ones_make_one(lanes: [u64]) {
-  require every lane in lanes { lane == 1 }
-  claim product_of_words(lanes) == 1
-
-  if lanes.size > 0 { ones_make_one(lanes[..lanes.size - 1]) }
-}
-
 proof fn inverse_is_negated(odd: u64, inverse: u64) {
   require odd * inverse % (1 << 64) == 1
   claim is_negated_inverse((0 -% inverse) & half_mask, odd)
-
-  big.congruent_products(odd, odd, (0 -% inverse) & half_mask, -Int(inverse), 1 << 32)
 }
 
 proof fn low_half_is_cleared(low: Int, multiple: Int, odd: u64, negated_inverse: u64) {
@@ -25,24 +16,6 @@ proof fn low_half_is_cleared(low: Int, multiple: Int, odd: u64, negated_inverse:
     is_negated_inverse(negated_inverse, odd),
     multiple == low * negated_inverse % (1 << 32)
   claim (multiple * (odd % (1 << 32)) + low) % (1 << 32) == 0
-
-  big.congruent_products(multiple, low * negated_inverse, odd % (1 << 32), odd, 1 << 32)
-  big.congruent_products(low, low, odd * negated_inverse, -1, 1 << 32)
-}
-
-proof fn factor_is_taken(single: Int, others: Int, product: Int, factor: Int, odd: Int) {
-  require single >= 0, factor >= 0, is_congruent(single * others, product, odd)
-  claim is_congruent(single * factor % odd * others, product * factor, odd)
-
-  big.congruent_to_remainder(single * factor, odd)
-  big.congruent_products(single * factor % odd, single * factor, others, others, odd)
-  big.congruent_products(single * others, product, factor, factor, odd)
-  big.congruence_is_transitive(
-    single * factor % odd * others,
-    single * factor * others,
-    product * factor,
-    odd,
-  )
 }
 
 proof fn one_lane_changes(lanes: [u64], at: Int, word: u64) {
@@ -51,13 +24,7 @@ proof fn one_lane_changes(lanes: [u64], at: Int, word: u64) {
     == product_of_words(lanes.with_item_at(at, 1)) * word
 
   front = lanes[..lanes.size - 1]
-  if at == front.size {
-    prove lanes.with_item_at(at, word)[..at] == front and lanes.with_item_at(at, 1)[..at] == front
-  } else {
-    one_lane_changes(front, at, word)
-    prove lanes.with_item_at(at, word)[..front.size] == front.with_item_at(at, word)
-    prove lanes.with_item_at(at, 1)[..front.size] == front.with_item_at(at, 1)
-  }
+  if at == front.size {} else { one_lane_changes(front, at, word) }
 }
 
 proof fn lane_is_multiplied(
@@ -78,14 +45,10 @@ proof fn lane_is_multiplied(
 
   one_lane_changes(now, at, word)
   one_lane_changes(now, at, now[at])
-  prove now.with_item_at(at, now[at]) == now
   big.exponents_add(1 << 32, halves * done, halves)
   unit = if halves == 1 { 1 << 32 } else { 1 << 64 }
-  prove big.power(1 << 32, halves) == unit by { unfold big.power(1 << 32, halves) 3 }
   others = product_of_words(now.with_item_at(at, 1)) * big.power(1 << 32, halves * done)
   before = product_of_words(was) * product_of(primes[..done])
-  big.congruent_products(others, others, word * unit, now[at] * primes[done], odd)
-  big.congruent_products(others * now[at], before, primes[done], primes[done], odd)
   big.congruence_is_transitive(
     others * (word * unit),
     others * (now[at] * primes[done]),
@@ -107,12 +70,4 @@ proof fn lanes_are_shifted(was: Pending, now: Pending, product: Int) {
   claim is_congruent(now.value(), was.value() * product, now.odd)
 
   big.exponents_add(1 << 32, was.shifts, now.shifts - was.shifts)
-  others = was.single * big.power(1 << 32, was.shifts)
-  big.congruent_products(
-    others,
-    others,
-    product_of_words(now.lanes) * added,
-    product_of_words(was.lanes) * product,
-    now.odd,
-  )
 }

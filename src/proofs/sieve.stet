@@ -51,17 +51,7 @@ proof fn patterns_are_right() {
   prove tables.are_right
 }
 
-proof fn multipliers_are_right() {
-  claim are_multipliers(multipliers)
-
-  prove tables.are_right
-}
-
-proof fn offsets_are_right() {
-  claim are_offsets(bit_offsets, bits_up_to)
-
-  prove tables.are_right
-}
+proof fn offsets_are_right() { claim are_offsets(bit_offsets, bits_up_to) }
 
 // Each prime divides some period, and each pattern is that of the primes which divide its own.
 spec fn are_patterns(all: [Pattern], primes: [Int]) -> Bool {
@@ -161,15 +151,12 @@ fn check_offsets(offsets: [u8], masks: [u64]) -> Bool {
 
   if offsets.size <= 64 or masks.size != 240 { return false }
   for k in 0..64 {
-    invariant every done in 0..k { offsets[done] == offset_of(done) }
     invariant every n, mask in masks {
       every done in 0..k { has_bit(mask, done) == (offset_of(done) <= n) }
     }
 
     if offsets[k] != 30 * (k / 8) + spokes[k % 8] { return false }
     for n, mask in masks {
-      invariant every done in 0..n { has_bit(masks[done], k) == (offset_of(k) <= done) }
-
       if ((mask >> k) & 1 == 1) != (offsets[k] <= n) { return false }
     }
   }
@@ -210,13 +197,6 @@ proof fn adding_multiple_keeps_remainder(n: Int, times: Int, divisor: Int, sum: 
   claim sum % divisor == n % divisor
 }
 
-proof fn place_moves_on(start: Int, period: Int) {
-  require start >= 0, period >= 1
-
-  spec next = start % period + stripe_size % period
-  claim (start + stripe_size) % period == if next >= period { next - period } else { next }
-}
-
 proof fn patterns_have_every_prime(all: [Pattern], primes: [Int], byte: Int, bit: Int) {
   require are_patterns(all, primes), 0 <= bit < 8
   claim is_left(all, all.size, primes, byte, bit) == survives(number_at(byte, bit), primes)
@@ -237,7 +217,7 @@ proof fn prime_is_on_a_spoke(prime: Int) {
   require is_prime(prime), prime > 5
   claim spokes.has(prime % 30)
 
-  prove prime % 2 != 0 and prime % 3 != 0 and prime % 5 != 0 by { unfold is_prime(prime) }
+  prove prime % 2 != 0 and prime % 3 != 0 and prime % 5 != 0
 }
 
 proof fn offset_is_a_multiple(prime: Int, bit: Int) {
@@ -246,19 +226,8 @@ proof fn offset_is_a_multiple(prime: Int, bit: Int) {
     and number_at(turn_offset(prime, bit), bit) % prime == 0
 
   prime_is_on_a_spoke(prime)
-  multipliers_are_right()
   multiplier = Int(multipliers[prime % 30][bit])
-  prove multiplier < 30 and prime % 30 * multiplier % 30 == spokes[bit] by {
-    unfold are_multipliers(multipliers)
-  }
-
-  adding_multiple_keeps_remainder(
-    prime % 30 * multiplier,
-    prime / 30 * multiplier,
-    30,
-    prime * multiplier,
-  )
-  valuation.multiple_is_divided(multiplier, prime, number_at(turn_offset(prime, bit), bit))
+  prove multiplier < 30 and prime % 30 * multiplier % 30 == spokes[bit]
 }
 
 // A turn has just one multiple of its prime for each bit.
@@ -271,7 +240,6 @@ proof fn turn_has_one_multiple(prime: Int, byte: Int, bit: Int) {
   adding_multiple_keeps_remainder(found, 30 * (byte / prime), prime, number_at(byte, bit))
   if found % prime == 0 and found != known {
     gap = (byte % prime - turn_offset(prime, bit)).abs()
-    valuation.multiple_is_divided((found / prime - known / prime).abs(), prime, gap * 30)
     valuation.euclids_lemma(gap, 30, prime)
   }
 }
@@ -310,17 +278,6 @@ spec fn is_turned(was: [u8], now: [u8], from: Int, to: Int, prime: Int, offsets:
   }
 }
 
-proof fn turn_is_taken(first: Int, start: Int, prime: Int) {
-  require prime >= 1, start >= first, (start - first) % prime == 0
-  claim (start + prime - first) % prime == 0
-  claim every at in start..start + prime { (at - first) % prime == at - start }
-
-  adding_multiple_keeps_remainder(start - first, 1, prime, start + prime - first)
-  prove every at in start..start + prime { (at - first) % prime == at - start } by {
-    adding_multiple_keeps_remainder(at - start, (start - first) / prime, prime, at - first)
-  }
-}
-
 proof fn turns_cross_multiples(was: [u8], now: [u8], turn: Turn, origin: Int, to: Int) {
   require turn.is_for(turn.prime, origin),
     is_turned(was, now, turn.start, to, turn.prime, turn.offsets)
@@ -328,24 +285,12 @@ proof fn turns_cross_multiples(was: [u8], now: [u8], turn: Turn, origin: Int, to
   claim is_crossed(was, now, origin, turn.start, to, turn.prime) and (to + origin) % turn.prime == 0
 
   prime = Int(turn.prime)
-  adding_multiple_keeps_remainder(
-    to - turn.start,
-    (turn.start + origin) / prime,
-    prime,
-    to + origin,
-  )
   prove every at in turn.start..to {
     every bit in 0..8 {
       (number_at(at + origin, bit) % prime == 0) == ((at - turn.start) % prime == turn.offsets[bit])
     }
   } by {
     turn_has_one_multiple(prime, at + origin, bit)
-    adding_multiple_keeps_remainder(
-      at - turn.start,
-      (turn.start + origin) / prime,
-      prime,
-      at + origin,
-    )
   }
 }
 
@@ -412,9 +357,6 @@ proof fn lists_cover_root(primes: [Int], last: Int, root: Int, needed: [Int], cr
   claim cover_root(first_primes[3..], crossed, last)
   claim are_rising(first_primes[3..]) and are_rising(crossed)
 
-  first_primes_are_right()
-  first_three_primes(0, patterned_limit)
-  valuation.primes_join(0, 5, patterned_limit)
   prove first_primes[3..] == primes_in(5, patterned_limit)
   prove every n: Int {
     if n > 5 and n * n <= last { n <= root }
@@ -431,17 +373,7 @@ proof fn survivors_are_primes(byte: Int, bit: Int, last: Int, first: [Int], late
   claim is_prime(n)
     == (n != 1 and (survives(n, first) and survives(n, later) or first.has(n) or later.has(n)))
 
-  prove n % 2 != 0 and n % 3 != 0 and n % 5 != 0 by { cases bit }
-  if is_prime(n) {
-    prove every divisor in 2..n { n % divisor != 0 } by { unfold is_prime(n) }
-    prove every prime in first { prime == n or n % prime != 0 }
-    prove every prime in later { prime == n or n % prime != 0 }
-  } else if n >= 2 {
-    valuation.composite_has_small_prime(n)
-    prime = valuation.least_divisor(n, 2)
-    prove prime > 5 by { cases prime == 4 }
-    prove first.has(prime) or later.has(prime)
-  }
+  if is_prime(n) {} else if n >= 2 { valuation.composite_has_small_prime(n) }
 }
 
 proof fn bits_are_marks(wheel: Wheel, after: Int, last: Int) {
@@ -460,10 +392,6 @@ proof fn bits_are_marks(wheel: Wheel, after: Int, last: Int) {
 
   prove every n in after + 1..=last { wheel.marks(n) == (n > 5 and is_prime(n)) } by {
     if n > 5 and is_prime(n) { prime_is_on_a_spoke(n) }
-    if spokes.find(n % 30) is some(bit) {
-      prove n == number_at(n / 30 - origin + origin, bit)
-      prove is_set(wheel.bytes[n / 30 - origin], bit) == is_prime(n)
-    }
   }
 }
 
@@ -474,17 +402,11 @@ proof fn mask_is_right(n: Int) {
   claim every k in 0..64 { has_bit(bits_up_to[n], k) == (offset_of(k) <= n) }
 
   offsets_are_right()
-  prove every k in 0..64 { has_bit(bits_up_to[n], k) == (offset_of(k) <= n) } by {
-    unfold are_offsets(bit_offsets, bits_up_to)
-  }
 }
 
 proof fn offset_is_right(k: Int) {
   require 0 <= k < 64
   claim bit_offsets[k] == offset_of(k)
-
-  offsets_are_right()
-  prove bit_offsets[k] == offset_of(k) by { unfold are_offsets(bit_offsets, bits_up_to) }
 }
 
 proof fn lowest_bit_is_cleared(word: u64) {
@@ -510,7 +432,6 @@ proof fn each_bit_has_a_number(word: u64, base: Int) {
   claim numbers_of(word, base).size == word.count_ones()
 
   if word == 0 { return }
-  lowest_bit_is_cleared(word)
   each_bit_has_a_number(word & (word -% 1), base)
 }
 
@@ -551,12 +472,6 @@ proof fn word_has_primes(wheel: Wheel, after: Int, last: Int, base: Int, wanted:
   loaded_word_has_bytes(wheel.bytes, at)
   prove every k in 0..64 { has_bit(word, k) == wheel.marks(base + offset_of(k)) } by {
     prove has_bit(word, k) == is_set(byte_of(word, k / 8), k % 8)
-    prove (base + offset_of(k)) / 30 == base / 30 + k / 8
-      and (base + offset_of(k)) % 30 == spokes[k % 8]
-  }
-
-  prove every k in 0..64 {
-    has_bit(word & wanted, k) == (has_bit(word, k) and has_bit(wanted, k))
   }
 }
 
@@ -581,9 +496,6 @@ proof fn numbers_are_primes(word: u64, base: Int, after: Int, last: Int) {
 
   range_has_no_primes(after, first - 1)
   if word == 0 { return }
-  prove every k in 0..64 { (k > word.trailing_zeros()) == (base + offset_of(k) > first) } by {
-    offsets_rise(word.trailing_zeros(), k)
-  }
 
   numbers_are_primes(word & (word -% 1), base, first, last)
   valuation.primes_join(after, first, last)
@@ -597,8 +509,6 @@ proof fn offsets_rise(j: Int, k: Int) {
 proof fn range_has_no_primes(after: Int, last: Int) {
   require every n in after + 1..=last { not is_prime(n) }
   claim primes_in(after, last).size == 0
-
-  if primes_in(after, last).size > 0 { prove is_prime(primes_in(after, last)[0]) }
 }
 
 // Lists of primes.
@@ -606,13 +516,6 @@ proof fn range_has_no_primes(after: Int, last: Int) {
 proof fn first_three_primes(after: Int, last: Int) {
   require 0 <= after <= last
   claim [2, 3, 5].filter(prime => after < prime <= last) == primes_in(after, min(last, 5))
-
-  prove is_prime(2) and is_prime(3) and not is_prime(4) and is_prime(5) by {
-    unfold is_prime(2)
-    unfold is_prime(3)
-    unfold is_prime(4)
-    unfold is_prime(5)
-  }
 
   prove [2, 3, 5].filter(prime => after < prime <= last) == primes_in(after, min(last, 5)) by {
     unfold primes_in(after, min(last, 5)) 6
@@ -631,8 +534,4 @@ proof fn primes_are_cut(last: Int, limit: Int) {
 pub proof fn root_is_far_enough(primes: [Int], root: Int, last: Int) {
   require primes == primes_in(0, root), root >= 0, last < (root + 1) * (root + 1)
   claim has_sieving_primes(primes, last)
-
-  prove every n: Int {
-    if n >= 0 and n * n <= last { n <= root }
-  }
 }

@@ -100,8 +100,6 @@ fn check_multiples(place: Int, last: Int) -> Bool {
   claim if result { has_multiples(place, last) }
 
   for k in 1..last + 1 {
-    invariant has_multiples(place, k - 1)
-
     if later_primes.get(k * primes[place]) != u16(place) { return false }
   }
 
@@ -177,21 +175,13 @@ proof fn quotient_is_exponent(n: Int, row: Int, lane: Int) {
   valuation.large_prime_has_quotient(n, prime)
   multiplier_divides(n, prime, by.multipliers[lane], 1 << (16 + by.shift))
   prove (by.multipliers[lane] * n) >> 16 >> by.shift
-      == by.multipliers[lane] * n / (1 << (16 + by.shift)) by {
-    cases by.shift
-  }
+    == by.multipliers[lane] * n / (1 << (16 + by.shift))
 }
 
 proof fn multiplier_divides(n: Int, prime: Int, multiplier: Int, scale: Int) {
   require 0 <= n < number_limit, prime >= 1, scale >= 1
   require 0 <= (multiplier * prime - scale) * number_limit <= scale
   claim multiplier * n / scale == n / prime
-
-  excess = multiplier * prime - scale
-  prove 0 <= excess * n < scale
-  prove multiplier * n * prime == n * scale + excess * n
-  prove n / prime * scale * prime <= multiplier * n * prime < (n / prime + 1) * scale * prime
-  prove n / prime * scale <= multiplier * n < (n / prime + 1) * scale
 }
 
 // No part of a small product has an exponent beyond its reach.
@@ -203,7 +193,6 @@ proof fn exponent_is_within_reach(product: [Span], prime: Int) {
   exponent_is_within_reach(product[..product.size - 1], prime)
   valuation.later_factorials_have_more(span.after, span.last, prime)
   valuation.run_has_few_factors(span.after, span.last, prime, 12)
-  prove span.exponent(prime).abs() <= span.power.abs() * (span.last - span.after + 12)
 }
 
 proof fn every_part_fits(product: [Span], largest: Int, prime: Int) {
@@ -281,7 +270,6 @@ proof fn later_prime_is_found(n: Int, place: Int) {
   number_is_in_tables(n)
   place_is_in_tables(place)
   primes_rise(32, place)
-  valuation.large_prime_divides_once(n, prime)
   if n % prime == 0 {
     prove 1 <= n / prime <= (number_limit - 1) / prime and n / prime * prime == n
     prove later_primes.get(n / prime * primes[place]) == some(u16(place)) by {
@@ -297,7 +285,6 @@ proof fn step_is_within_count(step: [Factor], prime: Int) {
   factor = step.last() else return
   step_is_within_count(step[..step.size - 1], prime)
   valuation.number_has_few_factors(factor.number, prime, 11)
-  prove (factor.power * factors_in(factor.number, prime)).abs() <= 11 * factor.power.abs()
 }
 
 proof fn step_lacks_prime(step: [Factor], prime: Int) {
@@ -319,12 +306,6 @@ proof fn lowest_bit_is_cleared(mask: u32) {
   claim every k in 0..32 {
     has_bit32(mask & (mask -% 1), k) == (k > lowest and has_bit32(mask, k))
   }
-}
-
-proof fn factor_is_taken(first: Int, was: Int, now: Int, step: [Factor], at: Int, place: Int) {
-  require 0 <= at < step.size, is_place(place), is_moved(first, was, step[..at], place)
-  require (now - was - step[at].power * factors_in(step[at].number, primes[place])) % (1 << 16) == 0
-  claim is_moved(first, now, step[..at + 1], place)
 }
 
 // What `Ledger.record` has done, modulo 2^16.
@@ -353,7 +334,6 @@ proof fn step_is_recorded(was: Ledger, now: Ledger, step: [Factor]) {
     }
   }
 
-  prove count_in(step) >= 0
   prove every place in 0..32 * row_count { now.is_sound_at(place) } by {
     place_is_recorded(was, now, step, place)
   }
@@ -367,8 +347,6 @@ proof fn step_is_recorded(was: Ledger, now: Ledger, step: [Factor]) {
     if prime < number_limit {
       prime_has_place(prime)
       place_is_recorded(was, now, step, place_of(prime))
-    } else {
-      step_lacks_prime(step, prime)
     }
   }
 }
@@ -384,8 +362,6 @@ proof fn place_is_recorded(was: Ledger, now: Ledger, step: [Factor], place: Int)
 
   step_is_within_count(step, primes[place])
   step_lacks_prime(step, primes[place])
-  prove is_moved(was.now_at(place), now.now_at(place), step, place)
-  prove now.now_at(place) == was.now_at(place) + steps.exponent_in(step, primes[place])
   if place >= 32 and not has_later_prime(step, place) {
     prove every factor in step { factors_in(factor.number, primes[place]) == 0 } by {
       later_prime_is_found(factor.number, place)

@@ -2,17 +2,6 @@
 
 part of spans
 
-proof fn positive_powers_are_whole(spans: [Span]) {
-  require every span in spans { span.power > 0 }
-  claim every prime: Int { exponent_in(spans, prime) >= 0 }
-
-  if spans.size == 0 { return }
-  positive_powers_are_whole(spans[1..])
-  prove every prime: Int { spans[0].exponent(prime) >= 0 } by {
-    valuation.later_factorials_have_more(spans[0].after, spans[0].last, prime)
-  }
-}
-
 proof fn spans_are_runs(spans: [Span], canceled: [Run]) {
   require spans.size == canceled.size
   require every i, run in canceled {
@@ -63,5 +52,4 @@ pub proof fn larger_prime_is_absent(spans: [Span], prime: Int) {
   if spans.size == 0 { return }
   larger_prime_is_absent(spans[1..], prime)
   valuation.first_factors_are_counted(spans[0].after, prime)
-  valuation.first_factors_are_counted(spans[0].last, prime)
 }

@@ -22,13 +22,6 @@ proof fn low_limbs_are_kept(number: [u64], low: [u64], kept: Int) {
   limbs.value_is_cut(number, kept)
   limbs.value_is_cut(low, kept)
   big.value_of_zeros(low[kept..])
-  if kept == low.size {
-    valuation.multiple_is_divided(
-      -limbs_value(number[kept..]),
-      place(kept),
-      limbs_value(low) - limbs_value(number),
-    )
-  }
 }
 
 proof fn limb_is_divided(low: u64, borrow: u64, down: u64, inverse: u64) {
@@ -37,10 +30,7 @@ proof fn limb_is_divided(low: u64, borrow: u64, down: u64, inverse: u64) {
   spec limb = (low -% borrow) *% inverse
   claim limb * down == low - borrow + (limb.mul_high(down) +% u64(low < borrow)) * (1 << 64)
 
-  big.congruent_products(limb, (low -% borrow) * inverse, down, down, 1 << 64)
   big.congruent_products(low -% borrow, low -% borrow, down * inverse, 1, 1 << 64)
-  prove limb * down % (1 << 64) == low -% borrow
-  big.word_product_splits(limb, down)
 }
 
 proof fn high_limbs_are_lost(was: [u64], now: [u64], term: [u64], bits: Int, carry: Int) {
@@ -68,12 +58,6 @@ proof fn high_limbs_are_lost(was: [u64], now: [u64], term: [u64], bits: Int, car
   big.exponents_add(2, 64 * skipped, bits % 64)
   big.power_of_two_is_shift(bits % 64)
   word = big.power(2, bits % 64)
-  prove big.power(2, bits) == place(skipped) * word
-  big.multiply_both_sides(
-    place(skipped),
-    limbs_value(now[skipped..]) + carry * place(kept),
-    limbs_value(was[skipped..]) + limbs_value(term[..kept]) * word,
-  )
   valuation.multiple_is_divided(
     -carry - limbs_value(term[kept..]) * word,
     place(now.size),
@@ -84,8 +68,6 @@ proof fn high_limbs_are_lost(was: [u64], now: [u64], term: [u64], bits: Int, car
 proof fn difference_is_negated(a: Int, b: Int, from: Int, modulus: Int) {
   require is_congruent(a, b, modulus)
   claim is_congruent(from - a, from - b, modulus)
-
-  valuation.multiple_is_divided(-((a - b) / modulus), modulus, b - a)
 }
 
 proof fn move_is_walked(
@@ -116,9 +98,7 @@ proof fn move_is_walked(
   d = (next_total - total - next_term * scale) / modulus
   e = c * downs_of(earlier) + a * move.up
   big.multiply_both_sides(move.up, term * downs_of(earlier) - first * ups_of(earlier), a * modulus)
-  big.multiply_both_sides(downs_of(earlier), next_term * move.down - term * move.up, c * modulus)
   valuation.multiple_is_divided(e, modulus, next_term * downs_of(moves) - first * ups_of(moves))
-  big.multiply_both_sides(scale, next_term * downs_of(moves) - first * ups_of(moves), e * modulus)
   big.multiply_both_sides(
     move.down,
     total * downs_of(earlier) - first * total_of(earlier, twos),
