@@ -50,23 +50,39 @@ Small formulas are quick too: a binomial with n up to 2,000 is expanded in under
 - Those times are with AVX-512, and long products take over twice as long without it. They also rely on fused multiply-add, so expect them to be much slower where it has to be emulated, as in JavaScript. Only native builds have been tried.
 
 ## What's proved
-- Canceling factorials against each other, when it succeeds, leaves every number with the power that it had.
-- Legendre's formula, as it's coded, gives the number of times that a prime divides 1, 2, … and n.
-- Merging two lists of prime powers adds each prime's exponents.
-- The plain modular product and power are right for every modulus.
-- When the general expansion refuses a formula, its tree of multiplications was never started. Nor was the first term multiplied out, when a long series is refused.
+The claims describe a formula by its sign and by each prime's exponent, which src/valuation.stet ties to direct multiplication and division. They hold for calls that return. Indexes and overflow that the compiler hasn't ruled out are checked at run time.
 
-Those are single steps, and they're proved for calls that return. Much of the work takes shortcuts past them, which are only tested:
-- Formulas are combined without canceling, and those with small numbers get their exponents, remainders and values from tables.
-- Large primes get their exponents a stretch at a time, and a remainder multiplies most of its primes in vectors.
-- A series is added by the steps from one term to the next.
+**Of the calls that you make**
+- `factorial`, `binomial`, `ratio`, `integer`, `times`, `over`, `pow` and `product` give the right sign and exponents. They fail only on a division by zero, or if a number's power doesn't fit in an Int once all is canceled. A formula that they return can always be canceled without an overflow.
+- `exponent_of` gives a prime's exponent. Its test of whether you gave it a prime is only tested.
+- `is_whole` and `is_divisible_by` are right whenever they answer without searching through the primes. `is_whole` is right for every small formula, whose numbers are below 4,096 and whose exponents surely fit in 16 bits.
+- The shared factor of a `sum` has each prime to the least exponent that it has in any term. For terms that are far apart or have large steps, that assumes that their ratios are factored rightly, which is only tested.
+- An expansion that's refused has not begun to multiply its answer out, though a sum's may have made long divisions to cancel. A `sum` that's refused has not begun its adding. Terms that are far apart get a rehearsal first, and it's only proved of each of its joins that it multiplies nothing.
+- An expansion is refused as `too_large` only if an estimate says so beyond its margin of error, or the exact measure does, or a fraction is allowed 0 bits. The exact measure is proved right for the packed primes that it's given. The estimates and their margins are only tested, so that an answer that fits is accepted is not proved.
 
-That the package's answers are right from end to end is only tested too, as are the sieve, the prime test, the long multiplication and the measuring of sizes:
-- Generated formulas, sums and series are compared with direct multiplication and division, for their values, exponents, wholeness, divisibility, trailing zeros and remainders. Formulas and sums are expanded at exactly their size, and refused one bit below.
-- Long products are compared with those of the `big` package.
-- test/large.stet checks answers of up to 100 million bits, on several cores, against direct multiplication modulo a prime.
-- slow/huge.stet, which is run by hand, checks answers of billions of bits against the package's own remainders.
+**Of the steps inside**
+- The sieve finds exactly the primes in a range, and each prime in a sieved segment gets the right exponent.
+- The small formulas' tables give the right exponents. The build checks the tables, with code that's proved to tell.
+- Where the search for a negative exponent is narrowed to some suspects, they have every prime that could have one.
+- A series's steps lead from each term to the next, and so do the moves that they're packed into. Walking through moves adds up their terms, modulo the power of 2 that it's given.
+- A remainder's products in vector lanes are right, as are the plain modular product and power, and Montgomery's multiplication.
+- The loops that add, negate and multiply limbs as in school are right, with all their carries.
 
-Products of middling length use a floating-point Fourier transform. A bound on its rounding is checked on every call, and an exact method takes over if that's too large. The bound itself is argued in src/fourier.stet, and isn't proved.
+## What's checked at run time
+Each of these panics if it fails, which would be a bug in the package.
+- No expansion, and no `rest` of a sum, is returned with more bits than its limit.
+- Long products use floating-point transforms, whose bounds on rounding are argued in src/fourier.stet and src/residues.stet, and aren't proved. So each answer that uses one is also worked out modulo 2^61 - 1, and the two have to agree. That can miss an error only by a rare chance, or if the answer is a multiple of that prime.
+- A long series's factors have to divide its numbers exactly, and a sum that has passed its rehearsal can't be refused.
 
-Indexes and overflow that the compiler hasn't ruled out are checked at run time.
+## What's only tested
+That an expanded value, a sum's `rest`, a remainder, a count of trailing zeros or a list of prime powers is right from end to end is only tested. So are these parts of them:
+- the prime test, and the factoring of bases and of short runs of large numbers
+- handing a formula's primes on in batches, and so the search for a negative exponent
+- packing primes into words, the trees and transforms that multiply those, and adding a long series by halves
+- making a value or a remainder from a small formula's exponents. Its remainders use floats, and have no check at run time.
+
+The tests compare with plain versions that share none of the package's arithmetic:
+- Generated formulas, sums and series are compared with direct multiplication and division. Formulas and sums are expanded at exactly their size, and refused one bit below.
+- Series of thousands of terms are compared with a model of their exponents and remainders.
+- Long products are compared with those of the `big` package, and the bounds on floats are tried with values at those bounds.
+- test/large.stet checks answers of up to 100 million bits, on several cores, against direct multiplication modulo a prime. slow/huge.stet, which is run by hand and takes two minutes, does that for billions of bits.
