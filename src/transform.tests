@@ -61,8 +61,7 @@ test "any block's roots are those of its halves squared, and joining has their i
 }
 
 fn Ring.turned(self, take values: List<Row>, block: Int, direction: Direction) -> List<Row> {
-  // A leaf of one group has no pass of its own, so that size is for the general pass.
-  if values.size == group_size {
+  if values.size > leaf_size {
     @pass(edit values, block, direction)
   } else if direction == :split {
     split_leaf(@field, edit values, @splitting.turns_of(@field, block))
@@ -80,7 +79,7 @@ test "each pass is exact, and stays within its bound, from values at that bound"
   var rng = random.new(seed)
   ring = rings[rng.below(3)]
   for (direction, limit) in [(Direction.split, 4.2), (:join, 1.6)] {
-    for groups in [1, 2, 4, 8] {
+    for groups in [2, 4, 8, 32] {
       values = extremes.rows(edit rng, groups * group_size, ring.field, limit)
       found = ring.turned(values, block, direction)
       expected = ring.turned(extremes.least(values, ring.field), block, direction)
