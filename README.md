@@ -65,7 +65,7 @@ The claims describe a formula by its sign and by each prime's exponent, which sr
 - The small formulas' tables give the right exponents. The build checks the tables, with code that's proved to tell.
 - Where the search for a negative exponent is narrowed to some suspects, they have every prime that could have one.
 - A series's steps lead from each term to the next, and so do the moves that they're packed into. Walking through moves adds up their terms, modulo the power of 2 that it's given.
-- A remainder's products in vector lanes are right, as are the plain modular product and power, and Montgomery's multiplication.
+- A large formula's primes are multiplied rightly in vector lanes, modulo the odd part of a remainder's modulus. The plain modular product and power, and Montgomery's multiplication, are right too.
 - The loops that add, negate and multiply limbs as in school are right, with all their carries.
 
 ## What's checked at run time
