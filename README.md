@@ -47,6 +47,7 @@ Small formulas are quick too: a binomial with n up to 2,000 is expanded in under
 
 - Expanding a large n! takes four or five times the result's size in memory, and C(2n, n) about ten times, so choose a `max_bits` that your machine can hold.
 - Only expansions and sums have a limit. `prime_powers` and `remainder` visit every prime that's left after canceling, which could take years for factorials near 10^18. So may deciding that a ratio is whole, though that's quick for binomials, multinomials and small denominators.
+- Going through the primes takes under 200 MB, plus up to 20 MB for each factorial or integer in the formula, besides any that are kept for the answer.
 - Those times are with AVX-512, and long products take over twice as long without it. They also rely on fused multiply-add, so expect them to be much slower where it has to be emulated, as in JavaScript. Only native builds have been tried.
 
 ## What's proved
@@ -86,3 +87,4 @@ The tests compare with plain versions that share none of the package's arithmeti
 - Series of thousands of terms are compared with a model of their exponents and remainders.
 - Long products are compared with those of the `big` package, and the bounds on floats are tried with values at those bounds.
 - test/large.stet checks answers of up to 100 million bits, on several cores, against direct multiplication modulo a prime. slow/huge.stet, which is run by hand and takes two minutes, does that for billions of bits.
+- test/memory.stet checks that small answers and refusals of huge formulas and sums fit in 256 MB.

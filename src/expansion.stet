@@ -58,6 +58,7 @@ pub fn powers_within(product: [Run], max_bits: Int) -> List<PrimePower> fails Pr
     },
   )
 
+  powers.put_in_order(edit found)
   found
 }
 

@@ -19,17 +19,21 @@ type Plan {
   // Primes up to this are found by sieving for all the runs, before any window is factored. A
   // search that one of them ends then never pays for the windows.
   preview: Int,
+  // Windows that would take too much memory together are factored this many numbers at a time.
+  piece_size: Int? = none,
 }
 
 // Returns every prime whose exponent isn't 0, in rising order.
 pub fn list(product: [Run]) -> List<PrimePower> {
   var all = List<PrimePower>()
   each_batch(product, (take batch) => batch.list(), (take batch) => all.append(batch))
+  powers.put_in_order(edit all)
   all
 }
 
-// Goes through what `list` returns a batch at a time. `digest` runs on all cores, and `add` gets
-// its results in order. That can end the search by failing.
+// Goes through what `list` returns a batch at a time. A batch's primes rise, but the batches may
+// come in any order. `digest` runs on all cores, and `add` gets its results. That can end the
+// search by failing.
 pub fn each_batch<T: Owned, E>(
   product: [Run],
   digest: pure fn(take Batch) -> T,
@@ -44,16 +48,69 @@ fn follow<T: Owned, E>(
   digest: pure fn(take Batch) -> T,
   add: fn(take T) fails E,
 ) fails E {
+  last = max(plan.preview, plan.sieved.last()?.last else 0)
+  if plan.piece_size is some(size) {
+    sieve_range(0, last, product, Factors.empty(), digest, add)
+    return factor_in_pieces(last, plan.windowed, size, digest, add)
+  }
+
   sieve_range(0, plan.preview, product, Factors.empty(), digest, add)
   from_windows = windows.factor(plan.windowed)
-  last = max(plan.preview, plan.sieved.last()?.last else 0)
   sieve_range(plan.preview, last, plan.sieved, from_windows, digest, add)
+  hand_on(last, from_windows, (take found) => digest(:listed(found)), add)
+}
 
-  bounds = from_windows.bounds_from(last)
-  digests = parallel.filled_by(bounds.size - 1, at => {
-    digest(:listed(from_windows.between(bounds[at], bounds[at + 1])))
-  })
+// Hands on the powers of the primes above `after`, and keeps nothing from one piece to the next.
+// Each prime comes with the first piece that it divides, and has its exponent in the whole product.
+fn factor_in_pieces<T: Owned, E>(
+  after: Int,
+  product: [Run],
+  piece_size: Int,
+  digest: pure fn(take Batch) -> T,
+  add: fn(take T) fails E,
+) fails E {
+  for at, run in product {
+    for start in run.after..run.last by piece_size {
+      piece = Run { after: start, last: start + min(piece_size, run.last - start), power: 1 }
+      var earlier = copy product[..at]
+      if start > run.after { earlier.push(Run { ..run, last: start }) }
+      hand_on(
+        after,
+        windows.factor([piece]),
+        (take found) => digest(:listed(new_powers(found, earlier, product))),
+        add,
+      )
+    }
+  }
+}
 
+// Returns the product's powers of the primes that were found, unless they divide an earlier run.
+fn new_powers(found: [PrimePower], earlier: [Run], product: [Run]) -> List<PrimePower> {
+  var all = List<PrimePower>()
+  for power in found {
+    if earlier.any(run => run.has_multiple_of(power.prime)) { continue }
+
+    // Most runs have no multiple of it, which takes only one division to tell.
+    exponent = product.sum(run => {
+      if run.has_multiple_of(power.prime) { runs.exponent_in([run], power.prime) } else { 0 }
+    })
+
+    if exponent != 0 { all.push(PrimePower { ..power, exponent }) }
+  }
+
+  all
+}
+
+// Hands on the powers of the primes above `after`.
+fn hand_on<T: Owned, E>(
+  after: Int,
+  factors: Factors,
+  digest: pure fn(take List<PrimePower>) -> T,
+  add: fn(take T) fails E,
+) fails E {
+  bounds = factors.bounds_from(after)
+  digests =
+    parallel.filled_by(bounds.size - 1, at => digest(factors.between(bounds[at], bounds[at + 1])))
   for each in take digests { add(each) }
 }
 
@@ -82,8 +139,21 @@ fn plan_for(product: [Run]) -> Plan {
   // The preview takes about 2 ns a number for each run, and may add a tenth to the windows' time.
   affordable = windowed.sum(windows.cost) / 10.0 / (2.0 * F64(product.size + 1))
   preview = affordable.to_int_clamped(0, windowed.last()?.last else 0)
-  Plan { sieved, windowed, preview: if preview < least_preview { 0 } else { preview } }
+
+  // Pieces cost each prime a division for each run, so many short runs are better held at
+  // once.
+  is_held = windowed.sum(Run.size) <= max(usual_piece_size, windowed.size * most_held_per_run)
+  Plan {
+    sieved,
+    windowed,
+    preview: if preview < least_preview { 0 } else { preview },
+    piece_size: if is_held { none } else { usual_piece_size },
+  }
 }
+
+// These count numbers, each of which takes about 20 bytes once it's factored.
+const usual_piece_size = 1 << 22
+const most_held_per_run = 1 << 20
 
 // A preview that's any shorter would spend most of its time in starting.
 const least_preview = 10_000

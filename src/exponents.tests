@@ -1,6 +1,7 @@
 import ./runs { Factorial }
 
 type End = Int where 0 <= it <= 3000
+type PieceSize = Int where 20 <= it <= 3000
 data Term { n: End, power: i8 }
 
 fn by_legendre(product: [Run]) -> List<PrimePower> {
@@ -9,16 +10,29 @@ fn by_legendre(product: [Run]) -> List<PrimePower> {
     .filter(power => power.exponent != 0)
 }
 
-test "every plan gives the same powers" (terms: List<Term>, choices: u64, preview: End) {
+fn followed(plan: Plan, product: [Run]) -> List<PrimePower> {
+  var found = List<PrimePower>()
+  follow(plan, product, (take batch) => batch.list(), (take batch) => found.append(batch))
+  found
+}
+
+test "every plan gives the same powers" (
+  terms: List<Term>,
+  choices: u64,
+  preview: End,
+  piece_size: PieceSize,
+) {
   product = runs.of_factorials(terms.map(term => Factorial { n: term.n, power: term.power }))
   var plan = Plan { sieved: [], windowed: [], preview }
   for at, run in product {
     if (choices >> (at % 64)) & 1 == 1 { plan.sieved.push(run) } else { plan.windowed.push(run) }
   }
 
-  var found = List<PrimePower>()
-  follow(plan, product, (take batch) => batch.list(), (take batch) => found.append(batch))
-  expect found == by_legendre(product)
+  expect followed(plan, product) == by_legendre(product)
+
+  var from_pieces = followed(Plan { ..plan, piece_size }, product)
+  powers.put_in_order(edit from_pieces)
+  expect from_pieces == by_legendre(product)
 }
 
 test "windows agree with the sieve on a run that needs several" {

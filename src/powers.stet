@@ -38,6 +38,13 @@ pub fn times(a: [PrimePower], b: [PrimePower]) -> List<PrimePower> {
   product
 }
 
+// Sorts powers of different primes, which are usually in order already.
+pub fn put_in_order(edit powers: [PrimePower]) {
+  for at in 1..powers.size {
+    if powers[at - 1].prime > powers[at].prime { return powers.sort_by_int(power => power.prime) }
+  }
+}
+
 // Returns the powers whose primes are above `after`, up to and including `last`.
 pub fn between(powers: [PrimePower], after: Int, last: Int) -> [PrimePower] {
   require after <= last

@@ -10,6 +10,7 @@ import ./valuation { factors_up_to }
 pub data Run { after: Int, last: Int, power: Int } where 1 <= after < last and power != 0
 
 pub fn Run.size(self) -> Int { @last - @after }
+pub fn Run.has_multiple_of(self, n: Int) -> Bool { @last % n < @size() }
 
 // n!, raised to a power.
 pub data Factorial { n: Int, power: i128 } where n >= 0

@@ -35,6 +35,25 @@ fn check_lucas() {
   check("Lucas's theorem", formula.remainder(base) * below % base == above)
 }
 
+// These runs are too long to factor at once, and their primes are found out of order.
+fn check_pieces(n: Int, k: Int) {
+  chance = binomial(n - 2 * k, k).over(binomial(n, k))
+  (above, below) = (range_product(n - 3 * k, n - 2 * k), range_product(n - k, n))
+  doubled = factorials.sum([chance, chance], 2).expand_fraction(no_limit)
+  check(
+    "twice a ratio of long runs",
+    times(residue(doubled.numerator), below)
+      == times(residue(doubled.denominator.to_integer()), plus(above, above)),
+  )
+
+  var is_rising = true, previous = 0
+  for power in chance.prime_powers() {
+    (is_rising, previous) = (is_rising and previous < power.prime, power.prime)
+  }
+
+  check("its primes are listed in order", is_rising)
+}
+
 fn main() {
   for n in [30_000, 123_456, 1_000_000, 5_000_000] { direct.check_factorial(n) }
   direct.check_binomial(40_000_000, 15_000_000)
@@ -43,4 +62,5 @@ fn main() {
   direct.check_cubes(100_000)
   check_sums(50_000)
   check_lucas()
+  check_pieces(10.pow(10), 2_200_000)
 }
