@@ -1,9 +1,9 @@
 // Checks that calls whose answers are small need little memory, however large their formulas are.
 // It's a script because only the built program is fast enough.
 
-import factorials { Problem, binomial, integer, ratio, sum }
+import factorials { Problem, binomial, factorial, integer, ratio, sum }
 import tasks
-import ./direct { check, prime, range_product, times }
+import ./direct { check, no_limit, prime, range_product, times }
 
 const most_bytes = 256 << 20
 
@@ -15,6 +15,11 @@ fn check_in_little_memory(name: Str, is_right: fn() -> Bool fails Problem) {
 
 fn is_too_large<T>(work: fn() -> T fails Problem) -> Bool {
   _ = work() catch :too_large(_) { return true }
+  false
+}
+
+fn is_not_whole<T>(work: fn() -> T fails Problem) -> Bool {
+  _ = work() catch :not_whole { return true }
   false
 }
 
@@ -44,4 +49,28 @@ fn check_long_runs(n: Int, k: Int) {
   })
 }
 
-fn main() { check_long_runs(10.pow(11), 20_000_000) }
+// 1 / 3^n + 2 / 3^n is 1 / 3^(n - 1), and 1 / n! + 1 / (n + 1)! is a fraction too.
+fn check_tiny_sums(n: Int) {
+  part = integer(3).pow(-n)
+  thirds = sum([part, part.times(integer(2))], 10)
+  check_in_little_memory(
+    "a tiny sum isn't whole",
+    () => is_not_whole(() => thirds.expand(no_limit)),
+  )
+
+  // 3^(n - 1) has over 1.58496250 bits for each of its factors.
+  check_in_little_memory("it's refused just short of its size", () => {
+    is_too_large(() => thirds.expand_fraction(Int(i128(n - 1) * 158_496_250 / 100_000_000)))
+  })
+
+  tail = sum([factorial(n).pow(-1), factorial(n + 1).pow(-1)], 100)
+  check_in_little_memory(
+    "nor is a tail of e whole",
+    () => is_not_whole(() => tail.expand(no_limit)),
+  )
+}
+
+fn main() {
+  check_long_runs(10.pow(11), 20_000_000)
+  check_tiny_sums(10.pow(10))
+}
