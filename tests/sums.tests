@@ -1,4 +1,5 @@
 import big { Integer, Nat }
+import tasks
 import ../factorials { Formula, Fraction, Natural, binomial, factorial, integer, ratio, sum }
 import ./plain { Value }
 import ./samples { Recipe, Sample, Series }
@@ -140,4 +141,28 @@ test "sums of zero, and sums too large to expand" {
   expect sum([huge, integer(0), huge.times(integer(-1))], 10).expand(0).is_zero()
   expect sum([huge, huge], 10).expand(1000) fails :too_large(1000)
   expect sum([huge.pow(-1)], 10).expand_fraction(1000) fails :too_large(1000)
+}
+
+type Vast = Int where 1 << 36 <= it <= 1 << 50
+type SmallBase = Int where 2 <= it <= 1000
+type Copies = Int where 1 <= it <= 12
+
+// Multiplying any of these denominators out would take gigabytes.
+test "a fraction is refused without multiplying out its denominator" (
+  base: SmallBase,
+  n: Vast,
+  copies: Copies,
+) {
+  // The sum's rest is a multiple of the base, so some of the denominator does cancel.
+  multiples = List.filled(copies, integer(base)) + [integer(base).pow(2)]
+  power = integer(base).pow(-n)
+  tasks.isolated(limits: tasks.Limits { memory: 64 << 20 }, () => {
+    for part in [power, factorial(n).pow(-1), power.times(integer(1009).pow(2 * n))] {
+      expect sum(multiples.map(each => each.times(part)), 100).expand(no_limit) fails :not_whole
+    }
+
+    nearly_enough = (F64(n) * F64(base).log2()).to_int_clamped(0, no_limit) - 100
+    expect sum(multiples.map(each => each.times(power)), 100)
+      .expand_fraction(nearly_enough) fails :too_large(_)
+  })
 }
