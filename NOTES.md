@@ -4,7 +4,7 @@
 - **What is a size limit measured in?** We took bits, of the value without its sign.
 - **What does a ratio that isn't whole expand to?** We took a fraction in lowest terms, from a call of its own. It's never rounded.
 - **What counts as work, in "refused before work begins"?** We took long multiplication. An estimate refuses most oversized formulas at once, but one that's near its limit is factored first, so that the limit is exact.
-- **How can a sum be refused before work begins, when its terms may cancel?** Adding has a limit of its own, on the numbers that are added, so a sum can be refused though its answer is small. Expanding the sum then has the exact limit. If the terms have a denominator, that can take long divisions before a refusal, since the size in lowest terms isn't known until they're done.
+- **How can a sum be refused before work begins, when its terms may cancel?** Adding has a limit of its own, on the numbers that are added, so a sum can be refused though its answer is small. Expanding the sum then has the exact limit. If the terms have a denominator, that can take long divisions before a refusal, on numbers as long as the sum's `rest`, since the size in lowest terms isn't known until they're done.
 
 ## Rules that must always hold
 1. The value that I get is exactly what direct multiplication and division would give, and so is a sum.
@@ -18,5 +18,5 @@
 - 0 to the power 0 is 1, an empty product is 1 and an empty sum is 0.
 - Zero is whole, and is divisible by everything but zero. It takes 0 bits, or 1 as the fraction 0/1.
 - A value is divisible by another when their quotient is whole, so 1/2 is divisible by 1/4.
-- `expand` may refuse a fraction as `too_large` in place of `not_whole`, if its numerator is over the limit. For a sum, that goes for its denominator too.
+- `expand` may refuse a fraction as `too_large` in place of `not_whole`, if its numerator is over the limit.
 - Terms that are zero have no effect on a sum's shared factor. If all are zero, it's 1.

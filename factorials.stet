@@ -518,8 +518,7 @@ pub spec fn is_least_exponent(least: Int, terms: [Formula], prime: Int) -> Bool 
     and any term in terms { term.sign != 0 and least == term.exponent(prime) }
 }
 
-// Multiplies the sum out, with the same limit and failures as `Formula.expand`, except that a
-// fraction may also get `too_large` for its denominator.
+// Multiplies the sum out, with the same limit and failures as `Formula.expand`.
 pub fn Sum.expand(self, max_bits: Natural) -> Integer fails Problem {
   claim if succeeds { fits(result.magnitude, max_bits) }
   claim if fails {
@@ -537,15 +536,15 @@ pub fn Sum.expand(self, max_bits: Natural) -> Integer fails Problem {
     return Integer.from_sign_and_magnitude(@rest.negative, value)
   }
 
-  (formula, factor) = @lowest_terms(max_bits)
+  (formula, factor) = @lowest_terms(max_bits, :whole)
   formula.expand_times(factor, max_bits)
 }
 
 // Multiplies the sum out, with the same limit as `Formula.expand_fraction`.
 //
 // If the shared factor is a fraction, both this and `expand` first cancel its denominator against
-// `rest`, to learn the answer's size. That takes numbers of up to about `max_bits` more bits than
-// `rest` has.
+// `rest`, to learn the answer's size. That takes long divisions, of numbers that are no longer than
+// about `rest`.
 pub fn Sum.expand_fraction(self, max_bits: Natural) -> Fraction fails Problem {
   claim if succeeds {
     fits(result.numerator.magnitude, max_bits) and fits(result.denominator, max_bits)
@@ -559,12 +558,13 @@ pub fn Sum.expand_fraction(self, max_bits: Natural) -> Fraction fails Problem {
     sizes.Logarithm.surely_exceeds returned true or sizes.fits_exactly returned false
   }
 
-  (formula, factor) = @lowest_terms(max_bits)
+  (formula, factor) = @lowest_terms(max_bits, :fraction)
   formula.expand_fraction_times(factor, max_bits)
 }
 
 // Returns the sum as a formula times a number that has no prime of the formula's denominator.
-fn Sum.lowest_terms(self, max_bits: Natural) -> (Formula, Nat) fails Problem {
+fn Sum.lowest_terms(self, max_bits: Natural, wanted: expansion.Wanted) -> (Formula, Nat)
+    fails Problem {
   if @rest.is_zero() { return (zero(), Nat.from_u64(1)) }
 
   // Canceling doesn't change the value, so one that's plainly too large needn't wait for it.
@@ -572,12 +572,8 @@ fn Sum.lowest_terms(self, max_bits: Natural) -> (Formula, Nat) fails Problem {
   size = sizes.of_runs(shared_runs).plus(sizes.of_nat(@rest.magnitude))
   if size.surely_exceeds(max_bits) { fail :too_large(max_bits) }
 
-  // Canceling can't take more bits off the denominator than `rest` has. Saturating is harmless,
-  // since a limit of 2^63 bits is already none.
-  reach = max_bits.saturating_add(@rest.magnitude.bit_length())
-  shared_powers = expansion.powers_within(shared_runs, reach) catch _ { fail :too_large(max_bits) }
-
-  canceled = common.greatest_divisor(@rest.magnitude, powers.denominator(shared_powers))
+  denominator = expansion.denominator_to_cancel(shared_runs, @rest.magnitude, max_bits, wanted)
+  canceled = common.greatest_divisor(@rest.magnitude, denominator)
   factorials = runs.as_factorials(shared_runs) + powers.as_factorials(canceled)
   (
     Formula { sign: @rest.sign(), magnitude: Product.of_runs(runs.of_factorials(factorials)) },

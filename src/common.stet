@@ -4,6 +4,7 @@
 import big { Nat }
 import ./packed
 import ./powers { PrimePower }
+import ./sizes
 
 // Every exponent in `known` has to be positive.
 pub fn greatest_divisor(n: Nat, known: [PrimePower]) -> List<PrimePower> {
@@ -35,5 +36,12 @@ fn divisor_by_halves(n: Nat, known: [PrimePower]) -> List<PrimePower> {
 }
 
 pub fn divide(n: Nat, divisor: [PrimePower]) -> big.NatDivision {
-  n.div_rem(packed.numerator_of(divisor).expand()) else panic("a product of primes isn't 0")
+  primes = packed.numerator_of(divisor)
+
+  // A denominator can be far too long to multiply out, even if the number is short.
+  if sizes.near(primes.log2).surely_exceeds(n.bit_length()) {
+    return big.NatDivision { quotient: Nat.zero(), remainder: n }
+  }
+
+  n.div_rem(primes.expand()) else panic("a product of primes isn't 0")
 }

@@ -1,7 +1,7 @@
 // Expands a product of runs, once it's known to fit the caller's limit.
 //
-// Each function here takes a `factor` that's already multiplied out, which is 1 except for a sum.
-// It can't be 0, or share a prime with the denominator.
+// A `factor` is already multiplied out, and is 1 except for a sum. It can't be 0, or share a prime
+// with the denominator.
 
 import big { Nat }
 import ./exponents
@@ -10,7 +10,7 @@ import ./packed { Packed }
 import ./powers { PrimePower }
 import ./problem { Problem }
 import ./runs { Run }
-import ./sizes
+import ./sizes { Logarithm }
 import ./valuation
 
 pub fn whole(product: [Run], factor: Nat, max_bits: Int) -> Nat fails Problem {
@@ -38,10 +38,40 @@ pub fn multiply_out(take primes: Packed, factor: Nat) -> Nat {
 // Returns the product's prime powers, but gives up once its numerator or its denominator surely has
 // more than `max_bits` bits.
 pub fn powers_within(product: [Run], max_bits: Int) -> List<PrimePower> fails Problem {
+  checked_powers(product, (above, below) => {
+    if above.surely_exceeds(max_bits) or below.surely_exceeds(max_bits) {
+      fail Problem.too_large(max_bits)
+    }
+  })
+}
+
+// Returns the powers of the product's denominator, which is still to be canceled against `rest`. It
+// gives up once no canceling could leave what's wanted.
+pub fn denominator_to_cancel(
+  product: [Run],
+  rest: Nat,
+  max_bits: Int,
+  wanted: Wanted,
+) -> List<PrimePower> fails Problem {
+  // Canceling can't take more bits off the denominator than `rest` has. Saturating is harmless,
+  // since a limit of 2^63 bits is already none.
+  reach = max_bits.saturating_add(rest.bit_length())
+  found = checked_powers(product, (above, below) => {
+    if wanted == :whole and below.surely_exceeds(rest.bit_length()) { fail Problem.not_whole }
+    if above.surely_exceeds(max_bits) or below.surely_exceeds(reach) {
+      fail Problem.too_large(max_bits)
+    }
+  })
+
+  powers.denominator(found)
+}
+
+// Returns the product's prime powers, unless `check` fails. As they're found, that's told how large
+// the numerator and the denominator are at least.
+fn checked_powers(product: [Run], check: fn(Logarithm, Logarithm) fails Problem) -> List<PrimePower>
+    fails Problem {
   size = sizes.of_runs(product)
-  if size.surely_exceeds(max_bits) or size.negated().surely_exceeds(max_bits) {
-    fail :too_large(max_bits)
-  }
+  check(size, size.negated())
 
   var found = List<PrimePower>(), above = 0.0, below = 0.0
   exponents.each_batch(
@@ -53,7 +83,7 @@ pub fn powers_within(product: [Run], max_bits: Int) -> List<PrimePower> fails Pr
         if log2 > 0.0 { above += log2 } else { below -= log2 }
       }
 
-      if sizes.near(max(above, below)).surely_exceeds(max_bits) { fail Problem.too_large(max_bits) }
+      check(sizes.near(above), sizes.near(below))
       found.append(batch)
     },
   )
@@ -62,7 +92,7 @@ pub fn powers_within(product: [Run], max_bits: Int) -> List<PrimePower> fails Pr
   found
 }
 
-type Wanted = whole | fraction
+pub type Wanted = whole | fraction
 
 // Returns the packed numerator and denominator, if both fit. It gives up as soon as it can tell
 // that one doesn't, so a refusal holds little more memory than the limit allows.

@@ -112,7 +112,7 @@ test "a sum is expanded at its own size, and refused one bit below" (recipes: Re
     expect found.expand(bits) == value.numerator
     if bits > 0 { expect found.expand(bits - 1) fails :too_large(_) }
   } else {
-    expect found.expand(value.bits()) fails :not_whole
+    expect found.expand(value.numerator.magnitude.bit_length()) fails :not_whole
   }
 }
 
