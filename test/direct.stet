@@ -13,6 +13,12 @@ pub data Mismatch { name: Text }
 pub fn times(a: Int, b: Int) -> Int { Int(i128(a) * b % prime) }
 pub fn plus(a: Int, b: Int) -> Int { Int((i128(a) + b) % prime) }
 
+pub fn pow(base: Int, power: Int) -> Int {
+  var product = 1
+  for _ in 0..power { product = times(product, base) }
+  product
+}
+
 // Multiplies the numbers above `after`, up to and including `last`.
 pub fn range_product(after: Int, last: Int) -> Int {
   part_size = 1 << 20

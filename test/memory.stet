@@ -3,7 +3,7 @@
 
 import factorials { Problem, binomial, factorial, integer, ratio, sum }
 import tasks
-import ./direct { check, no_limit, prime, range_product, times }
+import ./direct { check, no_limit, plus, prime, range_product, residue, times }
 
 const most_bytes = 256 << 20
 
@@ -70,7 +70,23 @@ fn check_tiny_sums(n: Int) {
   )
 }
 
+// Each of these terms is about a thousand factors from the one before.
+fn check_long_steps(count: Int) {
+  apart = List.filled_by(count, k => factorial(10.pow(18) + 1000 * k))
+  check_in_little_memory("factorials that are far apart are refused", () => {
+    is_too_large(() => sum(apart, 1000))
+  })
+
+  var expected = 0
+  for k in 1..=count { expected = plus(expected, direct.pow(k, 500)) }
+  powers = List.filled_by(count, k => integer(k + 1).pow(500))
+  check_in_little_memory("a sum of 500th powers", () => {
+    residue(sum(powers, no_limit).expand(no_limit)) == expected
+  })
+}
+
 fn main() {
   check_long_runs(10.pow(11), 20_000_000)
   check_tiny_sums(10.pow(10))
+  check_long_steps(100_000)
 }
