@@ -70,17 +70,20 @@ fn check_tiny_sums(n: Int) {
   )
 }
 
-// Each of these terms is about a thousand factors from the one before.
-fn check_long_steps(count: Int) {
-  apart = List.filled_by(count, k => factorial(10.pow(18) + 1000 * k))
-  check_in_little_memory("factorials that are far apart are refused", () => {
-    is_too_large(() => sum(apart, 1000))
-  })
+// A sum's method depends on how many factors lead from each term to the next, which is up to twice
+// `step` here.
+fn check_steps(count: Int, step: Int) {
+  for start in [0, 10.pow(18)] {
+    apart = List.filled_by(count, k => factorial(start + step * k))
+    check_in_little_memory("factorials that are {step} apart, from {start}, are refused", () => {
+      is_too_large(() => sum(apart, 1000))
+    })
+  }
 
   var expected = 0
-  for k in 1..=count { expected = plus(expected, direct.pow(k, 500)) }
-  powers = List.filled_by(count, k => integer(k + 1).pow(500))
-  check_in_little_memory("a sum of 500th powers", () => {
+  for k in 1..=count { expected = plus(expected, direct.pow(k, step)) }
+  powers = List.filled_by(count, k => integer(k + 1).pow(step))
+  check_in_little_memory("a sum of k^{step}", () => {
     residue(sum(powers, no_limit).expand(no_limit)) == expected
   })
 }
@@ -88,5 +91,5 @@ fn check_long_steps(count: Int) {
 fn main() {
   check_long_runs(10.pow(11), 20_000_000)
   check_tiny_sums(10.pow(10))
-  check_long_steps(100_000)
+  for step in [1, 8, 30, 120, 500, 1000] { check_steps(100_000, step) }
 }
