@@ -66,7 +66,7 @@ const most_parts = 8
 const least_part_size = 2048
 
 // Like `add_short`, for any size of rest. Returns none unless the steps are small enough for a
-// table.
+// table, and short enough to keep.
 pub fn add_long(terms: [Term], max_bits: Int) -> (Product, Integer)? fails Problem {
   require not terms.is_empty()
   claim if fails { Packed.odd_part never called }
@@ -154,7 +154,12 @@ fn inverse_spans(all: [PrimePower]) -> List<Span> {
   inverse
 }
 
-// Returns the moves to each term, and the largest number in their steps.
+// A long step can take a thousand moves, which need far more memory than its term does. So a part
+// has room for this many for each term, and some to spare.
+const most_moves_per_term = 8
+const spare_moves = 1 << 18
+
+// Returns the moves to each term, and the largest number in their steps, unless there are too many.
 fn follow(terms: [Term], includes_first: Bool) -> (Trail, Int)? {
   var trail = Trail.new(terms.size), factors = List<Factor>(), largest = 1
   if includes_first { trail.push([], terms[0].is_negative) }
@@ -165,6 +170,7 @@ fn follow(terms: [Term], includes_first: Bool) -> (Trail, Int)? {
 
     for factor in factors { largest = max(largest, factor.number) }
     trail.push(factors, terms[at].is_negative)
+    if trail.moves.size > most_moves_per_term * at + spare_moves { return none }
   }
 
   (trail, largest)
