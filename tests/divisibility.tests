@@ -1,4 +1,4 @@
-import ../factorials { binomial, factorial, integer, ratio }
+import ../factorials { Natural, binomial, factorial, integer, ratio }
 import ./plain
 import ./samples { Recipe }
 
@@ -74,4 +74,14 @@ test "powers that overflow while the denominator is being cleared" {
   huge = integer(6).pow(Int.max_value()).times(ratio([11], [9]).pow(Int.max_value()))
   formula = huge.times(ratio([21], [19]).pow(Int.max_value()))
   expect formula.is_divisible_by(integer(2)) and not formula.is_divisible_by(integer(13))
+}
+
+test "multinomials that no sieve could reach are answered at once" {
+  parts = List.filled_by(5000, k => Natural(10.pow(12) + 1_000_003 * k))
+  expect ratio([parts.sum(part => Int(part))], parts).is_whole()
+
+  n = quintillion
+  (thirds, uneven) = (ratio([3 * n], [n, n, n]), ratio([2 * n], [n, n / 2, n / 2]))
+  expect thirds.times(uneven).trailing_zeros(2) == 5 * n.count_ones() - (3 * n).count_ones()
+  expect uneven.is_divisible_by(integer(700_000_000_000_000_033))  // This is a prime.
 }
