@@ -1,4 +1,5 @@
-import ../factorials { Natural, binomial, factorial, integer, ratio }
+import random
+import ../factorials { Formula, Natural, binomial, factorial, integer, product, ratio }
 import ./plain
 import ./samples { Recipe }
 
@@ -84,4 +85,41 @@ test "multinomials that no sieve could reach are answered at once" {
   (thirds, uneven) = (ratio([3 * n], [n, n, n]), ratio([2 * n], [n, n / 2, n / 2]))
   expect thirds.times(uneven).trailing_zeros(2) == 5 * n.count_ones() - (3 * n).count_ones()
   expect uneven.is_divisible_by(integer(700_000_000_000_000_033))  // This is a prime.
+}
+
+type PartCount = Int where 1 <= it <= 3000
+type Positive = Int where it >= 1
+
+// Parts of every length, many of which are far beyond any sieve. Some come twice.
+fn drawn_parts(edit rng: random.Rng, count: PartCount) -> List<Natural> {
+  var parts = List<Natural>()
+  while parts.size < count {
+    parts.grow_by(1 + rng.below(2), rng.below(1 << (50 - rng.below(50))))
+  }
+
+  parts
+}
+
+fn multinomial(parts: [Natural]) -> Formula { ratio([parts.sum(part => Int(part))], parts) }
+
+test "any multinomial is found whole, however it's written" (seed: Int, count: PartCount) {
+  var rng = random.new(seed)
+  parts = drawn_parts(edit rng, count)
+  written_out =
+    factorial(parts.sum(part => Int(part))).over(product(parts.map(part => factorial(part))))
+  expect multinomial(parts).is_whole() and written_out.is_whole() and written_out.pow(3).is_whole()
+}
+
+test "so is a product of them, and any number's primes say if it divides that" (
+  seed: Int,
+  count: PartCount,
+  divisor: Positive,
+) {
+  var rng = random.new(seed)
+  whole = multinomial(drawn_parts(edit rng, count)).times(multinomial(drawn_parts(edit rng, 3)))
+  expect whole.times(integer(divisor)).is_whole()
+  for n in [divisor, 1 + rng.below(1 << 50)] {
+    expect whole.is_divisible_by(integer(n))
+      == integer(n).prime_powers().all(power => whole.exponent_of(power.prime) >= power.exponent)
+  }
 }
