@@ -46,7 +46,7 @@ These are from bench/main.stet, on a shared server with four cores, where times 
 Small formulas are quick too: a binomial with n up to 2,000 is expanded in under a microsecond. bench/mix.stet times nine counting jobs, large and small, which take 0.8 s and 250 MB in all.
 
 - Expanding a large n! takes four or five times the result's size in memory, and C(2n, n) about ten times, so choose a `max_bits` that your machine can hold.
-- Only expansions and sums have a limit. `prime_powers` and `remainder` visit every prime that's left after canceling, which could take years for factorials near 10^18. So may deciding that a ratio is whole, though that's quick for binomials, multinomials and small denominators.
+- Only expansions and sums have a limit. `prime_powers` and `remainder` visit every prime that's left after canceling, which could take years for factorials near 10^18. So may deciding that a ratio is whole, though that's quick for multinomials and small denominators. It takes no time for a product of integers, binomials and multinomials that `ratio` made, and whether an integer divides such a product is quick to tell.
 - Going through the primes takes under 200 MB, plus up to 20 MB for each factorial or integer in the formula, besides any that are kept for the answer.
 - Those times are with AVX-512, and long products take over twice as long without it. They also rely on fused multiply-add, so expect them to be much slower where it has to be emulated, as in JavaScript. Only native builds have been tried.
 

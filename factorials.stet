@@ -105,7 +105,37 @@ pub fn ratio(above: [Natural], below: [Natural]) -> Formula {
     all.push(Span { after: 0, last: n, power: -1 })
   }
 
-  Formula { sign: 1, magnitude: Product.of_spans(all, below.is_empty()) }
+  Formula { sign: 1, magnitude: Product.of_spans(all, is_multiple_of_multinomial(above, below)) }
+}
+
+// It is if the numbers below add up to no more than one of those above, and then it's whole.
+fn is_multiple_of_multinomial(above: [Natural], below: [Natural]) -> Bool {
+  claim if result {
+    every prime: Int {
+      below.sum(n => factors_up_to(n, prime)) <= above.sum(n => factors_up_to(n, prime))
+    }
+  }
+
+  largest = above.max() else 0
+  var left = largest
+  for at, n in below {
+    invariant 0 <= left
+    invariant every prime: Int {
+      below[..at].sum(each => factors_up_to(each, prime)) + factors_up_to(left, prime)
+        <= factors_up_to(largest, prime)
+    }
+
+    if n > left { return false }
+    prove every prime: Int {
+      factors_up_to(left - n, prime) + factors_up_to(n, prime) <= factors_up_to(left, prime)
+    } by {
+      valuation.binomials_are_whole(left - n, n, prime)
+    }
+
+    left -= n
+  }
+
+  true
 }
 
 // Returns the number of ways to choose k of n things, which is 0 if k is negative or above n.
@@ -314,7 +344,13 @@ pub fn Formula.is_divisible_by(self, divisor: Formula) -> Bool fails Problem {
       })
   }
 
-  @over(divisor).is_whole()
+  quotient = @over(divisor)
+  if not @magnitude.is_plainly_whole or quotient.magnitude.is_plainly_whole {
+    return quotient.is_whole()
+  }
+
+  small.is_whole(quotient.magnitude.spans())
+    else wholeness.is_whole_quotient(quotient.magnitude.runs(), divisor.magnitude.runs())
 }
 
 // Returns how many zeros the value ends with in this base, which is how many times the base divides

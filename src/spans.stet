@@ -73,8 +73,9 @@ pub inline fn Product.binomial(n: Int, k: Int) -> Product {
 
 // Each span's power has to be 1 or -1.
 pub fn Product.of_spans(take spans: List<Span>, is_plainly_whole: Bool) -> Product {
-  proved require every span in spans {
-    span.power == 1 or span.power == -1 and not is_plainly_whole
+  proved require every span in spans { span.power == 1 or span.power == -1 }
+  proved require if is_plainly_whole {
+    every prime: Int { exponent_in(spans, prime) >= 0 }
   }
 
   claim result.spans() == old spans

@@ -104,6 +104,18 @@ pub proof fn binomials_are_whole(after: Int, k: Int, prime: Int) {
   binomials_are_whole(after / prime, k / prime, prime)
 }
 
+// n! has at least the primes of `count` factorials of a part, and of the factorial of what's left.
+pub proof fn equal_parts_are_whole(n: Int, part: Int, count: Int, prime: Int) {
+  require part >= 0, count >= 0, count * part <= n
+  decreases count
+  claim count * factors_up_to(part, prime) + factors_up_to(n - count * part, prime)
+    <= factors_up_to(n, prime)
+
+  if count == 0 { return }
+  equal_parts_are_whole(n, part, count - 1, prime)
+  binomials_are_whole(n - count * part, part, prime)
+}
+
 // Above the square root of n, no number up to n has a prime twice.
 pub proof fn large_prime_has_quotient(n: Int, prime: Int) {
   require prime >= 2, 0 <= n < prime * prime
