@@ -415,7 +415,8 @@ pub fn Formula.expand(self, max_bits: Natural) -> Integer fails Problem {
 
   // It's only too large if an estimate says so beyond its error, or the exact measure does.
   claim if fails :too_large(_) {
-    sizes.Logarithm.surely_exceeds returned true or sizes.fits_exactly returned false
+    sizes.Logarithm.surely_exceeds(_, max_bits) returned true
+      or sizes.fits_exactly(_, _, max_bits) returned false
   }
 
   if @sign != 0 and small.expand(@magnitude.spans(), max_bits) is some(value) {
@@ -441,7 +442,8 @@ pub fn Formula.expand_fraction(self, max_bits: Natural) -> Fraction fails Proble
 
   // It's only too large if an estimate says so beyond its error, or the exact measure does.
   claim if fails :too_large(_) and max_bits > 0 {
-    sizes.Logarithm.surely_exceeds returned true or sizes.fits_exactly returned false
+    sizes.Logarithm.surely_exceeds(_, max_bits) returned true
+      or sizes.fits_exactly(_, _, max_bits) returned false
   }
 
   if @sign != 0 and small.expand_fraction(@magnitude.spans(), max_bits) is some((above, below)) {
@@ -562,7 +564,8 @@ pub fn Sum.expand(self, max_bits: Natural) -> Integer fails Problem {
   }
 
   claim if fails :too_large(_) {
-    sizes.Logarithm.surely_exceeds returned true or sizes.fits_exactly returned false
+    sizes.Logarithm.surely_exceeds(_, max_bits) returned true
+      or sizes.fits_exactly(_, _, max_bits) returned false
   }
 
   room = max_bits - @rest.magnitude.bit_length()
@@ -591,7 +594,8 @@ pub fn Sum.expand_fraction(self, max_bits: Natural) -> Fraction fails Problem {
   }
 
   claim if fails :too_large(_) and max_bits > 0 {
-    sizes.Logarithm.surely_exceeds returned true or sizes.fits_exactly returned false
+    sizes.Logarithm.surely_exceeds(_, max_bits) returned true
+      or sizes.fits_exactly(_, _, max_bits) returned false
   }
 
   (formula, factor) = @lowest_terms(max_bits, :fraction)

@@ -53,12 +53,13 @@ pub fn denominator_to_cancel(
   max_bits: Int,
   wanted: Wanted,
 ) -> List<PrimePower> fails Problem {
-  // Canceling can't take more bits off the denominator than `rest` has. Saturating is harmless,
-  // since a limit of 2^63 bits is already none.
-  reach = max_bits.saturating_add(rest.bit_length())
+  require not rest.is_zero()
+
+  // Canceling can't divide the denominator by more than `rest`.
+  over_rest = sizes.of_nat(rest).negated()
   found = checked_powers(product, (above, below) => {
     if wanted == :whole and below.surely_exceeds(rest.bit_length()) { fail Problem.not_whole }
-    if above.surely_exceeds(max_bits) or below.surely_exceeds(reach) {
+    if above.surely_exceeds(max_bits) or below.plus(over_rest).surely_exceeds(max_bits) {
       fail Problem.too_large(max_bits)
     }
   })
