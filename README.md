@@ -46,8 +46,9 @@ These are from bench/main.stet, on a shared server with four cores, where times 
 Small formulas are quick too: a binomial with n up to 2,000 is expanded in under a microsecond. bench/mix.stet times nine counting jobs, large and small, which take 0.8 s and 250 MB in all.
 
 - Expanding a large n! takes four or five times the result's size in memory, and C(2n, n) about ten times, so choose a `max_bits` that your machine can hold.
-- Only expansions and sums have a limit. `prime_powers` and `remainder` visit every prime that's left after canceling, which could take years for factorials near 10^18. So may deciding that a ratio is whole, though that's quick for multinomials and small denominators. It takes no time for a product of integers, binomials and multinomials that `ratio` made, and whether an integer divides such a product is quick to tell.
-- Going through the primes takes under 200 MB, plus up to 20 MB for each factorial or integer in the formula, besides any that are kept for the answer.
+- Only expansions and sums have a limit. `prime_powers` and `remainder` visit every prime that's left after canceling, which could take years for factorials near 10^18.
+- Deciding that a ratio is whole can take as long, and `trailing_zeros` and `remainder` have to decide it first. It's quick for a multinomial or a small denominator. It's also quick for any product of what `integer`, `factorial` and `binomial` return and of multinomials from `ratio`, and so is asking whether an integer divides one with `is_divisible_by`.
+- Going through the primes for a remainder or for `is_whole` takes about 150 MB. A formula with many short runs of large numbers, such as thousands of binomials near 10^12, also takes about 20 bytes for each number in them.
 - Those times are with AVX-512, and long products take over twice as long without it. They also rely on fused multiply-add, so expect them to be much slower where it has to be emulated, as in JavaScript. Only native builds have been tried.
 
 ## What's proved
@@ -59,7 +60,7 @@ The claims describe a formula by its sign and by each prime's exponent, which sr
 - `is_whole` and `is_divisible_by` are right whenever they answer without searching through the primes. `is_whole` is right for every small formula, whose numbers are below 4,096 and whose exponents surely fit in 16 bits.
 - The shared factor of a `sum` has each prime to the least exponent that it has in any term. For terms that are far apart or have large steps, that assumes that their ratios are factored rightly, which is only tested.
 - An expansion that's refused has not begun to multiply its answer out, though a sum's may have made long divisions to cancel. A `sum` that's refused has not begun its adding. Terms that are far apart get a rehearsal first, and it's only proved of each of its joins that it multiplies nothing.
-- An expansion is refused as `too_large` only if an estimate says so beyond its margin of error, or the exact measure does, or a fraction is allowed 0 bits. The exact measure is proved right for the packed primes that it's given. The estimates and their margins are only tested, so that an answer that fits is accepted is not proved.
+- An expansion is refused as `too_large` only if an estimate is over your limit by more than its margin of error, or the exact measure is over it, or a fraction is allowed 0 bits. The exact measure is proved right for the packed primes that it's given. The estimates and their margins are only tested, so that an answer that fits is accepted is not proved.
 
 **Of the steps inside**
 - The sieve finds exactly the primes in a range, and each prime in a sieved segment gets the right exponent.
@@ -79,6 +80,7 @@ Each of these panics if it fails, which would be a bug in the package.
 That an expanded value, a sum's `rest`, a remainder, a count of trailing zeros or a list of prime powers is right from end to end is only tested. So are these parts of them:
 - the prime test, and the factoring of bases and of short runs of large numbers
 - handing a formula's primes on in batches, and so the search for a negative exponent
+- canceling a sum's denominator against its `rest`
 - packing primes into words, the trees and transforms that multiply those, and adding a long series by halves
 - making a value or a remainder from a small formula's exponents. Its remainders use floats, and have no check at run time.
 

@@ -556,7 +556,8 @@ pub spec fn is_least_exponent(least: Int, terms: [Formula], prime: Int) -> Bool 
     and any term in terms { term.sign != 0 and least == term.exponent(prime) }
 }
 
-// Multiplies the sum out, with the same limit and failures as `Formula.expand`.
+// Multiplies the sum out, with the same limit and failures as `Formula.expand`. Canceling its
+// denominator can also fail with `power_overflow`.
 pub fn Sum.expand(self, max_bits: Natural) -> Integer fails Problem {
   claim if succeeds { fits(result.magnitude, max_bits) }
   claim if fails {
