@@ -119,7 +119,6 @@ fn is_multiple_of_multinomial(above: [Natural], below: [Natural]) -> Bool {
   largest = above.max() else 0
   var left = largest
   for at, n in below {
-    invariant 0 <= left
     invariant every prime: Int {
       below[..at].sum(each => factors_up_to(each, prime)) + factors_up_to(left, prime)
         <= factors_up_to(largest, prime)

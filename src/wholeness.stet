@@ -186,10 +186,6 @@ fn inverse_of_numerator(product: [Run]) -> List<Run> {
       exponent_in_runs(inverse, prime) + exponent_in_runs(product[..at], prime) <= 0
     }
 
-    prove every prime: Int {
-      factors_up_to(run.after, prime) <= factors_up_to(run.last, prime)
-    }
-
     if run.power > 0 { inverse.push(Run { ..run, power: -run.power }) }
   }
 
