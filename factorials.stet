@@ -108,7 +108,7 @@ pub fn ratio(above: [Natural], below: [Natural]) -> Formula {
   Formula { sign: 1, magnitude: Product.of_spans(all, is_multiple_of_multinomial(above, below)) }
 }
 
-// It is if the numbers below add up to no more than one of those above, and then it's whole.
+// A ratio is one, and so is whole, if the numbers below add up to no more than one of those above.
 fn is_multiple_of_multinomial(above: [Natural], below: [Natural]) -> Bool {
   claim if result {
     every prime: Int {

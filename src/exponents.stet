@@ -140,8 +140,7 @@ fn plan_for(product: [Run]) -> Plan {
   affordable = windowed.sum(windows.cost) / 10.0 / (2.0 * F64(product.size + 1))
   preview = affordable.to_int_clamped(0, windowed.last()?.last else 0)
 
-  // Pieces cost each prime a division for each run, so many short runs are better held at
-  // once.
+  // Pieces cost each prime a division for each run, so many short runs are better held at once.
   is_held = windowed.sum(Run.size) <= max(usual_piece_size, windowed.size * most_held_per_run)
   Plan {
     sieved,
