@@ -5,14 +5,15 @@ pub module
 
 import big { Integer, Nat }
 import ./src/common
+import ./src/congruences
 import ./src/expansion
 import ./src/exponents
+import ./src/moduli { Factored }
 import ./src/multiply
 import ./src/layers
 import ./src/packed { Packed }
 import ./src/powers
 import ./src/problem
-import ./src/remainders
 import ./src/runs { Run, fits_in_int }
 import ./src/series
 import ./src/sizes
@@ -33,6 +34,8 @@ import ./src/words
 // - `zero`: the call asks for prime exponents, which zero doesn't have.
 // - `not_whole`: the call needs a whole number, and the value is a fraction.
 // - `too_large(max_bits)`: a number would have more bits than the caller allows.
+// - `no_residue(prime)`: the value's denominator shares this prime, and no lower one, with the
+//   modulus.
 pub type Problem = problem.Problem
 
 // A prime and its exponent, in the fields `prime` and `exponent`.
@@ -371,14 +374,24 @@ pub fn Formula.remainder(self, modulus: Modulus) -> Int fails Problem {
   if not @is_whole() { fail :not_whole }
 
   if @sign == 0 or modulus == 1 { return 0 }
-  found = Int(small.remainder(@magnitude.spans(), u64(modulus)) else @large_remainder(modulus))
-  if @sign < 0 and found > 0 { modulus - found } else { found }
+  found = small.remainder(@magnitude.spans(), u64(modulus))
+    else congruences.of_product(@magnitude, Factored.new(modulus))
+  signed(found, @sign, modulus)
 }
 
-fn Formula.large_remainder(self, modulus: Base) -> u64 {
-  // Looking at the modulus's own primes can save visiting all the others.
-  if times_divisible(@magnitude, modulus) > 0 { return 0 }
-  remainders.of_runs(@magnitude.runs(), u64(modulus))
+// Returns the value modulo `modulus`, whether or not it's whole. If the value is a/b in lowest
+// terms, that's the r from 0 to `modulus - 1` for which the modulus divides b * r - a, so -1/3
+// modulo 10 is 3. It fails with `no_residue` if b shares a prime with the modulus.
+pub fn Formula.residue(self, modulus: Modulus) -> Int fails Problem {
+  if @sign == 0 or modulus == 1 { return 0 }
+  factored = Factored.new(modulus)
+  if factored.denominator_of(@magnitude).first() is some(power) { fail :no_residue(power.prime) }
+  signed(congruences.of_product(@magnitude, factored), @sign, modulus)
+}
+
+// Turns the residue of a value's magnitude into that of the value.
+inline fn signed(found: u64, sign: Int, modulus: Modulus) -> Int {
+  if sign < 0 and found > 0 { modulus - Int(found) } else { Int(found) }
 }
 
 inline fn times_divisible(whole: Product, divisor: Base) -> i128 {

@@ -29,6 +29,39 @@ pub fn pow(base: u64, exponent: i128, modulus: u64) -> u64 {
   power
 }
 
+// Returns what n has to be multiplied by to give 1, or none if it shares a prime with the modulus.
+pub fn inverse(n: u64, modulus: u64) -> u64? {
+  require 0 < modulus < 1 << 63
+
+  // This is Euclid's algorithm, in which `a` is x times n, and `b` is y times n.
+  var a = Int(modulus), b = Int(n % modulus), x = 0, y = 1
+  while b > 0 {
+    quotient = a / b
+    (a, b, x, y) = (b, a - quotient * b, y, x - quotient * y)
+  }
+
+  if a == 1 { u64(x.floor_mod(Int(modulus))) } else { none }
+}
+
+// A fraction of two remainders. An inverse takes as long as dozens of products, so dividing is put
+// off until the end.
+pub data Ratio { above: u64 = 1, below: u64 = 1 }
+
+// Returns a number raised to a power, which may be negative.
+pub inline fn Ratio.power_of(base: u64, exponent: i128, modulus: u64) -> Ratio {
+  power = pow(base, exponent.abs(), modulus)
+  if exponent < 0 { Ratio { below: power } } else { Ratio { above: power } }
+}
+
+pub inline fn Ratio.times(self, other: Ratio, modulus: u64) -> Ratio {
+  Ratio { above: times(@above, other.above, modulus), below: times(@below, other.below, modulus) }
+}
+
+// Divides, unless the denominator shares a prime with the modulus.
+pub fn Ratio.quotient(self, modulus: u64) -> u64? {
+  if @below == 1 { @above } else { times(@above, try inverse(@below, modulus), modulus) }
+}
+
 // A pass of the loop in `pow` keeps the remainder of `power * square^rest`.
 proof fn one_bit_is_taken(power: Int, square: Int, rest: Int, m: Int) {
   require power >= 0, square >= 0, rest > 0, m > 0

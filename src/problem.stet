@@ -7,6 +7,7 @@ pub type Problem =
   | zero
   | not_whole
   | too_large(Int)
+  | no_residue(Int)
 
 Problem is Shown {
   fn text(self) -> Text {
@@ -17,6 +18,7 @@ Problem is Shown {
       :zero => "the value is zero, which has no prime exponents"
       :not_whole => "the value isn't a whole number"
       :too_large(max_bits) => "the work needs a number of more than max_bits, which is {max_bits}"
+      :no_residue(prime) => "there's no residue, as {prime} divides the denominator and the modulus"
     }
   }
 }

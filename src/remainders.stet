@@ -5,27 +5,28 @@ part proofs/remainders
 import big { is_congruent }
 import ./batches { Batch }
 import ./exponents
-import ./modular
+import ./modular { Ratio }
 import ./runs { Run }
 import ./valuation { product_of, product_of_words }
 import ./words { Montgomery }
 
-// Returns the remainder of a product of runs, which has to be a whole number.
-pub fn of_runs(whole: [Run], modulus: u64) -> u64 {
+// Returns the remainders of a product's numerator and denominator, without the `skipped` primes.
+pub fn of_runs(product: [Run], skipped: [Int], modulus: u64) -> Ratio {
   require 0 < modulus < 1 << 63
 
   // The remainder is found for the modulus's odd part, and modulo 2^64 for the rest of it.
   twos = modulus.trailing_zeros()
   odd = modulus >> twos
-  var total = Residue.one(odd)
+  var above = Residue.one(odd), below = Residue.one(odd)
   exponents.each_batch(
-    whole,
-    (take batch) => of_batch(batch, odd, twos > 0),
-    (take part) => { total = total.times(part, odd) },
+    product,
+    (take batch) => of_batch(batch, skipped, odd, twos > 0),
+    (take part) => {
+      (above, below) = (above.times(part.0, odd), below.times(part.1, odd))
+    },
   )
 
-  multiple = ((total.wrapped -% total.reduced) *% words.inverse(odd)) & ((u64(1) << twos) - 1)
-  total.reduced + multiple * odd
+  Ratio { above: above.remainder(odd, twos), below: below.remainder(odd, twos) }
 }
 
 // A number modulo the odd part, and modulo 2^64.
@@ -50,22 +51,33 @@ fn Residue.pow(self, exponent: i128, odd: u64) -> Residue {
   Residue { reduced: modular.pow(@reduced, exponent, odd), wrapped }
 }
 
-fn of_batch(batch: Batch, odd: u64, is_even: Bool) -> Residue {
+// Returns the number modulo `odd * 2^twos`.
+fn Residue.remainder(self, odd: u64, twos: Int) -> u64 {
+  multiple = ((@wrapped -% @reduced) *% words.inverse(odd)) & ((u64(1) << twos) - 1)
+  @reduced + multiple * odd
+}
+
+// Returns a batch's numerator and its denominator.
+fn of_batch(batch: Batch, skipped: [Int], odd: u64, is_even: Bool) -> (Residue, Residue) {
   // Neighboring groups usually have the same exponent, and are then raised to it together.
-  var total = Residue.one(odd), pending = Pending.new(odd, 0)
-  batch.each_group((primes, exponent) => {
-    if exponent != pending.exponent {
-      total = total.times(pending.power(), odd)
-      pending = Pending.new(odd, exponent)
+  var sides = [Residue.one(odd); 2], side = 0, pending = Pending.new(odd, 0)
+  batch.each_group((group, exponent) => {
+    if exponent.abs() != pending.exponent or side != Int(exponent < 0) {
+      sides[side] = sides[side].times(pending.power(), odd)
+      (side, pending) = (Int(exponent < 0), Pending.new(odd, exponent.abs()))
     }
 
+    may_skip = skipped.any(prime => group[0] <= prime <= group[group.size - 1])
+    kept = if may_skip { group.filter(prime => not skipped.has(prime)) } else { [] }
+    primes = if may_skip { kept[..] } else { group }
     if odd > 1 { pending.multiply(primes) }
     if is_even {
       for prime in primes { pending.wrapped *%= u64.wrap(prime) }
     }
   })
 
-  total.times(pending.power(), odd)
+  sides[side] = sides[side].times(pending.power(), odd)
+  (sides[0], sides[1])
 }
 
 // This many products are kept at once, since each multiplication has to wait for the last.

@@ -95,6 +95,20 @@ pub fn remainder(n: Integer, modulus: Int) -> Int {
   divided(n, Integer.from_int(modulus)).remainder.to_int() else panic("it's below the modulus")
 }
 
+// Returns the least prime that the denominator shares with the modulus.
+pub fn Value.shared_prime(self, modulus: Int) -> Int? {
+  common = remainder(@denominator, modulus).gcd(modulus)
+  for divisor in 2..=common.isqrt() {
+    if common % divisor == 0 { return divisor }
+  }
+
+  if common > 1 { common } else { none }
+}
+
+pub fn Value.has_residue(self, residue: Int, modulus: Int) -> Bool {
+  0 <= residue < modulus and remainder(@denominator.mul_int(residue).sub(@numerator), modulus) == 0
+}
+
 // Returns the bits of the numerator or of the denominator, whichever has more.
 pub fn Value.bits(self) -> Int {
   max(@numerator.magnitude.bit_length(), @denominator.magnitude.bit_length())

@@ -1,0 +1,44 @@
+// Splits a value into its powers of a modulus's primes, and the rest of it, which is its *unit*.
+//
+// A unit has no prime of the modulus, so it can be divided by, and it's never the reason that a
+// residue is 0 or that there's none. Modulo 10, the unit of 7! / 100 is 63.
+
+import ./modular
+import ./powers { PrimePower }
+import ./small
+import ./spans { Product }
+import ./words
+
+// A modulus from 2 up, and its prime powers in rising order.
+pub type Factored { pub readonly value: u64, pub readonly powers: List<PrimePower> }
+
+pub fn Factored.new(modulus: Int) -> Factored {
+  require modulus >= 2
+
+  var found = List<PrimePower>()
+  words.each_prime_power(modulus, (prime, exponent) => found.push(PrimePower { prime, exponent }))
+  Factored { value: u64(modulus), powers: found }
+}
+
+// Returns the part of a product's denominator that's made of the modulus's primes.
+pub fn Factored.denominator_of(self, product: Product) -> List<PrimePower> {
+  var found = List<PrimePower>()
+  if product.is_plainly_whole { return found }
+  for power in @powers {
+    exponent = small.exponent_in(product.spans(), power.prime)
+    if exponent < 0 { found.push(PrimePower { ..power, exponent: -exponent }) }
+  }
+
+  found
+}
+
+// Returns the remainder of the part of a product's numerator that's made of the modulus's primes.
+pub fn Factored.numerator_of(self, product: Product) -> u64 {
+  var total: u64 = 1
+  for power in @powers {
+    exponent = max(0, small.exponent_in(product.spans(), power.prime))
+    total = modular.times(total, modular.pow(u64(power.prime), exponent, @value), @value)
+  }
+
+  total
+}

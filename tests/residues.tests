@@ -1,0 +1,69 @@
+import ../factorials { Modulus, Problem, binomial, factorial, integer }
+import ./plain { Value }
+import ./samples { Recipe }
+
+// These have one prime or many, to low powers and to high ones.
+const moduli: List<Modulus> = [
+  1,
+  2,
+  30,
+  127 * 131,
+  1 << 62,
+  3.pow(39),
+  10.pow(18),
+  1_000_000_007,
+  614_889_782_588_491_410,  // This is the product of the first 15 primes.
+  Int.max_value(),
+]
+
+fn check(value: Value, modulus: Int, residue: fn() -> Int fails Problem) {
+  if value.shared_prime(modulus) is some(prime) {
+    expect residue() fails :no_residue(prime)
+  } else {
+    expect value.has_residue(residue(), modulus)
+  }
+}
+
+test "a formula's residue is that of its value" (recipe: Recipe, generated: Modulus) {
+  sample = samples.of(recipe)
+  for modulus in moduli + [generated] {
+    check(sample.value, modulus, () => sample.formula.residue(modulus))
+  }
+}
+
+test "fractions" {
+  chance = binomial(10, 5).over(integer(2).pow(10))
+  expect chance.residue(1_000_000_007) == 964_843_757
+  expect chance.remainder(1_000_000_007) fails :not_whole
+  expect integer(-1).over(integer(3)).residue(10) == 3
+  expect factorial(3).over(integer(3)).residue(3) == 2
+  expect integer(15).pow(-1).residue(30) fails :no_residue(3)
+  expect integer(15).pow(-1).residue(1) == 0
+  expect integer(0).residue(7) == 0
+}
+
+test "the reciprocal of a quick formula is quick, for any modulus" {
+  few = binomial(10.pow(18), 3)
+  for modulus in [(1 << 61) - 1, 3_037_000_453 * 3_037_000_493, 9_223_372_036_854_775_783] {
+    expect i128(few.pow(-1).residue(modulus)) * few.remainder(modulus) % modulus == 1
+    expect factorial(Int.max_value()).residue(modulus) == 0
+    expect factorial(Int.max_value()).pow(-1).residue(modulus) fails :no_residue(_)
+  }
+}
+
+test "a fraction of many segments, whose primes include the modulus's" {
+  formula = binomial(400_000, 150_000).over(binomial(300_000, 100_000))
+  fraction = formula.expand_fraction(1_000_000)
+  value = Value { numerator: fraction.numerator, denominator: fraction.denominator.to_integer() }
+  for modulus in [(1 << 61) - 1, 399_989.pow(3), 399_989 * 299_993, 1_000_000_007 << 30] {
+    check(value, modulus, () => formula.residue(modulus))
+  }
+}
+
+test "powers at the ends of an Int" {
+  prime = (1 << 61) - 1
+  for power in [Int.min_value(), Int.max_value()] {
+    expect factorial(100).pow(power).residue(prime)
+      == factorial(100).pow(power.floor_mod(prime - 1)).remainder(prime)
+  }
+}
