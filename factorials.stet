@@ -384,6 +384,10 @@ pub fn Formula.remainder(self, modulus: Modulus) -> Int fails Problem {
 // modulo 10 is 3. It fails with `no_residue` if b shares a prime with the modulus.
 pub fn Formula.residue(self, modulus: Modulus) -> Int fails Problem {
   if @sign == 0 or modulus == 1 { return 0 }
+  if small.residue(@magnitude.spans(), u64(modulus)) is some(found) {
+    return signed(found, @sign, modulus)
+  }
+
   factored = Factored.new(modulus)
   if factored.denominator_of(@magnitude).first() is some(power) { fail :no_residue(power.prime) }
   signed(congruences.of_product(@magnitude, factored), @sign, modulus)

@@ -7,7 +7,7 @@ part proofs/small
 import big { Nat }
 import masks
 import ./limbs
-import ./modular
+import ./modular { Ratio }
 import ./residues { Field }
 import ./runs
 import ./sieve
@@ -357,20 +357,26 @@ pub simd fn expand_fraction(product: [Span], max_bits: Int) -> (Nat, Nat)? {
 
   var above = Exponents.new()
   above.add(product, try largest_number(product))
-  var below = Exponents { size: above.size }
-  for at in 0..above.size {
-    for lane in 0..32 {
-      below.rows[at][lane] = 0 -% min(above.rows[at][lane], 0)
-      above.rows[at][lane] = max(above.rows[at][lane], 0)
-    }
-  }
-
+  below = above.take_denominator()
   (above_bits, below_bits) = (above.most_bits(), below.most_bits())
   if max(above_bits, below_bits) > min(max_bits, most_expanded_bits) { return none }
   (
     limbs.trimmed(above.limbs(above.twos(), above_bits)),
     limbs.trimmed(below.limbs(below.twos(), below_bits)),
   )
+}
+
+// Leaves just the numerator, and returns the denominator.
+inline fn Exponents.take_denominator(edit self) -> Exponents {
+  var below = Exponents { size: @size }
+  for at in 0..@size {
+    for lane in 0..32 {
+      below.rows[at][lane] = 0 -% min(@rows[at][lane], 0)
+      @rows[at][lane] = max(@rows[at][lane], 0)
+    }
+  }
+
+  below
 }
 
 // Returns whether a product is whole, unless it isn't small.
@@ -439,14 +445,31 @@ inline fn Exponents.float_words(self, row: Int, bit: Int) -> residues.Row {
 pub simd fn remainder(whole: [Span], modulus: u64) -> u64? {
   require modulus > 0
 
-  var exponents = Exponents.new(), total = 1 % modulus
+  var exponents = Exponents.new()
   exponents.add(whole, try largest_number(whole))
-  if modulus < float_modulus_limit { return exponents.float_remainder(modulus) }
-  twos = exponents.twos()
-  for bit in reverse 0..u16(exponents.bits_in_use() | i16(twos)).bit_width() {
+  exponents.remainder(modulus)
+}
+
+// Returns the residue of a product, unless it isn't small or has none.
+pub simd fn residue(product: [Span], modulus: u64) -> u64? {
+  require 0 < modulus < 1 << 63
+
+  var above = Exponents.new()
+  above.add(product, try largest_number(product))
+  if above.bits_in_use() >= 0 { return above.remainder(modulus) }
+  below = above.take_denominator()
+  Ratio { above: above.remainder(modulus), below: below.remainder(modulus) }.quotient(modulus)
+}
+
+// The value has to be whole.
+inline fn Exponents.remainder(self, modulus: u64) -> u64 {
+  if modulus < float_modulus_limit { return @float_remainder(modulus) }
+  var total: u64 = 1
+  twos = @twos()
+  for bit in reverse 0..u16(@bits_in_use() | i16(twos)).bit_width() {
     // Twice a remainder still fits in a word.
     total = modular.times(total, total << Int((twos >> bit) & 1), modulus)
-    exponents.each_word(bit, word => { total = modular.times(total, word, modulus) })
+    @each_word(bit, word => { total = modular.times(total, word, modulus) })
   }
 
   total

@@ -35,6 +35,19 @@ test "binomials are those of direct multiplication" (n: Number, k: u8, modulus: 
   }
 }
 
+test "so are their reciprocals, if they have a residue" (n: Number, k: u8, modulus: u32) {
+  if k > n { return }
+  product = [Span { after: n - k, last: n, power: -1 }, Span { after: 0, last: k, power: 1 }]
+  value = plain.factorial(k).over(plain.range_product(n - k, n))
+  for m in [Int(modulus) + 1, 2, (1 << 48) - 1 - Int(modulus), 1 << 48, Int.max_value()] {
+    if residue(product, u64(m)) is some(found) {
+      expect value.has_residue(Int(found), m)
+    } else {
+      expect value.shared_prime(m) is not none
+    }
+  }
+}
+
 test "the largest exponents that count as small" {
   for power in [2520, 2521] {
     product = [Span { after: 2047, last: 2048, power }]
