@@ -1,9 +1,9 @@
 // Finds the residues of products, from their units and their powers of the modulus's primes.
 
-import ./modular
+import ./modular { Ratio }
 import ./moduli { Factored }
-import ./remainders
 import ./spans { Product }
+import ./units
 
 // Returns a product's residue, leaving out any of the modulus's primes that its denominator has.
 pub fn of_product(product: Product, modulus: Factored) -> u64 {
@@ -11,10 +11,10 @@ pub fn of_product(product: Product, modulus: Factored) -> u64 {
   weight = modulus.numerator_of(product)
   if weight == 0 { return 0 }
 
-  unit = remainders.of_runs(product.runs(), modulus.powers.map(power => power.prime), modulus.value)
-  modular.times(
-    weight,
-    unit.quotient(modulus.value) else panic("a unit has an inverse"),
-    modulus.value,
-  )
+  unit = units.of_runs(product.runs(), modulus)
+  modular.times(weight, divided(unit, modulus), modulus.value)
+}
+
+fn divided(ratio: Ratio, modulus: Factored) -> u64 {
+  ratio.quotient(modulus.value) else panic("a unit has an inverse")
 }

@@ -2,6 +2,9 @@
 
 import big
 
+// About how many nanoseconds `times` takes.
+pub const cost = 7.0
+
 pub fn times(a: u64, b: u64, modulus: u64) -> u64 {
   require a < modulus
   claim result == a * b % modulus

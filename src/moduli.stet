@@ -7,18 +7,45 @@ import ./modular
 import ./powers { PrimePower }
 import ./small
 import ./spans { Product }
+import ./windows { Divisor }
 import ./words
 
 // A modulus from 2 up, and its prime powers in rising order.
-pub type Factored { pub readonly value: u64, pub readonly powers: List<PrimePower> }
+pub type Factored {
+  pub readonly value: u64,
+  pub readonly powers: List<PrimePower>,
+  odd_primes: List<Divisor>,
+}
 
 pub fn Factored.new(modulus: Int) -> Factored {
   require modulus >= 2
 
   var found = List<PrimePower>()
   words.each_prime_power(modulus, (prime, exponent) => found.push(PrimePower { prime, exponent }))
-  Factored { value: u64(modulus), powers: found }
+  odd_primes = found[Int(modulus % 2 == 0)..].map(power => Divisor.new(power.prime))
+  Factored { value: u64(modulus), powers: found, odd_primes }
 }
+
+// Multiplies the units of the numbers above `after`, up to and including `last`.
+pub inline fn Factored.multiply_units(self, after: Int, last: Int) -> u64 {
+  require after >= 0
+
+  var total: u64 = 1
+  for before in after..last {
+    var unit = u64(before + 1)
+    if @value % 2 == 0 { unit >>= unit.trailing_zeros() }
+    for divisor in @odd_primes {
+      while unit *% divisor.inverse <= divisor.largest_quotient { unit *%= divisor.inverse }
+    }
+
+    total = modular.times(total, unit, @value)
+  }
+
+  total
+}
+
+// Returns about how many nanoseconds `multiply_units` takes for each number.
+pub fn Factored.cost_per_number(self) -> F64 { modular.cost + F64(@odd_primes.size) }
 
 // Returns the part of a product's denominator that's made of the modulus's primes.
 pub fn Factored.denominator_of(self, product: Product) -> List<PrimePower> {

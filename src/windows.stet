@@ -57,15 +57,17 @@ pub fn Factors.empty() -> Factors { Factors { hits: [], windows: [] } }
 
 // An odd prime. A number is a multiple of it exactly when multiplying by the inverse, modulo 2^64,
 // gives at most `largest_quotient`, and that's then the quotient.
-data Divisor { prime: Int, inverse: u64, largest_quotient: u64 }
+pub data Divisor { prime: Int, inverse: u64, largest_quotient: u64 }
 
-fn divisors_up_to(limit: Int) -> List<Divisor> {
-  sieve.primes_up_to(limit)[1..].map(prime => Divisor {
+pub inline fn Divisor.new(prime: Int) -> Divisor {
+  Divisor {
     prime,
     inverse: words.inverse(u64(prime)),
     largest_quotient: u64.max_value() / u64(prime),
-  })
+  }
 }
+
+fn divisors_up_to(limit: Int) -> List<Divisor> { sieve.primes_up_to(limit)[1..].map(Divisor.new) }
 
 // Short runs need no others, and would spend most of their time in finding these.
 const first_limit = 4096
