@@ -12,6 +12,13 @@ pub fn times(a: u64, b: u64, modulus: u64) -> u64 {
   a.mul_high(b).div_wide(a *% b, modulus).1
 }
 
+pub inline fn plus(a: u64, b: u64, modulus: u64) -> u64 {
+  require a < modulus, b < modulus
+  claim result == (a + b) % modulus
+
+  if a >= modulus - b { a - (modulus - b) } else { a + b }
+}
+
 pub fn pow(base: u64, exponent: i128, modulus: u64) -> u64 {
   require exponent >= 0, modulus > 0
   claim result == big.power(base, exponent) % modulus

@@ -29,6 +29,20 @@ pub fn of_runs(product: [Run], skipped: [Int], modulus: u64) -> Ratio {
   Ratio { above: above.remainder(odd, twos), below: below.remainder(odd, twos) }
 }
 
+// Multiplies the numbers above `after`, up to and including `last`, modulo an odd number.
+pub fn of_range(after: Int, last: Int, odd: u64) -> u64 {
+  require after >= 0, 1 < odd < 1 << 63, odd % 2 == 1
+
+  var pending = Pending.new(odd, 1), numbers = [0; 8 * lane_count]
+  for start in after..last by numbers.size {
+    edit group = numbers[..min(numbers.size, last - start)]
+    for at, edit number in group { number = start + 1 + at }
+    pending.multiply(group)
+  }
+
+  pending.power().reduced
+}
+
 // A number modulo the odd part, and modulo 2^64.
 data Residue { reduced: u64, wrapped: u64 }
 
