@@ -3,6 +3,7 @@
 // The costs here only choose between ways of doing that, and can't change an answer.
 
 import parallel
+import ./blocks { Blocks, Shape }
 import ./exponents
 import ./modular { Ratio }
 import ./moduli { Factored }
@@ -11,15 +12,56 @@ import ./runs { Run }
 
 pub fn of_runs(product: [Run], modulus: Factored) -> Ratio {
   numbers_cost = F64(product.sum(Run.size)) * modulus.cost_per_number()
-  if numbers_cost <= least_primes_cost or numbers_cost <= exponents.cost(product) {
+  if numbers_cost <= least_cost { return by_numbers(product, modulus) }
+  primes_cost = exponents.cost(product)
+
+  // With blocks, a run costs the same however long it is.
+  shapes = modulus.powers.map(Shape.new)
+  run_cost = 2.0 * shapes.sum(shape => shape.factorial_cost(product[product.size - 1].last))
+  longest = (run_cost / modulus.cost_per_number()).to_int_clamped(0, Int.max_value())
+  blocks_cost = F64(product.sum(run => min(run.size(), longest))) * modulus.cost_per_number()
+
+  if shapes.sum(Shape.cost) + blocks_cost < min(numbers_cost, primes_cost) {
+    by_blocks(product.filter(run => run.size() > longest), shapes.map(Blocks.new), modulus)
+      .times(by_numbers(product.filter(run => run.size() <= longest), modulus), modulus.value)
+  } else if numbers_cost <= primes_cost {
     by_numbers(product, modulus)
   } else {
     by_primes(product, modulus)
   }
 }
 
-// Going through any product's primes takes this many nanoseconds.
-const least_primes_cost = 2000.0
+// No other way takes fewer nanoseconds than this.
+const least_cost = 2000.0
+
+// Works modulo each of the modulus's prime powers, and joins the answers by the Chinese remainder
+// theorem. This suits runs that are far longer than the modulus's primes.
+fn by_blocks(product: [Run], all: [Blocks], modulus: Factored) -> Ratio {
+  counts = modulus.powers.map(power => runs.exponent_in(product, power.prime))
+  var above: u64 = 0, below: u64 = 0
+  for blocks in all {
+    part = blocks.shape.modulus
+    var unit = product_over(product, product.size >= least_shared_runs, part, run => {
+      Ratio.power_of(blocks.factorial(run.last), run.power, part)
+        .times(Ratio.power_of(blocks.factorial(run.after), -i128(run.power), part), part)
+    })
+
+    // The blocks leave out only their own prime.
+    for at, power in modulus.powers {
+      if power.prime == blocks.shape.prime { continue }
+      unit = unit.times(Ratio.power_of(u64(power.prime), -counts[at], part), part)
+    }
+
+    // This is a multiple of every other part. It scales both sides alike, so it needs no inverse.
+    others = modulus.value / part
+    above = modular.plus(above, others * unit.above, modulus.value)
+    below = modular.plus(below, others * unit.below, modulus.value)
+  }
+
+  Ratio { above, below }
+}
+
+const least_shared_runs = 4
 
 // This suits long runs of small numbers, which have far fewer primes than numbers.
 fn by_primes(product: [Run], modulus: Factored) -> Ratio {

@@ -14,6 +14,8 @@ test "every way finds the same unit" (terms: Terms, small: u16) {
     unit = by_numbers(product, modulus).quotient(modulus.value)
     expect unit is not none
     expect by_primes(product, modulus).quotient(modulus.value) == unit
+    all = modulus.powers.map(power => Blocks.new(Shape.new(power)))
+    expect by_blocks(product, all, modulus).quotient(modulus.value) == unit
   }
 }
 

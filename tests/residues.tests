@@ -1,4 +1,4 @@
-import ../factorials { Modulus, Problem, binomial, factorial, integer }
+import ../factorials { Modulus, Problem, binomial, factorial, integer, ratio }
 import ./plain { Value }
 import ./samples { Recipe }
 
@@ -66,4 +66,28 @@ test "powers at the ends of an Int" {
     expect factorial(100).pow(power).residue(prime)
       == factorial(100).pow(power.floor_mod(prime - 1)).remainder(prime)
   }
+}
+
+test "huge whole numbers, as remainders and as residues" {
+  huge = binomial((1 << 60) - 1, 4 * 10.pow(17))
+  last_digits = factorial(10.pow(18)).over(integer(10).pow(249_999_999_999_999_995))
+  for (formula, modulus, expected) in [
+    (huge, 2, 1),
+    (huge, 1 << 62, 3_503_660_061_224_506_757),
+    (last_digits, 10.pow(18), 14_240_455_407_435_776),
+  ] {
+    expect formula.remainder(modulus) == expected
+    expect formula.residue(modulus) == expected
+  }
+}
+
+test "a residue doesn't wait to learn that Chebyshev's ratio is whole" {
+  n = 10.pow(16)
+  expect ratio([30 * n, n], [15 * n, 10 * n, 6 * n]).residue(7.pow(22)) == 586_295_998_090_587_337
+}
+
+test "a prime's exponent may be far beyond an Int" {
+  n = Int.max_value()
+  expect factorial(n).pow(n).residue(10.pow(18)) == 0
+  expect factorial(n).pow(-n).residue(3 * 5) fails :no_residue(3)
 }
