@@ -8,6 +8,7 @@ import ./src/common
 import ./src/congruences
 import ./src/expansion
 import ./src/exponents
+import ./src/modular
 import ./src/moduli { Factored }
 import ./src/multiply
 import ./src/layers
@@ -617,6 +618,19 @@ pub fn Sum.expand_fraction(self, max_bits: Natural) -> Fraction fails Problem {
 
   (formula, factor) = @lowest_terms(max_bits, :fraction)
   formula.expand_fraction_times(factor, max_bits)
+}
+
+// Returns the sum's residue, as `Formula.residue` does. It has no limit, since nothing is
+// multiplied out that's longer than `rest`.
+pub fn Sum.residue(self, modulus: Modulus) -> Int fails Problem {
+  if @rest.is_zero() or modulus == 1 { return 0 }
+  found = if small.residue(@shared_factor.magnitude.spans(), u64(modulus)) is some(factor) {
+    modular.times(factor, modular.of_nat(@rest.magnitude, u64(modulus)), u64(modulus))
+  } else {
+    congruences.of_multiple(@shared_factor.magnitude, @rest.magnitude, Factored.new(modulus))
+  }
+
+  signed(found, @rest.sign(), modulus)
 }
 
 // Returns the sum as a formula times a number that has no prime of the formula's denominator.

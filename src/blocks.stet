@@ -81,7 +81,8 @@ fn Shape.times(self, a: [u64], b: [u64]) -> Polynomial {
 
 // Puts x + `distance` in place of x. The distance has to be a multiple of the size, so that the
 // coefficients that were dropped still don't matter.
-fn Shape.shifted(self, take polynomial: Polynomial, distance: Int) -> Polynomial {
+fn Shape.shifted(self, original: [u64], distance: Int) -> Polynomial {
+  var polynomial = copy original
   for done in 0..@length {
     for at in reverse done..@length - 1 {
       polynomial[at] = @times_plus(polynomial[at + 1], u64(distance), polynomial[at])
@@ -115,8 +116,8 @@ pub fn Blocks.new(shape: Shape) -> Blocks {
 
   var doublings = List<Polynomial>()
   for bit in 0..u64(Int.max_value() / shape.size).bit_width() {
-    doublings.push(product)
-    product = shape.times(product, shape.shifted(product, shape.size << bit))
+    doubled = shape.times(product, shape.shifted(product, shape.size << bit))
+    doublings.push(replace(edit product, doubled))
   }
 
   Blocks { shape, starts, doublings }

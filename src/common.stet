@@ -40,7 +40,7 @@ pub fn divide(n: Nat, divisor: [PrimePower]) -> big.NatDivision {
 
   // A denominator can be far too long to multiply out, even if the number is short.
   if sizes.near(primes.log2).surely_exceeds(n.bit_length()) {
-    return big.NatDivision { quotient: Nat.zero(), remainder: n }
+    return big.NatDivision { quotient: Nat.zero(), remainder: copy n }
   }
 
   n.div_rem(primes.expand()) else panic("a product of primes isn't 0")

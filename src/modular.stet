@@ -39,6 +39,14 @@ pub fn pow(base: u64, exponent: i128, modulus: u64) -> u64 {
   power
 }
 
+pub fn of_nat(n: big.Nat, modulus: u64) -> u64 {
+  require modulus > 0
+
+  var rest: u64 = 0
+  for limb in reverse n.limbs { rest = rest.div_wide(limb, modulus).1 }
+  rest
+}
+
 // Returns what n has to be multiplied by to give 1, or none if it shares a prime with the modulus.
 pub fn inverse(n: u64, modulus: u64) -> u64? {
   require 0 < modulus < 1 << 63

@@ -1,6 +1,8 @@
-import ../factorials { Modulus, Problem, binomial, factorial, integer, ratio }
+import ../factorials { Modulus, Problem, binomial, factorial, integer, ratio, sum }
 import ./plain { Value }
-import ./samples { Recipe }
+import ./samples { Recipe, Sample, Series }
+
+const no_limit = Int.max_value()
 
 // These have one prime or many, to low powers and to high ones.
 const moduli: List<Modulus> = [
@@ -90,4 +92,56 @@ test "a prime's exponent may be far beyond an Int" {
   n = Int.max_value()
   expect factorial(n).pow(n).residue(10.pow(18)) == 0
   expect factorial(n).pow(-n).residue(3 * 5) fails :no_residue(3)
+}
+
+type Recipes = List<Recipe> where it.size <= 6
+
+fn check_sum(terms: [Sample], generated: Modulus) {
+  var value = plain.integer(0)
+  for term in terms { value = value.plus(term.value) }
+  formulas = terms.map(term => term.formula)
+  total = sum(formulas, no_limit)
+  for modulus in moduli + [generated] { check(value, modulus, () => total.residue(modulus)) }
+}
+
+test "a sum's residue is that of its value" (recipes: Recipes, generated: Modulus) {
+  check_sum(recipes.map(samples.of), generated)
+}
+
+test "so is that of a series" (series: Series, generated: Modulus) {
+  check_sum(samples.of_series(series), generated)
+}
+
+type Exponent = Int where 0 <= it <= 70
+
+test "a total may cancel all of a denominator, or just some" (above: Exponent, below: Exponent) {
+  // The terms add up to 6^above / (2^below 3^(below / 2)), which none of them shows.
+  terms = List.filled_by(above + 1, k => {
+    var formula = binomial(above, k)
+    var value = plain.range_product(k, above).over(plain.factorial(above - k))
+    for (base, power) in [(5, k), (2, -below), (3, -below / 2)] {
+      formula = formula.times(integer(base).pow(power))
+      value = value.times(plain.integer(base).pow(power))
+    }
+
+    Sample { formula, value }
+  })
+
+  check_sum(terms, 6.pow(5))
+}
+
+test "finished sums that could never be expanded" {
+  (n, k) = ((1 << 60) - 2, 4 * 10.pow(17))
+  expect sum([binomial(n, k - 1), binomial(n, k)], 100).residue(1 << 62)
+    == 3_503_660_061_224_506_757
+
+  part = integer(3).pow(-(10.pow(12)))
+  thirds = sum([part, part.times(integer(2))], 100)
+  expect thirds.residue(10) == 3
+  expect thirds.residue(6) fails :no_residue(3)
+
+  // The rest is a multiple of the modulus, so the shared factor doesn't matter.
+  prime = (1 << 61) - 1
+  huge = factorial(10.pow(18))
+  expect sum([huge, huge.times(integer(prime - 1))], 100).residue(prime) == 0
 }
