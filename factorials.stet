@@ -24,6 +24,7 @@ import ./src/splitting
 import ./src/walk
 import ./src/stepping
 import ./src/steps { Term }
+import ./src/totals
 import ./src/valuation { factors_in, factors_up_to, is_prime }
 import ./src/wholeness
 import ./src/words
@@ -564,6 +565,25 @@ pub fn sum(terms: [Formula], max_bits: Natural) -> Sum fails Problem {
     else series.add(nonzero, max_bits)
   confirm_size(rest.magnitude, max_bits)
   Sum { shared_factor: Formula { sign: 1, magnitude }, rest }
+}
+
+// Returns the residue of the terms' total, as `Formula.residue` does. Only the total's own
+// denominator counts, so 1/2 + 1/2 is 1 modulo 2.
+//
+// Let D be the part of the terms' least common denominator that's made of the modulus's primes. If
+// `modulus * D` fits in an Int, the terms are added modulo that, and `max_bits` plays no part.
+// Otherwise they're added by `sum` under that limit, and its failures are passed on.
+pub fn residue_of_sum(terms: [Formula], modulus: Modulus, max_bits: Natural) -> Int fails Problem {
+  if modulus == 1 { return 0 }
+  var nonzero = List<Term>()
+  nonzero.reserve_exact(terms.size)
+  for term in terms {
+    if term.sign != 0 {
+      nonzero.push(Term { is_negative: term.sign < 0, magnitude: term.magnitude })
+    }
+  }
+
+  totals.residue(nonzero, Factored.new(modulus)) else sum(terms, max_bits).residue(modulus)
 }
 
 // It's the least exponent that the prime has in any term that isn't zero, or 0 if there's none.

@@ -2,12 +2,12 @@
 
 import big { Nat }
 import ./common
-import ./modular { Ratio }
+import ./modular
 import ./moduli { Factored }
 import ./powers { PrimePower }
 import ./problem { Problem }
 import ./spans { Product }
-import ./units
+import ./units { Finder }
 
 // Returns the residue of a product times `factor`, leaving out any of the modulus's primes that the
 // product's denominator has.
@@ -16,8 +16,8 @@ pub fn of_product(product: Product, modulus: Factored, factor: u64 = 1) -> u64 {
   weight = modular.times(modulus.numerator_of(product), factor, modulus.value)
   if weight == 0 { return 0 }
 
-  unit = units.of_runs(product.runs(), modulus)
-  modular.times(weight, divided(unit, modulus), modulus.value)
+  var finder = Finder.new(modulus)
+  modular.times(weight, modulus.divided(finder.unit_of(product.runs())), modulus.value)
 }
 
 // Returns the residue of a product times a long number, which may cancel its denominator.
@@ -39,8 +39,4 @@ fn exact_quotient(n: Nat, divisor: PrimePower) -> Nat? {
 
   division = common.divide(n, [divisor])
   if division.remainder.is_zero() { division.quotient } else { none }
-}
-
-fn divided(ratio: Ratio, modulus: Factored) -> u64 {
-  ratio.quotient(modulus.value) else panic("a unit has an inverse")
 }

@@ -75,6 +75,8 @@ pub inline fn Ratio.times(self, other: Ratio, modulus: u64) -> Ratio {
   Ratio { above: times(@above, other.above, modulus), below: times(@below, other.below, modulus) }
 }
 
+pub inline fn Ratio.flipped(self) -> Ratio { Ratio { above: @below, below: @above } }
+
 // Divides, unless the denominator shares a prime with the modulus.
 pub fn Ratio.quotient(self, modulus: u64) -> u64? {
   if @below == 1 { @above } else { times(@above, try inverse(@below, modulus), modulus) }

@@ -3,7 +3,7 @@
 // A unit has no prime of the modulus, so it can be divided by, and it's never the reason that a
 // residue is 0 or that there's none. Modulo 10, the unit of 7! / 100 is 63.
 
-import ./modular
+import ./modular { Ratio }
 import ./powers { PrimePower }
 import ./small
 import ./spans { Product }
@@ -24,6 +24,17 @@ pub fn Factored.new(modulus: Int) -> Factored {
   words.each_prime_power(modulus, (prime, exponent) => found.push(PrimePower { prime, exponent }))
   odd_primes = found[Int(modulus % 2 == 0)..].map(power => Divisor.new(power.prime))
   Factored { value: u64(modulus), powers: found, odd_primes }
+}
+
+// Returns the modulus times a power of each of its primes, unless that doesn't fit in an Int.
+pub fn Factored.raised(self, exponents: [i128]) -> Factored? {
+  var value = Int(@value), raised = copy @powers
+  for at, edit power in raised {
+    value = try value.checked_mul(try power.prime.checked_pow(try Int.of(exponents[at])))
+    power.exponent += exponents[at]
+  }
+
+  Factored { ..self, value: u64(value), powers: raised }
 }
 
 // Multiplies the units of the numbers above `after`, up to and including `last`.
@@ -68,4 +79,9 @@ pub fn Factored.numerator_of(self, product: Product) -> u64 {
   }
 
   total
+}
+
+// Works out a ratio whose denominator is a unit.
+pub fn Factored.divided(self, ratio: Ratio) -> u64 {
+  ratio.quotient(@value) else panic("a unit has an inverse")
 }

@@ -10,24 +10,41 @@ import ./moduli { Factored }
 import ./remainders
 import ./runs { Run }
 
-pub fn of_runs(product: [Run], modulus: Factored) -> Ratio {
-  numbers_cost = F64(product.sum(Run.size)) * modulus.cost_per_number()
-  if numbers_cost <= least_cost { return by_numbers(product, modulus) }
+// Finds the units of one product or of many, all for the same modulus. It makes blocks once they
+// would have saved more than they cost, and then keeps them.
+pub type Finder {
+  pub readonly modulus: read Factored,
+  blocks: List<Blocks> = [],
+  missed: F64 = 0.0,
+}
+
+pub fn Finder.new(modulus: Factored) -> Finder { Finder { modulus } }
+
+pub fn Finder.unit_of(edit self, product: [Run]) -> Ratio {
+  cost_per_number = @modulus.cost_per_number()
+  numbers_cost = F64(product.sum(Run.size)) * cost_per_number
+  if numbers_cost <= least_cost { return by_numbers(product, @modulus) }
   primes_cost = exponents.cost(product)
 
   // With blocks, a run costs the same however long it is.
-  shapes = modulus.powers.map(Shape.new)
+  shapes = @modulus.powers.map(Shape.new)
   run_cost = 2.0 * shapes.sum(shape => shape.factorial_cost(product[product.size - 1].last))
-  longest = (run_cost / modulus.cost_per_number()).to_int_clamped(0, Int.max_value())
-  blocks_cost = F64(product.sum(run => min(run.size(), longest))) * modulus.cost_per_number()
+  longest = (run_cost / cost_per_number).to_int_clamped(0, Int.max_value())
+  saving = min(numbers_cost, primes_cost)
+    - F64(product.sum(run => min(run.size(), longest))) * cost_per_number
 
-  if shapes.sum(Shape.cost) + blocks_cost < min(numbers_cost, primes_cost) {
-    by_blocks(product.filter(run => run.size() > longest), shapes.map(Blocks.new), modulus)
-      .times(by_numbers(product.filter(run => run.size() <= longest), modulus), modulus.value)
+  if saving > 0.0 and @blocks.is_empty() {
+    @missed += saving
+    if @missed > shapes.sum(Shape.cost) { @blocks = shapes.map(Blocks.new) }
+  }
+
+  if saving > 0.0 and not @blocks.is_empty() {
+    by_blocks(product.filter(run => run.size() > longest), @blocks, @modulus)
+      .times(by_numbers(product.filter(run => run.size() <= longest), @modulus), @modulus.value)
   } else if numbers_cost <= primes_cost {
-    by_numbers(product, modulus)
+    by_numbers(product, @modulus)
   } else {
-    by_primes(product, modulus)
+    by_primes(product, @modulus)
   }
 }
 

@@ -1,4 +1,7 @@
-import ../factorials { Modulus, Problem, binomial, factorial, integer, ratio, sum }
+import big { Nat }
+import ../factorials {
+  Formula, Modulus, Natural, Problem, binomial, factorial, integer, ratio, residue_of_sum, sum,
+}
 import ./plain { Value }
 import ./samples { Recipe, Sample, Series }
 
@@ -101,7 +104,25 @@ fn check_sum(terms: [Sample], generated: Modulus) {
   for term in terms { value = value.plus(term.value) }
   formulas = terms.map(term => term.formula)
   total = sum(formulas, no_limit)
-  for modulus in moduli + [generated] { check(value, modulus, () => total.residue(modulus)) }
+  for modulus in moduli + [generated] {
+    check(value, modulus, () => total.residue(modulus))
+    limit = if fits_with_denominator(modulus, terms) { 0 } else { no_limit }
+    check(value, modulus, () => residue_of_sum(formulas, modulus, limit))
+    check(value, modulus, () => residue_of_sum(formulas.reversed(), modulus, limit))
+  }
+}
+
+// Returns whether m * D fits in an Int. The gcd of a denominator with m^63 has all that it has of
+// m's primes, or else is too large anyway.
+fn fits_with_denominator(modulus: Int, terms: [Sample]) -> Bool {
+  m = Nat.from_u64(u64(modulus))
+  var common = Nat.from_u64(1)
+  for term in terms {
+    part = term.value.denominator.magnitude.gcd(m.pow(63))
+    common = (common.mul(part).div_rem(common.gcd(part)) else panic("it isn't 0")).quotient
+  }
+
+  common.mul(m).bit_length() < 64
 }
 
 test "a sum's residue is that of its value" (recipes: Recipes, generated: Modulus) {
@@ -144,4 +165,61 @@ test "finished sums that could never be expanded" {
   prime = (1 << 61) - 1
   huge = factorial(10.pow(18))
   expect sum([huge, huge.times(integer(prime - 1))], 100).residue(prime) == 0
+}
+
+fn harmonic(n: Int) -> List<Formula> { List.filled_by(n, k => integer(k + 1).pow(-1)) }
+
+test "harmonic numbers, as lists and as finished sums" {
+  expect residue_of_sum(harmonic(20), 25, 0) == 15
+  expect residue_of_sum(harmonic(20), 50, 0) fails :no_residue(2)
+  expect residue_of_sum(harmonic(25), 5, 0) fails :no_residue(5)
+  expect sum(harmonic(20), 1000).residue(25) == 15
+  expect sum(harmonic(20), 1000).residue(50) fails :no_residue(2)
+  expect sum(harmonic(25), 1000).residue(5) fails :no_residue(5)
+}
+
+test "lists whose total is plain" {
+  half = integer(2).pow(-1)
+  expect residue_of_sum([half, half], 2, 0) == 1
+  expect residue_of_sum([], 7, 0) == 0
+  expect residue_of_sum([integer(0)], 7, 0) == 0
+  expect residue_of_sum([half.pow(1000), factorial(10.pow(18))], 1, 0) == 0
+}
+
+test "the limit only counts once the modulus times its denominator is beyond an Int" {
+  chances = List.filled_by(201, k => binomial(200, k).over(integer(2).pow(200)))
+  expect residue_of_sum(chances, 2, 1000) == 1
+  expect residue_of_sum(chances, 2, 10) fails :too_large(10)
+  expect residue_of_sum(chances, 7, 1000) == 1
+  expect residue_of_sum(chances, 7, 10) == 1
+
+  // 7^2 divides the largest Int.
+  part = integer(7).pow(-1)
+  expect residue_of_sum([part, part.times(integer(6))], Int.max_value() / 7, 0) == 1
+  expect residue_of_sum([part, part.times(integer(6))], Int.max_value(), 0) fails :too_large(0)
+  expect residue_of_sum([part.pow(10.pow(12))], 7, 10) fails :no_residue(7)
+}
+
+test "a series that's quick to add has a quick residue, for any modulus" {
+  (n, prime) = (10.pow(18), (1 << 61) - 1)
+  few = List.filled_by(500, k => binomial(n, k))
+  expect residue_of_sum(few, prime, 0) == plain.remainder(sum(few, no_limit).rest, prime)
+  expect residue_of_sum([factorial(n), factorial(n).times(integer(-1))], prime, 0) == 0
+  expect residue_of_sum([factorial(Int.max_value()), integer(5)], prime, 0) == 5
+  expect residue_of_sum([factorial(n).over(integer(prime))], 2 * prime, 10) fails :no_residue(prime)
+}
+
+test "a step's power may be beyond an Int" {
+  (prime, base) = (1_000_003, binomial(10.pow(18), 50))
+  (up, down) = (base.pow(Int.max_value()), base.pow(-Int.max_value()))
+  expect residue_of_sum([up, down, up], prime, 0)
+    == (2 * up.residue(prime) + down.residue(prime)) % prime
+}
+
+test "unrelated huge terms add up to their own residues" (ends: List<(Natural, Natural)>) {
+  terms = ends.first_items(8).map(((a, b)) => binomial(max(a, b), min(a, b)))
+  for modulus in [1 << 62, 10.pow(18), 1031 * 1033] {
+    expect residue_of_sum(terms, modulus, 0)
+      == terms.sum(term => i128(term.residue(modulus))) % modulus
+  }
 }
