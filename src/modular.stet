@@ -75,6 +75,22 @@ pub inline fn Ratio.times(self, other: Ratio, modulus: u64) -> Ratio {
   Ratio { above: times(@above, other.above, modulus), below: times(@below, other.below, modulus) }
 }
 
+pub inline fn Ratio.plus(self, other: Ratio, modulus: u64) -> Ratio {
+  Ratio {
+    above: plus(times(@above, other.below, modulus), times(other.above, @below, modulus), modulus),
+    below: times(@below, other.below, modulus),
+  }
+}
+
+pub inline fn Ratio.pow(self, exponent: i128, modulus: u64) -> Ratio {
+  power = Ratio {
+    above: pow(@above, exponent.abs(), modulus),
+    below: pow(@below, exponent.abs(), modulus),
+  }
+
+  if exponent < 0 { power.flipped() } else { power }
+}
+
 pub inline fn Ratio.flipped(self) -> Ratio { Ratio { above: @below, below: @above } }
 
 // Divides, unless the denominator shares a prime with the modulus.

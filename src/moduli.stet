@@ -37,21 +37,23 @@ pub fn Factored.raised(self, exponents: [i128]) -> Factored? {
   Factored { ..self, value: u64(value), powers: raised }
 }
 
-// Multiplies the units of the numbers above `after`, up to and including `last`.
-pub inline fn Factored.multiply_units(self, after: Int, last: Int) -> u64 {
-  require after >= 0
+// Returns `total` times the unit of n.
+pub inline fn Factored.times_unit(self, total: u64, n: Int) -> u64 {
+  require n >= 1
 
-  var total: u64 = 1
-  for before in after..last {
-    var unit = u64(before + 1)
-    if @value % 2 == 0 { unit >>= unit.trailing_zeros() }
-    for divisor in @odd_primes {
-      while unit *% divisor.inverse <= divisor.largest_quotient { unit *%= divisor.inverse }
-    }
-
-    total = modular.times(total, unit, @value)
+  var unit = u64(n)
+  if @value % 2 == 0 { unit >>= unit.trailing_zeros() }
+  for divisor in @odd_primes {
+    while unit *% divisor.inverse <= divisor.largest_quotient { unit *%= divisor.inverse }
   }
 
+  modular.times(total, unit, @value)
+}
+
+// Multiplies the units of the numbers above `after`, up to and including `last`.
+pub inline fn Factored.multiply_units(self, after: Int, last: Int) -> u64 {
+  var total: u64 = 1
+  for before in after..last { total = @times_unit(total, before + 1) }
   total
 }
 

@@ -9,7 +9,7 @@ import ./modular { Ratio }
 import ./moduli { Factored }
 import ./problem { Problem }
 import ./small
-import ./spans { Product }
+import ./spans { Product, Span }
 import ./steps { Term }
 import ./units { Finder }
 
@@ -32,17 +32,18 @@ pub fn residue(terms: [Term], modulus: Factored) -> Int? fails Problem {
 
   if kept.is_empty() { return 0 }
 
-  // The first term's unit may take the longest, and has no effect on what divides the total.
   var finder = Finder.new(wide)
-  over_first = over_first_unit(kept, edit finder)
+  size = table_size(kept)
+  var total = if size is some(n) { by_table(kept, n, wide) } else { by_steps(kept, edit finder) }
   for at, power in modulus.powers {
-    if over_first.above % u64(power.prime.pow(Int(depths[at]))) != 0 {
-      fail :no_residue(power.prime)
-    }
+    if total.above % u64(power.prime.pow(Int(depths[at]))) != 0 { fail :no_residue(power.prime) }
   }
 
-  if over_first.above == 0 { return 0 }
-  total = over_first.times(finder.unit_of(kept[0].magnitude.runs()), wide.value)
+  // The steps leave out the first term's unit, which may take the longest and isn't always needed.
+  if size is none and total.above != 0 {
+    total = total.times(finder.unit_of(kept[0].magnitude.runs()), wide.value)
+  }
+
   Int(wide.divided(total) / (wide.value / modulus.value))
 }
 
@@ -72,7 +73,7 @@ fn weight_of(term: Term, depths: [i128], wide: Factored) -> u64 {
 
 // Returns the total, divided by the first term's unit. It goes by the steps from each term to the
 // next, which in a series are a few numbers, however large the terms are.
-fn over_first_unit(terms: [Weighted], edit finder: Finder) -> Ratio {
+fn by_steps(terms: [Weighted], edit finder: Finder) -> Ratio {
   modulus = finder.modulus.value
 
   // The total has the same denominator as the latest unit.
@@ -98,4 +99,78 @@ fn unit_of_step(from: Product, to: Product, edit finder: Finder) -> Ratio {
   }
 
   finder.unit_of(step)
+}
+
+// A table has the unit of each factorial below its size, which takes at most 128 MB. A span that's
+// beyond it has to be short, as an integer's is.
+const largest_table = 1 << 24
+const longest_short_span = 32
+
+// A step takes at least as long as multiplying this many numbers.
+const least_step = 64
+
+// Going through the primes up to n is at least this much quicker than multiplying the numbers.
+const sieve_gain = 16
+
+// Returns the size of a table for the terms, unless it would be too large, or slower than steps.
+fn table_size(terms: [Weighted]) -> Int? {
+  var largest = 0
+  for term in terms {
+    for span in term.magnitude.spans() {
+      if span.last - span.after > longest_short_span { largest = max(largest, span.last) }
+    }
+  }
+
+  if largest >= largest_table { return none }
+  var effort = least_step * terms.size
+  for at in 1..terms.size {
+    if effort >= largest { break }
+    moved = distance(terms[at - 1].magnitude.spans(), terms[at].magnitude.spans())
+    effort += Int(min(moved, largest / sieve_gain))
+  }
+
+  if effort >= largest { largest + 1 } else { none }
+}
+
+// Returns the most numbers that the step from one term to another could have.
+fn distance(from: [Span], to: [Span]) -> i128 {
+  if from.size != to.size { return i128.max_value() }
+  var total: i128 = 0
+  for at, was in from {
+    now = to[at]
+    both = i128(was.last - was.after) + (now.last - now.after)
+    moved = i128((now.last - was.last).abs()) + (now.after - was.after).abs()
+    total += if was.power == now.power { min(moved, both) } else { both }
+  }
+
+  total
+}
+
+// Returns the total. This takes each term by itself, so their order has no effect on its speed.
+fn by_table(terms: [Weighted], size: Int, wide: Factored) -> Ratio {
+  modulus = wide.value
+  var table = List<u64>.filled(size, 1)
+  for n in 2..size { table[n] = wide.times_unit(table[n - 1], n) }
+
+  parallel.reduce(
+    terms,
+    Ratio { above: 0 },
+    (total, term) => total.plus(looked_up(term, table, wide), modulus),
+    (a, b) => a.plus(b, modulus),
+  )
+}
+
+fn looked_up(term: Weighted, table: [u64], wide: Factored) -> Ratio {
+  var product = Ratio { above: term.weight }
+  for span in term.magnitude.spans() {
+    unit = if span.last < table.size {
+      Ratio { above: table[span.last], below: table[span.after] }.pow(span.power, wide.value)
+    } else {
+      Ratio.power_of(wide.multiply_units(span.after, span.last), span.power, wide.value)
+    }
+
+    product = product.times(unit, wide.value)
+  }
+
+  product
 }

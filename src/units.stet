@@ -59,8 +59,9 @@ fn by_blocks(product: [Run], all: [Blocks], modulus: Factored) -> Ratio {
   for blocks in all {
     part = blocks.shape.modulus
     var unit = product_over(product, product.size >= least_shared_runs, part, run => {
-      Ratio.power_of(blocks.factorial(run.last), run.power, part)
-        .times(Ratio.power_of(blocks.factorial(run.after), -i128(run.power), part), part)
+      Ratio { above: blocks.factorial(run.last), below: blocks.factorial(run.after) }.pow(
+        run.power, part,
+      )
     })
 
     // The blocks leave out only their own prime.
