@@ -60,12 +60,21 @@ pub inline fn Factored.multiply_units(self, after: Int, last: Int) -> u64 {
 // Returns about how many nanoseconds `multiply_units` takes for each number.
 pub fn Factored.cost_per_number(self) -> F64 { modular.cost + F64(@odd_primes.size) }
 
+// Returns a prime's exponent. Naming 2 lets the compiler turn its many divisions into shifts.
+pub fn exponent_in(product: Product, prime: Int) -> i128 {
+  if prime == 2 {
+    small.exponent_in(product.spans(), 2)
+  } else {
+    small.exponent_in(product.spans(), prime)
+  }
+}
+
 // Returns the part of a product's denominator that's made of the modulus's primes.
 pub fn Factored.denominator_of(self, product: Product) -> List<PrimePower> {
   var found = List<PrimePower>()
   if product.is_plainly_whole { return found }
   for power in @powers {
-    exponent = small.exponent_in(product.spans(), power.prime)
+    exponent = exponent_in(product, power.prime)
     if exponent < 0 { found.push(PrimePower { ..power, exponent: -exponent }) }
   }
 
@@ -76,7 +85,7 @@ pub fn Factored.denominator_of(self, product: Product) -> List<PrimePower> {
 pub fn Factored.numerator_of(self, product: Product) -> u64 {
   var total: u64 = 1
   for power in @powers {
-    exponent = max(0, small.exponent_in(product.spans(), power.prime))
+    exponent = max(0, exponent_in(product, power.prime))
     total = modular.times(total, modular.pow(u64(power.prime), exponent, @value), @value)
   }
 

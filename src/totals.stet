@@ -8,7 +8,6 @@ import parallel
 import ./modular { Ratio }
 import ./moduli { Factored }
 import ./problem { Problem }
-import ./small
 import ./spans { Product, Span }
 import ./steps { Term }
 import ./units { Finder }
@@ -55,7 +54,7 @@ fn depth_of(terms: [Term], prime: Int) -> i128 {
     (depth, term) => if term.magnitude.is_plainly_whole {
       depth
     } else {
-      max(depth, -small.exponent_in(term.magnitude.spans(), prime))
+      max(depth, -moduli.exponent_in(term.magnitude, prime))
     },
     (a, b) => max(a, b),
   )
@@ -64,7 +63,7 @@ fn depth_of(terms: [Term], prime: Int) -> i128 {
 fn weight_of(term: Term, depths: [i128], wide: Factored) -> u64 {
   var weight = if term.is_negative { wide.value - 1 } else { 1 }
   for at, power in wide.powers {
-    exponent = small.exponent_in(term.magnitude.spans(), power.prime) + depths[at]
+    exponent = moduli.exponent_in(term.magnitude, power.prime) + depths[at]
     weight = modular.times(weight, modular.pow(u64(power.prime), exponent, wide.value), wide.value)
   }
 
