@@ -385,6 +385,18 @@ pub fn Formula.remainder(self, modulus: Modulus) -> Int fails Problem {
 // terms, that's the r from 0 to `modulus - 1` for which the modulus divides b * r - a, so -1/3
 // modulo 10 is 3. It fails with `no_residue` if b shares a prime with the modulus.
 pub fn Formula.residue(self, modulus: Modulus) -> Int fails Problem {
+  claim if fails { fails :no_residue(_) }
+
+  // Factoring the modulus is only tested, and so is finding that a small fraction has a residue.
+  claim if fails :no_residue(least) and moduli.is_factoring_right(modulus) {
+    @is_blocked_by(least, modulus)
+      and every prime: Int { prime >= least or not @is_blocked_by(prime, modulus) }
+  }
+
+  claim if succeeds and moduli.is_factoring_right(modulus) and not @is_small() {
+    every prime: Int { not @is_blocked_by(prime, modulus) }
+  }
+
   if @sign == 0 or modulus == 1 { return 0 }
   if small.residue(@magnitude.spans(), u64(modulus)) is some(found) {
     return signed(found, @sign, modulus)
@@ -393,6 +405,11 @@ pub fn Formula.residue(self, modulus: Modulus) -> Int fails Problem {
   factored = Factored.new(modulus)
   if factored.denominator_of(@magnitude).first() is some(power) { fail :no_residue(power.prime) }
   signed(congruences.of_product(@magnitude, factored), @sign, modulus)
+}
+
+// It's a prime that the denominator shares with the modulus.
+pub spec fn Formula.is_blocked_by(self, prime: Int, modulus: Int) -> Bool {
+  is_prime(prime) and modulus % prime == 0 and @exponent(prime) < 0
 }
 
 // Turns the residue of a value's magnitude into that of the value.
@@ -574,6 +591,15 @@ pub fn sum(terms: [Formula], max_bits: Natural) -> Sum fails Problem {
 // `modulus * D` fits in an Int, the terms are added modulo that, and `max_bits` plays no part.
 // Otherwise they're added by `sum` under that limit, and its failures are passed on.
 pub fn residue_of_sum(terms: [Formula], modulus: Modulus, max_bits: Natural) -> Int fails Problem {
+  // Any other failure is that of adding these terms under this limit.
+  claim if fails and not fails :no_residue(_) { sum(terms, max_bits) failed _ }
+  claim if fails :too_large(_) { sum(terms, max_bits) failed :too_large(_) }
+  claim if fails :too_large(_) {
+    series.total_of never called and Packed.odd_part never called
+  }
+
+  claim if fails :too_large(_) { walk.total never called and splitting.total never called }
+
   if modulus == 1 { return 0 }
   var nonzero = List<Term>()
   nonzero.reserve_exact(terms.size)
@@ -643,6 +669,8 @@ pub fn Sum.expand_fraction(self, max_bits: Natural) -> Fraction fails Problem {
 // Returns the sum's residue, as `Formula.residue` does. It has no limit, since nothing is
 // multiplied out that's longer than `rest`.
 pub fn Sum.residue(self, modulus: Modulus) -> Int fails Problem {
+  claim if fails { fails :no_residue(_) }
+
   if @rest.is_zero() or modulus == 1 { return 0 }
   found = if small.residue(@shared_factor.magnitude.spans(), u64(modulus)) is some(factor) {
     modular.times(factor, modular.of_nat(@rest.magnitude, u64(modulus)), u64(modulus))

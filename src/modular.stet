@@ -41,6 +41,7 @@ pub fn pow(base: u64, exponent: i128, modulus: u64) -> u64 {
 
 pub fn of_nat(n: big.Nat, modulus: u64) -> u64 {
   require modulus > 0
+  claim result == n.value() % modulus
 
   var rest: u64 = 0
   for limb in reverse n.limbs { rest = rest.div_wide(limb, modulus).1 }
@@ -50,10 +51,13 @@ pub fn of_nat(n: big.Nat, modulus: u64) -> u64 {
 // Returns what n has to be multiplied by to give 1, or none if it shares a prime with the modulus.
 pub fn inverse(n: u64, modulus: u64) -> u64? {
   require 0 < modulus < 1 << 63
+  claim if result is some(found) { found < modulus and big.is_congruent(found * n, 1, modulus) }
 
-  // This is Euclid's algorithm, in which `a` is x times n, and `b` is y times n.
+  // This is Euclid's algorithm.
   var a = Int(modulus), b = Int(n % modulus), x = 0, y = 1
   while b > 0 {
+    invariant big.is_congruent(x * n, a, modulus) and big.is_congruent(y * n, b, modulus)
+
     quotient = a / b
     (a, b, x, y) = (b, a - quotient * b, y, x - quotient * y)
   }

@@ -7,6 +7,7 @@ import ./modular { Ratio }
 import ./powers { PrimePower }
 import ./small
 import ./spans { Product }
+import ./valuation { is_prime }
 import ./windows { Divisor }
 import ./words
 
@@ -62,6 +63,9 @@ pub fn Factored.cost_per_number(self) -> F64 { modular.cost + F64(@odd_primes.si
 
 // Returns a prime's exponent. Naming 2 lets the compiler turn its many divisions into shifts.
 pub fn exponent_in(product: Product, prime: Int) -> i128 {
+  require prime >= 2
+  claim if is_prime(prime) { result == product.exponent(prime) }
+
   if prime == 2 {
     small.exponent_in(product.spans(), 2)
   } else {
@@ -71,9 +75,13 @@ pub fn exponent_in(product: Product, prime: Int) -> i128 {
 
 // Returns the part of a product's denominator that's made of the modulus's primes.
 pub fn Factored.denominator_of(self, product: Product) -> List<PrimePower> {
+  claim if powers.are_in_order(@powers) { is_denominator(result, @powers, product) }
+
   var found = List<PrimePower>()
   if product.is_plainly_whole { return found }
-  for power in @powers {
+  for at, power in @powers {
+    invariant if powers.are_in_order(@powers) { is_denominator(found, @powers[..at], product) }
+
     exponent = exponent_in(product, power.prime)
     if exponent < 0 { found.push(PrimePower { ..power, exponent: -exponent }) }
   }
@@ -95,4 +103,36 @@ pub fn Factored.numerator_of(self, product: Product) -> u64 {
 // Works out a ratio whose denominator is a unit.
 pub fn Factored.divided(self, ratio: Ratio) -> u64 {
   ratio.quotient(@value) else panic("a unit has an inverse")
+}
+
+// The rest is for claims, and is never compiled.
+
+// What's only tested of `Factored.new`: it finds just the primes that divide the modulus, in order.
+pub spec fn is_factoring_right(modulus: Int) -> Bool {
+  if modulus >= 2 and Factored.new(modulus) returns found {
+    powers.are_in_order(found.powers) and every prime: Int {
+      if is_prime(prime) { has_prime(found.powers, prime) == (modulus % prime == 0) }
+    }
+  }
+}
+
+pub spec fn has_prime(all: [PrimePower], prime: Int) -> Bool {
+  any power in all { power.prime == prime }
+}
+
+// It has those of the candidates' primes whose exponents are negative, in order.
+pub spec fn is_denominator(
+  found: [PrimePower],
+  candidates: [PrimePower],
+  product: Product,
+) -> Bool {
+  powers.are_in_order(found)
+    and (every power in found {
+      has_prime(candidates, power.prime)
+        and power.exponent == -product.exponent(power.prime)
+        and power.exponent > 0
+    })
+    and every power in candidates {
+      product.exponent(power.prime) >= 0 or has_prime(found, power.prime)
+    }
 }

@@ -453,6 +453,7 @@ pub simd fn remainder(whole: [Span], modulus: u64) -> u64? {
 // Returns the residue of a product, unless it isn't small or has none.
 pub simd fn residue(product: [Span], modulus: u64) -> u64? {
   require 0 < modulus < 1 << 63
+  claim if result is not none { is_small(product, number_limit - 1) }
 
   var above = Exponents.new()
   above.add(product, try largest_number(product))
