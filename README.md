@@ -18,6 +18,23 @@ fn main() {
 }
 ```
 
+A *residue* is a value modulo any number, even if the value is a fraction or could never be written out.
+
+```stet
+import local/factorials { binomial, integer, residue_of_sum }
+
+fn main() {
+  // A congruence: the Apéry number for a prime p above 3 is 5 modulo p^3.
+  p = 1009
+  terms = List.filled_by(p + 1, k => binomial(p, k).times(binomial(p + k, k)).pow(2))
+  Console.print("{residue_of_sum(terms, p.pow(3), max_bits: 100)}")  // 5
+
+  // A probability: five heads in ten tosses is 63/256, and 256 * 964843757 is 63 modulo 10^9 + 7.
+  chance = binomial(10, 5).over(integer(2).pow(10))
+  Console.print("{chance.residue(1_000_000_007)}")  // 964843757
+}
+```
+
 demo/main.stet is a longer tour. Build it with `stet build demo/main.stet -o tmp/demo`, and run tmp/demo.
 
 ## Calls
@@ -29,26 +46,45 @@ demo/main.stet is a longer tour. Build it with `stet build demo/main.stet -o tmp
 | Ask about it without expanding it | `is_whole()`, `is_divisible_by(formula)`, `trailing_zeros(base = 10)`, `remainder(modulus)` |
 | Multiply it out | `expand(max_bits)` gives a `big.Integer`, and `expand_fraction(max_bits)` a fraction in lowest terms |
 | Add formulas | `sum(terms, max_bits)` gives a `shared_factor` and the `rest`, and has both ways to expand |
+| Reduce a value that may be a fraction | `residue(modulus)` of a formula or a finished sum, and `residue_of_sum(terms, modulus, max_bits)` of terms that haven't been added |
 
 An expansion fails with `too_large` exactly when its value, or either side of its fraction, has more than `max_bits` bits. The limit of `sum` is on the numbers that it adds, once the shared factor is out. A fraction has no remainder or trailing zeros, and those calls fail with `not_whole`. factorials.stet describes each call and each failure. A negative n for a factorial, a modulus below 1, a base below 2 or a negative limit is the caller's mistake, and panics.
 
+If a value is a/b in lowest terms, its residue modulo m is the r from 0 to m - 1 for which m divides b * r - a. If b shares a prime with m, the call fails with `no_residue`, which names the least such prime. Only the final value counts, so 1/2 + 1/2 is 1 modulo 2. `residue_of_sum` ignores its limit if m * D fits in an Int, where D is the part of the terms' least common denominator that's made of m's primes. Otherwise it calls `sum` with that limit, and fails if that does.
+
 ## Speed
-These are from bench/main.stet, on a shared server with four cores, where times vary by about a factor of two.
+The first table is from bench/main.stet. All were timed on a shared server with four cores, where times vary by about a factor of two.
 
 | Work | n = 10^7 | n = 10^8 |
 |-|-:|-:|
 | Expand n! | 0.1 s | 1.5 s |
 | Expand C(2n, n) | 0.02 s | 0.2 s |
 | Expand C(10^18, n / 100) | 0.2 s | 1.7 s |
-| The remainder of C(200n, 100n) | 0.05 s | 0.6 s |
+| The remainder of C(200n, 100n), modulo 2^61 - 1 | 0.05 s | 0.6 s |
 | Add and expand C(m, k)^3 for each k, where m is n / 100 | 0.01 s | 0.2 s |
 
 Small formulas are quick too: a binomial with n up to 2,000 is expanded in under a microsecond. bench/mix.stet times nine counting jobs, large and small, which take 0.8 s and 250 MB in all.
 
+A residue or a remainder takes a time that depends on the modulus's primes, and hardly on the size of the factorials, unless going through the formula's own numbers or primes is quicker.
+
+| Residue | Time |
+|-|-:|
+| Twenty factorials near 10^18, modulo 2^62 or 10^18 | under 1 ms |
+| The same, if the modulus has primes near 10^7 | 0.04 s |
+| The same, modulo 1,000,000,007 | 0.2 s |
+| The same, modulo the square of that | 3 s |
+| A list of a thousand unrelated binomials near 10^18, if the modulus's primes are below 10^7 | up to 0.3 s |
+| A list of a million terms whose factorials are below 10^7, in any order | 0.1 s, or 1.5 s if the modulus has 15 primes |
+
+These are still slow or large:
 - Expanding a large n! takes four or five times the result's size in memory, and C(2n, n) about ten times, so choose a `max_bits` that your machine can hold.
-- Only expansions and sums have a limit. `prime_powers` and `remainder` visit every prime that's left after canceling, which could take years for factorials near 10^18.
-- Deciding that a ratio is whole can take as long, and `trailing_zeros` and `remainder` have to decide it first. It's quick for a multinomial or a small denominator. It's also quick for any product of what `integer`, `factorial` and `binomial` return and of multinomials from `ratio`, and so is asking whether an integer divides one with `is_divisible_by`.
-- Going through the primes for a remainder or for `is_whole` takes about 150 MB. A formula with many short runs of large numbers, such as thousands of binomials near 10^12, also takes about 20 bytes for each number in them.
+- Slow questions aren't refused. `prime_powers` visits every prime that's left after canceling, which could take years for factorials near 10^18.
+- So could a residue or a remainder, if the factorials and a prime of the modulus are both huge, as in C(10^18, 5 * 10^17) modulo 2^61 - 1. It takes about 0.3 ns times that prime, or 3 ns if its square divides the modulus.
+- Deciding that a ratio is whole can take as long, as it does for Chebyshev's (30n)! n! / ((15n)! (10n)! (6n)!). `trailing_zeros` and `remainder` have to decide it first, and `residue` doesn't. It's quick for a multinomial or a small denominator. It's also quick for any product of what `integer`, `factorial` and `binomial` return and of multinomials from `ratio`, and so is asking whether an integer divides one with `is_divisible_by`.
+- Going through the primes for a residue, a remainder or `is_whole` takes about 150 MB. If a formula has many short runs of large numbers, such as thousands of binomials near 10^12, that also takes about 20 bytes for each number in them. A residue or a remainder multiplies such runs without their primes, unless the formula also has far longer runs.
+- A list whose factorials are above 16 million is quickest in its natural order, since it's reduced by the steps from each term to the next. If those are long and the modulus has a huge prime, each step can take as long as a formula of its own. Smaller factorials may go in a table, of up to 128 MB.
+- If m * D doesn't fit in an Int, a list takes as long as its `sum`. A finished sum whose `rest` cancels a high power of a prime of the modulus needs a long division, which takes 0.2 s for 15 million bits.
+- Except for a small formula, each call factors its modulus, which takes about a millisecond for the hardest.
 - Those times are with AVX-512, and long products take over twice as long without it. They also rely on fused multiply-add, so expect them to be much slower where it has to be emulated, as in JavaScript. Only native builds have been tried.
 
 ## What's proved
@@ -59,6 +95,8 @@ The claims describe a formula by its sign and by each prime's exponent, which sr
 - `exponent_of` gives a prime's exponent. Its test of whether you gave it a prime is only tested.
 - `is_whole` and `is_divisible_by` are right whenever they answer without searching through the primes. `is_whole` is right for every small formula, whose numbers are below 4,096 and whose exponents surely fit in 16 bits.
 - The shared factor of a `sum` has each prime to the least exponent that it has in any term. For terms that are far apart or have large steps, that assumes that their ratios are factored rightly, which is only tested.
+- A formula's `residue` fails only with `no_residue`, and so does a finished sum's. The prime that a formula's names is the least that its denominator shares with the modulus, and a formula that isn't small only gets a residue if there's no such prime. Both of those assume that the modulus is factored rightly, which is only tested.
+- `residue_of_sum` fails in any other way only if `sum` fails for the same terms and limit. It's `too_large` only if that sum is, and then it has not begun the sum's adding.
 - An expansion that's refused has not begun to multiply its answer out, though a sum's may have made long divisions to cancel. A `sum` that's refused has not begun its adding. Terms that are far apart get a rehearsal first, and it's only proved of each of its joins that it multiplies nothing.
 - An expansion is refused as `too_large` only if an estimate is over your limit by more than its margin of error, or the exact measure is over it, or a fraction is allowed 0 bits. The exact measure is proved right for the packed primes that it's given. The estimates and their margins are only tested, so that an answer that fits is accepted is not proved.
 
@@ -67,7 +105,7 @@ The claims describe a formula by its sign and by each prime's exponent, which sr
 - The small formulas' tables give the right exponents. The build checks the tables, with code that's proved to tell.
 - Where the search for a negative exponent is narrowed to some suspects, they have every prime that could have one.
 - A series's steps lead from each term to the next, and so do the moves that they're packed into. Walking through moves adds up their terms, modulo the power of 2 that it's given.
-- A large formula's primes are multiplied rightly in vector lanes, modulo the odd part of a remainder's modulus. The plain modular product and power, and Montgomery's multiplication, are right too.
+- A large formula's primes are multiplied rightly in vector lanes, modulo the odd part of a remainder's modulus. The plain modular sum, product and power, a long number's remainder, any inverse that's found and Montgomery's multiplication are right too.
 - The loops that add, negate and multiply limbs as in school are right, with all their carries.
 
 ## What's checked at run time
@@ -77,16 +115,20 @@ Each of these panics if it fails, which would be a bug in the package.
 - A long series's factors have to divide its numbers exactly, and a sum that has passed its rehearsal can't be refused.
 
 ## What's only tested
-That an expanded value, a sum's `rest`, a remainder, a count of trailing zeros or a list of prime powers is right from end to end is only tested. So are these parts of them:
+That an expanded value, a sum's `rest`, a remainder, a residue, a count of trailing zeros or a list of prime powers is right from end to end is only tested. So are these parts of them:
 - the prime test, and the factoring of bases and of short runs of large numbers
 - handing a formula's primes on in batches, and so the search for a negative exponent
 - canceling a sum's denominator against its `rest`
 - packing primes into words, the trees and transforms that multiply those, and adding a long series by halves
-- making a value or a remainder from a small formula's exponents. Its remainders use floats, and have no check at run time.
+- making a value, a remainder or a residue from a small formula's exponents. Its remainders and residues use floats, and have no check at run time.
+- a factorial modulo a prime power, by the polynomials of src/blocks.stet, and a list's steps and table
+- that a small formula with no residue is refused, whether a sum or a list has one and which prime it names, and that a list's limit plays no part when m * D fits
 
 The tests compare with plain versions that share none of the package's arithmetic:
 - Generated formulas, sums and series are compared with direct multiplication and division. Formulas and sums are expanded at exactly their size, and refused one bit below.
+- So are their residues, as formulas, as finished sums and as lists in both directions. Factorials up to the largest Int are checked against the one before, modulo prime powers.
 - Series of thousands of terms are compared with a model of their exponents and remainders.
 - Long products are compared with those of the `big` package, and the bounds on floats are tried with values at those bounds.
 - test/large.stet checks answers of up to 100 million bits, on several cores, against direct multiplication modulo a prime. slow/huge.stet, which is run by hand and takes two minutes, does that for billions of bits.
 - test/memory.stet checks that small answers and refusals of huge formulas and sums fit in 256 MB.
+- test/residues.stet checks known residues of huge binomials and of series of a million terms, each in 500 MB.

@@ -33,4 +33,15 @@ fn main() {
   // These terms share (10^18)!, so only a small number is left to add.
   total = factorials.sum([factorial(n), factorial(n + 1)], max_bits)
   Console.print("(10^18)! + (10^18 + 1)! is (10^18)! times {total.rest}")
+
+  // A residue is a value modulo a number, and a fraction can have one too.
+  Console.print("A chance of one ace each, mod 10^9 + 7: {one_ace_each.residue(1_000_000_007)}")
+  _ = one_ace_each.residue(35) catch e { Console.print("  and mod 35: {e}") }
+  Console.print("C(2^60 - 1, 4 * 10^17) mod 2: {binomial((1 << 60) - 1, 4 * n / 10).residue(2)}")
+
+  p = 1009
+  apery = List.filled_by(p + 1, k => binomial(p, k).times(binomial(p + k, k)).pow(2))
+  Console.print(
+    "Apéry number {p}, mod {p}^3: {factorials.residue_of_sum(apery, p.pow(3), max_bits)}"
+  )
 }

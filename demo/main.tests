@@ -16,6 +16,10 @@ test "the tour prints the known answers" {
     (10^18)! is refused: the work needs a number of more than max_bits, which is 10000
     Derangements of 20: 895014631192902121
     (10^18)! + (10^18 + 1)! is (10^18)! times 1000000000000000002
+    A chance of one ace each, mod 10^9 + 7: 156254503
+      and mod 35: there's no residue, as 5 divides the denominator and the modulus
+    C(2^60 - 1, 4 * 10^17) mod 2: 1
+    Apéry number 1009, mod 1009^3: 5
 
     """
 }
