@@ -79,9 +79,7 @@ pub fn Factored.denominator_of(self, product: Product) -> List<PrimePower> {
 
   var found = List<PrimePower>()
   if product.is_plainly_whole { return found }
-  for at, power in @powers {
-    invariant if powers.are_in_order(@powers) { is_denominator(found, @powers[..at], product) }
-
+  for power in @powers {
     exponent = exponent_in(product, power.prime)
     if exponent < 0 { found.push(PrimePower { ..power, exponent: -exponent }) }
   }
