@@ -74,7 +74,7 @@ A residue or a remainder takes a time that depends on the modulus's primes, and 
 | The same, modulo 1,000,000,007 | 0.2 s |
 | The same, modulo the square of that | 3 s |
 | A list of a thousand unrelated binomials near 10^18, if the modulus's primes are below 10^7 | up to 0.3 s |
-| A list of a million terms whose factorials are below 10^7, in any order | 0.1 s, or 1.5 s if the modulus has 15 primes |
+| A list of a million terms with a few factorials below 10^7, in any order | 0.1 to 0.5 s, or 1.5 s if the modulus has 15 primes |
 
 These are still slow or large:
 - Expanding a large n! takes four or five times the result's size in memory, and C(2n, n) about ten times, so choose a `max_bits` that your machine can hold.
