@@ -24,6 +24,31 @@ pub fn Packed.one() -> Packed { Packed {} }
 
 pub fn Packed.is_one(self) -> Bool { @twos == 0 and @layers.is_empty() }
 
+// Returns 2^twos * 5^fives.
+pub fn of_twos_and_fives(twos: i128, fives: i128) -> Packed {
+  var packed = Packed { twos, layers: layers_of_fives(fives) }
+  packed.measure()
+  packed
+}
+
+fn layers_of_fives(fives: i128) -> List<List<u64>> {
+  if fives <= 0 { return [] }
+  var all: List<List<u64>> = [if fives % 2 == 1 { [5] } else { [] }]
+  all.append(layers_of_fives(fives / 2))
+  all
+}
+
+// Returns the exponent of 5, unless the number has some other odd prime.
+pub fn Packed.only_fives(self) -> i128? {
+  var fives: i128 = 0
+  for layer in reverse @layers {
+    if not (layer is [] | [5]) { return none }
+    fives = 2 * fives + layer.size
+  }
+
+  fives
+}
+
 // Packs the primes whose exponents are positive, and leaves out the rest.
 pub fn numerator_of(powers: [PrimePower]) -> Packed { pack(powers, 1) }
 

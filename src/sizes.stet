@@ -12,6 +12,9 @@ import ./valuation
 // to make it. Each addition loses at most 2^-53 of that, so this allows for billions of them.
 const tolerance = 1e-6
 
+// Bounds of this many bits nearly always decide. At worst they grow until nothing is rounded.
+const first_precision = 128
+
 // A base-2 logarithm that's known to be within `error` of `estimate`.
 pub data Logarithm { estimate: F64 = 0.0, error: F64 = 0.0 }
 
@@ -76,11 +79,37 @@ pub fn fits_exactly(number: Packed, factor: Nat, max_bits: Int) -> Bool {
     result == (big.bit_size(number.value() * factor.value()) <= max_bits)
   }
 
-  // The first precision nearly always decides. At worst it grows until nothing is rounded.
-  var precision = 128
+  var precision = first_precision
   loop {
     if rounded_bits(number, factor, precision, :down) > max_bits { return false }
     if rounded_bits(number, factor, precision, :up) <= max_bits { return true }
+    precision *= 2
+  }
+}
+
+// Returns whether `number * factor` is below 10^max_digits.
+pub fn fits_in_digits(number: Packed, factor: Nat, max_digits: Int) -> Bool {
+  // Bounds can't show that two numbers are equal until nothing is rounded. So where they may be,
+  // the fives are canceled first, and a tie then leaves no more of them than `factor` has.
+  if number.only_fives() is some(fives) and fives <= max_digits {
+    return is_below(
+      packed.of_twos_and_fives(number.twos, 0),
+      factor,
+      packed.of_twos_and_fives(max_digits, max_digits - fives),
+    )
+  }
+
+  is_below(number, factor, packed.of_twos_and_fives(max_digits, max_digits))
+}
+
+fn is_below(number: Packed, factor: Nat, ceiling: Packed) -> Bool {
+  one = Nat.from_u64(1)
+  var precision = first_precision
+  loop {
+    least = rounded(number, factor, precision, :down)
+    if not least.is_below(rounded(ceiling, one, precision, :up)) { return false }
+    most = rounded(number, factor, precision, :up)
+    if most.is_below(rounded(ceiling, one, precision, :down)) { return true }
     precision *= 2
   }
 }
@@ -90,12 +119,30 @@ type Direction = down | up
 // The number `digits * 2^shift`.
 type Rounded { digits: Nat, shift: i128 = 0 }
 
-// Returns the bit length of a bound on `number * factor`, which is multiplied out as in
-// `Packed.expand`, but with only the leading `precision` bits of each product.
+fn Rounded.bit_length(self) -> i128 { @shift + @digits.bit_length() }
+
+fn Rounded.is_below(self, other: Rounded) -> Bool {
+  if @bit_length() != other.bit_length() { return @bit_length() < other.bit_length() }
+  common = min(@shift, other.shift)
+  @digits.shl(Int(@shift - common)).compare(other.digits.shl(Int(other.shift - common))) < 0
+}
+
+// Returns the bit length of a bound on `number * factor`.
 fn rounded_bits(number: Packed, factor: Nat, precision: Int, direction: Direction) -> i128 {
   proved require precision >= 1
   claim if number.is_positive() and factor.value() > 0 {
     direction.bounds(result, big.bit_size(number.value() * factor.value()))
+  }
+
+  rounded(number, factor, precision, direction).bit_length()
+}
+
+// Returns a bound on `number * factor`, which is multiplied out as in `Packed.expand`, but with
+// only the leading `precision` bits of each product.
+fn rounded(number: Packed, factor: Nat, precision: Int, direction: Direction) -> Rounded {
+  proved require precision >= 1
+  claim if number.is_positive() and factor.value() > 0 {
+    result.is_for(number.value() * factor.value(), direction)
   }
 
   spec is_positive = number.is_positive()
@@ -157,15 +204,12 @@ fn rounded_bits(number: Packed, factor: Nat, precision: Int, direction: Directio
       factor.value(),
       direction,
     )
-    bits_are_bounded(
-      bound.digits.value() * leading.digits.value(),
-      bound.shift + number.twos + leading.shift,
-      number.value() * factor.value(),
-      direction,
-    )
   }
 
-  bound.shift + leading.shift + number.twos + bound.digits.mul(leading.digits).bit_length()
+  Rounded {
+    digits: bound.digits.mul(leading.digits),
+    shift: bound.shift + leading.shift + number.twos,
+  }
 }
 
 fn round(digits: Nat, shift: i128, precision: Int, direction: Direction) -> Rounded {
