@@ -12,6 +12,7 @@ import ./src/modular
 import ./src/moduli { Factored }
 import ./src/multiply
 import ./src/layers
+import ./src/limits { Limit }
 import ./src/packed { Packed }
 import ./src/powers
 import ./src/problem
@@ -36,6 +37,7 @@ import ./src/words
 // - `zero`: the call asks for prime exponents, which zero doesn't have.
 // - `not_whole`: the call needs a whole number, and the value is a fraction.
 // - `too_large(max_bits)`: a number would have more bits than the caller allows.
+// - `too_many_digits(max_digits)`: a number is too large for a limit that was given in digits.
 // - `no_residue(prime)`: the value's denominator shares this prime, and no lower one, with the
 //   modulus.
 pub type Problem = problem.Problem
@@ -450,16 +452,26 @@ pub fn Formula.expand(self, max_bits: Natural) -> Integer fails Problem {
 
   // It's only too large if an estimate says so beyond its error, or the exact measure does.
   claim if fails :too_large(_) {
-    sizes.Logarithm.surely_exceeds(_, max_bits) returned true
-      or sizes.fits_exactly(_, _, max_bits) returned false
+    sizes.Logarithm.surely_exceeds(_, Limit.bits(max_bits)) returned true
+      or sizes.fits_exactly(_, _, Limit.bits(max_bits)) returned false
   }
 
-  if @sign != 0 and small.expand(@magnitude.spans(), max_bits) is some(value) {
-    confirm_size(value, max_bits)
+  @expand_within(:bits(max_bits))
+}
+
+// Like `expand`, but fails with `too_many_digits` if the value is written with more than
+// `max_digits` decimal digits. A minus sign isn't a digit, and zero has one.
+pub fn Formula.expand_within_digits(self, max_digits: Natural) -> Integer fails Problem {
+  @expand_within(:digits(max_digits))
+}
+
+inline fn Formula.expand_within(self, limit: Limit) -> Integer fails Problem {
+  if @sign != 0 and small.expand(@magnitude.spans(), limit.sure_bits()) is some(value) {
+    confirm_size(value, limit)
     return Integer.from_sign_and_magnitude(@sign < 0, value)
   }
 
-  @expand_times(Nat.from_u64(1), max_bits)
+  @expand_times(Nat.from_u64(1), limit)
 }
 
 // Multiplies the value out, whether or not it's whole. It fails with `too_large`, before any long
@@ -477,50 +489,66 @@ pub fn Formula.expand_fraction(self, max_bits: Natural) -> Fraction fails Proble
 
   // It's only too large if an estimate says so beyond its error, or the exact measure does.
   claim if fails :too_large(_) and max_bits > 0 {
-    sizes.Logarithm.surely_exceeds(_, max_bits) returned true
-      or sizes.fits_exactly(_, _, max_bits) returned false
+    sizes.Logarithm.surely_exceeds(_, Limit.bits(max_bits)) returned true
+      or sizes.fits_exactly(_, _, Limit.bits(max_bits)) returned false
   }
 
-  if @sign != 0 and small.expand_fraction(@magnitude.spans(), max_bits) is some((above, below)) {
-    return @signed_fraction(above, below, max_bits)
-  }
-
-  @expand_fraction_times(Nat.from_u64(1), max_bits)
+  @expand_fraction_within(:bits(max_bits))
 }
 
-fn Formula.expand_times(self, factor: Nat, max_bits: Natural) -> Integer fails Problem {
-  if @sign == 0 { return Integer.from_int(0) }
-  value = expansion.whole(@magnitude.runs(), factor, max_bits)
-  confirm_size(value, max_bits)
+// Like `expand_fraction`, but fails with `too_many_digits` if the numerator or the denominator has
+// more than `max_digits` decimal digits.
+pub fn Formula.expand_fraction_within_digits(self, max_digits: Natural) -> Fraction fails Problem {
+  @expand_fraction_within(:digits(max_digits))
+}
+
+inline fn Formula.expand_fraction_within(self, limit: Limit) -> Fraction fails Problem {
+  if @sign != 0
+      and small.expand_fraction(@magnitude.spans(), limit.sure_bits()) is some((above, below)) {
+    return @signed_fraction(above, below, limit)
+  }
+
+  @expand_fraction_times(Nat.from_u64(1), limit)
+}
+
+fn Formula.expand_times(self, factor: Nat, limit: Limit) -> Integer fails Problem {
+  if @sign == 0 {
+    if not limit.allows_zero() { fail limit.refusal() }
+    return Integer.from_int(0)
+  }
+
+  value = expansion.whole(@magnitude.runs(), factor, limit)
+  confirm_size(value, limit)
   Integer.from_sign_and_magnitude(@sign < 0, value)
 }
 
-fn Formula.expand_fraction_times(self, factor: Nat, max_bits: Natural) -> Fraction fails Problem {
+fn Formula.expand_fraction_times(self, factor: Nat, limit: Limit) -> Fraction fails Problem {
   // Even zero has a denominator of 1.
-  if max_bits == 0 { fail :too_large(max_bits) }
+  if limit is :bits(0) | :digits(0) { fail limit.refusal() }
   if @sign == 0 {
     return Fraction { numerator: Integer.from_int(0), denominator: Nat.from_u64(1) }
   }
 
-  (numerator, denominator) = expansion.fraction(@magnitude.runs(), factor, max_bits)
-  @signed_fraction(numerator, denominator, max_bits)
+  (numerator, denominator) = expansion.fraction(@magnitude.runs(), factor, limit)
+  @signed_fraction(numerator, denominator, limit)
 }
 
 inline fn Formula.signed_fraction(
   self,
   take above: Nat,
   take below: Nat,
-  max_bits: Natural,
+  limit: Limit,
 ) -> Fraction {
-  confirm_size(above, max_bits)
-  confirm_size(below, max_bits)
+  confirm_size(above, limit)
+  confirm_size(below, limit)
   Fraction { numerator: Integer.from_sign_and_magnitude(@sign < 0, above), denominator: below }
 }
 
 // Sizes are mostly judged by floats, which no proof follows. So each answer is measured as it
 // leaves.
-inline fn confirm_size(answer: Nat, max_bits: Natural) {
-  if answer.bit_length() > max_bits {
+inline fn confirm_size(answer: Nat, limit: Limit) {
+  if answer.bit_length() > limit.sure_bits()
+      and not sizes.fits_exactly(Packed.one(), answer, limit) {
     panic("the answer was found to fit before it was worked out")
   }
 }
@@ -580,7 +608,7 @@ pub fn sum(terms: [Formula], max_bits: Natural) -> Sum fails Problem {
   (magnitude, rest) = stepping.add_short(nonzero, max_bits)
     else stepping.add_long(nonzero, max_bits)
     else series.add(nonzero, max_bits)
-  confirm_size(rest.magnitude, max_bits)
+  confirm_size(rest.magnitude, :bits(max_bits))
   Sum { shared_factor: Formula { sign: 1, magnitude }, rest }
 }
 
@@ -628,19 +656,19 @@ pub fn Sum.expand(self, max_bits: Natural) -> Integer fails Problem {
   }
 
   claim if fails :too_large(_) {
-    sizes.Logarithm.surely_exceeds(_, max_bits) returned true
-      or sizes.fits_exactly(_, _, max_bits) returned false
+    sizes.Logarithm.surely_exceeds(_, Limit.bits(max_bits)) returned true
+      or sizes.fits_exactly(_, _, Limit.bits(max_bits)) returned false
   }
 
   room = max_bits - @rest.magnitude.bit_length()
   if small.expand(@shared_factor.magnitude.spans(), room) is some(factor) {
     value = multiply.product(factor, @rest.magnitude)
-    confirm_size(value, max_bits)
+    confirm_size(value, :bits(max_bits))
     return Integer.from_sign_and_magnitude(@rest.negative, value)
   }
 
-  (formula, factor) = @lowest_terms(max_bits, :whole)
-  formula.expand_times(factor, max_bits)
+  (formula, factor) = @lowest_terms(:bits(max_bits), :whole)
+  formula.expand_times(factor, :bits(max_bits))
 }
 
 // Multiplies the sum out, with the same limit as `Formula.expand_fraction`.
@@ -658,12 +686,12 @@ pub fn Sum.expand_fraction(self, max_bits: Natural) -> Fraction fails Problem {
   }
 
   claim if fails :too_large(_) and max_bits > 0 {
-    sizes.Logarithm.surely_exceeds(_, max_bits) returned true
-      or sizes.fits_exactly(_, _, max_bits) returned false
+    sizes.Logarithm.surely_exceeds(_, Limit.bits(max_bits)) returned true
+      or sizes.fits_exactly(_, _, Limit.bits(max_bits)) returned false
   }
 
-  (formula, factor) = @lowest_terms(max_bits, :fraction)
-  formula.expand_fraction_times(factor, max_bits)
+  (formula, factor) = @lowest_terms(:bits(max_bits), :fraction)
+  formula.expand_fraction_times(factor, :bits(max_bits))
 }
 
 // Returns the sum's residue, as `Formula.residue` does. It has no limit, since nothing is
@@ -682,16 +710,15 @@ pub fn Sum.residue(self, modulus: Modulus) -> Int fails Problem {
 }
 
 // Returns the sum as a formula times a number that has no prime of the formula's denominator.
-fn Sum.lowest_terms(self, max_bits: Natural, wanted: expansion.Wanted) -> (Formula, Nat)
-    fails Problem {
+fn Sum.lowest_terms(self, limit: Limit, wanted: expansion.Wanted) -> (Formula, Nat) fails Problem {
   if @rest.is_zero() { return (zero(), Nat.from_u64(1)) }
 
   // Canceling doesn't change the value, so one that's plainly too large needn't wait for it.
   shared_runs = @shared_factor.magnitude.runs()
   size = sizes.of_runs(shared_runs).plus(sizes.of_nat(@rest.magnitude))
-  if size.surely_exceeds(max_bits) { fail :too_large(max_bits) }
+  if size.surely_exceeds(limit) { fail limit.refusal() }
 
-  denominator = expansion.denominator_to_cancel(shared_runs, @rest.magnitude, max_bits, wanted)
+  denominator = expansion.denominator_to_cancel(shared_runs, @rest.magnitude, limit, wanted)
   canceled = common.greatest_divisor(@rest.magnitude, denominator)
   factorials = runs.as_factorials(shared_runs) + powers.as_factorials(canceled)
   (

@@ -39,7 +39,7 @@ pub fn divide(n: Nat, divisor: [PrimePower]) -> big.NatDivision {
   primes = packed.numerator_of(divisor)
 
   // A denominator can be far too long to multiply out, even if the number is short.
-  if sizes.near(primes.log2).surely_exceeds(n.bit_length()) {
+  if sizes.near(primes.log2).surely_exceeds(:bits(n.bit_length())) {
     return big.NatDivision { quotient: Nat.zero(), remainder: copy n }
   }
 

@@ -5,6 +5,7 @@
 
 import big { Nat }
 import ./exponents
+import ./limits { Limit }
 import ./multiply
 import ./packed { Packed }
 import ./powers { PrimePower }
@@ -13,20 +14,20 @@ import ./runs { Run }
 import ./sizes { Logarithm }
 import ./valuation
 
-pub fn whole(product: [Run], factor: Nat, max_bits: Int) -> Nat fails Problem {
+pub fn whole(product: [Run], factor: Nat, limit: Limit) -> Nat fails Problem {
   require not factor.is_zero()
   claim if fails { Packed.expand never called }
 
-  (numerator, _) = measure(product, factor, max_bits, :whole)
+  (numerator, _) = measure(product, factor, limit, :whole)
   multiply_out(numerator, factor)
 }
 
 // Returns the numerator and the denominator, in lowest terms.
-pub fn fraction(product: [Run], factor: Nat, max_bits: Int) -> (Nat, Nat) fails Problem {
+pub fn fraction(product: [Run], factor: Nat, limit: Limit) -> (Nat, Nat) fails Problem {
   require not factor.is_zero()
   claim if fails { Packed.expand never called }
 
-  (numerator, denominator) = measure(product, factor, max_bits, :fraction)
+  (numerator, denominator) = measure(product, factor, limit, :fraction)
   (multiply_out(numerator, factor), denominator.expand())
 }
 
@@ -39,7 +40,7 @@ pub fn multiply_out(take primes: Packed, factor: Nat) -> Nat {
 // more than `max_bits` bits.
 pub fn powers_within(product: [Run], max_bits: Int) -> List<PrimePower> fails Problem {
   checked_powers(product, (above, below) => {
-    if above.surely_exceeds(max_bits) or below.surely_exceeds(max_bits) {
+    if above.surely_exceeds(:bits(max_bits)) or below.surely_exceeds(:bits(max_bits)) {
       fail Problem.too_large(max_bits)
     }
   })
@@ -50,7 +51,7 @@ pub fn powers_within(product: [Run], max_bits: Int) -> List<PrimePower> fails Pr
 pub fn denominator_to_cancel(
   product: [Run],
   rest: Nat,
-  max_bits: Int,
+  limit: Limit,
   wanted: Wanted,
 ) -> List<PrimePower> fails Problem {
   require not rest.is_zero()
@@ -58,9 +59,12 @@ pub fn denominator_to_cancel(
   // Canceling can't divide the denominator by more than `rest`.
   over_rest = sizes.of_nat(rest).negated()
   found = checked_powers(product, (above, below) => {
-    if wanted == :whole and below.surely_exceeds(rest.bit_length()) { fail Problem.not_whole }
-    if above.surely_exceeds(max_bits) or below.plus(over_rest).surely_exceeds(max_bits) {
-      fail Problem.too_large(max_bits)
+    if wanted == :whole and below.surely_exceeds(:bits(rest.bit_length())) {
+      fail Problem.not_whole
+    }
+
+    if above.surely_exceeds(limit) or below.plus(over_rest).surely_exceeds(limit) {
+      fail limit.refusal()
     }
   })
 
@@ -97,12 +101,12 @@ pub type Wanted = whole | fraction
 
 // Returns the packed numerator and denominator, if both fit. It gives up as soon as it can tell
 // that one doesn't, so a refusal holds little more memory than the limit allows.
-fn measure(product: [Run], factor: Nat, max_bits: Int, wanted: Wanted) -> (Packed, Packed)
+fn measure(product: [Run], factor: Nat, limit: Limit, wanted: Wanted) -> (Packed, Packed)
     fails Problem {
   size = sizes.of_runs(product).plus(sizes.of_nat(factor))
-  if size.surely_exceeds(max_bits) { fail :too_large(max_bits) }
-  if size.negated().surely_exceeds(max_bits) {
-    fail if wanted == :whole { Problem.not_whole } else { Problem.too_large(max_bits) }
+  if size.surely_exceeds(limit) { fail limit.refusal() }
+  if size.negated().surely_exceeds(limit) {
+    fail if wanted == :whole { Problem.not_whole } else { limit.refusal() }
   }
 
   var numerator = Packed.one(), denominator = Packed.one()
@@ -113,15 +117,15 @@ fn measure(product: [Run], factor: Nat, max_bits: Int, wanted: Wanted) -> (Packe
       numerator.absorb(batch.0)
       denominator.absorb(batch.1)
       if wanted == :whole and not denominator.is_one() { fail Problem.not_whole }
-      if sizes.near(max(numerator.log2, denominator.log2)).surely_exceeds(max_bits) {
-        fail Problem.too_large(max_bits)
+      if sizes.near(max(numerator.log2, denominator.log2)).surely_exceeds(limit) {
+        fail limit.refusal()
       }
     },
   )
 
-  if not sizes.fits(numerator, factor, max_bits)
-      or not sizes.fits(denominator, Nat.from_u64(1), max_bits) {
-    fail :too_large(max_bits)
+  if not sizes.fits(numerator, factor, limit)
+      or not sizes.fits(denominator, Nat.from_u64(1), limit) {
+    fail limit.refusal()
   }
 
   (numerator, denominator)

@@ -8,6 +8,7 @@ pub type Problem =
   | not_whole
   | too_large(Int)
   | no_residue(Int)
+  | too_many_digits(Int)
 
 Problem is Shown {
   fn text(self) -> Text {
@@ -19,6 +20,8 @@ Problem is Shown {
       :not_whole => "the value isn't a whole number"
       :too_large(max_bits) => "the work needs a number of more than max_bits, which is {max_bits}"
       :no_residue(prime) => "there's no residue, as {prime} divides the denominator and the modulus"
+      :too_many_digits(max_digits) =>
+        "the value is too large for the limit in digits, which is {max_digits}"
     }
   }
 }

@@ -105,7 +105,7 @@ fn join(low: Stretch, step: [PrimePower], high: Stretch, max_bits: Int, pass: Pa
   (low_scale, high_scale) = (packed.denominator_of(ratio), packed.numerator_of(ratio))
 
   log2 = sizes.log2_of_sum(low.log2 + low_scale.log2, high.log2 + high_scale.log2)
-  if not sizes.near(log2).surely_fits(max_bits) { fail :too_large(max_bits) }
+  if not sizes.near(log2).surely_fits(:bits(max_bits)) { fail :too_large(max_bits) }
 
   Stretch {
     first: powers.times(low.first, powers.denominator(ratio)),

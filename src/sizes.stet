@@ -1,9 +1,11 @@
-// Tells whether a number would have too many bits, without multiplying it out.
+// Tells whether a number would have too many bits or digits, without multiplying it out.
 //
-// A number has more than n bits exactly when its base-2 logarithm is n or more. Floats settle that
-// unless it's very close, and bounds in whole numbers then settle it exactly.
+// A number has more than n bits exactly when its base-2 logarithm is n or more, and likewise for
+// digits in base 10. Floats settle that unless it's very close, and bounds in whole numbers then
+// settle it exactly.
 
 import big { Nat }
+import ./limits { Limit }
 import ./packed { Packed }
 import ./runs { Run }
 import ./valuation
@@ -27,8 +29,8 @@ pub fn Logarithm.plus(self, other: Logarithm) -> Logarithm {
 
 pub fn Logarithm.negated(self) -> Logarithm { Logarithm { ..self, estimate: -@estimate } }
 
-pub fn Logarithm.surely_exceeds(self, max_bits: Int) -> Bool { @estimate - @error >= F64(max_bits) }
-pub fn Logarithm.surely_fits(self, max_bits: Int) -> Bool { @estimate + @error < F64(max_bits) }
+pub fn Logarithm.surely_exceeds(self, limit: Limit) -> Bool { @estimate - @error >= limit.log2() }
+pub fn Logarithm.surely_fits(self, limit: Limit) -> Bool { @estimate + @error < limit.log2() }
 
 // Returns log2(2^a + 2^b), without working out either power.
 pub fn log2_of_sum(a: F64, b: F64) -> F64 {
@@ -64,17 +66,24 @@ pub fn of_nat(n: Nat) -> Logarithm {
   Logarithm { estimate: bits - 0.5, error: 0.5 + bits * tolerance }
 }
 
-// Returns whether `number * factor` has at most `max_bits` bits.
-pub fn fits(number: Packed, factor: Nat, max_bits: Int) -> Bool {
+// Returns whether `number * factor` is within the limit.
+pub fn fits(number: Packed, factor: Nat, limit: Limit) -> Bool {
   require not factor.is_zero()
 
   total = near(number.log2).plus(of_nat(factor))
-  if total.surely_fits(max_bits) { return true }
-  if total.surely_exceeds(max_bits) { return false }
-  fits_exactly(number, factor, max_bits)
+  if total.surely_fits(limit) { return true }
+  if total.surely_exceeds(limit) { return false }
+  fits_exactly(number, factor, limit)
 }
 
-pub fn fits_exactly(number: Packed, factor: Nat, max_bits: Int) -> Bool {
+pub fn fits_exactly(number: Packed, factor: Nat, limit: Limit) -> Bool {
+  match limit {
+    :bits(count) => fits_in_bits(number, factor, count)
+    :digits(count) => fits_in_digits(number, factor, count)
+  }
+}
+
+fn fits_in_bits(number: Packed, factor: Nat, max_bits: Int) -> Bool {
   claim if number.is_positive() and factor.value() > 0 {
     result == (big.bit_size(number.value() * factor.value()) <= max_bits)
   }
@@ -88,7 +97,7 @@ pub fn fits_exactly(number: Packed, factor: Nat, max_bits: Int) -> Bool {
 }
 
 // Returns whether `number * factor` is below 10^max_digits.
-pub fn fits_in_digits(number: Packed, factor: Nat, max_digits: Int) -> Bool {
+fn fits_in_digits(number: Packed, factor: Nat, max_digits: Int) -> Bool {
   // Bounds can't show that two numbers are equal until nothing is rounded. So where they may be,
   // the fives are canceled first, and a tie then leaves no more of them than `factor` has.
   if number.only_fives() is some(fives) and fives <= max_digits {

@@ -110,7 +110,7 @@ pub fn add_long(terms: [Term], max_bits: Int) -> (Product, Integer)? fails Probl
   }
 
   bound = sizes.near(log2)
-  if not bound.surely_fits(max_bits) { fail :too_large(max_bits) }
+  if not bound.surely_fits(:bits(max_bits)) { fail :too_large(max_bits) }
 
   shared_factor = try terms[0].magnitude.times_primes(inverse_spans(first_powers))
   twos = Int(first.twos)

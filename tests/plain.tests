@@ -114,6 +114,12 @@ pub fn Value.bits(self) -> Int {
   max(@numerator.magnitude.bit_length(), @denominator.magnitude.bit_length())
 }
 
+// Counts the digits that a number is written with.
+pub fn digits(n: Integer) -> Int { "{n}".bytes.count(byte => byte.is_digit()) }
+
+// Returns the digits of the numerator or of the denominator, whichever has more.
+pub fn Value.digits(self) -> Int { max(digits(@numerator), digits(@denominator)) }
+
 pub fn Value.plus(self, other: Value) -> Value {
   reduced(
     @numerator.mul(other.denominator).add(other.numerator.mul(@denominator)),
