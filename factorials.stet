@@ -660,15 +660,27 @@ pub fn Sum.expand(self, max_bits: Natural) -> Integer fails Problem {
       or sizes.fits_exactly(_, _, Limit.bits(max_bits)) returned false
   }
 
-  room = max_bits - @rest.magnitude.bit_length()
+  @expand_within(:bits(max_bits))
+}
+
+// Like `expand`, with the same limit as `Formula.expand_within_digits`.
+//
+// If the value is very near 10^max_digits, telling whether it fits takes long multiplications, of
+// numbers that are about as long as `rest`.
+pub fn Sum.expand_within_digits(self, max_digits: Natural) -> Integer fails Problem {
+  @expand_within(:digits(max_digits))
+}
+
+inline fn Sum.expand_within(self, limit: Limit) -> Integer fails Problem {
+  room = limit.sure_bits() - @rest.magnitude.bit_length()
   if small.expand(@shared_factor.magnitude.spans(), room) is some(factor) {
     value = multiply.product(factor, @rest.magnitude)
-    confirm_size(value, :bits(max_bits))
+    confirm_size(value, limit)
     return Integer.from_sign_and_magnitude(@rest.negative, value)
   }
 
-  (formula, factor) = @lowest_terms(:bits(max_bits), :whole)
-  formula.expand_times(factor, :bits(max_bits))
+  (formula, factor) = @lowest_terms(limit, :whole)
+  formula.expand_times(factor, limit)
 }
 
 // Multiplies the sum out, with the same limit as `Formula.expand_fraction`.
@@ -690,8 +702,17 @@ pub fn Sum.expand_fraction(self, max_bits: Natural) -> Fraction fails Problem {
       or sizes.fits_exactly(_, _, Limit.bits(max_bits)) returned false
   }
 
-  (formula, factor) = @lowest_terms(:bits(max_bits), :fraction)
-  formula.expand_fraction_times(factor, :bits(max_bits))
+  @expand_fraction_within(:bits(max_bits))
+}
+
+// Like `expand_fraction`, with the same limit as `Formula.expand_fraction_within_digits`.
+pub fn Sum.expand_fraction_within_digits(self, max_digits: Natural) -> Fraction fails Problem {
+  @expand_fraction_within(:digits(max_digits))
+}
+
+fn Sum.expand_fraction_within(self, limit: Limit) -> Fraction fails Problem {
+  (formula, factor) = @lowest_terms(limit, :fraction)
+  formula.expand_fraction_times(factor, limit)
 }
 
 // Returns the sum's residue, as `Formula.residue` does. It has no limit, since nothing is

@@ -1,5 +1,5 @@
 import big { Integer }
-import ../factorials { Fraction, Natural, Problem, binomial, factorial, integer, ratio }
+import ../factorials { Fraction, Natural, Problem, binomial, factorial, integer, ratio, sum }
 import ./plain
 import ./samples { Recipe }
 
@@ -107,4 +107,82 @@ test "any power of 10 is refused one digit short, without being multiplied out" 
     expect power.expand_within_digits(zeros) fails :too_many_digits(zeros)
     expect power.pow(-1).expand_fraction_within_digits(zeros) fails :too_many_digits(zeros)
   }
+}
+
+test "a sum of squared binomials" {
+  total = sum(List.filled_by(101, k => binomial(100, k).pow(2)), 1000)
+  expect "{total.expand_within_digits(70)}"
+    == "90548514656103281165404177077484163874504589675413336841320"
+  expect total.expand_within_digits(50) fails :too_many_digits(50)
+}
+
+test "a sum that's a fraction" {
+  total = sum(List.filled_by(11, k => binomial(10, k).over(factorial(k))), 1000)
+  expect "{total.expand_fraction_within_digits(12)}" == "234662231/3628800"
+  expect total.expand_fraction_within_digits(5) fails :too_many_digits(5)
+}
+
+test "a sum of zero has one digit" {
+  term = factorial(each(0, 5, 10.pow(18)))
+  for total in [sum([], 0), sum([term, term.times(integer(-1))], 10)] {
+    expect total.expand_within_digits(1).is_zero()
+    expect total.expand_fraction_within_digits(1) == integer(0).expand_fraction(1)
+    expect total.expand_within_digits(0) fails :too_many_digits(0)
+    expect total.expand_fraction_within_digits(0) fails :too_many_digits(0)
+  }
+}
+
+type Recipes = List<Recipe> where it.size <= 6
+
+test "a sum has the same value as in bits, and is refused one digit short" (
+  recipes: Recipes,
+  roomy: Natural,
+) {
+  terms = recipes.map(samples.of)
+  total = sum(terms.map(term => term.formula), no_limit)
+  var value = plain.integer(0)
+  for term in terms { value = value.plus(term.value) }
+
+  for limit in [value.digits(), max(value.digits(), roomy), no_limit] {
+    expect total.expand_fraction_within_digits(limit) == total.expand_fraction(value.bits())
+    if value.is_whole() {
+      expect total.expand_within_digits(limit) == total.expand(value.bits())
+    }
+  }
+
+  short = value.digits() - 1
+  expect total.expand_fraction_within_digits(short) fails :too_many_digits(short)
+  if value.is_whole() {
+    expect total.expand_within_digits(short) fails :too_many_digits(short)
+  } else {
+    expect total.expand_within_digits(plain.digits(value.numerator)) fails :not_whole
+  }
+}
+
+test "a sum's limit is exact beside a power of 10" {
+  (zeros, shared_zeros, offset) = (each(1, 19, 39, 56, 500), each(0, 7, 6000), each(-1, 0, 1))
+  scale = integer(10).pow(shared_zeros)
+  total = sum([integer(10).pow(zeros).times(scale), integer(offset).times(scale)], no_limit)
+  ten = Integer.from_int(10)
+  value = ten.pow(zeros).add_int(offset).mul(ten.pow(shared_zeros))
+
+  digits = zeros + shared_zeros + Int(offset >= 0)
+  expect total.expand_within_digits(digits) == value
+  expect total.expand_fraction_within_digits(digits).numerator == value
+  expect total.expand_within_digits(digits - 1) fails :too_many_digits(_)
+  expect total.expand_fraction_within_digits(digits - 1) fails :too_many_digits(_)
+}
+
+test "terms that add up to a gigantic power of 10 are refused one digit short" {
+  n = 10.pow(18)
+  part = integer(10).pow(n - 100)
+
+  // These are the terms of (3 + 7)^100, each times that part.
+  terms = List.filled_by(101, k => {
+    binomial(100, k).times(integer(3).pow(k)).times(integer(7).pow(100 - k)).times(part)
+  })
+
+  total = sum(terms, 1000)
+  expect total.expand_within_digits(n) fails :too_many_digits(n)
+  expect total.expand_fraction_within_digits(n) fails :too_many_digits(n)
 }
