@@ -2,7 +2,7 @@
 // sure to change. It uses none of the package's arithmetic, nor the prime of its checksums.
 
 import big { Integer }
-import factorials { Formula, binomial, factorial }
+import factorials { Formula, Problem, binomial, factorial }
 import parallel
 
 pub const no_limit = Int.max_value()
@@ -62,6 +62,22 @@ fn check_formula(name: Str, formula: Formula, above: Int, below: Int) {
 
 fn is_refused(formula: Formula, max_bits: Int) -> Bool {
   _ = formula.expand(max_bits) catch :too_large(_) { return true }
+  false
+}
+
+// Checks an expansion under a limit in digits, of a value whose count of them is known.
+pub fn check_digits(
+  name: Str,
+  value: Integer,
+  digits: Int,
+  expand: fn(Int) -> Integer fails Problem,
+) {
+  check("{name} is the same in {digits} digits", expand(digits) == value)
+  check("{name} is refused one digit short", has_too_many_digits(() => expand(digits - 1)))
+}
+
+pub fn has_too_many_digits<T>(work: fn() -> T fails Problem) -> Bool {
+  _ = work() catch :too_many_digits(_) { return true }
   false
 }
 

@@ -1,6 +1,6 @@
 // Checks answers that are too large for the tests, and that use several cores.
 
-import factorials { binomial, factorial }
+import factorials { binomial, factorial, integer }
 import ./direct { check, no_limit, plus, range_product, residue, times }
 
 fn check_sums(n: Int) {
@@ -54,6 +54,26 @@ fn check_pieces(n: Int, k: Int) {
   check("its primes are listed in order", is_rising)
 }
 
+// No estimate can tell these from a number with one digit more or less.
+fn check_digit_limits() {
+  // By Stirling's formula, the base-10 logarithm is 31,323,381.36.
+  formula = factorial(5_000_000)
+  direct.check_digits("5000000!", formula.expand(no_limit), 31_323_382, limit => {
+    formula.expand_within_digits(limit)
+  })
+
+  n = 1_000_000
+  for offset in -1..=1 {
+    total = factorials.sum([integer(10).pow(n), integer(offset)], no_limit)
+    direct.check_digits(
+      "10^{n} + {offset}",
+      total.expand(no_limit),
+      n + Int(offset >= 0),
+      limit => { total.expand_within_digits(limit) },
+    )
+  }
+}
+
 fn main() {
   for n in [30_000, 123_456, 1_000_000, 5_000_000] { direct.check_factorial(n) }
   direct.check_binomial(40_000_000, 15_000_000)
@@ -63,4 +83,5 @@ fn main() {
   check_sums(50_000)
   check_lucas()
   check_pieces(10.pow(10), 2_200_000)
+  check_digit_limits()
 }

@@ -3,7 +3,7 @@
 
 import factorials { Problem, binomial, factorial, integer, ratio, sum }
 import tasks
-import ./direct { check, no_limit, plus, prime, range_product, residue, times }
+import ./direct { check, has_too_many_digits, no_limit, plus, prime, range_product, residue, times }
 
 const most_bytes = 256 << 20
 
@@ -47,6 +47,10 @@ fn check_long_runs(n: Int, k: Int) {
   check_in_little_memory("so is a sum that shares it", () => {
     is_too_large(() => sum([chance, chance], 10).expand_fraction(2 * k))
   })
+
+  check_in_little_memory("so is the ratio under a limit in digits", () => {
+    has_too_many_digits(() => chance.expand_fraction_within_digits(k / 2))
+  })
 }
 
 // 1 / 3^n + 2 / 3^n is 1 / 3^(n - 1), and 1 / n! + 1 / (n + 1)! is a fraction too.
@@ -61,6 +65,12 @@ fn check_tiny_sums(n: Int) {
   // 3^(n - 1) has over 1.58496250 bits for each of its factors.
   check_in_little_memory("it's refused just short of its size", () => {
     is_too_large(() => thirds.expand_fraction(Int(i128(n - 1) * 158_496_250 / 100_000_000)))
+  })
+
+  // That's over 0.47712125 digits for each.
+  check_in_little_memory("and just short of its digits", () => {
+    limit = Int(i128(n - 1) * 47_712_125 / 100_000_000)
+    has_too_many_digits(() => thirds.expand_fraction_within_digits(limit))
   })
 
   tail = sum([factorial(n).pow(-1), factorial(n + 1).pow(-1)], 100)
