@@ -462,10 +462,30 @@ pub fn Formula.expand(self, max_bits: Natural) -> Integer fails Problem {
 // Like `expand`, but fails with `too_many_digits` if the value is written with more than
 // `max_digits` decimal digits. A minus sign isn't a digit, and zero has one.
 pub fn Formula.expand_within_digits(self, max_digits: Natural) -> Integer fails Problem {
+  claim if @sign == 0 and max_digits > 0 { succeeds and result.is_zero() }
+  claim if succeeds { fits_in_digits(result.magnitude, max_digits) }
+  claim if fails {
+    layers.product never called and multiply.product never called
+  }
+
+  claim if fails { small.Exponents.limbs never called }
+  claim if fails why { why is not :too_large(_) }
+  claim if fails :too_many_digits(reported) { reported == max_digits }
+  claim if fails :too_many_digits(_) and max_digits > 0 {
+    sizes.Logarithm.surely_exceeds(_, Limit.digits(max_digits)) returned true
+      or sizes.fits_exactly(_, _, Limit.digits(max_digits)) returned false
+  }
+
   @expand_within(:digits(max_digits))
 }
 
-inline fn Formula.expand_within(self, limit: Limit) -> Integer fails Problem {
+fn Formula.expand_within(self, limit: Limit) -> Integer fails Problem {
+  claim if succeeds { limit.allows(result.magnitude.value()) }
+  claim if fails why {
+    if limit.allows_nothing() { why == limit.refusal() } else { sizes.is_justified(why, limit) }
+  }
+
+  if limit.allows_nothing() { fail limit.refusal() }
   if @sign != 0 and small.expand(@magnitude.spans(), limit.sure_bits()) is some(value) {
     confirm_size(value, limit)
     return Integer.from_sign_and_magnitude(@sign < 0, value)
@@ -499,10 +519,36 @@ pub fn Formula.expand_fraction(self, max_bits: Natural) -> Fraction fails Proble
 // Like `expand_fraction`, but fails with `too_many_digits` if the numerator or the denominator has
 // more than `max_digits` decimal digits.
 pub fn Formula.expand_fraction_within_digits(self, max_digits: Natural) -> Fraction fails Problem {
+  claim if succeeds {
+    fits_in_digits(result.numerator.magnitude, max_digits)
+      and fits_in_digits(result.denominator, max_digits)
+  }
+
+  claim if fails {
+    layers.product never called and multiply.product never called
+  }
+
+  claim if fails { small.Exponents.limbs never called }
+  claim if fails why { why is not :too_large(_) }
+  claim if fails :too_many_digits(reported) { reported == max_digits }
+  claim if fails :too_many_digits(_) and max_digits > 0 {
+    sizes.Logarithm.surely_exceeds(_, Limit.digits(max_digits)) returned true
+      or sizes.fits_exactly(_, _, Limit.digits(max_digits)) returned false
+  }
+
   @expand_fraction_within(:digits(max_digits))
 }
 
-inline fn Formula.expand_fraction_within(self, limit: Limit) -> Fraction fails Problem {
+fn Formula.expand_fraction_within(self, limit: Limit) -> Fraction fails Problem {
+  claim if succeeds {
+    limit.allows(result.numerator.magnitude.value()) and limit.allows(result.denominator.value())
+  }
+
+  claim if fails why {
+    (limit.is_zero() and why == limit.refusal()) or sizes.is_justified(why, limit)
+  }
+
+  if limit.allows_nothing() { fail limit.refusal() }
   if @sign != 0
       and small.expand_fraction(@magnitude.spans(), limit.sure_bits()) is some((above, below)) {
     return @signed_fraction(above, below, limit)
@@ -512,11 +558,7 @@ inline fn Formula.expand_fraction_within(self, limit: Limit) -> Fraction fails P
 }
 
 fn Formula.expand_times(self, factor: Nat, limit: Limit) -> Integer fails Problem {
-  if @sign == 0 {
-    if not limit.allows_zero() { fail limit.refusal() }
-    return Integer.from_int(0)
-  }
-
+  if @sign == 0 { return Integer.from_int(0) }
   value = expansion.whole(@magnitude.runs(), factor, limit)
   confirm_size(value, limit)
   Integer.from_sign_and_magnitude(@sign < 0, value)
@@ -524,7 +566,7 @@ fn Formula.expand_times(self, factor: Nat, limit: Limit) -> Integer fails Proble
 
 fn Formula.expand_fraction_times(self, factor: Nat, limit: Limit) -> Fraction fails Problem {
   // Even zero has a denominator of 1.
-  if limit is :bits(0) | :digits(0) { fail limit.refusal() }
+  if limit.is_zero() { fail limit.refusal() }
   if @sign == 0 {
     return Fraction { numerator: Integer.from_int(0), denominator: Nat.from_u64(1) }
   }
@@ -547,13 +589,23 @@ inline fn Formula.signed_fraction(
 // Sizes are mostly judged by floats, which no proof follows. So each answer is measured as it
 // leaves.
 inline fn confirm_size(answer: Nat, limit: Limit) {
-  if answer.bit_length() > limit.sure_bits()
-      and not sizes.fits_exactly(Packed.one(), answer, limit) {
+  claim limit.allows_nothing() or limit.allows(answer.value())
+
+  if answer.bit_length() <= limit.sure_bits() {
+    proof big.power_of_two_is_monotonic(answer.bit_length(), limit.sure_bits())
+    return
+  }
+
+  if not sizes.fits_exactly(Packed.one(), answer, limit) {
     panic("the answer was found to fit before it was worked out")
   }
 }
 
 pub spec fn fits(n: Nat, max_bits: Int) -> Bool { big.bit_size(n.value()) <= max_bits }
+
+pub spec fn fits_in_digits(n: Nat, max_digits: Int) -> Bool {
+  max_digits >= 1 and n.value() < big.power(10, max_digits)
+}
 
 // A sum of formulas, whose value is `shared_factor * rest`. The shared factor is positive, and has
 // each prime to the least exponent that it has in any term that isn't zero.
@@ -668,10 +720,32 @@ pub fn Sum.expand(self, max_bits: Natural) -> Integer fails Problem {
 // If the value is very near 10^max_digits, telling whether it fits takes long multiplications, of
 // numbers that are about as long as `rest`.
 pub fn Sum.expand_within_digits(self, max_digits: Natural) -> Integer fails Problem {
+  claim if succeeds { fits_in_digits(result.magnitude, max_digits) }
+  claim if fails {
+    expansion.multiply_out never called and multiply.product never called
+  }
+
+  claim if fails why { why is not :too_large(_) }
+  claim if fails :too_many_digits(reported) { reported == max_digits }
+  claim if fails :too_many_digits(_) and max_digits > 0 {
+    sizes.Logarithm.surely_exceeds(_, Limit.digits(max_digits)) returned true
+      or sizes.fits_exactly(_, _, Limit.digits(max_digits)) returned false
+  }
+
   @expand_within(:digits(max_digits))
 }
 
-inline fn Sum.expand_within(self, limit: Limit) -> Integer fails Problem {
+fn Sum.expand_within(self, limit: Limit) -> Integer fails Problem {
+  claim if succeeds { limit.allows(result.magnitude.value()) }
+  claim if fails why {
+    if limit.allows_nothing() { why == limit.refusal() } else { sizes.is_justified(why, limit) }
+  }
+
+  claim if fails {
+    expansion.multiply_out never called and multiply.product never called
+  }
+
+  if limit.allows_nothing() { fail limit.refusal() }
   room = limit.sure_bits() - @rest.magnitude.bit_length()
   if small.expand(@shared_factor.magnitude.spans(), room) is some(factor) {
     value = multiply.product(factor, @rest.magnitude)
@@ -707,10 +781,39 @@ pub fn Sum.expand_fraction(self, max_bits: Natural) -> Fraction fails Problem {
 
 // Like `expand_fraction`, with the same limit as `Formula.expand_fraction_within_digits`.
 pub fn Sum.expand_fraction_within_digits(self, max_digits: Natural) -> Fraction fails Problem {
+  claim if succeeds {
+    fits_in_digits(result.numerator.magnitude, max_digits)
+      and fits_in_digits(result.denominator, max_digits)
+  }
+
+  claim if fails {
+    expansion.multiply_out never called and multiply.product never called
+  }
+
+  claim if fails why { why is not :too_large(_) }
+  claim if fails :too_many_digits(reported) { reported == max_digits }
+  claim if fails :too_many_digits(_) and max_digits > 0 {
+    sizes.Logarithm.surely_exceeds(_, Limit.digits(max_digits)) returned true
+      or sizes.fits_exactly(_, _, Limit.digits(max_digits)) returned false
+  }
+
   @expand_fraction_within(:digits(max_digits))
 }
 
 fn Sum.expand_fraction_within(self, limit: Limit) -> Fraction fails Problem {
+  claim if succeeds {
+    limit.allows(result.numerator.magnitude.value()) and limit.allows(result.denominator.value())
+  }
+
+  claim if fails why {
+    (limit.is_zero() and why == limit.refusal()) or sizes.is_justified(why, limit)
+  }
+
+  claim if fails {
+    expansion.multiply_out never called and multiply.product never called
+  }
+
+  if limit.allows_nothing() { fail limit.refusal() }
   (formula, factor) = @lowest_terms(limit, :fraction)
   formula.expand_fraction_times(factor, limit)
 }
@@ -732,6 +835,9 @@ pub fn Sum.residue(self, modulus: Modulus) -> Int fails Problem {
 
 // Returns the sum as a formula times a number that has no prime of the formula's denominator.
 fn Sum.lowest_terms(self, limit: Limit, wanted: expansion.Wanted) -> (Formula, Nat) fails Problem {
+  claim expansion.multiply_out never called and multiply.product never called
+  claim if fails why { sizes.is_justified(why, limit) }
+
   if @rest.is_zero() { return (zero(), Nat.from_u64(1)) }
 
   // Canceling doesn't change the value, so one that's plainly too large needn't wait for it.

@@ -55,6 +55,7 @@ pub fn denominator_to_cancel(
   wanted: Wanted,
 ) -> List<PrimePower> fails Problem {
   require not rest.is_zero()
+  claim if fails why { sizes.is_justified(why, limit) }
 
   // Canceling can't divide the denominator by more than `rest`.
   over_rest = sizes.of_nat(rest).negated()
@@ -103,6 +104,8 @@ pub type Wanted = whole | fraction
 // that one doesn't, so a refusal holds little more memory than the limit allows.
 fn measure(product: [Run], factor: Nat, limit: Limit, wanted: Wanted) -> (Packed, Packed)
     fails Problem {
+  claim if fails why { sizes.is_justified(why, limit) }
+
   size = sizes.of_runs(product).plus(sizes.of_nat(factor))
   if size.surely_exceeds(limit) { fail limit.refusal() }
   if size.negated().surely_exceeds(limit) {

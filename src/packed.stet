@@ -26,23 +26,40 @@ pub fn Packed.is_one(self) -> Bool { @twos == 0 and @layers.is_empty() }
 
 // Returns 2^twos * 5^fives.
 pub fn of_twos_and_fives(twos: i128, fives: i128) -> Packed {
+  claim result.value() == big.power(2, twos) * big.power(5, fives)
+  claim twos < 0 or result.is_positive()
+
   var packed = Packed { twos, layers: layers_of_fives(fives) }
   packed.measure()
   packed
 }
 
+// allow(may-not-terminate): each call halves the exponent.
 fn layers_of_fives(fives: i128) -> List<List<u64>> {
+  claim value_of_layers(result) == big.power(5, fives)
+  claim every layer in result {
+    every word in layer { word > 0 }
+  }
+
   if fives <= 0 { return [] }
   var all: List<List<u64>> = [if fives % 2 == 1 { [5] } else { [] }]
   all.append(layers_of_fives(fives / 2))
+  proof big.exponents_add(5, fives / 2, fives / 2)
   all
 }
 
 // Returns the exponent of 5, unless the number has some other odd prime.
 pub fn Packed.only_fives(self) -> i128? {
+  claim if result is some(found) {
+    found >= 0 and value_of_layers(@layers) == big.power(5, found)
+  }
+
   var fives: i128 = 0
-  for layer in reverse @layers {
+  for level, layer in reverse @layers {
+    invariant fives >= 0 and value_of_layers(@layers[level..]) == big.power(5, fives)
+
     if not (layer is [] | [5]) { return none }
+    proof big.exponents_add(5, fives, fives)
     fives = 2 * fives + layer.size
   }
 

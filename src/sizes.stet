@@ -7,6 +7,7 @@
 import big { Nat }
 import ./limits { Limit }
 import ./packed { Packed }
+import ./problem { Problem }
 import ./runs { Run }
 import ./valuation
 
@@ -77,6 +78,10 @@ pub fn fits(number: Packed, factor: Nat, limit: Limit) -> Bool {
 }
 
 pub fn fits_exactly(number: Packed, factor: Nat, limit: Limit) -> Bool {
+  claim if number.is_positive() and factor.value() > 0 {
+    result == limit.allows(number.value() * factor.value())
+  }
+
   match limit {
     :bits(count) => fits_in_bits(number, factor, count)
     :digits(count) => fits_in_digits(number, factor, count)
@@ -98,9 +103,17 @@ fn fits_in_bits(number: Packed, factor: Nat, max_bits: Int) -> Bool {
 
 // Returns whether `number * factor` is below 10^max_digits.
 fn fits_in_digits(number: Packed, factor: Nat, max_digits: Int) -> Bool {
+  proved require max_digits >= 0
+  claim if number.is_positive() and factor.value() > 0 {
+    result == (number.value() * factor.value() < big.power(10, max_digits))
+  }
+
+  proof tens_are_twos_and_fives(max_digits)
+
   // Bounds can't show that two numbers are equal until nothing is rounded. So where they may be,
   // the fives are canceled first, and a tie then leaves no more of them than `factor` has.
   if number.only_fives() is some(fives) and fives <= max_digits {
+    proof big.exponents_add(5, fives, max_digits - fives)
     return is_below(
       packed.of_twos_and_fives(number.twos, 0),
       factor,
@@ -112,6 +125,10 @@ fn fits_in_digits(number: Packed, factor: Nat, max_digits: Int) -> Bool {
 }
 
 fn is_below(number: Packed, factor: Nat, ceiling: Packed) -> Bool {
+  claim if number.is_positive() and factor.value() > 0 and ceiling.is_positive() {
+    result == (number.value() * factor.value() < ceiling.value())
+  }
+
   one = Nat.from_u64(1)
   var precision = first_precision
   loop {
@@ -131,6 +148,14 @@ type Rounded { digits: Nat, shift: i128 = 0 }
 fn Rounded.bit_length(self) -> i128 { @shift + @digits.bit_length() }
 
 fn Rounded.is_below(self, other: Rounded) -> Bool {
+  spec are_positive =
+    @digits.value() > 0 and @shift >= 0 and other.digits.value() > 0 and other.shift >= 0
+  claim if are_positive { result == (@value() < other.value()) }
+
+  proof if are_positive {
+    shifted_numbers_compare(@digits.value(), @shift, other.digits.value(), other.shift)
+  }
+
   if @bit_length() != other.bit_length() { return @bit_length() < other.bit_length() }
   common = min(@shift, other.shift)
   @digits.shl(Int(@shift - common)).compare(other.digits.shl(Int(other.shift - common))) < 0
@@ -143,7 +168,12 @@ fn rounded_bits(number: Packed, factor: Nat, precision: Int, direction: Directio
     direction.bounds(result, big.bit_size(number.value() * factor.value()))
   }
 
-  rounded(number, factor, precision, direction).bit_length()
+  bound = rounded(number, factor, precision, direction)
+  proof if number.is_positive() and factor.value() > 0 {
+    bits_are_bounded(bound.digits.value(), bound.shift, number.value() * factor.value(), direction)
+  }
+
+  bound.bit_length()
 }
 
 // Returns a bound on `number * factor`, which is multiplied out as in `Packed.expand`, but with
@@ -239,7 +269,17 @@ fn round(digits: Nat, shift: i128, precision: Int, direction: Direction) -> Roun
   }
 }
 
-// The rest is for the claims above, and is never compiled.
+// The rest is for claims, and is never compiled.
+
+// If the problem is one of size, it reports this limit, and an estimate was over that by more than
+// its error, or the exact measure was over it.
+pub spec fn is_justified(problem: Problem, limit: Limit) -> Bool {
+  if problem is :too_large(_) | :too_many_digits(_) {
+    problem == limit.refusal()
+      and (Logarithm.surely_exceeds(_, limit) returned true
+        or fits_exactly(_, _, limit) returned false)
+  }
+}
 
 spec fn Direction.bounds(self, bound: Int, exact: Int) -> Bool {
   if self == :down { bound <= exact } else { bound >= exact }
@@ -248,6 +288,8 @@ spec fn Direction.bounds(self, bound: Int, exact: Int) -> Bool {
 spec fn is_bound(digits: Int, shift: Int, exact: Int, direction: Direction) -> Bool {
   digits > 0 and shift >= 0 and exact > 0 and direction.bounds(digits * big.power(2, shift), exact)
 }
+
+spec fn Rounded.value(self) -> Int { @digits.value() * big.power(2, @shift) }
 
 spec fn Rounded.is_for(self, exact: Int, direction: Direction) -> Bool {
   is_bound(@digits.value(), @shift, exact, direction)
@@ -284,4 +326,31 @@ proof fn rounding_bounds(digits: Int, shift: Int, excess: Int, precision: Int) {
 proof fn bits_are_bounded(digits: Int, shift: Int, exact: Int, direction: Direction) {
   require is_bound(digits, shift, exact, direction)
   claim direction.bounds(big.bit_size(digits) + shift, big.bit_size(exact))
+}
+
+// The one with fewer bits is the smaller, and a shift that they share makes no difference.
+proof fn shifted_numbers_compare(a: Int, a_shift: Int, b: Int, b_shift: Int) {
+  require a > 0, a_shift >= 0, b > 0, b_shift >= 0
+
+  spec is_less = a * big.power(2, a_shift) < b * big.power(2, b_shift)
+  spec extra_bits = big.bit_size(b) + b_shift - big.bit_size(a) - a_shift
+  spec common = min(a_shift, b_shift)
+  claim extra_bits == 0 or is_less == (extra_bits > 0)
+  claim is_less == (a * big.power(2, a_shift - common) < b * big.power(2, b_shift - common))
+
+  (x, y) = (a * big.power(2, a_shift), b * big.power(2, b_shift))
+  bits_are_bounded(a, a_shift, x, :down)
+  bits_are_bounded(a, a_shift, x, :up)
+  bits_are_bounded(b, b_shift, y, :down)
+  bits_are_bounded(b, b_shift, y, :up)
+  big.bit_size_is_monotonic(x, y)
+  big.bit_size_is_monotonic(y, x)
+  big.exponents_add(2, a_shift - common, common)
+  big.exponents_add(2, b_shift - common, common)
+}
+
+proof fn tens_are_twos_and_fives(n: Int) {
+  claim big.power(10, n) == big.power(2, n) * big.power(5, n)
+
+  if n > 0 { tens_are_twos_and_fives(n - 1) }
 }
