@@ -62,9 +62,7 @@ proof fn bits_are_within_digits(bits: Int, digits: Int) {
     bits_are_within_digits(rest, digits - 28)
     big.exponents_add(2, rest, 93)
     big.exponents_add(10, digits - 28, 28)
-    big.power_of_two_is_monotonic(bits, rest + 93)
   } else {
-    prove big.power(2, digits * 93 / 28) <= big.power(10, digits) by { cases digits }
-    big.power_of_two_is_monotonic(bits, digits * 93 / 28)
+    prove big.power(2, digits * 93 / 28) <= big.power(10, digits)
   }
 }

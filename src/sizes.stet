@@ -338,15 +338,7 @@ proof fn shifted_numbers_compare(a: Int, a_shift: Int, b: Int, b_shift: Int) {
   claim extra_bits == 0 or is_less == (extra_bits > 0)
   claim is_less == (a * big.power(2, a_shift - common) < b * big.power(2, b_shift - common))
 
-  (x, y) = (a * big.power(2, a_shift), b * big.power(2, b_shift))
-  bits_are_bounded(a, a_shift, x, :down)
-  bits_are_bounded(a, a_shift, x, :up)
-  bits_are_bounded(b, b_shift, y, :down)
-  bits_are_bounded(b, b_shift, y, :up)
-  big.bit_size_is_monotonic(x, y)
-  big.bit_size_is_monotonic(y, x)
-  big.exponents_add(2, a_shift - common, common)
-  big.exponents_add(2, b_shift - common, common)
+  bits_are_bounded(a, a_shift, a * big.power(2, a_shift), :down)
 }
 
 proof fn tens_are_twos_and_fives(n: Int) {
