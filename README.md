@@ -18,6 +18,23 @@ fn main() {
 }
 ```
 
+An expansion's limit can also be given in decimal digits.
+
+```stet
+import local/factorials { binomial, integer, ratio }
+
+fn main() {
+  deals = ratio([52], [13, 13, 13, 13])
+  Console.print("{deals.expand_within_digits(40)}")  // 53644737765488792839237440000
+  _ = deals.expand_within_digits(20) catch e {
+    Console.print("{e}")  // the value is too large for the limit in digits, which is 20
+  }
+
+  chance = binomial(10, 5).over(integer(2).pow(40))
+  Console.print("{chance.expand_fraction_within_digits(15)}")  // 63/274877906944
+}
+```
+
 A *residue* is a value modulo any number, even if the value is a fraction or could never be written out.
 
 ```stet
@@ -45,10 +62,11 @@ demo/main.stet is a longer tour. Build it with `stet build demo/main.stet -o tmp
 | See its primes | `exponent_of(prime)`, `prime_powers()`, `sign` |
 | Ask about it without expanding it | `is_whole()`, `is_divisible_by(formula)`, `trailing_zeros(base = 10)`, `remainder(modulus)` |
 | Multiply it out | `expand(max_bits)` gives a `big.Integer`, and `expand_fraction(max_bits)` a fraction in lowest terms |
-| Add formulas | `sum(terms, max_bits)` gives a `shared_factor` and the `rest`, and has both ways to expand |
+| Do that under a limit in digits | `expand_within_digits(max_digits)`, `expand_fraction_within_digits(max_digits)` |
+| Add formulas | `sum(terms, max_bits)` gives a `shared_factor` and the `rest`, and has the same four ways to expand |
 | Reduce a value that may be a fraction | `residue(modulus)` of a formula or a finished sum, and `residue_of_sum(terms, modulus, max_bits)` of terms that haven't been added |
 
-An expansion fails with `too_large` exactly when its value, or either side of its fraction, has more than `max_bits` bits. The limit of `sum` is on the numbers that it adds, once the shared factor is out. A fraction has no remainder or trailing zeros, and those calls fail with `not_whole`. factorials.stet describes each call and each failure. A negative n for a factorial, a modulus below 1, a base below 2 or a negative limit is the caller's mistake, and panics.
+An expansion fails with `too_large` exactly when its value, or either side of its fraction, has more than `max_bits` bits. Under a limit in digits it gives the same value, or fails with `too_many_digits` exactly when there are more than `max_digits`. A minus sign isn't a digit, and zero has one. The limit of `sum` is on the numbers that it adds, once the shared factor is out. A fraction has no remainder or trailing zeros, and those calls fail with `not_whole`. factorials.stet describes each call and each failure. A negative n for a factorial, a modulus below 1, a base below 2 or a negative limit is the caller's mistake, and panics.
 
 If a value is a/b in lowest terms, its residue modulo m is the r from 0 to m - 1 for which m divides b * r - a. If b shares a prime with m, the call fails with `no_residue`, which names the least such prime. Only the final value counts, so 1/2 + 1/2 is 1 modulo 2. `residue_of_sum` ignores its limit if m * D fits in an Int, where D is the part of the terms' least common denominator that's made of m's primes. Otherwise it calls `sum` with that limit, and fails if that does.
 
@@ -78,6 +96,7 @@ A residue or a remainder takes a time that depends on the modulus's primes, and 
 
 These are still slow or large:
 - Expanding a large n! takes four or five times the result's size in memory, and C(2n, n) about ten times, so choose a `max_bits` that your machine can hold.
+- A sum that all but equals 10^max_digits, such as 10^n - 1 under n digits, has to be compared with that power to the length of its `rest`. That takes 0.1 s for a million digits and 20 s for a hundred million, or half as long to refuse it. A formula that's a power of ten is measured at once, however large it is.
 - Slow questions aren't refused. `prime_powers` visits every prime that's left after canceling, which could take years for factorials near 10^18.
 - So could a residue or a remainder, if the factorials and a prime of the modulus are both huge, as in C(10^18, 5 * 10^17) modulo 2^61 - 1. It takes about 0.3 ns times that prime, or 3 ns if its square divides the modulus.
 - Deciding that a ratio is whole can take as long, as it does for Chebyshev's (30n)! n! / ((15n)! (10n)! (6n)!). `trailing_zeros` and `remainder` have to decide it first, and `residue` doesn't. It's quick for a multinomial or a small denominator. It's also quick for any product of what `integer`, `factorial` and `binomial` return and of multinomials from `ratio`, and so is asking whether an integer divides one with `is_divisible_by`.
@@ -97,8 +116,9 @@ The claims describe a formula by its sign and by each prime's exponent, which sr
 - The shared factor of a `sum` has each prime to the least exponent that it has in any term. For terms that are far apart or have large steps, that assumes that their ratios are factored rightly, which is only tested.
 - A formula's `residue` fails only with `no_residue`, and so does a finished sum's. The prime that a formula's names is the least that its denominator shares with the modulus, and a formula that isn't small only gets a residue if there's no such prime. Both of those assume that the modulus is factored rightly, which is only tested.
 - `residue_of_sum` fails in any other way only if `sum` fails for the same terms and limit. It's `too_large` only if that sum is, and then it has not begun the sum's adding.
-- An expansion that's refused has not begun to multiply its answer out, though a sum's may have made long divisions to cancel. A `sum` that's refused has not begun its adding. Terms that are far apart get a rehearsal first, and it's only proved of each of its joins that it multiplies nothing.
-- An expansion is refused as `too_large` only if an estimate is over your limit by more than its margin of error, or the exact measure is over it, or a fraction is allowed 0 bits. The exact measure is proved right for the packed primes that it's given. The estimates and their margins are only tested, so that an answer that fits is accepted is not proved.
+- An expansion that's refused has not begun to multiply its answer out, though a sum's may have made long divisions to cancel. The exact measure also multiplies bounds, whose length is only tested, and which grow as long as `rest` for a sum beside a power of ten. A `sum` that's refused has not begun its adding. Terms that are far apart get a rehearsal first, and it's only proved of each of its joins that it multiplies nothing.
+- An expansion is refused for its size only if an estimate is over your limit by more than its margin of error, or the exact measure is over it, or the limit is 0 digits, or a fraction is allowed 0 bits. The exact measure is proved right, in bits and in digits, for the packed primes that it's given. The estimates and their margins are only tested, so that an answer that fits is accepted is not proved.
+- Under a limit in digits, a refusal for size is always `too_many_digits`, with the limit that you gave.
 
 **Of the steps inside**
 - The sieve finds exactly the primes in a range, and each prime in a sieved segment gets the right exponent.
@@ -110,7 +130,7 @@ The claims describe a formula by its sign and by each prime's exponent, which sr
 
 ## What's checked at run time
 Each of these panics if it fails, which would be a bug in the package.
-- No expansion, and no `rest` of a sum, is returned with more bits than its limit.
+- No expansion, and no `rest` of a sum, is returned with more bits or digits than its limit.
 - Long products use floating-point transforms, whose bounds on rounding are argued in src/fourier.stet and src/residues.stet, and aren't proved. So each answer that uses one is also worked out modulo 2^61 - 1, and the two have to agree. That can miss an error only by a rare chance, or if the answer is a multiple of that prime.
 - A long series's factors have to divide its numbers exactly, and a sum that has passed its rehearsal can't be refused.
 
@@ -125,10 +145,11 @@ That an expanded value, a sum's `rest`, a remainder, a residue, a count of trail
 - that a small formula with no residue is refused, whether a sum or a list has one and which prime it names, and that a list's limit plays no part when m * D fits
 
 The tests compare with plain versions that share none of the package's arithmetic:
-- Generated formulas, sums and series are compared with direct multiplication and division. Formulas and sums are expanded at exactly their size, and refused one bit below.
-- So are their residues, as formulas, as finished sums and as lists in both directions. Factorials up to the largest Int are checked against the one before, modulo prime powers.
+- Generated formulas, sums and series are compared with direct multiplication and division. Formulas and sums are expanded at exactly their size, and refused one bit or one digit below. Their values under the two kinds of limit have to be the same.
+- Their residues are compared with direct ones too, as formulas, as finished sums and as lists in both directions. Factorials up to the largest Int are checked against the one before, modulo prime powers.
 - Series of thousands of terms are compared with a model of their exponents and remainders.
 - Long products are compared with those of the `big` package, and the bounds on floats are tried with values at those bounds.
 - test/large.stet checks answers of up to 100 million bits, on several cores, against direct multiplication modulo a prime. slow/huge.stet, which is run by hand and takes two minutes, does that for billions of bits.
+- Limits in digits are tried at powers of ten and on both sides of them, with up to a million digits in test/large.stet.
 - test/memory.stet checks that small answers and refusals of huge formulas and sums fit in 256 MB.
 - test/residues.stet checks known residues of huge binomials and of series of a million terms, each in 500 MB.

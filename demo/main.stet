@@ -12,6 +12,10 @@ fn main() {
   powers = deals.prime_powers().map(power => "{power.prime}^{power.exponent}")
   Console.print("  which is {powers.join(" ")}")
 
+  // A limit can be in decimal digits too.
+  Console.print("  in 40 digits: {deals.expand_within_digits(40)}")
+  _ = deals.expand_within_digits(20) catch e { Console.print("  and in 20: {e}") }
+
   // A ratio needn't be whole.
   one_ace_each = factorial(4).times(ratio([48], [12, 12, 12, 12])).over(deals)
   Console.print("Chance that each player has an ace: {one_ace_each.expand_fraction(max_bits)}")

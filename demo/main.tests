@@ -8,6 +8,8 @@ test "the tour prints the known answers" {
     Poker hands: 2598960
     Bridge deals: 53644737765488792839237440000
       which is 2^9 3^3 5^4 7^4 17^3 19^2 23^2 29^1 31^1 37^1 41^1 43^1 47^1
+      in 40 digits: 53644737765488792839237440000
+      and in 20: the value is too large for the limit in digits, which is 20
     Chance that each player has an ace: 2197/20825
     C(10^18, 3): 166666666666666666166666666666666667000000000000000000
     Zeros at the end of (10^18)!: 249999999999999995
