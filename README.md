@@ -107,35 +107,41 @@ These are still slow or large:
 - Those times are with AVX-512, and long products take over twice as long without it. They also rely on fused multiply-add, so expect them to be much slower where it has to be emulated, as in JavaScript. Only native builds have been tried.
 
 ## What's proved
-The claims describe a formula by its sign and by each prime's exponent, which src/valuation.stet ties to direct multiplication and division. They hold for calls that return. Indexes and overflow that the compiler hasn't ruled out are checked at run time.
+It's proved that a formula is built with the right sign and the right exponent of each prime, which src/valuation.stet ties to direct multiplication and division. The numbers that you then get from it, such as its expansion or a residue, are only tested from end to end, though many steps on the way are proved.
+
+The proofs are about calls that return. They don't say how long a call takes, or that it can't panic: indexes and overflow that the compiler hasn't ruled out are checked at run time.
+
+Below, a formula is *small* if its numbers are below 4,096 and its exponents surely fit in 16 bits. A sum's terms are *far apart* if getting from one to the next takes many numbers, or large ones.
 
 **Of the calls that you make**
-- `factorial`, `binomial`, `ratio`, `integer`, `times`, `over`, `pow` and `product` give the right sign and exponents. They fail only on a division by zero, or if a number's power doesn't fit in an Int once all is canceled. A formula that they return can always be canceled without an overflow.
-- `exponent_of` gives a prime's exponent. Its test of whether you gave it a prime is only tested.
-- `is_whole` and `is_divisible_by` are right whenever they answer without searching through the primes. `is_whole` is right for every small formula, whose numbers are below 4,096 and whose exponents surely fit in 16 bits.
-- The shared factor of a `sum` has each prime to the least exponent that it has in any term. For terms that are far apart or have large steps, that assumes that their ratios are factored rightly, which is only tested.
-- A formula's `residue` fails only with `no_residue`, and so does a finished sum's. The prime that a formula's names is the least that its denominator shares with the modulus, and a formula that isn't small only gets a residue if there's no such prime. Both of those assume that the modulus is factored rightly, which is only tested.
-- `residue_of_sum` fails in any other way only if `sum` fails for the same terms and limit. It's `too_large` only if that sum is, and then it has not begun the sum's adding.
-- An expansion that's refused has not begun to multiply its answer out, though a sum's may have made long divisions to cancel. The exact measure also multiplies bounds, whose length is only tested, and which grow as long as `rest` for a sum beside a power of ten. A `sum` that's refused has not begun its adding. Terms that are far apart get a rehearsal first, and it's only proved of each of its joins that it multiplies nothing.
-- An expansion is refused for its size only if an estimate is over your limit by more than its margin of error, or the exact measure is over it, or the limit is 0 digits, or a fraction is allowed 0 bits. The exact measure is proved right, in bits and in digits, for the packed primes that it's given. The estimates and their margins are only tested, so that an answer that fits is accepted is not proved.
+- `factorial`, `binomial`, `ratio`, `integer`, `times`, `over`, `pow` and `product` give the right sign and exponents. They fail only on a division by zero, or if some number's total power doesn't fit in an Int. Only equal numbers cancel in that total, so 6 doesn't cancel against 2 and 3.
+- `exponent_of` gives a prime's exponent. Telling whether you gave it a prime is only tested.
+- `is_whole` is right for every small formula. For others, it and `is_divisible_by` are right if they answer without searching through the primes. That search is only tested, and it gives every "no" for a ratio that isn't small.
+- The shared factor of a `sum` has each prime to the least exponent that it has in any term that isn't zero. If the terms are far apart, that relies on factoring their ratios, which is only tested.
+- `residue`, of a formula or of a finished sum, fails only with `no_residue`.
+- When a formula's `residue` fails, it names the least prime that the denominator shares with the modulus. If there's such a prime and the formula isn't small, it does fail. Both rely on factoring the modulus, which is only tested.
+- Apart from `no_residue`, `residue_of_sum` fails only if `sum` fails for the same terms and limit. It's `too_large` only if that sum is.
+- An expansion that's refused has not begun to multiply its answer out. Expanding a sum may still do long work first, to cancel its denominator or to compare it with a power of ten.
+- A sum that's refused has not begun its adding. If the terms are far apart, a trial run measures them first, and it's only partly proved that this does no long multiplication.
+- An expansion is refused for its size only if an estimate or an exact measurement is over your limit, or the limit is 0. The exact measurement is right for the primes that it's given. The estimates are only tested, so it isn't proved that a value that fits is accepted.
 - Under a limit in digits, a refusal for size is always `too_many_digits`, with the limit that you gave.
 
 **Of the steps inside**
 - The sieve finds exactly the primes in a range, and each prime in a sieved segment gets the right exponent.
 - The small formulas' tables give the right exponents. The build checks the tables, with code that's proved to tell.
 - Where the search for a negative exponent is narrowed to some suspects, they have every prime that could have one.
-- A series's steps lead from each term to the next, and so do the moves that they're packed into. Walking through moves adds up their terms, modulo the power of 2 that it's given.
+- The steps that are found for a series lead from each term to the next. A short total is added rightly from those steps, if it's given enough room. Choosing that room is only tested.
 - A large formula's primes are multiplied rightly in vector lanes, modulo the odd part of a remainder's modulus. The plain modular sum, product and power, a long number's remainder, any inverse that's found and Montgomery's multiplication are right too.
 - The loops that add, negate and multiply limbs as in school are right, with all their carries.
 
 ## What's checked at run time
 Each of these panics if it fails, which would be a bug in the package.
 - No expansion, and no `rest` of a sum, is returned with more bits or digits than its limit.
-- Long products use floating-point transforms, whose bounds on rounding are argued in src/fourier.stet and src/residues.stet, and aren't proved. So each answer that uses one is also worked out modulo 2^61 - 1, and the two have to agree. That can miss an error only by a rare chance, or if the answer is a multiple of that prime.
-- A long series's factors have to divide its numbers exactly, and a sum that has passed its rehearsal can't be refused.
+- Long products use floating-point transforms, whose bounds on rounding are argued in src/fourier.stet and src/residues.stet, and aren't proved. So each answer that uses one is also worked out modulo 2^61 - 1, and the two have to agree. That can miss an error in multiplying only by a rare chance, or if the answer is a multiple of that prime. It doesn't check that the right primes were multiplied.
+- The primes that are looked up for a long series have to divide its numbers exactly, and a sum that has passed its trial run can't be refused.
 
 ## What's only tested
-That an expanded value, a sum's `rest`, a remainder, a residue, a count of trailing zeros or a list of prime powers is right from end to end is only tested. So are these parts of them:
+That an expanded value, a sum's `rest`, a remainder, a residue, a count of trailing zeros or a list of prime powers is right from end to end is only tested. So is whether an expansion fails with `not_whole`, and that `sum` is refused only for what's over its limit or just under it. These parts are only tested too:
 - the prime test, and the factoring of bases and of short runs of large numbers
 - handing a formula's primes on in batches, and so the search for a negative exponent
 - canceling a sum's denominator against its `rest`
