@@ -1,7 +1,9 @@
 // Checks that formulas which are each made from the one before take little time and memory.
 
-import factorials { Formula, Problem, integer, residue_of_sum, sum }
+import factorials { Formula, Problem, integer, product, residue_of_sum, sum }
+import random
 import ./budget { check_within }
+import ./direct { plus, prime, times }
 
 const usual_prime = 1_000_000_007
 const length = 20_000
@@ -28,8 +30,76 @@ fn check_running_product() {
   })
 }
 
+// The ways to write `term * above / below`.
+type Step = first | second | listed | inverted
+
+fn Step.apply(self, term: Formula, above: Formula, below: Formula) -> Formula fails Problem {
+  match self {
+    :first => term.times(above).over(below)
+    :second => above.over(below).times(term)
+    :listed => product([above, term, below.pow(-1)])
+    :inverted => above.over(below.over(term))
+  }
+}
+
+// A formula, whose value is `above / below` modulo the prime.
+data Known { formula: Formula, above: Int, below: Int }
+
+// Each term is the one before times a ratio of two drawn polynomials.
+fn drawn_series(edit rng: random.Rng, step: Step) -> List<Known> fails Problem {
+  coefficients = List.filled_by(4, _ => 1 + rng.below(9))
+  squares = rng.below(2)
+  var terms = List<Known>(), term = Known { formula: integer(1), above: 1, below: 1 }
+  for k in 0..length {
+    terms.push(term)
+    above = (squares * k + coefficients[0]) * k + coefficients[1]
+    below = (1 + coefficients[2]) * k + coefficients[3]
+    term = Known {
+      formula: step.apply(term.formula, integer(above), integer(below)),
+      above: times(term.above, above),
+      below: times(term.below, below),
+    }
+  }
+
+  terms
+}
+
+fn has_right_total(terms: [Known]) -> Bool fails Problem {
+  var above = 0, below = 1
+  for term in terms {
+    above = plus(times(above, term.below), times(term.above, below))
+    below = times(below, term.below)
+  }
+
+  formulas = terms.map(term => term.formula)
+  found = sum(formulas, direct.no_limit).residue(prime)
+  times(found, below) == above and residue_of_sum(formulas, prime, 0) == found
+}
+
+fn check_drawn_series(seed: Int, step: Step) {
+  check_within(most_bytes, "a drawn series whose term is {step}", () => {
+    var rng = random.new(seed)
+    has_right_total(drawn_series(edit rng, step))
+  })
+}
+
+// The terms that are added are made in turn from those of two series.
+fn check_derived_series(seed: Int) {
+  check_within(2 * most_bytes, "the squares of one drawn series over another", () => {
+    var rng = random.new(seed)
+    (upper, lower) = (drawn_series(edit rng, :first), drawn_series(edit rng, :second))
+    has_right_total(List.filled_by(length, k => Known {
+      formula: integer(4 * k + 1).times(upper[k].formula.pow(2)).over(lower[k].formula),
+      above: times(times(4 * k + 1, direct.pow(upper[k].above, 2)), lower[k].below),
+      below: times(direct.pow(upper[k].below, 2), lower[k].above),
+    }))
+  })
+}
+
 fn main() {
   check_series(2, 757_525_277)
   check_series(3, 525_103_940)
   check_running_product()
+  for seed, step in Step.all { check_drawn_series(seed, step) }
+  check_derived_series(1)
 }
