@@ -4,6 +4,7 @@
 pub module
 
 import big { Integer, Nat }
+import ./src/bundles
 import ./src/common
 import ./src/congruences
 import ./src/expansion
@@ -71,7 +72,7 @@ pub spec fn Formula.has_no_negative_exponent(self) -> Bool {
 
 // Its numbers are below 4,096, and there are few enough of them for tables.
 pub spec fn Formula.is_small(self) -> Bool {
-  small.is_small(@magnitude.spans(), small.number_limit - 1)
+  small.is_small(bundles.loosened(@magnitude.bundles(), @magnitude.loose()), small.number_limit - 1)
 }
 
 fn zero() -> Formula { Formula { sign: 0, magnitude: Product.one() } }
@@ -218,6 +219,11 @@ pub fn product(formulas: [Formula]) -> Formula fails Problem {
     }
   }
 
+  // A product of short formulas has no bundles, so that it can be a constant.
+  if magnitude.is_long() and formulas.any(formula => formula.magnitude.is_long()) {
+    magnitude.bundle_up()
+  }
+
   Formula { sign, magnitude }
 }
 
@@ -236,7 +242,7 @@ fn factorials_of(formulas: [Formula]) -> List<runs.Factorial> {
       n < 2 or runs.power_in_factorials(all, n) == formulas[..at].sum(each => each.power(n))
     }
 
-    all.append(spans.as_factorials(formula.magnitude.spans()))
+    all.append(formula.magnitude.factorials())
   }
 
   all
@@ -247,7 +253,8 @@ spec fn sign_of_product(formulas: [Formula]) -> Int {
   sign_of_product(formulas[..formulas.size - 1]) * last.sign
 }
 
-// Returns this formula times another. In `total = total.times(factor)`, the total isn't copied.
+// Returns this formula times another. A long formula shares its memory with those that are made
+// from it, so it can be on either side, and it can be kept.
 pub inline fn Formula.times(take self, other: Formula) -> Formula fails Problem {
   claim if succeeds { result.sign == old @sign * other.sign }
   claim if succeeds and result.sign != 0 {
@@ -264,6 +271,7 @@ pub inline fn Formula.times(take self, other: Formula) -> Formula fails Problem 
   @sign *= other.sign
   if @sign == 0 { return zero() }
   @magnitude.absorb(other.magnitude, 1)
+  @magnitude.bundle_up()
   self
 }
 
@@ -286,6 +294,7 @@ pub fn Formula.over(take self, divisor: Formula) -> Formula fails Problem {
   if @sign == 0 { return zero() }
   @sign *= divisor.sign
   @magnitude.absorb(divisor.magnitude, -1)
+  @magnitude.bundle_up()
   self
 }
 
@@ -320,7 +329,7 @@ pub fn Formula.exponent_of(self, prime: Int) -> i128 fails Problem {
 
   if not words.is_prime(prime) { fail :not_prime(prime) }
   if @sign == 0 { fail :zero }
-  small.exponent_in(@magnitude.spans(), prime)
+  moduli.exponent_in(@magnitude, prime)
 }
 
 // Returns every prime whose exponent isn't 0, in rising order.
@@ -337,7 +346,7 @@ pub fn Formula.is_whole(self) -> Bool {
   }
 
   @magnitude.is_plainly_whole
-    or (small.is_whole(@magnitude.spans()) else wholeness.is_whole(@magnitude.runs()))
+    or (@magnitude.with_spans(small.is_whole) else wholeness.is_whole(@magnitude.runs()))
 }
 
 // Returns whether dividing by `divisor` gives a whole number.
@@ -355,7 +364,7 @@ pub fn Formula.is_divisible_by(self, divisor: Formula) -> Bool fails Problem {
     return quotient.is_whole()
   }
 
-  small.is_whole(quotient.magnitude.spans())
+  quotient.magnitude.with_spans(small.is_whole)
     else wholeness.is_whole_quotient(quotient.magnitude.runs(), divisor.magnitude.runs())
 }
 
@@ -378,7 +387,7 @@ pub fn Formula.remainder(self, modulus: Modulus) -> Int fails Problem {
   if not @is_whole() { fail :not_whole }
 
   if @sign == 0 or modulus == 1 { return 0 }
-  found = small.remainder(@magnitude.spans(), u64(modulus))
+  found = @magnitude.with_spans(all => small.remainder(all, u64(modulus)))
     else congruences.of_product(@magnitude, Factored.new(modulus))
   signed(found, @sign, modulus)
 }
@@ -400,7 +409,7 @@ pub fn Formula.residue(self, modulus: Modulus) -> Int fails Problem {
   }
 
   if @sign == 0 or modulus == 1 { return 0 }
-  if small.residue(@magnitude.spans(), u64(modulus)) is some(found) {
+  if @magnitude.with_spans(all => small.residue(all, u64(modulus))) is some(found) {
     return signed(found, @sign, modulus)
   }
 
@@ -422,7 +431,7 @@ inline fn signed(found: u64, sign: Int, modulus: Modulus) -> Int {
 inline fn times_divisible(whole: Product, divisor: Base) -> i128 {
   var least = i128.max_value()
   words.each_prime_power(divisor, (prime, needed) => {
-    exponent = small.exponent_in(whole.spans(), prime)
+    exponent = moduli.exponent_in(whole, prime)
     least = min(least, if needed == 1 { exponent } else { exponent / needed })
   })
 
@@ -486,7 +495,8 @@ fn Formula.expand_within(self, limit: Limit) -> Integer fails Problem {
   }
 
   if limit.allows_nothing() { fail limit.refusal() }
-  if @sign != 0 and small.expand(@magnitude.spans(), limit.sure_bits()) is some(value) {
+  if @sign != 0
+      and @magnitude.with_spans(all => small.expand(all, limit.sure_bits())) is some(value) {
     confirm_size(value, limit)
     return Integer.from_sign_and_magnitude(@sign < 0, value)
   }
@@ -550,7 +560,8 @@ fn Formula.expand_fraction_within(self, limit: Limit) -> Fraction fails Problem 
 
   if limit.allows_nothing() { fail limit.refusal() }
   if @sign != 0
-      and small.expand_fraction(@magnitude.spans(), limit.sure_bits()) is some((above, below)) {
+      and @magnitude.with_spans(all => small.expand_fraction(all, limit.sure_bits()))
+        is some((above, below)) {
     return @signed_fraction(above, below, limit)
   }
 
@@ -747,7 +758,7 @@ fn Sum.expand_within(self, limit: Limit) -> Integer fails Problem {
 
   if limit.allows_nothing() { fail limit.refusal() }
   room = limit.sure_bits() - @rest.magnitude.bit_length()
-  if small.expand(@shared_factor.magnitude.spans(), room) is some(factor) {
+  if @shared_factor.magnitude.with_spans(all => small.expand(all, room)) is some(factor) {
     value = multiply.product(factor, @rest.magnitude)
     confirm_size(value, limit)
     return Integer.from_sign_and_magnitude(@rest.negative, value)
@@ -824,7 +835,8 @@ pub fn Sum.residue(self, modulus: Modulus) -> Int fails Problem {
   claim if fails { fails :no_residue(_) }
 
   if @rest.is_zero() or modulus == 1 { return 0 }
-  found = if small.residue(@shared_factor.magnitude.spans(), u64(modulus)) is some(factor) {
+  found = if @shared_factor.magnitude.with_spans(all => small.residue(all, u64(modulus)))
+      is some(factor) {
     modular.times(factor, modular.of_nat(@rest.magnitude, u64(modulus)), u64(modulus))
   } else {
     congruences.of_multiple(@shared_factor.magnitude, @rest.magnitude, Factored.new(modulus))

@@ -6,7 +6,7 @@
 import ./modular { Ratio }
 import ./powers { PrimePower }
 import ./small
-import ./spans { Product }
+import ./spans { Product, Span }
 import ./valuation { is_prime }
 import ./windows { Divisor }
 import ./words
@@ -61,16 +61,21 @@ pub inline fn Factored.multiply_units(self, after: Int, last: Int) -> u64 {
 // Returns about how many nanoseconds `multiply_units` takes for each number.
 pub fn Factored.cost_per_number(self) -> F64 { modular.cost + F64(@odd_primes.size) }
 
-// Returns a prime's exponent. Naming 2 lets the compiler turn its many divisions into shifts.
-pub fn exponent_in(product: Product, prime: Int) -> i128 {
+// Returns a prime's exponent.
+pub inline fn exponent_in(product: Product, prime: Int) -> i128 {
   require prime >= 2
   claim if is_prime(prime) { result == product.exponent(prime) }
 
-  if prime == 2 {
-    small.exponent_in(product.spans(), 2)
-  } else {
-    small.exponent_in(product.spans(), prime)
-  }
+  exponent_in_spans(product.loose(), prime)
+    + product.bundles().sum(bundle => bundle.power * exponent_in_spans(bundle.spans.value, prime))
+}
+
+// Naming 2 lets the compiler turn its many divisions into shifts.
+pub fn exponent_in_spans(product: [Span], prime: Int) -> i128 {
+  require prime >= 2
+  claim if is_prime(prime) { result == spans.exponent_in(product, prime) }
+
+  if prime == 2 { small.exponent_in(product, 2) } else { small.exponent_in(product, prime) }
 }
 
 // Returns the part of a product's denominator that's made of the modulus's primes.

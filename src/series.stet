@@ -43,8 +43,7 @@ pub fn add(terms: [Term], max_bits: Int) -> (Product, Integer) fails Problem {
 
   rehearsed = add_stretch(terms, max_bits, :rehearsal)
   shared_factor = runs.of_factorials(
-    spans.as_factorials(terms[0].magnitude.spans())
-      + powers.as_factorials(powers.inverse(rehearsed.first))
+    terms[0].magnitude.factorials() + powers.as_factorials(powers.inverse(rehearsed.first))
   )
 
   (Product.of_runs(shared_factor), total_of(terms, max_bits))
@@ -70,7 +69,7 @@ fn add_stretch(terms: [Term], max_bits: Int, pass: Pass) -> Stretch fails Proble
   }
 
   (low, high) = (terms[..terms.size / 2], terms[terms.size / 2..])
-  step_runs = spans.quotient(high[0].magnitude.spans(), low[low.size - 1].magnitude.spans())
+  step_runs = spans.quotient(high[0].magnitude, low[low.size - 1].magnitude)
   step = expansion.powers_within(step_runs, max_bits)
   prove if expansion.is_factoring_right(max_bits) { expansion.is_factoring(step, step_runs) }
 

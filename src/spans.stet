@@ -5,6 +5,7 @@
 
 part proofs/spans
 
+import ./bundles { Bundle }
 import ./problem { Problem }
 import ./runs {
   Factorial, Run, exponent_in_factorials, exponent_in_runs, fits_in_int, power_in_factorials,
@@ -16,8 +17,9 @@ import ./valuation { factors_up_to }
 // runs, spans may be empty, overlap and come in any order.
 pub data Span { after: Int, last: Int, power: Int } where 0 <= after <= last
 
-// A factorial, an integer or a binomial needs no memory of its own.
-type Storage = one([Span; 1]) | two([Span; 2]) | many(List<Span>)
+// A factorial, an integer or a binomial needs no memory of its own. Only a long product has any
+// bundles.
+type Storage = one([Span; 1]) | two([Span; 2]) | many(List<Bundle>, List<Span>)
 
 pub type Product {
   storage: Storage,
@@ -30,28 +32,28 @@ pub type Product {
   pub readonly is_plainly_whole: Bool,
 }
   // The weight is true, and canceling the spans can't overflow.
-  claim every span in spans_of(@storage) { span.power.abs() <= @weight }
-  claim every n: Int { n < 2 or power_in(spans_of(@storage), n).abs() <= @weight }
-  claim every n: Int { n < 2 or fits_in_int(power_in(spans_of(@storage), n)) }
+  claim every span in loose_of(@storage) { span.power.abs() <= @weight }
+  claim every n: Int { n < 2 or power_of(@storage, n).abs() <= @weight }
+  claim every n: Int { n < 2 or fits_in_int(power_of(@storage, n)) }
 
   // What's plainly whole has no negative exponent.
   claim if @is_plainly_whole {
-    every prime: Int { exponent_in(spans_of(@storage), prime) >= 0 }
+    every prime: Int { exponent_of(@storage, prime) >= 0 }
   }
 
 const least_crowding_bits = 5
 const max_weight = u64(Int.max_value())
 
 pub inline fn Product.one() -> Product {
-  claim result.spans().size == 0
+  claim result.is_just([])
 
-  Product { storage: :many([]), weight: 0, is_plainly_whole: true }
+  Product { storage: :many([], []), weight: 0, is_plainly_whole: true }
 }
 
 // Returns the product of the numbers above `after`, up to and including `last`.
 pub inline fn Product.range(after: Int, last: Int) -> Product {
   proved require 0 <= after <= last
-  claim result.spans() == [Span { after, last, power: 1 }]
+  claim result.is_just([Span { after, last, power: 1 }])
 
   prove every prime: Int { factors_up_to(after, prime) <= factors_up_to(last, prime) }
 
@@ -78,10 +80,10 @@ pub fn Product.of_spans(take spans: List<Span>, is_plainly_whole: Bool) -> Produ
     every prime: Int { exponent_in(spans, prime) >= 0 }
   }
 
-  claim result.spans() == old spans
+  claim result.is_just(old spans)
 
   weight = u64(spans.size)
-  Product { storage: :many(spans), weight, is_plainly_whole }
+  Product { storage: :many([], spans), weight, is_plainly_whole }
 }
 
 pub fn Product.of_runs(canceled: [Run]) -> Product {
@@ -105,7 +107,7 @@ pub fn Product.of_runs(canceled: [Run]) -> Product {
   }
 
   Product {
-    storage: :many(spans),
+    storage: :many([], spans),
     weight,
     crowding_bits: crowding_bits_for(canceled.size),
     is_plainly_whole: canceled.all(run => run.power > 0),
@@ -117,14 +119,50 @@ fn crowding_bits_for(count: Size) -> u8 { u8(max(least_crowding_bits, u64(count)
 
 inline fn magnitude(n: Int) -> u64 { u64(i128(n).abs()) }
 
-pub inline fn Product.spans(self) -> [Span] {
-  claim result == spans_of(@storage)
+// Returns the spans that aren't in a bundle.
+pub inline fn Product.loose(self) -> [Span] {
+  claim result == loose_of(@storage)
 
   match @storage {
     :one(spans) => spans[..]
     :two(spans) => spans[..]
-    :many(spans) => spans[..]
+    :many(_, spans) => spans[..]
   }
+}
+
+pub inline fn Product.bundles(self) -> [Bundle] {
+  claim result == bundles_of(@storage)
+
+  if @storage is :many(all, _) { all[..] } else { [] }
+}
+
+// Calls `use` with all the spans, which a long product has to copy.
+pub inline fn Product.with_spans<T: Owned>(self, use: fn([Span]) -> T) -> T {
+  if @bundles().is_empty() { use(@loose()) } else { use(bundles.loosened(@bundles(), @loose())) }
+}
+
+// Calls `use` with the spans of two products, apart from the bundles that they have in common.
+pub inline fn with_unshared<T: Owned, E>(
+  first: Product,
+  second: Product,
+  use: fn([Span], [Span]) -> T fails E,
+) -> T fails E {
+  if first.bundles().is_empty() and second.bundles().is_empty() {
+    return use(first.loose(), second.loose())
+  }
+
+  (only_first, only_second) = bundles.unshared(first.bundles(), second.bundles())
+  use(bundles.loosened(only_first, first.loose()), bundles.loosened(only_second, second.loose()))
+}
+
+// Returns factorials whose product is this one, or its inverse if `sign` is -1.
+pub fn Product.factorials(self, sign: Int = 1) -> List<Factorial> {
+  claim every n: Int { n < 2 or power_in_factorials(result, n) == sign * @power(n) }
+  claim every prime: Int {
+    exponent_in_factorials(result, prime) == sign * @exponent(prime)
+  }
+
+  @with_spans(spans => as_factorials(spans, sign))
 }
 
 // Returns the same product, with all that its spans have in common canceled.
@@ -133,14 +171,14 @@ pub fn Product.runs(self) -> List<Run> {
   claim every prime: Int { exponent_in_runs(result, prime) == @exponent(prime) }
   claim runs.are_apart(result)
 
-  runs.of_factorials(as_factorials(@spans())) catch _ {
+  runs.of_factorials(@factorials()) catch _ {
     prove false  // This is never reached.
     panic("the weight rules out an overflow")
   }
 }
 
 // Returns factorials whose product is that of the spans, or its inverse if `sign` is -1.
-pub fn as_factorials(spans: [Span], sign: Int = 1) -> List<Factorial> {
+fn as_factorials(spans: [Span], sign: Int = 1) -> List<Factorial> {
   claim every n: Int {
     n < 2 or power_in_factorials(result, n) == sign * power_in(spans, n)
   }
@@ -168,7 +206,18 @@ pub fn as_factorials(spans: [Span], sign: Int = 1) -> List<Factorial> {
   factorials
 }
 
-pub fn quotient(dividend: [Span], divisor: [Span]) -> List<Run> fails Problem {
+pub fn quotient(dividend: Product, divisor: Product) -> List<Run> fails Problem {
+  claim if succeeds { runs.are_apart(result) }
+  claim if succeeds {
+    every prime: Int {
+      exponent_in_runs(result, prime) == dividend.exponent(prime) - divisor.exponent(prime)
+    }
+  }
+
+  with_unshared(dividend, divisor, canceled_quotient)
+}
+
+pub fn canceled_quotient(dividend: [Span], divisor: [Span]) -> List<Run> fails Problem {
   claim if succeeds { runs.are_apart(result) }
   claim if succeeds {
     every prime: Int {
@@ -200,46 +249,60 @@ pub fn Product.absorb(edit self, other: Product, sign: Int) fails Problem {
     }
   }
 
-  if other.weight == 0 {
-    proof powers_are_scaled(other.spans(), other.spans(), 0)
-    return
-  }
+  if other.weight == 0 { return }
 
   is_plainly_whole = @is_plainly_whole and other.is_plainly_whole and sign > 0
-  count = @spans().size + other.spans().size
-  if i128(@weight) + other.weight > max_weight or u64(count).bit_width() > @crowding_bits {
-    factorials = as_factorials(@spans()) + as_factorials(other.spans(), sign)
-    self = Product.of_runs(runs.of_factorials(factorials))
+  if i128(@weight) + other.weight > max_weight {
+    self = Product.of_runs(runs.of_factorials(@factorials() + other.factorials(sign)))
     @is_plainly_whole = @is_plainly_whole or is_plainly_whole
     return
   }
 
-  if @storage is not :many(_) {
-    var spans = List<Span>()
-    spans.reserve(count)
-    spans.extend(@spans())
-    @storage = :many(spans)
-  }
-
-  if edit @storage is :many(spans) {
-    spec own = spans
-    for at, span in other.spans() {
-      invariant every each in spans { each.power.abs() <= @weight + other.weight }
-      invariant every n: Int {
-        power_in(spans, n) == power_in(own, n) + sign * power_in(other.spans()[..at], n)
-      }
-
-      invariant every prime: Int {
-        exponent_in(spans, prime)
-          == exponent_in(own, prime) + sign * exponent_in(other.spans()[..at], prime)
-      }
-
-      spans.push(Span { ..span, power: sign * span.power })
-    }
-  }
-
+  @storage.append(other, sign)
   @weight += other.weight
+  @crowding_bits = max(@crowding_bits, other.crowding_bits)
   @is_plainly_whole = is_plainly_whole
+
+  // Canceling leaves nothing shared, so it waits until no bundle is left.
+  if @bundles().is_empty() and u64(@loose().size).bit_width() > @crowding_bits {
+    self = Product.of_runs(@runs())
+    @is_plainly_whole = @is_plainly_whole or is_plainly_whole
+  }
+}
+
+inline fn Storage.append(edit self, other: Product, sign: Int) {
+  match self {
+    :one(own) => self = with_room(own, other.loose().size)
+    :two(own) => self = with_room(own, other.loose().size)
+    :many(_, _) => {}
+  }
+
+  if edit self is :many(all, spans) {
+    for span in other.loose() { spans.push(Span { ..span, power: sign * span.power }) }
+    if not other.bundles().is_empty() { bundles.join(edit all, other.bundles(), sign) }
+    if not all.is_empty() { bundles.carry(edit all, edit spans) }
+  }
+}
+
+inline fn with_room(own: [Span], room: Size) -> Storage {
+  var spans = List<Span>()
+  spans.reserve(own.size + room)
+  spans.extend(own)
+  :many([], spans)
+}
+
+pub inline fn Product.is_long(self) -> Bool {
+  not @bundles().is_empty() or bundles.is_due([], @loose().size)
+}
+
+// Bundles the loose spans if there are many, so that copies of the product will share them.
+pub inline fn Product.bundle_up(edit self) {
+  claim every n: Int { @power(n) == (old self).power(n) }
+  claim every prime: Int { @exponent(prime) == (old self).exponent(prime) }
+
+  if edit @storage is :many(all, spans) and bundles.is_due(all, spans.size) {
+    all.push(Bundle.new(replace(edit spans, [])))
+  }
 }
 
 // Returns this product times the powers of some primes, unless a power may overflow. That's only
@@ -263,10 +326,10 @@ pub fn Product.times_primes(self, take primes: List<Span>) -> Product? {
   }
 
   if i128(@weight) + heaviest > max_weight { return none }
-  primes.extend(@spans())
+  primes.extend(@loose())
   Product {
     crowding_bits: crowding_bits_for(primes.size),
-    storage: :many(primes),
+    storage: :many(copy @bundles(), primes),
     weight: @weight + heaviest,
     is_plainly_whole: false,
   }
@@ -290,15 +353,18 @@ pub inline fn Product.raise(edit self, power: Int) fails Problem {
     match edit @storage {
       :one(spans) => scale(edit spans, power)
       :two(spans) => scale(edit spans, power)
-      :many(spans) => scale(edit spans, power)
+      :many(all, spans) => {
+        if not all.is_empty() { all = bundles.raised(all, power) }
+        scale(edit spans, power)
+      }
     }
 
-    prove every n: Int { n < 2 or power_in(spans_of(@storage), n).abs() <= weight } by {
-      product_is_within(power, power_in(spans_of(old @storage), n), old @weight)
+    prove every n: Int { n < 2 or power_of(@storage, n).abs() <= weight } by {
+      product_is_within(power, power_of(old @storage, n), old @weight)
     }
 
-    prove every i, span in spans_of(@storage) { span.power.abs() <= weight } by {
-      product_is_within(power, spans_of(old @storage)[i].power, old @weight)
+    prove every i, span in loose_of(@storage) { span.power.abs() <= weight } by {
+      product_is_within(power, loose_of(old @storage)[i].power, old @weight)
     }
 
     @weight = weight
@@ -308,7 +374,7 @@ pub inline fn Product.raise(edit self, power: Int) fails Problem {
   }
 }
 
-inline fn scale(edit spans: [Span], power: Int) {
+pub inline fn scale(edit spans: [Span], power: Int) {
   claim every i, span in spans { span.power == power * (old spans)[i].power }
   claim every n: Int { power_in(spans, n) == power * power_in(old spans, n) }
   claim every prime: Int {
@@ -322,16 +388,33 @@ inline fn scale(edit spans: [Span], power: Int) {
 // The claims above are written in terms of these definitions, which are never compiled.
 
 // The power that the number n is raised to, once all is canceled.
-pub spec fn Product.power(self, n: Int) -> Int { power_in(spans_of(@storage), n) }
+pub spec fn Product.power(self, n: Int) -> Int { power_of(@storage, n) }
 
 // A prime's exponent in the product.
-pub spec fn Product.exponent(self, prime: Int) -> Int { exponent_in(spans_of(@storage), prime) }
+pub spec fn Product.exponent(self, prime: Int) -> Int { exponent_of(@storage, prime) }
 
-spec fn spans_of(storage: Storage) -> [Span] {
+// It has these spans, all loose.
+pub spec fn Product.is_just(self, spans: [Span]) -> Bool {
+  loose_of(@storage) == spans and bundles_of(@storage).size == 0
+}
+
+spec fn power_of(storage: Storage, n: Int) -> Int {
+  bundles.power_in(bundles_of(storage), n) + power_in(loose_of(storage), n)
+}
+
+spec fn exponent_of(storage: Storage, prime: Int) -> Int {
+  bundles.exponent_in(bundles_of(storage), prime) + exponent_in(loose_of(storage), prime)
+}
+
+spec fn bundles_of(storage: Storage) -> [Bundle] {
+  if storage is :many(all, _) { all[..] } else { [] }
+}
+
+spec fn loose_of(storage: Storage) -> [Span] {
   match storage {
     :one(spans) => spans[..]
     :two(spans) => spans[..]
-    :many(spans) => spans[..]
+    :many(_, spans) => spans[..]
   }
 }
 

@@ -37,9 +37,7 @@ pub simd fn add_short(terms: [Term], max_bits: Int) -> (Product, Integer)? {
       }
     }
 
-    if not steps.find(terms[at - 1].magnitude.spans(), terms[at].magnitude.spans(), edit factors) {
-      return none
-    }
+    if not steps.find(terms[at - 1].magnitude, terms[at].magnitude, edit factors) { return none }
 
     if not ledger.record(factors) { return none }
     trail.push(factors, terms[at].is_negative)
@@ -51,7 +49,7 @@ pub simd fn add_short(terms: [Term], max_bits: Int) -> (Product, Integer)? {
   if bits > min(max_bits, 64 * walk.most_limbs) { return none }
 
   var removed = List<Span>()
-  removed.reserve_exact(terms[0].magnitude.spans().size + 32 * first.size)
+  removed.reserve_exact(terms[0].magnitude.loose().size + 32 * first.size)
   first.divide(edit removed)
   shared_factor = try terms[0].magnitude.times_primes(removed)
   rest = walk.total(trail.moves, first.limbs(0, first_bits), first.twos(), bits.ceil_div(64))
@@ -164,9 +162,7 @@ fn follow(terms: [Term], includes_first: Bool) -> (Trail, Int)? {
   var trail = Trail.new(terms.size), factors = List<Factor>(), largest = 1
   if includes_first { trail.push([], terms[0].is_negative) }
   for at in 1..terms.size {
-    if not steps.find(terms[at - 1].magnitude.spans(), terms[at].magnitude.spans(), edit factors) {
-      return none
-    }
+    if not steps.find(terms[at - 1].magnitude, terms[at].magnitude, edit factors) { return none }
 
     for factor in factors { largest = max(largest, factor.number) }
     trail.push(factors, terms[at].is_negative)
@@ -183,7 +179,7 @@ fn count(terms: [Term], table: FactorTable) -> Tally {
   for at in 1..terms.size {
     invariant terms.size == 0 or is_tally_of(counts, table, terms[..at])
 
-    if not steps.find(terms[at - 1].magnitude.spans(), terms[at].magnitude.spans(), edit factors) {
+    if not steps.find(terms[at - 1].magnitude, terms[at].magnitude, edit factors) {
       panic("these steps have been found before")
     }
 

@@ -14,7 +14,17 @@ pub data Factor { number: Int, power: Int }
 const most_factors = 1024
 
 // Sets `factors` to numbers whose product is `to / from`. Returns false if that takes too many.
-pub inline fn find(from: [Span], to: [Span], edit factors: List<Factor>) -> Bool {
+pub inline fn find(from: Product, to: Product, edit factors: List<Factor>) -> Bool {
+  claim if result {
+    are_positive(factors) and every prime: Int {
+      exponent_in(factors, prime) == to.exponent(prime) - from.exponent(prime)
+    }
+  }
+
+  spans.with_unshared(from, to, (was, now) => find_in_spans(was, now, edit factors))
+}
+
+inline fn find_in_spans(from: [Span], to: [Span], edit factors: List<Factor>) -> Bool {
   claim if result { is_step(factors, from, to) }
 
   find_by_ones(from, to, edit factors)
@@ -121,7 +131,7 @@ fn find_by_canceling(from: [Span], to: [Span], edit factors: List<Factor>) -> Bo
 
   factors.clear()
   var room = most_factors
-  canceled = spans.quotient(to, from) catch _ { return false }
+  canceled = spans.canceled_quotient(to, from) catch _ { return false }
   for at, run in canceled {
     invariant every prime: Int {
       exponent_in(factors, prime) == runs.exponent_in_runs(canceled[..at], prime)

@@ -5,6 +5,7 @@
 // divides that total, and it's the quotient.
 
 import parallel
+import ./bundles
 import ./modular { Ratio }
 import ./moduli { Factored }
 import ./problem { Problem }
@@ -91,7 +92,7 @@ fn by_steps(terms: [Weighted], edit finder: Finder) -> Ratio {
 }
 
 fn unit_of_step(from: Product, to: Product, edit finder: Finder) -> Ratio {
-  step = spans.quotient(to.spans(), from.spans()) catch _ {
+  step = spans.quotient(to, from) catch _ {
     // Each term's powers fit in an Int, though their differences don't.
     (before, after) = (finder.unit_of(from.runs()), finder.unit_of(to.runs()))
     return after.times(before.flipped(), finder.modulus.value)
@@ -115,7 +116,7 @@ const sieve_gain = 16
 fn table_size(terms: [Weighted]) -> Int? {
   var largest = 0
   for term in terms {
-    for span in term.magnitude.spans() {
+    for span in bundles.loosened(term.magnitude.bundles(), term.magnitude.loose()) {
       if span.last - span.after > longest_short_span { largest = max(largest, span.last) }
     }
   }
@@ -124,7 +125,7 @@ fn table_size(terms: [Weighted]) -> Int? {
   var effort = least_step * terms.size
   for at in 1..terms.size {
     if effort >= largest { break }
-    moved = distance(terms[at - 1].magnitude.spans(), terms[at].magnitude.spans())
+    moved = spans.with_unshared(terms[at - 1].magnitude, terms[at].magnitude, distance)
     effort += Int(min(moved, largest / sieve_gain))
   }
 
@@ -161,7 +162,7 @@ fn by_table(terms: [Weighted], size: Int, wide: Factored) -> Ratio {
 
 fn looked_up(term: Weighted, table: [u64], wide: Factored) -> Ratio {
   var product = Ratio { above: term.weight }
-  for span in term.magnitude.spans() {
+  for span in bundles.loosened(term.magnitude.bundles(), term.magnitude.loose()) {
     unit = if span.last < table.size {
       Ratio { above: table[span.last], below: table[span.after] }.pow(span.power, wide.value)
     } else {

@@ -1,0 +1,100 @@
+// Lets long products share their spans, so that making one from another copies only a few.
+//
+// A product's latest spans are *loose*, and the others are in *bundles*, which never change. Like
+// the bits of a counter, bundles of the same size are merged. So a product has few of them, and a
+// span is copied only when its bundle doubles.
+
+import ./spans { Span }
+
+// The product of some spans, raised to a power. Comparing a bundle with a copy of itself takes no
+// time, and the fingerprint tells most others apart.
+pub type Bundle {
+  fingerprint: u64,
+  pub readonly power: Int,
+  pub readonly spans: Frozen<List<Span>>,
+}
+
+// A product gets its first bundle once it has this many spans. With fewer it's quick to copy, and
+// it can be a caller's constant, which can't hold a Frozen.
+const least_first_size = 256
+const least_size = 64
+
+// Only multiplying many long products together gives one this many bundles.
+const most_bundles = 64
+
+// Returns whether this many loose spans should become a bundle.
+pub inline fn is_due(all: [Bundle], loose_count: Int) -> Bool {
+  loose_count >= if all.is_empty() { least_first_size } else { least_size }
+}
+
+pub fn Bundle.new(take loose: List<Span>) -> Bundle {
+  var fingerprint: u64 = 0
+  for span in loose {
+    word = u64(span.last) ^ u64(span.after).rotate_left(21) ^ u64.wrap(span.power).rotate_left(42)
+    fingerprint = (fingerprint.rotate_left(5) ^ word) *% 0x9e37_79b9_7f4a_7c15
+  }
+
+  loose.shrink_to_fit()
+  Bundle { fingerprint, power: 1, spans: Frozen.of(loose) }
+}
+
+pub fn raised(all: [Bundle], power: Int) -> List<Bundle> {
+  all.map(bundle => Bundle { ..bundle, power: bundle.power * power })
+}
+
+// Multiplies some bundles by others, or divides if `sign` is -1. The side with more spans goes
+// first, where it's least often merged.
+pub fn join(edit all: List<Bundle>, others: [Bundle], sign: Int) {
+  at = if span_count(others) > span_count(all) { 0 } else { all.size }
+  all.replace_range(at, at, raised(others, sign))
+}
+
+fn span_count(all: [Bundle]) -> Int { all.sum(bundle => bundle.spans.size) }
+
+// Loosens the last bundles, for as long as each is no larger than all that comes after it.
+pub fn carry(edit all: List<Bundle>, edit loose: List<Span>) {
+  while all.last() is some(bundle)
+      and (bundle.spans.size <= loose.size or all.size > most_bundles) {
+    bundle.add_to(edit loose)
+    all.truncate(all.size - 1)
+  }
+}
+
+// Returns the spans of the bundles, and then the loose ones.
+pub fn loosened(all: [Bundle], loose: [Span]) -> List<Span> {
+  var found = List<Span>()
+  found.reserve_exact(span_count(all) + loose.size)
+  for bundle in all { bundle.add_to(edit found) }
+  found.extend(loose)
+  found
+}
+
+fn Bundle.add_to(self, edit found: List<Span>) {
+  start = found.size
+  found.extend(@spans.value)
+  if @power != 1 { spans.scale(edit found[start..], @power) }
+}
+
+// Returns each side's bundles, without those that the two have in common.
+pub fn unshared(first: [Bundle], second: [Bundle]) -> (List<Bundle>, List<Bundle>) {
+  var only_first = List<Bundle>(), only_second = copy second
+  for bundle in first {
+    if only_second.find(bundle) is some(at) {
+      _ = only_second.remove(at)
+    } else {
+      only_first.push(bundle)
+    }
+  }
+
+  (only_first, only_second)
+}
+
+// The claims above are written in terms of these definitions, which are never compiled.
+
+pub spec fn power_in(all: [Bundle], n: Int) -> Int {
+  all.sum(bundle => bundle.power * spans.power_in(bundle.spans.value, n))
+}
+
+pub spec fn exponent_in(all: [Bundle], prime: Int) -> Int {
+  all.sum(bundle => bundle.power * spans.exponent_in(bundle.spans.value, prime))
+}
