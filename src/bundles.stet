@@ -53,11 +53,22 @@ fn span_count(all: [Bundle]) -> Int { all.sum(bundle => bundle.spans.size) }
 
 // Loosens the last bundles, for as long as each is no larger than all that comes after it.
 pub fn carry(edit all: List<Bundle>, edit loose: List<Span>) {
-  while all.last() is some(bundle)
-      and (bundle.spans.size <= loose.size or all.size > most_bundles) {
-    bundle.add_to(edit loose)
-    all.truncate(all.size - 1)
+  var kept = all.size, count = loose.size
+  while kept > 0 and (all[kept - 1].spans.size <= count or kept > most_bundles) {
+    kept -= 1
+    count += all[kept].spans.size
   }
+
+  if kept == all.size { return }
+
+  // Spans cancel fastest in the order that they came, but that isn't worth moving most of them.
+  if 3 * loose.size > 2 * count {
+    loose.append(loosened(all[kept..], []))
+  } else {
+    loose = loosened(all[kept..], loose)
+  }
+
+  all.truncate(kept)
 }
 
 // Returns the spans of the bundles, and then the loose ones.
@@ -87,6 +98,33 @@ pub fn unshared(first: [Bundle], second: [Bundle]) -> (List<Bundle>, List<Bundle
   }
 
   (only_first, only_second)
+}
+
+// The spans of many bundles, without repeats, so that what they share is worked on only once.
+pub type Catalog {
+  pub readonly entries: List<Frozen<List<Span>>> = [],
+  places_by_fingerprint: Map<u64, List<Int>> = Map(),
+}
+
+pub fn Catalog.new() -> Catalog { Catalog {} }
+
+pub fn Catalog.add(edit self, bundle: Bundle) {
+  if @find(bundle) is not none { return }
+  @places_by_fingerprint.get_or_insert(bundle.fingerprint, []).push(@entries.size)
+  @entries.push(bundle.spans)
+}
+
+// Returns where a bundle's spans are among the entries.
+pub fn Catalog.place_of(self, bundle: Bundle) -> Int {
+  @find(bundle) else panic("the bundle has been added")
+}
+
+fn Catalog.find(self, bundle: Bundle) -> Int? {
+  for place in try @places_by_fingerprint.get(bundle.fingerprint) {
+    if @entries[place] == bundle.spans { return place }
+  }
+
+  none
 }
 
 // The claims above are written in terms of these definitions, which are never compiled.

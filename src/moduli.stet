@@ -71,7 +71,7 @@ pub inline fn exponent_in(product: Product, prime: Int) -> i128 {
 }
 
 // Naming 2 lets the compiler turn its many divisions into shifts.
-pub fn exponent_in_spans(product: [Span], prime: Int) -> i128 {
+pub inline fn exponent_in_spans(product: [Span], prime: Int) -> i128 {
   require prime >= 2
   claim if is_prime(prime) { result == spans.exponent_in(product, prime) }
 

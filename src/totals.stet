@@ -5,7 +5,7 @@
 // divides that total, and it's the quotient.
 
 import parallel
-import ./bundles
+import ./bundles { Bundle, Catalog }
 import ./modular { Ratio }
 import ./moduli { Factored }
 import ./problem { Problem }
@@ -16,25 +16,57 @@ import ./units { Finder }
 // A term times D is its unit times this weight, which has its sign.
 data Weighted { magnitude: read Product, weight: u64 }
 
+// A prime of the modulus, and its exponent in each entry of the terms' catalog.
+type Prime { value: Int, in_entries: List<i128> }
+
+fn Prime.new(value: Int, catalog: Catalog) -> Prime {
+  in_entries = parallel.map(catalog.entries, entry => moduli.exponent_in_spans(entry.value, value))
+  Prime { value, in_entries }
+}
+
+inline fn Prime.exponent_in(self, product: Product, catalog: Catalog) -> i128 {
+  moduli.exponent_in_spans(product.loose(), @value)
+    + product.bundles().sum(bundle => bundle.power * @in_entries[catalog.place_of(bundle)])
+}
+
+inline fn catalog_of(count: Size, bundles_at: fn(Int) -> [Bundle]) -> Catalog {
+  var catalog = Catalog.new()
+  for at in 0..count {
+    for bundle in bundles_at(at) { catalog.add(bundle) }
+  }
+
+  catalog
+}
+
 // Returns none if m * D doesn't fit in an Int.
 pub fn residue(terms: [Term], modulus: Factored) -> Int? fails Problem {
-  depths = modulus.powers.map(power => depth_of(terms, power.prime))
+  var catalog = catalog_of(terms.size, at => terms[at].magnitude.bundles())
+  primes = modulus.powers.map(power => Prime.new(power.prime, catalog))
+  depths = primes.map(prime => depth_of(terms, prime, catalog))
   wide = try modulus.raised(depths)
 
   // A term that the modulus divides may be far too large for its unit to be found.
   var kept = List<Weighted>()
   kept.reserve_exact(terms.size)
-  for at, weight in parallel.map(terms, term => weight_of(term, depths, wide)) {
+  for at, weight in parallel.map(terms, term => weight_of(term, primes, depths, catalog, wide)) {
     if weight != 0 {
       kept.push(Weighted { magnitude: terms[at].magnitude, weight })
     }
   }
 
   if kept.is_empty() { return 0 }
+  if kept.size < terms.size {
+    catalog = catalog_of(kept.size, at => kept[at].magnitude.bundles())
+  }
 
   var finder = Finder.new(wide)
-  size = table_size(kept)
-  var total = if size is some(n) { by_table(kept, n, wide) } else { by_steps(kept, edit finder) }
+  size = table_size(kept, catalog)
+  var total = if size is some(n) {
+    by_table(kept, catalog, n, wide)
+  } else {
+    by_steps(kept, edit finder)
+  }
+
   for at, power in modulus.powers {
     if total.above % u64(power.prime.pow(Int(depths[at]))) != 0 { fail :no_residue(power.prime) }
   }
@@ -48,24 +80,24 @@ pub fn residue(terms: [Term], modulus: Factored) -> Int? fails Problem {
 }
 
 // Returns a prime's exponent in the terms' least common denominator.
-fn depth_of(terms: [Term], prime: Int) -> i128 {
+fn depth_of(terms: [Term], prime: Prime, catalog: Catalog) -> i128 {
   parallel.reduce(
     terms,
     i128(0),
     (depth, term) => if term.magnitude.is_plainly_whole {
       depth
     } else {
-      max(depth, -moduli.exponent_in(term.magnitude, prime))
+      max(depth, -prime.exponent_in(term.magnitude, catalog))
     },
     (a, b) => max(a, b),
   )
 }
 
-fn weight_of(term: Term, depths: [i128], wide: Factored) -> u64 {
+fn weight_of(term: Term, primes: [Prime], depths: [i128], catalog: Catalog, wide: Factored) -> u64 {
   var weight = if term.is_negative { wide.value - 1 } else { 1 }
-  for at, power in wide.powers {
-    exponent = moduli.exponent_in(term.magnitude, power.prime) + depths[at]
-    weight = modular.times(weight, modular.pow(u64(power.prime), exponent, wide.value), wide.value)
+  for at, prime in primes {
+    exponent = prime.exponent_in(term.magnitude, catalog) + depths[at]
+    weight = modular.times(weight, modular.pow(u64(prime.value), exponent, wide.value), wide.value)
   }
 
   weight
@@ -113,12 +145,11 @@ const least_step = 64
 const sieve_gain = 16
 
 // Returns the size of a table for the terms, unless it would be too large, or slower than steps.
-fn table_size(terms: [Weighted]) -> Int? {
+fn table_size(terms: [Weighted], catalog: Catalog) -> Int? {
   var largest = 0
+  for entry in catalog.entries { largest = max(largest, end_of_long_spans(entry.value)) }
   for term in terms {
-    for span in bundles.loosened(term.magnitude.bundles(), term.magnitude.loose()) {
-      if span.last - span.after > longest_short_span { largest = max(largest, span.last) }
-    }
+    largest = max(largest, end_of_long_spans(term.magnitude.loose()))
   }
 
   if largest >= largest_table { return none }
@@ -130,6 +161,15 @@ fn table_size(terms: [Weighted]) -> Int? {
   }
 
   if effort >= largest { largest + 1 } else { none }
+}
+
+inline fn end_of_long_spans(all: [Span]) -> Int {
+  var end = 0
+  for span in all {
+    if span.last - span.after > longest_short_span { end = max(end, span.last) }
+  }
+
+  end
 }
 
 // Returns the most numbers that the step from one term to another could have.
@@ -147,22 +187,32 @@ fn distance(from: [Span], to: [Span]) -> i128 {
 }
 
 // Returns the total. This takes each term by itself, so their order has no effect on its speed.
-fn by_table(terms: [Weighted], size: Int, wide: Factored) -> Ratio {
+fn by_table(terms: [Weighted], catalog: Catalog, size: Int, wide: Factored) -> Ratio {
   modulus = wide.value
   var table = List<u64>.filled(size, 1)
   for n in 2..size { table[n] = wide.times_unit(table[n - 1], n) }
 
+  of_entries = parallel.map(catalog.entries, entry => looked_up(entry.value, 1, table, wide))
   parallel.reduce(
     terms,
     Ratio { above: 0 },
-    (total, term) => total.plus(looked_up(term, table, wide), modulus),
+    (total, term) => {
+      var product = looked_up(term.magnitude.loose(), term.weight, table, wide)
+      for bundle in term.magnitude.bundles() {
+        unit = of_entries[catalog.place_of(bundle)]
+        product = product.times(unit.pow(bundle.power, modulus), modulus)
+      }
+
+      total.plus(product, modulus)
+    },
     (a, b) => a.plus(b, modulus),
   )
 }
 
-fn looked_up(term: Weighted, table: [u64], wide: Factored) -> Ratio {
-  var product = Ratio { above: term.weight }
-  for span in bundles.loosened(term.magnitude.bundles(), term.magnitude.loose()) {
+// Returns the unit of some spans, times a weight.
+fn looked_up(all: [Span], weight: u64, table: [u64], wide: Factored) -> Ratio {
+  var product = Ratio { above: weight }
+  for span in all {
     unit = if span.last < table.size {
       Ratio { above: table[span.last], below: table[span.after] }.pow(span.power, wide.value)
     } else {

@@ -2,8 +2,8 @@ type End = Int where 0 <= it <= 3000
 data Choice { n: End, k: End, power: i8, weight: u64 }
 type Choices = List<Choice> where 1 <= it.size <= 12
 
-fn weighted(products: [Product]) -> List<Weighted> {
-  products.map(product => Weighted { magnitude: product, weight: 1 })
+fn size_for(products: [Product]) -> Int? {
+  table_size(products.map(product => Weighted { magnitude: product, weight: 1 }), Catalog.new())
 }
 
 test "a table of any size gives the same total as the steps" (choices: Choices, size: End) {
@@ -21,13 +21,13 @@ test "a table of any size gives the same total as the steps" (choices: Choices, 
 
     var finder = Finder.new(wide)
     stepped = by_steps(terms, edit finder).times(finder.unit_of(products[0].runs()), wide.value)
-    expect wide.divided(by_table(terms, size, wide)) == wide.divided(stepped)
+    expect wide.divided(by_table(terms, Catalog.new(), size, wide)) == wide.divided(stepped)
   }
 }
 
 test "a table is made for terms that are far apart, and not for a short series" {
   n = 5_000_000
-  expect table_size(weighted(List.filled_by(100, k => Product.binomial(n, n / 2 + k)))) is none
-  expect table_size(weighted(List.filled_by(100, k => Product.binomial(n, k % 2 * n / 2)))) == n + 1
-  expect table_size(weighted(List.filled_by(100, k => Product.binomial(10 * n, k * 1000)))) is none
+  expect size_for(List.filled_by(100, k => Product.binomial(n, n / 2 + k))) is none
+  expect size_for(List.filled_by(100, k => Product.binomial(n, k % 2 * n / 2))) == n + 1
+  expect size_for(List.filled_by(100, k => Product.binomial(10 * n, k * 1000))) is none
 }
