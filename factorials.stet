@@ -345,8 +345,9 @@ pub fn Formula.is_whole(self) -> Bool {
     result == @has_no_negative_exponent()
   }
 
-  @magnitude.is_plainly_whole
-    or (@magnitude.with_spans(small.is_whole) else wholeness.is_whole(@magnitude.runs()))
+  @magnitude.is_plainly_whole()
+    or (@magnitude.with_spans(small.is_whole)
+      else wholeness.is_whole(@magnitude.runs(), @magnitude.suspects))
 }
 
 // Returns whether dividing by `divisor` gives a whole number.
@@ -360,7 +361,7 @@ pub fn Formula.is_divisible_by(self, divisor: Formula) -> Bool fails Problem {
   }
 
   quotient = @over(divisor)
-  if not @magnitude.is_plainly_whole or quotient.magnitude.is_plainly_whole {
+  if not @magnitude.is_plainly_whole() or quotient.magnitude.is_plainly_whole() {
     return quotient.is_whole()
   }
 

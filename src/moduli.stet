@@ -83,7 +83,7 @@ pub fn Factored.denominator_of(self, product: Product) -> List<PrimePower> {
   claim if powers.are_in_order(@powers) { is_denominator(result, @powers, product) }
 
   var found = List<PrimePower>()
-  if product.is_plainly_whole { return found }
+  if product.is_plainly_whole() { return found }
   for power in @powers {
     exponent = exponent_in(product, power.prime)
     if exponent < 0 { found.push(PrimePower { ..power, exponent: -exponent }) }

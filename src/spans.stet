@@ -11,6 +11,7 @@ import ./runs {
   Factorial, Run, exponent_in_factorials, exponent_in_runs, fits_in_int, power_in_factorials,
   power_in_runs,
 }
+import ./suspects { Suspects }
 import ./valuation { factors_up_to }
 
 // The product of the numbers above `after`, up to and including `last`, raised to a power. Unlike
@@ -28,18 +29,15 @@ pub type Product {
   weight: u64,
   // The spans are canceled once there are 2^this of them, so that they can't pile up.
   crowding_bits: u8 = least_crowding_bits,
-  // If this is false, the product may still be whole.
-  pub readonly is_plainly_whole: Bool,
+  pub readonly suspects: Suspects,
 }
   // The weight is true, and canceling the spans can't overflow.
   claim every span in loose_of(@storage) { span.power.abs() <= @weight }
   claim every n: Int { n < 2 or power_of(@storage, n).abs() <= @weight }
   claim every n: Int { n < 2 or fits_in_int(power_of(@storage, n)) }
 
-  // What's plainly whole has no negative exponent.
-  claim if @is_plainly_whole {
-    every prime: Int { exponent_of(@storage, prime) >= 0 }
-  }
+  // Only a suspect can have a negative exponent.
+  claim every prime: Int { exponent_of(@storage, prime) >= 0 or @suspects.has(prime) }
 
 const least_crowding_bits = 5
 const max_weight = u64(Int.max_value())
@@ -47,7 +45,7 @@ const max_weight = u64(Int.max_value())
 pub inline fn Product.one() -> Product {
   claim result.is_just([])
 
-  Product { storage: :many([], []), weight: 0, is_plainly_whole: true }
+  Product { storage: :many([], []), weight: 0, suspects: Suspects.empty() }
 }
 
 // Returns the product of the numbers above `after`, up to and including `last`.
@@ -57,7 +55,7 @@ pub inline fn Product.range(after: Int, last: Int) -> Product {
 
   prove every prime: Int { factors_up_to(after, prime) <= factors_up_to(last, prime) }
 
-  Product { storage: :one([Span { after, last, power: 1 }]), weight: 1, is_plainly_whole: true }
+  Product { storage: :one([Span { after, last, power: 1 }]), weight: 1, suspects: Suspects.empty() }
 }
 
 pub inline fn Product.binomial(n: Int, k: Int) -> Product {
@@ -70,7 +68,7 @@ pub inline fn Product.binomial(n: Int, k: Int) -> Product {
   }
 
   spans = [Span { after: n - k, last: n, power: 1 }, Span { after: 0, last: k, power: -1 }]
-  Product { storage: :two(spans), weight: 2, is_plainly_whole: true }
+  Product { storage: :two(spans), weight: 2, suspects: Suspects.empty() }
 }
 
 // Each span's power has to be 1 or -1.
@@ -83,7 +81,11 @@ pub fn Product.of_spans(take spans: List<Span>, is_plainly_whole: Bool) -> Produ
   claim result.is_just(old spans)
 
   weight = u64(spans.size)
-  Product { storage: :many([], spans), weight, is_plainly_whole }
+  Product { storage: :many([], spans), weight, suspects: suspects_unless(is_plainly_whole) }
+}
+
+inline fn suspects_unless(is_plainly_whole: Bool) -> Suspects {
+  if is_plainly_whole { Suspects.empty() } else { Suspects.all() }
 }
 
 pub fn Product.of_runs(canceled: [Run]) -> Product {
@@ -110,7 +112,7 @@ pub fn Product.of_runs(canceled: [Run]) -> Product {
     storage: :many([], spans),
     weight,
     crowding_bits: crowding_bits_for(canceled.size),
-    is_plainly_whole: canceled.all(run => run.power > 0),
+    suspects: suspects_unless(canceled.all(run => run.power > 0)),
   }
 }
 
@@ -118,6 +120,15 @@ pub fn Product.of_runs(canceled: [Run]) -> Product {
 fn crowding_bits_for(count: Size) -> u8 { u8(max(least_crowding_bits, u64(count).bit_width() + 1)) }
 
 inline fn magnitude(n: Int) -> u64 { u64(i128(n).abs()) }
+
+// If this is false, the product may still be whole.
+pub inline fn Product.is_plainly_whole(self) -> Bool {
+  claim if result {
+    every prime: Int { @exponent(prime) >= 0 }
+  }
+
+  @suspects.is_empty()
+}
 
 // Returns the spans that aren't in a bundle.
 pub inline fn Product.loose(self) -> [Span] {
@@ -251,23 +262,41 @@ pub fn Product.absorb(edit self, other: Product, sign: Int) fails Problem {
 
   if other.weight == 0 { return }
 
-  is_plainly_whole = @is_plainly_whole and other.is_plainly_whole and sign > 0
   if i128(@weight) + other.weight > max_weight {
-    self = Product.of_runs(runs.of_factorials(@factorials() + other.factorials(sign)))
-    @is_plainly_whole = @is_plainly_whole or is_plainly_whole
+    canceled = runs.of_factorials(@factorials() + other.factorials(sign))
+    self = Product.of_canceled(canceled, other.suspects_with(@suspects, sign))
     return
   }
 
   @storage.append(other, sign)
   @weight += other.weight
   @crowding_bits = max(@crowding_bits, other.crowding_bits)
-  @is_plainly_whole = is_plainly_whole
+  @suspects = other.suspects_with(@suspects, sign)
 
   // Canceling leaves nothing shared, so it waits until no bundle is left.
   if @bundles().is_empty() and u64(@loose().size).bit_width() > @crowding_bits {
-    self = Product.of_runs(@runs())
-    @is_plainly_whole = @is_plainly_whole or is_plainly_whole
+    self = Product.of_canceled(@runs(), @suspects)
   }
+}
+
+// Returns some suspects, and those of this product raised to a power.
+inline fn Product.suspects_with(self, take found: Suspects, power: Int) -> Suspects {
+  if power > 0 {
+    found.add_all(@suspects)
+  } else if @bundles().is_empty() {
+    found.add_divisor(@loose())
+  } else {
+    found = Suspects.all()
+  }
+
+  found
+}
+
+// Like `of_runs`, for a product whose suspects are known.
+fn Product.of_canceled(canceled: [Run], take known: Suspects) -> Product {
+  var product = Product.of_runs(canceled)
+  if not product.is_plainly_whole() { product.suspects = known }
+  product
 }
 
 inline fn Storage.append(edit self, other: Product, sign: Int) {
@@ -331,7 +360,7 @@ pub fn Product.times_primes(self, take primes: List<Span>) -> Product? {
     crowding_bits: crowding_bits_for(primes.size),
     storage: :many(copy @bundles(), primes),
     weight: @weight + heaviest,
-    is_plainly_whole: false,
+    suspects: Suspects.all(),
   }
 }
 
@@ -349,6 +378,7 @@ pub inline fn Product.raise(edit self, power: Int) fails Problem {
     fails :power_overflow and not every n: Int { n < 2 or fits_in_int(power * (old self).power(n)) }
   }
 
+  raised_suspects = @suspects_with(Suspects.empty(), power)
   if @weight.checked_mul(magnitude(power)) is some(weight) and weight <= max_weight {
     match edit @storage {
       :one(spans) => scale(edit spans, power)
@@ -368,9 +398,10 @@ pub inline fn Product.raise(edit self, power: Int) fails Problem {
     }
 
     @weight = weight
-    @is_plainly_whole = @is_plainly_whole and power > 0
+    @suspects = raised_suspects
   } else {
-    self = Product.of_runs(runs.of_factorials(runs.as_factorials(@runs(), power)))
+    canceled = runs.of_factorials(runs.as_factorials(@runs(), power))
+    self = Product.of_canceled(canceled, raised_suspects)
   }
 }
 

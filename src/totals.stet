@@ -84,7 +84,7 @@ fn depth_of(terms: [Term], prime: Prime, catalog: Catalog) -> i128 {
   parallel.reduce(
     terms,
     i128(0),
-    (depth, term) => if term.magnitude.is_plainly_whole {
+    (depth, term) => if term.magnitude.is_plainly_whole() {
       depth
     } else {
       max(depth, -prime.exponent_in(term.magnitude, catalog))

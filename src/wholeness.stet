@@ -3,15 +3,19 @@
 import ./batches { Batch }
 import ./exponents
 import ./runs { Factorial, Run, exponent_in_factorials, exponent_in_runs }
+import ./suspects { Suspects }
 import ./valuation { factors_up_to }
 
 data NegativeExponent {}
 
-pub fn is_whole(product: [Run]) -> Bool {
+pub fn is_whole(product: [Run], known: Suspects) -> Bool {
+  proved require every prime: Int { exponent_in_runs(product, prime) >= 0 or known.has(prime) }
+
   // Unless the primes have to be gone through, the answer is yes, and it's right.
   claim if every_batch never called { result and runs.is_whole(product) }
 
-  are_cleared(suspect_runs(product, F64.infinity()), product)
+  own = known.runs() else return are_cleared(suspect_runs(product, F64.infinity()), product)
+  are_cleared(narrowed(own, product), product)
 }
 
 // Like `is_whole`, for a whole number over a divisor, so that only the divisor's primes can be
@@ -23,17 +27,22 @@ pub fn is_whole_quotient(quotient: [Run], divisor: [Run]) -> Bool {
 
   claim if every_batch never called { result and runs.is_whole(quotient) }
 
-  own = inverse_of_numerator(divisor)
-  left = suspect_runs(quotient, exponents.cost(own))
-  are_cleared(if exponents.cost(own) < exponents.cost(left) { own } else { left }, quotient)
+  are_cleared(narrowed(inverse_of_numerator(divisor), quotient), quotient)
+}
+
+// Returns the suspects that are given, unless the product shows some that are quicker to clear.
+fn narrowed(take given: List<Run>, product: [Run]) -> List<Run> {
+  proved require are_suspects(given, product)
+  claim are_suspects(result, product)
+
+  cost = exponents.cost(given)
+  left = suspect_runs(product, cost)
+  if cost < exponents.cost(left) { given } else { left }
 }
 
 // Returns whether no suspect's prime has a negative exponent in the product. No other prime can.
 fn are_cleared(suspects: [Run], product: [Run]) -> Bool {
-  proved require every prime: Int {
-    exponent_in_runs(suspects, prime) <= exponent_in_runs(product, prime)
-  }
-
+  proved require are_suspects(suspects, product)
   claim if every_batch never called { result and runs.is_whole(product) }
 
   if suspects.is_empty() { return true }
@@ -190,4 +199,11 @@ fn inverse_of_numerator(product: [Run]) -> List<Run> {
   }
 
   inverse
+}
+
+// Every prime that's in the product's denominator is in theirs.
+spec fn are_suspects(suspects: [Run], product: [Run]) -> Bool {
+  every prime: Int {
+    exponent_in_runs(product, prime) >= 0 or exponent_in_runs(suspects, prime) < 0
+  }
 }

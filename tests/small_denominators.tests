@@ -78,7 +78,7 @@ test "so they do for many divisors, for the largest, and for small factorials" {
     List.filled_by(40, k => integer(n / 10 + 7 * k)),
     List.filled_by(300, k => integer(2 * k + 1)),
     [integer(largest), integer(Int.min_value())],
-    [integer(2).pow(largest), integer(3).pow(largest)],
+    [integer(1 << 62).pow(largest), integer(3.pow(39)).pow(largest)],
     [factorial(3), factorial(12), binomial(n, 2)],
   ]
 
@@ -90,6 +90,6 @@ test "so they do for many divisors, for the largest, and for small factorials" {
     }
   }
 
-  check_wholeness(ways.times(integer(2).pow(Int.min_value())), [integer(2)])
+  check_wholeness(ways.times(integer(1 << 62).pow(Int.min_value())), [integer(2)])
   check_wholeness(ways.over(integer(2)).pow(1 << 61), [integer(2)])
 }
