@@ -76,6 +76,11 @@ pub fn check_digits(
   check("{name} is refused one digit short", has_too_many_digits(() => expand(digits - 1)))
 }
 
+pub fn is_too_large<T>(work: fn() -> T fails Problem) -> Bool {
+  _ = work() catch :too_large(_) { return true }
+  false
+}
+
 pub fn has_too_many_digits<T>(work: fn() -> T fails Problem) -> Bool {
   _ = work() catch :too_many_digits(_) { return true }
   false

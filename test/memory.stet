@@ -3,7 +3,9 @@
 
 import factorials { Problem, binomial, factorial, integer, ratio, sum }
 import tasks
-import ./direct { check, has_too_many_digits, no_limit, plus, prime, range_product, residue, times }
+import ./direct {
+  check, has_too_many_digits, is_too_large, no_limit, plus, prime, range_product, residue, times,
+}
 
 const most_bytes = 256 << 20
 
@@ -11,11 +13,6 @@ const most_bytes = 256 << 20
 fn check_in_little_memory(name: Str, is_right: fn() -> Bool fails Problem) {
   limits = tasks.Limits { memory: most_bytes }
   check(name, tasks.isolated(limits, () => is_right()) and is_right())
-}
-
-fn is_too_large<T>(work: fn() -> T fails Problem) -> Bool {
-  _ = work() catch :too_large(_) { return true }
-  false
 }
 
 fn is_not_whole<T>(work: fn() -> T fails Problem) -> Bool {
