@@ -1,6 +1,7 @@
 // Checks that adding a long list, or refusing to, takes only a few times the list's own memory.
 
 import factorials { binomial, integer, sum }
+import random
 import ./budget { check_within }
 import ./direct { is_too_large }
 
@@ -13,7 +14,26 @@ fn check_squares(first: Int, count: Int, modulus: Int, expected: Int) {
   })
 }
 
+// An integer or a binomial takes about 100 bytes. This is for the list and its sum together.
+const most_bytes_per_term = 400
+
+// The way of adding depends on how large the numbers are beside the count of terms.
+fn check_drawn_list(seed: Int, size_per_term: Int) {
+  var rng = random.new(seed)
+  count = 100_000 + rng.below(50_000)
+  numbers = List.filled_by(count, _ => (1 - 2 * rng.below(2)) * rng.below(size_per_term * count))
+  most_bytes = most_bytes_per_term * count
+  check_within(most_bytes, "drawn integers, up to {size_per_term} times their count", () => {
+    sum(numbers.map(n => integer(n)), 64).expand(64).to_int() == numbers.sum()
+  })
+
+  check_within(most_bytes, "binomials of that size are refused", () => {
+    is_too_large(() => sum(List.filled_by(count, k => binomial(size_per_term * count, k)), 100))
+  })
+}
+
 fn main() {
+  for bits in 0..=10 { check_drawn_list(bits, 1 << bits) }
   check_squares(1, 1_000_000, 250_000_013, 124_182_006_599_032)
   check_squares(0, 4_000_000, 1_000_000_007, 1_993_513_014_678_303)
   check_within(gigabyte, "four million binomials are refused", () => {
