@@ -5,6 +5,7 @@
 
 import big { Integer }
 import parallel
+import ./odd_sets { OddSet }
 import ./packed { Packed }
 import ./powers { PrimePower }
 import ./problem { Problem }
@@ -56,8 +57,8 @@ pub simd fn add_short(terms: [Term], max_bits: Int) -> (Product, Integer)? {
   (shared_factor, rest)
 }
 
-// A table of factors is worth making if it has up to this many numbers for each term.
-const table_size_per_term = 256
+// A table of factors is worth making if it takes sieving up to this many numbers for each term.
+const most_sieved_per_term = 256
 
 // The steps are followed in parts, on all cores. Each part has a count for every prime.
 const most_parts = 8
@@ -78,15 +79,22 @@ pub fn add_long(terms: [Term], max_bits: Int) -> (Product, Integer)? fails Probl
     terms[max(0, part * part_size - 1)..min(terms.size, (part + 1) * part_size)]
   })
 
-  var trails = List<Trail>(), largest = 1
+  var trails = List<Trail>(), largest = 2
   for found in take parallel.filled_by(parts.size, part => follow(parts[part], part == 0)) {
     (trail, number) = try found
     trails.push(trail)
     largest = max(largest, number)
   }
 
-  if largest > min(tally.max_number, table_size_per_term * (terms.size + 16)) { return none }
-  table = FactorTable.new(largest)
+  if largest > min(tally.max_number, most_sieved_per_term * (terms.size + 16)) { return none }
+
+  // What's left of each term is at least 1, so many sums can be refused without a table.
+  (total_log2, last_log2) = log2s_beside_first(trails)
+  if sizes.near(total_log2 - min(0.0, last_log2)).surely_exceeds(:bits(max_bits)) {
+    fail :too_large(max_bits)
+  }
+
+  table = FactorTable.new(numbers_to_factor(parts, terms.size, largest))
   tallies = parallel.map(parts, part => count(part, table))
   prove every at, part in tallies { is_tally_of(part, table, part_of(terms, part_size, at)) }
   first_powers = tally.first_term(tallies, table)
@@ -100,14 +108,7 @@ pub fn add_long(terms: [Term], max_bits: Int) -> (Product, Integer)? fails Probl
   }
 
   first = packed.numerator_of(first_powers)
-
-  var log2 = -F64.infinity(), start = first.log2
-  for trail in trails {
-    log2 = sizes.log2_of_sum(log2, start + trail.log2_of_total())
-    start += trail.log2_of_latest()
-  }
-
-  bound = sizes.near(log2)
+  bound = sizes.near(first.log2 + total_log2)
   if not bound.surely_fits(:bits(max_bits)) { fail :too_large(max_bits) }
 
   shared_factor = try terms[0].magnitude.times_primes(inverse_spans(first_powers))
@@ -122,6 +123,53 @@ pub fn add_long(terms: [Term], max_bits: Int) -> (Product, Integer)? fails Probl
   }
 
   (shared_factor, rest)
+}
+
+// Returns the base-2 logarithms of the terms' total and of the last term, if the first were 1.
+fn log2s_beside_first(trails: [Trail]) -> (F64, F64) {
+  var total = -F64.infinity(), latest = 0.0
+  for trail in trails {
+    total = sizes.log2_of_sum(total, latest + trail.log2_of_total())
+    latest += trail.log2_of_latest()
+  }
+
+  (total, latest)
+}
+
+// A table and its counts take about 10 bytes for each number. It has every number if there are up
+// to this many for each term, and some to spare, since that's quicker than choosing among them.
+const most_unchosen_per_term = 8
+const spare_numbers = 1 << 19
+
+// Each core that chooses numbers has a set of its own.
+const most_sets = 4
+
+fn numbers_to_factor(parts: [[Term]], term_count: Int, largest: Int) -> OddSet {
+  if largest <= most_unchosen_per_term * term_count + spare_numbers {
+    return OddSet.new(largest, largest)
+  }
+
+  parallel.fold(
+    parts.size,
+    most_sets,
+    OddSet.new(2 * term_count, largest),
+    (numbers, part) => choose(edit numbers, parts[part]),
+    (numbers, later) => numbers.add_all(later),
+  )
+}
+
+fn choose(edit numbers: OddSet, terms: [Term]) {
+  var factors = List<Factor>()
+  for at in 1..terms.size {
+    find_again(terms, at, edit factors)
+    for factor in factors { numbers.add_divisors(factor.number) }
+  }
+}
+
+inline fn find_again(terms: [Term], at: Int, edit factors: List<Factor>) {
+  if not steps.find(terms[at - 1].magnitude, terms[at].magnitude, edit factors) {
+    panic("these steps have been found before")
+  }
 }
 
 fn inverse_spans(all: [PrimePower]) -> List<Span> {
@@ -179,10 +227,7 @@ fn count(terms: [Term], table: FactorTable) -> Tally {
   for at in 1..terms.size {
     invariant terms.size == 0 or is_tally_of(counts, table, terms[..at])
 
-    if not steps.find(terms[at - 1].magnitude, terms[at].magnitude, edit factors) {
-      panic("these steps have been found before")
-    }
-
+    find_again(terms, at, edit factors)
     counts.record(factors, table)
   }
 

@@ -1,6 +1,8 @@
-// Follows each prime's exponent through the steps of a series, with a table that factors every
-// number up to the largest in them.
+// Follows each prime's exponent through the steps of a series, with a table that factors the
+// numbers in them.
 
+import parallel
+import ./odd_sets { OddSet, Ranking }
 import ./powers { PrimePower }
 import ./sieve
 import ./steps { Factor }
@@ -10,8 +12,9 @@ import ./words
 // An odd prime, and its inverse modulo 2^32, by which its multiples are divided.
 type Divisor { prime: u32, inverse: u32 }
 
-// Item i of `places` is the place in `divisors` of a prime that divides 2i + 1. Place 0 is for 2.
-pub type FactorTable { places: List<u32>, divisors: List<Divisor> }
+// Item i of `places` is the place in `divisors` of a prime that divides the ith of `numbers`,
+// counting from 0. Place 0 is for 2.
+pub type FactorTable { numbers: Ranking, places: List<u32>, divisors: List<Divisor> }
   claim @divisors.size > 0 and @divisors[0].prime == 2
   claim every j, divisor in @divisors {
     is_prime(divisor.prime) and every i in 0..j { @divisors[i].prime < divisor.prime }
@@ -19,31 +22,76 @@ pub type FactorTable { places: List<u32>, divisors: List<Divisor> }
 
 pub const max_number = Int(u32.max_value())
 
-pub fn FactorTable.new(largest: Int) -> FactorTable {
-  require 1 <= largest <= max_number
+// The table is filled this many numbers at a time.
+const chunk_size = 1 << 16
 
-  primes = sieve.primes_up_to(max(2, largest))
-  prove is_prime(2)
-  prove primes.has(2) and primes[0] == 2
-  var places = List<u32>.filled(largest / 2 + 1, 0)
-  places.parallel_chunks(1 << 15, (start, edit chunk) => {
-    (after, last) = (2 * start, 2 * (start + chunk.size) - 1)
-    for place in max(1, primes.partition_point(prime => prime <= after))..primes.size {
-      if primes[place] > last { break }
-      chunk[primes[place] / 2 - start] = u32(place)
-    }
+pub fn FactorTable.new(take wanted: OddSet) -> FactorTable {
+  require wanted.largest <= max_number
 
-    for place in 1..primes.size {
-      prime = primes[place]
-      if prime > last / prime { break }
-      multiple = max(prime, (after / prime + 1) | 1) * prime
-      for at in multiple / 2 - start..chunk.size by prime { chunk[at] = u32(place) }
+  primes = primes_of(wanted)
+  end = wanted.largest + 1
+  numbers = Ranking.new(wanted)
+  bounds = List.filled_by(end.ceil_div(chunk_size) + 1, at => {
+    numbers.count_below(min(end, at * chunk_size))
+  })
+
+  var places = List<u32>.filled(numbers.count_below(end), 0)
+  parallel.parts(edit places, bounds, (at, edit part) => {
+    after = at * chunk_size
+    odd_count = min(chunk_size, end - after) / 2
+    if part.size == odd_count {
+      fill_places(edit part, after, primes)
+    } else if not part.is_empty() {
+      var all = List<u32>.filled(odd_count, 0), kept = 0
+      fill_places(edit all, after, primes)
+      numbers.members.each_between(after, after + chunk_size, odd => {
+        part[kept] = all[(odd - after) / 2]
+        kept += 1
+      })
     }
   })
 
   divisors =
     primes.map(prime => Divisor { prime: u32(prime), inverse: u32.wrap(words.inverse(u64(prime))) })
-  FactorTable { places, divisors }
+  FactorTable { numbers, places, divisors }
+}
+
+// Returns 2 and the set's primes, in rising order.
+fn primes_of(wanted: OddSet) -> List<Int> {
+  claim result.size > 0 and result[0] == 2 and sieve.are_rising(result)
+  claim every prime in result { is_prime(prime) }
+
+  (dense, largest) = (wanted.dense, wanted.largest)
+  var primes = sieve.primes_up_to(dense)
+  prove is_prime(2)
+  prove primes.has(2) and primes[0] == 2
+  if dense == largest { return primes }
+
+  (sieving_primes, size) = (sieve.primes_up_to(largest.isqrt()), sieve.segment_size(largest))
+  segments = parallel.filled_by((largest - dense).ceil_div(size), at => {
+    after = dense + at * size
+    found = sieve.primes_between(after, min(after + size, largest), sieving_primes)
+    found.filter(prime => wanted.has(prime))
+  })
+
+  for segment in segments { primes.extend(segment) }
+  primes
+}
+
+// Finds one of the primes for each odd number above `after`, if they have all of that number's.
+fn fill_places(edit places: [u32], after: Int, primes: [Int]) {
+  last = after + 2 * places.size - 1
+  for place in max(1, primes.partition_point(prime => prime <= after))..primes.size {
+    if primes[place] > last { break }
+    places[(primes[place] - after) / 2] = u32(place)
+  }
+
+  for place in 1..primes.size {
+    prime = primes[place]
+    if prime > last / prime { break }
+    multiple = max(prime, (after / prime + 1) | 1) * prime
+    for at in (multiple - after) / 2..places.size by prime { places[at] = u32(place) }
+  }
 }
 
 // A prime's exponent in the latest term, and its lowest in any, where it's 0 in the first.
@@ -130,7 +178,7 @@ inline fn Tally.add(edit self, factor: Factor, table: FactorTable) {
       }
     }
 
-    place = table.places[rest / 2]
+    place = table.places[table.numbers.count_below(rest)]
     divisor = table.divisors[place]
     quotient = rest *% divisor.inverse
     if u64(quotient) * divisor.prime != rest { panic("the table has a prime of each number") }

@@ -133,3 +133,7 @@ test "a series in the most parts, whose least term is in the middle" {
   parts = [Part { start: 0, stride: 1, power: 1 }, Part { start: n, stride: -1, power: 1 }]
   _ = checked_rest(parts, List.filled_by(n + 1, k => 1 - 2 * (k / 3 % 2)), no_limit)
 }
+
+test "a series whose table has only the numbers that its steps need" {
+  for seed in 0..8 { check_series(u64(seed), 3000 + 200 * seed, 600_000) }
+}
