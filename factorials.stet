@@ -14,6 +14,7 @@ import ./src/moduli { Factored }
 import ./src/multiply
 import ./src/layers
 import ./src/limits { Limit }
+import ./src/ordering
 import ./src/packed { Packed }
 import ./src/powers
 import ./src/problem
@@ -624,7 +625,8 @@ pub spec fn fits_in_digits(n: Nat, max_digits: Int) -> Bool {
 pub type Sum { pub readonly shared_factor: Formula, pub readonly rest: Integer }
 
 // Adds formulas, which needn't be whole, without multiplying out the factor that they share. It's
-// fastest when each term is close to the one before, as in a series.
+// fastest when each term is close to the one before, as in a series. A few series that take turns,
+// or are out of order, are sorted out first.
 //
 // `max_bits` limits the numbers that are added. Nobody can tell beforehand how far they'll cancel,
 // so it fails with `too_large`, before any long multiplication, if `rest` would have more bits than
@@ -671,9 +673,17 @@ pub fn sum(terms: [Formula], max_bits: Natural) -> Sum fails Problem {
   if max_bits == 0 { fail :too_large(max_bits) }
   (magnitude, rest) = stepping.add_short(nonzero, max_bits)
     else stepping.add_long(nonzero, max_bits)
-    else series.add(nonzero, max_bits)
+    else add_far_apart(nonzero, max_bits)
   confirm_size(rest.magnitude, :bits(max_bits))
   Sum { shared_factor: Formula { sign: 1, magnitude }, rest }
+}
+
+// Adds terms that aren't a few small factors apart, at least in the order that they're listed in.
+fn add_far_apart(terms: [Term], max_bits: Int) -> (Product, Integer) fails Problem {
+  require not terms.is_empty()
+
+  better = ordering.improved(terms, max_bits) else return series.add(terms, max_bits)
+  stepping.add_long(better, max_bits) else series.add(better, max_bits)
 }
 
 // Returns the residue of the terms' total, as `Formula.residue` does. Only the total's own

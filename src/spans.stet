@@ -130,6 +130,9 @@ pub inline fn Product.is_plainly_whole(self) -> Bool {
   @suspects.is_empty()
 }
 
+// If this is false of two products, their quotient's powers fit in an Int.
+pub inline fn Product.is_near_overflow(self) -> Bool { @weight > max_weight / 2 }
+
 // Returns the spans that aren't in a bundle.
 pub inline fn Product.loose(self) -> [Span] {
   claim result == loose_of(@storage)

@@ -52,6 +52,12 @@ test "so it is in a series whose terms are written alike" (series: Series) {
   check_sharing(samples.of_series(series))
 }
 
+test "so it is when two series take turns" (first: Series, second: Series) {
+  var mixed = samples.of_series(first)
+  for at, sample in take samples.of_series(second) { mixed.insert(min(2 * at, mixed.size), sample) }
+  check_sharing(mixed)
+}
+
 test "a Racah sum" {
   terms = List.filled_by(9, k => {
     below: List<Natural> = [k + 130, k + 3, k, k + 8, 8 - k, 141 - k, 20 - k]
