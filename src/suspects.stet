@@ -8,7 +8,7 @@ import ./spans { Span }
 
 // The suspects are the primes that divide any of these words. Each is a product of divisors, so
 // most formulas need only the first. If that's 0, every prime is a suspect.
-pub type Suspects { word: Int where it >= 0, earlier: Frozen<List<Word>>? = none }
+pub type Suspects { word: Int where it >= 0, earlier: Box<List<Word>>? = none }
 
 type Word = Int where it >= 2
 
@@ -68,7 +68,7 @@ fn Suspects.start_word(edit self, n: Int) {
 
   words = @words()
   self = if words.size < most_words {
-    Suspects { word: n, earlier: Frozen.of(words) }
+    Suspects { word: n, earlier: Box.of(words) }
   } else {
     Suspects.all()
   }

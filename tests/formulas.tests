@@ -1,4 +1,4 @@
-import ../factorials { Problem, binomial, factorial, integer, product, ratio }
+import ../factorials { Formula, Problem, binomial, factorial, integer, product, ratio }
 import ./plain
 import ./samples { Recipe }
 
@@ -76,4 +76,16 @@ test "a formula is unchanged by what's made from it" {
   six = factorial(3)
   expect six.times(six).over(six.pow(3)).exponent_of(3) == -1
   expect six.exponent_of(3) == 1
+}
+
+const long_product: Formula = product(List.filled_by(1000, k => integer(2 * k + 1))) catch _ {
+  panic("its powers are small")
+}
+
+const tiny: Formula = integer(1_000_000_007).times(integer(998_244_353)).pow(-1) catch _ {
+  panic("it isn't zero")
+}
+
+test "a formula can be a constant" {
+  expect long_product.exponent_of(1999) == 1 and not tiny.is_whole()
 }
