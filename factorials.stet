@@ -73,7 +73,11 @@ pub spec fn Formula.has_no_negative_exponent(self) -> Bool {
 
 // Its numbers are below 4,096, and there are few enough of them for tables.
 pub spec fn Formula.is_small(self) -> Bool {
-  small.is_small(bundles.loosened(@magnitude.bundles(), @magnitude.loose()), small.number_limit - 1)
+  (all, loose) = (@magnitude.bundles(), @magnitude.loose())
+  small.is_small(
+    if all.size == 0 { loose } else { bundles.loosened(all, loose)[..] },
+    small.number_limit - 1,
+  )
 }
 
 fn zero() -> Formula { Formula { sign: 0, magnitude: Product.one() } }
@@ -681,8 +685,15 @@ pub fn sum(terms: [Formula], max_bits: Natural) -> Sum fails Problem {
 // Adds terms that aren't a few small factors apart, at least in the order that they're listed in.
 fn add_far_apart(terms: [Term], max_bits: Int) -> (Product, Integer) fails Problem {
   require not terms.is_empty()
+  claim if succeeds and (series.add never called or expansion.is_factoring_right(max_bits)) {
+    steps.is_all_that_is_shared(result.0, terms)
+  }
 
   better = ordering.improved(terms, max_bits) else return series.add(terms, max_bits)
+  prove every prime: Int {
+    steps.least_exponent(better, prime) == steps.least_exponent(terms, prime)
+  }
+
   stepping.add_long(better, max_bits) else series.add(better, max_bits)
 }
 

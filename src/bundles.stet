@@ -28,6 +28,8 @@ pub inline fn is_due(all: [Bundle], loose_count: Int) -> Bool {
 }
 
 pub fn Bundle.new(take loose: List<Span>) -> Bundle {
+  claim result.power == 1 and result.spans.value == old loose
+
   var fingerprint: u64 = 0
   for span in loose {
     word = u64(span.last) ^ u64(span.after).rotate_left(21) ^ u64.wrap(span.power).rotate_left(42)
@@ -39,12 +41,38 @@ pub fn Bundle.new(take loose: List<Span>) -> Bundle {
 }
 
 pub fn raised(all: [Bundle], power: Int) -> List<Bundle> {
-  all.map(bundle => Bundle { ..bundle, power: bundle.power * power })
+  claim every n: Int { power_in(result, n) == power * power_in(all, n) }
+  claim every prime: Int {
+    exponent_in(result, prime) == power * exponent_in(all, prime)
+  }
+
+  claim every weight: u64 {
+    if are_within(all, [], weight) { are_within(result, [], weight * power.abs()) }
+  }
+
+  found = all.map(bundle => Bundle { ..bundle, power: bundle.power * power })
+  proof bundles_are_raised(all, found, power)
+  found
 }
 
 // Multiplies some bundles by others, or divides if `sign` is -1. The side with more spans goes
 // first, where it's least often merged.
 pub fn join(edit all: List<Bundle>, others: [Bundle], sign: Int) {
+  require sign == 1 or sign == -1
+  claim every n: Int {
+    power_in(all, n) == power_in(old all, n) + sign * power_in(others, n)
+  }
+
+  claim every prime: Int {
+    exponent_in(all, prime) == exponent_in(old all, prime) + sign * exponent_in(others, prime)
+  }
+
+  claim every weight: u64 {
+    if are_within(old all, [], weight) and are_within(others, [], weight) {
+      are_within(all, [], weight)
+    }
+  }
+
   at = if span_count(others) > span_count(all) { 0 } else { all.size }
   all.replace_range(at, at, raised(others, sign))
 }
@@ -53,6 +81,8 @@ fn span_count(all: [Bundle]) -> Int { all.sum(bundle => bundle.spans.size) }
 
 // Loosens the last bundles, for as long as each is no larger than all that comes after it.
 pub fn carry(edit all: List<Bundle>, edit loose: List<Span>) {
+  claim are_regrouped(old all, old loose, all, loose)
+
   var kept = all.size, count = loose.size
   while kept > 0 and (all[kept - 1].spans.size <= count or kept > most_bundles) {
     kept -= 1
@@ -73,14 +103,23 @@ pub fn carry(edit all: List<Bundle>, edit loose: List<Span>) {
 
 // Returns the spans of the bundles, and then the loose ones.
 pub fn loosened(all: [Bundle], loose: [Span]) -> List<Span> {
+  claim are_regrouped(all, loose, [], result)
+
   var found = List<Span>()
   found.reserve_exact(span_count(all) + loose.size)
-  for bundle in all { bundle.add_to(edit found) }
+  for at, bundle in all {
+    invariant are_regrouped(all[..at], [], [], found)
+
+    bundle.add_to(edit found)
+  }
+
   found.extend(loose)
   found
 }
 
 fn Bundle.add_to(self, edit found: List<Span>) {
+  claim are_regrouped([self], old found, [], found)
+
   start = found.size
   found.extend(@spans.value)
   if @power != 1 { spans.scale(edit found[start..], @power) }
@@ -88,8 +127,18 @@ fn Bundle.add_to(self, edit found: List<Span>) {
 
 // Returns each side's bundles, without those that the two have in common.
 pub fn unshared(first: [Bundle], second: [Bundle]) -> (List<Bundle>, List<Bundle>) {
+  claim every prime: Int {
+    exponent_in(result.0, prime) - exponent_in(result.1, prime)
+      == exponent_in(first, prime) - exponent_in(second, prime)
+  }
+
   var only_first = List<Bundle>(), only_second = copy second
-  for bundle in first {
+  for done, bundle in first {
+    invariant every prime: Int {
+      exponent_in(only_first, prime) - exponent_in(only_second, prime)
+        == exponent_in(first[..done], prime) - exponent_in(second, prime)
+    }
+
     if only_second.find(bundle) is some(at) {
       _ = only_second.remove(at)
     } else {
@@ -135,4 +184,43 @@ pub spec fn power_in(all: [Bundle], n: Int) -> Int {
 
 pub spec fn exponent_in(all: [Bundle], prime: Int) -> Int {
   all.sum(bundle => bundle.power * spans.exponent_in(bundle.spans.value, prime))
+}
+
+// No span's power, times that of its bundle, is further than this from 0.
+pub spec fn are_within(all: [Bundle], loose: [Span], weight: Int) -> Bool {
+  (every span in loose { span.power.abs() <= weight }) and every bundle in all {
+    every span in bundle.spans.value { (bundle.power * span.power).abs() <= weight }
+  }
+}
+
+// The later bundles and loose spans have the same product as the earlier ones, and no larger power.
+pub spec fn are_regrouped(
+  all: [Bundle],
+  loose: [Span],
+  later: [Bundle],
+  later_loose: [Span],
+) -> Bool {
+  (every n: Int {
+    power_in(later, n) + spans.power_in(later_loose, n)
+      == power_in(all, n) + spans.power_in(loose, n)
+  })
+    and (every prime: Int {
+      exponent_in(later, prime) + spans.exponent_in(later_loose, prime)
+        == exponent_in(all, prime) + spans.exponent_in(loose, prime)
+    })
+    and every weight: u64 {
+      if are_within(all, loose, weight) { are_within(later, later_loose, weight) }
+    }
+}
+
+proof fn bundles_are_raised(all: [Bundle], later: [Bundle], power: Int) {
+  require later.size == all.size
+  require every i, bundle in all {
+    later[i].spans.value == bundle.spans.value and later[i].power == bundle.power * power
+  }
+
+  claim every n: Int { power_in(later, n) == power * power_in(all, n) }
+  claim every prime: Int { exponent_in(later, prime) == power * exponent_in(all, prime) }
+
+  if all.size > 0 { bundles_are_raised(all[1..], later[1..], power) }
 }

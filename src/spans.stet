@@ -32,7 +32,7 @@ pub type Product {
   pub readonly suspects: Suspects,
 }
   // The weight is true, and canceling the spans can't overflow.
-  claim every span in loose_of(@storage) { span.power.abs() <= @weight }
+  claim is_within(@storage, @weight)
   claim every n: Int { n < 2 or power_of(@storage, n).abs() <= @weight }
   claim every n: Int { n < 2 or fits_in_int(power_of(@storage, n)) }
 
@@ -263,7 +263,7 @@ pub fn Product.absorb(edit self, other: Product, sign: Int) fails Problem {
     }
   }
 
-  if other.weight == 0 { return }
+  if other.loose().is_empty() and other.bundles().is_empty() { return }
 
   if i128(@weight) + other.weight > max_weight {
     canceled = runs.of_factorials(@factorials() + other.factorials(sign))
@@ -284,6 +284,10 @@ pub fn Product.absorb(edit self, other: Product, sign: Int) fails Problem {
 
 // Returns some suspects, and those of this product raised to a power.
 inline fn Product.suspects_with(self, take found: Suspects, power: Int) -> Suspects {
+  claim every prime: Int {
+    if (old found).has(prime) or power * @exponent(prime) < 0 { result.has(prime) }
+  }
+
   if power > 0 {
     found.add_all(@suspects)
   } else if @bundles().is_empty() {
@@ -297,12 +301,30 @@ inline fn Product.suspects_with(self, take found: Suspects, power: Int) -> Suspe
 
 // Like `of_runs`, for a product whose suspects are known.
 fn Product.of_canceled(canceled: [Run], take known: Suspects) -> Product {
+  proved require runs.are_apart(canceled)
+  proved require every prime: Int { exponent_in_runs(canceled, prime) >= 0 or known.has(prime) }
+  claim every n: Int { result.power(n) == power_in_runs(canceled, n) }
+  claim every prime: Int { result.exponent(prime) == exponent_in_runs(canceled, prime) }
+
   var product = Product.of_runs(canceled)
   if not product.is_plainly_whole() { product.suspects = known }
   product
 }
 
 inline fn Storage.append(edit self, other: Product, sign: Int) {
+  require sign == 1 or sign == -1
+  claim every n: Int {
+    power_of(self, n) == power_of(old self, n) + sign * other.power(n)
+  }
+
+  claim every prime: Int {
+    exponent_of(self, prime) == exponent_of(old self, prime) + sign * other.exponent(prime)
+  }
+
+  claim every weight: u64 {
+    if is_within(old self, weight) and is_within(other.storage, weight) { is_within(self, weight) }
+  }
+
   match self {
     :one(own) => self = with_room(own, other.loose().size)
     :two(own) => self = with_room(own, other.loose().size)
@@ -310,9 +332,20 @@ inline fn Storage.append(edit self, other: Product, sign: Int) {
   }
 
   if edit self is :many(all, spans) {
-    for span in other.loose() { spans.push(Span { ..span, power: sign * span.power }) }
+    push_signed(edit spans, other.loose(), sign)
     if not other.bundles().is_empty() { bundles.join(edit all, other.bundles(), sign) }
     if not all.is_empty() { bundles.carry(edit all, edit spans) }
+  }
+}
+
+inline fn push_signed(edit spans: List<Span>, others: [Span], sign: Int) {
+  require sign == 1 or sign == -1
+  claim is_joined(spans, old spans, others, sign)
+
+  for at, span in others {
+    invariant is_joined(spans, old spans, others[..at], sign)
+
+    spans.push(Span { ..span, power: sign * span.power })
   }
 }
 
@@ -400,6 +433,8 @@ pub inline fn Product.raise(edit self, power: Int) fails Problem {
       product_is_within(power, loose_of(old @storage)[i].power, old @weight)
     }
 
+    prove bundles.are_within(bundles_of(old @storage), [], old @weight)
+    prove bundles.are_within(bundles_of(@storage), [], old @weight * power.abs())
     @weight = weight
     @suspects = raised_suspects
   } else {
@@ -440,6 +475,10 @@ spec fn exponent_of(storage: Storage, prime: Int) -> Int {
   bundles.exponent_in(bundles_of(storage), prime) + exponent_in(loose_of(storage), prime)
 }
 
+spec fn is_within(storage: Storage, weight: Int) -> Bool {
+  bundles.are_within(bundles_of(storage), loose_of(storage), weight)
+}
+
 spec fn bundles_of(storage: Storage) -> [Bundle] {
   if storage is :many(all, _) { all[..] } else { [] }
 }
@@ -462,6 +501,21 @@ pub spec fn Span.exponent(self, prime: Int) -> Int {
 
 pub spec fn exponent_in(spans: [Span], prime: Int) -> Int {
   spans.sum(span => span.exponent(prime))
+}
+
+// The spans are `own` times `others`, or divided by them if `sign` is -1, and have no larger power.
+spec fn is_joined(spans: [Span], own: [Span], others: [Span], sign: Int) -> Bool {
+  (every n: Int {
+    power_in(spans, n) == power_in(own, n) + sign * power_in(others, n)
+  })
+    and (every prime: Int {
+      exponent_in(spans, prime) == exponent_in(own, prime) + sign * exponent_in(others, prime)
+    })
+    and every weight: u64 {
+      if bundles.are_within([], own, weight) and bundles.are_within([], others, weight) {
+        bundles.are_within([], spans, weight)
+      }
+    }
 }
 
 // No prime has a negative exponent.

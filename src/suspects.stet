@@ -5,6 +5,7 @@
 
 import ./runs { Run }
 import ./spans { Span }
+import ./valuation { factors_up_to }
 
 // The suspects are the primes that divide any of these words. Each is a product of divisors, so
 // most formulas need only the first. If that's 0, every prime is a suspect.
@@ -29,7 +30,19 @@ pub inline fn Suspects.is_empty(self) -> Bool { @word == 1 and @earlier is none 
 
 // Adds the primes whose exponents may fall on dividing by some spans.
 pub inline fn Suspects.add_divisor(edit self, divisor: [Span]) {
-  for span in divisor {
+  claim every prime: Int {
+    if (old self).has(prime) or spans.exponent_in(divisor, prime) > 0 { @has(prime) }
+  }
+
+  for at, span in divisor {
+    invariant every prime: Int {
+      if (old self).has(prime) or spans.exponent_in(divisor[..at], prime) > 0 { @has(prime) }
+    }
+
+    prove every prime: Int {
+      factors_up_to(span.after, prime) <= factors_up_to(span.last, prime)
+    }
+
     if @word == 0 { return }
     if span.power <= 0 { continue }
     if span.last - span.after > longest_span and span.last > largest_factorial {
@@ -37,16 +50,45 @@ pub inline fn Suspects.add_divisor(edit self, divisor: [Span]) {
       return
     }
 
-    for before in span.after..span.last { @add(before + 1) }
+    @add_range(span.after, span.last)
+  }
+}
+
+inline fn Suspects.add_range(edit self, after: Int, last: Int) {
+  require 0 <= after <= last
+  claim every prime: Int {
+    if (old self).has(prime) or factors_up_to(last, prime) > factors_up_to(after, prime) {
+      @has(prime)
+    }
+  }
+
+  for before in after..last {
+    invariant every prime: Int {
+      if (old self).has(prime) or factors_up_to(before, prime) > factors_up_to(after, prime) {
+        @has(prime)
+      }
+    }
+
+    @add(before + 1)
   }
 }
 
 pub inline fn Suspects.add_all(edit self, other: Suspects) {
+  claim every prime: Int {
+    if (old self).has(prime) or other.has(prime) { @has(prime) }
+  }
+
   if other.earlier is some(words) {
     if @earlier is none {
       @earlier = words
     } else {
-      for word in words { @add(word) }
+      for at, word in words {
+        invariant every prime: Int {
+          if (old self).has(prime) or divides_any(prime, words.value[..at]) { @has(prime) }
+        }
+
+        @add(word)
+      }
     }
   }
 
@@ -55,8 +97,17 @@ pub inline fn Suspects.add_all(edit self, other: Suspects) {
 
 inline fn Suspects.add(edit self, n: Int) {
   require n >= 0
+  claim every prime: Int {
+    if (old self).has(prime) or divides(prime, n) { @has(prime) }
+  }
 
   if min(@word, n) < least_hard_factor and @word.checked_mul(n) is some(fuller) {
+    prove every prime: Int {
+      if divides(prime, @word) or divides(prime, n) { divides(prime, fuller) }
+    } by {
+      product_has_divisors(@word, n, prime)
+    }
+
     @word = fuller
   } else {
     @start_word(n)
@@ -65,6 +116,9 @@ inline fn Suspects.add(edit self, n: Int) {
 
 fn Suspects.start_word(edit self, n: Int) {
   require n >= 0, @word >= 2
+  claim every prime: Int {
+    if (old self).has(prime) or divides(prime, n) { @has(prime) }
+  }
 
   words = @words()
   self = if words.size < most_words {
@@ -75,6 +129,10 @@ fn Suspects.start_word(edit self, n: Int) {
 }
 
 fn Suspects.words(self) -> List<Word> {
+  claim every prime: Int {
+    if @word != 0 and @has(prime) { divides_any(prime, result) }
+  }
+
   var words: List<Word> = if @earlier is some(earlier) { earlier.value } else { [] }
   if @word >= 2 { words.push_unique(@word) }
   words
@@ -82,14 +140,42 @@ fn Suspects.words(self) -> List<Word> {
 
 // Returns runs that have just the suspects in their denominator, unless every prime is one.
 pub fn Suspects.runs(self) -> List<Run>? {
+  claim if result is some(found) {
+    every prime: Int {
+      if @has(prime) { runs.exponent_in_runs(found, prime) < 0 }
+    }
+  }
+
   if @word == 0 { return none }
-  @words().sorted().map(word => Run { after: word - 1, last: word, power: -1 })
+  words = @words().sorted()
+  var found = List<Run>()
+  for at, word in words {
+    invariant every prime: Int {
+      runs.exponent_in_runs(found, prime) <= if divides_any(prime, words[..at]) { -1 } else { 0 }
+    }
+
+    found.push(Run { after: word - 1, last: word, power: -1 })
+  }
+
+  found
 }
 
-// The claims above are written in terms of this definition, which is never compiled.
+// The claims above are written in terms of these definitions, which are never compiled.
 
 pub spec fn Suspects.has(self, prime: Int) -> Bool {
-  prime >= 2
-    and (@word % prime == 0
-      or @earlier is some(words) and any word in words.value { word % prime == 0 })
+  divides(prime, @word) or @earlier is some(words) and divides_any(prime, words.value)
+}
+
+spec fn divides(prime: Int, n: Int) -> Bool { n == 0 or prime >= 2 and n % prime == 0 }
+
+spec fn divides_any(prime: Int, words: [Word]) -> Bool {
+  any word in words { divides(prime, word) }
+}
+
+proof fn product_has_divisors(a: Int, b: Int, prime: Int) {
+  require a >= 0, b >= 0
+  claim if divides(prime, a) or divides(prime, b) { divides(prime, a * b) }
+
+  if prime >= 2 and a % prime == 0 { valuation.multiple_is_divided(a / prime * b, prime, a * b) }
+  if prime >= 2 and b % prime == 0 { valuation.multiple_is_divided(b / prime * a, prime, a * b) }
 }

@@ -70,12 +70,26 @@ fn primes_of(wanted: OddSet) -> List<Int> {
   (sieving_primes, size) = (sieve.primes_up_to(largest.isqrt()), sieve.segment_size(largest))
   segments = parallel.filled_by((largest - dense).ceil_div(size), at => {
     after = dense + at * size
-    found = sieve.primes_between(after, min(after + size, largest), sieving_primes)
-    found.filter(prime => wanted.has(prime))
+    primes_between(wanted, after, min(after + size, largest), sieving_primes)
   })
 
-  for segment in segments { primes.extend(segment) }
+  for at, segment in segments {
+    invariant primes.size > 0 and primes[0] == 2 and sieve.are_rising(primes)
+    invariant every prime in primes { is_prime(prime) and prime <= dense + at * size }
+
+    primes.extend(segment)
+  }
+
   primes
+}
+
+fn primes_between(wanted: OddSet, after: Int, last: Int, sieving_primes: [Int]) -> List<Int> {
+  require 0 <= after <= last
+  proved require sieve.has_sieving_primes(sieving_primes, last)
+  claim sieve.are_rising(result)
+  claim every prime in result { is_prime(prime) and after < prime <= last }
+
+  sieve.primes_between(after, last, sieving_primes).filter(prime => wanted.has(prime))
 }
 
 // Finds one of the primes for each odd number above `after`, if they have all of that number's.
