@@ -33,19 +33,26 @@ pub fn improved(terms: [Term], max_bits: Int) -> List<Term>? fails Problem {
 
   check_some_steps(terms, max_bits)
 
-  // Most lists can't be improved, and trying their worst stretch shows that for little work.
   listed = List.filled_by(terms.size, at => at)
   stretches = listed.chunks(max(least_stretch, terms.size / most_stretches)).list()
   lengths = parallel.map(stretches, stretch => length_of(stretch, terms))
   if lengths.sum() <= near * F64(terms.size) { return none }
-  worst = try lengths.find_max_by(length => length)
-  _ = try shortened(stretches[worst], lengths[worst], terms)
+  if stretches.size > 1 and not is_promising(stretches, lengths, terms) { return none }
   arranged(terms, try shortened(listed, lengths.sum(), terms))
 }
 
 const least_terms = 8
 const least_stretch = 128
 const most_stretches = 32
+
+// Most lists can't be improved, and two samples show that for little work. The worst stretch shows
+// series that take turns, and terms from all over show a row that's gone through several times.
+fn is_promising(stretches: [[Int]], lengths: [F64], terms: [Term]) -> Bool {
+  worst = lengths.find_max_by(length => length) else return false
+  if shortened(stretches[worst], lengths[worst], terms) is not none { return true }
+  spread = List.filled_by(terms.size / stretches.size, at => at * stretches.size)
+  shortened(spread, length_of(spread, terms), terms) is not none
+}
 
 // A sum that would be refused at once shouldn't wait for its order.
 fn check_some_steps(terms: [Term], max_bits: Int) fails Problem {

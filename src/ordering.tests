@@ -36,6 +36,12 @@ test "rows that take turns, or are shuffled, end up nearly as close as in order"
   expect found.size == terms.size and listed_length(found) <= F64(2 * count * (600 + 2000))
 }
 
+test "so does a row that's gone through several times" {
+  products = List.filled_by(10_001, at => Product.binomial(50_000, 19 * at % 10_001))
+  found = improved(terms_of(products), Int.max_value()).map(better => listed_length(better))
+  expect found is some(length) and length <= 2.0 * 20_000.0
+}
+
 test "a list keeps its order if that's good, or if another could overflow" {
   var products = List.filled_by(300, at => Product.binomial(100_000, 100 * at))
   expect improved(terms_of(products), Int.max_value()) is none
