@@ -153,3 +153,16 @@ test "long terms have the same sum, shared factor and residues in any order" (se
   rng.shuffle(edit terms)
   check_total(terms)
 }
+
+test "so they do if they share a factorial, which a residue may look up" {
+  var rng = random.new(each(0..8))
+  value = plain.factorial(100)
+  exponents = primes.map(prime => value.exponent_of(prime))
+  var terms: List<Kept> = [Kept { formula: factorials.factorial(100), sign: 1, exponents }]
+  for at in 0..900 {
+    factor = drawn_integer(edit rng)
+    terms.push(combined(edit rng, terms[at], factor))
+  }
+
+  check_total(terms.last_items(each(1, 100)))
+}
