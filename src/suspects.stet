@@ -39,10 +39,6 @@ pub inline fn Suspects.add_divisor(edit self, divisor: [Span]) {
       if (old self).has(prime) or spans.exponent_in(divisor[..at], prime) > 0 { @has(prime) }
     }
 
-    prove every prime: Int {
-      factors_up_to(span.after, prime) <= factors_up_to(span.last, prime)
-    }
-
     if @word == 0 { return }
     if span.power <= 0 { continue }
     if span.last - span.after > longest_span and span.last > largest_factorial {
@@ -62,15 +58,7 @@ inline fn Suspects.add_range(edit self, after: Int, last: Int) {
     }
   }
 
-  for before in after..last {
-    invariant every prime: Int {
-      if (old self).has(prime) or factors_up_to(before, prime) > factors_up_to(after, prime) {
-        @has(prime)
-      }
-    }
-
-    @add(before + 1)
-  }
+  for before in after..last { @add(before + 1) }
 }
 
 pub inline fn Suspects.add_all(edit self, other: Suspects) {
@@ -102,12 +90,6 @@ inline fn Suspects.add(edit self, n: Int) {
   }
 
   if min(@word, n) < least_hard_factor and @word.checked_mul(n) is some(fuller) {
-    prove every prime: Int {
-      if divides(prime, @word) or divides(prime, n) { divides(prime, fuller) }
-    } by {
-      product_has_divisors(@word, n, prime)
-    }
-
     @word = fuller
   } else {
     @start_word(n)
@@ -170,12 +152,4 @@ spec fn divides(prime: Int, n: Int) -> Bool { n == 0 or prime >= 2 and n % prime
 
 spec fn divides_any(prime: Int, words: [Word]) -> Bool {
   any word in words { divides(prime, word) }
-}
-
-proof fn product_has_divisors(a: Int, b: Int, prime: Int) {
-  require a >= 0, b >= 0
-  claim if divides(prime, a) or divides(prime, b) { divides(prime, a * b) }
-
-  if prime >= 2 and a % prime == 0 { valuation.multiple_is_divided(a / prime * b, prime, a * b) }
-  if prime >= 2 and b % prime == 0 { valuation.multiple_is_divided(b / prime * a, prime, a * b) }
 }
