@@ -1,7 +1,7 @@
 # Notes
 
 ## Open questions about the spec
-None.
+- Should order decide whether a sum fails with `power_overflow`? With m as the largest Int and x as 6^m / (2^m 3^m), 2 + x is 3, but x + 2 fails. Rule 10 is read as being about the answers that are given, so that failure stays.
 
 ## Rules that must always hold
 1. The value that I get is exactly what direct multiplication and division would give, and so is a sum.
@@ -13,6 +13,8 @@ None.
 7. A residue is that of the exact value in lowest terms, whether I ask it of a formula, a finished sum or its terms.
 8. I'm told that there's no residue exactly when that value's denominator shares a prime with my modulus.
 9. A value that I get under a limit in digits is the same value that I get under a limit in bits.
+10. The same terms give the same sum, shared factor and residue, however I made them and in whatever order I list them.
+11. A formula that I've kept never changes when I make another from it.
 
 ## Other rules
 - A size limit is on the value without its sign, and on each side of a fraction separately. An expansion's is in bits or in decimal digits, and any other is in bits.
