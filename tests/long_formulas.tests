@@ -4,7 +4,7 @@
 import big { Integer }
 import parallel
 import random
-import ../factorials { Formula, Sum, integer, product, residue_of_sum, sum }
+import ../factorials { Formula, integer, product, ratio, residue_of_sum, sum }
 import ./plain { Value }
 
 const no_limit = Int.max_value()
@@ -165,4 +165,30 @@ test "so they do if they share a factorial, which a residue may look up" {
   }
 
   check_total(terms.last_items(each(1, 100)))
+}
+
+// Returns 1 * 3 * 5 * … * 1999, made one integer at a time so that it has bundles.
+fn odd_product() -> Formula {
+  var total = integer(1)
+  for k in 0..1000 { total = total.times(integer(2 * k + 1)) }
+  total
+}
+
+test "a list's residue counts the power that a long term is raised to" {
+  inverse = odd_product().pow(-1)
+  expect residue_of_sum([inverse, integer(1)], 1009, 0) fails :no_residue(1009)
+  expect residue_of_sum([inverse.times(integer(1009)), integer(1)], 1009, 0) == 58
+}
+
+test "a long formula's digits and trailing zeros" {
+  total = odd_product()
+  expect total.expand_within_digits(2867).magnitude.bit_length() == 9524
+  expect total.expand_within_digits(2866) fails :too_many_digits(2866)
+  expect total.trailing_zeros(15) == 250
+}
+
+test "a long formula cancels against the same value in factorials" {
+  one = odd_product().over(ratio([2000], [1000]).over(integer(2).pow(1000)))
+  expect one.expand(1).to_int() == 1 and one.expand_within_digits(1).to_int() == 1
+  expect one.prime_powers().is_empty()
 }

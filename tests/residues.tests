@@ -200,6 +200,13 @@ test "the limit only counts once the modulus times its denominator is beyond an 
   expect residue_of_sum([part.pow(10.pow(12))], 7, 10) fails :no_residue(7)
 }
 
+test "a list that has to be added may be refused, though it has no residue" {
+  // The terms' least common denominator has 2^6.
+  expect residue_of_sum(harmonic(100), 1 << 56, 0) fails :no_residue(2)
+  expect residue_of_sum(harmonic(100), 1 << 57, 0) fails :too_large(0)
+  expect residue_of_sum(harmonic(100), 1 << 60, 1000) fails :no_residue(2)
+}
+
 test "a series that's quick to add has a quick residue, for any modulus" {
   (n, prime) = (10.pow(18), (1 << 61) - 1)
   few = List.filled_by(500, k => binomial(n, k))

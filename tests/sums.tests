@@ -172,3 +172,26 @@ test "a fraction is refused without multiplying out its denominator" (
       .expand_fraction(nearly_enough) fails :too_large(_)
   })
 }
+
+test "two fractions and a zero, worked by hand" {
+  total = sum([integer(6).pow(-1), integer(0), integer(10).pow(-1)], 10)
+  expect "{total.shared_factor.expand_fraction(no_limit)}" == "1/30" and total.rest.to_int() == 8
+  expect "{total.expand_fraction(4)}" == "4/15"
+  expect "{total.expand_fraction_within_digits(2)}" == "4/15"
+  expect total.expand_fraction(3) fails :too_large(3)
+  expect total.expand_fraction_within_digits(1) fails :too_many_digits(1)
+  expect total.residue(14) == 4
+}
+
+test "the limit is on the numbers that are added, however small their total is" {
+  terms = [factorial(1000), integer(1), factorial(1000).times(integer(-1))]
+  expect sum(terms, 100) fails :too_large(100)
+  expect sum(terms, 10_000).expand(1).to_int() == 1
+}
+
+test "the order of the terms may decide whether a power overflows" {
+  largest = Int.max_value()
+  one = integer(6).pow(largest).over(integer(2).pow(largest)).over(integer(3).pow(largest))
+  expect sum([integer(2), one], 100).expand(100).to_int() == 3
+  expect sum([one, integer(2)], 100) fails :power_overflow
+}
