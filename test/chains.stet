@@ -3,14 +3,14 @@
 import factorials { Formula, Problem, integer, product, residue_of_sum, sum }
 import random
 import ./budget { check_within }
-import ./direct { plus, prime, times }
+import ./direct { plus, prime, times, usual_prime }
 
-const usual_prime = 1_000_000_007
 const length = 20_000
 const most_bytes = 250_000_000
+const limits = budget.timed(most_bytes)
 
 fn check_series(stride: Int, expected: Int) {
-  check_within(most_bytes, "the series of ({stride}k + 1) / ({stride}k + {stride})", () => {
+  check_within(limits, "the series of ({stride}k + 1) / ({stride}k + {stride})", () => {
     var terms = List<Formula>(), term = integer(1)
     for k in 0..length {
       terms.push(term)
@@ -23,7 +23,7 @@ fn check_series(stride: Int, expected: Int) {
 }
 
 fn check_running_product() {
-  check_within(most_bytes, "a running product that comes second", () => {
+  check_within(limits, "a running product that comes second", () => {
     var total = integer(1)
     for k in 1..=100_000 { total = integer(2 * k - 1).times(total) }
     total.remainder(usual_prime) == 153_768_594
@@ -77,7 +77,7 @@ fn has_right_total(terms: [Known]) -> Bool fails Problem {
 }
 
 fn check_drawn_series(seed: Int, step: Step) {
-  check_within(most_bytes, "a drawn series whose term is {step}", () => {
+  check_within(limits, "a drawn series whose term is {step}", () => {
     var rng = random.new(seed)
     has_right_total(drawn_series(edit rng, step))
   })
@@ -85,7 +85,7 @@ fn check_drawn_series(seed: Int, step: Step) {
 
 // The terms that are added are made in turn from those of two series.
 fn check_derived_series(seed: Int) {
-  check_within(2 * most_bytes, "the squares of one drawn series over another", () => {
+  check_within(budget.timed(2 * most_bytes), "the squares of one drawn series over another", () => {
     var rng = random.new(seed)
     (upper, lower) = (drawn_series(edit rng, :first), drawn_series(edit rng, :second))
     has_right_total(List.filled_by(length, k => Known {

@@ -6,6 +6,7 @@ import factorials { Formula, Problem, binomial, factorial }
 import parallel
 
 pub const no_limit = Int.max_value()
+pub const usual_prime = 1_000_000_007
 pub const prime = 9_223_372_036_854_775_783
 
 pub data Mismatch { name: Text }
@@ -45,6 +46,11 @@ pub fn check(name: Str, is_right: Bool) {
   Console.print("ok: {name}")
 }
 
+pub fn fails_with<T>(expected: Problem, work: fn() -> T fails Problem) -> Bool {
+  _ = work() catch problem { return problem == expected }
+  false
+}
+
 pub fn check_factorial(n: Int) { check_formula("{n}!", factorial(n), range_product(0, n), 1) }
 
 pub fn check_binomial(n: Int, k: Int) {
@@ -56,13 +62,13 @@ fn check_formula(name: Str, formula: Formula, above: Int, below: Int) {
   value = formula.expand(no_limit)
   check("{name} expands", times(residue(value), below) == above)
   check("{name} has the same remainder", formula.remainder(prime) == residue(value))
-  check("{name} is refused one bit short", is_refused(formula, value.magnitude.bit_length() - 1))
-  check("{name} is accepted at its size", formula.expand(value.magnitude.bit_length()) == value)
-}
 
-fn is_refused(formula: Formula, max_bits: Int) -> Bool {
-  _ = formula.expand(max_bits) catch :too_large(_) { return true }
-  false
+  bits = value.magnitude.bit_length()
+  check(
+    "{name} is refused one bit short",
+    fails_with(:too_large(bits - 1), () => formula.expand(bits - 1)),
+  )
+  check("{name} is accepted at its size", formula.expand(bits) == value)
 }
 
 // Checks an expansion under a limit in digits, of a value whose count of them is known.
@@ -73,17 +79,10 @@ pub fn check_digits(
   expand: fn(Int) -> Integer fails Problem,
 ) {
   check("{name} is the same in {digits} digits", expand(digits) == value)
-  check("{name} is refused one digit short", has_too_many_digits(() => expand(digits - 1)))
-}
-
-pub fn is_too_large<T>(work: fn() -> T fails Problem) -> Bool {
-  _ = work() catch :too_large(_) { return true }
-  false
-}
-
-pub fn has_too_many_digits<T>(work: fn() -> T fails Problem) -> Bool {
-  _ = work() catch :too_many_digits(_) { return true }
-  false
+  check(
+    "{name} is refused one digit short",
+    fails_with(:too_many_digits(digits - 1), () => expand(digits - 1)),
+  )
 }
 
 // The sum of C(n, k)^3 for each k.

@@ -3,9 +3,9 @@
 import factorials { binomial, integer, sum }
 import random
 import ./budget { check_within }
-import ./direct { is_too_large }
+import ./direct { fails_with }
 
-const gigabyte = 1_000_000_000
+const gigabyte = budget.timed(1_000_000_000)
 
 fn check_squares(first: Int, count: Int, modulus: Int, expected: Int) {
   check_within(gigabyte, "{count} squares modulo {modulus}", () => {
@@ -22,13 +22,16 @@ fn check_drawn_list(seed: Int, size_per_term: Int) {
   var rng = random.new(seed)
   count = 100_000 + rng.below(50_000)
   numbers = List.filled_by(count, _ => (1 - 2 * rng.below(2)) * rng.below(size_per_term * count))
-  most_bytes = most_bytes_per_term * count
-  check_within(most_bytes, "drawn integers, up to {size_per_term} times their count", () => {
+  limits = budget.timed(most_bytes_per_term * count)
+  check_within(limits, "drawn integers, up to {size_per_term} times their count", () => {
     sum(numbers.map(n => integer(n)), 64).expand(64).to_int() == numbers.sum()
   })
 
-  check_within(most_bytes, "binomials of that size are refused", () => {
-    is_too_large(() => sum(List.filled_by(count, k => binomial(size_per_term * count, k)), 100))
+  check_within(limits, "binomials of that size are refused", () => {
+    fails_with(
+      :too_large(100),
+      () => sum(List.filled_by(count, k => binomial(size_per_term * count, k)), 100),
+    )
   })
 }
 
@@ -37,6 +40,9 @@ fn main() {
   check_squares(1, 1_000_000, 250_000_013, 124_182_006_599_032)
   check_squares(0, 4_000_000, 1_000_000_007, 1_993_513_014_678_303)
   check_within(gigabyte, "four million binomials are refused", () => {
-    is_too_large(() => sum(List.filled_by(4_000_000, k => binomial(10.pow(9), k)), 100))
+    fails_with(
+      :too_large(100),
+      () => sum(List.filled_by(4_000_000, k => binomial(10.pow(9), k)), 100),
+    )
   })
 }

@@ -2,9 +2,8 @@
 
 import factorials { Formula, Problem, integer, sum }
 import tasks
-import ./direct { check }
+import ./direct { check, usual_prime }
 
-const usual_prime = 1_000_000_007
 const max_bits = 10.pow(10)
 
 // The terms may take this many times as long as they do in order, and some time to spare.

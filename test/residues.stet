@@ -2,21 +2,15 @@
 
 import factorials { Formula, Problem, binomial, integer, ratio, residue_of_sum, sum }
 import random
-import tasks
-import ./direct { check, plus, prime, times }
+import ./budget { check_within }
+import ./direct { check, fails_with, plus, prime, times, usual_prime }
 
 const huge = 10.pow(18)
-const usual_prime = 1_000_000_007
-
-// Work that's under a limit stays on one core, so it's then run again on all of them.
-fn check_in_memory(name: Str, is_right: fn() -> Bool fails Problem) {
-  limits = tasks.Limits { memory: 500_000_000 }
-  check(name, tasks.isolated(limits, () => is_right()) and is_right())
-}
+const limits = budget.memory_only(500_000_000)
 
 fn check_large_primes() {
   formula = binomial(huge - 50, 4 * huge / 10)
-  check_in_memory("a remainder modulo a large prime", () => {
+  check_within(limits, "a remainder modulo a large prime", () => {
     formula.remainder(usual_prime) == 613_719_575
   })
 
@@ -34,12 +28,11 @@ fn check_large_primes() {
 
 fn check_unrelated_terms() {
   terms = List.filled_by(1001, k => binomial(huge, k * 10.pow(15)))
-  check_in_memory("a thousand huge binomials", () => {
+  check_within(limits, "a thousand huge binomials", () => {
     residue_of_sum(terms, huge, 100) == 367_233_689_011_838_722
   })
 
-  _ = sum(terms, 100) catch :too_large(_) { return check("adding them is refused", true) }
-  check("adding them is refused", false)
+  check("adding them is refused", fails_with(:too_large(100), () => sum(terms, 100)))
 }
 
 fn shuffled(take terms: List<Formula>) -> List<Formula> {
@@ -54,12 +47,12 @@ fn apery_terms(p: Int) -> List<Formula> fails Problem {
 
 fn check_long_series() {
   p = 1_000_003
-  check_in_memory("an Apéry number", () => residue_of_sum(apery_terms(p), p.pow(3), 100) == 5)
-  check_in_memory("the same in any order", () => {
+  check_within(limits, "an Apéry number", () => residue_of_sum(apery_terms(p), p.pow(3), 100) == 5)
+  check_within(limits, "the same in any order", () => {
     residue_of_sum(shuffled(apery_terms(p)), p.pow(3), 100) == 5
   })
 
-  check_in_memory("a million cubes", () => {
+  check_within(limits, "a million cubes", () => {
     cubes = List.filled_by(1_000_001, k => binomial(1_000_000, k).pow(3))
     residue_of_sum(cubes, usual_prime, 100) == 572_571_390
   })
@@ -71,7 +64,7 @@ fn check_long_series() {
     expected = plus(expected, term)
   }
 
-  check_in_memory("a million rising factorials", () => {
+  check_within(limits, "a million rising factorials", () => {
     residue_of_sum(List.filled_by(1_000_000, k => ratio([huge + k], [huge])), prime, 0) == expected
   })
 }
@@ -80,7 +73,7 @@ fn check_long_series() {
 fn check_long_rest(n: Int) {
   part = integer(6).pow(-n)
   terms = List.filled_by(n + 1, k => binomial(n, k).times(integer(29).pow(k)).times(part))
-  check_in_memory("a long rest cancels a denominator", () => {
+  check_within(limits, "a long rest cancels a denominator", () => {
     sum(terms, 5 * n).residue(6.pow(24)) == integer(5).pow(n).remainder(6.pow(24))
   })
 }
