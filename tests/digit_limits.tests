@@ -1,9 +1,7 @@
 import big { Integer }
 import ../factorials { Fraction, Natural, Problem, binomial, factorial, integer, ratio, sum }
-import ./plain
-import ./samples { Recipe }
-
-const no_limit = Int.max_value()
+import ./plain { Value }
+import ./samples { Recipe, Recipes, no_limit }
 
 fn message_of<T>(work: fn() -> T fails Problem) -> Text {
   _ = work() catch problem { return "{problem}" }
@@ -61,26 +59,42 @@ test "a fraction's sides are counted separately" {
   expect chance.expand_within_digits(15) fails :not_whole
 }
 
+// Takes the four ways to expand a formula or a sum whose value is known.
+fn check_limits(
+  value: Value,
+  roomy: Natural,
+  in_bits: fn(Natural) -> Integer fails Problem,
+  in_digits: fn(Natural) -> Integer fails Problem,
+  fraction_in_bits: fn(Natural) -> Fraction fails Problem,
+  fraction_in_digits: fn(Natural) -> Fraction fails Problem,
+) {
+  for limit in [value.digits(), max(value.digits(), roomy), no_limit] {
+    expect fraction_in_digits(limit) == fraction_in_bits(value.bits())
+    if value.is_whole() { expect in_digits(limit) == in_bits(value.bits()) }
+  }
+
+  short = value.digits() - 1
+  expect fraction_in_digits(short) fails :too_many_digits(short)
+  if value.is_whole() {
+    expect in_digits(short) fails :too_many_digits(short)
+  } else {
+    expect in_digits(plain.digits(value.numerator)) fails :not_whole
+  }
+}
+
 test "a formula has the same value as in bits, and is refused one digit short" (
   recipe: Recipe,
   roomy: Natural,
 ) {
   sample = samples.of(recipe)
-  (formula, value) = (sample.formula, sample.value)
-  for limit in [value.digits(), max(value.digits(), roomy), no_limit] {
-    expect formula.expand_fraction_within_digits(limit) == formula.expand_fraction(value.bits())
-    if value.is_whole() {
-      expect formula.expand_within_digits(limit) == formula.expand(value.bits())
-    }
-  }
-
-  short = value.digits() - 1
-  expect formula.expand_fraction_within_digits(short) fails :too_many_digits(short)
-  if value.is_whole() {
-    expect formula.expand_within_digits(short) fails :too_many_digits(short)
-  } else {
-    expect formula.expand_within_digits(plain.digits(value.numerator)) fails :not_whole
-  }
+  check_limits(
+    sample.value,
+    roomy,
+    limit => sample.formula.expand(limit),
+    limit => sample.formula.expand_within_digits(limit),
+    limit => sample.formula.expand_fraction(limit),
+    limit => sample.formula.expand_fraction_within_digits(limit),
+  )
 }
 
 test "the limit is exact beside a power of 10" {
@@ -132,31 +146,20 @@ test "a sum of zero has one digit" {
   }
 }
 
-type Recipes = List<Recipe> where it.size <= 6
-
 test "a sum has the same value as in bits, and is refused one digit short" (
   recipes: Recipes,
   roomy: Natural,
 ) {
   terms = recipes.map(samples.of)
-  total = sum(terms.map(term => term.formula), no_limit)
-  var value = plain.integer(0)
-  for term in terms { value = value.plus(term.value) }
-
-  for limit in [value.digits(), max(value.digits(), roomy), no_limit] {
-    expect total.expand_fraction_within_digits(limit) == total.expand_fraction(value.bits())
-    if value.is_whole() {
-      expect total.expand_within_digits(limit) == total.expand(value.bits())
-    }
-  }
-
-  short = value.digits() - 1
-  expect total.expand_fraction_within_digits(short) fails :too_many_digits(short)
-  if value.is_whole() {
-    expect total.expand_within_digits(short) fails :too_many_digits(short)
-  } else {
-    expect total.expand_within_digits(plain.digits(value.numerator)) fails :not_whole
-  }
+  total = sum(samples.formulas(terms), no_limit)
+  check_limits(
+    samples.total(terms),
+    roomy,
+    limit => total.expand(limit),
+    limit => total.expand_within_digits(limit),
+    limit => total.expand_fraction(limit),
+    limit => total.expand_fraction_within_digits(limit),
+  )
 }
 
 test "a sum's limit is exact beside a power of 10" {

@@ -1,8 +1,6 @@
 import ../factorials { Fraction, binomial, factorial, integer, ratio }
 import ./plain
-import ./samples { Recipe }
-
-const no_limit = Int.max_value()
+import ./samples { Recipe, no_limit }
 
 test "worked by hand" {
   expect "{binomial(52, 5).expand(64)}" == "2598960"

@@ -6,8 +6,8 @@ import parallel
 import random
 import ../factorials { Formula, integer, product, ratio, residue_of_sum, sum }
 import ./plain { Value }
+import ./samples { no_limit }
 
-const no_limit = Int.max_value()
 const largest = 700
 const primes: List<Int> = plain.primes_between(0, largest)
 

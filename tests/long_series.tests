@@ -5,8 +5,7 @@ import big { Integer }
 import random
 import ../factorials { Formula, integer, ratio, sum }
 import ./plain
-
-const no_limit = Int.max_value()
+import ./samples { no_limit }
 
 // This is a prime, which divides none of the series' numbers.
 const modulus = 1_000_000_000_000_000_003

@@ -3,9 +3,7 @@ import ../factorials {
   Formula, Modulus, Natural, Problem, binomial, factorial, integer, ratio, residue_of_sum, sum,
 }
 import ./plain { Value }
-import ./samples { Recipe, Sample, Series }
-
-const no_limit = Int.max_value()
+import ./samples { Recipe, Recipes, Sample, Series, no_limit }
 
 // These have one prime or many, to low powers and to high ones.
 const moduli: List<Modulus> = [
@@ -97,12 +95,8 @@ test "a prime's exponent may be far beyond an Int" {
   expect factorial(n).pow(-n).residue(3 * 5) fails :no_residue(3)
 }
 
-type Recipes = List<Recipe> where it.size <= 6
-
 fn check_sum(terms: [Sample], generated: Modulus) {
-  var value = plain.integer(0)
-  for term in terms { value = value.plus(term.value) }
-  formulas = terms.map(term => term.formula)
+  (formulas, value) = (samples.formulas(terms), samples.total(terms))
   total = sum(formulas, no_limit)
   for modulus in moduli + [generated] {
     check(value, modulus, () => total.residue(modulus))

@@ -3,6 +3,8 @@
 import ../factorials { Formula }
 import ./plain { Value }
 
+pub const no_limit = Int.max_value()
+
 type Small = Int where 0 <= it <= 120
 type Few = Int where 0 <= it <= 6
 type Power = Int where -3 <= it <= 3
@@ -12,6 +14,7 @@ type Base = factorial(Small) | binomial(Small, Small) | integer(i16) | falling(u
 
 pub data Factor { base: Base, power: Power }
 pub type Recipe = List<Factor> where it.size <= 6
+pub type Recipes = List<Recipe> where it.size <= 6
 pub data Sample { formula: Formula, value: Value }
 
 fn of_base(base: Base) -> Sample {
@@ -50,6 +53,15 @@ pub fn of(recipe: Recipe) -> Sample {
   }
 
   Sample { formula, value }
+}
+
+pub fn formulas(terms: [Sample]) -> List<Formula> { terms.map(term => term.formula) }
+
+// Adds the terms' values directly.
+pub fn total(terms: [Sample]) -> Value {
+  var value = plain.integer(0)
+  for term in terms { value = value.plus(term.value) }
+  value
 }
 
 type Stride = Int where -3 <= it <= 3

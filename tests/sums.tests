@@ -2,27 +2,18 @@ import big { Integer, Nat }
 import tasks
 import ../factorials { Formula, Fraction, Natural, binomial, factorial, integer, ratio, sum }
 import ./plain { Value }
-import ./samples { Recipe, Sample, Series }
-
-const no_limit = Int.max_value()
-
-type Recipes = List<Recipe> where it.size <= 6
+import ./samples { Recipe, Recipes, Sample, Series, no_limit }
 
 fn value_of(formula: Formula) -> Value {
   fraction = formula.expand_fraction(no_limit)
   Value { numerator: fraction.numerator, denominator: fraction.denominator.to_integer() }
 }
 
-fn plain_total(recipes: Recipes) -> Value {
-  var total = plain.integer(0)
-  for recipe in recipes { total = total.plus(samples.of(recipe).value) }
-  total
-}
-
 test "the shared factor times the rest is the sum" (recipes: Recipes) {
-  found = sum(recipes.map(recipe => samples.of(recipe).formula), no_limit)
+  terms = recipes.map(samples.of)
+  found = sum(samples.formulas(terms), no_limit)
   rest = Value { numerator: found.rest, denominator: Integer.from_int(1) }
-  expect value_of(found.shared_factor).times(rest) == plain_total(recipes)
+  expect value_of(found.shared_factor).times(rest) == samples.total(terms)
 }
 
 test "all that's shared is pulled out, and the limit is on what's left" (recipes: Recipes) {
@@ -30,7 +21,7 @@ test "all that's shared is pulled out, and the limit is on what's left" (recipes
 }
 
 fn check_sharing(series: [Sample]) {
-  terms = series.map(sample => sample.formula)
+  terms = samples.formulas(series)
   found = sum(terms, no_limit)
   shared_factor = value_of(found.shared_factor)
   var common = Nat.zero(), total = Nat.zero(), rest = Integer.from_int(0)
@@ -67,9 +58,7 @@ test "a Racah sum" {
   })
 
   check_sharing(terms)
-  var total = plain.integer(0)
-  for term in terms { total = total.plus(term.value) }
-  expect sum(terms.map(term => term.formula), no_limit).expand(no_limit) == total.numerator
+  expect sum(samples.formulas(terms), no_limit).expand(no_limit) == samples.total(terms).numerator
 }
 
 test "gigantic terms that are nearly all shared" {
@@ -107,8 +96,9 @@ test "terms that could never be added are refused at once" {
 }
 
 test "a sum is expanded at its own size, and refused one bit below" (recipes: Recipes) {
-  found = sum(recipes.map(recipe => samples.of(recipe).formula), no_limit)
-  value = plain_total(recipes)
+  terms = recipes.map(samples.of)
+  found = sum(samples.formulas(terms), no_limit)
+  value = samples.total(terms)
   expect found.expand_fraction(value.bits())
     == Fraction { numerator: value.numerator, denominator: value.denominator.magnitude }
   expect found.expand_fraction(value.bits() - 1) fails :too_large(_)
