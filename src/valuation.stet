@@ -142,11 +142,6 @@ pub proof fn number_has_few_factors(n: Int, prime: Int, most: Int) {
   number_has_few_factors(n / prime, prime, most - 1)
 }
 
-pub proof fn large_prime_divides_once(n: Int, prime: Int) {
-  require prime >= 2, 1 <= n < prime * prime
-  claim factors_in(n, prime) == if n % prime == 0 { 1 } else { 0 }
-}
-
 pub proof fn prime_is_its_only_factor(n: Int, prime: Int) {
   require is_prime(n), prime >= 2
   claim factors_in(n, prime) == if n == prime { 1 } else { 0 }

@@ -530,8 +530,3 @@ proof fn primes_are_cut(last: Int, limit: Int) {
   prove primes_in(last, limit).filter(prime => prime <= last).size == 0
   prove primes_in(0, last).filter(prime => prime <= last) == primes_in(0, last)
 }
-
-pub proof fn root_is_far_enough(primes: [Int], root: Int, last: Int) {
-  require primes == primes_in(0, root), root >= 0, last < (root + 1) * (root + 1)
-  claim has_sieving_primes(primes, last)
-}
