@@ -142,10 +142,10 @@ fn by_prepared(edit multiplier: Multiplier, prepared: [u64], other: [u64]) -> Li
 }
 
 // Returns a square of `2 * a.size` limbs, which may have zeros at the top.
-// allow(may-not-terminate): `by_halves` shortens both sides.
 fn square(edit space: Space, a: [u64]) -> List<u64> { padded_square(edit space, a, 0, 0) }
 
 // Returns a square with this many more zeros below it and above it.
+// allow(may-not-terminate): `by_halves` shortens both sides.
 fn padded_square(edit space: Space, a: [u64], below: Int, above: Int) -> List<u64> {
   count = below + 2 * a.size + above
   if 2 * a.size < fourier.max_limbs { return padded(within(edit space, a, a), below, count) }

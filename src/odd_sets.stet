@@ -35,6 +35,7 @@ pub inline fn OddSet.add_divisors(edit self, n: Int) {
 fn OddSet.add(edit self, odd: u32) {
   @words[odd / numbers_per_word] |= u64(1) << (odd / 2 % 64)
   for prime in small.primes[1..] {
+    // From here on a quotient is at most `dense`, so the set already has it and its divisors.
     if @dense * prime >= odd { break }
     if odd % prime == 0 and not @has(odd / prime) { @add(odd / prime) }
   }

@@ -56,7 +56,10 @@ fn is_promising(stretches: [[Int]], lengths: [F64], terms: [Term]) -> Bool {
 
 // A sum that would be refused at once shouldn't wait for its order.
 fn check_some_steps(terms: [Term], max_bits: Int) fails Problem {
-  for at in 1..terms.size by max(least_terms, terms.size / most_stretches) | 1 {
+  // If the terms come in pairs, an even stride would see only the steps within a pair, and none of
+  // those between pairs.
+  odd_stride = max(least_terms, terms.size / most_stretches) | 1
+  for at in 1..terms.size by odd_stride {
     step = spans.quotient(terms[at].magnitude, terms[at - 1].magnitude) catch _ {
       panic("no term is near overflow")
     }

@@ -9,6 +9,9 @@ import ./valuation { factors_up_to }
 
 // The suspects are the primes that divide any of these words. Each is a product of divisors, so
 // most formulas need only the first. If that's 0, every prime is a suspect.
+//
+// Every formula has room for `earlier`, and a Box takes less of it than a list would. A Frozen
+// would be as small, but a caller's constant can't hold one.
 pub type Suspects { word: Int where it >= 0, earlier: Box<List<Word>>? = none }
 
 type Word = Int where it >= 2
