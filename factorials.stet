@@ -5,30 +5,30 @@ pub module
 
 import big { Integer, Nat }
 import ./src/bundles
-import ./src/common
+import ./src/canceling
+import ./src/close_terms
 import ./src/congruences
 import ./src/expansion
 import ./src/exponents
+import ./src/far_terms
+import ./src/layers
+import ./src/limits { Limit }
 import ./src/modular
 import ./src/moduli { Factored }
 import ./src/multiply
-import ./src/layers
-import ./src/limits { Limit }
 import ./src/ordering
 import ./src/packed { Packed }
 import ./src/powers
 import ./src/problem
 import ./src/runs { Run, fits_in_int }
-import ./src/series
 import ./src/sizes
 import ./src/small
 import ./src/spans { Product, Span }
 import ./src/splitting
-import ./src/walk
-import ./src/stepping
 import ./src/steps { Term }
 import ./src/totals
 import ./src/valuation { factors_in, factors_up_to, is_prime }
+import ./src/walk
 import ./src/wholeness
 import ./src/words
 
@@ -642,14 +642,14 @@ pub fn sum(terms: [Formula], max_bits: Natural) -> Sum fails Problem {
   }
 
   claim if fails {
-    series.total_of never called and Packed.odd_part never called
+    far_terms.total_of never called and Packed.odd_part never called
   }
 
   claim if fails { walk.total never called and splitting.total never called }
 
   // All that the terms share is taken out, and no more. Terms that are far apart have to be
   // factored for that, which is only tested.
-  claim if succeeds and (series.add never called or expansion.is_factoring_right(max_bits)) {
+  claim if succeeds and (far_terms.add never called or expansion.is_factoring_right(max_bits)) {
     every prime: Int {
       if is_prime(prime) {
         is_least_exponent(result.shared_factor.exponent(prime), terms, prime)
@@ -675,8 +675,8 @@ pub fn sum(terms: [Formula], max_bits: Natural) -> Sum fails Problem {
   }
 
   if max_bits == 0 { fail :too_large(max_bits) }
-  (magnitude, rest) = stepping.add_short(nonzero, max_bits)
-    else stepping.add_long(nonzero, max_bits)
+  (magnitude, rest) = close_terms.add_short(nonzero, max_bits)
+    else close_terms.add_long(nonzero, max_bits)
     else add_far_apart(nonzero, max_bits)
   confirm_size(rest.magnitude, :bits(max_bits))
   Sum { shared_factor: Formula { sign: 1, magnitude }, rest }
@@ -685,16 +685,16 @@ pub fn sum(terms: [Formula], max_bits: Natural) -> Sum fails Problem {
 // Adds terms that aren't a few small factors apart, at least in the order that they're listed in.
 fn add_far_apart(terms: [Term], max_bits: Int) -> (Product, Integer) fails Problem {
   require not terms.is_empty()
-  claim if succeeds and (series.add never called or expansion.is_factoring_right(max_bits)) {
+  claim if succeeds and (far_terms.add never called or expansion.is_factoring_right(max_bits)) {
     steps.is_all_that_is_shared(result.0, terms)
   }
 
-  better = ordering.improved(terms, max_bits) else return series.add(terms, max_bits)
+  better = ordering.improved(terms, max_bits) else return far_terms.add(terms, max_bits)
   prove every prime: Int {
     steps.least_exponent(better, prime) == steps.least_exponent(terms, prime)
   }
 
-  stepping.add_long(better, max_bits) else series.add(better, max_bits)
+  close_terms.add_long(better, max_bits) else far_terms.add(better, max_bits)
 }
 
 // Returns the residue of the terms' total, as `Formula.residue` does. Only the total's own
@@ -708,7 +708,7 @@ pub fn residue_of_sum(terms: [Formula], modulus: Modulus, max_bits: Natural) -> 
   claim if fails and not fails :no_residue(_) { sum(terms, max_bits) failed _ }
   claim if fails :too_large(_) { sum(terms, max_bits) failed :too_large(_) }
   claim if fails :too_large(_) {
-    series.total_of never called and Packed.odd_part never called
+    far_terms.total_of never called and Packed.odd_part never called
   }
 
   claim if fails :too_large(_) { walk.total never called and splitting.total never called }
@@ -880,10 +880,10 @@ fn Sum.lowest_terms(self, limit: Limit, wanted: expansion.Wanted) -> (Formula, N
   if size.surely_exceeds(limit) { fail limit.refusal() }
 
   denominator = expansion.denominator_to_cancel(shared_runs, @rest.magnitude, limit, wanted)
-  canceled = common.greatest_divisor(@rest.magnitude, denominator)
+  canceled = canceling.greatest_divisor(@rest.magnitude, denominator)
   factorials = runs.as_factorials(shared_runs) + powers.as_factorials(canceled)
   (
     Formula { sign: @rest.sign(), magnitude: Product.of_runs(runs.of_factorials(factorials)) },
-    common.divide(@rest.magnitude, canceled).quotient,
+    canceling.divide(@rest.magnitude, canceled).quotient,
   )
 }

@@ -1,7 +1,7 @@
 // Finds the residues of products, from their units and their powers of the modulus's primes.
 
 import big { Nat }
-import ./common
+import ./canceling
 import ./modular
 import ./moduli { Factored }
 import ./powers { PrimePower }
@@ -37,6 +37,6 @@ fn exact_quotient(n: Nat, divisor: PrimePower) -> Nat? {
     return none
   }
 
-  division = common.divide(n, [divisor])
+  division = canceling.divide(n, [divisor])
   if division.remainder.is_zero() { division.quotient } else { none }
 }

@@ -6,14 +6,14 @@
 
 import parallel
 import ./columns
-import ./digits { Carried, Carry }
+import ./garner { Carried, Carry }
 import ./limbs
 import ./memory
 import ./narrow
-import ./residues { Field, Row, minus, plus }
+import ./prime_fields { Field, Row, minus, plus }
 import ./transform { Ring, group_size, rings }
 
-pub const max_limbs = 1 << residues.max_order_bits
+pub const max_limbs = 1 << prime_fields.max_order_bits
 
 // A transform of `8 * block_size` rows, of which only the first `blocks` blocks are used. If it's
 // narrow, `multiply` and `square` take and give the digits of narrow.stet, in place of limbs.
@@ -167,7 +167,7 @@ fn write(edit product: [u64], prime: Int, values: [Row], edit all_seconds: [Row]
         join_first(rings[prime], edit tile, values[at * piece + done..], count, shape)
         stage = Stage {
           prime,
-          scale: digits.scales_for(8 * shape.block_size)[prime],
+          scale: garner.scales_for(8 * shape.block_size)[prime],
           done,
           count,
           blocks: shape.blocks,
@@ -263,13 +263,13 @@ simd fn split_first(
 
     var low = [[0.0; 8]; 4], high = [[0.0; 8]; 4]
     for k in 0..4 {
-      low[k] = digits.residues_at(field, number, start + at + k * shape.block_size)
+      low[k] = garner.residues_at(field, number, start + at + k * shape.block_size)
       high[k] = low[k]
     }
 
     if has_high_half {
       for k in 0..4 {
-        upper = digits.residues_at(field, number, start + at + (k + 4) * shape.block_size)
+        upper = garner.residues_at(field, number, start + at + (k + 4) * shape.block_size)
         (low[k], high[k]) = (plus(low[k], upper), minus(low[k], upper))
       }
     }
@@ -387,17 +387,17 @@ simd fn Stage.write(
   edit seconds = all_seconds[start..start + @count]
   if @prime == 0 {
     for at, item in items {
-      digits.store_words(edit product, at, digits.to_words(digits.first(item, @scale)))
+      garner.store_words(edit product, at, garner.to_words(garner.first(item, @scale)))
     }
   } else if @prime == 1 {
     for at, item in items {
-      seconds[at] = digits.second(item, @scale, digits.to_row(digits.words_at(product, at)))
+      seconds[at] = garner.second(item, @scale, garner.to_row(garner.words_at(product, at)))
     }
   } else if @is_narrow {
     var carry: Carried = carries[block]
     for at, item in items {
-      (first, second) = (digits.words_at(product, at), digits.to_words(seconds[at]))
-      third = digits.to_words(digits.third(item, @scale, digits.to_row(first), seconds[at]))
+      (first, second) = (garner.words_at(product, at), garner.to_words(seconds[at]))
+      third = garner.to_words(garner.third(item, @scale, garner.to_row(first), seconds[at]))
       for lane in 0..8 {
         product[8 * at + lane] =
           narrow.next_digit(edit carry, first[lane], second[lane], third[lane])
@@ -408,10 +408,10 @@ simd fn Stage.write(
   } else {
     var carry = Carry.of(carries[block])
     for at, item in items {
-      first = digits.words_at(product, at)
-      third = digits.third(item, @scale, digits.to_row(first), seconds[at])
-      words = carry.limbs(first, digits.to_words(seconds[at]), digits.to_words(third))
-      digits.store_words(edit product, at, words)
+      first = garner.words_at(product, at)
+      third = garner.third(item, @scale, garner.to_row(first), seconds[at])
+      words = carry.limbs(first, garner.to_words(seconds[at]), garner.to_words(third))
+      garner.store_words(edit product, at, words)
     }
 
     carries[block] = carry.value()

@@ -28,7 +28,7 @@ test "the first splits leave what a transform can take, from limbs with extreme 
   shape = Shape { block_size: group_size, blocks: 8 }
   for at, ring in rings {
     // Each limb is close to an odd multiple of half the prime.
-    prime = residues.primes[at]
+    prime = prime_fields.primes[at]
     number = List.filled_by(shape.limbs(), _ => {
       u64(rng.below(1 << 14)) * prime + prime / 2 + u64(rng.below(1 << 34)) - (1 << 33)
     })

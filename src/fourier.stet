@@ -6,8 +6,8 @@
 // imaginary parts. A node's polynomial is modulo x^m - w^2, where w is its root in roots.stet, and
 // splitting gives its children's. What's left in the end is modulo z^4 - x, for a known x.
 
-import ./digits { Words }
-import ./residues { Row, minus, plus }
+import ./garner { Words }
+import ./prime_fields { Row, minus, plus }
 import ./roots
 
 // The sizes of a product, which are powers of 2.
@@ -102,8 +102,8 @@ inline fn digits_at(
   edit before: Words,
   edit squares: [Row; 4],
 ) -> [Row; 4] {
-  words = digits.padded_words_at(number, row)
-  lower = digits.shifted_in(before, words)
+  words = garner.padded_words_at(number, row)
+  lower = garner.shifted_in(before, words)
   var found = [[0.0; 8]; 4]
   for lane in 0..8 {
     low = ((words[lane] & 0xffff_ffff) ^ signed_shifter.bits()) +% (lower[lane] >> 63)
@@ -141,13 +141,13 @@ simd fn store(edit product: [u64], values: [Values]) {
   for at in 0..min(product.size / 8, blocks) {
     block = values[4 * at..4 * at + 4]
     items = [block[0].re, block[1].re, block[2].re, block[3].re]
-    digits.store_words(edit product, at, limbs_of(items, scale, edit over))
+    garner.store_words(edit product, at, limbs_of(items, scale, edit over))
   }
 
   for at in 0..product.size / 8 - blocks {
     block = values[4 * at..4 * at + 4]
     items = [block[0].im, block[1].im, block[2].im, block[3].im]
-    digits.store_words(edit product, blocks + at, limbs_of(items, scale, edit over))
+    garner.store_words(edit product, blocks + at, limbs_of(items, scale, edit over))
   }
 }
 
@@ -162,7 +162,7 @@ inline fn limbs_of(items: [Row; 4], scale: F64, edit over: Words) -> Words {
     }
   }
 
-  digits.add_carries(limbs, carried, edit over)
+  garner.add_carries(limbs, carried, edit over)
 }
 
 inline fn Values.plus(self, other: Values) -> Values {

@@ -4,12 +4,12 @@ import big { Nat }
 import parallel
 import ./checksum
 import ./convolution { Shape }
-import ./digits
 import ./fourier { Multiplier }
+import ./garner
 import ./limbs
 import ./memory
 import ./narrow
-import ./residues { Row }
+import ./prime_fields { Row }
 
 // With fewer limbs than this on its shorter side, a product is fastest done as in school.
 const least_short_limbs = 16
@@ -43,7 +43,7 @@ pub fn space_for(count: Int) -> Int {
   if count <= fourier.max_limbs {
     0
   } else {
-    3 * Shape.holding(min(count, 2 * digits.max_terms)).rows()
+    3 * Shape.holding(min(count, 2 * garner.max_terms)).rows()
   }
 }
 
@@ -66,7 +66,7 @@ pub fn within(edit space: Space, a: [u64], b: [u64]) -> List<u64> {
     return total
   }
 
-  if short.size > digits.max_terms {
+  if short.size > garner.max_terms {
     if long.size < 4 * short.size and count <= most_narrow_limbs {
       return by_narrow_digits(edit space, long, short)
     }
@@ -91,7 +91,7 @@ pub fn within(edit space: Space, a: [u64], b: [u64]) -> List<u64> {
 
 // Returns how many limbs `into` can make use of, to write a product of this many.
 pub fn room_for(count: Int) -> Int {
-  is_convolved = fourier.max_limbs < count <= 2 * digits.max_terms
+  is_convolved = fourier.max_limbs < count <= 2 * garner.max_terms
   if is_convolved { Shape.holding(count).limbs() } else { count.round_up(8) }
 }
 
@@ -103,7 +103,7 @@ pub fn into(edit total: [u64], a: [u64], b: [u64], edit space: Space, edit multi
   if fourier.size_for(a, b) is some(size) {
     multiplier.prepare(b, size)
     if multiplier.multiply(a) { return multiplier.write(edit total[..count.round_up(8)]) }
-  } else if fourier.max_limbs < count and max(a.size, b.size) <= digits.max_terms {
+  } else if fourier.max_limbs < count and max(a.size, b.size) <= garner.max_terms {
     shape = Shape.holding(count)
     if shape.limbs() <= total.size {
       return shape.multiply(edit total[..shape.limbs()], a, b, edit space)
@@ -153,7 +153,7 @@ fn padded_square(edit space: Space, a: [u64], below: Int, above: Int) -> List<u6
     return padded(by_halves(a, a, (x, _) => square(edit space, x)), below, count)
   }
 
-  if a.size > digits.max_terms { return padded(narrow_square(edit space, a), below, count) }
+  if a.size > garner.max_terms { return padded(narrow_square(edit space, a), below, count) }
 
   shape = Shape.holding(2 * a.size)
   var total = memory.new_limbs(max(count, below + shape.limbs()))
@@ -183,7 +183,7 @@ pub fn square_times(
     return padded(factor, shift, count)
   }
 
-  if most_fourier_limbs / 8 < factor.size <= digits.max_terms
+  if most_fourier_limbs / 8 < factor.size <= garner.max_terms
       and slicing_for(size, factor.size) is some(slicing) {
     var total = padded_square(edit space, root, shift, factor.size)
     root = []

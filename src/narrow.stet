@@ -2,9 +2,9 @@
 //
 // No transform has more than 2^32 items, so an item is then below 2^144, which the primes hold.
 
-import ./digits { Carried }
+import ./garner { Carried }
 import ./memory
-import ./residues
+import ./prime_fields
 
 const digit_bits = 56
 const digit_mask: u64 = (1 << digit_bits) - 1
@@ -50,7 +50,7 @@ pub fn to_limbs(all: [u64], count: Int) -> List<u64> {
 
 // Adds the item `first + p * (second + q * third)` to the carry, and takes off its lowest digit.
 pub inline fn next_digit(edit carry: Carried, first: u64, second: u64, third: u64) -> u64 {
-  (p, q) = (i128(residues.primes[0]), i128(residues.primes[1]))
+  (p, q) = (i128(prime_fields.primes[0]), i128(prime_fields.primes[1]))
   upper = q * third + second
   low = p * (u64.wrap(upper) & digit_mask) + first + carry
   carry = (low >> digit_bits) + p * u64(upper >> digit_bits)

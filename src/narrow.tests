@@ -13,11 +13,11 @@ test "digits have the value of their limbs, and turn back into them" (limbs: Lis
 }
 
 test "the largest item is carried" {
-  (p, q) = (residues.primes[0], residues.primes[1])
+  (p, q) = (prime_fields.primes[0], prime_fields.primes[1])
   (first, second, third) = (p - 1, q - 1, (u64(1) << 44) + (u64(1) << 40))
   upper = Nat.from_u64(third).mul(Nat.from_u64(q)).add(Nat.from_u64(second))
   item = upper.mul(Nat.from_u64(p)).add(Nat.from_u64(first))
-  expect item.bit_length() > 2 * digit_bits + residues.max_order_bits
+  expect item.bit_length() > 2 * digit_bits + prime_fields.max_order_bits
 
   var carry: Carried = 0, found = Nat.zero(), expected = Nat.zero()
   for at in 0..4 {

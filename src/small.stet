@@ -8,7 +8,7 @@ import big { Nat }
 import masks
 import ./limbs
 import ./modular { Ratio }
-import ./residues { Field }
+import ./prime_fields { Field }
 import ./runs
 import ./sieve
 import ./spans { Span }
@@ -427,7 +427,7 @@ inline fn Exponents.float_remainder(self, modulus: u64) -> u64 {
 }
 
 // Returns eight words, whose product is that of a row's primes whose exponents have this bit set.
-inline fn Exponents.float_words(self, row: Int, bit: Int) -> residues.Row {
+inline fn Exponents.float_words(self, row: Int, bit: Int) -> prime_fields.Row {
   require 0 <= bit < 15
 
   var chosen = [u16(1); 32], pairs = [i32(1); 16], words = [1.0; 8]

@@ -1,4 +1,4 @@
-// Multiplies polynomials modulo one of the primes of residues.stet, by a number-theoretic
+// Multiplies polynomials modulo one of the primes of prime_fields.stet, by a number-theoretic
 // transform.
 //
 // A block of n values is a polynomial modulo x^n - w^2. Splitting it gives its remainders modulo
@@ -11,7 +11,7 @@
 import parallel
 import ./columns
 import ./modular
-import ./residues { Dot, Field, Row, minus, plus }
+import ./prime_fields { Dot, Field, Row, minus, plus }
 
 // A block of up to this many rows is finished by one function, within the fastest caches.
 const leaf_size = 512
@@ -38,9 +38,9 @@ const digit_bits = 6
 const digit_count = 5
 
 fn RootTable.new(prime: u64, is_inverse: Bool) -> RootTable {
-  factors = List.filled_by(residues.max_order_bits - 1, bit => {
-    root = residues.root_of_unity(bit + 2, prime)
-    if is_inverse { residues.inverse(root, prime) } else { root }
+  factors = List.filled_by(prime_fields.max_order_bits - 1, bit => {
+    root = prime_fields.root_of_unity(bit + 2, prime)
+    if is_inverse { prime_fields.inverse(root, prime) } else { root }
   })
 
   offsets = List.filled_by(64, j => {
@@ -63,7 +63,7 @@ fn roots_of(blocks: [Int; 8], factors: [u64], prime: u64) -> Roots {
       if (block >> bit) & 1 == 1 { root = modular.times(root, factors[bit], prime) }
     }
 
-    roots[lane] = residues.balanced(root, prime)
+    roots[lane] = prime_fields.balanced(root, prime)
   }
 
   roots
@@ -73,9 +73,9 @@ fn roots_of(blocks: [Int; 8], factors: [u64], prime: u64) -> Roots {
 pub type Ring { pub readonly field: Field, splitting: RootTable, joining: RootTable }
 
 pub const rings: List<Ring> = List.filled_by(3, at => Ring {
-  field: residues.fields[at],
-  splitting: RootTable.new(residues.primes[at], false),
-  joining: RootTable.new(residues.primes[at], true),
+  field: prime_fields.fields[at],
+  splitting: RootTable.new(prime_fields.primes[at], false),
+  joining: RootTable.new(prime_fields.primes[at], true),
 })
 
 // Returns the part of a block's roots that its later neighbors share.

@@ -3,7 +3,7 @@
 // An item of a convolution is below the product of the three primes p, q and r. So by Garner's
 // method it's `first + p * (second + q * third)`, where each digit is below its own prime.
 
-import ./residues { Field, Row, minus }
+import ./prime_fields { Field, Row, minus }
 
 // Eight limbs, or eight digits.
 pub type Words = [u64; 8]
@@ -53,7 +53,7 @@ pub inline fn residues_at(field: Field, limbs: [u64], row: Int) -> Row {
     low[lane] = F64.from_bits((words[lane] & half_mask) | shifter_bits) - shifter
   }
 
-  residues.plus(field.reduced(high), low)
+  prime_fields.plus(field.reduced(high), low)
 }
 
 const high_shifter = shifter * F64(1 << 32)
@@ -66,23 +66,23 @@ pub inline fn padded_words_at(limbs: [u64], row: Int) -> Words {
 }
 
 // Item b holds 2^-b modulo each prime, which undoes what a transform of 2^b rows multiplies by.
-const scales: List<[F64; 3]> = List.filled_by(residues.max_order_bits, bits => {
+const scales: List<[F64; 3]> = List.filled_by(prime_fields.max_order_bits, bits => {
   [inverse_in(0, u64(1) << bits), inverse_in(1, u64(1) << bits), inverse_in(2, u64(1) << bits)]
 })
 
 pub fn scales_for(rows: Int) -> [F64; 3] { scales[rows.trailing_zeros()] }
 
 fn inverse_in(field: Int, value: u64) -> F64 {
-  prime = residues.primes[field]
-  residues.balanced(residues.inverse(value, prime), prime)
+  prime = prime_fields.primes[field]
+  prime_fields.balanced(prime_fields.inverse(value, prime), prime)
 }
 
-const field_p = residues.fields[0]
-const field_q = residues.fields[1]
-const field_r = residues.fields[2]
-const over_p_in_q = inverse_in(1, residues.primes[0])
-const over_p_in_r = inverse_in(2, residues.primes[0])
-const over_q_in_r = inverse_in(2, residues.primes[1])
+const field_p = prime_fields.fields[0]
+const field_q = prime_fields.fields[1]
+const field_r = prime_fields.fields[2]
+const over_p_in_q = inverse_in(1, prime_fields.primes[0])
+const over_p_in_r = inverse_in(2, prime_fields.primes[0])
+const over_q_in_r = inverse_in(2, prime_fields.primes[1])
 
 // Each of these takes an item's residues for its own prime, which may be as far as 7p from 0, and
 // the scale for that prime.
@@ -113,8 +113,8 @@ pub inline fn Carry.of(value: Carried) -> Carry {
 pub inline fn Carry.value(self) -> Carried { i128(@low[7]) + @over[7] + (i128(@high[7]) << 32) }
 
 // Each prime is its own of these times 2^32, plus 1.
-const p_high = residues.primes[0] >> 32
-const q_high = residues.primes[1] >> 32
+const p_high = prime_fields.primes[0] >> 32
+const q_high = prime_fields.primes[1] >> 32
 
 // Takes the digits of the next eight items, and returns the next eight limbs.
 pub inline fn Carry.limbs(

@@ -1,4 +1,4 @@
-// Arithmetic modulo a 50-bit prime, on eight numbers at once.
+// Arithmetic modulo the 50-bit primes of long multiplication, on eight numbers at once.
 //
 // The numbers are floats, since processors multiply those fastest, but they're always whole and no
 // step is approximate. A residue may be negative, or up to 8 times its prime p, which is as far as

@@ -1,8 +1,9 @@
-// Adds up terms that are products of runs, leaving out the largest factor that they all share.
+// Adds up terms that are too far apart for close_terms.stet, leaving out the largest factor that
+// they all share.
 //
 // Each half of the terms is added first, without the factor that just that half shares, which is
-// usually much larger. Only the ratios of neighboring terms are ever factored. In most series those
-// are a few small numbers, however large the terms themselves are.
+// usually much larger. Only the ratios of neighboring terms are ever factored, and those are often
+// far smaller than the terms themselves.
 
 import big { Integer }
 import parallel

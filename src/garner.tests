@@ -12,7 +12,7 @@ test "an item is recovered, from 0 up to the largest that a convolution can make
 
   // The residues are as far from 0 as they may be.
   multiple = each(-7.0, 0.0, 6.0)
-  rows = residues.primes.map(prime => [F64(residue(item, prime)) + multiple * F64(prime); 8])
+  rows = prime_fields.primes.map(prime => [F64(residue(item, prime)) + multiple * F64(prime); 8])
   a = first(rows[0], 1.0)
   b = second(rows[1], 1.0, a)
   var carry = Carry.of(0), expected = Nat.zero()
@@ -23,12 +23,12 @@ test "an item is recovered, from 0 up to the largest that a convolution can make
 }
 
 test "a limb's residue is its remainder" (limb: u64) {
-  for at, field in residues.fields {
+  for at, field in prime_fields.fields {
     row = residues_at(field, [limb, ~limb], 0)
     for lane, expected in [limb, ~limb, 0] {
       found = row[lane].to_int() else panic("it's in range")
       expect F64(found) == row[lane] and row[lane].abs() <= 0.51 * field.prime
-      expect (i128(found) - expected) % residues.primes[at] == 0
+      expect (i128(found) - expected) % prime_fields.primes[at] == 0
     }
   }
 }
