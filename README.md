@@ -155,7 +155,7 @@ Below, a formula is *small* if its numbers are below 4,096 and its exponents sur
 ## What's checked at run time
 Each of these panics if it fails, which would be a bug in the package.
 - No expansion, and no `rest` of a sum, is returned with more bits or digits than its limit.
-- Long products use floating-point transforms, whose bounds on rounding are argued in src/fourier.stet and src/prime_fields.stet, and aren't proved. So each answer that uses one is also worked out modulo 2^61 - 1, and the two have to agree. That can miss an error in multiplying only by a rare chance, or if the answer is a multiple of that prime. It doesn't check that the right primes were multiplied.
+- Long products use floating-point transforms, whose bounds on rounding are argued in src/multiplying/fourier.stet and src/multiplying/prime_fields.stet, and aren't proved. So each answer that uses one is also worked out modulo 2^61 - 1, and the two have to agree. That can miss an error in multiplying only by a rare chance, or if the answer is a multiple of that prime. It doesn't check that the right primes were multiplied.
 - The primes that are looked up for a long series have to divide its numbers exactly, and a sum that has passed its trial run can't be refused.
 
 ## What's only tested
@@ -165,7 +165,7 @@ That an expanded value, a sum's `rest`, a remainder, a residue, a count of trail
 - canceling a sum's denominator against its `rest`
 - packing primes into words, the trees and transforms that multiply those, and adding a long series by halves
 - making a value, a remainder or a residue from a small formula's exponents. Its remainders and residues use floats, and have no check at run time.
-- a factorial modulo a prime power, by the polynomials of src/blocks.stet, and a list's steps and table, with what its terms share
+- a factorial modulo a prime power, by the polynomials of src/residues/blocks.stet, and a list's steps and table, with what its terms share
 - that a small formula with no residue is refused, whether a sum or a list has one and which prime it names, and that a list's limit plays no part when m * D fits
 
 The tests compare with plain versions that share none of the package's arithmetic:

@@ -4,33 +4,33 @@
 pub module
 
 import big { Integer, Nat }
-import ./src/bundles
-import ./src/canceling
-import ./src/close_terms
-import ./src/congruences
-import ./src/expansion
-import ./src/exponents
-import ./src/far_terms
-import ./src/layers
-import ./src/limits { Limit }
-import ./src/modular
-import ./src/moduli { Factored }
-import ./src/multiply
-import ./src/ordering
-import ./src/packed { Packed }
-import ./src/powers
+import ./src/expanding/canceling
+import ./src/expanding/expansion
+import ./src/expanding/limits { Limit }
+import ./src/expanding/packed { Packed }
+import ./src/expanding/sizes
+import ./src/formulas/bundles
+import ./src/formulas/runs { Run, fits_in_int }
+import ./src/formulas/spans { Product, Span }
+import ./src/multiplying/layers
+import ./src/multiplying/multiply
+import ./src/primes/exponents
+import ./src/primes/powers
+import ./src/primes/small
+import ./src/primes/wholeness
+import ./src/primes/words
 import ./src/problem
-import ./src/runs { Run, fits_in_int }
-import ./src/sizes
-import ./src/small
-import ./src/spans { Product, Span }
-import ./src/splitting
-import ./src/steps { Term }
-import ./src/totals
+import ./src/residues/congruences
+import ./src/residues/modular
+import ./src/residues/moduli { Factored }
+import ./src/residues/totals
+import ./src/sums/close_terms
+import ./src/sums/far_terms
+import ./src/sums/ordering
+import ./src/sums/splitting
+import ./src/sums/steps { Term }
+import ./src/sums/walk
 import ./src/valuation { factors_in, factors_up_to, is_prime }
-import ./src/walk
-import ./src/wholeness
-import ./src/words
 
 // Why a call failed:
 // - `division_by_zero`: a formula was divided by zero, or zero was raised to a negative power.

@@ -2,7 +2,7 @@
 // numbers all but never get there, so a bound that was wrong would seldom show in a product.
 
 import random
-import ../src/prime_fields { Field, Row }
+import ../src/multiplying/prime_fields { Field, Row }
 
 // Every value is close to `limit` times the prime, with either sign.
 pub fn rows(edit rng: random.Rng, count: Int, field: Field, limit: F64) -> List<Row> {
