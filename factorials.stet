@@ -208,49 +208,7 @@ pub fn product(formulas: [Formula]) -> Formula fails Problem {
   }
 
   if sign == 0 { return zero() }
-
-  var magnitude = Product.one()
-  for at, formula in formulas {
-    invariant every prime: Int {
-      magnitude.exponent(prime) == formulas[..at].sum(each => each.exponent(prime))
-    }
-
-    magnitude.absorb(formula.magnitude, 1) catch _ {
-      // A power that overflows on the way may be canceled by a later formula.
-      return Formula {
-        sign,
-        magnitude: Product.of_runs(runs.of_factorials(factorials_of(formulas))),
-      }
-    }
-  }
-
-  // A product of short formulas has no bundles, so that it can be a constant.
-  if magnitude.is_long() and formulas.any(formula => formula.magnitude.is_long()) {
-    magnitude.bundle_up()
-  }
-
-  Formula { sign, magnitude }
-}
-
-fn factorials_of(formulas: [Formula]) -> List<runs.Factorial> {
-  claim every n: Int {
-    n < 2 or runs.power_in_factorials(result, n) == formulas.sum(each => each.power(n))
-  }
-
-  claim every prime: Int {
-    runs.exponent_in_factorials(result, prime) == formulas.sum(each => each.exponent(prime))
-  }
-
-  var all = List<runs.Factorial>()
-  for at, formula in formulas {
-    invariant every n: Int {
-      n < 2 or runs.power_in_factorials(all, n) == formulas[..at].sum(each => each.power(n))
-    }
-
-    all.append(formula.magnitude.factorials())
-  }
-
-  all
+  Formula { sign, magnitude: Product.of_all(formulas, formula => formula.magnitude) }
 }
 
 spec fn sign_of_product(formulas: [Formula]) -> Int {
@@ -276,7 +234,6 @@ pub inline fn Formula.times(take self, other: Formula) -> Formula fails Problem 
   @sign *= other.sign
   if @sign == 0 { return zero() }
   @magnitude.absorb(other.magnitude, 1)
-  @magnitude.bundle_up()
   self
 }
 
@@ -299,7 +256,6 @@ pub fn Formula.over(take self, divisor: Formula) -> Formula fails Problem {
   if @sign == 0 { return zero() }
   @sign *= divisor.sign
   @magnitude.absorb(divisor.magnitude, -1)
-  @magnitude.bundle_up()
   self
 }
 

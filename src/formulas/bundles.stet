@@ -22,9 +22,14 @@ const least_size = 64
 // Only multiplying many long products together gives one this many bundles.
 const most_bundles = 64
 
+// A product is long if it has a bundle, or enough spans for its first.
+pub inline fn is_long(all: [Bundle], loose_count: Int) -> Bool {
+  not all.is_empty() or loose_count >= least_first_size
+}
+
 // Returns whether this many loose spans should become a bundle.
 pub inline fn is_due(all: [Bundle], loose_count: Int) -> Bool {
-  loose_count >= if all.is_empty() { least_first_size } else { least_size }
+  is_long(all, loose_count) and loose_count >= least_size
 }
 
 pub fn Bundle.new(take loose: List<Span>) -> Bundle {
@@ -132,22 +137,64 @@ pub fn unshared(first: [Bundle], second: [Bundle]) -> (List<Bundle>, List<Bundle
       == exponent_in(first, prime) - exponent_in(second, prime)
   }
 
-  var only_first = List<Bundle>(), only_second = copy second
-  for done, bundle in first {
+  // Products that were made from one another usually differ only in their last few bundles.
+  var start = 0
+  while start < min(first.size, second.size) and first[start] == second[start] {
     invariant every prime: Int {
-      exponent_in(only_first, prime) - exponent_in(only_second, prime)
-        == exponent_in(first[..done], prime) - exponent_in(second, prime)
+      exponent_in(first[..start], prime) == exponent_in(second[..start], prime)
     }
 
-    if only_second.find(bundle) is some(at) {
-      _ = only_second.remove(at)
-    } else {
-      only_first.push(bundle)
+    start += 1
+  }
+
+  (own, other) = (first[start..], second[start..])
+  prove every prime: Int {
+    shared_exponent(own, other, prime) == shared_exponent(other, own, prime)
+  } by {
+    sharing_is_mutual(own, other, prime)
+  }
+
+  (unshared_of(own, other), unshared_of(other, own))
+}
+
+fn unshared_of(own: [Bundle], other: [Bundle]) -> List<Bundle> {
+  claim every prime: Int {
+    exponent_in(result, prime) == exponent_in(own, prime) - shared_exponent(own, other, prime)
+  }
+
+  var found = List<Bundle>()
+  for at, bundle in own {
+    invariant every prime: Int {
+      exponent_in(found, prime)
+        == exponent_in(own[..at], prime) - shared_exponent(own[..at], other, prime)
+    }
+
+    if not bundle.is_shared(own[..at], other) { found.push(bundle) }
+  }
+
+  found
+}
+
+// Counts the factors of the bundles that `unshared` would return, without making its lists.
+pub fn distance(first: [Bundle], second: [Bundle]) -> i128 {
+  var count: i128 = 0
+  for (own, other) in [(first, second), (second, first)] {
+    for at, bundle in own {
+      if not bundle.is_shared(own[..at], other) { count += bundle.factor_count() }
     }
   }
 
-  (only_first, only_second)
+  count
 }
+
+// A bundle is shared if the other side has a copy of it that no earlier one has been paired with.
+inline fn Bundle.is_shared(self, earlier: [Bundle], other: [Bundle]) -> Bool {
+  copies = other.count(each => each == self)
+  copies > 0 and earlier.count(each => each == self) < copies
+}
+
+// Returns about how many factors it has, counting repeats.
+pub fn Bundle.factor_count(self) -> i128 { i128(@power).abs() * @spans.size }
 
 // The spans of many bundles, without repeats, so that what they share is worked on only once.
 pub type Catalog {
@@ -223,4 +270,23 @@ proof fn bundles_are_raised(all: [Bundle], later: [Bundle], power: Int) {
   claim every prime: Int { exponent_in(later, prime) == power * exponent_in(all, prime) }
 
   if all.size > 0 { bundles_are_raised(all[1..], later[1..], power) }
+}
+
+// A prime's exponent in those of one side's bundles that the other side has a copy for.
+spec fn shared_exponent(own: [Bundle], other: [Bundle], prime: Int) -> Int {
+  last = own.last() else return 0
+  earlier = own[..own.size - 1]
+  is_paired = earlier.count(each => each == last) < other.count(each => each == last)
+  shared_exponent(earlier, other, prime) + if is_paired { exponent_in([last], prime) } else { 0 }
+}
+
+proof fn sharing_is_mutual(own: [Bundle], other: [Bundle], prime: Int) {
+  decreases own.size + other.size
+  claim shared_exponent(own, other, prime) == shared_exponent(other, own, prime)
+
+  if own.size > 0 { sharing_is_mutual(own[..own.size - 1], other, prime) }
+  if other.size > 0 { sharing_is_mutual(own, other[..other.size - 1], prime) }
+  if own.size > 0 and other.size > 0 {
+    sharing_is_mutual(own[..own.size - 1], other[..other.size - 1], prime)
+  }
 }

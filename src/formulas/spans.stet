@@ -1,7 +1,9 @@
 // Holds a formula's numbers as they were given, and puts off canceling them until that's needed.
 //
-// Combining formulas is then only a matter of joining lists, and formulas that were written alike
-// keep the same shape.
+// Multiplying two products joins their spans, so formulas that were written alike keep the same
+// shape. The spans are canceled early only if they pile up, or if a power could overflow. A long
+// product keeps most of them in bundles, which it shares with those that are made from it, and it's
+// this file that decides when to make one.
 
 part proofs/spans
 
@@ -243,7 +245,86 @@ pub fn canceled_quotient(dividend: [Span], divisor: [Span]) -> List<Run> fails P
 }
 
 // Multiplies by another product, or divides by it if `sign` is -1.
-pub fn Product.absorb(edit self, other: Product, sign: Int) fails Problem {
+pub inline fn Product.absorb(edit self, other: Product, sign: Int) fails Problem {
+  require sign == 1 or sign == -1
+  claim if succeeds {
+    every n: Int {
+      n < 2 or @power(n) == (old self).power(n) + sign * other.power(n)
+    }
+  }
+
+  claim if succeeds {
+    every prime: Int {
+      @exponent(prime) == (old self).exponent(prime) + sign * other.exponent(prime)
+    }
+  }
+
+  claim if fails {
+    fails :power_overflow and not every n: Int {
+      n < 2 or fits_in_int((old self).power(n) + sign * other.power(n))
+    }
+  }
+
+  @join(other, sign)
+  @bundle_up()
+}
+
+// Returns the product of each item's own.
+pub fn Product.of_all<T>(items: [T], product_of: pure fn(T) -> read Product) -> Product
+    fails Problem {
+  claim if succeeds {
+    every prime: Int {
+      result.exponent(prime) == items.sum(each => product_of(each).exponent(prime))
+    }
+  }
+
+  claim if fails {
+    fails :power_overflow and not every n: Int {
+      n < 2 or fits_in_int(items.sum(each => product_of(each).power(n)))
+    }
+  }
+
+  var total = Product.one(), has_long_factor = false
+  for at, item in items {
+    invariant every prime: Int {
+      total.exponent(prime) == items[..at].sum(each => product_of(each).exponent(prime))
+    }
+
+    if product_of(item).is_long() { has_long_factor = true }
+    total.join(product_of(item), 1) catch _ {
+      // A power that overflows on the way may be canceled by a later item.
+      return Product.of_runs(runs.of_factorials(factorials_of_all(items, product_of)))
+    }
+  }
+
+  // A product of short ones gets no bundle, so that it can be a caller's constant.
+  if has_long_factor { total.bundle_up() }
+  total
+}
+
+fn factorials_of_all<T>(items: [T], product_of: pure fn(T) -> read Product) -> List<Factorial> {
+  claim every n: Int {
+    n < 2 or power_in_factorials(result, n) == items.sum(each => product_of(each).power(n))
+  }
+
+  claim every prime: Int {
+    exponent_in_factorials(result, prime) == items.sum(each => product_of(each).exponent(prime))
+  }
+
+  var all = List<Factorial>()
+  for at, item in items {
+    invariant every n: Int {
+      n < 2 or power_in_factorials(all, n) == items[..at].sum(each => product_of(each).power(n))
+    }
+
+    all.append(product_of(item).factorials())
+  }
+
+  all
+}
+
+// Like `absorb`, but makes no new bundle.
+fn Product.join(edit self, other: Product, sign: Int) fails Problem {
   require sign == 1 or sign == -1
   claim if succeeds {
     every n: Int {
@@ -356,12 +437,10 @@ inline fn with_room(own: [Span], room: Size) -> Storage {
   :many([], spans)
 }
 
-pub inline fn Product.is_long(self) -> Bool {
-  not @bundles().is_empty() or bundles.is_due([], @loose().size)
-}
+inline fn Product.is_long(self) -> Bool { bundles.is_long(@bundles(), @loose().size) }
 
 // Bundles the loose spans if there are many, so that copies of the product will share them.
-pub inline fn Product.bundle_up(edit self) {
+inline fn Product.bundle_up(edit self) {
   claim every n: Int { @power(n) == (old self).power(n) }
   claim every prime: Int { @exponent(prime) == (old self).exponent(prime) }
 

@@ -169,20 +169,13 @@ fn Outline.of(term: Term) -> Outline {
 // Returns about how many factors it has, counting repeats, and where its longest run is. One or the
 // other changes steadily along most series.
 fn Outline.bulk(self) -> (i128, i128) {
-  count = @runs.sum(run => i128(run.power).abs() * run.size()) + @bundles.sum(factor_count)
+  count = @runs.sum(run => i128(run.power).abs() * run.size()) + @bundles.sum(Bundle.factor_count)
   (count, @runs.max_by(Run.size).map(run => i128(run.after) + run.last) else 0)
 }
 
-fn factor_count(bundle: Bundle) -> i128 { i128(bundle.power).abs() * bundle.spans.size }
-
 // Returns about how many factors lead from one term to another, counting repeats.
 fn Outline.distance_to(self, other: Outline) -> F64 {
-  unshared = count_missing(@bundles, other.bundles) + count_missing(other.bundles, @bundles)
-  F64(unshared) + distance(@runs, other.runs)
-}
-
-fn count_missing(wanted: [Bundle], present: [Bundle]) -> i128 {
-  wanted.sum(bundle => if present.has(bundle) { 0 } else { factor_count(bundle) })
+  F64(bundles.distance(@bundles, other.bundles)) + distance(@runs, other.runs)
 }
 
 // Adds up how much each number's power differs.

@@ -1,0 +1,23 @@
+// There are few kinds, so that bundles often come twice on one side or both.
+type Kind = Int where 1 <= it <= 4
+
+fn bundles_of(kinds: [Kind]) -> List<Bundle> {
+  kinds.map(kind => Bundle.new(List.filled(kind, Span { after: 0, last: kind, power: 1 })))
+}
+
+test "each copy of a bundle is paired with at most one on the other side" (
+  a: List<Kind>,
+  b: List<Kind>,
+) {
+  (first, second) = (bundles_of(a), bundles_of(b))
+  (only_first, only_second) = unshared(first, second)
+  var count = 0
+  for kind in 1..=4 {
+    extra = a.count(each => each == kind) - b.count(each => each == kind)
+    expect only_first.count(bundle => bundle.spans.size == kind) == max(0, extra)
+    expect only_second.count(bundle => bundle.spans.size == kind) == max(0, -extra)
+    count += extra.abs() * kind
+  }
+
+  expect distance(first, second) == count
+}
