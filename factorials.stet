@@ -72,13 +72,7 @@ pub spec fn Formula.has_no_negative_exponent(self) -> Bool {
 }
 
 // Its numbers are below 4,096, and there are few enough of them for tables.
-pub spec fn Formula.is_small(self) -> Bool {
-  (all, loose) = (@magnitude.bundles(), @magnitude.loose())
-  small.is_small(
-    if all.size == 0 { loose } else { bundles.loosened(all, loose)[..] },
-    small.number_limit - 1,
-  )
-}
+pub spec fn Formula.is_small(self) -> Bool { @magnitude.is_small() }
 
 fn zero() -> Formula { Formula { sign: 0, magnitude: Product.one() } }
 
@@ -290,7 +284,7 @@ pub fn Formula.exponent_of(self, prime: Int) -> i128 fails Problem {
 
   if not words.is_prime(prime) { fail :not_prime(prime) }
   if @sign == 0 { fail :zero }
-  moduli.exponent_in(@magnitude, prime)
+  @magnitude.exponent_of(prime)
 }
 
 // Returns every prime whose exponent isn't 0, in rising order.
@@ -393,7 +387,7 @@ inline fn signed(found: u64, sign: Int, modulus: Modulus) -> Int {
 inline fn times_divisible(whole: Product, divisor: Base) -> i128 {
   var least = i128.max_value()
   words.each_prime_power(divisor, (prime, needed) => {
-    exponent = moduli.exponent_in(whole, prime)
+    exponent = whole.exponent_of(prime)
     least = min(least, if needed == 1 { exponent } else { exponent / needed })
   })
 

@@ -7,8 +7,9 @@
 
 part proofs/spans
 
+import ../primes/small
 import ../problem { Problem }
-import ../valuation { factors_up_to }
+import ../valuation { factors_up_to, is_prime }
 import ./bundles { Bundle }
 import ./runs {
   Factorial, Run, exponent_in_factorials, exponent_in_runs, fits_in_int, power_in_factorials,
@@ -169,6 +170,23 @@ pub inline fn with_unshared<T: Owned, E>(
 
   (only_first, only_second) = bundles.unshared(first.bundles(), second.bundles())
   use(bundles.loosened(only_first, first.loose()), bundles.loosened(only_second, second.loose()))
+}
+
+// Returns a prime's exponent.
+pub inline fn Product.exponent_of(self, prime: Int) -> i128 {
+  require prime >= 2
+  claim if is_prime(prime) { result == @exponent(prime) }
+
+  find_exponent(@loose(), prime)
+    + @bundles().sum(bundle => bundle.power * find_exponent(bundle.spans.value, prime))
+}
+
+// Naming 2 lets the compiler turn its many divisions into shifts.
+pub inline fn find_exponent(spans: [Span], prime: Int) -> i128 {
+  require prime >= 2
+  claim if is_prime(prime) { result == exponent_in(spans, prime) }
+
+  if prime == 2 { small.exponent_in(spans, 2) } else { small.exponent_in(spans, prime) }
 }
 
 // Returns factorials whose product is this one, or its inverse if `sign` is -1.
@@ -541,6 +559,15 @@ pub spec fn Product.power(self, n: Int) -> Int { power_of(@storage, n) }
 // A prime's exponent in the product.
 pub spec fn Product.exponent(self, prime: Int) -> Int { exponent_of(@storage, prime) }
 
+// Its numbers are below 4,096, and there are few enough of them for tables.
+pub spec fn Product.is_small(self) -> Bool {
+  (all, loose) = (@bundles(), @loose())
+  small.is_small(
+    if all.size == 0 { loose } else { bundles.loosened(all, loose)[..] },
+    small.number_limit - 1,
+  )
+}
+
 // It has these spans, all loose.
 pub spec fn Product.is_just(self, spans: [Span]) -> Bool {
   loose_of(@storage) == spans and bundles_of(@storage).size == 0
@@ -600,6 +627,6 @@ spec fn is_joined(spans: [Span], own: [Span], others: [Span], sign: Int) -> Bool
 // No prime has a negative exponent.
 pub spec fn is_whole(spans: [Span]) -> Bool {
   every prime: Int {
-    if valuation.is_prime(prime) { exponent_in(spans, prime) >= 0 }
+    if is_prime(prime) { exponent_in(spans, prime) >= 0 }
   }
 }

@@ -61,23 +61,6 @@ pub inline fn Factored.multiply_units(self, after: Int, last: Int) -> u64 {
 // Returns about how many nanoseconds `multiply_units` takes for each number.
 pub fn Factored.cost_per_number(self) -> F64 { modular.cost + F64(@odd_primes.size) }
 
-// Returns a prime's exponent.
-pub inline fn exponent_in(product: Product, prime: Int) -> i128 {
-  require prime >= 2
-  claim if is_prime(prime) { result == product.exponent(prime) }
-
-  exponent_in_spans(product.loose(), prime)
-    + product.bundles().sum(bundle => bundle.power * exponent_in_spans(bundle.spans.value, prime))
-}
-
-// Naming 2 lets the compiler turn its many divisions into shifts.
-pub inline fn exponent_in_spans(product: [Span], prime: Int) -> i128 {
-  require prime >= 2
-  claim if is_prime(prime) { result == spans.exponent_in(product, prime) }
-
-  if prime == 2 { small.exponent_in(product, 2) } else { small.exponent_in(product, prime) }
-}
-
 // Returns the part of a product's denominator that's made of the modulus's primes.
 pub fn Factored.denominator_of(self, product: Product) -> List<PrimePower> {
   claim if powers.are_in_order(@powers) { is_denominator(result, @powers, product) }
@@ -85,7 +68,7 @@ pub fn Factored.denominator_of(self, product: Product) -> List<PrimePower> {
   var found = List<PrimePower>()
   if product.is_plainly_whole() { return found }
   for power in @powers {
-    exponent = exponent_in(product, power.prime)
+    exponent = product.exponent_of(power.prime)
     if exponent < 0 { found.push(PrimePower { ..power, exponent: -exponent }) }
   }
 
@@ -96,7 +79,7 @@ pub fn Factored.denominator_of(self, product: Product) -> List<PrimePower> {
 pub fn Factored.numerator_of(self, product: Product) -> u64 {
   var total: u64 = 1
   for power in @powers {
-    exponent = max(0, exponent_in(product, power.prime))
+    exponent = max(0, product.exponent_of(power.prime))
     total = modular.times(total, modular.pow(u64(power.prime), exponent, @value), @value)
   }
 

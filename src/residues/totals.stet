@@ -20,12 +20,12 @@ data Weighted { magnitude: read Product, weight: u64 }
 type Prime { value: Int, in_entries: List<i128> }
 
 fn Prime.new(value: Int, catalog: Catalog) -> Prime {
-  in_entries = parallel.map(catalog.entries, entry => moduli.exponent_in_spans(entry.value, value))
+  in_entries = parallel.map(catalog.entries, entry => spans.find_exponent(entry.value, value))
   Prime { value, in_entries }
 }
 
 inline fn Prime.exponent_in(self, product: Product, catalog: Catalog) -> i128 {
-  moduli.exponent_in_spans(product.loose(), @value)
+  spans.find_exponent(product.loose(), @value)
     + product.bundles().sum(bundle => bundle.power * @in_entries[catalog.place_of(bundle)])
 }
 
