@@ -210,6 +210,21 @@ pub fn Catalog.add(edit self, bundle: Bundle) {
   @entries.push(bundle.spans)
 }
 
+// Empties each entry that none of these items has, so that no more work is done on it. The others
+// keep their places.
+pub fn Catalog.keep_only<T>(edit self, items: [T], bundles_of: fn(T) -> [Bundle]) {
+  if @entries.is_empty() { return }
+  var kept = List.filled(@entries.size, Frozen.of(List<Span>()))
+  for item in items {
+    for bundle in bundles_of(item) {
+      place = @place_of(bundle)
+      if kept[place].is_empty() { kept[place] = @entries[place] }
+    }
+  }
+
+  @entries = kept
+}
+
 // Returns where a bundle's spans are among the entries.
 pub fn Catalog.place_of(self, bundle: Bundle) -> Int {
   @find(bundle) else panic("the bundle has been added")

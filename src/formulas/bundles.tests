@@ -21,3 +21,12 @@ test "each copy of a bundle is paired with at most one on the other side" (
 
   expect distance(first, second) == count
 }
+
+test "a catalog empties the entries that are no longer needed, and moves none" {
+  var catalog = Catalog.new()
+  for bundle in bundles_of([1, 2, 3, 2, 4]) { catalog.add(bundle) }
+  needed = [bundles_of([4, 2]), bundles_of([2])]
+  catalog.keep_only(needed, all => all[..])
+  expect catalog.entries.map(entry => entry.size) == [0, 2, 0, 4]
+  expect needed[0].map(bundle => catalog.place_of(bundle)) == [3, 1]
+}

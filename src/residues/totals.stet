@@ -29,54 +29,42 @@ inline fn Prime.exponent_in(self, product: Product, catalog: Catalog) -> i128 {
     + product.bundles().sum(bundle => bundle.power * @in_entries[catalog.place_of(bundle)])
 }
 
-inline fn catalog_of(count: Size, bundles_at: fn(Int) -> [Bundle]) -> Catalog {
+// Returns none if m * D doesn't fit in an Int.
+pub fn residue(terms: [Term], modulus: Factored) -> Int? fails Problem {
+  var catalog = catalog_of(terms)
+  denominator = Denominator.of(terms, modulus, catalog)
+  wide = try modulus.raised(denominator.depths)
+
+  // A term that the modulus divides may be far too large for its unit to be found.
+  kept = denominator.weigh(terms, catalog, wide)
+  if kept.is_empty() { return 0 }
+  if kept.size < terms.size { catalog.keep_only(kept, term => term.magnitude.bundles()) }
+
+  total = if table_size(kept, catalog) is some(size) {
+    denominator.checked(by_table(kept, catalog, size, wide))
+  } else {
+    checked_by_steps(kept, denominator, wide)
+  }
+
+  Int(wide.divided(total) / (wide.value / modulus.value))
+}
+
+fn catalog_of(terms: [Term]) -> Catalog {
   var catalog = Catalog.new()
-  for at in 0..count {
-    for bundle in bundles_at(at) { catalog.add(bundle) }
+  for term in terms {
+    for bundle in term.magnitude.bundles() { catalog.add(bundle) }
   }
 
   catalog
 }
 
-// Returns none if m * D doesn't fit in an Int.
-pub fn residue(terms: [Term], modulus: Factored) -> Int? fails Problem {
-  var catalog = catalog_of(terms.size, at => terms[at].magnitude.bundles())
+// This is D, as the exponent that it has of each of the modulus's primes.
+type Denominator { primes: List<Prime>, depths: List<i128> }
+
+fn Denominator.of(terms: [Term], modulus: Factored, catalog: Catalog) -> Denominator {
   primes = modulus.powers.map(power => Prime.new(power.prime, catalog))
   depths = primes.map(prime => depth_of(terms, prime, catalog))
-  wide = try modulus.raised(depths)
-
-  // A term that the modulus divides may be far too large for its unit to be found.
-  var kept = List<Weighted>()
-  kept.reserve_exact(terms.size)
-  for at, weight in parallel.map(terms, term => weight_of(term, primes, depths, catalog, wide)) {
-    if weight != 0 {
-      kept.push(Weighted { magnitude: terms[at].magnitude, weight })
-    }
-  }
-
-  if kept.is_empty() { return 0 }
-  if kept.size < terms.size {
-    catalog = catalog_of(kept.size, at => kept[at].magnitude.bundles())
-  }
-
-  var finder = Finder.new(wide)
-  size = table_size(kept, catalog)
-  var total = if size is some(n) {
-    by_table(kept, catalog, n, wide)
-  } else {
-    by_steps(kept, edit finder)
-  }
-
-  for at, power in modulus.powers {
-    if total.above % u64(power.prime.pow(Int(depths[at]))) != 0 { fail :no_residue(power.prime) }
-  }
-
-  // The steps leave out the first term's unit, which may take the longest and isn't always needed.
-  if size is none and total.above != 0 {
-    total = total.times(finder.unit_of(kept[0].magnitude.runs()), wide.value)
-  }
-
-  Int(wide.divided(total) / (wide.value / modulus.value))
+  Denominator { primes, depths }
 }
 
 // Returns a prime's exponent in the terms' least common denominator.
@@ -93,14 +81,48 @@ fn depth_of(terms: [Term], prime: Prime, catalog: Catalog) -> i128 {
   )
 }
 
-fn weight_of(term: Term, primes: [Prime], depths: [i128], catalog: Catalog, wide: Factored) -> u64 {
+// Returns the terms whose weight isn't 0 modulo `wide`, which is m * D.
+fn Denominator.weigh(self, terms: [Term], catalog: Catalog, wide: Factored) -> List<Weighted> {
+  from terms
+
+  var kept = List<Weighted>()
+  kept.reserve_exact(terms.size)
+  for at, weight in parallel.map(terms, term => @weight_of(term, catalog, wide)) {
+    if weight != 0 {
+      kept.push(Weighted { magnitude: terms[at].magnitude, weight })
+    }
+  }
+
+  kept
+}
+
+fn Denominator.weight_of(self, term: Term, catalog: Catalog, wide: Factored) -> u64 {
   var weight = if term.is_negative { wide.value - 1 } else { 1 }
-  for at, prime in primes {
-    exponent = prime.exponent_in(term.magnitude, catalog) + depths[at]
+  for at, prime in @primes {
+    exponent = prime.exponent_in(term.magnitude, catalog) + @depths[at]
     weight = modular.times(weight, modular.pow(u64(prime.value), exponent, wide.value), wide.value)
   }
 
   weight
+}
+
+// Returns the total if D divides it, and otherwise fails, as the sum has no residue.
+fn Denominator.checked(self, total: Ratio) -> Ratio fails Problem {
+  for at, prime in @primes {
+    if total.above % u64(prime.value.pow(Int(@depths[at]))) != 0 { fail :no_residue(prime.value) }
+  }
+
+  total
+}
+
+// Returns the total, if D divides it. The first term's unit may take the longest, so it's found
+// last, and only if it's needed. A unit can't change whether D divides the total, or that it's 0.
+fn checked_by_steps(terms: [Weighted], denominator: Denominator, wide: Factored) -> Ratio
+    fails Problem {
+  var finder = Finder.new(wide)
+  total = denominator.checked(by_steps(terms, edit finder))
+  if total.above == 0 { return total }
+  total.times(finder.unit_of(terms[0].magnitude.runs()), wide.value)
 }
 
 // Returns the total, divided by the first term's unit. It goes by the steps from each term to the
