@@ -73,56 +73,98 @@ pub fn add_long(terms: [Term], max_bits: Int) -> (Product, Integer)? fails Probl
     is_all_that_is_shared(shared_factor, terms)
   }
 
-  // Each part's steps lead up to its own terms, starting from the term before them.
-  part_size = max(least_part_size, terms.size.ceil_div(most_parts))
-  parts = List.filled_by(terms.size.ceil_div(part_size), part => {
-    terms[max(0, part * part_size - 1)..min(terms.size, (part + 1) * part_size)]
-  })
+  route = try Route.through(terms)
+  start = route.measure(terms, max_bits)
+  shared_factor = try terms[0].magnitude.times_primes(inverse_spans(start.powers))
+  (shared_factor, route.add_from(start))
+}
 
-  var trails = List<Trail>(), largest = 2
+// Each part's steps lead up to its own terms, starting from the term before them.
+fn parts_of(terms: [Term]) -> List<[Term]> {
+  claim result.size == terms.size.ceil_div(part_size(terms.size))
+  claim every at, part in result { part == part_of(terms, part_size(terms.size), at) }
+
+  size = part_size(terms.size)
+  List.filled_by(terms.size.ceil_div(size), part => {
+    terms[max(0, part * size - 1)..min(terms.size, (part + 1) * size)]
+  })
+}
+
+fn part_size(term_count: Size) -> Int { max(least_part_size, term_count.ceil_div(most_parts)) }
+
+// The moves through each part of a series, and the largest number in their steps.
+type Route { trails: List<Trail> = [], largest: Int = 2 }
+
+// Returns none if the steps are too long to keep, or their numbers too large for a table.
+fn Route.through(terms: [Term]) -> Route? {
+  parts = parts_of(terms)
+  var route = Route {}
   for found in take parallel.filled_by(parts.size, part => follow(parts[part], part == 0)) {
     (trail, number) = try found
-    trails.push(trail)
-    largest = max(largest, number)
+    route.trails.push(trail)
+    route.largest = max(route.largest, number)
   }
 
-  if largest > min(tally.max_number, most_sieved_per_term * (terms.size + 16)) { return none }
+  most = min(tally.max_number, most_sieved_per_term * (terms.size + 16))
+  if route.largest <= most { route } else { none }
+}
+
+// What the adding starts from: the first term without the shared factor, both as prime powers and
+// packed, and how many limbs the total fits in.
+type Start { powers: List<PrimePower>, term: Packed, limb_count: Int }
+
+// Finds how large the total could be, and fails unless that's within `max_bits`.
+fn Route.measure(self, terms: [Term], max_bits: Int) -> Start fails Problem {
+  require not terms.is_empty()
+  claim if succeeds { is_first_term(result.powers, terms) }
 
   // What's left of each term is at least 1, so many sums can be refused without a table.
-  (total_log2, last_log2) = log2s_beside_first(trails)
+  (total_log2, last_log2) = log2s_beside_first(@trails)
   if sizes.near(total_log2 - min(0.0, last_log2)).surely_exceeds(:bits(max_bits)) {
     fail :too_large(max_bits)
   }
 
+  first_powers = first_term(terms, @largest)
+  term = packed.numerator_of(first_powers)
+  bound = sizes.near(term.log2 + total_log2)
+  if not bound.surely_fits(:bits(max_bits)) { fail :too_large(max_bits) }
+
+  bits = (bound.estimate + bound.error + 1.0).to_int_clamped(0, Int.max_value())
+  Start { powers: first_powers, term, limb_count: bits / 64 + 1 }
+}
+
+// Does the long arithmetic, in the way that suits the total's length.
+fn Route.add_from(self, take start: Start) -> Integer {
+  (twos, size) = (Int(start.term.twos), start.limb_count)
+  odd_part = start.term.odd_part()
+  parts_of_moves = @trails.map(trail => trail.moves[..])
+  if size <= walk.most_limbs {
+    walk.total(parts_of_moves.flat_map(moves => copy moves), odd_part, twos, size)
+  } else {
+    splitting.total(parts_of_moves, odd_part, twos, size)
+  }
+}
+
+// Returns the first term divided by the shared factor. No step has a number above `largest`.
+fn first_term(terms: [Term], largest: Int) -> List<PrimePower> {
+  require not terms.is_empty()
+  claim is_first_term(result, terms)
+
+  parts = parts_of(terms)
   table = FactorTable.new(numbers_to_factor(parts, terms.size, largest))
   tallies = parallel.map(parts, part => count(part, table))
-  prove every at, part in tallies { is_tally_of(part, table, part_of(terms, part_size, at)) }
-  first_powers = tally.first_term(tallies, table)
+  spec size = part_size(terms.size)
+  prove every at, part in tallies { is_tally_of(part, table, part_of(terms, size, at)) }
   prove every prime: Int {
     if is_prime(prime) {
       terms[0].magnitude.exponent(prime) + tally.least_in(tallies, table, prime)
         == steps.least_exponent(terms, prime)
     }
   } by {
-    parts_make_the_series(terms, part_size, tallies, table, prime)
+    parts_make_the_series(terms, size, tallies, table, prime)
   }
 
-  first = packed.numerator_of(first_powers)
-  bound = sizes.near(first.log2 + total_log2)
-  if not bound.surely_fits(:bits(max_bits)) { fail :too_large(max_bits) }
-
-  shared_factor = try terms[0].magnitude.times_primes(inverse_spans(first_powers))
-  twos = Int(first.twos)
-  odd_part = first.odd_part()
-  size = (bound.estimate + bound.error + 1.0).to_int_clamped(0, Int.max_value()) / 64 + 1
-  parts_of_moves = trails.map(trail => trail.moves[..])
-  rest = if size <= walk.most_limbs {
-    walk.total(parts_of_moves.flat_map(moves => copy moves), odd_part, twos, size)
-  } else {
-    splitting.total(parts_of_moves, odd_part, twos, size)
-  }
-
-  (shared_factor, rest)
+  tally.first_term(tallies, table)
 }
 
 // Returns the base-2 logarithms of the terms' total and of the last term, if the first were 1.
@@ -232,6 +274,16 @@ fn count(terms: [Term], table: FactorTable) -> Tally {
   }
 
   counts
+}
+
+// They're the prime powers of the first term, divided by the factor that all the terms share.
+spec fn is_first_term(first: [PrimePower], terms: [Term]) -> Bool {
+  terms.size > 0 and (every power in first { is_prime(power.prime) }) and every prime: Int {
+    if is_prime(prime) {
+      powers.exponent_of(first, prime)
+        == terms[0].magnitude.exponent(prime) - steps.least_exponent(terms, prime)
+    }
+  }
 }
 
 spec fn is_tally_of(counts: Tally, table: FactorTable, terms: [Term]) -> Bool {
