@@ -4,9 +4,9 @@
 pub module
 
 import big { Integer, Nat }
+import ./src/expanding/answers
 import ./src/expanding/canceling
 import ./src/expanding/expansion
-import ./src/expanding/limits { Limit }
 import ./src/expanding/packed { Packed }
 import ./src/expanding/sizes
 import ./src/formulas/bundles
@@ -394,14 +394,9 @@ inline fn times_divisible(whole: Product, divisor: Base) -> i128 {
   least
 }
 
-// A number in lowest terms, whose denominator is positive.
-pub data Fraction { numerator: Integer, denominator: Nat }
-
-Fraction is Shown {
-  fn text(self) -> Text {
-    if @denominator.to_u64() == 1 { "{@numerator}" } else { "{@numerator}/{@denominator}" }
-  }
-}
+// A number in lowest terms, in the fields `numerator` and `denominator`. The denominator is
+// positive.
+pub type Fraction = answers.Fraction
 
 // Multiplies the value out. It fails with `too_large` if the value has more than `max_bits` bits,
 // not counting its sign, and with `not_whole` if it's a fraction. A fraction whose numerator is too
@@ -409,19 +404,9 @@ Fraction is Shown {
 pub fn Formula.expand(self, max_bits: Natural) -> Integer fails Problem {
   claim if @sign == 0 { succeeds and result.is_zero() }
   claim if succeeds { fits(result.magnitude, max_bits) }
-  claim if fails {
-    layers.product never called and multiply.product never called
-  }
+  claim if fails why { answers.is_fair_to_formula(why, :bits(max_bits), :whole) }
 
-  claim if fails { small.Exponents.limbs never called }
-
-  // It's only too large if an estimate says so beyond its error, or the exact measure does.
-  claim if fails :too_large(_) {
-    sizes.Logarithm.surely_exceeds(_, Limit.bits(max_bits)) returned true
-      or sizes.fits_exactly(_, _, Limit.bits(max_bits)) returned false
-  }
-
-  @expand_within(:bits(max_bits))
+  answers.whole(@sign, @magnitude, :bits(max_bits))
 }
 
 // Like `expand`, but fails with `too_many_digits` if the value is written with more than
@@ -429,35 +414,9 @@ pub fn Formula.expand(self, max_bits: Natural) -> Integer fails Problem {
 pub fn Formula.expand_within_digits(self, max_digits: Natural) -> Integer fails Problem {
   claim if @sign == 0 and max_digits > 0 { succeeds and result.is_zero() }
   claim if succeeds { fits_in_digits(result.magnitude, max_digits) }
-  claim if fails {
-    layers.product never called and multiply.product never called
-  }
+  claim if fails why { answers.is_fair_to_formula(why, :digits(max_digits), :whole) }
 
-  claim if fails { small.Exponents.limbs never called }
-  claim if fails why { why is not :too_large(_) }
-  claim if fails :too_many_digits(reported) { reported == max_digits }
-  claim if fails :too_many_digits(_) and max_digits > 0 {
-    sizes.Logarithm.surely_exceeds(_, Limit.digits(max_digits)) returned true
-      or sizes.fits_exactly(_, _, Limit.digits(max_digits)) returned false
-  }
-
-  @expand_within(:digits(max_digits))
-}
-
-fn Formula.expand_within(self, limit: Limit) -> Integer fails Problem {
-  claim if succeeds { limit.allows(result.magnitude.value()) }
-  claim if fails why {
-    if limit.allows_nothing() { why == limit.refusal() } else { sizes.is_justified(why, limit) }
-  }
-
-  if limit.allows_nothing() { fail limit.refusal() }
-  if @sign != 0
-      and @magnitude.with_spans(all => small.expand(all, limit.sure_bits())) is some(value) {
-    confirm_size(value, limit)
-    return Integer.from_sign_and_magnitude(@sign < 0, value)
-  }
-
-  @expand_times(Nat.from_u64(1), limit)
+  answers.whole(@sign, @magnitude, :digits(max_digits))
 }
 
 // Multiplies the value out, whether or not it's whole. It fails with `too_large`, before any long
@@ -467,19 +426,9 @@ pub fn Formula.expand_fraction(self, max_bits: Natural) -> Fraction fails Proble
     fits(result.numerator.magnitude, max_bits) and fits(result.denominator, max_bits)
   }
 
-  claim if fails {
-    layers.product never called and multiply.product never called
-  }
+  claim if fails why { answers.is_fair_to_formula(why, :bits(max_bits), :fraction) }
 
-  claim if fails { small.Exponents.limbs never called }
-
-  // It's only too large if an estimate says so beyond its error, or the exact measure does.
-  claim if fails :too_large(_) and max_bits > 0 {
-    sizes.Logarithm.surely_exceeds(_, Limit.bits(max_bits)) returned true
-      or sizes.fits_exactly(_, _, Limit.bits(max_bits)) returned false
-  }
-
-  @expand_fraction_within(:bits(max_bits))
+  answers.fraction(@sign, @magnitude, :bits(max_bits))
 }
 
 // Like `expand_fraction`, but fails with `too_many_digits` if the numerator or the denominator has
@@ -490,82 +439,11 @@ pub fn Formula.expand_fraction_within_digits(self, max_digits: Natural) -> Fract
       and fits_in_digits(result.denominator, max_digits)
   }
 
-  claim if fails {
-    layers.product never called and multiply.product never called
-  }
-
-  claim if fails { small.Exponents.limbs never called }
-  claim if fails why { why is not :too_large(_) }
-  claim if fails :too_many_digits(reported) { reported == max_digits }
-  claim if fails :too_many_digits(_) and max_digits > 0 {
-    sizes.Logarithm.surely_exceeds(_, Limit.digits(max_digits)) returned true
-      or sizes.fits_exactly(_, _, Limit.digits(max_digits)) returned false
-  }
-
-  @expand_fraction_within(:digits(max_digits))
-}
-
-fn Formula.expand_fraction_within(self, limit: Limit) -> Fraction fails Problem {
-  claim if succeeds {
-    limit.allows(result.numerator.magnitude.value()) and limit.allows(result.denominator.value())
-  }
-
   claim if fails why {
-    (limit.is_zero() and why == limit.refusal()) or sizes.is_justified(why, limit)
+    answers.is_fair_to_formula(why, :digits(max_digits), :fraction)
   }
 
-  if limit.allows_nothing() { fail limit.refusal() }
-  if @sign != 0
-      and @magnitude.with_spans(all => small.expand_fraction(all, limit.sure_bits()))
-        is some((above, below)) {
-    return @signed_fraction(above, below, limit)
-  }
-
-  @expand_fraction_times(Nat.from_u64(1), limit)
-}
-
-fn Formula.expand_times(self, factor: Nat, limit: Limit) -> Integer fails Problem {
-  if @sign == 0 { return Integer.from_int(0) }
-  value = expansion.whole(@magnitude.runs(), factor, limit)
-  confirm_size(value, limit)
-  Integer.from_sign_and_magnitude(@sign < 0, value)
-}
-
-fn Formula.expand_fraction_times(self, factor: Nat, limit: Limit) -> Fraction fails Problem {
-  // Even zero has a denominator of 1.
-  if limit.is_zero() { fail limit.refusal() }
-  if @sign == 0 {
-    return Fraction { numerator: Integer.from_int(0), denominator: Nat.from_u64(1) }
-  }
-
-  (numerator, denominator) = expansion.fraction(@magnitude.runs(), factor, limit)
-  @signed_fraction(numerator, denominator, limit)
-}
-
-inline fn Formula.signed_fraction(
-  self,
-  take above: Nat,
-  take below: Nat,
-  limit: Limit,
-) -> Fraction {
-  confirm_size(above, limit)
-  confirm_size(below, limit)
-  Fraction { numerator: Integer.from_sign_and_magnitude(@sign < 0, above), denominator: below }
-}
-
-// Sizes are mostly judged by floats, which no proof follows. So each answer is measured as it
-// leaves.
-inline fn confirm_size(answer: Nat, limit: Limit) {
-  claim limit.allows_nothing() or limit.allows(answer.value())
-
-  if answer.bit_length() <= limit.sure_bits() {
-    proof big.power_of_two_is_monotonic(answer.bit_length(), limit.sure_bits())
-    return
-  }
-
-  if not sizes.fits_exactly(Packed.one(), answer, limit) {
-    panic("the answer was found to fit before it was worked out")
-  }
+  answers.fraction(@sign, @magnitude, :digits(max_digits))
 }
 
 pub spec fn fits(n: Nat, max_bits: Int) -> Bool { big.bit_size(n.value()) <= max_bits }
@@ -628,7 +506,7 @@ pub fn sum(terms: [Formula], max_bits: Natural) -> Sum fails Problem {
   (magnitude, rest) = close_terms.add_short(nonzero, max_bits)
     else close_terms.add_long(nonzero, max_bits)
     else add_far_apart(nonzero, max_bits)
-  confirm_size(rest.magnitude, :bits(max_bits))
+  answers.confirm_size(rest.magnitude, :bits(max_bits))
   Sum { shared_factor: Formula { sign: 1, magnitude }, rest }
 }
 
@@ -686,16 +564,9 @@ pub spec fn is_least_exponent(least: Int, terms: [Formula], prime: Int) -> Bool 
 // denominator can also fail with `power_overflow`.
 pub fn Sum.expand(self, max_bits: Natural) -> Integer fails Problem {
   claim if succeeds { fits(result.magnitude, max_bits) }
-  claim if fails {
-    expansion.multiply_out never called and multiply.product never called
-  }
+  claim if fails why { answers.is_fair_to_sum(why, :bits(max_bits), :whole) }
 
-  claim if fails :too_large(_) {
-    sizes.Logarithm.surely_exceeds(_, Limit.bits(max_bits)) returned true
-      or sizes.fits_exactly(_, _, Limit.bits(max_bits)) returned false
-  }
-
-  @expand_within(:bits(max_bits))
+  answers.whole_of_sum(@shared_factor.magnitude, @rest, :bits(max_bits))
 }
 
 // Like `expand`, with the same limit as `Formula.expand_within_digits`.
@@ -704,40 +575,9 @@ pub fn Sum.expand(self, max_bits: Natural) -> Integer fails Problem {
 // numbers that are about as long as `rest`.
 pub fn Sum.expand_within_digits(self, max_digits: Natural) -> Integer fails Problem {
   claim if succeeds { fits_in_digits(result.magnitude, max_digits) }
-  claim if fails {
-    expansion.multiply_out never called and multiply.product never called
-  }
+  claim if fails why { answers.is_fair_to_sum(why, :digits(max_digits), :whole) }
 
-  claim if fails why { why is not :too_large(_) }
-  claim if fails :too_many_digits(reported) { reported == max_digits }
-  claim if fails :too_many_digits(_) and max_digits > 0 {
-    sizes.Logarithm.surely_exceeds(_, Limit.digits(max_digits)) returned true
-      or sizes.fits_exactly(_, _, Limit.digits(max_digits)) returned false
-  }
-
-  @expand_within(:digits(max_digits))
-}
-
-fn Sum.expand_within(self, limit: Limit) -> Integer fails Problem {
-  claim if succeeds { limit.allows(result.magnitude.value()) }
-  claim if fails why {
-    if limit.allows_nothing() { why == limit.refusal() } else { sizes.is_justified(why, limit) }
-  }
-
-  claim if fails {
-    expansion.multiply_out never called and multiply.product never called
-  }
-
-  if limit.allows_nothing() { fail limit.refusal() }
-  room = limit.sure_bits() - @rest.magnitude.bit_length()
-  if @shared_factor.magnitude.with_spans(all => small.expand(all, room)) is some(factor) {
-    value = multiply.product(factor, @rest.magnitude)
-    confirm_size(value, limit)
-    return Integer.from_sign_and_magnitude(@rest.negative, value)
-  }
-
-  (formula, factor) = @lowest_terms(limit, :whole)
-  formula.expand_times(factor, limit)
+  answers.whole_of_sum(@shared_factor.magnitude, @rest, :digits(max_digits))
 }
 
 // Multiplies the sum out, with the same limit as `Formula.expand_fraction`.
@@ -750,16 +590,9 @@ pub fn Sum.expand_fraction(self, max_bits: Natural) -> Fraction fails Problem {
     fits(result.numerator.magnitude, max_bits) and fits(result.denominator, max_bits)
   }
 
-  claim if fails {
-    expansion.multiply_out never called and multiply.product never called
-  }
+  claim if fails why { answers.is_fair_to_sum(why, :bits(max_bits), :fraction) }
 
-  claim if fails :too_large(_) and max_bits > 0 {
-    sizes.Logarithm.surely_exceeds(_, Limit.bits(max_bits)) returned true
-      or sizes.fits_exactly(_, _, Limit.bits(max_bits)) returned false
-  }
-
-  @expand_fraction_within(:bits(max_bits))
+  answers.fraction_of_sum(@shared_factor.magnitude, @rest, :bits(max_bits))
 }
 
 // Like `expand_fraction`, with the same limit as `Formula.expand_fraction_within_digits`.
@@ -769,36 +602,9 @@ pub fn Sum.expand_fraction_within_digits(self, max_digits: Natural) -> Fraction 
       and fits_in_digits(result.denominator, max_digits)
   }
 
-  claim if fails {
-    expansion.multiply_out never called and multiply.product never called
-  }
+  claim if fails why { answers.is_fair_to_sum(why, :digits(max_digits), :fraction) }
 
-  claim if fails why { why is not :too_large(_) }
-  claim if fails :too_many_digits(reported) { reported == max_digits }
-  claim if fails :too_many_digits(_) and max_digits > 0 {
-    sizes.Logarithm.surely_exceeds(_, Limit.digits(max_digits)) returned true
-      or sizes.fits_exactly(_, _, Limit.digits(max_digits)) returned false
-  }
-
-  @expand_fraction_within(:digits(max_digits))
-}
-
-fn Sum.expand_fraction_within(self, limit: Limit) -> Fraction fails Problem {
-  claim if succeeds {
-    limit.allows(result.numerator.magnitude.value()) and limit.allows(result.denominator.value())
-  }
-
-  claim if fails why {
-    (limit.is_zero() and why == limit.refusal()) or sizes.is_justified(why, limit)
-  }
-
-  claim if fails {
-    expansion.multiply_out never called and multiply.product never called
-  }
-
-  if limit.allows_nothing() { fail limit.refusal() }
-  (formula, factor) = @lowest_terms(limit, :fraction)
-  formula.expand_fraction_times(factor, limit)
+  answers.fraction_of_sum(@shared_factor.magnitude, @rest, :digits(max_digits))
 }
 
 // Returns the sum's residue, as `Formula.residue` does. It has no limit, since nothing is
@@ -815,25 +621,4 @@ pub fn Sum.residue(self, modulus: Modulus) -> Int fails Problem {
   }
 
   signed(found, @rest.sign(), modulus)
-}
-
-// Returns the sum as a formula times a number that has no prime of the formula's denominator.
-fn Sum.lowest_terms(self, limit: Limit, wanted: expansion.Wanted) -> (Formula, Nat) fails Problem {
-  claim expansion.multiply_out never called and multiply.product never called
-  claim if fails why { sizes.is_justified(why, limit) }
-
-  if @rest.is_zero() { return (zero(), Nat.from_u64(1)) }
-
-  // Canceling doesn't change the value, so one that's plainly too large needn't wait for it.
-  shared_runs = @shared_factor.magnitude.runs()
-  size = sizes.of_runs(shared_runs).plus(sizes.of_nat(@rest.magnitude))
-  if size.surely_exceeds(limit) { fail limit.refusal() }
-
-  denominator = expansion.denominator_to_cancel(shared_runs, @rest.magnitude, limit, wanted)
-  canceled = canceling.greatest_divisor(@rest.magnitude, denominator)
-  factorials = runs.as_factorials(shared_runs) + powers.as_factorials(canceled)
-  (
-    Formula { sign: @rest.sign(), magnitude: Product.of_runs(runs.of_factorials(factorials)) },
-    canceling.divide(@rest.magnitude, canceled).quotient,
-  )
 }

@@ -1,13 +1,35 @@
-// Finds the greatest common divisor of a long number and one whose primes are known. A tree of
-// remainders does that in far less time than Euclid's algorithm.
+// Cancels a long number against a denominator whose primes are known. A tree of remainders finds
+// their greatest common divisor in far less time than Euclid's algorithm.
 
 import big { Nat }
+import ../formulas/runs { Run }
+import ../multiplying/multiply
 import ../primes/powers { PrimePower }
+import ../problem { Problem }
+import ./expansion
+import ./limits { Limit, Wanted }
 import ./packed
 import ./sizes
 
+// Returns `product * n` as another product, times a number that has no prime of its denominator. It
+// gives up once it's plain that the value doesn't fit the limit, or isn't what's wanted.
+pub fn lowest_terms(product: [Run], n: Nat, limit: Limit, wanted: Wanted) -> (List<Run>, Nat)
+    fails Problem {
+  require not n.is_zero()
+  claim expansion.multiply_out never called and multiply.product never called
+  claim if fails why { sizes.is_justified(why, limit) }
+
+  // Canceling doesn't change the value, so one that's plainly too large needn't wait for it.
+  size = sizes.of_runs(product).plus(sizes.of_nat(n))
+  if size.surely_exceeds(limit) { fail limit.refusal() }
+
+  canceled = greatest_divisor(n, expansion.denominator_to_cancel(product, n, limit, wanted))
+  factorials = runs.as_factorials(product) + powers.as_factorials(canceled)
+  (runs.of_factorials(factorials), divide(n, canceled).quotient)
+}
+
 // Every exponent in `known` has to be positive.
-pub fn greatest_divisor(n: Nat, known: [PrimePower]) -> List<PrimePower> {
+fn greatest_divisor(n: Nat, known: [PrimePower]) -> List<PrimePower> {
   // Usually few of the primes divide n at all, and finding which takes only one of each.
   dividing = divisor_by_halves(n, known.map(power => PrimePower { ..power, exponent: 1 }))
   divisor_by_halves(

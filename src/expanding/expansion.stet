@@ -10,7 +10,7 @@ import ../primes/exponents
 import ../primes/powers { PrimePower }
 import ../problem { Problem }
 import ../valuation
-import ./limits { Limit }
+import ./limits { Limit, Wanted }
 import ./packed { Packed }
 import ./sizes { Logarithm }
 
@@ -98,8 +98,6 @@ fn checked_powers(product: [Run], check: fn(Logarithm, Logarithm) fails Problem)
   found
 }
 
-pub type Wanted = whole | fraction
-
 // Returns the packed numerator and denominator, if both fit. It gives up as soon as it can tell
 // that one doesn't, so a refusal holds little more memory than the limit allows.
 fn measure(product: [Run], factor: Nat, limit: Limit, wanted: Wanted) -> (Packed, Packed)
@@ -126,8 +124,8 @@ fn measure(product: [Run], factor: Nat, limit: Limit, wanted: Wanted) -> (Packed
     },
   )
 
-  if not sizes.fits(numerator, factor, limit)
-      or not sizes.fits(denominator, Nat.from_u64(1), limit) {
+  if not sizes.product_fits(numerator, factor, limit)
+      or not sizes.product_fits(denominator, Nat.from_u64(1), limit) {
     fail limit.refusal()
   }
 

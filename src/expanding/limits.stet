@@ -7,6 +7,8 @@ type Count = Int where it >= 0
 
 pub type Limit = bits(Count) | digits(Count)
 
+pub type Wanted = whole | fraction
+
 const bits_per_digit = 3.321928094887362
 
 // The base-2 logarithm of the least positive number that doesn't fit, as nearly as floats give it.
@@ -33,10 +35,11 @@ pub inline fn Limit.sure_bits(self) -> Int {
   }
 }
 
-pub inline fn Limit.is_zero(self) -> Bool { self is :bits(0) | :digits(0) }
-
-// Zero fits in 0 bits, but even it is written with a digit.
-pub inline fn Limit.allows_nothing(self) -> Bool { self is :digits(0) }
+// Fails if not even zero would fit. That takes no bits, but it's written with a digit, and as a
+// fraction it has a denominator of 1.
+pub inline fn Limit.check_room(self, wanted: Wanted) fails Problem {
+  if self is :digits(0) or (self is :bits(0) and wanted == :fraction) { fail @refusal() }
+}
 
 pub inline fn Limit.refusal(self) -> Problem {
   match self {
@@ -50,6 +53,14 @@ pub spec fn Limit.allows(self, n: Int) -> Bool {
   match self {
     :bits(count) => big.bit_size(n) <= count
     :digits(count) => count >= 1 and n < big.power(10, count)
+  }
+}
+
+// The problem is a refusal for size, in this limit's unit and with its count.
+pub spec fn Limit.is_reported_by(self, problem: Problem) -> Bool {
+  match self {
+    :bits(count) => problem == :too_large(count)
+    :digits(count) => problem == :too_many_digits(count)
   }
 }
 

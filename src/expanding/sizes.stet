@@ -68,7 +68,7 @@ pub fn of_nat(n: Nat) -> Logarithm {
 }
 
 // Returns whether `number * factor` is within the limit.
-pub fn fits(number: Packed, factor: Nat, limit: Limit) -> Bool {
+pub fn product_fits(number: Packed, factor: Nat, limit: Limit) -> Bool {
   require not factor.is_zero()
 
   total = near(number.log2).plus(of_nat(factor))
@@ -83,12 +83,12 @@ pub fn fits_exactly(number: Packed, factor: Nat, limit: Limit) -> Bool {
   }
 
   match limit {
-    :bits(count) => fits_in_bits(number, factor, count)
-    :digits(count) => fits_in_digits(number, factor, count)
+    :bits(count) => is_below_power_of_two(number, factor, count)
+    :digits(count) => is_below_power_of_ten(number, factor, count)
   }
 }
 
-fn fits_in_bits(number: Packed, factor: Nat, max_bits: Int) -> Bool {
+fn is_below_power_of_two(number: Packed, factor: Nat, max_bits: Int) -> Bool {
   claim if number.is_positive() and factor.value() > 0 {
     result == (big.bit_size(number.value() * factor.value()) <= max_bits)
   }
@@ -102,7 +102,7 @@ fn fits_in_bits(number: Packed, factor: Nat, max_bits: Int) -> Bool {
 }
 
 // Returns whether `number * factor` is below 10^max_digits.
-fn fits_in_digits(number: Packed, factor: Nat, max_digits: Int) -> Bool {
+fn is_below_power_of_ten(number: Packed, factor: Nat, max_digits: Int) -> Bool {
   proved require max_digits >= 0
   claim if number.is_positive() and factor.value() > 0 {
     result == (number.value() * factor.value() < big.power(10, max_digits))
@@ -275,7 +275,7 @@ fn round(digits: Nat, shift: i128, precision: Int, direction: Direction) -> Roun
 // its error, or the exact measure was over it.
 pub spec fn is_justified(problem: Problem, limit: Limit) -> Bool {
   if problem is :too_large(_) | :too_many_digits(_) {
-    problem == limit.refusal()
+    limit.is_reported_by(problem)
       and (Logarithm.surely_exceeds(_, limit) returned true
         or fits_exactly(_, _, limit) returned false)
   }

@@ -21,22 +21,22 @@ test "a number fits its own bit length, and not one less" (n: End, power: u8, fa
   number = packed_run(1, n + 2, Int(power) % 5 + 1)
   other = Nat.from_u64(factor | 1).pow(3)
   bits = number.expand().mul(other).bit_length()
-  expect fits(number, other, :bits(bits))
-  expect not fits(number, other, :bits(bits - 1))
+  expect product_fits(number, other, :bits(bits))
+  expect not product_fits(number, other, :bits(bits - 1))
 }
 
 test "products that are just beside a power of 2 need more precision" {
   number = packed_run(2, 3, 500)
   division = Nat.from_u64(1).shl(3000).div_rem(number.expand()) else panic("it isn't 0")
-  expect fits(number, division.quotient, :bits(3000))
-  expect not fits(number, division.quotient.add(Nat.from_u64(1)), :bits(3000))
+  expect product_fits(number, division.quotient, :bits(3000))
+  expect not product_fits(number, division.quotient.add(Nat.from_u64(1)), :bits(3000))
 }
 
 test "a number far too large to expand is measured to the bit" {
   // 10^18 * log2(3) is 1,584,962,500,721,156,181.45.
   number = packed_run(2, 3, 1_000_000_000_000_000_000)
-  expect fits(number, Nat.from_u64(1), :bits(1_584_962_500_721_156_182))
-  expect not fits(number, Nat.from_u64(1), :bits(1_584_962_500_721_156_181))
+  expect product_fits(number, Nat.from_u64(1), :bits(1_584_962_500_721_156_182))
+  expect not product_fits(number, Nat.from_u64(1), :bits(1_584_962_500_721_156_181))
 }
 
 test "a number fits its own count of digits, and not one less" (n: End, power: u8, factor: u64) {
