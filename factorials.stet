@@ -24,6 +24,7 @@ import ./src/residues/congruences
 import ./src/residues/modular
 import ./src/residues/moduli { Factored }
 import ./src/residues/totals
+import ./src/sums/adding
 import ./src/sums/close_terms
 import ./src/sums/far_terms
 import ./src/sums/ordering
@@ -469,11 +470,7 @@ pub fn sum(terms: [Formula], max_bits: Natural) -> Sum fails Problem {
     fits(result.rest.magnitude, max_bits) and result.shared_factor.sign == 1
   }
 
-  claim if fails {
-    far_terms.total_of never called and Packed.odd_part never called
-  }
-
-  claim if fails { walk.total never called and splitting.total never called }
+  claim if fails { adding.has_not_begun() }
 
   // All that the terms share is taken out, and no more. Terms that are far apart have to be
   // factored for that, which is only tested.
@@ -485,44 +482,14 @@ pub fn sum(terms: [Formula], max_bits: Natural) -> Sum fails Problem {
     }
   }
 
-  var nonzero = List<Term>()
-  nonzero.reserve_exact(terms.size)
-  for at, term in terms {
-    invariant (nonzero.size > 0) == any each in terms[..at] { each.sign != 0 }
-    invariant every prime: Int {
-      is_least_exponent(steps.least_exponent(nonzero, prime), terms[..at], prime)
-    }
-
-    if term.sign != 0 {
-      nonzero.push(Term { is_negative: term.sign < 0, magnitude: term.magnitude })
-    }
-  }
-
+  nonzero = nonzero_terms(terms)
   if nonzero.is_empty() {
     return Sum { shared_factor: integer(1), rest: Integer.from_int(0) }
   }
 
-  if max_bits == 0 { fail :too_large(max_bits) }
-  (magnitude, rest) = close_terms.add_short(nonzero, max_bits)
-    else close_terms.add_long(nonzero, max_bits)
-    else add_far_apart(nonzero, max_bits)
+  (magnitude, rest) = adding.add(nonzero, max_bits)
   answers.confirm_size(rest.magnitude, :bits(max_bits))
   Sum { shared_factor: Formula { sign: 1, magnitude }, rest }
-}
-
-// Adds terms that aren't a few small factors apart, at least in the order that they're listed in.
-fn add_far_apart(terms: [Term], max_bits: Int) -> (Product, Integer) fails Problem {
-  require not terms.is_empty()
-  claim if succeeds and (far_terms.add never called or expansion.is_factoring_right(max_bits)) {
-    steps.is_all_that_is_shared(result.0, terms)
-  }
-
-  better = ordering.improved(terms, max_bits) else return far_terms.add(terms, max_bits)
-  prove every prime: Int {
-    steps.least_exponent(better, prime) == steps.least_exponent(terms, prime)
-  }
-
-  close_terms.add_long(better, max_bits) else far_terms.add(better, max_bits)
 }
 
 // Returns the residue of the terms' total, as `Formula.residue` does. Only the total's own
@@ -535,22 +502,11 @@ pub fn residue_of_sum(terms: [Formula], modulus: Modulus, max_bits: Natural) -> 
   // Any other failure is that of adding these terms under this limit.
   claim if fails and not fails :no_residue(_) { sum(terms, max_bits) failed _ }
   claim if fails :too_large(_) { sum(terms, max_bits) failed :too_large(_) }
-  claim if fails :too_large(_) {
-    far_terms.total_of never called and Packed.odd_part never called
-  }
-
-  claim if fails :too_large(_) { walk.total never called and splitting.total never called }
+  claim if fails :too_large(_) { adding.has_not_begun() }
 
   if modulus == 1 { return 0 }
-  var nonzero = List<Term>()
-  nonzero.reserve_exact(terms.size)
-  for term in terms {
-    if term.sign != 0 {
-      nonzero.push(Term { is_negative: term.sign < 0, magnitude: term.magnitude })
-    }
-  }
-
-  totals.residue(nonzero, Factored.new(modulus)) else sum(terms, max_bits).residue(modulus)
+  totals.residue(nonzero_terms(terms), Factored.new(modulus))
+    else sum(terms, max_bits).residue(modulus)
 }
 
 // It's the least exponent that the prime has in any term that isn't zero, or 0 if there's none.
@@ -621,4 +577,26 @@ pub fn Sum.residue(self, modulus: Modulus) -> Int fails Problem {
   }
 
   signed(found, @rest.sign(), modulus)
+}
+
+fn nonzero_terms(terms: [Formula]) -> List<Term> {
+  claim (result.size > 0) == any term in terms { term.sign != 0 }
+  claim every prime: Int {
+    is_least_exponent(steps.least_exponent(result, prime), terms, prime)
+  }
+
+  var nonzero = List<Term>()
+  nonzero.reserve_exact(terms.size)
+  for at, term in terms {
+    invariant (nonzero.size > 0) == any each in terms[..at] { each.sign != 0 }
+    invariant every prime: Int {
+      is_least_exponent(steps.least_exponent(nonzero, prime), terms[..at], prime)
+    }
+
+    if term.sign != 0 {
+      nonzero.push(Term { is_negative: term.sign < 0, magnitude: term.magnitude })
+    }
+  }
+
+  nonzero
 }
