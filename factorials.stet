@@ -5,15 +5,10 @@ pub module
 
 import big { Integer, Nat }
 import ./src/expanding/answers
-import ./src/expanding/canceling
 import ./src/expanding/expansion
-import ./src/expanding/packed { Packed }
-import ./src/expanding/sizes
-import ./src/formulas/bundles
+import ./src/formulas/ratios
 import ./src/formulas/runs { Run, fits_in_int }
-import ./src/formulas/spans { Product, Span }
-import ./src/multiplying/layers
-import ./src/multiplying/multiply
+import ./src/formulas/spans { Product }
 import ./src/primes/exponents
 import ./src/primes/powers
 import ./src/primes/small
@@ -25,12 +20,8 @@ import ./src/residues/modular
 import ./src/residues/moduli { Factored }
 import ./src/residues/totals
 import ./src/sums/adding
-import ./src/sums/close_terms
 import ./src/sums/far_terms
-import ./src/sums/ordering
-import ./src/sums/splitting
 import ./src/sums/steps { Term }
-import ./src/sums/walk
 import ./src/valuation { factors_in, factors_up_to, is_prime }
 
 // Why a call failed:
@@ -59,24 +50,6 @@ pub type Formula { pub readonly sign: Sign, magnitude: Product }
   // Zero is whole.
   claim @sign != 0 or every prime: Int { @magnitude.exponent(prime) == 0 }
 
-// Claims describe a formula by its sign and by each prime's exponent, which together fix its value.
-// `factors_in(n, prime)` is the exponent in n, and `factors_up_to(n, prime)` is that in n!.
-pub spec fn Formula.exponent(self, prime: Int) -> Int { @magnitude.exponent(prime) }
-
-// The power that a number from 2 up is raised to, once the factorials are canceled.
-pub spec fn Formula.power(self, n: Int) -> Int { @magnitude.power(n) }
-
-pub spec fn Formula.has_no_negative_exponent(self) -> Bool {
-  every prime: Int {
-    if is_prime(prime) { @exponent(prime) >= 0 }
-  }
-}
-
-// Its numbers are below 4,096, and there are few enough of them for tables.
-pub spec fn Formula.is_small(self) -> Bool { @magnitude.is_small() }
-
-fn zero() -> Formula { Formula { sign: 0, magnitude: Product.one() } }
-
 // Returns n!.
 pub fn factorial(n: Natural) -> Formula {
   claim result.sign == 1
@@ -93,56 +66,7 @@ pub fn ratio(above: [Natural], below: [Natural]) -> Formula {
       == above.sum(n => factors_up_to(n, prime)) - below.sum(n => factors_up_to(n, prime))
   }
 
-  var all = List<Span>()
-  all.reserve_exact(above.size + below.size)
-  for at, n in above {
-    invariant every prime: Int {
-      spans.exponent_in(all, prime) == above[..at].sum(each => factors_up_to(each, prime))
-    }
-
-    all.push(Span { after: 0, last: n, power: 1 })
-  }
-
-  spec numerator = all
-  for at, n in below {
-    invariant every prime: Int {
-      spans.exponent_in(all, prime)
-        == spans.exponent_in(numerator, prime) - below[..at].sum(each => factors_up_to(each, prime))
-    }
-
-    all.push(Span { after: 0, last: n, power: -1 })
-  }
-
-  Formula { sign: 1, magnitude: Product.of_spans(all, is_multiple_of_multinomial(above, below)) }
-}
-
-// A ratio is one, and so is whole, if the numbers below add up to no more than one of those above.
-fn is_multiple_of_multinomial(above: [Natural], below: [Natural]) -> Bool {
-  claim if result {
-    every prime: Int {
-      below.sum(n => factors_up_to(n, prime)) <= above.sum(n => factors_up_to(n, prime))
-    }
-  }
-
-  largest = above.max() else 0
-  var left = largest
-  for at, n in below {
-    invariant every prime: Int {
-      below[..at].sum(each => factors_up_to(each, prime)) + factors_up_to(left, prime)
-        <= factors_up_to(largest, prime)
-    }
-
-    if n > left { return false }
-    prove every prime: Int {
-      factors_up_to(left - n, prime) + factors_up_to(n, prime) <= factors_up_to(left, prime)
-    } by {
-      valuation.binomials_are_whole(left - n, n, prime)
-    }
-
-    left -= n
-  }
-
-  true
+  Formula { sign: 1, magnitude: ratios.product(above, below) }
 }
 
 // Returns the number of ways to choose k of n things, which is 0 if k is negative or above n.
@@ -204,11 +128,6 @@ pub fn product(formulas: [Formula]) -> Formula fails Problem {
 
   if sign == 0 { return zero() }
   Formula { sign, magnitude: Product.of_all(formulas, formula => formula.magnitude) }
-}
-
-spec fn sign_of_product(formulas: [Formula]) -> Int {
-  last = formulas.last() else return 1
-  sign_of_product(formulas[..formulas.size - 1]) * last.sign
 }
 
 // Returns this formula times another. A long formula shares its memory with those that are made
@@ -333,7 +252,7 @@ pub fn Formula.trailing_zeros(self, base: Base = 10) -> i128 fails Problem {
 
   if @sign == 0 { fail :zero }
   if not @is_whole() { fail :not_whole }
-  times_divisible(@magnitude, base)
+  wholeness.times_divisible(@magnitude, base)
 }
 
 // Returns the value modulo `modulus`, which needn't be a prime. The value has to be whole. The
@@ -346,7 +265,7 @@ pub fn Formula.remainder(self, modulus: Modulus) -> Int fails Problem {
   if @sign == 0 or modulus == 1 { return 0 }
   found = @magnitude.with_spans(all => small.remainder(all, u64(modulus)))
     else congruences.of_product(@magnitude, Factored.new(modulus))
-  signed(found, @sign, modulus)
+  congruences.signed(found, @sign, modulus)
 }
 
 // Returns the value modulo `modulus`, whether or not it's whole. If the value is a/b in lowest
@@ -367,32 +286,12 @@ pub fn Formula.residue(self, modulus: Modulus) -> Int fails Problem {
 
   if @sign == 0 or modulus == 1 { return 0 }
   if @magnitude.with_spans(all => small.residue(all, u64(modulus))) is some(found) {
-    return signed(found, @sign, modulus)
+    return congruences.signed(found, @sign, modulus)
   }
 
   factored = Factored.new(modulus)
   if factored.denominator_of(@magnitude).first() is some(power) { fail :no_residue(power.prime) }
-  signed(congruences.of_product(@magnitude, factored), @sign, modulus)
-}
-
-// It's a prime that the denominator shares with the modulus.
-pub spec fn Formula.is_blocked_by(self, prime: Int, modulus: Int) -> Bool {
-  is_prime(prime) and modulus % prime == 0 and @exponent(prime) < 0
-}
-
-// Turns the residue of a value's magnitude into that of the value.
-inline fn signed(found: u64, sign: Int, modulus: Modulus) -> Int {
-  if sign < 0 and found > 0 { modulus - Int(found) } else { Int(found) }
-}
-
-inline fn times_divisible(whole: Product, divisor: Base) -> i128 {
-  var least = i128.max_value()
-  words.each_prime_power(divisor, (prime, needed) => {
-    exponent = whole.exponent_of(prime)
-    least = min(least, if needed == 1 { exponent } else { exponent / needed })
-  })
-
-  least
+  congruences.signed(congruences.of_product(@magnitude, factored), @sign, modulus)
 }
 
 // A number in lowest terms, in the fields `numerator` and `denominator`. The denominator is
@@ -445,12 +344,6 @@ pub fn Formula.expand_fraction_within_digits(self, max_digits: Natural) -> Fract
   }
 
   answers.fraction(@sign, @magnitude, :digits(max_digits))
-}
-
-pub spec fn fits(n: Nat, max_bits: Int) -> Bool { big.bit_size(n.value()) <= max_bits }
-
-pub spec fn fits_in_digits(n: Nat, max_digits: Int) -> Bool {
-  max_digits >= 1 and n.value() < big.power(10, max_digits)
 }
 
 // A sum of formulas, whose value is `shared_factor * rest`. The shared factor is positive, and has
@@ -507,13 +400,6 @@ pub fn residue_of_sum(terms: [Formula], modulus: Modulus, max_bits: Natural) -> 
   if modulus == 1 { return 0 }
   totals.residue(nonzero_terms(terms), Factored.new(modulus))
     else sum(terms, max_bits).residue(modulus)
-}
-
-// It's the least exponent that the prime has in any term that isn't zero, or 0 if there's none.
-pub spec fn is_least_exponent(least: Int, terms: [Formula], prime: Int) -> Bool {
-  if every term in terms { term.sign == 0 } { return least == 0 }
-  (every term in terms { term.sign == 0 or least <= term.exponent(prime) })
-    and any term in terms { term.sign != 0 and least == term.exponent(prime) }
 }
 
 // Multiplies the sum out, with the same limit and failures as `Formula.expand`. Canceling its
@@ -576,8 +462,12 @@ pub fn Sum.residue(self, modulus: Modulus) -> Int fails Problem {
     congruences.of_multiple(@shared_factor.magnitude, @rest.magnitude, Factored.new(modulus))
   }
 
-  signed(found, @rest.sign(), modulus)
+  congruences.signed(found, @rest.sign(), modulus)
 }
+
+// The calls end here. These two helpers aren't in src/, since they need a formula's private field.
+
+fn zero() -> Formula { Formula { sign: 0, magnitude: Product.one() } }
 
 fn nonzero_terms(terms: [Formula]) -> List<Term> {
   claim (result.size > 0) == any term in terms { term.sign != 0 }
@@ -599,4 +489,45 @@ fn nonzero_terms(terms: [Formula]) -> List<Term> {
   }
 
   nonzero
+}
+
+// The claims above are written in terms of these definitions, which are never compiled.
+
+// Claims describe a formula by its sign and by each prime's exponent, which together fix its value.
+// `factors_in(n, prime)` is the exponent in n, and `factors_up_to(n, prime)` is that in n!.
+pub spec fn Formula.exponent(self, prime: Int) -> Int { @magnitude.exponent(prime) }
+
+// The power that a number from 2 up is raised to, once the factorials are canceled.
+pub spec fn Formula.power(self, n: Int) -> Int { @magnitude.power(n) }
+
+pub spec fn Formula.has_no_negative_exponent(self) -> Bool {
+  every prime: Int {
+    if is_prime(prime) { @exponent(prime) >= 0 }
+  }
+}
+
+// Its numbers are below 4,096, and there are few enough of them for tables.
+pub spec fn Formula.is_small(self) -> Bool { @magnitude.is_small() }
+
+spec fn sign_of_product(formulas: [Formula]) -> Int {
+  last = formulas.last() else return 1
+  sign_of_product(formulas[..formulas.size - 1]) * last.sign
+}
+
+// It's a prime that the denominator shares with the modulus.
+pub spec fn Formula.is_blocked_by(self, prime: Int, modulus: Int) -> Bool {
+  is_prime(prime) and modulus % prime == 0 and @exponent(prime) < 0
+}
+
+pub spec fn fits(n: Nat, max_bits: Int) -> Bool { big.bit_size(n.value()) <= max_bits }
+
+pub spec fn fits_in_digits(n: Nat, max_digits: Int) -> Bool {
+  max_digits >= 1 and n.value() < big.power(10, max_digits)
+}
+
+// It's the least exponent that the prime has in any term that isn't zero, or 0 if there's none.
+pub spec fn is_least_exponent(least: Int, terms: [Formula], prime: Int) -> Bool {
+  if every term in terms { term.sign == 0 } { return least == 0 }
+  (every term in terms { term.sign == 0 or least <= term.exponent(prime) })
+    and any term in terms { term.sign != 0 and least == term.exponent(prime) }
 }

@@ -1,10 +1,13 @@
-// Decides whether a product of runs is a whole number, looking at as few primes as it can.
+// Decides whether a product of runs is a whole number, looking at as few primes as it can, and
+// how many times a number divides one that is.
 
 import ../formulas/runs { Factorial, Run, exponent_in_factorials, exponent_in_runs }
+import ../formulas/spans { Product }
 import ../formulas/suspects { Suspects }
 import ../valuation { factors_up_to }
 import ./batches { Batch }
 import ./exponents
+import ./words
 
 data NegativeExponent {}
 
@@ -28,6 +31,19 @@ pub fn is_whole_quotient(quotient: [Run], divisor: [Run]) -> Bool {
   claim if every_batch never called { result and runs.is_whole(quotient) }
 
   are_cleared(narrowed(inverse_of_numerator(divisor), quotient), quotient)
+}
+
+// Returns how many times a number divides a whole product.
+pub inline fn times_divisible(whole: Product, divisor: Int) -> i128 {
+  require divisor >= 2
+
+  var least = i128.max_value()
+  words.each_prime_power(divisor, (prime, needed) => {
+    exponent = whole.exponent_of(prime)
+    least = min(least, if needed == 1 { exponent } else { exponent / needed })
+  })
+
+  least
 }
 
 // Returns the suspects that are given, unless the product shows some that are quicker to clear.

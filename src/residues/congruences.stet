@@ -40,3 +40,8 @@ fn exact_quotient(n: Nat, divisor: PrimePower) -> Nat? {
   division = canceling.divide(n, [divisor])
   if division.remainder.is_zero() { division.quotient } else { none }
 }
+
+// Turns the residue of a value's magnitude into that of the value.
+pub inline fn signed(found: u64, sign: Int, modulus: Int) -> Int {
+  if sign < 0 and found > 0 { modulus - Int(found) } else { Int(found) }
+}

@@ -3,9 +3,8 @@
 // A unit has no prime of the modulus, so it can be divided by, and it's never the reason that a
 // residue is 0 or that there's none. Modulo 10, the unit of 7! / 100 is 63.
 
-import ../formulas/spans { Product, Span }
+import ../formulas/spans { Product }
 import ../primes/powers { PrimePower }
-import ../primes/small
 import ../primes/windows { Divisor }
 import ../primes/words
 import ../valuation { is_prime }

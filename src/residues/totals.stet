@@ -5,7 +5,7 @@
 // divides that total, and it's the quotient.
 
 import parallel
-import ../formulas/bundles { Bundle, Catalog }
+import ../formulas/bundles { Catalog }
 import ../formulas/spans { Product, Span }
 import ../problem { Problem }
 import ../sums/steps { Term }
