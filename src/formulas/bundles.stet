@@ -176,12 +176,14 @@ fn unshared_of(own: [Bundle], other: [Bundle]) -> List<Bundle> {
 }
 
 // Counts the factors of the bundles that `unshared` would return, without making its lists.
-pub fn distance(first: [Bundle], second: [Bundle]) -> i128 {
+pub inline fn distance(first: [Bundle], second: [Bundle]) -> i128 {
+  unshared_factors(first, second) + unshared_factors(second, first)
+}
+
+inline fn unshared_factors(own: [Bundle], other: [Bundle]) -> i128 {
   var count: i128 = 0
-  for (own, other) in [(first, second), (second, first)] {
-    for at, bundle in own {
-      if not bundle.is_shared(own[..at], other) { count += bundle.factor_count() }
-    }
+  for at, bundle in own {
+    if not bundle.is_shared(own[..at], other) { count += bundle.factor_count() }
   }
 
   count

@@ -288,7 +288,7 @@ pub inline fn Product.absorb(edit self, other: Product, sign: Int) fails Problem
 }
 
 // Returns the product of each item's own.
-pub fn Product.of_all<T>(items: [T], product_of: pure fn(T) -> read Product) -> Product
+pub inline fn Product.of_all<T>(items: [T], product_of: pure fn(T) -> read Product) -> Product
     fails Problem {
   claim if succeeds {
     every prime: Int {
@@ -302,13 +302,12 @@ pub fn Product.of_all<T>(items: [T], product_of: pure fn(T) -> read Product) -> 
     }
   }
 
-  var total = Product.one(), has_long_factor = false
+  var total = Product.one()
   for at, item in items {
     invariant every prime: Int {
       total.exponent(prime) == items[..at].sum(each => product_of(each).exponent(prime))
     }
 
-    if product_of(item).is_long() { has_long_factor = true }
     total.join(product_of(item), 1) catch _ {
       // A power that overflows on the way may be canceled by a later item.
       return Product.of_runs(runs.of_factorials(factorials_of_all(items, product_of)))
@@ -316,7 +315,7 @@ pub fn Product.of_all<T>(items: [T], product_of: pure fn(T) -> read Product) -> 
   }
 
   // A product of short ones gets no bundle, so that it can be a caller's constant.
-  if has_long_factor { total.bundle_up() }
+  if total.is_long() and items.any(item => product_of(item).is_long()) { total.bundle_up() }
   total
 }
 
