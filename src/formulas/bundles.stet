@@ -139,13 +139,7 @@ pub fn unshared(first: [Bundle], second: [Bundle]) -> (List<Bundle>, List<Bundle
 
   // Products that were made from one another usually differ only in their last few bundles.
   var start = 0
-  while start < min(first.size, second.size) and first[start] == second[start] {
-    invariant every prime: Int {
-      exponent_in(first[..start], prime) == exponent_in(second[..start], prime)
-    }
-
-    start += 1
-  }
+  while start < min(first.size, second.size) and first[start] == second[start] { start += 1 }
 
   (own, other) = (first[start..], second[start..])
   prove every prime: Int {

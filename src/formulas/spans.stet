@@ -97,11 +97,7 @@ pub fn Product.of_runs(canceled: [Run]) -> Product {
   claim every prime: Int { result.exponent(prime) == exponent_in_runs(canceled, prime) }
 
   var weight: u64 = 0
-  for at, run in canceled {
-    invariant every i in 0..at { canceled[i].power.abs() <= weight }
-
-    weight = max(weight, magnitude(run.power))
-  }
+  for run in canceled { weight = max(weight, magnitude(run.power)) }
 
   spans = canceled.map(run => Span { after: run.after, last: run.last, power: run.power })
   proof spans_are_runs(spans, canceled)
@@ -303,11 +299,7 @@ pub inline fn Product.of_all<T>(items: [T], product_of: pure fn(T) -> read Produ
   }
 
   var total = Product.one()
-  for at, item in items {
-    invariant every prime: Int {
-      total.exponent(prime) == items[..at].sum(each => product_of(each).exponent(prime))
-    }
-
+  for item in items {
     total.join(product_of(item), 1) catch _ {
       // A power that overflows on the way may be canceled by a later item.
       return Product.of_runs(runs.of_factorials(factorials_of_all(items, product_of)))
@@ -329,13 +321,7 @@ fn factorials_of_all<T>(items: [T], product_of: pure fn(T) -> read Product) -> L
   }
 
   var all = List<Factorial>()
-  for at, item in items {
-    invariant every n: Int {
-      n < 2 or power_in_factorials(all, n) == items[..at].sum(each => product_of(each).power(n))
-    }
-
-    all.append(product_of(item).factorials())
-  }
+  for item in items { all.append(product_of(item).factorials()) }
 
   all
 }
